@@ -1,0 +1,24 @@
+test "a line has an address in hex, and perhaps a name" {
+  expect parse("# lamp code\r\n0x1F  lamp on # checked\r\n\r\n10\r\n0Xa\tfeed", 32) == [
+    Entry { address: 31, name: "lamp on" },
+    Entry { address: 16, name: "" },
+    Entry { address: 10, name: "feed" },
+  ]
+  expect parse([0xef, 0xbb, 0xbf, '1'], 2) == [Entry { address: 1, name: "" }]
+  expect parse("", 0).is_empty()
+}
+
+test "a bad line is refused, with its number" {
+  expect parse("0\n\nlamp 10", 32) fails BadLine { number: 3, problem: :bad_address }
+  expect parse(each("-1", "0x", "+1", "1ffffffffffffffff"), 32) fails BadLine {
+    problem: :bad_address,
+    ..,
+  }
+
+  expect parse("20", 32) fails BadLine { problem: :outside_image, .. }
+  expect parse(['0', ' ', 'a', each(u8(27), u8(255))], 32) fails BadLine { problem: :bad_name, .. }
+}
+
+test "entries are sorted, and repeats are dropped" {
+  expect in_order(parse("2 b\n1 z\n2 a\n2 b", 3)) == parse("1 z\n2 a\n2 b", 3)
+}
