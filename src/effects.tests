@@ -1,0 +1,79 @@
+import /tools/assemble/assembler { assemble }
+import ./places { Place }
+import ./routines { call_graph, find_routines }
+import ./state { State }
+
+// The effect of the routine at address 0.
+fn effect_of(source: Str) -> Effect {
+  routines = find_routines(assemble(source).words, [0])
+  settle(routines, call_graph(routines)).effects[0]
+}
+
+fn exit_of(source: Str) -> State { effect_of(source).exit else panic("it never returns") }
+
+fn fate_of_r4(source: Str) -> Str {
+  value = exit_of(source).get(:register(4))
+  if not value.seems_original(:register(4)) { return "changed" }
+  if value.is_doubtful() { "in doubt" } else { "kept" }
+}
+
+test "a register is kept however it's saved" {
+  source = each(
+    "ret",
+    "push r4; li r4, 1; pop r4; ret",
+    "mov r7, r4; li r4, 1; mov r4, r7; ret",
+    "st r4, [sp+0]; li r4, 1; ld r4, [sp+0]; ret",
+    "push r14; mov r14, sp; push r4; addi sp, sp, -9; li r4, 1; ld r4, [r14-1]; mov sp, r14; pop r14; ret",
+    "call save; li r4, 1; call restore; ret; save: push r4; ret; restore: pop r4; ret",
+    "call swap; call swap; ret; swap: mov r0, r4; mov r4, r5; mov r5, r0; ret",
+    "f: beq r0, r1, .out; push r4; li r4, 1; call f; pop r4; .out: ret",
+    "beq r0, r1, .out; li r4, 1; halt; .out: ret",
+    "push r4; li r4, 1; st r4, [r0+0]; pop r4; ret",
+  )
+  expect fate_of_r4(source) == "kept"
+}
+
+test "one path that changes a register is enough" {
+  source = each(
+    "push r4; li r4, 1; beq r0, r1, .early; pop r4; ret; .early: addi sp, sp, 1; ret",
+    "push r4; push r5; pop r4; pop r5; ret",
+    "push r4; st r0, [sp+0]; pop r4; ret",
+    "push r4; call g; pop r4; ret; g: st r0, [sp+0]; ret",
+    "push r4; call g; addi sp, sp, -1; pop r4; ret; g: addi sp, sp, 1; ret",
+    "st r4, [sp-1]; call g; ld r4, [sp-1]; ret; g: ret",
+    "f: beq r0, r1, .out; call g; .out: ret; g: call f; li r4, 1; ret",
+    "push r4; .more: push r0; bne r0, r1, .more; pop r4; ret",
+  )
+  expect fate_of_r4(source) == "changed"
+}
+
+test "a save is in doubt if a pointer or unknown code could reach it" {
+  source = each(
+    "push r4; add r0, sp, r1; st r2, [r0+0]; pop r4; ret",
+    "push r4; mov r0, sp; call g; pop r4; ret; g: st r1, [r0+0]; ret",
+    "push r4; call g; pop r4; ret; g: mov r0, sp; call h; ret; h: st r1, [r0+0]; ret",
+    "push r4; call g; pop r4; ret; g: st r0, [sp+50]; ret",
+    "push r4; callr r0; pop r4; ret",
+    "call g; ret; g: jr r0",
+  )
+  expect fate_of_r4(source) == "in doubt"
+}
+
+test "a callee's buffer doesn't put its caller's saves in doubt" {
+  expect fate_of_r4(
+    "push r4; call g; pop r4; ret; g: push r0; add r0, sp, r1; st r2, [r0+0]; pop r0; ret"
+  ) == "kept"
+}
+
+test "sp is followed through callees that pop and push" {
+  expect exit_of("call g; call g; ret; g: addi sp, sp, 2; ret").top() == 4
+  exit = exit_of("call g; ret; g: push r3; ret")
+  expect exit.top() == -1 and exit.get(:slot(-1)).origins == Place.register(3).bit()
+}
+
+test "recursion that moves further along the stack at each level still settles" {
+  expect effect_of(
+    "f: st r0, [sp+0]; beq r0, r1, .out; addi sp, sp, 1; call f; addi sp, sp, -1; .out: ret"
+  ).is_partial
+  expect exit_of("f: beq r0, r1, .out; push r0; call f; .out: ret").top() is none
+}

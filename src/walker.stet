@@ -1,0 +1,300 @@
+// Follows the values in one routine along all its paths, given the effects of those that it calls.
+import ./places { Mask, Place, each_place, named_slots, place_bits }
+import ./processor { Register, sp }
+import ./routines { Action, Routine }
+import ./state { State, entry_state, whole_stack }
+import ./trace { Effect, Trace }
+import ./value { Value, computed, computed_bit, doubt_bit }
+import ./worklist { Worklist }
+
+pub fn walk(routine: Routine, effects: [Effect]) -> Trace {
+  var walker = Walker { state: entry_state, trace: Trace {}, at: u32(routine.address) }
+  var entries = List<State?>.filled(routine.blocks.size, none)
+  entries[routine.entry_block] = entry_state
+  var work = Worklist.starting_at(routine.entry_block, routine.blocks.size)
+  while work.next() is some(block) {
+    walker.state = entries[block] else panic("a block is due only once it's been reached")
+    if not walker.run_block(routine, block, effects) { continue }
+
+    for next in routine.successors.successors(block) {
+      if edit entries[next] is some(entry) {
+        if not entry.join(walker.state) { continue }
+      } else {
+        entries[next] = walker.state
+      }
+
+      work.add(next)
+    }
+  }
+
+  walker.trace.returns.sort()
+  walker.trace.returns.dedup()
+  take walker.trace
+}
+
+// `at` is the address of the instruction that's being followed.
+type Walker { state: State, trace: Trace, at: u32 }
+
+// Returns false if the block is cut short, by a call that isn't known to return.
+fn Walker.run_block(edit self, routine: Routine, block: Int, effects: [Effect]) -> Bool {
+  for step in routine.steps_of(block) {
+    @at = step.at
+    @check_stack()
+    match step.action {
+      :use(register) => @use(register)
+      :set(register) => @write(:register(register), computed)
+      :add_constant(to, from, amount) => @add_constant(to, from, amount)
+      :load(to, base, offset) => @load(to, base, offset)
+      :store(from, base, offset) => @store(from, base, offset)
+      :call(callee) => if not @call(effects[callee]) { return false }
+      :call_unknown => {
+        @trace.add_gap(:unknown_call, @at)
+        @run_unknown_code()
+      }
+      :jump_to_unknown => @jump_to_unknown()
+      :leave => @leave()
+      :invalid => @trace.first_invalid = @trace.first_invalid else @at
+    }
+
+    @check_stack()
+  }
+
+  true
+}
+
+// Once sp is unknown, a push or a pointer that's made from it could reach any frame.
+fn Walker.check_stack(edit self) {
+  if @state.top() is not none { return }
+  @trace.add_gap(:lost_stack, @at)
+  @state.expose(whole_stack)
+}
+
+fn Walker.use(edit self, register: Register) { @leak(@state.registers[register]) }
+
+// The value goes where it can't be followed.
+fn Walker.leak(edit self, value: Value) {
+  @trace.effect.leaked |= value.sources()
+  if value.stack_offset() is some(offset) { @state.expose(offset) }
+}
+
+fn Walker.read(edit self, place: Place) -> Value {
+  if place is :slot(offset) and offset >= named_slots { @trace.add_gap(:far_slot, @at) }
+  @state.get(place)
+}
+
+fn Walker.read_to_copy(edit self, place: Place) -> Value {
+  value = @read(place)
+  @trace.copied.add(value.sources() & place.bit(), @at)
+  value
+}
+
+fn Walker.write(edit self, place: Place, value: Value) {
+  // A pointer could read the address back, unseen.
+  if place is :slot(_) and value.stack_offset() is some(offset) { @state.expose(offset) }
+  @state.put(place, value.written(place, @at))
+}
+
+// Writes a value that came from some other place.
+fn Walker.write_copy(edit self, place: Place, value: Value) {
+  @note_restore(place, value)
+  @write(place, value)
+}
+
+fn Walker.note_restore(edit self, place: Place, value: Value) {
+  @trace.restored.add(value.sources() & place.bit(), @at)
+  @trace.effect.restored |= value.sources() & place.bit()
+}
+
+// Returns the value with any doubt that there is about `cause`.
+fn Walker.inherit_doubt(edit self, value: Value, cause: Value) -> Value {
+  if cause.is_doubtful() { @trace.doubted.add(value.origins, @at) }
+  value.with_doubt_of(cause)
+}
+
+fn Walker.add_constant(edit self, to: Register, from: Register, amount: Int) {
+  if to == from and amount == 0 { return }
+
+  if @state.registers[from].plus(amount) is some(address) {
+    @write(:register(to), address)
+  } else if amount == 0 and to != sp {
+    @write_copy(:register(to), @read_to_copy(:register(from)))
+  } else {
+    @use(from)
+    @write(:register(to), computed)
+  }
+}
+
+// The slot at an offset from a register, if that holds a known stack address.
+fn Walker.slot_at(self, base: Register, offset: Int) -> Int? {
+  (try @state.registers[base].plus(offset)).stack_offset()
+}
+
+fn Walker.load(edit self, to: Register, base: Register, offset: Int) {
+  slot = @slot_at(base, offset) else {
+    @use(base)
+    @load_through_pointer()
+    @write(:register(to), computed)
+    return
+  }
+
+  value = @inherit_doubt(@read_to_copy(:slot(slot)), @state.registers[base])
+  @write_copy(:register(to), value)
+
+  // Like any other register that a stack is moved to, it's used, and then sp is unknown.
+  if to == sp and value.stack_offset() is none {
+    @use(sp)
+    @write(:register(sp), computed)
+  }
+}
+
+fn Walker.store(edit self, from: Register, base: Register, offset: Int) {
+  slot = @slot_at(base, offset) else {
+    @use(base)
+
+    // With sp unknown, this may well be a save, so it isn't counted as a use.
+    if base != sp { @use(from) }
+    @store_through_pointer()
+    return
+  }
+
+  if slot >= named_slots { @trace.add_gap(:far_slot, @at) }
+  @write_copy(:slot(slot), @read_to_copy(:register(from)))
+  if @state.registers[base].is_doubtful() { @store_anywhere() }
+}
+
+fn Walker.load_through_pointer(edit self) {
+  @trace.effect.has_loaded = true
+  if @state.exposed is none { return }
+  for slot in @state.slots { @trace.effect.leaked |= slot.value.sources() }
+}
+
+fn Walker.store_through_pointer(edit self) {
+  @trace.doubted.add(@state.store_through_pointer(), @at)
+}
+
+fn Walker.store_anywhere(edit self) {
+  @state.expose(whole_stack)
+  @store_through_pointer()
+}
+
+// Unknown code is guessed to change nothing, and everything is then in doubt.
+fn Walker.run_unknown_code(edit self) {
+  if @state.top() is some(top) { @state.discard_below(top, @at) }
+  @store_anywhere()
+  @load_through_pointer()
+  for edit value in @state.registers {
+    value.origins |= doubt_bit
+    @trace.doubted.add(value.origins, @at)
+  }
+}
+
+// The code that isn't seen is guessed to pop the frame, and return.
+fn Walker.jump_to_unknown(edit self) {
+  @trace.add_gap(:unknown_jump, @at)
+  @write(:register(sp), entry_state.registers[sp])
+  @run_unknown_code()
+  @leave()
+}
+
+fn Walker.leave(edit self) {
+  @trace.returns.push(@at)
+  top = @state.top() else 0
+  @state.slots.retain(slot => slot.offset >= top and not slot.value.is_original(:slot(slot.offset)))
+
+  // An effect has to stop growing, even if a recursive routine writes further at each level.
+  if @state.slots.any(slot => not -named_slots <= slot.offset < named_slots) {
+    @trace.add_gap(:far_slot, @at)
+    if @state.slots[0].offset >= named_slots { @store_anywhere() }
+    @state.slots.retain(slot => -named_slots <= slot.offset < named_slots)
+  }
+
+  _ = @trace.effect.add_exit(@state)
+  if @trace.effect.exit?.top() is none { @trace.add_gap(:lost_stack, @at) }
+}
+
+// Returns false if the callee isn't known to return.
+fn Walker.call(edit self, callee: Effect) -> Bool {
+  top = @state.top()
+  is_blind = top is none or @state.registers[sp].is_doubtful()
+  if callee.is_partial { @trace.add_gap(:partial_callee, @at) }
+  each_place(callee.leaked, input => {
+    if input.in_caller(top) is some(place) { @leak(@read(place)) }
+  })
+
+  if callee.exit is some(exit) and top is some(offset) { @inherit_exposure(exit, offset) }
+  if callee.has_loaded { @load_through_pointer() }
+  exit = callee.exit else return false
+
+  // The callee's stores may come before it reads a slot, or after it writes one.
+  if is_blind { @state.expose(whole_stack) }
+  if is_blind or exit.has_stored { @store_through_pointer() }
+  @take_outputs(exit, callee)
+  if is_blind or exit.has_stored { @store_through_pointer() }
+  true
+}
+
+fn Walker.inherit_exposure(edit self, exit: State, top: Int) {
+  exposed = exit.exposed else return
+  if exposed == whole_stack {
+    @state.expose(whole_stack)
+  } else if exposed >= min(0, exit.top() else 0) {
+    @state.expose(top + exposed)
+  }
+}
+
+fn Walker.take_outputs(edit self, exit: State, callee: Effect) {
+  top = @state.top()
+
+  // They're all worked out before any is written, since the callee may swap two places.
+  var outputs = List<(Place, Value)>()
+  each_place(callee.changed, place => {
+    outputs.push((place, @output(place, exit.get(place), callee.restored)))
+  })
+
+  for slot in exit.slots {
+    place = Place.slot(slot.offset)
+    if place.in_caller(top) is some(own) {
+      outputs.push((own, @output(place, slot.value, callee.restored)))
+    }
+  }
+
+  @write(:register(sp), @output(:register(sp), exit.registers[sp], 0))
+  if top is some(before) {
+    @state.discard_below(max(before, @state.top() else before), @at)
+  }
+
+  for (place, value) in outputs { @write(place, value) }
+}
+
+// Translates what a callee leaves in one of its places into the caller's terms.
+fn Walker.output(edit self, place: Place, left: Value, restored_by_callee: Mask) -> Value {
+  if left.stack_offset() is some(offset) {
+    address = @state.registers[sp].plus(offset) else {
+      @use(sp)
+      return computed
+    }
+
+    return @inherit_doubt(address, left)
+  }
+
+  top = @state.top()
+  var joined: Value? = if left.origins & computed_bit != 0 { computed } else { none }
+  each_place(left.origins, source => {
+    var value = computed
+    if source.in_caller(top) is some(own) {
+      value = if source == place { @read(own) } else { @read_to_copy(own) }
+      if source != place {
+        if place.in_caller(top) is some(target) { @note_restore(target, value) }
+
+        // A copy that's left over from the callee's own save is no more than that here.
+        if restored_by_callee & source.bit() != 0 {
+          @trace.effect.restored |= value.sources() & own.bit()
+        }
+      }
+    }
+
+    joined = if joined is some(others) { @state.merge(others, value) } else { value }
+  })
+
+  @inherit_doubt(joined else panic("a word is a stack address, a copy or computed"), left)
+}
