@@ -1,0 +1,49 @@
+import /tools/assemble/assembler { assemble }
+
+fn report_of(source: Str) -> Text {
+  firmware = assemble(source)
+  report(firmware.words, function_list.parse(firmware.function_list, firmware.words.size))
+}
+
+test "a signature gives the addresses that support it" {
+  expect report_of("f: push r4; li r4, 1; li r2, 1; st r2, [sp+2]; pop r4; addi sp, sp, 1; ret")
+    == """
+      0x00000 f
+        preserves  r0 r1 r3 r5-r14  unchanged at every exit
+        preserves  r4            saved at 0x00000, restored at 0x00004
+        destroys   r2            set at 0x00002
+        destroys   [sp+1]        set at 0x00003
+        exits      at 0x00006, with sp 1 word higher
+
+      """
+}
+
+test "an unlisted routine is named by its address, and a listed one by all its names" {
+  expect report_of("start:\nreset: call .spin; .spin: word 0") == """
+    0x00000 reset / start
+      exits      never
+
+    0x00001 sub_00001
+      exits      never
+      warning    0x00001 isn't an instruction
+      note       it's called, but isn't in the list
+
+    """
+}
+
+test "nothing is called preserved across unknown code" {
+  expect report_of("f: call 0x999; ret") == """
+    0x00000 f
+      unsure     r0-r14        kept, unless 0x00000 overwrites it
+      exits      at 0x00001, with sp probably unchanged
+      warning    may overwrite its caller's stack
+      warning    may take more: 0x00000 calls unknown code
+
+    """
+}
+
+test "returns that disagree about sp are reported" {
+  text = report_of("f: beq r0, r1, .out; push r0; ret; .out: ret")
+  expect text.contains("exits      at 0x00002 0x00003, with sp unknown\n")
+  expect text.contains("may take more: 0x00003 is where sp becomes unknown\n")
+}

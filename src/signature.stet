@@ -1,0 +1,90 @@
+// Puts together what's been found about each routine.
+import ./effects
+import ./places { Place, each_place, register_bits, slot_bits }
+import ./processor { Address, Image, sp }
+import ./routines { call_graph, find_routines }
+import ./state { State }
+import ./trace { Gap, Trace }
+import ./value { Value }
+
+// What the returning paths do to a place. Each number is the address of an instruction.
+pub type Fate =
+  | untouched
+  | restored(saved_at: u32, restored_at: u32)
+  | unsure(doubted_at: u32?)
+  | destroyed(set_at: u32)
+
+pub fn Fate.is_preserved(self) -> Bool { self is :untouched | :restored(_, _) }
+
+// How far sp has moved when the routine returns, in words.
+pub type StackChange = exactly(Int) | probably(Int) | unknown
+
+pub data Exit {
+  addresses: List<u32>,
+  stack_change: StackChange,
+
+  // Every register but sp, and then each slot above sp that the routine has something to do with.
+  fates: List<(Place, Fate)>,
+  may_overwrite_caller: Bool,
+}
+
+pub data Signature {
+  address: Address,
+  exit: Exit?,  // none if it never returns
+  gaps: List<(Gap, u32)>,
+  first_invalid: u32?,
+}
+
+// Returns the signatures of the listed routines and all that they call, in order of address.
+pub fn find_signatures(image: Image, listed: [Address]) -> List<Signature> {
+  found = find_routines(image, listed)
+  settled = effects.settle(found, call_graph(found))
+  List.filled_by(found.size, id => signature_of(found[id].address, settled.traces[id]))
+}
+
+fn signature_of(address: Address, trace: Trace) -> Signature {
+  Signature {
+    address,
+    exit: trace.effect.exit.map(state => exit_of(state, trace)),
+    gaps: trace.gaps,
+    first_invalid: trace.first_invalid,
+  }
+}
+
+fn exit_of(state: State, trace: Trace) -> Exit {
+  var places = List<Place>()
+  each_place(register_bits, place => places.push(place))
+  var stack_change = StackChange.unknown
+  if state.top() is some(top) {
+    stack_change = if state.registers[sp].is_doubtful() { :probably(top) } else { :exactly(top) }
+    for offset in slots_of_interest(state, trace) {
+      if offset >= top { places.push(:slot(offset)) }
+    }
+  }
+
+  Exit {
+    addresses: trace.returns,
+    stack_change,
+    fates: places.map(place => (place, fate_of(place, state.get(place), trace))),
+    may_overwrite_caller: state.doubts_caller,
+  }
+}
+
+fn slots_of_interest(state: State, trace: Trace) -> List<Int> {
+  var offsets = state.slots.map(slot => slot.offset)
+  each_place(trace.restored.places & slot_bits, place => {
+    if place is :slot(offset) { offsets.push_unique(offset) }
+  })
+
+  offsets.sorted()
+}
+
+fn fate_of(place: Place, value: Value, trace: Trace) -> Fate {
+  if not value.seems_original(place) { return :destroyed(value.set_at) }
+  if value.is_doubtful() { return :unsure(trace.doubted.address_for(place)) }
+
+  match (trace.copied.address_for(place), trace.restored.address_for(place)) {
+    (some(saved_at), some(restored_at)) => :restored(saved_at, restored_at)
+    else => :untouched
+  }
+}
