@@ -17,7 +17,7 @@ fn refusal(exit_code: Int, message: Str) -> CommandResult {
 
 test "the list comes from a file or from standard input" with scenarios {
   with_firmware("stop: halt", () => {
-    expected = CommandResult { stdout: "0x00000 stop\n  exits      never\n" }
+    expected = CommandResult { stdout: "0x00000 stop()\n  exits      never\n" }
     expect run_command("rom list") == expected
     expect run_command("rom -", input: "0 stop") == expected
     expect run_command("rom -", input: "") == CommandResult {}

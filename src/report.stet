@@ -1,4 +1,5 @@
 // Turns an image and its list of functions into the text that's printed.
+import ./arguments { Reason }
 import ./function_list { Entry }
 import ./places { Place, named_slots }
 import ./processor { Image, address_text }
@@ -25,7 +26,11 @@ fn report_in_order(image: Image, entries: [Entry]) -> Text {
 fn add_signature(edit text: Text, found: Signature, entries: [Entry]) {
   names = entries.map(entry => entry.name).filter(name => not name.is_empty())
   name = if names.is_empty() { "sub_{found.address.hex(5)}" } else { names.join(" / ") }
-  text.add("{address_text(found.address)} {name}\n")
+  taken = found.arguments.map(((place, _)) => place.name()).join(", ")
+  text.add("{address_text(found.address)} {name}({taken})\n")
+  for reason, rows in found.arguments.group_by(((_, reason)) => reason) {
+    add_row(edit text, "takes", rows.map(((place, _)) => place), reason_text(reason))
+  }
 
   if found.exit is some(exit) {
     add_exit(edit text, exit)
@@ -35,6 +40,14 @@ fn add_signature(edit text: Text, found: Signature, entries: [Entry]) {
 
   for (gap, at) in found.gaps {
     add_line(edit text, "warning", "may take more: {address_text(at)} {gap_text(gap)}")
+  }
+
+  if found.first_ambiguous_load is some(at) {
+    add_line(
+      edit text,
+      "warning",
+      "may take more: {address_text(at)} may read what looks like a save",
+    )
   }
 
   if found.first_invalid is some(at) {
@@ -67,6 +80,15 @@ table label_of(fate: Fate) -> Label {
   :untouched or :restored(_, _) => :preserves
   :unsure(_)                    => :unsure
   :destroyed(_)                 => :destroys
+}
+
+fn reason_text(reason: Reason) -> Text {
+  match reason {
+    :used(at) => "used at {address_text(at)}"
+    :passed(at, callee) => "passed to {address_text(callee)} at {address_text(at)}"
+    :reachable(at) => "on the stack, where a pointer may read it at {address_text(at)}"
+    :copied(to, at) => "copied to {to.name()}, which is set at {address_text(at)}"
+  }
 }
 
 fn fate_text(fate: Fate) -> Text {

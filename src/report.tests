@@ -8,7 +8,7 @@ fn report_of(source: Str) -> Text {
 test "a signature gives the addresses that support it" {
   expect report_of("f: push r4; li r4, 1; li r2, 1; st r2, [sp+2]; pop r4; addi sp, sp, 1; ret")
     == """
-      0x00000 f
+      0x00000 f()
         preserves  r0 r1 r3 r5-r14  unchanged at every exit
         preserves  r4            saved at 0x00000, restored at 0x00004
         destroys   r2            set at 0x00002
@@ -20,10 +20,10 @@ test "a signature gives the addresses that support it" {
 
 test "an unlisted routine is named by its address, and a listed one by all its names" {
   expect report_of("start:\nreset: call .spin; .spin: word 0") == """
-    0x00000 reset / start
+    0x00000 reset / start()
       exits      never
 
-    0x00001 sub_00001
+    0x00001 sub_00001()
       exits      never
       warning    0x00001 isn't an instruction
       note       it's called, but isn't in the list
@@ -33,7 +33,7 @@ test "an unlisted routine is named by its address, and a listed one by all its n
 
 test "nothing is called preserved across unknown code" {
   expect report_of("f: call 0x999; ret") == """
-    0x00000 f
+    0x00000 f()
       unsure     r0-r14        kept, unless 0x00000 overwrites it
       exits      at 0x00001, with sp probably unchanged
       warning    may overwrite its caller's stack
@@ -46,4 +46,24 @@ test "returns that disagree about sp are reported" {
   text = report_of("f: beq r0, r1, .out; push r0; ret; .out: ret")
   expect text.contains("exits      at 0x00002 0x00003, with sp unknown\n")
   expect text.contains("may take more: 0x00003 is where sp becomes unknown\n")
+}
+
+test "each argument has its reason" {
+  text = report_of("f: add r0, r1, r2; mov r5, r3; call g; ret; g: ld r0, [sp+1]; out r0, 1; ret")
+  expect text.starts_with("""
+    0x00000 f(r1, r2, r3, [sp+1])
+      takes      r1 r2         used at 0x00000
+      takes      r3            copied to r5, which is set at 0x00001
+      takes      [sp+1]        passed to 0x00004 at 0x00002
+    """)
+}
+
+test "a routine that never returns warns of stores that may not be saves" {
+  expect report_of("f: push r4; push r0; mov r0, sp; call g; halt; g: ld r0, [r0+0]; ret")
+    .starts_with("""
+      0x00000 f(r0)
+        takes      r0            on the stack, where a pointer may read it at 0x00003
+        exits      never
+        warning    may take more: 0x00003 may read what looks like a save
+      """)
 }

@@ -27,6 +27,7 @@ pub data Block { first: u32, end: u32 }
 
 pub data Routine {
   address: Address,
+  can_return: Bool,
   steps: List<Step>,
   blocks: List<Block>,
   entry_block: Int,
@@ -104,7 +105,8 @@ fn Code.routine(self, start: Address, edit marks: [Mark]) -> Routine {
 
   for at in addresses { marks[at] = :unseen }
   entry_block = leaders.partition_point(leader => leader < start)
-  Routine { address: start, steps, blocks, entry_block, successors }
+  can_return = @flows.can_return_from(start)
+  Routine { address: start, can_return, steps, blocks, entry_block, successors }
 }
 
 // Marks the routine's instructions, and returns their addresses in order. A block starts wherever

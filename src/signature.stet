@@ -1,6 +1,7 @@
 // Puts together what's been found about each routine.
+import ./arguments { Needs, Reason, arguments_of }
 import ./effects
-import ./places { Place, each_place, register_bits, slot_bits }
+import ./places { Mask, Place, each_place, register_bits, slot_bits }
 import ./processor { Address, Image, sp }
 import ./routines { call_graph, find_routines }
 import ./state { State }
@@ -30,34 +31,40 @@ pub data Exit {
 
 pub data Signature {
   address: Address,
+  arguments: List<(Place, Reason)>,
   exit: Exit?,  // none if it never returns
   gaps: List<(Gap, u32)>,
+  first_ambiguous_load: u32?,
   first_invalid: u32?,
 }
 
 // Returns the signatures of the listed routines and all that they call, in order of address.
 pub fn find_signatures(image: Image, listed: [Address]) -> List<Signature> {
   found = find_routines(image, listed)
-  settled = effects.settle(found, call_graph(found))
-  List.filled_by(found.size, id => signature_of(found[id].address, settled.traces[id]))
+  calls = call_graph(found)
+  settled = effects.settle(found, calls)
+  needs = arguments.settle(found, settled.traces, calls)
+  List.filled_by(found.size, id => signature_of(found[id].address, settled.traces[id], needs[id]))
 }
 
-fn signature_of(address: Address, trace: Trace) -> Signature {
+fn signature_of(address: Address, trace: Trace, needs: Needs) -> Signature {
   Signature {
     address,
-    exit: trace.effect.exit.map(state => exit_of(state, trace)),
+    arguments: arguments_of(needs, trace),
+    exit: trace.effect.exit.map(state => exit_of(state, trace, needs)),
     gaps: trace.gaps,
+    first_ambiguous_load: trace.first_ambiguous_load,
     first_invalid: trace.first_invalid,
   }
 }
 
-fn exit_of(state: State, trace: Trace) -> Exit {
+fn exit_of(state: State, trace: Trace, needs: Needs) -> Exit {
   var places = List<Place>()
   each_place(register_bits, place => places.push(place))
   var stack_change = StackChange.unknown
   if state.top() is some(top) {
     stack_change = if state.registers[sp].is_doubtful() { :probably(top) } else { :exactly(top) }
-    for offset in slots_of_interest(state, trace) {
+    for offset in slots_of_interest(state, needs.places() | trace.copied.places) {
       if offset >= top { places.push(:slot(offset)) }
     }
   }
@@ -70,9 +77,10 @@ fn exit_of(state: State, trace: Trace) -> Exit {
   }
 }
 
-fn slots_of_interest(state: State, trace: Trace) -> List<Int> {
+// The slots that are written, and those among the places that are read.
+fn slots_of_interest(state: State, read: Mask) -> List<Int> {
   var offsets = state.slots.map(slot => slot.offset)
-  each_place(trace.restored.places & slot_bits, place => {
+  each_place(read & slot_bits, place => {
     if place is :slot(offset) { offsets.push_unique(offset) }
   })
 

@@ -61,6 +61,12 @@ pub fn State.put(edit self, place: Place, value: Value) {
   }
 }
 
+// Visits each register but sp, and each slot that has been written.
+pub fn State.each_written(self, visit: fn(Place, Value)) {
+  for number in 0..sp { visit(:register(u8(number)), @registers[number]) }
+  for slot in @slots { visit(:slot(slot.offset), slot.value) }
+}
+
 fn State.position_of(self, offset: Int) -> Int {
   @slots.partition_point(slot => slot.offset > offset)
 }

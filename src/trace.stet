@@ -1,5 +1,6 @@
 // What a walk through one routine found.
-import ./places { Mask, Place, register_bits, sp_bit }
+import ./places { Mask, Place }
+import ./routines { RoutineId }
 import ./state { State, whole_stack }
 
 // All that a caller needs to know about a routine. It only grows while the routines are settling.
@@ -53,7 +54,7 @@ pub fn Effect.join(edit self, other: Effect) -> Bool {
 }
 
 // For each place, the first address at which something was seen to happen to its original value.
-pub type Clues { pub readonly places: Mask = 0, firsts: List<(Mask, u32)> = [] }
+pub type Clues { pub readonly places: Mask = 0, pub readonly firsts: List<(Mask, u32)> = [] }
 
 pub fn Clues.new() -> Clues { Clues {} }
 
@@ -70,11 +71,21 @@ pub fn Clues.address_for(self, place: Place) -> u32? {
 // Something that couldn't be followed.
 pub type Gap = unknown_call | unknown_jump | partial_callee | lost_stack | far_slot
 
+// At a call, one of the callee's places holds a copy of any of these of the caller's.
+pub data Handoff { at: u32, callee: RoutineId, input: Mask, sources: Mask }
+
 pub data Trace {
   effect: Effect = Effect {},
+  used: Clues = Clues(),
+  reachable: Clues = Clues(),  // on the stack, where a load through a pointer may read it
   copied: Clues = Clues(),
   restored: Clues = Clues(),
   doubted: Clues = Clues(),
+  handoffs: List<Handoff> = [],
+
+  // In a routine that never returns, nothing is restored, so a save looks like any other store.
+  // This is the first load that may read one.
+  first_ambiguous_load: u32? = none,
 
   // The first address for each kind of gap.
   gaps: List<(Gap, u32)> = [],

@@ -1,14 +1,20 @@
 // Follows the values in one routine along all its paths, given the effects of those that it calls.
-import ./places { Mask, Place, each_place, named_slots, place_bits }
+import ./places { Mask, Place, each_place, named_slots }
 import ./processor { Register, sp }
-import ./routines { Action, Routine }
+import ./routines { Routine, RoutineId }
 import ./state { State, entry_state, whole_stack }
-import ./trace { Effect, Trace }
+import ./trace { Effect, Handoff, Trace }
 import ./value { Value, computed, computed_bit, doubt_bit }
 import ./worklist { Worklist }
 
 pub fn walk(routine: Routine, effects: [Effect]) -> Trace {
-  var walker = Walker { state: entry_state, trace: Trace {}, at: u32(routine.address) }
+  var walker = Walker {
+    state: entry_state,
+    trace: Trace {},
+    at: u32(routine.address),
+    can_return: routine.can_return,
+  }
+
   var entries = List<State?>.filled(routine.blocks.size, none)
   entries[routine.entry_block] = entry_state
   var work = Worklist.starting_at(routine.entry_block, routine.blocks.size)
@@ -33,7 +39,7 @@ pub fn walk(routine: Routine, effects: [Effect]) -> Trace {
 }
 
 // `at` is the address of the instruction that's being followed.
-type Walker { state: State, trace: Trace, at: u32 }
+type Walker { state: State, trace: Trace, at: u32, can_return: Bool }
 
 // Returns false if the block is cut short, by a call that isn't known to return.
 fn Walker.run_block(edit self, routine: Routine, block: Int, effects: [Effect]) -> Bool {
@@ -46,7 +52,7 @@ fn Walker.run_block(edit self, routine: Routine, block: Int, effects: [Effect]) 
       :add_constant(to, from, amount) => @add_constant(to, from, amount)
       :load(to, base, offset) => @load(to, base, offset)
       :store(from, base, offset) => @store(from, base, offset)
-      :call(callee) => if not @call(effects[callee]) { return false }
+      :call(callee) => if not @call(callee, effects[callee]) { return false }
       :call_unknown => {
         @trace.add_gap(:unknown_call, @at)
         @run_unknown_code()
@@ -69,7 +75,11 @@ fn Walker.check_stack(edit self) {
   @state.expose(whole_stack)
 }
 
-fn Walker.use(edit self, register: Register) { @leak(@state.registers[register]) }
+fn Walker.use(edit self, register: Register) {
+  value = @state.registers[register]
+  @trace.used.add(value.sources(), @at)
+  @leak(value)
+}
 
 // The value goes where it can't be followed.
 fn Walker.leak(edit self, value: Value) {
@@ -164,8 +174,26 @@ fn Walker.store(edit self, from: Register, base: Register, offset: Int) {
 
 fn Walker.load_through_pointer(edit self) {
   @trace.effect.has_loaded = true
-  if @state.exposed is none { return }
-  for slot in @state.slots { @trace.effect.leaked |= slot.value.sources() }
+  exposed = @state.exposed else return
+  var reachable: Mask = 0
+  for slot in @state.slots {
+    sources = slot.value.sources()
+    @trace.effect.leaked |= sources
+    if slot.offset <= exposed or (slot.offset < 0 and @can_return) {
+      reachable |= sources
+    } else if slot.offset < 0 and sources != 0 {
+      @trace.first_ambiguous_load = @trace.first_ambiguous_load else @at
+    }
+  }
+
+  if exposed < whole_stack {
+    for offset in 0..=exposed { reachable |= @state.get(:slot(offset)).sources() }
+  } else if not @trace.effect.is_partial {
+    @trace.add_gap(:far_slot, @at)
+  }
+
+  @trace.effect.leaked |= reachable
+  @trace.reachable.add(reachable, @at)
 }
 
 fn Walker.store_through_pointer(edit self) {
@@ -213,12 +241,20 @@ fn Walker.leave(edit self) {
 }
 
 // Returns false if the callee isn't known to return.
-fn Walker.call(edit self, callee: Effect) -> Bool {
+fn Walker.call(edit self, id: RoutineId, callee: Effect) -> Bool {
   top = @state.top()
   is_blind = top is none or @state.registers[sp].is_doubtful()
   if callee.is_partial { @trace.add_gap(:partial_callee, @at) }
   each_place(callee.leaked, input => {
-    if input.in_caller(top) is some(place) { @leak(@read(place)) }
+    value = @read(input.in_caller(top) else return)
+    @leak(value)
+    if value.sources() == 0 { return }
+    @trace.handoffs.push(Handoff {
+      at: @at,
+      callee: id,
+      input: input.bit(),
+      sources: value.sources(),
+    })
   })
 
   if callee.exit is some(exit) and top is some(offset) { @inherit_exposure(exit, offset) }

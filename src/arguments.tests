@@ -1,0 +1,71 @@
+import /tools/assemble/assembler { assemble }
+import ./signature { find_signatures }
+
+// The arguments of the routine at address 0.
+fn takes(source: Str) -> Text {
+  found = find_signatures(assemble(source).words, [0])[0]
+  found.arguments.map(((place, _)) => place.name()).join(" ")
+}
+
+test "a value that's read before it's written is an argument" {
+  expect takes("li r0, 1; add r0, r0, r1; out r0, 1; ret") == "r1"
+  expect takes("beq r0, r1, .skip; li r2, 1; .skip: out r2, 1; ret") == "r0 r1 r2"
+  expect takes("st r1, [r2+0]; ld r0, [r3+0]; ret") == "r1 r2 r3"
+  expect takes("xor r0, r0, r0; out r0, 1; halt") == ""
+}
+
+test "a slot is named by where it was on entry" {
+  expect takes("push r4; ld r4, [sp+2]; out r4, 1; pop r4; ret") == "[sp+1]"
+  expect takes(
+    "push r14; mov r14, sp; push r0; ld r0, [r14+1]; out r0, 1; mov sp, r14; pop r14; ret"
+  ) == "[sp+0]"
+  expect takes("ld r0, [sp+45]; out r0, 1; ret") == "[sp+45]"
+}
+
+test "a register that's only saved and restored isn't an argument" {
+  source = each(
+    "push r4; li r4, 1; out r4, 1; pop r4; ret",
+    "mov r7, r4; li r4, 1; mov r4, r7; ret",
+    "mov r7, r4; push r7; li r4, 1; pop r7; mov r4, r7; ret",
+    "st r4, [sp+0]; li r4, 1; ld r4, [sp+0]; ret",
+    "call g; ret; g: mov r7, r4; li r4, 1; mov r4, r7; ret",
+    "call save; li r4, 1; jmp restore; save: push r4; ret; restore: pop r4; ret",
+    "f: push r4; in r4, 1; in r0, 1; beq r0, r4, .out; call f; .out: pop r4; ret",
+    "push r4; addi sp, sp, -2; mov r0, sp; call g; addi sp, sp, 2; pop r4; ret; g: ld r0, [r0+0]; ret",
+    "push r4; call g; pop r4; ret; g: mov r0, sp; call h; ret; h: ld r0, [r0-1]; ret",
+    "in r0, 1; sub sp, sp, r0; push r4; li r4, 1; pop r4; ret",
+    "push r4; in r0, 1; callr r0; pop r4; ret",
+    "mov r7, r4; in r0, 1; jr r0",
+  )
+  expect takes(source) == ""
+}
+
+test "a register that's saved and also used is an argument" {
+  expect takes("push r4; out r4, 1; pop r4; ret") == "r4"
+  expect takes("push r4; li r4, 0; pop r4; out r4, 1; ret") == "r4"
+  expect takes("push r4; call g; pop r4; ret; g: ld r0, [sp+0]; out r0, 1; ret") == "r4"
+}
+
+test "a value that's left in another place is an argument, unless it's overwritten" {
+  expect takes("mov r0, r1; ret") == "r1"
+  expect takes("push r2; ret") == "r2"
+  expect takes("call g; ret; g: ld r0, [sp+0]; ret") == "[sp+0]"
+  expect takes("call g; li r0, 0; ret; g: mov r0, r1; ret") == ""
+  expect takes("call g; mov r0, r4; ret; g: push r4; li r4, 1; pop r4; ret") == "r4"
+}
+
+test "a value that a pointer can read from the stack is an argument" {
+  show = "; show: ld r0, [r0+0]; out r0, 1; ret"
+  expect takes(
+    "push r4; push r1; push r2; mov r0, sp; call show; addi sp, sp, 2; pop r4; ret" + show
+  ) == "r1 r2"
+  expect takes("addi r0, sp, 1; call show; ret" + show) == "[sp+0] [sp+1]"
+  expect takes(
+    "push r1; call g; pop r1; ret; g: push r1; mov r0, sp; call show; addi sp, sp, 1; ret" + show
+  ) == "r1"
+}
+
+test "arguments pass around a cycle of calls" {
+  expect takes("f: mov r1, r2; mov r2, r3; call g; ret; g: out r1, 1; jmp f") == "r2 r3"
+  expect takes("f: in r0, 1; in r1, 1; beq r0, r1, .out; call f; .out: ret") == ""
+}
