@@ -2,6 +2,7 @@
 import graph { Graph }
 import ./places { Mask, Place, each_place, register_bits, slot_bits }
 import ./processor { Address }
+import ./results { Demand }
 import ./routines { Routine }
 import ./trace { Trace }
 import ./worklist { Worklist }
@@ -77,12 +78,13 @@ fn Needs.add_possible(edit self, places: Mask, reason: Reason) {
 }
 
 // Returns all of a routine's arguments in order: what it needs, and what it leaves in some other
-// place, unless that's left over from a save.
-pub fn arguments_of(needs: Needs, trace: Trace) -> List<(Place, Reason)> {
+// place. A copy that may be left over from a save counts only if a caller uses it.
+pub fn arguments_of(needs: Needs, trace: Trace, demand: Demand) -> List<(Place, Reason)> {
   var all = copy needs
   if trace.effect.exit is some(exit) {
     exit.each_written((place, value) => {
-      sources = value.sources() & ~place.bit() & not_saves(trace)
+      var sources = value.sources() & ~place.bit()
+      if demand.call_that_uses(place) is none { sources &= not_saves(trace) }
       all.add_certain(sources, :copied(place, value.set_at))
     })
   }

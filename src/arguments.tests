@@ -69,3 +69,10 @@ test "arguments pass around a cycle of calls" {
   expect takes("f: mov r1, r2; mov r2, r3; call g; ret; g: out r1, 1; jmp f") == "r2 r3"
   expect takes("f: in r0, 1; in r1, 1; beq r0, r1, .out; call f; .out: ret") == ""
 }
+
+test "a saved register is an argument if a caller uses a copy of it" {
+  callee = "f: push r4; mov r0, r4; li r4, 1; pop r4; ret; "
+  for (caller, count) in [("call f; out r0, 1; halt", 1), ("call f; out r4, 1; halt", 0)] {
+    expect find_signatures(assemble(callee + caller).words, [5])[0].arguments.size == count
+  }
+}

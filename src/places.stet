@@ -47,6 +47,52 @@ pub fn Place.name(self) -> Text {
   }
 }
 
+// A set of any places. The slots that have no bit are listed in order.
+pub type PlaceSet { mask: Mask = 0, other_slots: List<Int> = [] }
+
+pub fn PlaceSet.new() -> PlaceSet { PlaceSet {} }
+
+pub fn PlaceSet.has(self, place: Place) -> Bool {
+  :slot(offset) = place else return @mask & place.bit() != 0
+  @mask & place.bit() != 0 or @other_slots.get(@position_of(offset)) == offset
+}
+
+// Returns whether the place is new.
+pub fn PlaceSet.add(edit self, place: Place) -> ignorable Bool {
+  if @has(place) { return false }
+  @mask |= place.bit()
+  if place.bit() == 0 and place is :slot(offset) {
+    @other_slots.insert(@position_of(offset), offset)
+  }
+
+  true
+}
+
+// Returns whether the place was there.
+pub fn PlaceSet.remove(edit self, place: Place) -> ignorable Bool {
+  if not @has(place) { return false }
+  @mask &= ~place.bit()
+  if place.bit() == 0 and place is :slot(offset) { _ = @other_slots.remove(@position_of(offset)) }
+  true
+}
+
+// Returns whether any of them is new.
+pub fn PlaceSet.add_all(edit self, other: PlaceSet) -> ignorable Bool {
+  var has_grown = other.mask & ~@mask != 0
+  @mask |= other.mask
+  for offset in other.other_slots { has_grown |= @add(:slot(offset)) }
+  has_grown
+}
+
+pub fn PlaceSet.remove_slots_below(edit self, top: Int) {
+  @other_slots.remove_range(0, @position_of(top))
+  for offset in 0..min(top, named_slots) { @mask &= ~Place.slot(offset).bit() }
+}
+
+fn PlaceSet.position_of(self, offset: Int) -> Int {
+  @other_slots.partition_point(other => other < offset)
+}
+
 // No two places share a bit, so nothing that's learned about one is put down to another.
 pub proof fn bits_are_distinct(first: Place, second: Place) {
   claim if first != second { first.bit() & second.bit() == 0 }

@@ -27,7 +27,9 @@ fn add_signature(edit text: Text, found: Signature, entries: [Entry]) {
   names = entries.map(entry => entry.name).filter(name => not name.is_empty())
   name = if names.is_empty() { "sub_{found.address.hex(5)}" } else { names.join(" / ") }
   taken = found.arguments.map(((place, _)) => place.name()).join(", ")
-  text.add("{address_text(found.address)} {name}({taken})\n")
+  given = found.results().map(place => place.name()).join(", ")
+  text.add("{address_text(found.address)} {name}({taken})")
+  text.add(if given.is_empty() { "\n" } else { " -> {given}\n" })
   for reason, rows in found.arguments.group_by(((_, reason)) => reason) {
     add_row(edit text, "takes", rows.map(((place, _)) => place), reason_text(reason))
   }
@@ -54,6 +56,12 @@ fn add_signature(edit text: Text, found: Signature, entries: [Entry]) {
     add_line(edit text, "warning", "{address_text(at)} isn't an instruction")
   }
 
+  if not found.has_caller
+      and found.exit is some(exit)
+      and exit.fates.any(((_, fate)) => fate is :destroyed(_)) {
+    add_line(edit text, "note", "no caller was found, so what it destroys may be a result")
+  }
+
   if entries.is_empty() {
     add_line(edit text, "note", "it's called, but isn't in the list")
   }
@@ -74,10 +82,11 @@ fn add_exit(edit text: Text, exit: Exit) {
   }
 }
 
-type Label = preserves | unsure | destroys
+type Label = returns | preserves | unsure | destroys
 
 table label_of(fate: Fate) -> Label {
   :untouched or :restored(_, _) => :preserves
+  :returned(_, _, _)            => :returns
   :unsure(_)                    => :unsure
   :destroyed(_)                 => :destroys
 }
@@ -98,6 +107,10 @@ fn fate_text(fate: Fate) -> Text {
       "saved at {address_text(saved_at)}, restored at {address_text(restored_at)}"
     :unsure(some(at)) => "kept, unless {address_text(at)} overwrites it"
     :unsure(none) => "kept, unless it's overwritten unseen"
+    :returned(set_at, call_at, is_sometimes_unchanged) => {
+      paths = if is_sometimes_unchanged { " on some paths" } else { "" }
+      "set at {address_text(set_at)}{paths}, used after the call at {address_text(call_at)}"
+    }
     :destroyed(set_at) => "set at {address_text(set_at)}"
   }
 }

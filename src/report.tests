@@ -14,6 +14,7 @@ test "a signature gives the addresses that support it" {
         destroys   r2            set at 0x00002
         destroys   [sp+1]        set at 0x00003
         exits      at 0x00006, with sp 1 word higher
+        note       no caller was found, so what it destroys may be a result
 
       """
 }
@@ -66,4 +67,15 @@ test "a routine that never returns warns of stores that may not be saves" {
         exits      never
         warning    may take more: 0x00003 may read what looks like a save
       """)
+}
+
+test "a result names the call after which it's used" {
+  text =
+    report_of("f: call g; add r0, r0, r1; halt; g: li r0, 0; beq r2, r0, .out; li r1, 1; .out: ret")
+  expect text.contains("""
+    0x00003 g(r2) -> r0, r1
+      takes      r2            used at 0x00004
+      returns    r0            set at 0x00003, used after the call at 0x00000
+      returns    r1            set at 0x00005 on some paths, used after the call at 0x00000
+    """)
 }

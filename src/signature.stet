@@ -3,6 +3,7 @@ import ./arguments { Needs, Reason, arguments_of }
 import ./effects
 import ./places { Mask, Place, each_place, register_bits, slot_bits }
 import ./processor { Address, Image, sp }
+import ./results { Demand }
 import ./routines { call_graph, find_routines }
 import ./state { State }
 import ./trace { Gap, Trace }
@@ -13,6 +14,7 @@ pub type Fate =
   | untouched
   | restored(saved_at: u32, restored_at: u32)
   | unsure(doubted_at: u32?)
+  | returned(set_at: u32, call_at: u32, is_sometimes_unchanged: Bool)
   | destroyed(set_at: u32)
 
 pub fn Fate.is_preserved(self) -> Bool { self is :untouched | :restored(_, _) }
@@ -31,6 +33,7 @@ pub data Exit {
 
 pub data Signature {
   address: Address,
+  has_caller: Bool,  // other than itself
   arguments: List<(Place, Reason)>,
   exit: Exit?,  // none if it never returns
   gaps: List<(Gap, u32)>,
@@ -44,21 +47,27 @@ pub fn find_signatures(image: Image, listed: [Address]) -> List<Signature> {
   calls = call_graph(found)
   settled = effects.settle(found, calls)
   needs = arguments.settle(found, settled.traces, calls)
-  List.filled_by(found.size, id => signature_of(found[id].address, settled.traces[id], needs[id]))
+  demands = results.settle(found, settled, needs, calls)
+  callers = calls.reversed()
+  List.filled_by(found.size, id => {
+    trace = settled.traces[id]
+    Signature {
+      address: found[id].address,
+      has_caller: callers.successors(id).any(caller => caller != id),
+      arguments: arguments_of(needs[id], trace, demands[id]),
+      exit: if trace.effect.exit is some(state) {
+        exit_of(state, trace, needs[id], demands[id])
+      } else {
+        none
+      },
+      gaps: trace.gaps,
+      first_ambiguous_load: trace.first_ambiguous_load,
+      first_invalid: trace.first_invalid,
+    }
+  })
 }
 
-fn signature_of(address: Address, trace: Trace, needs: Needs) -> Signature {
-  Signature {
-    address,
-    arguments: arguments_of(needs, trace),
-    exit: trace.effect.exit.map(state => exit_of(state, trace, needs)),
-    gaps: trace.gaps,
-    first_ambiguous_load: trace.first_ambiguous_load,
-    first_invalid: trace.first_invalid,
-  }
-}
-
-fn exit_of(state: State, trace: Trace, needs: Needs) -> Exit {
+fn exit_of(state: State, trace: Trace, needs: Needs, demand: Demand) -> Exit {
   var places = List<Place>()
   each_place(register_bits, place => places.push(place))
   var stack_change = StackChange.unknown
@@ -72,7 +81,7 @@ fn exit_of(state: State, trace: Trace, needs: Needs) -> Exit {
   Exit {
     addresses: trace.returns,
     stack_change,
-    fates: places.map(place => (place, fate_of(place, state.get(place), trace))),
+    fates: places.map(place => (place, fate_of(place, state.get(place), trace, demand))),
     may_overwrite_caller: state.doubts_caller,
   }
 }
@@ -87,12 +96,21 @@ fn slots_of_interest(state: State, read: Mask) -> List<Int> {
   offsets.sorted()
 }
 
-fn fate_of(place: Place, value: Value, trace: Trace) -> Fate {
-  if not value.seems_original(place) { return :destroyed(value.set_at) }
+fn fate_of(place: Place, value: Value, trace: Trace, demand: Demand) -> Fate {
+  if not value.seems_original(place) {
+    call_at = demand.call_that_uses(place) else return :destroyed(value.set_at)
+    return :returned(value.set_at, call_at, value.sources() & place.bit() != 0)
+  }
+
   if value.is_doubtful() { return :unsure(trace.doubted.address_for(place)) }
 
   match (trace.copied.address_for(place), trace.restored.address_for(place)) {
     (some(saved_at), some(restored_at)) => :restored(saved_at, restored_at)
     else => :untouched
   }
+}
+
+pub fn Signature.results(self) -> List<Place> {
+  exit = @exit else return []
+  exit.fates.filter_map(((place, fate)) => if fate is :returned(_, _, _) { place } else { none })
 }

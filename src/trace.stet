@@ -1,5 +1,5 @@
 // What a walk through one routine found.
-import ./places { Mask, Place }
+import ./places { Mask, Place, PlaceSet }
 import ./routines { RoutineId }
 import ./state { State, whole_stack }
 
@@ -16,6 +16,9 @@ pub data Effect {
 
   // The places whose values are copied back into them, on some path.
   restored: Mask = 0,
+
+  // The caller's slots that it or its callees write, even if they're then restored.
+  written_slots: Mask = 0,
 
   has_loaded: Bool = false,  // through a pointer
   is_partial: Bool = false,  // Some of what it does couldn't be followed.
@@ -44,13 +47,14 @@ pub fn Effect.add_exit(edit self, state: State) -> Bool {
 
 // Returns whether the effect grew.
 pub fn Effect.join(edit self, other: Effect) -> Bool {
-  before = (@leaked, @restored, @has_loaded, @is_partial)
+  before = (@leaked, @restored, @written_slots, @has_loaded, @is_partial)
   @leaked |= other.leaked
   @restored |= other.restored
+  @written_slots |= other.written_slots
   @has_loaded |= other.has_loaded
   @is_partial |= other.is_partial
   has_exit_grown = other.exit is some(state) and @add_exit(state)
-  has_exit_grown or before != (@leaked, @restored, @has_loaded, @is_partial)
+  has_exit_grown or before != (@leaked, @restored, @written_slots, @has_loaded, @is_partial)
 }
 
 // For each place, the first address at which something was seen to happen to its original value.
@@ -82,6 +86,13 @@ pub data Trace {
   restored: Clues = Clues(),
   doubted: Clues = Clues(),
   handoffs: List<Handoff> = [],
+
+  // By step: the slot that a load or a store reaches, or where sp points at a call, if that's
+  // known.
+  slot_of_step: List<i32?> = [],
+
+  // By step: the slots that it may read through a pointer.
+  pointer_reads: Map<Int, PlaceSet> = Map(),
 
   // In a routine that never returns, nothing is restored, so a save looks like any other store.
   // This is the first load that may read one.

@@ -1,5 +1,5 @@
 // Follows the values in one routine along all its paths, given the effects of those that it calls.
-import ./places { Mask, Place, each_place, named_slots }
+import ./places { Mask, Place, PlaceSet, each_place, named_slots, slot_bits }
 import ./processor { Register, sp }
 import ./routines { Routine, RoutineId }
 import ./state { State, entry_state, whole_stack }
@@ -10,7 +10,7 @@ import ./worklist { Worklist }
 pub fn walk(routine: Routine, effects: [Effect]) -> Trace {
   var walker = Walker {
     state: entry_state,
-    trace: Trace {},
+    trace: Trace { slot_of_step: List.filled(routine.steps.size, none) },
     at: u32(routine.address),
     can_return: routine.can_return,
   }
@@ -38,12 +38,20 @@ pub fn walk(routine: Routine, effects: [Effect]) -> Trace {
   take walker.trace
 }
 
-// `at` is the address of the instruction that's being followed.
-type Walker { state: State, trace: Trace, at: u32, can_return: Bool }
+type Walker {
+  state: State,
+  trace: Trace,
+  can_return: Bool,
+
+  // The step that's being followed, and its instruction's address.
+  step: Int = 0,
+  at: u32,
+}
 
 // Returns false if the block is cut short, by a call that isn't known to return.
 fn Walker.run_block(edit self, routine: Routine, block: Int, effects: [Effect]) -> Bool {
-  for step in routine.steps_of(block) {
+  for index, step in routine.steps_of(block) {
+    @step = routine.blocks[block].first + index
     @at = step.at
     @check_stack()
     match step.action {
@@ -101,6 +109,7 @@ fn Walker.read_to_copy(edit self, place: Place) -> Value {
 fn Walker.write(edit self, place: Place, value: Value) {
   // A pointer could read the address back, unseen.
   if place is :slot(_) and value.stack_offset() is some(offset) { @state.expose(offset) }
+  @trace.effect.written_slots |= place.bit() & slot_bits
   @state.put(place, value.written(place, @at))
 }
 
@@ -134,13 +143,15 @@ fn Walker.add_constant(edit self, to: Register, from: Register, amount: Int) {
   }
 }
 
-// The slot at an offset from a register, if that holds a known stack address.
-fn Walker.slot_at(self, base: Register, offset: Int) -> Int? {
-  (try @state.registers[base].plus(offset)).stack_offset()
+// Finds and records the slot that this step reaches, if its base holds a known stack address.
+fn Walker.locate(edit self, base: Register, offset: Int) -> Int? {
+  address = @state.registers[base].plus(offset)
+  @trace.slot_of_step[@step] = address?.offset
+  address?.stack_offset()
 }
 
 fn Walker.load(edit self, to: Register, base: Register, offset: Int) {
-  slot = @slot_at(base, offset) else {
+  slot = @locate(base, offset) else {
     @use(base)
     @load_through_pointer()
     @write(:register(to), computed)
@@ -158,7 +169,7 @@ fn Walker.load(edit self, to: Register, base: Register, offset: Int) {
 }
 
 fn Walker.store(edit self, from: Register, base: Register, offset: Int) {
-  slot = @slot_at(base, offset) else {
+  slot = @locate(base, offset) else {
     @use(base)
 
     // With sp unknown, this may well be a save, so it isn't counted as a use.
@@ -175,12 +186,13 @@ fn Walker.store(edit self, from: Register, base: Register, offset: Int) {
 fn Walker.load_through_pointer(edit self) {
   @trace.effect.has_loaded = true
   exposed = @state.exposed else return
-  var reachable: Mask = 0
+  var reachable: Mask = 0, slots = PlaceSet()
   for slot in @state.slots {
     sources = slot.value.sources()
     @trace.effect.leaked |= sources
     if slot.offset <= exposed or (slot.offset < 0 and @can_return) {
       reachable |= sources
+      slots.add(:slot(slot.offset))
     } else if slot.offset < 0 and sources != 0 {
       @trace.first_ambiguous_load = @trace.first_ambiguous_load else @at
     }
@@ -194,6 +206,7 @@ fn Walker.load_through_pointer(edit self) {
 
   @trace.effect.leaked |= reachable
   @trace.reachable.add(reachable, @at)
+  @trace.pointer_reads[@step] = slots
 }
 
 fn Walker.store_through_pointer(edit self) {
@@ -242,7 +255,7 @@ fn Walker.leave(edit self) {
 
 // Returns false if the callee isn't known to return.
 fn Walker.call(edit self, id: RoutineId, callee: Effect) -> Bool {
-  top = @state.top()
+  top = @locate(sp, 0)
   is_blind = top is none or @state.registers[sp].is_doubtful()
   if callee.is_partial { @trace.add_gap(:partial_callee, @at) }
   each_place(callee.leaked, input => {
@@ -293,6 +306,10 @@ fn Walker.take_outputs(edit self, exit: State, callee: Effect) {
       outputs.push((own, @output(place, slot.value, callee.restored)))
     }
   }
+
+  each_place(callee.written_slots, slot => {
+    @trace.effect.written_slots |= (slot.in_caller(top) else return).bit()
+  })
 
   @write(:register(sp), @output(:register(sp), exit.registers[sp], 0))
   if top is some(before) {

@@ -24,6 +24,14 @@ pub fn Worklist.starting_at(first: Size, count: Size) -> Worklist {
   }
 }
 
+// One group, which is swept from the last item to the first.
+pub fn Worklist.backward(count: Size) -> Worklist {
+  order = List.filled_by(count, position => u32(count - 1 - position))
+  var due = BitSet.new()
+  _ = due.add_range(0, count)
+  Worklist { rank: order, order, group_end: List.filled(count, u32(count)), due }
+}
+
 // Each group is a cycle of the graph, or a node that's on none, and comes after all that it leads
 // to. So a node that's on no cycle is visited once.
 pub fn Worklist.leaves_first(edges: Graph) -> Worklist {

@@ -1,0 +1,47 @@
+import /tools/assemble/assembler { assemble }
+import ./function_list
+import ./signature { find_signatures }
+
+// The results of the routine at address 0.
+fn returns(source: Str) -> Text {
+  firmware = assemble(source)
+  entries = function_list.parse(firmware.function_list, firmware.words.size)
+  found = find_signatures(firmware.words, entries.map(entry => entry.address))[0]
+  found.results().map(place => place.name()).join(" ")
+}
+
+const sets_three = "f: li r0, 0; li r1, 1; li r2, 2; ret; "
+
+test "a changed register is a result only if some caller uses it" {
+  expect returns(sets_three) == ""
+  expect returns(sets_three + "a: call f; out r1, 1; out r5, 1; ret") == "r1"
+  expect returns(sets_three + "a: call f; out r1, 1; ret; b: call f; out r2, 1; ret") == "r1 r2"
+  expect returns(sets_three + "a: call f; li r1, 1; out r1, 1; ret") == ""
+  expect returns(sets_three + "a: out r2, 1; call f; jmp a") == "r2"
+}
+
+test "a copy or a save is a use only if it's used in turn" {
+  expect returns(sets_three + "a: call f; mov r5, r0; push r1; pop r1; ret") == ""
+  expect returns(sets_three + "a: call f; push r1; call f; pop r5; out r5, 1; ret") == "r1"
+  expect returns(sets_three + "a: call f; call g; ret; g: push r1; li r1, 0; pop r1; ret") == ""
+}
+
+test "a result may be passed to another routine, or handed up to the caller's caller" {
+  expect returns(sets_three + "a: call f; call g; ret; g: out r2, 1; ret") == "r2"
+  expect returns(sets_three + "a: call f; call g; out r7, 1; ret; g: mov r7, r0; ret") == "r0"
+  expect returns(sets_three + "wrapper: jmp f; a: call wrapper; out r0, 1; ret") == "r0"
+  expect returns(sets_three + "a: call f; push r2; mov r0, sp; call g; halt; g: ld r0, [r0+0]; ret")
+    == "r2"
+}
+
+test "a result may be on the stack" {
+  expect returns("f: st r0, [sp+0]; st r0, [sp+1]; ret; a: call f; ld r1, [sp+1]; out r1, 1; ret")
+    == "[sp+1]"
+  expect returns("f: push r0; push r0; ret; a: call f; pop r1; pop r2; out r1, 1; ret") == "[sp-2]"
+}
+
+test "results pass around a cycle of calls" {
+  expect returns(
+    "f: li r0, 0; li r1, 0; li r2, 0; beq r5, r6, .out; call g; mov r0, r1; .out: ret; g: jmp f; a: call g; out r0, 1; halt"
+  ) == "r0 r1"
+}
