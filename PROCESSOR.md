@@ -7,8 +7,9 @@ Platen is an invented 32-bit controller. Every address counts words, not bytes.
 - **Data** is in a separate memory of 2^32 words, which holds the stack. The stack grows downward.
 - **Registers** are `r0` to `r14`, and `sp`, which is number 15. There are no flags.
 - **Return addresses** are kept inside the processor, so `call` and `ret` don't move `sp`. When a
-  routine starts, `[sp+0]` is the last word that its caller pushed. A call or a return may overwrite
-  any word below `sp`.
+  routine starts, `[sp+0]` is the last word that its caller pushed.
+- **Interrupts** may overwrite any word below `sp`, between any two instructions. They change nothing
+  else.
 
 ## Instructions
 
@@ -32,7 +33,7 @@ flash does. Arithmetic wraps around, and so do code addresses.
 | 26, 27 | `shl`, `shr` `a, b, c` | a = b shifted by the low five bits of c, filling with zeros |
 | 30 | `ld a, [b+n]` | a = the word at b + n |
 | 31 | `st a, [b+n]` | The word at b + n = a |
-| 32 | `push a` | `st a, [sp-1]`, and then `addi sp, sp, -1` |
+| 32 | `push a` | `addi sp, sp, -1`, and then `st a, [sp+0]` |
 | 33 | `pop a` | `ld a, [sp+0]`, and then `addi sp, sp, 1` |
 | 34 | `in a, n` | a = a word from device n |
 | 35 | `out a, n` | Sends a to device n |

@@ -14,6 +14,10 @@ test "a value that's read before it's written is an argument" {
   expect takes("xor r0, r0, r0; out r0, 1; halt") == ""
 }
 
+test "a word that's left below sp is lost, so it isn't an argument" {
+  expect takes("push r3; addi sp, sp, 1; ld r0, [sp-1]; out r0, 1; ret") == ""
+}
+
 test "a slot is named by where it was on entry" {
   expect takes("push r4; ld r4, [sp+2]; out r4, 1; pop r4; ret") == "[sp+1]"
   expect takes(

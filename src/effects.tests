@@ -40,7 +40,7 @@ test "one path that changes a register is enough" {
     "push r4; st r0, [sp+0]; pop r4; ret",
     "push r4; call g; pop r4; ret; g: st r0, [sp+0]; ret",
     "push r4; call g; addi sp, sp, -1; pop r4; ret; g: addi sp, sp, 1; ret",
-    "st r4, [sp-1]; call g; ld r4, [sp-1]; ret; g: ret",
+    "st r4, [sp-1]; ld r4, [sp-1]; ret",
     "f: beq r0, r1, .out; call g; .out: ret; g: call f; li r4, 1; ret",
     "push r4; .more: push r0; bne r0, r1, .more; pop r4; ret",
   )

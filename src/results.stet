@@ -67,7 +67,8 @@ fn Search.visit(edit self, id: Int) {
 fn Search.step_back(edit self, id: Int, index: Int, edit live: PlaceSet) {
   step = @routines[id].steps[index]
   trace = @settled.traces[id]
-  slot = trace.slot_of_step[index].map(offset => Int(offset))
+  top = trace.sites[index].top.map(offset => Int(offset))
+  slot = trace.sites[index].slot.map(offset => Int(offset))
   match step.action {
     :use(register) => live.add(:register(register))
     :set(register) => live.remove(:register(register))
@@ -82,12 +83,13 @@ fn Search.step_back(edit self, id: Int, index: Int, edit live: PlaceSet) {
       if slot is not some(offset) or live.remove(:slot(offset)) { live.add(:register(from)) }
       live.add(:register(base))
     }
-    :call(callee) => @call_back(callee, step.at, slot, edit live)
+    :call(callee) => @call_back(callee, step.at, top, edit live)
     :call_unknown | :invalid => {}
     :leave | :jump_to_unknown => live.add_all(@demands[id].places)
   }
 
   if trace.pointer_reads.get(index) is some(places) { live.add_all(places) }
+  if top is some(offset) { live.remove_slots_below(offset) }
 }
 
 // Returns whether the value that's written is used. sp's always is.
@@ -103,8 +105,6 @@ fn Search.call_back(edit self, callee: RoutineId, at: u32, top: Int?, edit live:
     exit.each_written((output, value) => {
       if output.in_caller(top) is some(place) and live.remove(place) { inputs |= value.sources() }
     })
-
-    if top is some(offset) { live.remove_slots_below(offset + max(exit.top() else 0, 0)) }
   } else {
     live = PlaceSet()
   }
@@ -130,7 +130,6 @@ fn Demand.add_uses(
 
   // A slot that the routine restores may be a result of one of its own callees.
   each_place(effect.written_slots, output => {
-    if output is :slot(offset) and offset < (exit.top() else offset) { return }
     if live.has(output.in_caller(top) else return) { has_grown |= @places.add(output) }
   })
 

@@ -169,8 +169,8 @@ fn Code.each_action(self, instruction: Instruction, add: fn(Action)) {
     :load => add(:load(a, b, n))
     :store => add(:store(a, b, n))
     :push => {
-      add(:store(a, sp, -1))
       add(:add_constant(sp, sp, -1))
+      add(:store(a, sp, 0))
     }
     :pop => {
       add(:load(a, sp, 0))

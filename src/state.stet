@@ -76,7 +76,8 @@ fn State.unwritten(self, offset: Int) -> Value {
   if @doubts_caller { Value { origins: value.origins | doubt_bit } } else { value }
 }
 
-// Forgets what's below `top`, as a call at this address may overwrite it.
+// Forgets what's below `top`, which an interrupt may overwrite once the instruction at `at` has
+// run.
 pub fn State.discard_below(edit self, top: Int, at: u32) {
   @slots.truncate(@position_of(top - 1))
   for offset in reverse 0..min(top, named_slots) {

@@ -47,7 +47,7 @@ test "a store through a pointer puts only exposed frames in doubt" {
   expect offsets.all(offset => state.get(:slot(offset)).is_doubtful())
 }
 
-test "a call discards what's below sp, even the caller's slots" {
+test "what's below sp is discarded, even the caller's slots" {
   var state = state_with([(:slot(-1), r4), (:slot(1), r4)])
   state.discard_below(1, 7)
   expect state.get(:slot(-1)) == computed

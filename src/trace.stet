@@ -30,7 +30,7 @@ pub fn Effect.add_exit(edit self, state: State) -> Bool {
   var exit = @exit.take() else state
   if not has_grown { has_grown = exit.join(state) }
 
-  // A return overwrites what's below sp, and that could now be anything.
+  // An interrupt overwrites what's below sp, and that could now be anything.
   if exit.top() is none {
     exit.expose(whole_stack)
     _ = exit.store_through_pointer()
@@ -78,6 +78,9 @@ pub type Gap = unknown_call | unknown_jump | partial_callee | lost_stack | far_s
 // At a call, one of the callee's places holds a copy of any of these of the caller's.
 pub data Handoff { at: u32, callee: RoutineId, input: Mask, sources: Mask }
 
+// Where sp points before a step, and the slot that a load or a store reaches, if they're known.
+pub data Site { top: i32? = none, slot: i32? = none }
+
 pub data Trace {
   effect: Effect = Effect {},
   used: Clues = Clues(),
@@ -87,9 +90,7 @@ pub data Trace {
   doubted: Clues = Clues(),
   handoffs: List<Handoff> = [],
 
-  // By step: the slot that a load or a store reaches, or where sp points at a call, if that's
-  // known.
-  slot_of_step: List<i32?> = [],
+  sites: List<Site> = [],  // by step
 
   // By step: the slots that it may read through a pointer.
   pointer_reads: Map<Int, PlaceSet> = Map(),

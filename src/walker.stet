@@ -3,14 +3,14 @@ import ./places { Mask, Place, PlaceSet, each_place, named_slots, slot_bits }
 import ./processor { Register, sp }
 import ./routines { Routine, RoutineId }
 import ./state { State, entry_state, whole_stack }
-import ./trace { Effect, Handoff, Trace }
+import ./trace { Effect, Handoff, Site, Trace }
 import ./value { Value, computed, computed_bit, doubt_bit }
 import ./worklist { Worklist }
 
 pub fn walk(routine: Routine, effects: [Effect]) -> Trace {
   var walker = Walker {
     state: entry_state,
-    trace: Trace { slot_of_step: List.filled(routine.steps.size, none) },
+    trace: Trace { sites: List.filled(routine.steps.size, Site {}) },
     at: u32(routine.address),
     can_return: routine.can_return,
   }
@@ -53,6 +53,7 @@ fn Walker.run_block(edit self, routine: Routine, block: Int, effects: [Effect]) 
   for index, step in routine.steps_of(block) {
     @step = routine.blocks[block].first + index
     @at = step.at
+    @trace.sites[@step].top = @state.top().map(top => i32(top))
     @check_stack()
     match step.action {
       :use(register) => @use(register)
@@ -76,11 +77,10 @@ fn Walker.run_block(edit self, routine: Routine, block: Int, effects: [Effect]) 
   true
 }
 
-// Once sp is unknown, a push or a pointer that's made from it could reach any frame.
+// While sp is unknown or in doubt, a push or an interrupt could overwrite any frame.
 fn Walker.check_stack(edit self) {
-  if @state.top() is not none { return }
-  @trace.add_gap(:lost_stack, @at)
-  @state.expose(whole_stack)
+  if @state.top() is none { @trace.add_gap(:lost_stack, @at) }
+  if @state.top() is none or @state.registers[sp].is_doubtful() { @store_anywhere() }
 }
 
 fn Walker.use(edit self, register: Register) {
@@ -111,6 +111,9 @@ fn Walker.write(edit self, place: Place, value: Value) {
   if place is :slot(_) and value.stack_offset() is some(offset) { @state.expose(offset) }
   @trace.effect.written_slots |= place.bit() & slot_bits
   @state.put(place, value.written(place, @at))
+  if place is :register(processor.sp) | :slot(_) and @state.top() is some(top) {
+    @state.discard_below(top, @at)
+  }
 }
 
 // Writes a value that came from some other place.
@@ -146,7 +149,7 @@ fn Walker.add_constant(edit self, to: Register, from: Register, amount: Int) {
 // Finds and records the slot that this step reaches, if its base holds a known stack address.
 fn Walker.locate(edit self, base: Register, offset: Int) -> Int? {
   address = @state.registers[base].plus(offset)
-  @trace.slot_of_step[@step] = address?.offset
+  @trace.sites[@step].slot = address?.offset
   address?.stack_offset()
 }
 
@@ -220,7 +223,6 @@ fn Walker.store_anywhere(edit self) {
 
 // Unknown code is guessed to change nothing, and everything is then in doubt.
 fn Walker.run_unknown_code(edit self) {
-  if @state.top() is some(top) { @state.discard_below(top, @at) }
   @store_anywhere()
   @load_through_pointer()
   for edit value in @state.registers {
@@ -255,8 +257,7 @@ fn Walker.leave(edit self) {
 
 // Returns false if the callee isn't known to return.
 fn Walker.call(edit self, id: RoutineId, callee: Effect) -> Bool {
-  top = @locate(sp, 0)
-  is_blind = top is none or @state.registers[sp].is_doubtful()
+  top = @state.top()
   if callee.is_partial { @trace.add_gap(:partial_callee, @at) }
   each_place(callee.leaked, input => {
     value = @read(input.in_caller(top) else return)
@@ -275,10 +276,9 @@ fn Walker.call(edit self, id: RoutineId, callee: Effect) -> Bool {
   exit = callee.exit else return false
 
   // The callee's stores may come before it reads a slot, or after it writes one.
-  if is_blind { @state.expose(whole_stack) }
-  if is_blind or exit.has_stored { @store_through_pointer() }
+  if exit.has_stored { @store_through_pointer() }
   @take_outputs(exit, callee)
-  if is_blind or exit.has_stored { @store_through_pointer() }
+  if exit.has_stored { @store_through_pointer() }
   true
 }
 
@@ -312,10 +312,6 @@ fn Walker.take_outputs(edit self, exit: State, callee: Effect) {
   })
 
   @write(:register(sp), @output(:register(sp), exit.registers[sp], 0))
-  if top is some(before) {
-    @state.discard_below(max(before, @state.top() else before), @at)
-  }
-
   for (place, value) in outputs { @write(place, value) }
 }
 

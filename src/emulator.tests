@@ -1,0 +1,190 @@
+// Runs a routine as PROCESSOR.md says, sharing no code with the analysis. Branches are taken at
+// random, since a signature speaks of every path.
+import random
+import ./places { Place }
+
+// Where the run started, and where the pointers that it's given point.
+const first_sp: u32 = 0x4000_0000
+const heap: u32 = 0x1000_0000
+
+// A pointer that was made from sp, by the call that has this number, when it had this value.
+type Lineage { call: Int, first_value: u32? }
+
+// `origin` is the place that the word is an exact copy of.
+type Word { value: u32, origin: Place? = none, lineage: Lineage? = none }
+
+// A tail call has nowhere to return to.
+type Call { number: Int, start: Int, return_to: Int?, entry_sp: u32 }
+
+pub type Run {
+  rng: random.Rng,
+  registers: List<Word>,
+  memory: Map<u32, Word>,
+  writers: Map<u32, Int> = Map(),  // the call that last stored to each word through sp
+  calls: List<Call>,
+  call_count: Int = 0,
+  pub readonly used: Set<Place> = Set(),
+  pub readonly has_returned: Bool = false,
+}
+
+fn first_word(place: Place) -> Word {
+  index = match place {
+    :register(number) => Int(number)
+    :slot(offset) => 16 + offset
+  }
+
+  Word { value: heap + u32(index) * 0x1000, origin: place }
+}
+
+// Stops early if the run is long, leaves the image or breaks an assumption about pointers.
+pub fn run(image: [u32], routine_starts: [Int], start: Int, seed: u64) -> Run {
+  var machine = Run {
+    rng: random.new(seed),
+    registers: List.filled_by(15, number => first_word(:register(u8(number))))
+      + [Word { value: first_sp }],
+    memory: Map.of_pairs(
+      List.filled_by(56, offset => (first_sp + u32(offset), first_word(:slot(offset))))
+    ),
+    calls: [Call { number: 0, start, return_to: none, entry_sp: first_sp }],
+  }
+
+  var at = start
+  for _ in 0..300 {
+    at = machine.execute(image.get(at) else break, at) else break
+    if routine_starts.has(at) and at != machine.current().start { _ = machine.enter(at, none) }
+    machine.interrupt()
+  }
+
+  machine
+}
+
+pub fn Run.sp_change(self) -> Int { Int(@sp()) - Int(first_sp) }
+
+pub fn Run.holds_first_value(self, place: Place) -> Bool {
+  word = match place {
+    :register(number) => @registers[number]
+    :slot(offset) => @word_at(first_sp + u32(offset))
+  }
+
+  word.value == first_word(place).value
+}
+
+fn Run.sp(self) -> u32 { @registers[15].value }
+
+fn Run.word_at(self, address: u32) -> Word { @memory.get(address) else Word { value: 0x7777_0000 } }
+
+fn Run.current(self) -> Call { @calls[@calls.size - 1] }
+
+fn Run.get(self, register: Int) -> Word {
+  if register < 15 { return @registers[register] }
+  Word { value: @sp(), lineage: Lineage { call: @current().number, first_value: @sp() } }
+}
+
+fn Run.use(edit self, register: Int) -> Word {
+  word = @get(register)
+  if word.origin is some(place) { @used.add(place) }
+  Word { ..word, origin: none }
+}
+
+// Returns the address of the next instruction, or none if the run is over.
+fn Run.execute(edit self, word: u32, at: Int) -> Int? {
+  (a, b, c) = (Int((word >> 20) & 15), Int((word >> 16) & 15), Int(word & 15))
+  n = u32.wrap(Int(i16.wrap(word)))
+  match word >> 24 {
+    0x02 => return @leave()
+    0x10 => @registers[a] = @get(b)
+    0x11 => @registers[a] = Word { value: n }
+    0x13 => @registers[a] = if n == 0 { @get(b) } else { @sum(b, n, is_exact: b == 15) }
+    0x20 => @registers[a] = @sum(b, @use(c).value, is_exact: false)
+    0x30 => @registers[a] = @load(b, n)
+    0x31 => if not @store(@get(a), b, n) { return none }
+    0x32 => {
+      @registers[15].value -%= 1
+      _ = @store(@get(a), 15, 0)
+    }
+    0x33 => {
+      @registers[a] = @load(15, 0)
+      @registers[15].value +%= 1
+    }
+    0x34 => @registers[a] = Word { value: 0x2000_0000 + u32(@rng.below(1 << 20)) }
+    0x35 => _ = @use(a)
+    0x42 => {
+      _ = (@use(a), @use(b))
+      if @rng.below(2) == 0 { return at + 1 + Int(i16.wrap(word)) }
+    }
+    0x50 => return Int(word & 0xf_ffff)
+    0x51 => return @enter(Int(word & 0xf_ffff), at + 1)
+    0x52 => return Int(@use(a).value & 0xf_ffff)
+    0x53 => return @enter(Int(@use(a).value & 0xf_ffff), at + 1)
+    0x01 => return none
+    else => panic("the random programs have no other instructions")
+  }
+
+  at + 1
+}
+
+fn Run.sum(edit self, register: Int, amount: u32, is_exact: Bool) -> Word {
+  word = @use(register)
+  value = word.value +% amount
+  lineage =
+    word.lineage.map(made => Lineage { ..made, first_value: if is_exact { value } else { none } })
+  Word { value, lineage }
+}
+
+fn Run.load(edit self, base: Int, offset: u32) -> Word {
+  word = @word_at(@use(base).value +% offset)
+
+  // A pointer can read a save, which doesn't make that an argument.
+  if base == 15 { word } else { Word { ..word, origin: none } }
+}
+
+// Returns false if the store breaks an assumption.
+fn Run.store(edit self, word: Word, base: Int, offset: u32) -> Bool {
+  pointer = @use(base)
+  address = pointer.value +% offset
+  if base == 15 {
+    @writers[address] = @current().number
+    @memory[address] = word
+    return true
+  }
+
+  if pointer.lineage is some(made) {
+    if not @is_in_reach(made, address) { return false }
+  } else {
+    if [first_sp, @sp()].any(stack => (Int(address) - Int(stack)).abs() < 1000) { return false }
+    if word.origin is some(place) { @used.add(place) }
+  }
+
+  @memory[address] = Word { ..word, origin: none }
+  true
+}
+
+// A pointer that's made from sp may reach its maker's frame, or the word that it first pointed at,
+// but not a word that one of its maker's callees is using.
+fn Run.is_in_reach(self, made: Lineage, address: u32) -> Bool {
+  level = @calls.find_where(call => call.number == made.call) else return false
+  callees = @calls[level + 1..]
+  if address < @sp() or callees.any(callee => address < callee.entry_sp) { return false }
+  if not callees.is_empty() and (@writers.get(address) else 0) >= callees[0].number { return false }
+  address < @calls[level].entry_sp or made.first_value == address
+}
+
+fn Run.enter(edit self, start: Int, return_to: Int?) -> Int {
+  @call_count += 1
+  @calls.push(Call { number: @call_count, start, return_to, entry_sp: @sp() })
+  start
+}
+
+fn Run.leave(edit self) -> Int? {
+  while @calls.pop() is some(call) {
+    if call.return_to is some(next) { return next }
+  }
+
+  @has_returned = true
+  none
+}
+
+fn Run.interrupt(edit self) {
+  top = @sp()
+  @memory.retain((address, _) => not Int(top) - 1000 < address < top)
+}

@@ -1,0 +1,119 @@
+// Writes random programs that are dense in saves, calls and branches.
+import random
+
+pub type Style =
+  // Routines may be recursive and have buffers. r8 and r9 are only ever saved and restored.
+  | disciplined
+  // There's no recursion or pointer to the stack, and sp is always known, but saves get damaged.
+  | sloppy
+  // Anything goes.
+  | wild
+
+// Returns each routine's source. They can be put in any order, and are named f0, f1 and so on.
+pub fn random_routines(seed: u64, style: Style) -> List<Text> {
+  var rng = random.new(seed)
+  count = rng.between(1, if style == :sloppy { 4 } else { 6 })
+  pops = List.filled_by(count, _ => [0, 0, 0, 1, -1][rng.below(5)])
+  var writer = Writer { rng, style, pops }
+  List.filled_by(count, routine => writer.routine(routine))
+}
+
+type Writer {
+  rng: random.Rng,
+  style: Style,
+  pops: List<Int>,  // how far each routine moves sp
+  current: Int = 0,
+  labels: Int = 0,
+}
+
+fn Writer.routine(edit self, routine: Int) -> Text {
+  @current = routine
+  "f{routine}:; {@block(0, 0)} {@ending()}\n"
+}
+
+fn Writer.ending(edit self) -> Text {
+  pop = @pops[@current]
+  if @callee() is some(callee) and @pops[callee] == pop and @rng.below(4) == 0 {
+    return "jmp f{callee};"
+  }
+
+  if pop < 0 { "push {@register()}; ret;" } else { "addi sp, sp, {pop}; ret;" }
+}
+
+fn Writer.register(edit self) -> Text { "r{@rng.below(4)}" }
+
+fn Writer.callee(edit self) -> Int? {
+  first = if @style == :sloppy { @current + 1 } else { 0 }
+  if first < @pops.size { @rng.between(first, @pops.size - 1) } else { none }
+}
+
+fn Writer.label(edit self) -> Text {
+  @labels += 1
+  ".l{@labels}"
+}
+
+// `depth` is how many words the routine has pushed.
+fn Writer.block(edit self, nesting: Int, depth: Int) -> Text {
+  List.filled_by(@rng.between(1, 3), _ => @statement(nesting, depth)).join(" ")
+}
+
+fn Writer.statement(edit self, nesting: Int, depth: Int) -> Text {
+  if nesting >= 3 or @rng.below(5) < 2 { return @instruction(depth) }
+
+  (a, b, label) = (@register(), @register(), @label())
+  saved = if @style == :disciplined { "r{8 + @rng.below(2)}" } else { a }
+  match @rng.below(9) {
+    0 | 1 => "push {saved}; in {saved}, 1; {@block(nesting + 1, depth + 1)} pop {saved};"
+    2 => "mov r5, {saved}; in {saved}, 1; out {saved}, 1; mov {saved}, r5;"
+    3 => "blt {a}, r6, {label}; {@block(nesting + 1, depth)} {label}:;"
+    4 => "{label}:; {@block(nesting + 1, depth)} blt {a}, r6, {label};"
+    5 if depth == 0 or @style != :disciplined =>
+      "blt {a}, r6, {label}; addi sp, sp, {depth}; {@ending()} {label}:;"
+    6 if @style != :sloppy => "push {b}; addi {a}, sp, 0; {@block(nesting + 1, depth + 1)} pop {b};"
+    else => @call()
+  }
+}
+
+fn Writer.call(edit self) -> Text {
+  callee = @callee() else return "in {@register()}, 1;"
+  pushed = if @style == :disciplined { 2 } else { @rng.between(max(@pops[callee], 0), 2) }
+  pushes = List.filled_by(pushed, _ => "push {@register()};").join(" ")
+  left = pushed - @pops[callee]
+  cleanup = if left > 0 { "pop {@register()}; addi sp, sp, {left - 1};" } else { "" }
+  "{pushes} call f{callee}; {cleanup}"
+}
+
+fn Writer.instruction(edit self, depth: Int) -> Text {
+  if @style == :wild and @rng.below(3) == 0 { return @wild_instruction() }
+
+  (a, b) = (@register(), @register())
+  slot = @rng.between(if @style == :disciplined { depth } else { -1 }, depth + 1)
+  match @rng.below(10) {
+    0 | 1 | 2 => "mov {a}, {b};"
+    3 => "li {a}, 1;"
+    4 => "add {a}, {b}, r6;"
+    5 => "out {a}, 1;"
+    6 | 7 => "ld {a}, [sp+{slot}];"
+    8 => "st {a}, [sp+{slot}];"
+    else => if @rng.below(2) == 0 { "ld {a}, [{b}+0];" } else { "st {a}, [{b}+0];" }
+  }
+}
+
+fn Writer.wild_instruction(edit self) -> Text {
+  (a, b, small) = (@register(), @register(), @rng.between(-2, 2))
+  target = @rng.below(30)
+  match @rng.below(16) {
+    0 => "push {a};"
+    1 => "pop {a};"
+    2 => "addi sp, sp, {small};"
+    3 => ["mov sp, {a};", "push sp;", "pop sp;", "halt;"][@rng.below(4)]
+    4 | 5 | 6 => "addi {a}, sp, {small};"
+    7 => "addi {a}, {b}, {small};"
+    8 => "li {b}, {small}; add {a}, sp, {b};"
+    9 | 10 | 11 => "st {a}, [{b}+{small}];"
+    12 => "ld {a}, [{b}+{small}];"
+    13 => "{["ld", "st"][@rng.below(2)]} {a}, [sp+{44 + small + @rng.below(4)}];"
+    14 => "li r7, {target}; {["callr", "jr"][@rng.below(2)]} r7;"
+    else => "{["call", "jmp"][@rng.below(2)]} {target};"
+  }
+}
