@@ -1,6 +1,7 @@
 import /tools/assemble/assembler { assemble }
 import ./emulator
 import ./function_list
+import ./model { Model }
 import ./random_programs { Style, random_routines }
 
 type Program { source: Text, image: List<u32>, signatures: List<Signature> }
@@ -53,6 +54,54 @@ test "registers that are only saved and restored are never arguments" (seed: u64
       expect exit.fates.any(
         ((place, fate)) => place == saved and (fate.is_preserved() or fate is :unsure(_))
       )
+    }
+  }
+}
+
+// All that the sloppy programs change, and more.
+const sloppy_places: List<Place> = [
+  :register(0),
+  :register(1),
+  :register(2),
+  :register(3),
+  :register(5),
+  :register(6),
+  :slot(-1),
+  :slot(0),
+  :slot(1),
+  :slot(2),
+  :slot(3),
+]
+
+test "the signatures agree with a plain version that follows every path" (seed: u64) {
+  program = random_program(seed, :sloppy)
+  plain = Model(program.image, program.signatures.map(found => Int(found.address)))
+  used_after = plain.used_after_return(sloppy_places)
+  for found in program.signatures {
+    exit = found.exit else panic("a sloppy routine always returns")
+    top = plain.follow(found.address, :register(0)).sp_changes.keys()[0]
+    expect exit.stack_change == :exactly(top) and found.gaps.is_empty()
+
+    for place in sloppy_places {
+      findings = plain.follow(found.address, place)
+      is_pushed = place == :slot(-1)
+      fate = exit.fates.first_where(((other, _)) => other == place)?.1 else Fate.untouched
+      if place is not :slot(offset) or offset >= top {
+        is_changed = is_pushed or findings.is_lost
+        expect fate.is_preserved() == not is_changed
+        expect (fate is :returned(_, _, _))
+          == (is_changed and used_after.has((found.address, place)))
+      }
+
+      if is_pushed { continue }
+      copies = findings.left_in.keys().filter(other => other != place)
+      if findings.is_used or copies.any(other => used_after.has((found.address, other))) {
+        expect found.takes(place)
+      } else if copies.is_empty() {
+        expect not found.takes(place)
+      } else if not findings.is_restored {
+        expect found.takes(place)
+      }
     }
   }
 }
