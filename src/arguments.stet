@@ -54,10 +54,29 @@ fn own_needs(trace: Trace) -> Needs {
   var needs = Needs {}
   for (places, at) in trace.used.firsts { needs.add_certain(places, :used(at)) }
   for (places, at) in trace.reachable.firsts {
-    needs.add_possible(places & not_saves(trace), :reachable(at))
+    needs.add_possible(places & not_saves(trace) & ~undecided(trace), :reachable(at))
   }
 
   needs
+}
+
+// The registers that a pointer may read from the stack only on paths that never return. Nothing is
+// restored on those, so a save looks like any other store.
+fn undecided(trace: Trace) -> Mask {
+  trace.reachable.places & register_bits & ~(trace.effect.exit?.reachable else 0)
+}
+
+// The registers that may be either saves or arguments, each with a load that may read it.
+pub fn undecided_arguments(needs: Needs, trace: Trace) -> List<(Place, u32)> {
+  var found = List<(Place, u32)>()
+  for (places, at) in trace.reachable.firsts {
+    each_place(
+      places & undecided(trace) & not_saves(trace) & ~needs.places(),
+      place => found.push((place, at)),
+    )
+  }
+
+  found
 }
 
 // The places whose copies can't be saves. If a routine wasn't fully followed, any copy may be one.

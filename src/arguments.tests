@@ -37,6 +37,7 @@ test "a register that's only saved and restored isn't an argument" {
     "f: push r4; in r4, 1; in r0, 1; beq r0, r4, .out; call f; .out: pop r4; ret",
     "push r4; addi sp, sp, -2; mov r0, sp; call g; addi sp, sp, 2; pop r4; ret; g: ld r0, [r0+0]; ret",
     "push r4; call g; pop r4; ret; g: mov r0, sp; call h; ret; h: ld r0, [r0-1]; ret",
+    "in r0, 1; push r0; mov r0, sp; push r4; call g; pop r4; ret; g: ld r0, [r0+0]; halt",
     "in r0, 1; sub sp, sp, r0; push r4; li r4, 1; pop r4; ret",
     "push r4; in r0, 1; callr r0; pop r4; ret",
     "mov r7, r4; in r0, 1; jr r0",

@@ -4,7 +4,7 @@ fn starts_from_zero(source: Str) -> List<Address> {
   FlowMap(assemble(source).words).routine_starts([0])
 }
 
-fn returns_from_zero(source: Str) -> Bool { FlowMap(assemble(source).words).can_return_from(0) }
+fn returns_from_zero(source: Str) -> Bool { FlowMap(assemble(source).words).returning[0] }
 
 test "a routine that's called is found, even if it isn't listed" {
   expect starts_from_zero("call a; ret; a: beq r0, r1, .skip; call b; .skip: ret; b: ret")

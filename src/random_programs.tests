@@ -42,6 +42,11 @@ fn Writer.ending(edit self) -> Text {
 
 fn Writer.register(edit self) -> Text { "r{@rng.below(4)}" }
 
+// A disciplined program never copies a pointer, so that none dangles and reads a later save.
+fn Writer.pointer(edit self) -> Text {
+  if @style == :disciplined { "r7" } else { @register() }
+}
+
 fn Writer.callee(edit self) -> Int? {
   first = if @style == :sloppy { @current + 1 } else { 0 }
   if first < @pops.size { @rng.between(first, @pops.size - 1) } else { none }
@@ -69,7 +74,11 @@ fn Writer.statement(edit self, nesting: Int, depth: Int) -> Text {
     4 => "{label}:; {@block(nesting + 1, depth)} blt {a}, r6, {label};"
     5 if depth == 0 or @style != :disciplined =>
       "blt {a}, r6, {label}; addi sp, sp, {depth}; {@ending()} {label}:;"
-    6 if @style != :sloppy => "push {b}; addi {a}, sp, 0; {@block(nesting + 1, depth + 1)} pop {b};"
+    6 if @style != :sloppy => {
+      pointer = @pointer()
+      cleanup = if @style == :disciplined { "li {pointer}, 0;" } else { "" }
+      "push {b}; mov {pointer}, sp; {@block(nesting + 1, depth + 1)} pop {b}; {cleanup}"
+    }
     else => @call()
   }
 }
@@ -95,7 +104,7 @@ fn Writer.instruction(edit self, depth: Int) -> Text {
     5 => "out {a}, 1;"
     6 | 7 => "ld {a}, [sp+{slot}];"
     8 => "st {a}, [sp+{slot}];"
-    else => if @rng.below(2) == 0 { "ld {a}, [{b}+0];" } else { "st {a}, [{b}+0];" }
+    else => "{["ld", "st"][@rng.below(2)]} {a}, [{@pointer()}+0];"
   }
 }
 

@@ -34,6 +34,10 @@ fn add_signature(edit text: Text, found: Signature, entries: [Entry]) {
     add_row(edit text, "takes", rows.map(((place, _)) => place), reason_text(reason))
   }
 
+  for at, rows in found.undecided_arguments.group_by(((_, at)) => at) {
+    add_row(edit text, "may take", rows.map(((place, _)) => place), reason_text(:reachable(at)))
+  }
+
   if found.exit is some(exit) {
     add_exit(edit text, exit)
   } else {
@@ -42,14 +46,6 @@ fn add_signature(edit text: Text, found: Signature, entries: [Entry]) {
 
   for (gap, at) in found.gaps {
     add_line(edit text, "warning", "may take more: {address_text(at)} {gap_text(gap)}")
-  }
-
-  if found.first_ambiguous_load is some(at) {
-    add_line(
-      edit text,
-      "warning",
-      "may take more: {address_text(at)} may read what looks like a save",
-    )
   }
 
   if found.first_invalid is some(at) {

@@ -1,4 +1,7 @@
+import random
 import /tools/assemble/assembler { assemble }
+import ./processor { Opcode }
+import ./random_programs { Style, random_routines }
 
 fn report_of(source: Str) -> Text {
   firmware = assemble(source)
@@ -59,13 +62,12 @@ test "each argument has its reason" {
     """)
 }
 
-test "a routine that never returns warns of stores that may not be saves" {
+test "a routine that never returns says which stores can't be told from saves" {
   expect report_of("f: push r4; push r0; mov r0, sp; call g; halt; g: ld r0, [r0+0]; ret")
     .starts_with("""
-      0x00000 f(r0)
-        takes      r0            on the stack, where a pointer may read it at 0x00003
+      0x00000 f()
+        may take   r0 r4         on the stack, where a pointer may read it at 0x00003
         exits      never
-        warning    may take more: 0x00003 may read what looks like a save
       """)
 }
 
@@ -78,4 +80,56 @@ test "a result names the call after which it's used" {
       returns    r0            set at 0x00003, used after the call at 0x00000
       returns    r1            set at 0x00005 on some paths, used after the call at 0x00000
     """)
+}
+
+test "the report is the same however the functions are listed" (seed: u64) {
+  firmware = assemble(random_routines(seed, each(Style.all)).join(""))
+  entries = function_list.parse(firmware.function_list + "0 alias\n0", firmware.words.size)
+  var shuffled = entries + entries[..1], rng = random.new(seed)
+  rng.shuffle(edit shuffled)
+  expect report(firmware.words, shuffled) == report(firmware.words, entries)
+}
+
+// The first lines of the signatures, without their addresses.
+fn headings(routines: [Text]) -> List<Text> {
+  text = report_of(routines.join(""))
+  text.lines().filter(line => line.starts_with("0x")).map(line => "{line[8..]}").sorted()
+}
+
+// The layout decides the order in which a cycle of calls is settled.
+test "arguments and results are the same wherever the routines lie in the image" (seed: u64) {
+  routines = random_routines(seed, :disciplined)
+  var shuffled = copy routines, rng = random.new(seed)
+  rng.shuffle(edit shuffled)
+  expect headings(shuffled) == headings(routines)
+}
+
+// Most words are valid, and their targets and offsets are near, so that the paths are long.
+fn random_word(edit rng: random.Rng, image_size: Int) -> u32 {
+  if rng.below(40) == 0 { return u32.wrap(rng.next()) }
+  opcode = Opcode.all[rng.below(Opcode.all.size)]
+  var operands = if rng.below(10) == 0 {
+    u32(rng.below(1 << 16))
+  } else {
+    u32(u16.wrap(rng.between(-4, 4)))
+  }
+
+  for shift in [16, 20] { operands |= [u32(0), 1, 2, 15][rng.below(4)] << shift }
+  if opcode.format == :address { operands = u32(rng.below(image_size + 1)) }
+  (u32(opcode.code) << 24) | (operands & opcode.format.operand_bits)
+}
+
+test "every listed address in an image of nonsense gets a signature" (seed: u64) {
+  var rng = random.new(seed)
+  size = rng.between(1, 80)
+  image = List.filled_by(size, _ => random_word(edit rng, size))
+  entries = List.filled_by(1 + size / 8, _ => Entry { address: rng.below(size), name: "f" })
+  text = report(image, entries)
+  for entry in entries { expect text.contains("{address_text(entry.address)} f(") }
+}
+
+test "sp is given up on when each level of calls doubles how far it moves" {
+  levels = List.filled_by(40, level => "f{level}: call f{level + 1}; call f{level + 1}; ret\n")
+  text = report_of(levels.join("") + "f40: {each("addi sp, sp, 32767", "push r0")}; ret")
+  expect text.cut_text("\n\n").0.contains("with sp unknown")
 }

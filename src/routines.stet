@@ -27,7 +27,6 @@ pub data Block { first: u32, end: u32 }
 
 pub data Routine {
   address: Address,
-  can_return: Bool,
   steps: List<Step>,
   blocks: List<Block>,
   entry_block: Int,
@@ -105,8 +104,7 @@ fn Code.routine(self, start: Address, edit marks: [Mark]) -> Routine {
 
   for at in addresses { marks[at] = :unseen }
   entry_block = leaders.partition_point(leader => leader < start)
-  can_return = @flows.can_return_from(start)
-  Routine { address: start, can_return, steps, blocks, entry_block, successors }
+  Routine { address: start, steps, blocks, entry_block, successors }
 }
 
 // Marks the routine's instructions, and returns their addresses in order. A block starts wherever

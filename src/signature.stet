@@ -35,9 +35,9 @@ pub data Signature {
   address: Address,
   has_caller: Bool,  // other than itself
   arguments: List<(Place, Reason)>,
+  undecided_arguments: List<(Place, u32)>,
   exit: Exit?,  // none if it never returns
   gaps: List<(Gap, u32)>,
-  first_ambiguous_load: u32?,
   first_invalid: u32?,
 }
 
@@ -55,13 +55,13 @@ pub fn find_signatures(image: Image, listed: [Address]) -> List<Signature> {
       address: found[id].address,
       has_caller: callers.successors(id).any(caller => caller != id),
       arguments: arguments_of(needs[id], trace, demands[id]),
+      undecided_arguments: arguments.undecided_arguments(needs[id], trace),
       exit: if trace.effect.exit is some(state) {
         exit_of(state, trace, needs[id], demands[id])
       } else {
         none
       },
       gaps: trace.gaps,
-      first_ambiguous_load: trace.first_ambiguous_load,
       first_invalid: trace.first_invalid,
     }
   })

@@ -18,6 +18,9 @@ pub data State {
   // reach any of the frame, and the caller's too if this isn't negative.
   exposed: Int? = none,
 
+  // The places whose values were on the stack when a load through a pointer could have read them.
+  reachable: Mask = 0,
+
   // Whether anything has been stored through a pointer.
   has_stored: Bool = false,
 
@@ -117,7 +120,7 @@ pub fn State.merge(edit self, first: Value, second: Value) -> Value {
 
 // Takes in another path to the same point. Returns whether that adds to what may be true there.
 pub fn State.join(edit self, other: State) -> Bool {
-  before = (@exposed, @has_stored, @doubts_caller, @slots.size)
+  before = (@exposed, @reachable, @has_stored, @doubts_caller, @slots.size)
   var has_grown = @join_slots(other)
   for number in 0..16 {
     mine = @registers[number]
@@ -127,9 +130,10 @@ pub fn State.join(edit self, other: State) -> Bool {
   }
 
   if other.exposed is some(offset) { @expose(offset) }
+  @reachable |= other.reachable
   @has_stored |= other.has_stored
   @doubts_caller |= other.doubts_caller
-  has_grown or before != (@exposed, @has_stored, @doubts_caller, @slots.size)
+  has_grown or before != (@exposed, @reachable, @has_stored, @doubts_caller, @slots.size)
 }
 
 fn State.join_slots(edit self, other: State) -> Bool {

@@ -95,10 +95,6 @@ pub data Trace {
   // By step: the slots that it may read through a pointer.
   pointer_reads: Map<Int, PlaceSet> = Map(),
 
-  // In a routine that never returns, nothing is restored, so a save looks like any other store.
-  // This is the first load that may read one.
-  first_ambiguous_load: u32? = none,
-
   // The first address for each kind of gap.
   gaps: List<(Gap, u32)> = [],
 

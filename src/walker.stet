@@ -12,7 +12,6 @@ pub fn walk(routine: Routine, effects: [Effect]) -> Trace {
     state: entry_state,
     trace: Trace { sites: List.filled(routine.steps.size, Site {}) },
     at: u32(routine.address),
-    can_return: routine.can_return,
   }
 
   var entries = List<State?>.filled(routine.blocks.size, none)
@@ -41,7 +40,6 @@ pub fn walk(routine: Routine, effects: [Effect]) -> Trace {
 type Walker {
   state: State,
   trace: Trace,
-  can_return: Bool,
 
   // The step that's being followed, and its instruction's address.
   step: Int = 0,
@@ -193,11 +191,9 @@ fn Walker.load_through_pointer(edit self) {
   for slot in @state.slots {
     sources = slot.value.sources()
     @trace.effect.leaked |= sources
-    if slot.offset <= exposed or (slot.offset < 0 and @can_return) {
+    if slot.offset < 0 or slot.offset <= exposed {
       reachable |= sources
       slots.add(:slot(slot.offset))
-    } else if slot.offset < 0 and sources != 0 {
-      @trace.first_ambiguous_load = @trace.first_ambiguous_load else @at
     }
   }
 
@@ -208,6 +204,7 @@ fn Walker.load_through_pointer(edit self) {
   }
 
   @trace.effect.leaked |= reachable
+  @state.reachable |= reachable
   @trace.reachable.add(reachable, @at)
   @trace.pointer_reads[@step] = slots
 }
