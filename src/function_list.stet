@@ -45,7 +45,15 @@ fn parse_entry(line: [u8], image_size: Int) -> Entry {
 // Puts the entries in order of address and then name, with no repeats. Nothing after this can tell
 // how they were listed.
 pub fn in_order(entries: [Entry]) -> List<Entry> {
+  claim every entry in entries { result.has(entry) }
+
   var sorted = entries.sorted()
   sorted.dedup()
   sorted
+}
+
+pub proof fn order_is_forgotten(first: [Entry], second: [Entry]) {
+  require is_permutation(first, second)
+
+  claim identical(in_order(first), in_order(second))
 }

@@ -96,4 +96,19 @@ fn PlaceSet.position_of(self, offset: Int) -> Int {
 // No two places share a bit, so nothing that's learned about one is put down to another.
 pub proof fn bits_are_distinct(first: Place, second: Place) {
   claim if first != second { first.bit() & second.bit() == 0 }
+
+  single_bits_differ(index_of(first), index_of(second))
+}
+
+spec fn index_of(place: Place) -> Int {
+  match place {
+    :register(number) => Int(number)
+    :slot(offset) => if 0 <= offset < named_slots { 16 + offset } else { 63 }
+  }
+}
+
+proof fn single_bits_differ(i: Int, j: Int) {
+  require 0 <= i < 64, 0 <= j < 64
+
+  claim i == j or (u64(1) << i) & (u64(1) << j) == 0 by bits
 }

@@ -157,3 +157,11 @@ fn places_text(places: [Place]) -> Text {
 
   parts.join(" ")
 }
+
+pub proof fn listing_order_is_ignored(image: Image, first: [Entry], second: [Entry]) {
+  require is_permutation(first, second)
+
+  claim report(image, first) == report(image, second)
+
+  function_list.order_is_forgotten(first, second)
+}

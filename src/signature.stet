@@ -97,6 +97,11 @@ fn slots_of_interest(state: State, read: Mask) -> List<Int> {
 }
 
 fn fate_of(place: Place, value: Value, trace: Trace, demand: Demand) -> Fate {
+  // A register is called preserved exactly if it can hold nothing but its own value, with no doubt.
+  claim if place is :register(number) {
+    result.is_preserved() == (value.origins == u64(1) << Int(number) and value.offset == 0)
+  }
+
   if not value.seems_original(place) {
     call_at = demand.call_that_uses(place) else return :destroyed(value.set_at)
     return :returned(value.set_at, call_at, value.sources() & place.bit() != 0)

@@ -110,6 +110,9 @@ pub fn State.store_through_pointer(edit self) -> Mask {
 
 // Joins two values, and exposes any stack address that's lost by it.
 pub fn State.merge(edit self, first: Value, second: Value) -> Value {
+  claim result.covers(first) and result.covers(second)
+  claim @registers == old @registers
+
   if first.stack_offset() != second.stack_offset() {
     if first.stack_offset() is some(offset) { @expose(offset) }
     if second.stack_offset() is some(offset) { @expose(offset) }
@@ -120,6 +123,12 @@ pub fn State.merge(edit self, first: Value, second: Value) -> Value {
 
 // Takes in another path to the same point. Returns whether that adds to what may be true there.
 pub fn State.join(edit self, other: State) -> Bool {
+  // What either path does to a register is never forgotten.
+  claim every number in 0..16 {
+    @registers[number].covers((old @registers)[number])
+      and @registers[number].covers(other.registers[number])
+  }
+
   before = (@exposed, @reachable, @has_stored, @doubts_caller, @slots.size)
   var has_grown = @join_slots(other)
   for number in 0..16 {
@@ -137,6 +146,8 @@ pub fn State.join(edit self, other: State) -> Bool {
 }
 
 fn State.join_slots(edit self, other: State) -> Bool {
+  claim @registers == old @registers
+
   var has_grown = false, next = 0, at = 0
   while at < @slots.size or next < other.slots.size {
     if next < other.slots.size

@@ -26,6 +26,13 @@ pub data Effect {
 
 // Returns whether the effect grew.
 pub fn Effect.add_exit(edit self, state: State) -> Bool {
+  // The exit allows for what this return leaves in each register, and for all the earlier ones.
+  claim @exit is some(exit)
+    and every number in 0..16 { exit.registers[number].covers(state.registers[number]) }
+  claim if old @exit is some(before) and @exit is some(exit) {
+    every number in 0..16 { exit.registers[number].covers(before.registers[number]) }
+  }
+
   var has_grown = @exit is none
   var exit = @exit.take() else state
   if not has_grown { has_grown = exit.join(state) }

@@ -62,8 +62,19 @@ pub fn Value.written(self, place: Place, at: u32) -> Value {
   Value { ..self, set_at: if @seems_original(place) { never_set } else { at } }
 }
 
+// Whether this allows for every source and doubt that `other` does. A stack address may be put down
+// as computed.
+pub spec fn Value.covers(self, other: Value) -> Bool {
+  other.origins & ~sp_bit & ~@origins == 0
+    and (other.origins & sp_bit == 0 or @origins & (sp_bit | computed_bit) != 0)
+}
+
 // The word where two paths meet. A stack address survives only if both paths agree on it.
 pub fn Value.join(self, other: Value) -> Value {
+  // No source is made up, and nothing is forgotten about either path.
+  claim result.sources() == @sources() | other.sources()
+  claim result.covers(self) and result.covers(other)
+
   origins = @origins | other.origins
   set_at = min(@set_at, other.set_at)
   if @stack_offset() == other.stack_offset() { return Value { origins, offset: @offset, set_at } }

@@ -188,7 +188,7 @@ fn Walker.load_through_pointer(edit self) {
   @trace.effect.has_loaded = true
   exposed = @state.exposed else return
   var reachable: Mask = 0, slots = PlaceSet()
-  for slot in @state.slots {
+  for slot in reverse @state.slots {
     sources = slot.value.sources()
     @trace.effect.leaked |= sources
     if slot.offset < 0 or slot.offset <= exposed {
