@@ -2,16 +2,42 @@
 
 ## Open questions
 - **Is a register that's parked in a global variable "only saved and restored"?** Here it isn't,
-  since other code can read the variable. A save is a copy to another register or to the stack.
+  since other code can read the variable. A save is a copy to another register, or to the stack
+  through sp or a frame pointer.
+- **What if a caller reads the copy that a save left behind?** Then the register isn't only saved,
+  so it's an argument, and the copy is a result. Every branch is taken to go both ways, unless it
+  compares a register with itself.
 - **How far can a pointer reach?** If any store could hit any word, no routine that saves a register
   and writes to memory would preserve it. So two things are assumed. A pointer that a routine is
-  given doesn't point at stack words that it or its callees reach through sp. A pointer that's made
-  from sp stays in the frame where it began.
+  given, or loads from memory, doesn't point at stack words that it or its callees reach through sp.
+  A pointer that's made from sp stays in its maker's frame, or in the caller's where it began.
 
 ## Rules that must always hold
 1. A register that is only saved and restored is never reported as an argument.
 2. A register is called preserved only if every returning path gives back its original value.
 3. The signatures don't depend on the order in which functions are listed.
-4. If a routine needs a value from me, its signature lists it, or warns that it may take more.
-5. A changed value is called a result exactly when some caller goes on to use it.
-6. No image, however damaged, crashes or hangs the command.
+4. If a routine needs a value from me, its signature lists it, or warns that it may take more. The
+   one exception is a callee's "may take" line, which isn't repeated in its callers.
+5. A changed value is called a result exactly when some caller goes on to use it, in code that can
+   be followed.
+6. A damaged image still gets a signature for every function that I listed.
+
+## Other rules
+- Signatures are printed in order of address. An address that's listed twice gets one, with all its
+  names. A routine that's called but isn't listed gets one too.
+- Jumping or falling into another routine's first instruction is a tail call.
+- What follows a call that never returns isn't read as code. A routine that never returns has no
+  lines for what it preserves or destroys.
+- Unknown code is a call or a jump through a register, or to an address outside the image. Nothing is
+  called preserved on a path through it, in that routine or any caller. Jump tables aren't followed.
+- `xor` or `sub` of a register with itself doesn't read it, and `or` or `and` is a move. Any other
+  arithmetic uses its operands even if nothing uses its answer, and is never taken to undo itself,
+  except on stack addresses.
+- A result that's set on only some paths doesn't make its register an argument. Its line says so.
+- A value that's left in another place is an argument even if no caller uses the copy, unless the
+  routine also restores it or has a "may take more" warning.
+- A value on the stack that a pointer may read is an argument, with the same two exceptions.
+- A routine's own frame can be any size. Between routines, the 46 stack words on each side of the
+  entry's sp are followed, as that's what fits in a mask, and reaching further gives a warning.
+- A slot that isn't shown is left alone, unless it's popped, sp is unknown or a warning says that the
+  caller's stack may be overwritten.

@@ -23,6 +23,7 @@ test "a register is kept however it's saved" {
     "push r4; li r4, 1; pop r4; ret",
     "mov r7, r4; li r4, 1; mov r4, r7; ret",
     "st r4, [sp+0]; li r4, 1; ld r4, [sp+0]; ret",
+    "addi sp, sp, -900; push r4; call g; pop r4; addi sp, sp, 900; ret; g: li r4, 1; ret",
     "push r14; mov r14, sp; push r4; addi sp, sp, -9; li r4, 1; ld r4, [r14-1]; mov sp, r14; pop r14; ret",
     "call save; li r4, 1; call restore; ret; save: push r4; ret; restore: pop r4; ret",
     "call swap; call swap; ret; swap: mov r0, r4; mov r4, r5; mov r5, r0; ret",

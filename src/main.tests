@@ -1,5 +1,5 @@
 // These tests run the real main on a simulated machine.
-import server/scenarios { CommandResult, run_command, write_file }
+import server/scenarios { CommandResult, read_file_bytes, run_command, write_file }
 import /tools/assemble/assembler { assemble }
 
 fn with_firmware(source: Str, scene: fn()) {
@@ -34,5 +34,22 @@ test "bad input exits with 1, and a missing file with 2" with scenarios {
     expect run_command("x list") == refusal(2, "\"x\": no such file or folder")
     expect run_command("rom").exit_code == 2
     expect run_command("--help").stdout.contains("usage")
+  })
+}
+
+const example_source: [u8] = embed "../example/scanner.asm"
+const example_image: [u8] = embed "../example/scanner.rom"
+const example_list: [u8] = embed "../example/scanner.txt"
+
+test "the example is what its source assembles to, and has these signatures" with scenarios {
+  with_firmware(example_source.utf8_lossy(), () => {
+    expect read_file_bytes("rom") == example_image and read_file_bytes("list") == example_list
+    expect run_command("rom list").stdout.lines().filter(line => line.starts_with("0x")) == [
+      "0x00000 reset()",
+      "0x00006 scan_page(r7, [sp+0]) -> r1",
+      "0x00016 read_line(r7) -> r2, r7",
+      "0x0001a sub_0001a(r9)",
+      "0x00020 read_pixel()",
+    ]
   })
 }

@@ -133,3 +133,9 @@ test "sp is given up on when each level of calls doubles how far it moves" {
   text = report_of(levels.join("") + "f40: {each("addi sp, sp, 32767", "push r0")}; ret")
   expect text.cut_text("\n\n").0.contains("with sp unknown")
 }
+
+test "a stack argument that's too far up to be named gets a warning, in the callers too" {
+  text = report_of("f: call g; ret; g: ld r0, [sp+46]; out r0, 1; ret")
+  expect text.contains("may take more: 0x00000 calls a routine that may take more\n")
+  expect text.contains("may take more: 0x00002 reaches past the 46 stack words")
+}
