@@ -54,6 +54,7 @@ test "a save is in doubt if a pointer or unknown code could reach it" {
     "push r4; mov r0, sp; call g; pop r4; ret; g: st r1, [r0+0]; ret",
     "push r4; call g; pop r4; ret; g: mov r0, sp; call h; ret; h: st r1, [r0+0]; ret",
     "push r4; call g; pop r4; ret; g: st r0, [sp+50]; ret",
+    "push r4; addi sp, sp, -50; call g; addi sp, sp, 50; pop r4; ret; g: addi sp, sp, 51; addi sp, sp, -51; ret",
     "push r4; callr r0; pop r4; ret",
     "call g; ret; g: jr r0",
   )

@@ -75,10 +75,15 @@ fn Walker.run_block(edit self, routine: Routine, block: Int, effects: [Effect]) 
   true
 }
 
-// While sp is unknown or in doubt, a push or an interrupt could overwrite any frame.
+// While sp is unknown, in doubt or past the named slots, an interrupt could overwrite any frame.
 fn Walker.check_stack(edit self) {
-  if @state.top() is none { @trace.add_gap(:lost_stack, @at) }
-  if @state.top() is none or @state.registers[sp].is_doubtful() { @store_anywhere() }
+  match @state.top() {
+    none => @trace.add_gap(:lost_stack, @at)
+    some(top) if top > named_slots => @trace.add_gap(:far_slot, @at)
+    some(_) => if not @state.registers[sp].is_doubtful() { return }
+  }
+
+  @store_anywhere()
 }
 
 fn Walker.use(edit self, register: Register) {
@@ -162,7 +167,7 @@ fn Walker.load(edit self, to: Register, base: Register, offset: Int) {
   value = @inherit_doubt(@read_to_copy(:slot(slot)), @state.registers[base])
   @write_copy(:register(to), value)
 
-  // Like any other register that a stack is moved to, it's used, and then sp is unknown.
+  // A value that becomes sp is used, and the stack is then unknown.
   if to == sp and value.stack_offset() is none {
     @use(sp)
     @write(:register(sp), computed)
