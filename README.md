@@ -66,7 +66,8 @@ take more time or memory than you have.
   Parsing the list is only tested.
 - Where paths meet, and at each return, nothing that a path may have done to a register is forgotten.
   A register is called preserved exactly when its mask then holds its own value alone, with no doubt.
-  That each instruction and call updates the masks correctly is only tested, and so are stack slots.
+  That each instruction and call updates the masks correctly, and that the passes don't stop early,
+  are only tested. So are stack slots.
 - No two places share a bit of a mask.
 - Decoding never panics, and an image is accepted exactly if it's whole words that fit in the ROM.
 

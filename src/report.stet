@@ -87,6 +87,8 @@ table label_of(fate: Fate) -> Label {
   :destroyed(_)                 => :destroys
 }
 
+claim every fate: Fate { (label_of(fate) == :preserves) == fate.is_preserved() }
+
 fn reason_text(reason: Reason) -> Text {
   match reason {
     :used(at) => "used at {address_text(at)}"
