@@ -7,3 +7,6 @@ limits src/main.stet
 limits tools/assemble/main.stet
   may read $1
   may edit $2, $3
+
+limits tools/generate/main.stet
+  may edit $2, $3
