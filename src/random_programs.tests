@@ -1,5 +1,6 @@
 // Writes random programs that are dense in saves, calls and branches.
 import random
+import ./processor { Opcode }
 
 pub type Style =
   // Routines may be recursive and have buffers. r8 and r9 are only ever saved and restored.
@@ -125,4 +126,19 @@ fn Writer.wild_instruction(edit self) -> Text {
     14 => "li r7, {target}; {["callr", "jr"][@rng.below(2)]} r7;"
     else => "{["call", "jmp"][@rng.below(2)]} {target};"
   }
+}
+
+// Most words are valid, and their targets and offsets are near, so that the paths are long.
+pub fn random_word(edit rng: random.Rng, image_size: Int) -> u32 {
+  if rng.below(40) == 0 { return u32.wrap(rng.next()) }
+  opcode = Opcode.all[rng.below(Opcode.all.size)]
+  var operands = if rng.below(10) == 0 {
+    u32(rng.below(1 << 16))
+  } else {
+    u32(u16.wrap(rng.between(-4, 4)))
+  }
+
+  for shift in [16, 20] { operands |= [u32(0), 1, 2, 15][rng.below(4)] << shift }
+  if opcode.format == :address { operands = u32(rng.below(image_size + 1)) }
+  (u32(opcode.code) << 24) | (operands & opcode.format.operand_bits)
 }

@@ -1,7 +1,6 @@
 import random
 import /tools/assemble/assembler { assemble }
-import ./processor { Opcode }
-import ./random_programs { Style, random_routines }
+import ./random_programs { Style, random_routines, random_word }
 
 fn report_of(source: Str) -> Text {
   firmware = assemble(source)
@@ -102,21 +101,6 @@ test "arguments and results are the same wherever the routines lie in the image"
   var shuffled = copy routines, rng = random.new(seed)
   rng.shuffle(edit shuffled)
   expect headings(shuffled) == headings(routines)
-}
-
-// Most words are valid, and their targets and offsets are near, so that the paths are long.
-fn random_word(edit rng: random.Rng, image_size: Int) -> u32 {
-  if rng.below(40) == 0 { return u32.wrap(rng.next()) }
-  opcode = Opcode.all[rng.below(Opcode.all.size)]
-  var operands = if rng.below(10) == 0 {
-    u32(rng.below(1 << 16))
-  } else {
-    u32(u16.wrap(rng.between(-4, 4)))
-  }
-
-  for shift in [16, 20] { operands |= [u32(0), 1, 2, 15][rng.below(4)] << shift }
-  if opcode.format == :address { operands = u32(rng.below(image_size + 1)) }
-  (u32(opcode.code) << 24) | (operands & opcode.format.operand_bits)
 }
 
 test "every listed address in an image of nonsense gets a signature" (seed: u64) {

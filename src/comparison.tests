@@ -1,0 +1,53 @@
+// Compares whole reports with those of the plain version, in src/plain. The supporting addresses
+// depend on the order in which facts settle, so this checks that order too.
+import random
+import /tools/assemble/assembler { assemble }
+import /tools/generate/firmware { varied_routines, web_of_calls }
+import ./function_list { Entry }
+import ./plain/report as plain
+import ./random_programs { Style, random_routines, random_word }
+import ./report { report }
+
+fn compare(image: [u32], entries: [Entry]) {
+  expect report(image, entries) == plain.report(image, entries)
+}
+
+fn compare_source(source: Str) {
+  assembled = assemble(source)
+  compare(assembled.words, function_list.parse(assembled.function_list, assembled.words.size))
+}
+
+const example_source: [u8] = embed "../example/scanner.asm"
+
+test "the example" { compare_source(example_source.utf8_lossy()) }
+
+test "random programs" (seed: u64) {
+  compare_source(random_routines(seed, each(Style.all)).join(""))
+}
+
+test "nonsense" (seed: u64) {
+  var rng = random.new(seed)
+  size = rng.between(1, 120)
+  image = List.filled_by(size, _ => random_word(edit rng, size))
+  compare(image, List.filled_by(1 + size / 8, _ => Entry { address: rng.below(size), name: "f" }))
+}
+
+test "firmware with a few words damaged, and some routines unlisted" (seed: u64) {
+  var rng = random.new(seed)
+  count = rng.between(1, 60)
+  assembled = assemble(
+    if rng.below(2) == 0 {
+      varied_routines(seed, count / 4 + 1)
+    } else {
+      web_of_calls(seed, count, true)
+    }
+  )
+
+  var image = copy assembled.words
+  for _ in 0..rng.below(6) {
+    image[rng.below(image.size)] = random_word(edit rng, image.size)
+  }
+
+  entries = function_list.parse(assembled.function_list, image.size)
+  compare(image, entries.filter(_ => rng.below(10) > 0))
+}

@@ -1,0 +1,119 @@
+// Settles which values each routine needs from its caller.
+import graph { Graph }
+import ./places { Mask, Place, each_place, register_bits, slot_bits }
+import /src/processor { Address }
+import ./results { Demand }
+import ./routines { Routine }
+import ./trace { Trace }
+import ./worklist { Worklist }
+
+// Why a place is an argument. `at` is the address of an instruction.
+pub type Reason =
+  | used(at: u32)
+  | passed(at: u32, callee: Address)
+  | reachable(at: u32)
+  | copied(to: Place, at: u32)
+
+// The places that a routine needs whatever its caller does afterward. A value that it only copies
+// isn't among them, since each caller follows the copy for itself.
+pub type Needs {
+  certain: Mask = 0,
+
+  // Slots that only a pointer may read. A caller may have a save there, and not an argument.
+  possible: Mask = 0,
+
+  reasons: List<(Mask, Reason)> = [],
+}
+
+pub fn Needs.places(self) -> Mask { @certain | @possible }
+
+pub fn settle(routines: [Routine], traces: [Trace], calls: Graph) -> List<Needs> {
+  callers = calls.reversed()
+  var needs = traces.map(trace => own_needs(trace))
+  var work = Worklist.leaves_first(calls)
+  while work.next() is some(id) {
+    before = (needs[id].certain, needs[id].possible)
+    for handoff in traces[id].handoffs {
+      reason = Reason.passed(handoff.at, routines[handoff.callee].address)
+      if needs[handoff.callee].certain & handoff.input != 0 {
+        needs[id].add_certain(handoff.sources, reason)
+      } else if needs[handoff.callee].possible & handoff.input != 0 {
+        needs[id].add_possible(handoff.sources & not_saves(traces[id]), reason)
+      }
+    }
+
+    if before != (needs[id].certain, needs[id].possible) {
+      for caller in callers.successors(id) { work.add(caller) }
+    }
+  }
+
+  needs
+}
+
+fn own_needs(trace: Trace) -> Needs {
+  var needs = Needs {}
+  for (places, at) in trace.used.firsts { needs.add_certain(places, :used(at)) }
+  for (places, at) in trace.reachable.firsts {
+    needs.add_possible(places & not_saves(trace) & ~undecided(trace), :reachable(at))
+  }
+
+  needs
+}
+
+// The registers that a pointer may read from the stack only on paths that never return. Nothing is
+// restored on those, so a save looks like any other store.
+fn undecided(trace: Trace) -> Mask {
+  trace.reachable.places & register_bits & ~(trace.effect.exit?.reachable else 0)
+}
+
+// The registers that may be either saves or arguments, each with a load that may read it.
+pub fn undecided_arguments(needs: Needs, trace: Trace) -> List<(Place, u32)> {
+  var found = List<(Place, u32)>()
+  for (places, at) in trace.reachable.firsts {
+    each_place(
+      places & undecided(trace) & not_saves(trace) & ~needs.places(),
+      place => found.push((place, at)),
+    )
+  }
+
+  found
+}
+
+// The places whose copies can't be saves. If a routine wasn't fully followed, any copy may be one.
+fn not_saves(trace: Trace) -> Mask {
+  if trace.effect.is_partial { 0 } else { ~trace.effect.restored }
+}
+
+fn Needs.add_certain(edit self, places: Mask, reason: Reason) {
+  if places & ~@places() != 0 { @reasons.push((places & ~@places(), reason)) }
+  @certain |= places
+}
+
+// A register isn't stored without a purpose, so one that isn't a save is certainly an argument.
+fn Needs.add_possible(edit self, places: Mask, reason: Reason) {
+  if places & ~@places() != 0 { @reasons.push((places & ~@places(), reason)) }
+  @certain |= places & register_bits
+  @possible |= places & slot_bits
+}
+
+// Returns all of a routine's arguments in order: what it needs, and what it leaves in some other
+// place. A copy that may be left over from a save counts only if a caller uses it.
+pub fn arguments_of(needs: Needs, trace: Trace, demand: Demand) -> List<(Place, Reason)> {
+  var all = copy needs
+  if trace.effect.exit is some(exit) {
+    exit.each_written((place, value) => {
+      var sources = value.sources() & ~place.bit()
+      if demand.call_that_uses(place) is none { sources &= not_saves(trace) }
+      all.add_certain(sources, :copied(place, value.set_at))
+    })
+  }
+
+  var arguments = List<(Place, Reason)>()
+  each_place(all.places(), place => {
+    (_, reason) = all.reasons.first_where(((places, _)) => places & place.bit() != 0)
+      else panic("a place is added with its reason")
+    arguments.push((place, reason))
+  })
+
+  arguments
+}

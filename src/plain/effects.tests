@@ -1,0 +1,25 @@
+// Settles the effects of all the routines, which may call each other in cycles.
+import graph { Graph }
+import ./routines { Routine }
+import ./trace { Effect, Trace }
+import ./walker { walk }
+import ./worklist { Worklist }
+
+// Each trace is from a walk that was given the final effects.
+pub data Settled { effects: List<Effect>, traces: List<Trace> }
+
+// Every routine starts as one that does nothing and never returns. Whenever a walk adds to an
+// effect, the routine's callers are walked again.
+pub fn settle(routines: [Routine], calls: Graph) -> Settled {
+  callers = calls.reversed()
+  var effects = List.filled(routines.size, Effect {}), traces = List.filled(routines.size, Trace {})
+  var work = Worklist.leaves_first(calls)
+  while work.next() is some(id) {
+    traces[id] = walk(routines[id], effects)
+    if effects[id].join(traces[id].effect) {
+      for caller in callers.successors(id) { work.add(caller) }
+    }
+  }
+
+  Settled { effects, traces }
+}

@@ -1,0 +1,108 @@
+// Finds where control can go from each word of an image, and where its routines start.
+import graph { Graph }
+import /src/processor { Address, Instruction, address_after, decode }
+
+// A target may be outside the image, where the code is unknown.
+pub type Flow =
+  | stops
+  | returns
+  | goes(to: Address)
+  | branches(taken: Address, next: Address)
+  | calls(target: Address, next: Address)
+  | jumps_to_unknown
+
+pub type FlowMap { flows: List<Flow>, returning: List<Bool> }
+
+pub fn FlowMap.new(image: [u32]) -> FlowMap {
+  flows = List.filled_by(image.size, at => {
+    if decode(image[at]) is some(instruction) { flow_of(instruction, at) } else { Flow.stops }
+  })
+
+  FlowMap { returning: find_returning(flows), flows }
+}
+
+fn flow_of(instruction: Instruction, at: Address) -> Flow {
+  next = address_after(at)
+  taken = address_after(at, instruction.n)
+  match instruction.opcode {
+    :halt => :stops
+    :ret => :returns
+    :jump => :goes(instruction.address)
+    :call => :calls(instruction.address, next)
+    :jump_register => :jumps_to_unknown
+    :if_equal if instruction.a == instruction.b => :goes(taken)
+    :if_equal | :if_not_equal | :if_less if instruction.a != instruction.b => :branches(taken, next)
+    else => :goes(next)
+  }
+}
+
+// Marks each address from which some path reaches a return. Unknown code is taken to return.
+fn find_returning(flows: [Flow]) -> List<Bool> {
+  predecessors = Graph
+    .of(flows, (edit edges, flow) => flow.each_target(to => if to < flows.size { edges.add(to) }))
+    .reversed()
+
+  var returning = List.filled(flows.size, false), pending = List.filled_by(flows.size, at => at)
+  while pending.pop() is some(at) {
+    if returning[at] or not flows[at].leads_to_return(returning) { continue }
+    returning[at] = true
+    for earlier in predecessors.successors(at) { pending.push(earlier) }
+  }
+
+  returning
+}
+
+fn Flow.leads_to_return(self, returning: [Bool]) -> Bool {
+  match self {
+    :stops => false
+    :returns | :jumps_to_unknown => true
+    :goes(to) => can_return(returning, to)
+    :branches(taken, next) => can_return(returning, taken) or can_return(returning, next)
+    :calls(target, next) => can_return(returning, target) and can_return(returning, next)
+  }
+}
+
+fn can_return(returning: [Bool], from: Address) -> Bool {
+  from >= returning.size or returning[from]
+}
+
+fn Flow.each_target(self, visit: fn(Address)) {
+  match self {
+    :stops | :returns | :jumps_to_unknown => {}
+    :goes(to) => visit(to)
+    :branches(first, second) | :calls(first, second) => {
+      visit(first)
+      visit(second)
+    }
+  }
+}
+
+pub fn FlowMap.is_branch(self, at: Address) -> Bool { @flows[at] is :branches(_, _) }
+
+// Visits the addresses that can run after the one at `at`, without going into a call. What follows
+// a call that never returns is often data, so that's left out.
+pub fn FlowMap.each_successor(self, at: Address, visit: fn(Address)) {
+  if @flows[at] is :calls(target, next) {
+    if can_return(@returning, target) { visit(next) }
+  } else {
+    @flows[at].each_target(visit)
+  }
+}
+
+// Returns the listed addresses, and all others in the image that they lead to a call of, in order.
+pub fn FlowMap.routine_starts(self, listed: [Address]) -> List<Address> {
+  var starts = copy listed, pending = copy listed, is_seen = List.filled(@flows.size, false)
+  while pending.pop() is some(at) {
+    if at >= @flows.size or is_seen[at] { continue }
+    is_seen[at] = true
+    @each_successor(at, next => pending.push(next))
+    if @flows[at] is :calls(target, _) and target < @flows.size {
+      starts.push(target)
+      pending.push(target)
+    }
+  }
+
+  starts.sort()
+  starts.dedup()
+  starts
+}

@@ -1,0 +1,191 @@
+// Splits an image into routines, and each routine into blocks of simple actions.
+import graph { Graph }
+import ./flow { FlowMap }
+import /src/processor { Address, Instruction, Register, decode, sp }
+
+// A routine's position among all of them, which are in order of address.
+pub type RoutineId = u32
+
+// What an instruction does with values. A move is an addition of 0.
+pub type Action =
+  | use(Register)
+  | set(Register)
+  | add_constant(to: Register, from: Register, amount: i16)
+  | load(to: Register, base: Register, offset: i16)
+  | store(from: Register, base: Register, offset: i16)
+  | call(RoutineId)
+  | call_unknown
+  | jump_to_unknown
+  | leave
+  | invalid
+
+// `at` is the address of the instruction that the action came from.
+pub data Step { at: u32, action: Action }
+
+// The range of a routine's steps that a block holds.
+pub data Block { first: u32, end: u32 }
+
+pub data Routine {
+  address: Address,
+  steps: List<Step>,
+  blocks: List<Block>,
+  entry_block: Int,
+  successors: Graph,  // of each block
+}
+
+pub fn Routine.steps_of(self, block: Int) -> [Step] {
+  @steps[@blocks[block].first..@blocks[block].end]
+}
+
+// Returns the listed routines and all that they call.
+pub fn find_routines(image: [u32], listed: [Address]) -> List<Routine> {
+  flows = FlowMap(image)
+  starts = flows.routine_starts(listed)
+  var routine_at = List<RoutineId?>.filled(image.size, none)
+  for id, start in starts { routine_at[start] = u32(id) }
+
+  code = Code { image, flows, routine_at }
+  var marks = List.filled(image.size, Mark.unseen)
+  starts.map(start => code.routine(start, edit marks))
+}
+
+// Has an edge from each routine to each one that it calls.
+pub fn call_graph(routines: [Routine]) -> Graph {
+  Graph.of(routines, (edit edges, routine) => {
+    for step in routine.steps {
+      if step.action is :call(callee) { edges.add(callee) }
+    }
+  })
+}
+
+type Code { image: [u32], flows: FlowMap, routine_at: List<RoutineId?> }
+
+// Routines may share code, so a mark is about the routine that's being built, and is then cleared.
+type Mark = unseen | seen | starts_block
+
+// A way out of a routine, into another one or out of the image. It's a tail call.
+type Departure { from: Address, to: Address }
+
+fn Code.routine(self, start: Address, edit marks: [Mark]) -> Routine {
+  addresses = @mark_body(start, edit marks)
+  leaders = addresses.filter(at => marks[at] == :starts_block)
+  var steps = List<Step>(), blocks = List<Block>(), departures = List<Departure>()
+  var successors = Graph.new()
+  for leader in leaders {
+    first = u32(steps.size)
+    var next: Address? = leader
+    while next.take() is some(at) {
+      @add_steps(at, edit steps)
+      @flows.each_successor(at, to => {
+        if not @is_inside(to, start) {
+          successors.add(leaders.size + departures.size)
+          departures.push(Departure { from: at, to })
+        } else if marks[to] == :starts_block {
+          successors.add(leaders.partition_point(other => other < to))
+        } else {
+          next = to
+        }
+      })
+    }
+
+    blocks.push(Block { first, end: u32(steps.size) })
+    successors.end_node()
+  }
+
+  for departure in departures {
+    first = u32(steps.size)
+    for action in [@call_of(departure.to), :leave] {
+      steps.push(Step { at: u32(departure.from), action })
+    }
+
+    blocks.push(Block { first, end: u32(steps.size) })
+    successors.end_node()
+  }
+
+  for at in addresses { marks[at] = :unseen }
+  entry_block = leaders.partition_point(leader => leader < start)
+  Routine { address: start, steps, blocks, entry_block, successors }
+}
+
+// Marks the routine's instructions, and returns their addresses in order. A block starts wherever
+// paths meet, and on each side of a branch.
+fn Code.mark_body(self, start: Address, edit marks: [Mark]) -> List<Address> {
+  var addresses: List<Address> = [start], visited = 0
+  marks[start] = :starts_block
+  while visited < addresses.size {
+    at = addresses[visited]
+    visited += 1
+    @flows.each_successor(at, to => {
+      if not @is_inside(to, start) { return }
+      is_new = marks[to] == :unseen
+      if is_new { addresses.push(to) }
+      marks[to] = if is_new and not @flows.is_branch(at) { :seen } else { :starts_block }
+    })
+  }
+
+  addresses.sort()
+  addresses
+}
+
+// Whether the routine that begins at `start` can go to an address without leaving itself.
+fn Code.is_inside(self, to: Address, start: Address) -> Bool {
+  to < @image.size and (to == start or @routine_at[to] is none)
+}
+
+fn Code.call_of(self, target: Address) -> Action {
+  if target >= @image.size { return :call_unknown }
+  :call(@routine_at[target] else panic("every call's target starts a routine"))
+}
+
+fn Code.add_steps(self, at: Address, edit steps: List<Step>) {
+  if decode(@image[at]) is some(instruction) {
+    @each_action(instruction, action => steps.push(Step { at: u32(at), action }))
+  } else {
+    steps.push(Step { at: u32(at), action: :invalid })
+  }
+}
+
+fn Code.each_action(self, instruction: Instruction, add: fn(Action)) {
+  Instruction { opcode, a, b, c, n, address } = instruction
+  match opcode {
+    :halt | :jump => {}
+    :ret => add(:leave)
+    :move => add(:add_constant(a, b, 0))
+    :add_constant => add(:add_constant(a, b, n))
+    :load_constant | :load_upper | :input => add(:set(a))
+    :output => add(:use(a))
+
+    // These idioms clear or copy a register, and don't use its value.
+    :subtract | :bit_xor if b == c => add(:set(a))
+    :bit_and | :bit_or if b == c => add(:add_constant(a, b, 0))
+    :add | :subtract | :multiply | :bit_and | :bit_or | :bit_xor | :shift_left | :shift_right => {
+      add(:use(b))
+      add(:use(c))
+      add(:set(a))
+    }
+
+    :load => add(:load(a, b, n))
+    :store => add(:store(a, b, n))
+    :push => {
+      add(:add_constant(sp, sp, -1))
+      add(:store(a, sp, 0))
+    }
+    :pop => {
+      add(:load(a, sp, 0))
+      add(:add_constant(sp, sp, 1))
+    }
+    :if_equal | :if_not_equal | :if_less => if a != b {
+      add(:use(a))
+      add(:use(b))
+    }
+    :call => add(@call_of(address))
+    :call_register => {
+      add(:use(a))
+      add(:call_unknown)
+    }
+    :jump_register => {
+      add(:use(a))
+      add(:jump_to_unknown)
+    }
+  }
+}

@@ -1,0 +1,116 @@
+// Puts together what's been found about each routine.
+import ./arguments { Needs, Reason, arguments_of }
+import ./effects
+import ./places { Mask, Place, each_place, register_bits, slot_bits }
+import /src/processor { Address, sp }
+import ./results { Demand }
+import ./routines { call_graph, find_routines }
+import ./state { State }
+import ./trace { Gap, Trace }
+import ./value { Value }
+
+// What the returning paths do to a place. Each number is the address of an instruction.
+pub type Fate =
+  | untouched
+  | restored(saved_at: u32, restored_at: u32)
+  | unsure(doubted_at: u32?)
+  | returned(set_at: u32, call_at: u32, is_sometimes_unchanged: Bool)
+  | destroyed(set_at: u32)
+
+pub fn Fate.is_preserved(self) -> Bool { self is :untouched | :restored(_, _) }
+
+// How far sp has moved when the routine returns, in words.
+pub type StackChange = exactly(Int) | probably(Int) | unknown
+
+pub data Exit {
+  addresses: List<u32>,
+  stack_change: StackChange,
+
+  // Every register but sp, and then each slot above sp that the routine has something to do with.
+  fates: List<(Place, Fate)>,
+  may_overwrite_caller: Bool,
+}
+
+pub data Signature {
+  address: Address,
+  has_caller: Bool,  // other than itself
+  arguments: List<(Place, Reason)>,
+  undecided_arguments: List<(Place, u32)>,
+  exit: Exit?,  // none if it never returns
+  gaps: List<(Gap, u32)>,
+  first_invalid: u32?,
+}
+
+// Returns the signatures of the listed routines and all that they call, in order of address.
+pub fn find_signatures(image: [u32], listed: [Address]) -> List<Signature> {
+  found = find_routines(image, listed)
+  calls = call_graph(found)
+  settled = effects.settle(found, calls)
+  needs = arguments.settle(found, settled.traces, calls)
+  demands = results.settle(found, settled, needs, calls)
+  callers = calls.reversed()
+  List.filled_by(found.size, id => {
+    trace = settled.traces[id]
+    Signature {
+      address: found[id].address,
+      has_caller: callers.successors(id).any(caller => caller != id),
+      arguments: arguments_of(needs[id], trace, demands[id]),
+      undecided_arguments: arguments.undecided_arguments(needs[id], trace),
+      exit: if trace.effect.exit is some(state) {
+        exit_of(state, trace, needs[id], demands[id])
+      } else {
+        none
+      },
+      gaps: trace.gaps,
+      first_invalid: trace.first_invalid,
+    }
+  })
+}
+
+fn exit_of(state: State, trace: Trace, needs: Needs, demand: Demand) -> Exit {
+  var places = List<Place>()
+  each_place(register_bits, place => places.push(place))
+  var stack_change = StackChange.unknown
+  if state.top() is some(top) {
+    stack_change = if state.registers[sp].is_doubtful() { :probably(top) } else { :exactly(top) }
+    for offset in slots_of_interest(state, needs.places() | trace.copied.places) {
+      if offset >= top { places.push(:slot(offset)) }
+    }
+  }
+
+  Exit {
+    addresses: trace.returns,
+    stack_change,
+    fates: places.map(place => (place, fate_of(place, state.get(place), trace, demand))),
+    may_overwrite_caller: state.doubts_caller,
+  }
+}
+
+// The slots that are written, and those among the places that are read.
+fn slots_of_interest(state: State, read: Mask) -> List<Int> {
+  var offsets = state.slots.map(slot => slot.offset)
+  each_place(read & slot_bits, place => {
+    if place is :slot(offset) { offsets.push_unique(offset) }
+  })
+
+  offsets.sorted()
+}
+
+fn fate_of(place: Place, value: Value, trace: Trace, demand: Demand) -> Fate {
+  if not value.seems_original(place) {
+    call_at = demand.call_that_uses(place) else return :destroyed(value.set_at)
+    return :returned(value.set_at, call_at, value.sources() & place.bit() != 0)
+  }
+
+  if value.is_doubtful() { return :unsure(trace.doubted.address_for(place)) }
+
+  match (trace.copied.address_for(place), trace.restored.address_for(place)) {
+    (some(saved_at), some(restored_at)) => :restored(saved_at, restored_at)
+    else => :untouched
+  }
+}
+
+pub fn Signature.results(self) -> List<Place> {
+  exit = @exit else return []
+  exit.fates.filter_map(((place, fate)) => if fate is :returned(_, _, _) { place } else { none })
+}
