@@ -3,7 +3,7 @@ import ./signature { find_signatures }
 
 // The arguments of the routine at address 0.
 fn takes(source: Str) -> Text {
-  found = find_signatures(assemble(source).words, [0])[0]
+  found = find_signatures(assemble(source).image(), [0])[0]
   found.arguments.map(((place, _)) => place.name()).join(" ")
 }
 
@@ -78,6 +78,6 @@ test "arguments pass around a cycle of calls" {
 test "a saved register is an argument if a caller uses a copy of it" {
   callee = "f: push r4; mov r0, r4; li r4, 1; pop r4; ret; "
   for (caller, count) in [("call f; out r0, 1; halt", 1), ("call f; out r4, 1; halt", 0)] {
-    expect find_signatures(assemble(callee + caller).words, [5])[0].arguments.size == count
+    expect find_signatures(assemble(callee + caller).image(), [5])[0].arguments.size == count
   }
 }

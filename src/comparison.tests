@@ -1,7 +1,7 @@
 // Compares whole reports with those of the plain version, in src/plain. The supporting addresses
 // depend on the order in which facts settle, so this checks that order too.
 import random
-import /tools/assemble/assembler { assemble }
+import /tools/assemble/assembler { assemble, image_of }
 import /tools/generate/firmware { varied_routines, web_of_calls }
 import ./function_list { Entry }
 import ./plain/report as plain
@@ -9,7 +9,7 @@ import ./random_programs { Style, random_routines, random_word }
 import ./report { report }
 
 fn compare(image: [u32], entries: [Entry]) {
-  expect report(image, entries) == plain.report(image, entries)
+  expect report(image_of(image), entries) == plain.report(image, entries)
 }
 
 fn compare_source(source: Str) {

@@ -5,7 +5,7 @@ import ./state { State }
 
 // The effect of the routine at address 0.
 fn effect_of(source: Str) -> Effect {
-  routines = find_routines(assemble(source).words, [0])
+  routines = find_routines(assemble(source).image(), [0])
   settle(routines, call_graph(routines)).effects[0]
 }
 

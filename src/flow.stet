@@ -1,6 +1,10 @@
 // Finds where control can go from each word of an image, and where its routines start.
-import graph { Graph }
-import ./processor { Address, Image, Instruction, address_after, decode }
+import parallel
+import ./address_set { AddressSet }
+import ./processor { Address, Image, Instruction, Opcode, address_after, decode }
+
+// The words that one core takes at a time.
+const stretch_words = 1 << 15
 
 // A target may be outside the image, where the code is unknown.
 pub type Flow =
@@ -11,17 +15,12 @@ pub type Flow =
   | calls(target: Address, next: Address)
   | jumps_to_unknown
 
-pub type FlowMap { flows: List<Flow>, returning: List<Bool> }
-
-pub fn FlowMap.new(image: Image) -> FlowMap {
-  flows = List.filled_by(image.size, at => {
-    if decode(image[at]) is some(instruction) { flow_of(instruction, at) } else { Flow.stops }
-  })
-
-  FlowMap { returning: find_returning(flows), flows }
+pub inline fn flow_at(image: Image, at: Address) -> Flow {
+  instruction = decode(image.word(at)) else return :stops
+  flow_of(instruction, at)
 }
 
-fn flow_of(instruction: Instruction, at: Address) -> Flow {
+pub inline fn flow_of(instruction: Instruction, at: Address) -> Flow {
   next = address_after(at)
   taken = address_after(at, instruction.n)
   match instruction.opcode {
@@ -36,37 +35,112 @@ fn flow_of(instruction: Instruction, at: Address) -> Flow {
   }
 }
 
-// Marks each address from which some path reaches a return. Unknown code is taken to return.
-fn find_returning(flows: [Flow]) -> List<Bool> {
-  predecessors = Graph
-    .of(flows, (edit edges, flow) => flow.each_target(to => if to < flows.size { edges.add(to) }))
-    .reversed()
-
-  var returning = List.filled(flows.size, false), pending = List.filled_by(flows.size, at => at)
-  while pending.pop() is some(at) {
-    if returning[at] or not flows[at].leads_to_return(returning) { continue }
-    returning[at] = true
-    for earlier in predecessors.successors(at) { pending.push(earlier) }
-  }
-
-  returning
+// Whether the word is an instruction that always goes on to the next, as most are.
+pub inline fn is_straight(word: u32) -> Bool {
+  (word | 1 << 24) & forbidden_bits[Int(word >> 24)] == 0
 }
 
-fn Flow.leads_to_return(self, returning: [Bool]) -> Bool {
+// By a word's top byte: the bits that can't be set in a straight instruction. All are forbidden if
+// no such instruction has that byte.
+const forbidden_bits: [u32; 256] = find_forbidden_bits()
+
+fn find_forbidden_bits() -> [u32; 256] {
+  var bits = [u32.max_value(); 256]
+  for opcode in Opcode.all {
+    if opcode is :halt | :ret | :jump | :call | :jump_register { continue }
+    if opcode.format == :a_b_distance { continue }
+    bits[opcode.code] = 0xff_ffff & ~opcode.format.operand_bits
+  }
+
+  bits
+}
+
+// `returning` marks each address from which some path reaches a return. Unknown code is taken to
+// return.
+pub type FlowMap { image: read Image, returning: List<Bool> }
+
+pub fn FlowMap.new(image: Image, stretch: Int = stretch_words) -> FlowMap {
+  var map = FlowMap { image, returning: List.filled(image.size(), false) }
+  map.returning.parallel_chunks(
+    stretch,
+    (first, edit part) => mark_stretch(image, first, edit part),
+  )
+  map.resolve(map.sweep())
+  map
+}
+
+pub inline fn FlowMap.can_return(self, from: Address) -> Bool {
+  from >= @returning.size or @returning[from]
+}
+
+// Marks the addresses that reach a return by going only forward, and staying in their stretch.
+fn mark_stretch(image: Image, first: Int, edit returning: [Bool]) {
+  var is_returning = false
+  for index in reverse 0..returning.size {
+    at = first + index
+    if not is_straight(image.word(at)) {
+      is_returning = flow_at(image, at).leads_to_return(to => returning.get(to - first) == true)
+    }
+
+    returning[index] = is_returning
+  }
+}
+
+// An address that may be found to return once its target is.
+type Wait { target: u32, at: u32 }
+
+// Goes backward over all that's unmarked, and returns the jumps, branches and calls that still are.
+fn FlowMap.sweep(edit self) -> List<Wait> {
+  var waits = List<Wait>()
+  for at in reverse 0..@returning.size {
+    if @returning[at] or @try_to_mark(at) { continue }
+    flow_at(@image, at).each_target(to => {
+      if to != at + 1 and not @can_return(to) { waits.push(Wait { target: u32(to), at: u32(at) }) }
+    })
+  }
+
+  waits
+}
+
+// Marks the rest, by going back from each new mark to whatever waits for it.
+fn FlowMap.resolve(edit self, take waits: List<Wait>) {
+  waits.sort_by_int(wait => Int(wait.target))
+  var awaited = AddressSet(@returning.size), pending = waits.map(wait => wait.at)
+  for wait in waits { awaited.add(wait.target) }
+  while pending.pop() is some(last) {
+    for at in reverse 0..=Int(last) {
+      if @returning[at] or not @try_to_mark(at) { break }
+      if not awaited.has(at) { continue }
+      for wait in waits[waits.partition_point(wait => wait.target < at)..] {
+        if wait.target != at { break }
+        pending.push(wait.at)
+      }
+    }
+  }
+}
+
+inline fn FlowMap.try_to_mark(edit self, at: Address) -> Bool {
+  is_returning = if is_straight(@image.word(at)) {
+    @can_return(address_after(at))
+  } else {
+    flow_at(@image, at).leads_to_return(to => @can_return(to))
+  }
+
+  @returning[at] = is_returning
+  is_returning
+}
+
+inline fn Flow.leads_to_return(self, can_return: fn(Address) -> Bool) -> Bool {
   match self {
     :stops => false
     :returns | :jumps_to_unknown => true
-    :goes(to) => can_return(returning, to)
-    :branches(taken, next) => can_return(returning, taken) or can_return(returning, next)
-    :calls(target, next) => can_return(returning, target) and can_return(returning, next)
+    :goes(to) => can_return(to)
+    :branches(taken, next) => can_return(next) or can_return(taken)
+    :calls(target, next) => can_return(next) and can_return(target)
   }
 }
 
-fn can_return(returning: [Bool], from: Address) -> Bool {
-  from >= returning.size or returning[from]
-}
-
-fn Flow.each_target(self, visit: fn(Address)) {
+inline fn Flow.each_target(self, visit: fn(Address)) {
   match self {
     :stops | :returns | :jumps_to_unknown => {}
     :goes(to) => visit(to)
@@ -77,32 +151,63 @@ fn Flow.each_target(self, visit: fn(Address)) {
   }
 }
 
-pub fn FlowMap.is_branch(self, at: Address) -> Bool { @flows[at] is :branches(_, _) }
-
-// Visits the addresses that can run after the one at `at`, without going into a call. What follows
-// a call that never returns is often data, so that's left out.
-pub fn FlowMap.each_successor(self, at: Address, visit: fn(Address)) {
-  if @flows[at] is :calls(target, next) {
-    if can_return(@returning, target) { visit(next) }
-  } else {
-    @flows[at].each_target(visit)
-  }
+// Where control goes from `at`, without going into a call. What follows a call that never returns
+// is often data, so that's left out.
+pub inline fn FlowMap.local_flow(self, at: Address) -> Flow {
+  flow = flow_at(@image, at)
+  :calls(target, next) = flow else return flow
+  if @can_return(target) { :goes(next) } else { :stops }
 }
 
-// Returns the listed addresses, and all others in the image that they lead to a call of, in order.
-pub fn FlowMap.routine_starts(self, listed: [Address]) -> List<Address> {
-  var starts = copy listed, pending = copy listed, is_seen = List.filled(@flows.size, false)
-  while pending.pop() is some(at) {
-    if at >= @flows.size or is_seen[at] { continue }
-    is_seen[at] = true
-    @each_successor(at, next => pending.push(next))
-    if @flows[at] is :calls(target, _) and target < @flows.size {
-      starts.push(target)
-      pending.push(target)
+pub fn FlowMap.is_branch(self, at: Address) -> Bool { flow_at(@image, at) is :branches(_, _) }
+
+pub fn FlowMap.each_successor(self, at: Address, visit: fn(Address)) {
+  @local_flow(at).each_target(visit)
+}
+
+// Returns the listed addresses, and all others in the image that they lead to a call of.
+pub fn FlowMap.routine_starts(self, listed: [Address]) -> AddressSet {
+  size = @image.size()
+  var starts = AddressSet(size)
+  for at in listed { starts.add(at) }
+  if not has_call_outside(@image, starts) { return starts }
+
+  var pending = copy listed, seen = AddressSet(size)
+  while pending.pop() is some(first) {
+    var at = first
+    while at < size and not seen.has(at) {
+      seen.add(at)
+      if not is_straight(@image.word(at)) {
+        @local_flow(at).each_target(next => pending.push(next))
+        if flow_at(@image, at) is :calls(target, _) and target < size {
+          starts.add(target)
+          pending.push(target)
+        }
+
+        break
+      }
+
+      at = address_after(at)
     }
   }
 
-  starts.sort()
-  starts.dedup()
   starts
+}
+
+// Whether any word at all is a call into the image, of an address that isn't among `starts`.
+fn has_call_outside(image: Image, starts: AddressSet) -> Bool {
+  size = image.size()
+  parallel
+    .filled_by(size.ceil_div(stretch_words), stretch => {
+      var is_found = false
+      for at in stretch * stretch_words..min((stretch + 1) * stretch_words, size) {
+        // Only a call's word gives a target that's in the ROM.
+        target = Int(image.word(at) ^ (u32(Opcode.call.code) << 24))
+        is_inside = target < size
+        is_found |= is_inside & (not starts.has(if is_inside { target } else { 0 }))
+      }
+
+      is_found
+    })
+    .has(true)
 }

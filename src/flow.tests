@@ -1,10 +1,13 @@
-import /tools/assemble/assembler { assemble }
+import random
+import /tools/assemble/assembler { assemble, image_of }
+import ./plain/flow as plain
+import ./random_programs { random_word }
 
 fn starts_from_zero(source: Str) -> List<Address> {
-  FlowMap(assemble(source).words).routine_starts([0])
+  FlowMap(assemble(source).image()).routine_starts([0]).list()
 }
 
-fn returns_from_zero(source: Str) -> Bool { FlowMap(assemble(source).words).returning[0] }
+fn returns_from_zero(source: Str) -> Bool { FlowMap(assemble(source).image()).can_return(0) }
 
 test "a routine that's called is found, even if it isn't listed" {
   expect starts_from_zero("call a; ret; a: beq r0, r1, .skip; call b; .skip: ret; b: ret")
@@ -31,4 +34,22 @@ test "unknown code is taken to return, and an invalid word isn't" {
   expect returns_from_zero(each("jr r0", "jmp 0x999", "call 0x999; ret", "li r0, 1"))
   expect not returns_from_zero("word 0; ret")
   expect starts_from_zero("call 0x999; ret") == [0]
+}
+
+test "a word is straight only if it's an instruction that goes on to the next" (word: u32) {
+  opcode = each(Opcode.all)
+  for candidate in [word, (u32(opcode.code) << 24) | (word & opcode.format.operand_bits)] {
+    if is_straight(candidate) { expect flow_at(image_of([candidate]), 0) == :goes(1) }
+  }
+}
+
+test "the routines are the same however the image is divided among cores" (seed: u64) {
+  var rng = random.new(seed)
+  size = rng.between(1, 80)
+  words = List.filled_by(size, _ => random_word(edit rng, size))
+  image = image_of(words)
+  (map, expected) = (FlowMap(image, stretch: rng.between(1, 20)), plain.FlowMap(words))
+  for at in 0..size {
+    expect map.routine_starts([at]).list() == expected.routine_starts([at])
+  }
 }

@@ -2,7 +2,7 @@
 import ./processor { Address }
 
 // The name is empty if the line has none.
-pub data Entry { address: Address, name: Text }
+pub data Entry { address: Address, name: Str }
 
 Entry is Ordered
 
@@ -15,14 +15,16 @@ pub table Problem | message: Str {
 pub data BadLine { number: Int, problem: Problem }
 
 const blank = ascii_set(" \t")
+const printable = ascii_set_where(byte => byte is ' '..='~')
 
 pub fn parse(text: [u8], image_size: Int) -> List<Entry> {
-  var entries = List<Entry>()
-  for index, line in (text.strip_prefix([0xef, 0xbb, 0xbf]) else text).lines() {
+  var entries = List<Entry>(), number = 0
+  for line in (text.strip_prefix([0xef, 0xbb, 0xbf]) else text).split('\n') {
+    number += 1
     content = line.cut('#').0.trim()
     if content.is_empty() { continue }
     entries.push(parse_entry(content, image_size) catch problem {
-      fail BadLine { number: index + 1, problem }
+      fail BadLine { number, problem }
     })
   }
 
@@ -37,22 +39,26 @@ fn parse_entry(line: [u8], image_size: Int) -> Entry {
   address = digits.parse_digits(16) else fail Problem.bad_address
   if address >= image_size { fail Problem.outside_image }
 
-  name = (rest else []).trim().utf8() else fail Problem.bad_name
+  bytes = (rest else []).trim()
+  plain = bytes.span(printable)
+  if plain.size == bytes.size { return Entry { address, name: plain.as_str() } }
+
+  name = bytes.utf8() else fail Problem.bad_name
   if name.char_list().any(char => char.is_unsafe_to_print()) { fail Problem.bad_name }
   Entry { address, name }
 }
 
 // Puts the entries in order of address and then name, with no repeats. Nothing after this can tell
 // how they were listed.
-pub fn in_order(entries: [Entry]) -> List<Entry> {
+pub fn in_order(take entries: List<Entry>) -> List<Entry> {
   claim every entry in entries { result.has(entry) }
 
-  var sorted = entries.sorted()
-  sorted.dedup()
-  sorted
+  entries.sort()
+  entries.dedup()
+  entries
 }
 
-pub proof fn order_is_forgotten(first: [Entry], second: [Entry]) {
+pub proof fn order_is_forgotten(first: List<Entry>, second: List<Entry>) {
   require is_permutation(first, second)
 
   claim identical(in_order(first), in_order(second))

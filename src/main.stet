@@ -39,7 +39,7 @@ fn run(options: Options) -> Text {
 
   image = processor.read_image(bytes)
   listed = io.reader_or_stdin(options.functions.path()).read_all()
-  report(image, function_list.parse(listed, image.size))
+  report(image, function_list.parse(listed, image.size()))
 }
 
 fn complain(exit_code: u8, message: Str) -> u8 {

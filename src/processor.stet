@@ -89,17 +89,27 @@ pub fn register_name(register: Register) -> Text {
 
 pub fn address_text(address: Address) -> Text { "0x{address.hex(5)}" }
 
-pub type Image = List<u32> where it.size <= rom_words
+// The file's bytes are kept as they are, since a copy would take time and memory.
+pub type Image { bytes: List<u8> } where bytes.size <= 4 * rom_words
+
+// In words.
+pub fn Image.size(self) -> Int { @bytes.size / 4 }
+
+pub fn Image.word(self, at: Int) -> u32 {
+  require 0 <= at < @size()
+
+  @bytes.load_le32(4 * at)
+}
 
 pub table BadImage | message: Str {
   partial_word     | "the image doesn't hold a whole number of 4-byte words"
   too_large        | "the image is larger than the processor's ROM, which holds 4 MiB"
 }
 
-pub fn read_image(bytes: [u8]) -> Image {
+pub fn read_image(take bytes: List<u8>) -> Image {
   claim succeeds == (bytes.size % 4 == 0 and bytes.size <= 4 << 20)
 
   if bytes.size > 4 * rom_words { fail BadImage.too_large }
   if bytes.size % 4 != 0 { fail BadImage.partial_word }
-  List.filled_by(bytes.size / 4, index => bytes.load_le32(4 * index))
+  Image { bytes }
 }

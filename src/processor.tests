@@ -26,7 +26,8 @@ test "code addresses wrap around" {
 }
 
 test "an image is made of little-endian words" {
-  expect read_image([1, 2, 3, 4, 0, 0, 0, 2]) == [0x0403_0201, 0x0200_0000]
+  image = read_image([1, 2, 3, 4, 0, 0, 0, 2])
+  expect (image.size(), image.word(0), image.word(1)) == (2, 0x0403_0201, 0x0200_0000)
   expect read_image([1, 2, 3]) fails :partial_word
   expect read_image(List.filled(4 * rom_words + 4, u8(0))) fails :too_large
 }

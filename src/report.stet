@@ -6,7 +6,7 @@ import ./processor { Image, address_text }
 import ./signature { Exit, Fate, Signature, StackChange, find_signatures }
 import ./trace { Gap }
 
-pub fn report(image: Image, entries: [Entry]) -> Text {
+pub fn report(image: Image, take entries: List<Entry>) -> Text {
   report_in_order(image, function_list.in_order(entries))
 }
 
@@ -160,7 +160,7 @@ fn places_text(places: [Place]) -> Text {
   parts.join(" ")
 }
 
-pub proof fn listing_order_is_ignored(image: Image, first: [Entry], second: [Entry]) {
+pub proof fn listing_order_is_ignored(image: Image, first: List<Entry>, second: List<Entry>) {
   require is_permutation(first, second)
 
   claim report(image, first) == report(image, second)

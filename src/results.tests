@@ -6,7 +6,7 @@ import ./signature { find_signatures }
 fn returns(source: Str) -> Text {
   firmware = assemble(source)
   entries = function_list.parse(firmware.function_list, firmware.words.size)
-  found = find_signatures(firmware.words, entries.map(entry => entry.address))[0]
+  found = find_signatures(firmware.image(), entries.map(entry => entry.address))[0]
   found.results().map(place => place.name()).join(" ")
 }
 

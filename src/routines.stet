@@ -40,12 +40,12 @@ pub fn Routine.steps_of(self, block: Int) -> [Step] {
 // Returns the listed routines and all that they call.
 pub fn find_routines(image: Image, listed: [Address]) -> List<Routine> {
   flows = FlowMap(image)
-  starts = flows.routine_starts(listed)
-  var routine_at = List<RoutineId?>.filled(image.size, none)
+  starts = flows.routine_starts(listed).list()
+  var routine_at = List<RoutineId?>.filled(image.size(), none)
   for id, start in starts { routine_at[start] = u32(id) }
 
   code = Code { image, flows, routine_at }
-  var marks = List.filled(image.size, Mark.unseen)
+  var marks = List.filled(image.size(), Mark.unseen)
   starts.map(start => code.routine(start, edit marks))
 }
 
@@ -58,7 +58,7 @@ pub fn call_graph(routines: [Routine]) -> Graph {
   })
 }
 
-type Code { image: [u32], flows: FlowMap, routine_at: List<RoutineId?> }
+type Code { image: read Image, flows: FlowMap, routine_at: List<RoutineId?> }
 
 // Routines may share code, so a mark is about the routine that's being built, and is then cleared.
 type Mark = unseen | seen | starts_block
@@ -129,16 +129,16 @@ fn Code.mark_body(self, start: Address, edit marks: [Mark]) -> List<Address> {
 
 // Whether the routine that begins at `start` can go to an address without leaving itself.
 fn Code.is_inside(self, to: Address, start: Address) -> Bool {
-  to < @image.size and (to == start or @routine_at[to] is none)
+  to < @image.size() and (to == start or @routine_at[to] is none)
 }
 
 fn Code.call_of(self, target: Address) -> Action {
-  if target >= @image.size { return :call_unknown }
+  if target >= @image.size() { return :call_unknown }
   :call(@routine_at[target] else panic("every call's target starts a routine"))
 }
 
 fn Code.add_steps(self, at: Address, edit steps: List<Step>) {
-  if decode(@image[at]) is some(instruction) {
+  if decode(@image.word(at)) is some(instruction) {
     @each_action(instruction, action => steps.push(Step { at: u32(at), action }))
   } else {
     steps.push(Step { at: u32(at), action: :invalid })

@@ -1,7 +1,7 @@
 import /tools/assemble/assembler { assemble }
 
 fn routines_of(source: Str, listed: [Address] = [0]) -> List<Routine> {
-  find_routines(assemble(source).words, listed)
+  find_routines(assemble(source).image(), listed)
 }
 
 fn Routine.actions_of(self, block: Int) -> List<Action> {

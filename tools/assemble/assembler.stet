@@ -2,7 +2,7 @@
 //
 // Statements are separated by new lines or semicolons, and # starts a comment. `name:` is a label,
 // which goes in the list of functions unless it starts with a period. `word 0x12` is a raw word.
-import /src/processor { Format, Opcode, address_text, register_name }
+import /src/processor { Format, Image, Opcode, address_text, read_image, register_name }
 
 pub data Assembled { words: List<u32>, function_list: Text }
 pub data BadStatement { text: Text }
@@ -35,9 +35,15 @@ pub fn assemble(source: Str) -> Assembled {
   Assembled { words, function_list }
 }
 
-pub fn Assembled.image_bytes(self) -> List<u8> {
+pub fn Assembled.image_bytes(self) -> List<u8> { bytes_of(@words) }
+
+pub fn Assembled.image(self) -> Image { image_of(@words) }
+
+pub fn image_of(words: [u32]) -> Image { read_image(bytes_of(words)) }
+
+fn bytes_of(words: [u32]) -> List<u8> {
   var bytes = List<u8>()
-  for word in @words { bytes.put_le32(word) }
+  for word in words { bytes.put_le32(word) }
   bytes
 }
 
