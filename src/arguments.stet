@@ -1,7 +1,6 @@
 // Settles which values each routine needs from its caller.
 import graph { Graph }
 import ./places { Mask, Place, each_place, register_bits, slot_bits }
-import ./processor { Address }
 import ./results { Demand }
 import ./routines { Routine }
 import ./trace { Trace }
@@ -10,7 +9,7 @@ import ./worklist { Worklist }
 // Why a place is an argument. `at` is the address of an instruction.
 pub type Reason =
   | used(at: u32)
-  | passed(at: u32, callee: Address)
+  | passed(at: u32, callee: u32)
   | reachable(at: u32)
   | copied(to: Place, at: u32)
 
@@ -34,7 +33,7 @@ pub fn settle(routines: [Routine], traces: [Trace], calls: Graph) -> List<Needs>
   while work.next() is some(id) {
     before = (needs[id].certain, needs[id].possible)
     for handoff in traces[id].handoffs {
-      reason = Reason.passed(handoff.at, routines[handoff.callee].address)
+      reason = Reason.passed(handoff.at, u32(routines[handoff.callee].address))
       if needs[handoff.callee].certain & handoff.input != 0 {
         needs[id].add_certain(handoff.sources, reason)
       } else if needs[handoff.callee].possible & handoff.input != 0 {

@@ -1,10 +1,10 @@
 import /tools/assemble/assembler { assemble }
-import ./signature { find_signatures }
+import ./whole { find_signatures, list_of }
 
 // The arguments of the routine at address 0.
 fn takes(source: Str) -> Text {
   found = find_signatures(assemble(source).image(), [0])[0]
-  found.arguments.map(((place, _)) => place.name()).join(" ")
+  list_of(found.arguments.places).map(place => place.name()).join(" ")
 }
 
 test "a value that's read before it's written is an argument" {
@@ -78,6 +78,7 @@ test "arguments pass around a cycle of calls" {
 test "a saved register is an argument if a caller uses a copy of it" {
   callee = "f: push r4; mov r0, r4; li r4, 1; pop r4; ret; "
   for (caller, count) in [("call f; out r0, 1; halt", 1), ("call f; out r4, 1; halt", 0)] {
-    expect find_signatures(assemble(callee + caller).image(), [5])[0].arguments.size == count
+    found = find_signatures(assemble(callee + caller).image(), [5])[0]
+    expect list_of(found.arguments.places).size == count
   }
 }

@@ -6,10 +6,10 @@ import /tools/generate/firmware { varied_routines, web_of_calls }
 import ./function_list { Entry }
 import ./plain/report as plain
 import ./random_programs { Style, random_routines, random_word }
-import ./report { report }
+import ./whole { report_text }
 
 fn compare(image: [u32], entries: [Entry]) {
-  expect report(image_of(image), entries) == plain.report(image, entries)
+  expect report_text(image_of(image), entries) == plain.report(image, entries)
 }
 
 fn compare_source(source: Str) {

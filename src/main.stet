@@ -1,10 +1,11 @@
 // signatures IMAGE FUNCTIONS
 import cli
 import io
+import parallel
 import system
 import ./function_list
 import ./processor
-import ./report { report }
+import ./report { Report }
 
 // Works out what each routine in a Platen firmware image takes, returns, preserves and destroys.
 data Options {
@@ -14,22 +15,23 @@ data Options {
 
 Options is cli.Cli { image as "IMAGE", functions as "FUNCTIONS" }
 
+// How many pieces of the report are put into words while as many others are being written.
+const pieces_per_round = 6
+
 fn main() -> u8 {
   options = cli.read<Options>("signatures") catch e { return cli.report(e) }
-  text = run(options) catch e {
-    return match e {
+  run(options) catch e {
+    match e {
       processor.BadImage(bad) => complain(1, bad.message)
       function_list.BadLine(bad) =>
         complain(1, "line {bad.number} of the function list: {bad.problem.message}")
       io.Error(reason) => complain(2, "{reason}")
     }
   }
-
-  io.with_stdout(add => add(text)) catch e { return complain(3, "the output is incomplete: {e}") }
-  0
 }
 
-fn run(options: Options) -> Text {
+// Returns the exit code.
+fn run(options: Options) -> u8 {
   bytes = io.read(
     options.image.path(),
     max_bytes: 4 * processor.rom_words,
@@ -39,7 +41,27 @@ fn run(options: Options) -> Text {
 
   image = processor.read_image(bytes)
   listed = io.reader_or_stdin(options.functions.path()).read_all()
-  report(image, function_list.parse(listed, image.size()))
+  found = Report(image, function_list.parse(listed, image.size()))
+  print(found) catch e { return complain(3, "the output is incomplete: {e}") }
+  0
+}
+
+// `add` can't be called beside a parallel loop, but with_stdout also reports what Stdout loses.
+fn print(found: Report) {
+  var ready = List.filled(pieces_per_round, List<u8>()), next = copy ready
+  io.with_stdout(_add => {
+    for round in 0..=found.piece_count().ceil_div(pieces_per_round) {
+      _ = parallel.both_complete(
+        () => for piece in ready { Stdout.write(piece) },
+        () => next.parallel_each((index, edit piece) => {
+          piece.clear()
+          found.add_piece(round * pieces_per_round + index, edit piece)
+        }),
+      )
+
+      swap(edit ready, edit next)
+    }
+  })
 }
 
 fn complain(exit_code: u8, message: Str) -> u8 {

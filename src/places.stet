@@ -22,14 +22,22 @@ pub fn Place.bit(self) -> Mask {
   }
 }
 
-// Visits the places in a mask in order, apart from sp.
-pub inline fn each_place(mask: Mask, visit: fn(Place)) {
-  var remaining = mask & place_bits
+pub type BitIndex = Int where 0 <= it < 64
+
+pub inline fn each_bit(bits: u64, visit: fn(BitIndex)) {
+  var remaining = bits
   while remaining != 0 {
-    index = remaining.trailing_zeros()
-    visit(if index < 16 { :register(u8(index)) } else { :slot(index - 16) })
+    visit(remaining.trailing_zeros())
     remaining &= remaining - 1
   }
+}
+
+// Visits the places in a mask in order, apart from sp.
+pub inline fn each_place(mask: Mask, visit: fn(Place)) {
+  each_bit(
+    mask & place_bits,
+    index => visit(if index < 16 { :register(u8(index)) } else { :slot(index - 16) }),
+  )
 }
 
 // What a caller calls one of its callee's places. `top` is the caller's sp at the call, if known.
@@ -45,6 +53,49 @@ pub fn Place.name(self) -> Text {
     :register(number) => register_name(number)
     :slot(offset) => if offset < 0 { "[sp{offset}]" } else { "[sp+{offset}]" }
   }
+}
+
+// A set of the places that are followed between routines. `pushed` has a bit for each of the
+// `named_slots` below the entry's sp, from the lowest up.
+pub data Places { mask: Mask = 0, pushed: u64 = 0 }
+
+// Returns an empty set for a slot that's too far from sp.
+pub inline fn Places.of(place: Place) -> Places {
+  if place is :slot(offset) and -named_slots <= offset < 0 {
+    return Places { pushed: u64(1) << (offset + named_slots) }
+  }
+
+  Places { mask: place.bit() }
+}
+
+pub inline fn Places.is_empty(self) -> Bool { @mask | @pushed == 0 }
+
+pub inline fn Places.has(self, place: Place) -> Bool {
+  not @intersection(Places.of(place)).is_empty()
+}
+
+pub inline fn Places.union(self, other: Places) -> Places {
+  Places { mask: @mask | other.mask, pushed: @pushed | other.pushed }
+}
+
+pub inline fn Places.intersection(self, other: Places) -> Places {
+  Places { mask: @mask & other.mask, pushed: @pushed & other.pushed }
+}
+
+pub inline fn Places.without(self, other: Places) -> Places {
+  Places { mask: @mask & ~other.mask, pushed: @pushed & ~other.pushed }
+}
+
+// Visits the slots' offsets, from the lowest up.
+pub inline fn Places.each_slot(self, visit: fn(Int)) {
+  each_bit(@pushed, index => visit(index - named_slots))
+  each_bit(@mask & slot_bits, index => visit(index - 16))
+}
+
+// Orders sets by their first places. Registers come first, and then slots from the lowest up.
+pub inline fn Places.first_position(self) -> Int {
+  if @mask & register_bits != 0 { return @mask.trailing_zeros() }
+  if @pushed != 0 { 16 + @pushed.trailing_zeros() } else { 64 + @mask.trailing_zeros() }
 }
 
 // A set of any places. The slots that have no bit are listed in order.

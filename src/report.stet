@@ -1,84 +1,132 @@
-// Turns an image and its list of functions into the text that's printed.
+// Turns an image and its list of functions into the text that's printed, a piece at a time.
 import ./arguments { Reason }
 import ./function_list { Entry }
-import ./places { Place, named_slots }
-import ./processor { Image, address_text }
-import ./signature { Exit, Fate, Signature, StackChange, find_signatures }
+import ./places { Places, named_slots }
+import ./processor { Image }
+import ./signature { Analysis, Exit, Fate, Signature, StackChange }
 import ./trace { Gap }
+import ./writing { add_address, add_column, add_list }
 
-pub fn report(image: Image, take entries: List<Entry>) -> Text {
+const signatures_per_piece = 256
+
+pub type Report { analysis: Analysis, entries: List<Entry> }
+
+pub fn Report.new(image: Image, take entries: List<Entry>) -> Report {
   report_in_order(image, function_list.in_order(entries))
 }
 
-fn report_in_order(image: Image, entries: [Entry]) -> Text {
-  var text = "", next = 0
-  for found in find_signatures(image, entries.map(entry => entry.address)) {
-    first = next
-    while next < entries.size and entries[next].address == found.address { next += 1 }
-    if not text.is_empty() { text.push('\n') }
-    add_signature(edit text, found, entries[first..next])
-  }
-
-  text
+fn report_in_order(image: Image, take entries: List<Entry>) -> Report {
+  Report { analysis: Analysis(image, entries.map(entry => entry.address)), entries }
 }
 
-// `entries` are those for this routine's address.
-fn add_signature(edit text: Text, found: Signature, entries: [Entry]) {
-  names = entries.map(entry => entry.name).filter(name => not name.is_empty())
-  name = if names.is_empty() { "sub_{found.address.hex(5)}" } else { names.join(" / ") }
-  taken = found.arguments.map(((place, _)) => place.name()).join(", ")
-  given = found.results().map(place => place.name()).join(", ")
-  text.add("{address_text(found.address)} {name}({taken})")
-  text.add(if given.is_empty() { "\n" } else { " -> {given}\n" })
-  for reason, rows in found.arguments.group_by(((_, reason)) => reason) {
-    add_row(edit text, "takes", rows.map(((place, _)) => place), reason_text(reason))
+pub fn Report.piece_count(self) -> Int { @analysis.routine_count().ceil_div(signatures_per_piece) }
+
+// Adds nothing if the piece is past the last.
+pub simd fn Report.add_piece(self, piece: Int, edit out: List<u8>) {
+  first_id = piece * signatures_per_piece
+  if first_id >= @analysis.routine_count() { return }
+
+  var found = Signature()
+  var next = @entries.partition_point(entry => entry.address < @analysis.address_of(first_id))
+  for id in first_id..min(first_id + signatures_per_piece, @analysis.routine_count()) {
+    @analysis.describe(id, edit found)
+    first = next
+    while next < @entries.size and @entries[next].address == found.address { next += 1 }
+
+    // A blank line comes before each signature but the first.
+    add_address(edit out, found.address, before: '\n')
+    if id == 0 { _ = out.remove(out.size - 8) }
+    add_signature(edit out, found, @entries[first..next])
+  }
+}
+
+// Adds all that follows the routine's address. `entries` are those for that address.
+inline fn add_signature(edit out: List<u8>, found: Signature, entries: [Entry]) {
+  add_heading(edit out, found, entries)
+  for row in found.arguments.list {
+    out.extend("  takes      ")
+    add_column(edit out, row.places)
+    add_reason(edit out, row.evidence)
   }
 
-  for at, rows in found.undecided_arguments.group_by(((_, at)) => at) {
-    add_row(edit text, "may take", rows.map(((place, _)) => place), reason_text(:reachable(at)))
+  for row in found.undecided_arguments.list {
+    out.extend("  may take   ")
+    add_column(edit out, row.places)
+    add_reason(edit out, :reachable(row.evidence))
   }
 
   if found.exit is some(exit) {
-    add_exit(edit text, exit)
+    add_exit(edit out, found, exit)
   } else {
-    add_line(edit text, "exits", "never")
+    out.extend("  exits      never\n")
   }
 
   for (gap, at) in found.gaps {
-    add_line(edit text, "warning", "may take more: {address_text(at)} {gap_text(gap)}")
+    out.extend("  warning    may take more:")
+    add_address(edit out, at)
+    add_gap(edit out, gap)
   }
 
   if found.first_invalid is some(at) {
-    add_line(edit text, "warning", "{address_text(at)} isn't an instruction")
+    out.extend("  warning   ")
+    add_address(edit out, at)
+    out.extend(" isn't an instruction\n")
   }
 
-  if not found.has_caller
-      and found.exit is some(exit)
-      and exit.fates.any(((_, fate)) => fate is :destroyed(_)) {
-    add_line(edit text, "note", "no caller was found, so what it destroys may be a result")
+  if not found.has_caller and found.fates.list.any(row => row.evidence is :destroyed(_)) {
+    out.extend("  note       no caller was found, so what it destroys may be a result\n")
   }
 
   if entries.is_empty() {
-    add_line(edit text, "note", "it's called, but isn't in the list")
+    out.extend("  note       it's called, but isn't in the list\n")
   }
 }
 
-fn add_exit(edit text: Text, exit: Exit) {
+inline fn add_heading(edit out: List<u8>, found: Signature, entries: [Entry]) {
+  out.push(' ')
+  start = out.size
+  for entry in entries {
+    if out.size > start { out.extend(" / ") }  // An empty name can only be the first.
+    out.extend(entry.name)
+  }
+
+  if out.size == start { out.extend("sub_{found.address.hex(5)}") }
+  out.push('(')
+  add_list(edit out, found.arguments.places)
+  out.push(')')
+  results = found.results()
+  if not results.is_empty() {
+    out.extend(" -> ")
+    add_list(edit out, results)
+  }
+
+  out.push('\n')
+}
+
+inline fn add_exit(edit out: List<u8>, found: Signature, exit: Exit) {
   for label in Label.all {
-    rows = exit.fates.filter(((_, fate)) => label_of(fate) == label)
-    for fate, places in rows.group_by(((_, fate)) => fate) {
-      add_row(edit text, label.name, places.map(((place, _)) => place), fate_text(fate))
+    for row in found.fates.list {
+      if label_of(row.evidence) != label { continue }
+      out.extend(label.heading[..13])
+      add_column(edit out, row.places)
+      add_fate(edit out, row.evidence)
     }
   }
 
-  addresses = exit.addresses.map(at => address_text(at)).join(" ")
-  add_line(edit text, "exits", "at {addresses}{stack_text(exit.stack_change)}")
+  out.extend("  exits      at")
+  for at in found.exit_addresses { add_address(edit out, at) }
+  add_stack_change(edit out, exit.stack_change)
   if exit.may_overwrite_caller {
-    add_line(edit text, "warning", "may overwrite its caller's stack")
+    out.extend("  warning    may overwrite its caller's stack\n")
   }
 }
 
-type Label = returns | preserves | unsure | destroys
+table Label | heading: Str {
+  returns   | "  returns    "
+  preserves | "  preserves  "
+  unsure    | "  unsure     "
+  destroys  | "  destroys   "
+}
 
 table label_of(fate: Fate) -> Label {
   :untouched or :restored(_, _) => :preserves
@@ -89,81 +137,90 @@ table label_of(fate: Fate) -> Label {
 
 claim every fate: Fate { (label_of(fate) == :preserves) == fate.is_preserved() }
 
-fn reason_text(reason: Reason) -> Text {
+inline fn add_cited(edit out: List<u8>, words: Str, address: u32) {
+  out.extend(words)
+  add_address(edit out, address)
+}
+
+inline fn add_reason(edit out: List<u8>, reason: Reason) {
   match reason {
-    :used(at) => "used at {address_text(at)}"
-    :passed(at, callee) => "passed to {address_text(callee)} at {address_text(at)}"
-    :reachable(at) => "on the stack, where a pointer may read it at {address_text(at)}"
-    :copied(to, at) => "copied to {to.name()}, which is set at {address_text(at)}"
+    :used(at) => add_cited(edit out, "used at", at)
+    :passed(at, callee) => {
+      add_cited(edit out, "passed to", callee)
+      add_cited(edit out, " at", at)
+    }
+    :reachable(at) => add_cited(edit out, "on the stack, where a pointer may read it at", at)
+    :copied(to, at) => {
+      out.extend("copied to ")
+      add_list(edit out, Places.of(to))
+      add_cited(edit out, ", which is set at", at)
+    }
   }
+
+  out.push('\n')
 }
 
-fn fate_text(fate: Fate) -> Text {
+inline fn add_fate(edit out: List<u8>, fate: Fate) {
   match fate {
-    :untouched => "unchanged at every exit"
-    :restored(saved_at, restored_at) =>
-      "saved at {address_text(saved_at)}, restored at {address_text(restored_at)}"
-    :unsure(some(at)) => "kept, unless {address_text(at)} overwrites it"
-    :unsure(none) => "kept, unless it's overwritten unseen"
+    :untouched => out.extend("unchanged at every exit")
+    :restored(saved_at, restored_at) => {
+      add_cited(edit out, "saved at", saved_at)
+      add_cited(edit out, ", restored at", restored_at)
+    }
+    :unsure(some(at)) => {
+      add_cited(edit out, "kept, unless", at)
+      out.extend(" overwrites it")
+    }
+    :unsure(none) => out.extend("kept, unless it's overwritten unseen")
     :returned(set_at, call_at, is_sometimes_unchanged) => {
-      paths = if is_sometimes_unchanged { " on some paths" } else { "" }
-      "set at {address_text(set_at)}{paths}, used after the call at {address_text(call_at)}"
+      add_cited(edit out, "set at", set_at)
+      if is_sometimes_unchanged { out.extend(" on some paths") }
+      add_cited(edit out, ", used after the call at", call_at)
     }
-    :destroyed(set_at) => "set at {address_text(set_at)}"
+    :destroyed(set_at) => add_cited(edit out, "set at", set_at)
   }
+
+  out.push('\n')
 }
 
-fn stack_text(change: StackChange) -> Text {
+inline fn add_stack_change(edit out: List<u8>, change: StackChange) {
   match change {
-    :exactly(words) => ", with sp {movement_text(words)}"
-    :probably(words) => ", with sp probably {movement_text(words)}"
-    :unknown => ", with sp unknown"
-  }
-}
-
-fn movement_text(words: Int) -> Text {
-  if words == 0 { return "unchanged" }
-  "{words.abs().with_noun("word", "words")} {if words > 0 { "higher" } else { "lower" }}"
-}
-
-fn gap_text(gap: Gap) -> Text {
-  match gap {
-    :unknown_call => "calls unknown code"
-    :unknown_jump => "jumps to unknown code"
-    :partial_callee => "calls a routine that may take more"
-    :lost_stack => "is where sp becomes unknown"
-    :far_slot => "reaches past the {named_slots} stack words that are followed between routines"
-  }
-}
-
-fn add_line(edit text: Text, label: Str, rest: Str) { text.add("  {label.pad_end(9)}  {rest}\n") }
-
-fn add_row(edit text: Text, label: Str, places: [Place], evidence: Str) {
-  add_line(edit text, label, "{places_text(places).pad_end(12)}  {evidence}")
-}
-
-// Three or more registers in a row are written as a range, such as r4-r7.
-fn places_text(places: [Place]) -> Text {
-  var parts = List<Text>(), first = 0
-  while first < places.size {
-    var last = first
-    while places[last] is :register(number) and places.get(last + 1) == :register(number + 1) {
-      last += 1
+    :exactly(words) => {
+      out.extend(", with sp ")
+      add_movement(edit out, words)
     }
-
-    if last - first < 2 { last = first }
-    name = places[first].name()
-    parts.push(if last == first { name } else { "{name}-{places[last].name()}" })
-    first = last + 1
+    :probably(words) => {
+      out.extend(", with sp probably ")
+      add_movement(edit out, words)
+    }
+    :unknown => out.extend(", with sp unknown\n")
   }
-
-  parts.join(" ")
 }
 
+inline fn add_movement(edit out: List<u8>, words: Int) {
+  if words == 0 { return out.extend("unchanged\n") }
+  out.extend(words.abs().with_noun("word", "words"))
+  out.extend(if words > 0 { " higher\n" } else { " lower\n" })
+}
+
+const far_slot_text =
+  " reaches past the {named_slots} stack words that are followed between routines\n"
+
+inline fn add_gap(edit out: List<u8>, gap: Gap) {
+  match gap {
+    :unknown_call => out.extend(" calls unknown code\n")
+    :unknown_jump => out.extend(" jumps to unknown code\n")
+    :partial_callee => out.extend(" calls a routine that may take more\n")
+    :lost_stack => out.extend(" is where sp becomes unknown\n")
+    :far_slot => out.extend(far_slot_text)
+  }
+}
+
+// The text depends on nothing but the Report.
 pub proof fn listing_order_is_ignored(image: Image, first: List<Entry>, second: List<Entry>) {
   require is_permutation(first, second)
 
-  claim report(image, first) == report(image, second)
+  claim identical(Report(image, first), Report(image, second))
 
   function_list.order_is_forgotten(first, second)
 }

@@ -1,10 +1,12 @@
 import random
 import /tools/assemble/assembler { assemble, image_of }
+import ./processor { address_text }
 import ./random_programs { Style, random_routines, random_word }
+import ./whole { report_text }
 
 fn report_of(source: Str) -> Text {
   firmware = assemble(source)
-  report(firmware.image(), function_list.parse(firmware.function_list, firmware.words.size))
+  report_text(firmware.image(), function_list.parse(firmware.function_list, firmware.words.size))
 }
 
 test "a signature gives the addresses that support it" {
@@ -86,7 +88,7 @@ test "the report is the same however the functions are listed" (seed: u64) {
   entries = function_list.parse(firmware.function_list + "0 alias\n0", firmware.words.size)
   var shuffled = entries + entries[..1], rng = random.new(seed)
   rng.shuffle(edit shuffled)
-  expect report(firmware.image(), shuffled) == report(firmware.image(), entries)
+  expect report_text(firmware.image(), shuffled) == report_text(firmware.image(), entries)
 }
 
 // The first lines of the signatures, without their addresses.
@@ -108,7 +110,7 @@ test "every listed address in an image of nonsense gets a signature" (seed: u64)
   size = rng.between(1, 80)
   image = List.filled_by(size, _ => random_word(edit rng, size))
   entries = List.filled_by(1 + size / 8, _ => Entry { address: rng.below(size), name: "f" })
-  text = report(image_of(image), entries)
+  text = report_text(image_of(image), entries)
   for entry in entries { expect text.contains("{address_text(entry.address)} f(") }
 }
 

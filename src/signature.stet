@@ -1,10 +1,12 @@
 // Puts together what's been found about each routine.
+import graph { Graph }
 import ./arguments { Needs, Reason, arguments_of }
 import ./effects
-import ./places { Mask, Place, each_place, register_bits, slot_bits }
+import ./places { Mask, Place, Places, each_place, register_bits, slot_bits }
 import ./processor { Address, Image, sp }
 import ./results { Demand }
 import ./routines { call_graph, find_routines }
+import ./rows { Rows }
 import ./state { State }
 import ./trace { Gap, Trace }
 import ./value { Value }
@@ -22,52 +24,78 @@ pub fn Fate.is_preserved(self) -> Bool { self is :untouched | :restored(_, _) }
 // How far sp has moved when the routine returns, in words.
 pub type StackChange = exactly(Int) | probably(Int) | unknown
 
-pub data Exit {
-  addresses: List<u32>,
-  stack_change: StackChange,
-
-  // Every register but sp, and then each slot above sp that the routine has something to do with.
-  fates: List<(Place, Fate)>,
-  may_overwrite_caller: Bool,
-}
+pub data Exit { stack_change: StackChange, may_overwrite_caller: Bool }
 
 pub data Signature {
-  address: Address,
-  has_caller: Bool,  // other than itself
-  arguments: List<(Place, Reason)>,
-  undecided_arguments: List<(Place, u32)>,
-  exit: Exit?,  // none if it never returns
-  gaps: List<(Gap, u32)>,
-  first_invalid: u32?,
+  address: u32 = 0,
+  has_caller: Bool = false,  // other than itself
+  arguments: Rows<Reason> = Rows(),
+  undecided_arguments: Rows<u32> = Rows(),
+  exit: Exit? = none,  // none if it never returns
+  exit_addresses: List<u32> = [],
+
+  // If it returns: every register but sp, and each slot above sp that it has something to do with.
+  fates: Rows<Fate> = Rows(),
+
+  gaps: List<(Gap, u32)> = [],
+  first_invalid: u32? = none,
 }
 
-// Returns the signatures of the listed routines and all that they call, in order of address.
-pub fn find_signatures(image: Image, listed: [Address]) -> List<Signature> {
+pub fn Signature.new() -> Signature { Signature {} }
+
+// What's been settled about the listed routines and all that they call, in order of address.
+pub type Analysis {
+  addresses: List<Address>,
+  traces: List<Trace>,
+  needs: List<Needs>,
+  demands: List<Demand>,
+  callers: Graph,
+}
+
+pub fn Analysis.new(image: Image, listed: [Address]) -> Analysis {
   found = find_routines(image, listed)
   calls = call_graph(found)
   settled = effects.settle(found, calls)
   needs = arguments.settle(found, settled.traces, calls)
   demands = results.settle(found, settled, needs, calls)
-  callers = calls.reversed()
-  List.filled_by(found.size, id => {
-    trace = settled.traces[id]
-    Signature {
-      address: found[id].address,
-      has_caller: callers.successors(id).any(caller => caller != id),
-      arguments: arguments_of(needs[id], trace, demands[id]),
-      undecided_arguments: arguments.undecided_arguments(needs[id], trace),
-      exit: if trace.effect.exit is some(state) {
-        exit_of(state, trace, needs[id], demands[id])
-      } else {
-        none
-      },
-      gaps: trace.gaps,
-      first_invalid: trace.first_invalid,
-    }
-  })
+  addresses = found.map(routine => routine.address)
+  Analysis { addresses, traces: take settled.traces, needs, demands, callers: calls.reversed() }
 }
 
-fn exit_of(state: State, trace: Trace, needs: Needs, demand: Demand) -> Exit {
+pub fn Analysis.routine_count(self) -> Int { @addresses.size }
+
+pub fn Analysis.address_of(self, id: Int) -> Address { @addresses[id] }
+
+// Replaces all that's in `found`, whose lists are used again.
+pub fn Analysis.describe(self, id: Int, edit found: Signature) {
+  (trace, needs, demand) = (@traces[id], @needs[id], @demands[id])
+  found.address = u32(@addresses[id])
+  found.has_caller = @callers.successors(id).any(caller => caller != id)
+  found.arguments.clear()
+  for (place, reason) in arguments_of(needs, trace, demand) {
+    found.arguments.add(Places.of(place), reason)
+  }
+
+  found.undecided_arguments.clear()
+  for (place, at) in arguments.undecided_arguments(needs, trace) {
+    found.undecided_arguments.add(Places.of(place), at)
+  }
+
+  found.fates.clear()
+  found.exit =
+    trace.effect.exit.map(state => exit_of(state, trace, needs, demand, edit found.fates))
+  found.exit_addresses = trace.returns
+  found.gaps = trace.gaps
+  found.first_invalid = trace.first_invalid
+}
+
+fn exit_of(
+  state: State,
+  trace: Trace,
+  needs: Needs,
+  demand: Demand,
+  edit fates: Rows<Fate>,
+) -> Exit {
   var places = List<Place>()
   each_place(register_bits, place => places.push(place))
   var stack_change = StackChange.unknown
@@ -78,12 +106,11 @@ fn exit_of(state: State, trace: Trace, needs: Needs, demand: Demand) -> Exit {
     }
   }
 
-  Exit {
-    addresses: trace.returns,
-    stack_change,
-    fates: places.map(place => (place, fate_of(place, state.get(place), trace, demand))),
-    may_overwrite_caller: state.doubts_caller,
+  for place in places {
+    fates.add(Places.of(place), fate_of(place, state.get(place), trace, demand))
   }
+
+  Exit { stack_change, may_overwrite_caller: state.doubts_caller }
 }
 
 // The slots that are written, and those among the places that are read.
@@ -115,7 +142,11 @@ fn fate_of(place: Place, value: Value, trace: Trace, demand: Demand) -> Fate {
   }
 }
 
-pub fn Signature.results(self) -> List<Place> {
-  exit = @exit else return []
-  exit.fates.filter_map(((place, fate)) => if fate is :returned(_, _, _) { place } else { none })
+pub inline fn Signature.results(self) -> Places {
+  var places = Places {}
+  for row in @fates.list {
+    if row.evidence is :returned(_, _, _) { places = places.union(row.places) }
+  }
+
+  places
 }

@@ -3,6 +3,7 @@ import ./emulator
 import ./function_list
 import ./model { Model }
 import ./random_programs { Style, random_routines }
+import ./whole { find_signatures, list_of }
 
 type Program { source: Text, image: List<u32>, signatures: List<Signature> }
 
@@ -17,7 +18,11 @@ fn random_program(seed: u64, style: Style) -> Program {
   analyzed(random_routines(seed, style).join(""))
 }
 
-fn Signature.takes(self, place: Place) -> Bool { @arguments.any(((taken, _)) => taken == place) }
+fn Signature.takes(self, place: Place) -> Bool { @arguments.places.has(place) }
+
+fn Signature.fate_list(self) -> List<(Place, Fate)> {
+  @fates.list.flat_map(row => list_of(row.places).map(place => (place, row.evidence)))
+}
 
 // Returns what a run shows to be wrong with a signature.
 fn Signature.fault_in(self, run: emulator.Run) -> Text? {
@@ -28,7 +33,7 @@ fn Signature.fault_in(self, run: emulator.Run) -> Text? {
   if not run.has_returned { return none }
   exit = @exit else return "it returns"
   if exit.stack_change is :exactly(words) and words != run.sp_change() { return "sp differs" }
-  for (place, fate) in exit.fates {
+  for (place, fate) in @fate_list() {
     if fate.is_preserved() and not run.holds_first_value(place) { return "it loses {place.name()}" }
   }
 
@@ -50,10 +55,9 @@ test "registers that are only saved and restored are never arguments" (seed: u64
   for found in random_program(seed, :disciplined).signatures {
     for saved in [Place.register(8), Place.register(9)] {
       expect not found.takes(saved)
-      exit = found.exit else continue
-      expect exit.fates.any(
-        ((place, fate)) => place == saved and (fate.is_preserved() or fate is :unsure(_))
-      )
+      if found.exit is none { continue }
+      expect found.fate_list()
+        .any(((place, fate)) => place == saved and (fate.is_preserved() or fate is :unsure(_)))
     }
   }
 }
@@ -85,7 +89,7 @@ test "the signatures agree with a plain version that follows every path" (seed: 
     for place in sloppy_places {
       findings = plain.follow(found.address, place)
       is_pushed = place == :slot(-1)
-      fate = exit.fates.first_where(((other, _)) => other == place)?.1 else Fate.untouched
+      fate = found.fate_list().first_where(((other, _)) => other == place)?.1 else Fate.untouched
       if place is not :slot(offset) or offset >= top {
         is_changed = is_pushed or findings.is_lost
         expect fate.is_preserved() == not is_changed

@@ -1,0 +1,29 @@
+// Gives tests all of a report, or all of its signatures, at once.
+import ./function_list { Entry }
+import ./places { Place, Places, each_place, register_bits }
+import ./processor { Address, Image }
+import ./report { Report }
+import ./signature { Analysis, Signature }
+
+pub fn report_text(image: Image, entries: [Entry]) -> Text {
+  found = Report(image, entries)
+  var out = List<u8>()
+  for piece in 0..found.piece_count() { found.add_piece(piece, edit out) }
+  out.into_text() else panic("a report is UTF-8")
+}
+
+pub fn find_signatures(image: Image, listed: [Address]) -> List<Signature> {
+  analysis = Analysis(image, listed)
+  List.filled_by(analysis.routine_count(), id => {
+    var found = Signature()
+    analysis.describe(id, edit found)
+    found
+  })
+}
+
+pub fn list_of(set: Places) -> List<Place> {
+  var all = List<Place>()
+  each_place(set.mask & register_bits, place => all.push(place))
+  set.each_slot(offset => all.push(:slot(offset)))
+  all
+}
