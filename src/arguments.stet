@@ -1,10 +1,9 @@
 // Settles which values each routine needs from its caller.
 import graph { Graph }
-import ./places { Mask, Place, each_place, register_bits, slot_bits }
-import ./results { Demand }
+import ./places { Mask, Place, Places, each_place, register_bits, slot_bits }
 import ./routines { Routine }
 import ./trace { Trace }
-import ./worklist { Worklist }
+import ./worklist { Ranking }
 
 // Why a place is an argument. `at` is the address of an instruction.
 pub type Reason =
@@ -29,8 +28,9 @@ pub fn Needs.places(self) -> Mask { @certain | @possible }
 pub fn settle(routines: [Routine], traces: [Trace], calls: Graph) -> List<Needs> {
   callers = calls.reversed()
   var needs = traces.map(trace => own_needs(trace))
-  var work = Worklist.leaves_first(calls)
-  while work.next() is some(id) {
+  ranking = Ranking.leaves_first(calls)
+  ranking.settle((position, edit work) => {
+    id = ranking.order[position]
     before = (needs[id].certain, needs[id].possible)
     for handoff in traces[id].handoffs {
       reason = Reason.passed(handoff.at, u32(routines[handoff.callee].address))
@@ -42,9 +42,9 @@ pub fn settle(routines: [Routine], traces: [Trace], calls: Graph) -> List<Needs>
     }
 
     if before != (needs[id].certain, needs[id].possible) {
-      for caller in callers.successors(id) { work.add(caller) }
+      for caller in callers.successors(id) { work.add(ranking.rank[caller]) }
     }
-  }
+  })
 
   needs
 }
@@ -97,12 +97,12 @@ fn Needs.add_possible(edit self, places: Mask, reason: Reason) {
 
 // Returns all of a routine's arguments in order: what it needs, and what it leaves in some other
 // place. A copy that may be left over from a save counts only if a caller uses it.
-pub fn arguments_of(needs: Needs, trace: Trace, demand: Demand) -> List<(Place, Reason)> {
+pub fn arguments_of(needs: Needs, trace: Trace, results: Places) -> List<(Place, Reason)> {
   var all = copy needs
   if trace.effect.exit is some(exit) {
     exit.each_written((place, value) => {
       var sources = value.sources() & ~place.bit()
-      if demand.call_that_uses(place) is none { sources &= not_saves(trace) }
+      if not results.has(place) { sources &= not_saves(trace) }
       all.add_certain(sources, :copied(place, value.set_at))
     })
   }

@@ -3,7 +3,7 @@ import graph { Graph }
 import ./routines { Routine }
 import ./trace { Effect, Trace }
 import ./walker { walk }
-import ./worklist { Worklist }
+import ./worklist { Ranking }
 
 // Each trace is from a walk that was given the final effects.
 pub data Settled { effects: List<Effect>, traces: List<Trace> }
@@ -13,13 +13,14 @@ pub data Settled { effects: List<Effect>, traces: List<Trace> }
 pub fn settle(routines: [Routine], calls: Graph) -> Settled {
   callers = calls.reversed()
   var effects = List.filled(routines.size, Effect {}), traces = List.filled(routines.size, Trace {})
-  var work = Worklist.leaves_first(calls)
-  while work.next() is some(id) {
+  ranking = Ranking.leaves_first(calls)
+  ranking.settle((position, edit work) => {
+    id = ranking.order[position]
     traces[id] = walk(routines[id], effects)
     if effects[id].join(traces[id].effect) {
-      for caller in callers.successors(id) { work.add(caller) }
+      for caller in callers.successors(id) { work.add(ranking.rank[caller]) }
     }
-  }
+  })
 
   Settled { effects, traces }
 }

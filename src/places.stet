@@ -98,50 +98,90 @@ pub inline fn Places.first_position(self) -> Int {
   if @pushed != 0 { 16 + @pushed.trailing_zeros() } else { 64 + @mask.trailing_zeros() }
 }
 
-// A set of any places. The slots that have no bit are listed in order.
-pub type PlaceSet { mask: Mask = 0, other_slots: List<Int> = [] }
+// The slots that a PlaceSet has bits for. Most frames lie among them.
+pub const lowest_near = -24
+pub const near_end = 24
+
+pub inline fn near_bit(offset: Int) -> u8? {
+  if lowest_near <= offset < near_end { u8(16 + offset - lowest_near) } else { none }
+}
+
+pub inline fn near_slots_below(top: Int) -> u64 {
+  ((u64(1) << (top.clamp(lowest_near, near_end) - lowest_near)) - 1) << 16
+}
+
+// A set of any of a routine's places. The mask has the registers and then the near slots, and the
+// other slots are listed in order.
+pub type PlaceSet { pub mask: u64 = 0, pub readonly far_slots: List<Int> = [] }
 
 pub fn PlaceSet.new() -> PlaceSet { PlaceSet {} }
 
-pub fn PlaceSet.has(self, place: Place) -> Bool {
-  :slot(offset) = place else return @mask & place.bit() != 0
-  @mask & place.bit() != 0 or @other_slots.get(@position_of(offset)) == offset
+pub inline fn PlaceSet.clear(edit self) {
+  @mask = 0
+  @far_slots.clear()
 }
 
-// Returns whether the place is new.
-pub fn PlaceSet.add(edit self, place: Place) -> ignorable Bool {
-  if @has(place) { return false }
-  @mask |= place.bit()
-  if place.bit() == 0 and place is :slot(offset) {
-    @other_slots.insert(@position_of(offset), offset)
+pub fn PlaceSet.has_slot(self, offset: Int) -> Bool {
+  bit = near_bit(offset) else return @far_slots.get(@position_of(offset)) == offset
+  (@mask >> Int(bit)) & 1 != 0
+}
+
+// Returns whether the slot is new.
+pub fn PlaceSet.add_slot(edit self, offset: Int) -> ignorable Bool {
+  if @has_slot(offset) { return false }
+  match near_bit(offset) {
+    some(bit) => @mask |= u64(1) << Int(bit)
+    none => @far_slots.insert(@position_of(offset), offset)
   }
 
   true
 }
 
-// Returns whether the place was there.
-pub fn PlaceSet.remove(edit self, place: Place) -> ignorable Bool {
-  if not @has(place) { return false }
-  @mask &= ~place.bit()
-  if place.bit() == 0 and place is :slot(offset) { _ = @other_slots.remove(@position_of(offset)) }
+// Returns whether the slot was there.
+pub fn PlaceSet.remove_slot(edit self, offset: Int) -> Bool {
+  if not @has_slot(offset) { return false }
+  match near_bit(offset) {
+    some(bit) => @mask &= ~(u64(1) << Int(bit))
+    none => _ = @far_slots.remove(@position_of(offset))
+  }
+
   true
 }
 
+// Returns whether the register was there.
+pub fn PlaceSet.remove_register(edit self, register: Register) -> Bool {
+  bit = @mask & Place.register(register).bit()
+  @mask &= ~bit
+  bit != 0
+}
+
+// Adds a callee's places. `top` is sp at the call, and the slots are left out if it's unknown.
+pub inline fn PlaceSet.add_inputs(edit self, inputs: Mask, top: Int?) {
+  @mask |= inputs & register_bits
+  base = top else return
+  slots = (inputs & slot_bits) >> 16
+  if near_bit(base) is some(bit) and slots >> (near_end - base) == 0 {
+    @mask |= slots << Int(bit)
+  } else {
+    each_bit(slots, offset => @add_slot(base + offset))
+  }
+}
+
 // Returns whether any of them is new.
-pub fn PlaceSet.add_all(edit self, other: PlaceSet) -> ignorable Bool {
-  var has_grown = other.mask & ~@mask != 0
+pub inline fn PlaceSet.add_all(edit self, other: PlaceSet) -> ignorable Bool {
+  var has_grown = other.mask & ~@mask & ~sp_bit != 0
   @mask |= other.mask
-  for offset in other.other_slots { has_grown |= @add(:slot(offset)) }
+  for offset in other.far_slots { has_grown |= @add_slot(offset) }
   has_grown
 }
 
 pub fn PlaceSet.remove_slots_below(edit self, top: Int) {
-  @other_slots.remove_range(0, @position_of(top))
-  for offset in 0..min(top, named_slots) { @mask &= ~Place.slot(offset).bit() }
+  @far_slots.remove_range(0, @position_of(top))
+  @mask &= ~near_slots_below(top)
 }
 
 fn PlaceSet.position_of(self, offset: Int) -> Int {
-  @other_slots.partition_point(other => other < offset)
+  @far_slots.partition_point(other => other < offset)
 }
 
 // No two places share a bit, so nothing that's learned about one is put down to another.

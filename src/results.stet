@@ -1,137 +1,169 @@
-// Settles which of the values that a routine leaves are used by its callers. It works backward
-// through each caller, keeping the set of places whose values are still to be used.
+// Settles which of the values that a routine leaves are used by its callers. It follows each
+// caller's plan, keeping the set of places whose values are still to be used.
 import graph { Graph }
-import ./arguments { Needs }
-import ./effects { Settled }
-import ./places { Place, PlaceSet, each_place }
-import ./processor { Register, sp }
-import ./routines { Routine, RoutineId }
-import ./state { State }
+import ./places { Mask, PlaceSet, Places, each_bit, each_place, register_bits }
+import ./plan { Call, Step }
+import ./processor { sp }
 import ./trace { Effect }
-import ./worklist { Worklist }
+import ./worklist { Ranking, Worklist }
 
-// The places that callers use after a routine returns, whether or not it changes them.
-pub type Demand {
-  places: PlaceSet = PlaceSet(),
-  calls: List<(Place, u32)> = [],  // only for those that it changes
+// What's kept together for each routine, since a call needs it all.
+type Demand {
+  needs: Mask,
+
+  // The places that callers use after it returns, whether or not it changes them.
+  places: Places = Places {},
+
+  last_use: u32 = no_use,
+  rank: u32,
 }
 
-// The address of a call after which the value that the routine puts in this place is used.
-pub fn Demand.call_that_uses(self, place: Place) -> u32? {
-  @calls.first_where(((used, _)) => used == place)?.1
+// The first call after which the values that a routine puts in these places were found to be used.
+type Use { places: Places, at: u32, previous: u32 }
+
+const no_use = u32.max_value()
+
+pub type Results { demands: List<Demand>, uses: List<Use> = [] }
+
+// Visits the routine's results, with the address of a call after which they're used.
+pub inline fn Results.each_use(self, id: Int, visit: fn(Places, u32)) {
+  var index = @demands[id].last_use
+  while index != no_use {
+    visit(@uses[index].places, @uses[index].at)
+    index = @uses[index].previous
+  }
 }
 
-pub fn settle(routines: [Routine], settled: Settled, needs: [Needs], calls: Graph) -> List<Demand> {
-  var search = Search {
-    routines,
-    settled,
-    needs,
-    demands: List.filled(routines.size, Demand {}),
-    work: Worklist.leaves_first(calls.reversed()),
-  }
+// `ranking` has callers first.
+pub fn settle(
+  calls: Graph,
+  ranking: Ranking,
+  needs: [Mask],
+  plans: [List<Step>],
+  effects: [Effect],
+) -> Results {
+  demands = List.filled_by(needs.size, id => Demand { needs: needs[id], rank: ranking.rank[id] })
+  var search = Search { results: Results { demands }, effects }
+  ranking.settle((position, edit work) => {
+    id = ranking.order[position]
+    callees = calls.successors(id)
+    if not callees.is_empty() { search.visit(id, plans[id], callees, edit work) }
+  })
 
-  while search.work.next() is some(id) {
-    if not calls.successors(id).is_empty() { search.visit(id) }
-  }
-
-  take search.demands
+  take search.results
 }
 
 type Search {
-  routines: [Routine],
-  settled: read Settled,
-  needs: [Needs],
-  demands: List<Demand>,
-  work: Worklist,
+  results: Results,
+  effects: [Effect],
+
+  // These are by block, for the routine that's being visited.
+  due: Worklist = Worklist(),
+  blocks: List<Block> = [],
+
+  live: PlaceSet = PlaceSet(),
 }
 
-fn Search.visit(edit self, id: Int) {
-  routine = @routines[id]
-  predecessors = routine.successors.reversed()
-  var live_on_entry = List.filled(routine.blocks.size, PlaceSet())
-  var blocks = Worklist.backward(routine.blocks.size)
-  while blocks.next() is some(block) {
-    var live = PlaceSet()
-    for next in routine.successors.successors(block) { live.add_all(live_on_entry[next]) }
-    for index in reverse routine.blocks[block].first..routine.blocks[block].end {
-      @step_back(id, index, edit live)
+type Block { first_step: Int = 1, live_after: PlaceSet = PlaceSet() }
+
+simd fn Search.visit(edit self, id: Int, steps: [Step], callees: [u32], edit work: Worklist) {
+  :blocks(count) = steps[0] else panic("a plan begins with its number of blocks")
+  while @blocks.size <= count { @blocks.push(Block {}) }
+  for edit block in @blocks[..count] { block.live_after.clear() }
+  @due.reset_to_all(count)
+  while @due.next() is some(block) {
+    @live.clear()
+    @live.add_all(@blocks[block].live_after)
+    var next = @blocks[block].first_step
+    loop {
+      next += 1
+      match steps[next - 1] {
+        :transfer(transfer) => @live.mask = transfer.apply(@live.mask)
+        :call(call) => @call_back(call, callees[call.index], edit work)
+        :flow(earlier, is_last) => {
+          @due.add_if(@blocks[earlier].live_after.add_all(@live), earlier)
+          if is_last { break }
+        }
+        :leave => {
+          demanded = @results.demands[id].places
+          @live.add_inputs(demanded.mask, 0)
+          Places { pushed: demanded.pushed }.each_slot(offset => @live.add_slot(offset))
+        }
+        :stop => break
+        :load_far(to, offset) => if @live.remove_register(to) or to == sp { @live.add_slot(offset) }
+        :store_far(from, offset) => if @live.remove_slot(offset) {
+          @live.mask |= u64(1) << Int(from)
+        }
+        :read_far(offset) => @live.add_slot(offset)
+        :drop_below(top) => @live.remove_slots_below(top)
+        :blocks(_) => panic("a block ends before the next plan")
+      }
     }
 
-    if live_on_entry[block].add_all(live) {
-      for earlier in predecessors.successors(block) { blocks.add(earlier) }
-    }
+    // The first sweep takes every block in order, so this is known in time.
+    @blocks[block + 1].first_step = next
   }
 }
 
-// Turns what's live after a step into what's live before it. A copy is a use only if it's live.
-fn Search.step_back(edit self, id: Int, index: Int, edit live: PlaceSet) {
-  step = @routines[id].steps[index]
-  trace = @settled.traces[id]
-  top = trace.sites[index].top.map(offset => Int(offset))
-  slot = trace.sites[index].slot.map(offset => Int(offset))
-  match step.action {
-    :use(register) => live.add(:register(register))
-    :set(register) => live.remove(:register(register))
-    :add_constant(to, from, amount) => if overwrite(edit live, to) or amount != 0 {
-      live.add(:register(from))
-    }
-    :load(to, base, _) => {
-      if overwrite(edit live, to) and slot is some(offset) { live.add(:slot(offset)) }
-      live.add(:register(base))
-    }
-    :store(from, base, _) => {
-      if slot is not some(offset) or live.remove(:slot(offset)) { live.add(:register(from)) }
-      live.add(:register(base))
-    }
-    :call(callee) => @call_back(callee, step.at, top, edit live)
-    :call_unknown | :invalid => {}
-    :leave | :jump_to_unknown => live.add_all(@demands[id].places)
-  }
-
-  if trace.pointer_reads.get(index) is some(places) { live.add_all(places) }
-  if top is some(offset) { live.remove_slots_below(offset) }
-}
-
-// Returns whether the value that's written is used. sp's always is.
-fn overwrite(edit live: PlaceSet, register: Register) -> Bool {
-  live.remove(:register(register)) or register == sp
-}
-
-fn Search.call_back(edit self, callee: RoutineId, at: u32, top: Int?, edit live: PlaceSet) {
-  effect = @settled.effects[callee]
-  var inputs = @needs[callee].places()
-  if effect.exit is some(exit) {
-    if @demands[callee].add_uses(live, effect, exit, at, top) { @work.add(callee) }
-    exit.each_written((output, value) => {
-      if output.in_caller(top) is some(place) and live.remove(place) { inputs |= value.sources() }
-    })
+inline fn Search.call_back(edit self, call: Call, callee: Int, edit work: Worklist) {
+  var inputs = @results.demands[callee].needs
+  if call.is_simple {
+    registers = @live.mask & register_bits
+    @demand(callee, Places { mask: registers }, Places { mask: call.altered }, call.at, edit work)
+    inputs |= registers & u64(call.kept)
   } else {
-    live = PlaceSet()
+    inputs |= @use_outputs(call, callee, edit work)
   }
 
-  each_place(inputs, input => live.add(input.in_caller(top) else return))
+  @live.mask &= ~register_bits
+  @live.add_inputs(inputs, call.top.map(top => Int(top)))
 }
 
-// Adds what one caller uses, and returns whether any of it is new.
-fn Demand.add_uses(
+// Notes which of the callee's places are used, and returns those that it may have copied to them.
+simd fn Search.use_outputs(edit self, call: Call, callee: Int, edit work: Worklist) -> Mask {
+  effect = @effects[callee]
+  exit = effect.exit else {
+    @live.clear()
+    return 0
+  }
+
+  var used = Places { mask: @live.mask & register_bits }, altered = Places { mask: call.altered }
+  var sources = used.mask & u64(call.kept)
+  each_bit(used.mask & u64(effect.moved), number => sources |= exit.registers[number].sources())
+  if call.top is some(top) {
+    // A slot that the routine restores may be a result of one of its own callees.
+    Places { mask: effect.written_slots }.each_slot(offset => {
+      if @live.has_slot(top + offset) { used = used.union(Places.of(:slot(offset))) }
+    })
+
+    for slot in exit.slots {
+      if not @live.remove_slot(top + slot.offset) { continue }
+      place = Places.of(:slot(slot.offset))
+      used = used.union(place)
+      if not slot.value.seems_original(:slot(slot.offset)) { altered = altered.union(place) }
+      sources |= slot.value.sources()
+    }
+  }
+
+  @demand(callee, used, altered, call.at, edit work)
+  sources
+}
+
+// `altered` has the places that the callee may change.
+inline fn Search.demand(
   edit self,
-  live: PlaceSet,
-  effect: Effect,
-  exit: State,
+  callee: Int,
+  used: Places,
+  altered: Places,
   at: u32,
-  top: Int?,
-) -> Bool {
-  var has_grown = false
-  exit.each_written((output, value) => {
-    if not live.has(output.in_caller(top) else return) or not @places.add(output) { return }
-    has_grown = true
-    if not value.seems_original(output) { @calls.push((output, at)) }
-  })
-
-  // A slot that the routine restores may be a result of one of its own callees.
-  each_place(effect.written_slots, output => {
-    if live.has(output.in_caller(top) else return) { has_grown |= @places.add(output) }
-  })
-
-  has_grown
+  edit work: Worklist,
+) {
+  edit demand = @results.demands[callee]
+  new = used.without(demand.places)
+  demand.places = demand.places.union(new)
+  work.add_if(not new.is_empty(), demand.rank)
+  places = new.intersection(altered)
+  if places.is_empty() { return }
+  @results.uses.push(Use { places, at, previous: demand.last_use })
+  demand.last_use = u32(@results.uses.size - 1)
 }

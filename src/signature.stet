@@ -1,15 +1,18 @@
 // Puts together what's been found about each routine.
 import graph { Graph }
+import parallel
 import ./arguments { Needs, Reason, arguments_of }
 import ./effects
 import ./places { Mask, Place, Places, each_place, register_bits, slot_bits }
+import ./plan { plan_of }
 import ./processor { Address, Image, sp }
-import ./results { Demand }
+import ./results { Results }
 import ./routines { call_graph, find_routines }
 import ./rows { Rows }
 import ./state { State }
 import ./trace { Gap, Trace }
 import ./value { Value }
+import ./worklist { Ranking }
 
 // What the returning paths do to a place. Each number is the address of an instruction.
 pub type Fate =
@@ -48,7 +51,7 @@ pub type Analysis {
   addresses: List<Address>,
   traces: List<Trace>,
   needs: List<Needs>,
-  demands: List<Demand>,
+  results: Results,
   callers: Graph,
 }
 
@@ -57,9 +60,15 @@ pub fn Analysis.new(image: Image, listed: [Address]) -> Analysis {
   calls = call_graph(found)
   settled = effects.settle(found, calls)
   needs = arguments.settle(found, settled.traces, calls)
-  demands = results.settle(found, settled, needs, calls)
+  callers = calls.reversed()
+  plans = parallel.filled_by(
+    found.size,
+    id => plan_of(found[id], settled.traces[id], settled.effects[id], settled.effects),
+  )
+  inputs = needs.map(own => own.places())
+  used = results.settle(calls, Ranking.leaves_first(callers), inputs, plans, settled.effects)
   addresses = found.map(routine => routine.address)
-  Analysis { addresses, traces: take settled.traces, needs, demands, callers: calls.reversed() }
+  Analysis { addresses, traces: take settled.traces, needs, results: used, callers }
 }
 
 pub fn Analysis.routine_count(self) -> Int { @addresses.size }
@@ -68,11 +77,13 @@ pub fn Analysis.address_of(self, id: Int) -> Address { @addresses[id] }
 
 // Replaces all that's in `found`, whose lists are used again.
 pub fn Analysis.describe(self, id: Int, edit found: Signature) {
-  (trace, needs, demand) = (@traces[id], @needs[id], @demands[id])
+  (trace, needs) = (@traces[id], @needs[id])
+  var demand = Rows<u32>()
+  @results.each_use(id, (places, at) => demand.add(places, at))
   found.address = u32(@addresses[id])
   found.has_caller = @callers.successors(id).any(caller => caller != id)
   found.arguments.clear()
-  for (place, reason) in arguments_of(needs, trace, demand) {
+  for (place, reason) in arguments_of(needs, trace, demand.places) {
     found.arguments.add(Places.of(place), reason)
   }
 
@@ -93,7 +104,7 @@ fn exit_of(
   state: State,
   trace: Trace,
   needs: Needs,
-  demand: Demand,
+  demand: Rows<u32>,
   edit fates: Rows<Fate>,
 ) -> Exit {
   var places = List<Place>()
@@ -123,14 +134,15 @@ fn slots_of_interest(state: State, read: Mask) -> List<Int> {
   offsets.sorted()
 }
 
-fn fate_of(place: Place, value: Value, trace: Trace, demand: Demand) -> Fate {
+fn fate_of(place: Place, value: Value, trace: Trace, demand: Rows<u32>) -> Fate {
   // A register is called preserved exactly if it can hold nothing but its own value, with no doubt.
   claim if place is :register(number) {
     result.is_preserved() == (value.origins == u64(1) << Int(number) and value.offset == 0)
   }
 
   if not value.seems_original(place) {
-    call_at = demand.call_that_uses(place) else return :destroyed(value.set_at)
+    call_at = demand.list.first_where(row => row.places.has(place))?.evidence
+      else return :destroyed(value.set_at)
     return :returned(value.set_at, call_at, value.sources() & place.bit() != 0)
   }
 

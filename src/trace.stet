@@ -1,5 +1,6 @@
 // What a walk through one routine found.
 import ./places { Mask, Place, PlaceSet }
+import ./processor { sp }
 import ./routines { RoutineId }
 import ./state { State, whole_stack }
 
@@ -10,6 +11,14 @@ pub data Effect {
 
   // The registers that the exit doesn't show to be original, which may include sp.
   changed: Mask = 0,
+
+  // The registers that may be left holding something else, even if nothing doubtful happens.
+  altered: u16 = 0,
+
+  // Those that may be left with their own values, and those that may be left with another place's
+  // or a stack address.
+  kept: u16 = 0,
+  moved: u16 = 0,
 
   // The places whose values may be used or seen, and not just copied.
   leaked: Mask = 0,
@@ -46,6 +55,12 @@ pub fn Effect.add_exit(edit self, state: State) -> Bool {
   for number, value in exit.registers {
     place = Place.register(u8(number))
     if not value.is_original(place) { @changed |= place.bit() }
+    if number == sp { continue }
+    if not value.seems_original(place) { @altered |= u16(place.bit()) }
+    @kept |= u16(value.sources() & place.bit())
+    if value.sources() & ~place.bit() != 0 or value.stack_offset() is not none {
+      @moved |= u16(place.bit())
+    }
   }
 
   @exit = exit

@@ -16,7 +16,9 @@ pub fn walk(routine: Routine, effects: [Effect]) -> Trace {
 
   var entries = List<State?>.filled(routine.blocks.size, none)
   entries[routine.entry_block] = entry_state
-  var work = Worklist.starting_at(routine.entry_block, routine.blocks.size)
+  var work = Worklist()
+  work.reset(routine.blocks.size)
+  work.add(routine.entry_block)
   while work.next() is some(block) {
     walker.state = entries[block] else panic("a block is due only once it's been reached")
     if not walker.run_block(routine, block, effects) { continue }
@@ -198,7 +200,7 @@ fn Walker.load_through_pointer(edit self) {
     @trace.effect.leaked |= sources
     if slot.offset < 0 or slot.offset <= exposed {
       reachable |= sources
-      slots.add(:slot(slot.offset))
+      slots.add_slot(slot.offset)
     }
   }
 

@@ -1,70 +1,90 @@
-// Chooses what to visit next while facts are settling.
-import bitset { BitSet }
+// Chooses what to visit next while facts are settling. The supporting addresses depend on this
+// order, though a visit that's known to change nothing can be left out.
 import graph { Graph }
 
-// Items are numbered from 0, and are all due at first unless it's made by `starting_at`. They're
-// swept in order, a group at a time, until none in the group is due.
-pub type Worklist {
-  order: List<u32>,
-  rank: List<u32>,       // each item's position in `order`
-  group_end: List<u32>,  // by rank
-  due: BitSet,           // by rank
-  start: Int = 0,
-  cursor: Int = 0,
+// Positions are swept in order, a group at a time, until none in the group is due.
+pub type Worklist { due: List<u64> = [], first: Int = 0, end: Int = 0, cursor: Int = 0 }
+
+pub fn Worklist.new() -> Worklist { Worklist {} }
+
+// Starts again with one group of `count` positions, of which none is due.
+pub inline fn Worklist.reset(edit self, count: Int) {
+  @due.clear()
+  for _ in 0..=count / 64 { @due.push(0) }
+  @enter_group(0, count)
 }
 
-// One group, in which only `first` is due.
-pub fn Worklist.starting_at(first: Size, count: Size) -> Worklist {
-  order = List.filled_by(count, item => u32(item))
-  Worklist {
-    rank: order,
-    order,
-    group_end: List.filled(count, u32(count)),
-    due: BitSet.of([first]),
-  }
+// The same, but all are due.
+pub inline fn Worklist.reset_to_all(edit self, count: Int) {
+  @due.clear()
+  for _ in 0..=count / 64 { @due.push(u64.max_value()) }
+  @enter_group(0, count)
 }
 
-// One group, which is swept from the last item to the first.
-pub fn Worklist.backward(count: Size) -> Worklist {
-  order = List.filled_by(count, position => u32(count - 1 - position))
-  var due = BitSet.new()
-  _ = due.add_range(0, count)
-  Worklist { rank: order, order, group_end: List.filled(count, u32(count)), due }
+pub inline fn Worklist.enter_group(edit self, first: Int, end: Int) {
+  (@first, @end, @cursor) = (first, end, first)
 }
 
-// Each group is a cycle of the graph, or a node that's on none, and comes after all that it leads
-// to. So a node that's on no cycle is visited once.
-pub fn Worklist.leaves_first(edges: Graph) -> Worklist {
-  components = edges.strongly_connected_components()
-  var rank = List.filled(edges.node_count, u32(0)), group_end = List<u32>(), due = BitSet.new()
-  for position, item in components.order {
-    rank[item] = u32(position)
-    due.add(position)
-  }
+// The position mustn't be in a group that has been finished.
+pub inline fn Worklist.add(edit self, position: Int) { @add_if(true, position) }
 
-  for component in 0..components.count {
-    size = components.members(component).size
-    group_end.grow_by(size, u32(group_end.size + size))
+// This takes no branch.
+pub inline fn Worklist.add_if(edit self, is_due: Bool, position: Int) {
+  @due[position >> 6] |= u64(is_due) << (position & 63)
+}
+
+// Returns none when the group is finished.
+pub inline fn Worklist.next(edit self) -> Int? {
+  var position = @first_due_from(@cursor)
+  if position >= @end {
+    position = @first_due_from(@first)
+    if position >= @end { return none }
   }
 
-  Worklist { order: components.order, rank, group_end, due }
-}
-
-// The item mustn't be in a group that has been finished.
-pub fn Worklist.add(edit self, item: Int) {
-  require @rank[item] >= @start
-
-  @due.add(@rank[item])
-}
-
-pub fn Worklist.next(edit self) -> Int? {
-  position = match @due.first_from(@cursor) {
-    some(ahead) if ahead < @group_end[@start] => ahead
-    else => try @due.first_from(@start)
-  }
-
-  if position >= @group_end[@start] { @start = @group_end[@start] }
-  @due.remove(position)
+  @due[position >> 6] &= ~(u64(1) << (position & 63))
   @cursor = position + 1
-  Int(@order[position])
+  position
+}
+
+// Returns the group's end or more if there's none.
+inline fn Worklist.first_due_from(self, from: Int) -> Int {
+  var index = from >> 6
+  var word = @due[index] & (u64.max_value() <<% (from & 63))
+  while word == 0 and index < @end >> 6 {
+    index += 1
+    word = @due[index]
+  }
+
+  64 * index + word.trailing_zeros()
+}
+
+// An order for a graph's nodes. Each group is a cycle, or a node that's on none, and comes after
+// all that it leads to. So a node that's on no cycle is visited once.
+pub data Ranking {
+  order: List<u32>,
+  rank: List<u32>,  // each node's position in `order`
+  group_ends: List<u32>,
+}
+
+pub fn Ranking.leaves_first(edges: Graph) -> Ranking {
+  components = edges.strongly_connected_components()
+  var rank = List.filled(edges.node_count, u32(0)), end = 0
+  for position, node in components.order { rank[node] = u32(position) }
+  group_ends = List.filled_by(components.count, component => {
+    end += components.members(component).size
+    u32(end)
+  })
+
+  Ranking { order: components.order, rank, group_ends }
+}
+
+// Visits every position, and again whenever a visit makes it due.
+pub inline fn Ranking.settle(self, visit: fn(Int, edit Worklist)) {
+  var work = Worklist(), first = 0
+  work.reset_to_all(@order.size)
+  for end in @group_ends {
+    work.enter_group(first, end)
+    while work.next() is some(position) { visit(position, edit work) }
+    first = end
+  }
 }
