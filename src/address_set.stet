@@ -1,4 +1,5 @@
 // A set of the addresses in an image, with a bit for each.
+import ./places { each_bit }
 import ./processor { Address }
 
 pub type AddressSet { words: List<u64> }
@@ -16,15 +17,23 @@ pub inline fn AddressSet.remove(edit self, at: Address) { @words[at >> 6] &= ~bi
 inline fn bit_of(at: Address) -> u64 { u64(1) << (at & 63) }
 
 // The addresses, in order.
-pub fn AddressSet.list(self) -> List<Address> {
-  var addresses = List<Address>()
-  for index, word in @words {
-    var remaining = word
-    while remaining != 0 {
-      addresses.push(64 * index + remaining.trailing_zeros())
-      remaining &= remaining - 1
-    }
-  }
-
+pub fn AddressSet.list(self) -> List<u32> {
+  var addresses = List<u32>()
+  for index, word in @words { each_bit(word, bit => addresses.push(u32(64 * index + bit))) }
   addresses
+}
+
+// Numbers a set's addresses in order. `counts` has how many come before each of its words.
+pub type Numbering { pub readonly set: AddressSet, counts: List<u32> }
+
+pub fn Numbering.new(take set: AddressSet) -> Numbering {
+  var count = 0
+  counts = set.words.map(word => u32(replace(edit count, count + word.count_ones())))
+  Numbering { set, counts }
+}
+
+pub inline fn Numbering.number_of(self, at: Address) -> Int {
+  require @set.has(at)
+
+  @counts[at >> 6] + (@set.words[at >> 6] & (bit_of(at) - 1)).count_ones()
 }

@@ -1,7 +1,6 @@
 // Settles which values each routine needs from its caller.
-import graph { Graph }
 import ./places { Mask, Place, Places, each_place, register_bits, slot_bits }
-import ./routines { Routine }
+import ./routines { Routines }
 import ./trace { Trace }
 import ./worklist { Ranking }
 
@@ -25,7 +24,8 @@ pub type Needs {
 
 pub fn Needs.places(self) -> Mask { @certain | @possible }
 
-pub fn settle(routines: [Routine], traces: [Trace], calls: Graph) -> List<Needs> {
+pub fn settle(routines: Routines, traces: [Trace]) -> List<Needs> {
+  calls = routines.calls
   callers = calls.reversed()
   var needs = traces.map(trace => own_needs(trace))
   ranking = Ranking.leaves_first(calls)
@@ -33,7 +33,7 @@ pub fn settle(routines: [Routine], traces: [Trace], calls: Graph) -> List<Needs>
     id = ranking.order[position]
     before = (needs[id].certain, needs[id].possible)
     for handoff in traces[id].handoffs {
-      reason = Reason.passed(handoff.at, u32(routines[handoff.callee].address))
+      reason = Reason.passed(handoff.at, routines.addresses[handoff.callee])
       if needs[handoff.callee].certain & handoff.input != 0 {
         needs[id].add_certain(handoff.sources, reason)
       } else if needs[handoff.callee].possible & handoff.input != 0 {

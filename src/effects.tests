@@ -1,12 +1,12 @@
 import /tools/assemble/assembler { assemble }
 import ./places { Place }
-import ./routines { call_graph, find_routines }
+import ./routines { find_routines }
 import ./state { State }
 
 // The effect of the routine at address 0.
 fn effect_of(source: Str) -> Effect {
   routines = find_routines(assemble(source).image(), [0])
-  settle(routines, call_graph(routines)).effects[0]
+  settle(routines).effects[0]
 }
 
 fn exit_of(source: Str) -> State { effect_of(source).exit else panic("it never returns") }

@@ -159,12 +159,6 @@ pub inline fn FlowMap.local_flow(self, at: Address) -> Flow {
   if @can_return(target) { :goes(next) } else { :stops }
 }
 
-pub fn FlowMap.is_branch(self, at: Address) -> Bool { flow_at(@image, at) is :branches(_, _) }
-
-pub fn FlowMap.each_successor(self, at: Address, visit: fn(Address)) {
-  @local_flow(at).each_target(visit)
-}
-
 // Returns the listed addresses, and all others in the image that they lead to a call of.
 pub fn FlowMap.routine_starts(self, listed: [Address]) -> AddressSet {
   size = @image.size()

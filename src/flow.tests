@@ -3,7 +3,7 @@ import /tools/assemble/assembler { assemble, image_of }
 import ./plain/flow as plain
 import ./random_programs { random_word }
 
-fn starts_from_zero(source: Str) -> List<Address> {
+fn starts_from_zero(source: Str) -> List<u32> {
   FlowMap(assemble(source).image()).routine_starts([0]).list()
 }
 
@@ -50,6 +50,6 @@ test "the routines are the same however the image is divided among cores" (seed:
   image = image_of(words)
   (map, expected) = (FlowMap(image, stretch: rng.between(1, 20)), plain.FlowMap(words))
   for at in 0..size {
-    expect map.routine_starts([at]).list() == expected.routine_starts([at])
+    expect map.routine_starts([at]).list() == expected.routine_starts([at]).map(start => u32(start))
   }
 }

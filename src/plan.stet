@@ -1,8 +1,10 @@
 // A plan goes backward through a routine, turning the places whose values are still to be used
 // after each instruction into those before it. It's made once, and followed many times.
+import graph { Graph }
+import ./code { address_at }
 import ./places { PlaceSet, lowest_near, near_bit, near_end, near_slots_below }
 import ./processor { Register, sp }
-import ./routines { Routine }
+import ./routines { Routines }
 import ./trace { Effect, Trace }
 
 // A routine's steps begin with `blocks`, and then come each block's, from the last block to the
@@ -174,32 +176,46 @@ pub inline fn Planner.note_top(edit self, top: i32?) {
   if @has_far_stack { @add(:drop_below(offset)) }
 }
 
-// `own` is the routine's effect.
-pub fn plan_of(routine: Routine, trace: Trace, own: Effect, effects: [Effect]) -> List<Step> {
-  var planner = Planner(), calls = routine.steps.count(step => step.action is :call(_))
+pub fn plan_of(routines: Routines, id: Int, trace: Trace, effects: [Effect]) -> List<Step> {
+  var planner = Planner()
+  routine = routines.code(id)
   has_far_stack = trace.sites.any(site => is_far(site.top) or is_far(site.slot))
-    or (own.exit is some(exit) and exit.slots.any(slot => slot.offset < lowest_near))
+    or (effects[id].exit is some(exit) and exit.slots.any(slot => slot.offset < lowest_near))
   planner.begin(routine.blocks.size, has_far_stack)
-  predecessors = routine.successors.reversed()
+  predecessors = Graph
+    .of(routine.blocks, (edit edges, block) => block.each_successor(next => edges.add(next)))
+    .reversed()
+  var at: u32 = 0
+  addresses = routine.ops.map(op => {
+    if op.kind == :locate { at = address_at(op.number(), routines.addresses[id]) } else { at += 1 }
+    at -% 1
+  })
+
   for number, block in reverse routine.blocks {
     planner.begin_block()
     for index in reverse block.first..block.end {
-      site = trace.sites[index]
-      match routine.steps[index].action {
-        :use(register) => planner.use(register)
-        :set(register) => planner.set(register)
-        :add_constant(to, from, 0) => planner.move(to, from)
-        :add_constant(to, from, _) => {
-          planner.set(to)
-          planner.use(from)
+      (op, site) = (routine.ops[index], trace.sites[index])
+      match op.kind {
+        :locate => continue
+        :nothing | :set_stack | :call_unknown | :invalid => {}
+        :set => planner.set(op.a())
+        :use | :compute => {
+          if op.kind == :compute { planner.set(op.a()) }
+          planner.use(op.b())
+          planner.use(op.c())
         }
-        :load(to, base, _) => planner.load(to, base, site.slot)
-        :store(from, base, _) => planner.store(from, base, site.slot)
-        :call(callee) => {
-          calls -= 1
-          planner.call(calls, routine.steps[index].at, site.top, effects[callee])
+        :move => planner.move(op.a(), op.b())
+        :add_constant | :move_stack => {
+          planner.set(op.a())
+          planner.use(op.b())
         }
-        :call_unknown | :invalid => {}
+        :push => planner.store(op.a(), sp, site.slot)
+        :load | :pop => planner.load(op.a(), op.b(), site.slot)
+        :store => planner.store(op.a(), op.b(), site.slot)
+        :call => {
+          callee = routines.calls.successors(id)[op.number()]
+          planner.call(op.number(), addresses[index], site.top, effects[callee])
+        }
         :leave | :jump_to_unknown => planner.leave()
       }
 

@@ -1,191 +1,298 @@
-// Splits an image into routines, and each routine into blocks of simple actions.
+// Splits an image into routines, and translates each one into its Code.
 import graph { Graph }
-import ./flow { FlowMap }
-import ./processor { Address, Image, Instruction, Register, decode, sp }
+import parallel
+import ./address_set { AddressSet, Numbering }
+import ./code { Block, Code, Kind, Op, Position, no_block, position_of }
+import ./flow { FlowMap, is_straight }
+import ./processor { Address, Image, Instruction, Register, address_after, decode, sp }
 
-// A routine's position among all of them, which are in order of address.
-pub type RoutineId = u32
+// The routines that one core takes at a time.
+pub const batch_size = 512
 
-// What an instruction does with values. A move is an addition of 0.
-pub type Action =
-  | use(Register)
-  | set(Register)
-  | add_constant(to: Register, from: Register, amount: i16)
-  | load(to: Register, base: Register, offset: i16)
-  | store(from: Register, base: Register, offset: i16)
-  | call(RoutineId)
-  | call_unknown
-  | jump_to_unknown
-  | leave
-  | invalid
-
-// `at` is the address of the instruction that the action came from.
-pub data Step { at: u32, action: Action }
-
-// The range of a routine's steps that a block holds.
-pub data Block { first: u32, end: u32 }
-
-pub data Routine {
-  address: Address,
-  steps: List<Step>,
-  blocks: List<Block>,
-  entry_block: Int,
-  successors: Graph,  // of each block
+// A routine's id is its place among all of them, which are in order of address.
+pub type Routines {
+  pub readonly addresses: List<u32>,
+  pub readonly calls: Graph,  // has an edge for each call, in the order of their numbers
+  bodies: List<Body>,
+  batches: List<Batch>,
 }
 
-pub fn Routine.steps_of(self, block: Int) -> [Step] {
-  @steps[@blocks[block].first..@blocks[block].end]
+// Where a routine's code is kept.
+type Body {
+  batch: u32,
+  first_op: u32,
+  op_end: u32,
+  first_block: u32,
+  block_end: u32,
+  entry_block: u32,
+}
+
+type Batch { ops: List<Op> = [], blocks: List<Block> = [] }
+
+pub inline fn Routines.code(self, id: Int) -> Code {
+  body = @bodies[id]
+  @batches[body.batch].code(body)
+}
+
+inline fn Batch.code(self, body: Body) -> Code {
+  Code {
+    ops: @ops[body.first_op..body.op_end],
+    blocks: @blocks[body.first_block..body.block_end],
+    entry_block: body.entry_block,
+  }
 }
 
 // Returns the listed routines and all that they call.
-pub fn find_routines(image: Image, listed: [Address]) -> List<Routine> {
+pub fn find_routines(image: Image, listed: [Address]) -> Routines {
   flows = FlowMap(image)
-  starts = flows.routine_starts(listed).list()
-  var routine_at = List<RoutineId?>.filled(image.size(), none)
-  for id, start in starts { routine_at[start] = u32(id) }
-
-  code = Code { image, flows, routine_at }
-  var marks = List.filled(image.size(), Mark.unseen)
-  starts.map(start => code.routine(start, edit marks))
-}
-
-// Has an edge from each routine to each one that it calls.
-pub fn call_graph(routines: [Routine]) -> Graph {
-  Graph.of(routines, (edit edges, routine) => {
-    for step in routine.steps {
-      if step.action is :call(callee) { edges.add(callee) }
+  starts = Numbering(flows.routine_starts(listed))
+  addresses = starts.set.list()
+  parts = parallel.filled_by(addresses.size.ceil_div(batch_size), batch => {
+    var translator = Translator {
+      image,
+      flows,
+      starts,
+      seen: AddressSet(image.size()),
+      is_leader: AddressSet(image.size()),
     }
+
+    translator.translate(batch, addresses.chunk_up_to(batch, batch_size))
+    take translator.part
   })
+
+  var routines = Routines { addresses, calls: Graph.new(), bodies: [], batches: [] }
+  routines.bodies.reserve_exact(routines.addresses.size)
+  for part in take parts {
+    routines.calls.append(part.calls)
+    routines.bodies.extend(part.bodies)
+    routines.batches.push(take part.batch)
+  }
+
+  routines
 }
 
-type Code { image: read Image, flows: FlowMap, routine_at: List<RoutineId?> }
-
-// Routines may share code, so a mark is about the routine that's being built, and is then cleared.
-type Mark = unseen | seen | starts_block
+type Part { batch: Batch = Batch {}, bodies: List<Body> = [], calls: Graph = Graph.new() }
 
 // A way out of a routine, into another one or out of the image. It's a tail call.
 type Departure { from: Address, to: Address }
 
-fn Code.routine(self, start: Address, edit marks: [Mark]) -> Routine {
-  addresses = @mark_body(start, edit marks)
-  leaders = addresses.filter(at => marks[at] == :starts_block)
-  var steps = List<Step>(), blocks = List<Block>(), departures = List<Departure>()
-  var successors = Graph.new()
-  for leader in leaders {
-    first = u32(steps.size)
-    var next: Address? = leader
-    while next.take() is some(at) {
-      @add_steps(at, edit steps)
-      @flows.each_successor(at, to => {
-        if not @is_inside(to, start) {
-          successors.add(leaders.size + departures.size)
-          departures.push(Departure { from: at, to })
-        } else if marks[to] == :starts_block {
-          successors.add(leaders.partition_point(other => other < to))
-        } else {
-          next = to
-        }
-      })
-    }
+type Translator {
+  image: read Image,
+  flows: read FlowMap,
+  starts: read Numbering,
+  part: Part = Part {},
 
-    blocks.push(Block { first, end: u32(steps.size) })
-    successors.end_node()
-  }
-
-  for departure in departures {
-    first = u32(steps.size)
-    for action in [@call_of(departure.to), :leave] {
-      steps.push(Step { at: u32(departure.from), action })
-    }
-
-    blocks.push(Block { first, end: u32(steps.size) })
-    successors.end_node()
-  }
-
-  for at in addresses { marks[at] = :unseen }
-  entry_block = leaders.partition_point(leader => leader < start)
-  Routine { address: start, steps, blocks, entry_block, successors }
+  // Routines may share code, so the rest is about the one that's being translated.
+  entry: Address = 0,
+  seen: AddressSet,
+  is_leader: AddressSet,
+  leaders: List<u32> = [],  // where its blocks start
+  pending: List<u32> = [],
+  departures: List<Departure> = [],
+  first_op: Int = 0,
+  call_count: u32 = 0,
+  position: Position = 0,  // of an operation that follows the last with no `locate`
 }
 
-// Marks the routine's instructions, and returns their addresses in order. A block starts wherever
-// paths meet, and on each side of a branch.
-fn Code.mark_body(self, start: Address, edit marks: [Mark]) -> List<Address> {
-  var addresses: List<Address> = [start], visited = 0
-  marks[start] = :starts_block
-  while visited < addresses.size {
-    at = addresses[visited]
-    visited += 1
-    @flows.each_successor(at, to => {
-      if not @is_inside(to, start) { return }
-      is_new = marks[to] == :unseen
-      if is_new { addresses.push(to) }
-      marks[to] = if is_new and not @flows.is_branch(at) { :seen } else { :starts_block }
+simd fn Translator.translate(edit self, batch: Int, entries: [u32]) {
+  // Routines usually lie one after another, with an operation or so for each word.
+  words = min(Int(entries[entries.size - 1] - entries[0]), 64 * entries.size)
+  @part.batch.ops.reserve(words + words / 2)
+  @part.batch.blocks.reserve(words / 4)
+  for entry in entries {
+    first_block = @part.batch.blocks.size
+    (@entry, @first_op, @call_count) = (entry, @part.batch.ops.size, 0)
+    @find_leaders()
+    @add_blocks()
+    @part.calls.end_node()
+    @part.bodies.push(Body {
+      batch: u32(batch),
+      first_op: u32(@first_op),
+      op_end: u32(@part.batch.ops.size),
+      first_block: u32(first_block),
+      block_end: u32(@part.batch.blocks.size),
+      entry_block: @block_at(entry, guess: 0),
     })
   }
-
-  addresses.sort()
-  addresses
 }
 
-// Whether the routine that begins at `start` can go to an address without leaving itself.
-fn Code.is_inside(self, to: Address, start: Address) -> Bool {
-  to < @image.size() and (to == start or @routine_at[to] is none)
+// Marks the routine's instructions as seen. A block starts wherever paths meet, and on each side of
+// a branch.
+inline fn Translator.find_leaders(edit self) {
+  @leaders.clear()
+  @reach(@entry, starts_block: true)
+  while @pending.pop() is some(first) {
+    var at: Address = first
+    while is_straight(@image.word(at)) and @is_fresh(at + 1) {
+      at += 1
+      @seen.add(at)
+    }
+
+    match @flows.local_flow(at) {
+      :goes(to) => @reach(to, starts_block: false)
+      :branches(taken, next) => {
+        @reach(taken, starts_block: true)
+        @reach(next, starts_block: true)
+      }
+      else => {}
+    }
+  }
+
+  @leaders.sort()
 }
 
-fn Code.call_of(self, target: Address) -> Action {
-  if target >= @image.size() { return :call_unknown }
-  :call(@routine_at[target] else panic("every call's target starts a routine"))
+inline fn Translator.is_fresh(self, at: Int) -> Bool {
+  at < @image.size() and not (@seen.has(at) | @starts.set.has(at))
 }
 
-fn Code.add_steps(self, at: Address, edit steps: List<Step>) {
-  if decode(@image.word(at)) is some(instruction) {
-    @each_action(instruction, action => steps.push(Step { at: u32(at), action }))
-  } else {
-    steps.push(Step { at: u32(at), action: :invalid })
+inline fn Translator.reach(edit self, to: Address, starts_block: Bool) {
+  if not @is_inside(to) { return }
+  is_new = not @seen.has(to)
+  if is_new {
+    @seen.add(to)
+    @pending.push(u32(to))
+  }
+
+  if (starts_block or not is_new) and not @is_leader.has(to) {
+    @is_leader.add(to)
+    @leaders.push(u32(to))
   }
 }
 
-fn Code.each_action(self, instruction: Instruction, add: fn(Action)) {
+// Whether the routine can go to an address without leaving itself.
+inline fn Translator.is_inside(self, to: Address) -> Bool {
+  to < @image.size() and (to == @entry or not @starts.set.has(to))
+}
+
+inline fn Translator.block_at(self, leader: Address, guess: Int) -> u32 {
+  if @leaders.get(guess) == u32(leader) { return u32(guess) }
+  u32(@leaders.partition_point(other => other < leader))
+}
+
+// Adds the routine's blocks, and clears its marks.
+inline fn Translator.add_blocks(edit self) {
+  @departures.clear()
+  for number in 0..@leaders.size {
+    first = @begin_block()
+    successors = @add_block_ops(number)
+    @end_block(first, successors)
+  }
+
+  for index in 0..@departures.size {
+    Departure { from, to } = copy @departures[index]
+    first = @begin_block()
+    @add_call(from, to)
+    @add(from, Op { kind: :leave })
+    @end_block(first, [no_block, no_block])
+  }
+
+  for index in 0..@leaders.size { @is_leader.remove(@leaders[index]) }
+}
+
+inline fn Translator.begin_block(edit self) -> u32 {
+  @position = 0
+  u32(@part.batch.ops.size - @first_op)
+}
+
+inline fn Translator.end_block(edit self, first: u32, successors: [u32; 2]) {
+  @part.batch.blocks.push(Block { first, end: u32(@part.batch.ops.size - @first_op), successors })
+}
+
+// Returns the block's successors.
+inline fn Translator.add_block_ops(edit self, block: Int) -> [u32; 2] {
+  var at: Address = @leaders[block]
+  loop {
+    @seen.remove(at)
+    word = @image.word(at)
+    if decode(word) is some(instruction) {
+      @add_instruction(at, instruction)
+    } else {
+      @add(at, Op { kind: :invalid })
+    }
+
+    var to = address_after(at)
+    if not is_straight(word) {
+      match @flows.local_flow(at) {
+        :goes(target) => to = target
+        :branches(taken, next) => return [@successor(block, at, taken), @successor(block, at, next)]
+        else => return [no_block, no_block]
+      }
+    }
+
+    if not @is_inside(to) or @is_leader.has(to) { return [@successor(block, at, to), no_block] }
+    at = to
+  }
+}
+
+inline fn Translator.successor(edit self, block: Int, from: Address, to: Address) -> u32 {
+  if @is_inside(to) { return @block_at(to, guess: block + 1) }
+  @departures.push(Departure { from, to })
+  u32(@leaders.size + @departures.size - 1)
+}
+
+inline fn Translator.add(edit self, at: Address, op: Op) {
+  position = position_of(at, @entry)
+  if position != @position { @part.batch.ops.push(Op.numbered(:locate, position)) }
+  @part.batch.ops.push(op)
+  @position = position + 1
+}
+
+inline fn Translator.add_call(edit self, at: Address, target: Address) {
+  if target >= @image.size() { return @add(at, Op { kind: :call_unknown }) }
+  @part.calls.add(@starts.number_of(target))
+  @add(at, Op.numbered(:call, @call_count))
+  @call_count += 1
+}
+
+inline fn Translator.add_instruction(edit self, at: Address, instruction: Instruction) {
   Instruction { opcode, a, b, c, n, address } = instruction
-  match opcode {
-    :halt | :jump => {}
-    :ret => add(:leave)
-    :move => add(:add_constant(a, b, 0))
-    :add_constant => add(:add_constant(a, b, n))
-    :load_constant | :load_upper | :input => add(:set(a))
-    :output => add(:use(a))
+  op = match opcode {
+    :halt | :jump => return
+    :ret => Op { kind: :leave }
+    :move => addition(a, b, 0)
+    :add_constant => addition(a, b, n)
+    :load_constant | :load_upper | :input => setting(a)
+    :output => use(a, a)
+    :add | :subtract | :multiply | :bit_and | :bit_or | :bit_xor | :shift_left | :shift_right =>
+      // These idioms clear or copy a register, and don't use its value.
+      if b == c and opcode is :subtract | :bit_xor {
+        setting(a)
+      } else if b == c and opcode is :bit_and | :bit_or {
+        addition(a, b, 0)
+      } else if a == sp {
+        @add(at, use(b, c))
+        setting(sp)
+      } else {
+        Op.of(:compute, a, b, c)
+      }
 
-    // These idioms clear or copy a register, and don't use its value.
-    :subtract | :bit_xor if b == c => add(:set(a))
-    :bit_and | :bit_or if b == c => add(:add_constant(a, b, 0))
-    :add | :subtract | :multiply | :bit_and | :bit_or | :bit_xor | :shift_left | :shift_right => {
-      add(:use(b))
-      add(:use(c))
-      add(:set(a))
-    }
-
-    :load => add(:load(a, b, n))
-    :store => add(:store(a, b, n))
-    :push => {
-      add(:add_constant(sp, sp, -1))
-      add(:store(a, sp, 0))
-    }
+    :load => Op.of(:load, a, b, n)
+    :store => Op.of(:store, a, b, n)
+    :push => Op.of(:push, a, sp)
+    :pop if a != sp => Op.of(:pop, a, sp)
     :pop => {
-      add(:load(a, sp, 0))
-      add(:add_constant(sp, sp, 1))
+      @add(at, Op.of(:load, sp, sp))
+      addition(sp, sp, 1)
     }
-    :if_equal | :if_not_equal | :if_less => if a != b {
-      add(:use(a))
-      add(:use(b))
-    }
-    :call => add(@call_of(address))
-    :call_register => {
-      add(:use(a))
-      add(:call_unknown)
-    }
-    :jump_register => {
-      add(:use(a))
-      add(:jump_to_unknown)
+    :if_equal | :if_not_equal | :if_less => if a == b { return } else { use(a, b) }
+    :call => return @add_call(at, address)
+    :call_register | :jump_register => {
+      @add(at, use(a, a))
+      Op { kind: if opcode == :call_register { :call_unknown } else { :jump_to_unknown } }
     }
   }
+
+  @add(at, op)
+}
+
+inline fn use(first: Register, second: Register) -> Op { Op.of(:use, first, first, second) }
+
+inline fn setting(to: Register) -> Op {
+  Op.of(if to == sp { :set_stack } else { :set }, to, to)
+}
+
+inline fn addition(to: Register, from: Register, amount: i16) -> Op {
+  if to == from and amount == 0 { return Op { kind: :nothing } }
+  kind: Kind = if to == sp { :move_stack } else if amount == 0 { :move } else { :add_constant }
+  Op.of(kind, to, from, amount)
 }

@@ -7,7 +7,7 @@ import ./places { Mask, Place, Places, each_place, register_bits, slot_bits }
 import ./plan { plan_of }
 import ./processor { Address, Image, sp }
 import ./results { Results }
-import ./routines { call_graph, find_routines }
+import ./routines { find_routines }
 import ./rows { Rows }
 import ./state { State }
 import ./trace { Gap, Trace }
@@ -48,7 +48,7 @@ pub fn Signature.new() -> Signature { Signature {} }
 
 // What's been settled about the listed routines and all that they call, in order of address.
 pub type Analysis {
-  addresses: List<Address>,
+  addresses: List<u32>,
   traces: List<Trace>,
   needs: List<Needs>,
   results: Results,
@@ -57,17 +57,17 @@ pub type Analysis {
 
 pub fn Analysis.new(image: Image, listed: [Address]) -> Analysis {
   found = find_routines(image, listed)
-  calls = call_graph(found)
-  settled = effects.settle(found, calls)
-  needs = arguments.settle(found, settled.traces, calls)
+  calls = found.calls
+  settled = effects.settle(found)
+  needs = arguments.settle(found, settled.traces)
   callers = calls.reversed()
   plans = parallel.filled_by(
-    found.size,
-    id => plan_of(found[id], settled.traces[id], settled.effects[id], settled.effects),
+    calls.node_count,
+    id => plan_of(found, id, settled.traces[id], settled.effects),
   )
   inputs = needs.map(own => own.places())
   used = results.settle(calls, Ranking.leaves_first(callers), inputs, plans, settled.effects)
-  addresses = found.map(routine => routine.address)
+  addresses = found.addresses
   Analysis { addresses, traces: take settled.traces, needs, results: used, callers }
 }
 
@@ -80,7 +80,7 @@ pub fn Analysis.describe(self, id: Int, edit found: Signature) {
   (trace, needs) = (@traces[id], @needs[id])
   var demand = Rows<u32>()
   @results.each_use(id, (places, at) => demand.add(places, at))
-  found.address = u32(@addresses[id])
+  found.address = @addresses[id]
   found.has_caller = @callers.successors(id).any(caller => caller != id)
   found.arguments.clear()
   for (place, reason) in arguments_of(needs, trace, demand.places) {

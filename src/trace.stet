@@ -1,7 +1,6 @@
 // What a walk through one routine found.
 import ./places { Mask, Place, PlaceSet }
 import ./processor { sp }
-import ./routines { RoutineId }
 import ./state { State, whole_stack }
 
 // All that a caller needs to know about a routine. It only grows while the routines are settling.
@@ -98,7 +97,7 @@ pub fn Clues.address_for(self, place: Place) -> u32? {
 pub type Gap = unknown_call | unknown_jump | partial_callee | lost_stack | far_slot
 
 // At a call, one of the callee's places holds a copy of any of these of the caller's.
-pub data Handoff { at: u32, callee: RoutineId, input: Mask, sources: Mask }
+pub data Handoff { at: u32, callee: u32, input: Mask, sources: Mask }
 
 // Where sp points before a step, and the slot that a load or a store reaches, if they're known.
 pub data Site { top: i32? = none, slot: i32? = none }

@@ -1,17 +1,19 @@
 // Follows the values in one routine along all its paths, given the effects of those that it calls.
+import ./code { Code, address_at }
 import ./places { Mask, Place, PlaceSet, each_place, named_slots, slot_bits }
 import ./processor { Register, sp }
-import ./routines { Routine, RoutineId }
+import ./routines { Routines }
 import ./state { State, entry_state, whole_stack }
 import ./trace { Effect, Handoff, Site, Trace }
 import ./value { Value, computed, computed_bit, doubt_bit }
 import ./worklist { Worklist }
 
-pub fn walk(routine: Routine, effects: [Effect]) -> Trace {
+pub fn walk(routines: Routines, id: Int, effects: [Effect]) -> Trace {
+  routine = routines.code(id)
   var walker = Walker {
     state: entry_state,
-    trace: Trace { sites: List.filled(routine.steps.size, Site {}) },
-    at: u32(routine.address),
+    trace: Trace { sites: List.filled(routine.ops.size, Site {}) },
+    entry: routines.addresses[id],
   }
 
   var entries = List<State?>.filled(routine.blocks.size, none)
@@ -21,17 +23,17 @@ pub fn walk(routine: Routine, effects: [Effect]) -> Trace {
   work.add(routine.entry_block)
   while work.next() is some(block) {
     walker.state = entries[block] else panic("a block is due only once it's been reached")
-    if not walker.run_block(routine, block, effects) { continue }
+    if not walker.run_block(routine, block, routines.calls.successors(id), effects) { continue }
 
-    for next in routine.successors.successors(block) {
+    routine.blocks[block].each_successor(next => {
       if edit entries[next] is some(entry) {
-        if not entry.join(walker.state) { continue }
+        if not entry.join(walker.state) { return }
       } else {
         entries[next] = walker.state
       }
 
       work.add(next)
-    }
+    })
   }
 
   walker.trace.returns.sort()
@@ -42,26 +44,52 @@ pub fn walk(routine: Routine, effects: [Effect]) -> Trace {
 type Walker {
   state: State,
   trace: Trace,
+  entry: u32,
 
-  // The step that's being followed, and its instruction's address.
+  // The operation that's being followed, and its instruction's address.
   step: Int = 0,
-  at: u32,
+  at: u32 = 0,
 }
 
 // Returns false if the block is cut short, by a call that isn't known to return.
-fn Walker.run_block(edit self, routine: Routine, block: Int, effects: [Effect]) -> Bool {
-  for index, step in routine.steps_of(block) {
-    @step = routine.blocks[block].first + index
-    @at = step.at
+fn Walker.run_block(
+  edit self,
+  routine: Code,
+  block: Int,
+  callees: [u32],
+  effects: [Effect],
+) -> Bool {
+  for index in routine.blocks[block].first..routine.blocks[block].end {
+    op = routine.ops[index]
+    if op.kind == :locate {
+      @at = address_at(op.number(), @entry)
+      continue
+    }
+
+    @step = index
     @trace.sites[@step].top = @state.top().map(top => i32(top))
     @check_stack()
-    match step.action {
-      :use(register) => @use(register)
-      :set(register) => @write(:register(register), computed)
-      :add_constant(to, from, amount) => @add_constant(to, from, amount)
-      :load(to, base, offset) => @load(to, base, offset)
-      :store(from, base, offset) => @store(from, base, offset)
-      :call(callee) => if not @call(callee, effects[callee]) { return false }
+    match op.kind {
+      :nothing | :locate => {}
+      :use | :compute => {
+        @use(op.b())
+        @use(op.c())
+        if op.kind == :compute { @write(:register(op.a()), computed) }
+      }
+      :set | :set_stack => @write(:register(op.a()), computed)
+      :move | :add_constant | :move_stack => @add_constant(op.a(), op.b(), op.n)
+      :push => {
+        @add_constant(sp, sp, -1)
+        @check_stack()
+        @store(op.a(), sp, 0)
+      }
+      :pop => {
+        @load(op.a(), sp, 0)
+        @add_constant(sp, sp, 1)
+      }
+      :load => @load(op.a(), op.b(), op.n)
+      :store => @store(op.a(), op.b(), op.n)
+      :call => if not @call(callees[op.number()], effects[callees[op.number()]]) { return false }
       :call_unknown => {
         @trace.add_gap(:unknown_call, @at)
         @run_unknown_code()
@@ -72,6 +100,7 @@ fn Walker.run_block(edit self, routine: Routine, block: Int, effects: [Effect]) 
     }
 
     @check_stack()
+    @at += 1
   }
 
   true
@@ -139,8 +168,6 @@ fn Walker.inherit_doubt(edit self, value: Value, cause: Value) -> Value {
 }
 
 fn Walker.add_constant(edit self, to: Register, from: Register, amount: Int) {
-  if to == from and amount == 0 { return }
-
   if @state.registers[from].plus(amount) is some(address) {
     @write(:register(to), address)
   } else if amount == 0 and to != sp {
@@ -260,7 +287,7 @@ fn Walker.leave(edit self) {
 }
 
 // Returns false if the callee isn't known to return.
-fn Walker.call(edit self, id: RoutineId, callee: Effect) -> Bool {
+fn Walker.call(edit self, id: u32, callee: Effect) -> Bool {
   top = @state.top()
   if callee.is_partial { @trace.add_gap(:partial_callee, @at) }
   each_place(callee.leaked, input => {

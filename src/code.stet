@@ -1,0 +1,72 @@
+// A routine's code, as blocks of four-byte operations. It doesn't say where the routine lies or
+// whom it calls, so routines that differ only in those have equal code.
+import ./processor { Address, Register, rom_words }
+
+// An instruction's distance from its routine's entry, plus `entry_position`. So positions are in
+// the order of their addresses.
+pub type Position = u32
+
+pub const entry_position = rom_words
+
+pub inline fn position_of(at: Address, entry: Address) -> Position {
+  u32(entry_position + at - entry)
+}
+
+pub inline fn address_at(position: Position, entry: u32) -> u32 {
+  entry + position - entry_position
+}
+
+// What an operation does with values, in terms of its fields a, b, c and n. Each is one position
+// after the one before it, unless a `locate` comes between them.
+pub type Kind =
+  // These work on registers alone, and don't change sp.
+  | nothing
+  | use           // uses b and c. a is b.
+  | set           // puts something new in a. b is a.
+  | compute       // uses b and c, and sets a
+  | move          // a = b
+  | add_constant  // a = b + n
+
+  | push
+  | pop         // never into sp
+  | load        // a = [b+n]
+  | store       // [b+n] = a
+  | move_stack  // sp = b + n
+  | set_stack
+  | call  // Its number is its place among the routine's calls.
+  | call_unknown
+  | jump_to_unknown
+  | leave
+  | invalid
+  | locate  // Its number is the next operation's position.
+
+pub data Op { kind: Kind, registers: u8 = 0, n: i16 = 0 }
+
+pub inline fn Op.of(kind: Kind, a: Register, b: Register, n: i16 = 0) -> Op {
+  Op { kind, registers: (a << 4) | b, n }
+}
+
+pub inline fn Op.numbered(kind: Kind, number: u32) -> Op {
+  Op { kind, registers: u8(number >> 16), n: i16.wrap(number) }
+}
+
+pub inline fn Op.a(self) -> Register { @registers >> 4 }
+pub inline fn Op.b(self) -> Register { @registers & 15 }
+pub inline fn Op.c(self) -> Register { u8.wrap(@n) & 15 }
+pub inline fn Op.number(self) -> u32 { (u32(@registers) << 16) | u32(u16.wrap(@n)) }
+
+pub const no_block = u32.max_value()
+
+// A range of the routine's operations, which begins with a `locate` unless it's empty. It has up to
+// two successors, and then `no_block`.
+pub data Block { first: u32, end: u32, successors: [u32; 2] }
+
+pub inline fn Block.each_successor(self, visit: fn(u32)) {
+  for next in @successors {
+    if next == no_block { break }
+    visit(next)
+  }
+}
+
+// The blocks are in order of address, followed by one for each tail call.
+pub data Code { ops: [Op], blocks: [Block], entry_block: Int }
