@@ -1,118 +1,82 @@
 // Settles which values each routine needs from its caller.
-import ./places { Mask, Place, Places, each_place, register_bits, slot_bits }
-import ./routines { Routines }
-import ./trace { Trace }
-import ./worklist { Ranking }
-
-// Why a place is an argument. `at` is the address of an instruction.
-pub type Reason =
-  | used(at: u32)
-  | passed(at: u32, callee: u32)
-  | reachable(at: u32)
-  | copied(to: Place, at: u32)
+import parallel
+import ./code { Position }
+import ./places { Mask, register_bits, slot_bits }
+import ./schedule { Callers, Schedule }
+import ./summary { Summaries }
 
 // The places that a routine needs whatever its caller does afterward. A value that it only copies
 // isn't among them, since each caller follows the copy for itself.
-pub type Needs {
-  certain: Mask = 0,
+type Needs {
+  certain: Mask,
 
-  // Slots that only a pointer may read. A caller may have a save there, and not an argument.
-  possible: Mask = 0,
-
-  reasons: List<(Mask, Reason)> = [],
+  // These include slots that only a pointer may read. A caller may have a save there, and not an
+  // argument.
+  places: Mask,
 }
 
-pub fn Needs.places(self) -> Mask { @certain | @possible }
+// Some places were found to be needed, since they're passed to the routine of this rank.
+type Passing { places: Mask, at: Position, callee: u32, previous: u32 }
 
-pub fn settle(routines: Routines, traces: [Trace]) -> List<Needs> {
-  calls = routines.calls
-  callers = calls.reversed()
-  var needs = traces.map(trace => own_needs(trace))
-  ranking = Ranking.leaves_first(calls)
-  ranking.settle((position, edit work) => {
-    id = ranking.order[position]
-    before = (needs[id].certain, needs[id].possible)
-    for handoff in traces[id].handoffs {
-      reason = Reason.passed(handoff.at, routines.addresses[handoff.callee])
-      if needs[handoff.callee].certain & handoff.input != 0 {
-        needs[id].add_certain(handoff.sources, reason)
-      } else if needs[handoff.callee].possible & handoff.input != 0 {
-        needs[id].add_possible(handoff.sources & not_saves(traces[id]), reason)
-      }
-    }
+const no_passing = u32.max_value()
 
-    if before != (needs[id].certain, needs[id].possible) {
-      for caller in callers.successors(id) { work.add(ranking.rank[caller]) }
-    }
+// The first two lists are by rank.
+pub type Arguments { needs: List<Needs>, last_passing: List<u32>, passings: List<Passing> = [] }
+
+pub inline fn Arguments.needed_by(self, rank: Int) -> Mask { @needs[rank].places }
+
+// Visits the places that a routine needs only because it passes them on, with the call's position
+// and the callee's rank.
+pub inline fn Arguments.each_passed(self, rank: Int, visit: fn(Mask, Position, u32)) {
+  var index = @last_passing[rank]
+  while index != no_passing {
+    Passing { places, at, callee, previous } = @passings[index]
+    visit(places, at, callee)
+    index = previous
+  }
+}
+
+// `schedule` has callees first.
+pub simd fn settle(schedule: Schedule, callers: Callers, summaries: Summaries) -> Arguments {
+  needs = parallel.map(schedule.order, id => {
+    own = summaries.of(id)
+    Needs { certain: own.certain, places: own.certain | own.possible }
   })
 
-  needs
-}
-
-fn own_needs(trace: Trace) -> Needs {
-  var needs = Needs {}
-  for (places, at) in trace.used.firsts { needs.add_certain(places, :used(at)) }
-  for (places, at) in trace.reachable.firsts {
-    needs.add_possible(places & not_saves(trace) & ~undecided(trace), :reachable(at))
-  }
-
-  needs
-}
-
-// The registers that a pointer may read from the stack only on paths that never return. Nothing is
-// restored on those, so a save looks like any other store.
-fn undecided(trace: Trace) -> Mask {
-  trace.reachable.places & register_bits & ~(trace.effect.exit?.reachable else 0)
-}
-
-// The registers that may be either saves or arguments, each with a load that may read it.
-pub fn undecided_arguments(needs: Needs, trace: Trace) -> List<(Place, u32)> {
-  var found = List<(Place, u32)>()
-  for (places, at) in trace.reachable.firsts {
-    each_place(
-      places & undecided(trace) & not_saves(trace) & ~needs.places(),
-      place => found.push((place, at)),
-    )
-  }
+  var found = Arguments { needs, last_passing: List.filled(schedule.order.size, no_passing) }
+  schedule.settle((rank, edit work) => {
+    if found.visit(rank, schedule, summaries) {
+      callers.each_call_of(rank, (caller, _) => work.add(caller))
+    }
+  })
 
   found
 }
 
-// The places whose copies can't be saves. If a routine wasn't fully followed, any copy may be one.
-fn not_saves(trace: Trace) -> Mask {
-  if trace.effect.is_partial { 0 } else { ~trace.effect.restored }
-}
+// Returns whether the routine's needs grew.
+inline fn Arguments.visit(edit self, rank: Int, schedule: Schedule, summaries: Summaries) -> Bool {
+  id = schedule.order[rank]
+  own = summaries.of(id)
+  before = copy @needs[rank]
+  if own.handed_off & ~before.certain == 0 { return false }
 
-fn Needs.add_certain(edit self, places: Mask, reason: Reason) {
-  if places & ~@places() != 0 { @reasons.push((places & ~@places(), reason)) }
-  @certain |= places
-}
+  callees = schedule.callees_of(rank)
+  for handoff in summaries.handoffs_of(id) {
+    callee = callees[handoff.call]
+    theirs = copy @needs[callee]
+    input = u64(1) << Int(handoff.input)
+    if (theirs.places & input == 0) | (handoff.sources & ~@needs[rank].certain == 0) { continue }
 
-// A register isn't stored without a purpose, so one that isn't a save is certainly an argument.
-fn Needs.add_possible(edit self, places: Mask, reason: Reason) {
-  if places & ~@places() != 0 { @reasons.push((places & ~@places(), reason)) }
-  @certain |= places & register_bits
-  @possible |= places & slot_bits
-}
-
-// Returns all of a routine's arguments in order: what it needs, and what it leaves in some other
-// place. A copy that may be left over from a save counts only if a caller uses it.
-pub fn arguments_of(needs: Needs, trace: Trace, results: Places) -> List<(Place, Reason)> {
-  var all = copy needs
-  if trace.effect.exit is some(exit) {
-    exit.each_written((place, value) => {
-      var sources = value.sources() & ~place.bit()
-      if not results.has(place) { sources &= not_saves(trace) }
-      all.add_certain(sources, :copied(place, value.set_at))
-    })
+    // A register isn't stored without a purpose, so one that isn't a save is certainly an argument.
+    is_certain = theirs.certain & input != 0
+    places = if is_certain { handoff.sources } else { handoff.sources & own.not_saves }
+    new = places & ~@needs[rank].places
+    @needs[rank].places |= places
+    @needs[rank].certain |= if is_certain { places } else { places & register_bits }
+    if new == 0 { continue }
+    @passings.push(Passing { places: new, at: handoff.at, callee, previous: @last_passing[rank] })
+    @last_passing[rank] = u32(@passings.size - 1)
   }
 
-  var arguments = List<(Place, Reason)>()
-  each_place(all.places(), place => {
-    (_, reason) = all.reasons.first_where(((places, _)) => places & place.bit() != 0)
-      else panic("a place is added with its reason")
-    arguments.push((place, reason))
-  })
-
-  arguments
+  @needs[rank] != before
 }

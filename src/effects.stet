@@ -1,27 +1,22 @@
 // Settles the effects of all the routines, which may call each other in cycles.
 import ./routines { Routines }
-import ./trace { Effect, Trace }
+import ./schedule { Callers, Schedule }
+import ./trace { Effect }
 import ./walker { walk }
-import ./worklist { Ranking }
 
-// Each trace is from a walk that was given the final effects.
-pub data Settled { effects: List<Effect>, traces: List<Trace> }
+// `numbers` has each routine's place in `all`, by id.
+pub type Effects { pub readonly all: List<Effect>, numbers: List<u32> }
+
+pub inline fn Effects.number_of(self, id: Int) -> u32 { @numbers[id] }
 
 // Every routine starts as one that does nothing and never returns. Whenever a walk adds to an
-// effect, the routine's callers are walked again.
-pub fn settle(routines: Routines) -> Settled {
-  calls = routines.calls
-  callers = calls.reversed()
-  var effects = List.filled(calls.node_count, Effect {})
-  var traces = List.filled(calls.node_count, Trace {})
-  ranking = Ranking.leaves_first(calls)
-  ranking.settle((position, edit work) => {
-    id = ranking.order[position]
-    traces[id] = walk(routines, id, effects)
-    if effects[id].join(traces[id].effect) {
-      for caller in callers.successors(id) { work.add(ranking.rank[caller]) }
-    }
+// effect, the routine's callers are walked again. `schedule` has callees first.
+pub fn settle(routines: Routines, schedule: Schedule, callers: Callers) -> Effects {
+  var all = List.filled(schedule.order.size, Effect {})
+  schedule.settle((rank, edit work) => {
+    trace = walk(routines.code(schedule.order[rank]), schedule.callees_of(rank), all)
+    if all[rank].join(trace.effect) { callers.each_call_of(rank, (caller, _) => work.add(caller)) }
   })
 
-  Settled { effects, traces }
+  Effects { all, numbers: schedule.rank }
 }

@@ -6,7 +6,9 @@ import ./state { State }
 // The effect of the routine at address 0.
 fn effect_of(source: Str) -> Effect {
   routines = find_routines(assemble(source).image(), [0])
-  settle(routines).effects[0]
+  order = Schedule.callees_first(routines.calls)
+  settled = settle(routines, order, Callers(order))
+  settled.all[settled.number_of(0)]
 }
 
 fn exit_of(source: Str) -> State { effect_of(source).exit else panic("it never returns") }

@@ -98,6 +98,11 @@ pub inline fn Places.first_position(self) -> Int {
   if @pushed != 0 { 16 + @pushed.trailing_zeros() } else { 64 + @mask.trailing_zeros() }
 }
 
+pub inline fn Places.at_position(position: Int) -> Places {
+  if 16 <= position < 64 { return Places { pushed: u64(1) << (position - 16) } }
+  Places { mask: u64(1) << (position % 64) }
+}
+
 // The slots that a PlaceSet has bits for. Most frames lie among them.
 pub const lowest_near = -24
 pub const near_end = 24

@@ -1,11 +1,9 @@
 // A plan goes backward through a routine, turning the places whose values are still to be used
 // after each instruction into those before it. It's made once, and followed many times.
-import graph { Graph }
-import ./code { address_at }
-import ./places { PlaceSet, lowest_near, near_bit, near_end, near_slots_below }
+import ./code { Block, Code, Op, Position, no_block }
+import ./places { PlaceSet, lowest_near, near_bit, near_slots_below }
 import ./processor { Register, sp }
-import ./routines { Routines }
-import ./trace { Effect, Trace }
+import ./trace { Effect, Site, Trace }
 
 // A routine's steps begin with `blocks`, and then come each block's, from the last block to the
 // first. A block's number here is its position in that order.
@@ -37,7 +35,7 @@ pub inline fn Transfer.apply(self, live: u64) -> u64 {
 // The masks of registers are the callee's effect's, which is only needed if `is_simple` is false.
 pub data Call {
   index: u32,  // among the routine's calls
-  at: u32,
+  at: Position,
   top: i32?,
   kept: u16,
   altered: u16,
@@ -45,6 +43,7 @@ pub data Call {
 }
 
 const no_floor = Int.min_value()
+const no_edge = u32.max_value()
 
 // Writes plans, one after another. It's told of each block's instructions from the last to the
 // first.
@@ -57,23 +56,16 @@ pub type Planner {
 
   // No slot below this can be live, as far as the steps of this block show.
   floor: Int = no_floor,
+
+  // The edges into each block, as linked lists. An edge's number is twice its source's, plus 0
+  // or 1.
+  first_edge: List<u32> = [],
+  next_edge: List<u32> = [],
 }
 
 pub fn Planner.new() -> Planner { Planner {} }
 
-pub fn Planner.begin(edit self, block_count: Int, has_far_stack: Bool) {
-  @steps.push(:blocks(u32(block_count)))
-  @has_far_stack = has_far_stack
-}
-
-pub inline fn Planner.begin_block(edit self) { @floor = no_floor }
-
-pub inline fn Planner.leave(edit self) {
-  @add(:leave)
-  @floor = no_floor
-}
-
-pub inline fn Planner.add(edit self, step: Step) {
+inline fn Planner.add(edit self, step: Step) {
   @flush()
   @steps.push(step)
 }
@@ -84,17 +76,15 @@ inline fn Planner.flush(edit self) {
 }
 
 // Ends a block that no other leads to. What's live before its first call is of no interest.
-pub fn Planner.stop(edit self) {
+fn Planner.stop(edit self) {
   @pending = Transfer {}
   while @steps.last() is some(:transfer(_)) { @steps.pop() }
   @steps.push(:stop)
 }
 
-pub inline fn Planner.use(edit self, register: Register) {
-  @pending.used |= u64(1) << Int(register)
-}
+inline fn Planner.use(edit self, register: Register) { @pending.used |= u64(1) << Int(register) }
 
-pub inline fn Planner.set(edit self, register: Register) { @overwrite(u64(1) << Int(register)) }
+inline fn Planner.set(edit self, register: Register) { @overwrite(u64(1) << Int(register)) }
 
 inline fn Planner.overwrite(edit self, bits: u64) {
   @pending.kept &= ~bits
@@ -116,9 +106,7 @@ inline fn Planner.copy_bit(edit self, to: u8, from: u8) {
   }
 }
 
-pub inline fn Planner.move(edit self, to: Register, from: Register) { @copy_bit(to, from) }
-
-pub inline fn Planner.load(edit self, to: Register, base: Register, slot: i32?) {
+inline fn Planner.load(edit self, to: Register, base: Register, slot: i32?) {
   if slot is some(offset) { @floor = min(@floor, offset) }
   match slot {
     none => @set(to)
@@ -132,7 +120,7 @@ pub inline fn Planner.load(edit self, to: Register, base: Register, slot: i32?) 
   @use(base)
 }
 
-pub inline fn Planner.store(edit self, from: Register, base: Register, slot: i32?) {
+inline fn Planner.store(edit self, from: Register, base: Register, slot: i32?) {
   match slot {
     none => @use(from)
     some(offset) => if near_bit(offset) is some(bit) {
@@ -145,7 +133,7 @@ pub inline fn Planner.store(edit self, from: Register, base: Register, slot: i32
   @use(base)
 }
 
-pub inline fn Planner.call(edit self, index: Int, at: u32, top: i32?, callee: Effect) {
+inline fn Planner.call(edit self, index: Int, at: Position, top: i32?, callee: Effect) {
   if top is some(offset) { @floor = min(@floor, offset) }
   is_simple = callee.exit is some(exit)
     and exit.slots.is_empty()
@@ -161,14 +149,14 @@ pub inline fn Planner.call(edit self, index: Int, at: u32, top: i32?, callee: Ef
   }))
 }
 
-pub inline fn Planner.read_through_pointer(edit self, slots: PlaceSet) {
+inline fn Planner.read_through_pointer(edit self, slots: PlaceSet) {
   @floor = no_floor
   @pending.used |= slots.mask
   for offset in slots.far_slots { @add(:read_far(i32(offset))) }
 }
 
 // No value outlasts being below sp.
-pub inline fn Planner.note_top(edit self, top: i32?) {
+inline fn Planner.note_top(edit self, top: i32?) {
   offset = top else return
   if offset <= @floor { return }
   @floor = offset
@@ -176,63 +164,79 @@ pub inline fn Planner.note_top(edit self, top: i32?) {
   if @has_far_stack { @add(:drop_below(offset)) }
 }
 
-pub fn plan_of(routines: Routines, id: Int, trace: Trace, effects: [Effect]) -> List<Step> {
-  var planner = Planner()
-  routine = routines.code(id)
-  has_far_stack = trace.sites.any(site => is_far(site.top) or is_far(site.slot))
-    or (effects[id].exit is some(exit) and exit.slots.any(slot => slot.offset < lowest_near))
-  planner.begin(routine.blocks.size, has_far_stack)
-  predecessors = Graph
-    .of(routine.blocks, (edit edges, block) => block.each_successor(next => edges.add(next)))
-    .reversed()
-  var at: u32 = 0
-  addresses = routine.ops.map(op => {
-    if op.kind == :locate { at = address_at(op.number(), routines.addresses[id]) } else { at += 1 }
-    at -% 1
-  })
-
+// `own` is the routine's effect, and `callees` has the number of each call's among `effects`.
+pub simd fn Planner.add_plan(
+  edit self,
+  routine: Code,
+  trace: Trace,
+  own: Effect,
+  callees: [u32],
+  effects: [Effect],
+) {
+  count = routine.blocks.size
+  @steps.push(:blocks(u32(count)))
+  @has_far_stack = trace.has_far_stack
+    or (own.exit is some(exit) and exit.slots.any(slot => slot.offset < lowest_near))
+  @find_predecessors(routine.blocks)
   for number, block in reverse routine.blocks {
-    planner.begin_block()
+    @floor = no_floor
     for index in reverse block.first..block.end {
-      (op, site) = (routine.ops[index], trace.sites[index])
-      match op.kind {
-        :locate => continue
-        :nothing | :set_stack | :call_unknown | :invalid => {}
-        :set => planner.set(op.a())
-        :use | :compute => {
-          if op.kind == :compute { planner.set(op.a()) }
-          planner.use(op.b())
-          planner.use(op.c())
-        }
-        :move => planner.move(op.a(), op.b())
-        :add_constant | :move_stack => {
-          planner.set(op.a())
-          planner.use(op.b())
-        }
-        :push => planner.store(op.a(), sp, site.slot)
-        :load | :pop => planner.load(op.a(), op.b(), site.slot)
-        :store => planner.store(op.a(), op.b(), site.slot)
-        :call => {
-          callee = routines.calls.successors(id)[op.number()]
-          planner.call(op.number(), addresses[index], site.top, effects[callee])
-        }
-        :leave | :jump_to_unknown => planner.leave()
-      }
-
-      if trace.pointer_reads.get(index) is some(slots) { planner.read_through_pointer(slots) }
-      planner.note_top(site.top)
+      @add_op(routine.ops[index], trace.sites[index], trace, callees, effects)
     }
 
-    earlier = predecessors.successors(number)
-    if earlier.is_empty() { planner.stop() }
-    for index, other in earlier {
-      planner.add(:flow(u32(routine.blocks.size - 1 - other), index == earlier.size - 1))
+    var edge = @first_edge[number]
+    if edge == no_edge { @stop() }
+    while edge != no_edge {
+      earlier = edge / 2
+      edge = @next_edge[edge]
+      @add(:flow(u32(count - 1 - earlier), edge == no_edge))
+    }
+  }
+}
+
+inline fn Planner.find_predecessors(edit self, blocks: [Block]) {
+  @first_edge.clear()
+  @first_edge.grow_by(blocks.size, no_edge)
+  @next_edge.grow_to(2 * blocks.size, no_edge)
+  for number, block in blocks {
+    for side, next in block.successors {
+      if next == no_block { break }
+      @next_edge[2 * number + side] = replace(edit @first_edge[next], u32(2 * number + side))
+    }
+  }
+}
+
+inline fn Planner.add_op(
+  edit self,
+  op: Op,
+  site: Site,
+  trace: Trace,
+  callees: [u32],
+  effects: [Effect],
+) {
+  match op.kind {
+    :locate => return
+    :nothing | :set_stack | :call_unknown | :invalid => {}
+    :set => @set(op.a())
+    :use | :compute => {
+      if op.kind == :compute { @set(op.a()) }
+      @use(op.b())
+      @use(op.c())
+    }
+    :move => @copy_bit(op.a(), op.b())
+    :add_constant | :move_stack => {
+      @set(op.a())
+      @use(op.b())
+    }
+    :load | :pop => @load(op.a(), op.b(), site.slot)
+    :store | :push => @store(op.a(), op.b(), site.slot)
+    :call => @call(op.number(), site.at, site.top, effects[callees[op.number()]])
+    :leave | :jump_to_unknown => {
+      @add(:leave)
+      @floor = no_floor
     }
   }
 
-  take planner.steps
-}
-
-fn is_far(offset: i32?) -> Bool {
-  offset is some(known) and not lowest_near <= known < near_end
+  if site.pointer_read is some(index) { @read_through_pointer(trace.pointer_reads[index]) }
+  @note_top(site.top)
 }

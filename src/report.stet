@@ -1,9 +1,9 @@
 // Turns an image and its list of functions into the text that's printed, a piece at a time.
-import ./arguments { Reason }
+import ./fate { Exit, Fate, StackChange }
 import ./function_list { Entry }
 import ./places { Places, named_slots }
 import ./processor { Image }
-import ./signature { Analysis, Exit, Fate, Signature, StackChange }
+import ./signature { Analysis, Reason, Signature }
 import ./trace { Gap }
 import ./writing { add_address, add_column, add_list }
 
@@ -152,7 +152,7 @@ inline fn add_reason(edit out: List<u8>, reason: Reason) {
     :reachable(at) => add_cited(edit out, "on the stack, where a pointer may read it at", at)
     :copied(to, at) => {
       out.extend("copied to ")
-      add_list(edit out, Places.of(to))
+      add_list(edit out, Places.at_position(to))
       add_cited(edit out, ", which is set at", at)
     }
   }

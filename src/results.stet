@@ -1,11 +1,14 @@
 // Settles which of the values that a routine leaves are used by its callers. It follows each
 // caller's plan, keeping the set of places whose values are still to be used.
-import graph { Graph }
-import ./places { Mask, PlaceSet, Places, each_bit, each_place, register_bits }
+import parallel
+import ./code { Position, address_at }
+import ./effects { Effects }
+import ./places { Mask, PlaceSet, Places, each_bit, register_bits }
 import ./plan { Call, Step }
 import ./processor { sp }
-import ./trace { Effect }
-import ./worklist { Ranking, Worklist }
+import ./schedule { Schedule }
+import ./summary { Summaries }
+import ./worklist { Worklist }
 
 // What's kept together for each routine, since a call needs it all.
 type Demand {
@@ -15,7 +18,7 @@ type Demand {
   places: Places = Places {},
 
   last_use: u32 = no_use,
-  rank: u32,
+  address: u32,
 }
 
 // The first call after which the values that a routine puts in these places were found to be used.
@@ -23,31 +26,33 @@ type Use { places: Places, at: u32, previous: u32 }
 
 const no_use = u32.max_value()
 
-pub type Results { demands: List<Demand>, uses: List<Use> = [] }
+// `demands` is by rank, and `rank` is by id.
+pub type Results { demands: List<Demand>, rank: List<u32>, uses: List<Use> = [] }
 
 // Visits the routine's results, with the address of a call after which they're used.
 pub inline fn Results.each_use(self, id: Int, visit: fn(Places, u32)) {
-  var index = @demands[id].last_use
+  var index = @demands[@rank[id]].last_use
   while index != no_use {
     visit(@uses[index].places, @uses[index].at)
     index = @uses[index].previous
   }
 }
 
-// `ranking` has callers first.
+// `schedule` has callers first, and `needs` and `addresses` are by id.
 pub fn settle(
-  calls: Graph,
-  ranking: Ranking,
+  schedule: Schedule,
+  addresses: [u32],
   needs: [Mask],
-  plans: [List<Step>],
-  effects: [Effect],
+  summaries: Summaries,
+  effects: Effects,
 ) -> Results {
-  demands = List.filled_by(needs.size, id => Demand { needs: needs[id], rank: ranking.rank[id] })
-  var search = Search { results: Results { demands }, effects }
-  ranking.settle((position, edit work) => {
-    id = ranking.order[position]
-    callees = calls.successors(id)
-    if not callees.is_empty() { search.visit(id, plans[id], callees, edit work) }
+  demands = parallel.map(schedule.order, id => Demand { needs: needs[id], address: addresses[id] })
+  var search = Search { results: Results { demands, rank: schedule.rank }, schedule, effects }
+  schedule.settle((rank, edit work) => {
+    callees = schedule.callees_of(rank)
+    if not callees.is_empty() {
+      search.visit(rank, summaries.plan_of(schedule.order[rank]), callees, edit work)
+    }
   })
 
   take search.results
@@ -55,21 +60,23 @@ pub fn settle(
 
 type Search {
   results: Results,
-  effects: [Effect],
+  schedule: read Schedule,
+  effects: read Effects,
 
-  // These are by block, for the routine that's being visited.
+  // The rest is about the routine that's being visited.
+  entry: u32 = 0,
   due: Worklist = Worklist(),
   blocks: List<Block> = [],
-
   live: PlaceSet = PlaceSet(),
 }
 
 type Block { first_step: Int = 1, live_after: PlaceSet = PlaceSet() }
 
-simd fn Search.visit(edit self, id: Int, steps: [Step], callees: [u32], edit work: Worklist) {
+simd fn Search.visit(edit self, rank: Int, steps: [Step], callees: [u32], edit work: Worklist) {
   :blocks(count) = steps[0] else panic("a plan begins with its number of blocks")
   while @blocks.size <= count { @blocks.push(Block {}) }
   for edit block in @blocks[..count] { block.live_after.clear() }
+  @entry = @results.demands[rank].address
   @due.reset_to_all(count)
   while @due.next() is some(block) {
     @live.clear()
@@ -85,7 +92,7 @@ simd fn Search.visit(edit self, id: Int, steps: [Step], callees: [u32], edit wor
           if is_last { break }
         }
         :leave => {
-          demanded = @results.demands[id].places
+          demanded = @results.demands[rank].places
           @live.add_inputs(demanded.mask, 0)
           Places { pushed: demanded.pushed }.each_slot(offset => @live.add_slot(offset))
         }
@@ -121,7 +128,7 @@ inline fn Search.call_back(edit self, call: Call, callee: Int, edit work: Workli
 
 // Notes which of the callee's places are used, and returns those that it may have copied to them.
 simd fn Search.use_outputs(edit self, call: Call, callee: Int, edit work: Worklist) -> Mask {
-  effect = @effects[callee]
+  effect = @effects.all[@effects.number_of(@schedule.order[callee])]
   exit = effect.exit else {
     @live.clear()
     return 0
@@ -155,15 +162,15 @@ inline fn Search.demand(
   callee: Int,
   used: Places,
   altered: Places,
-  at: u32,
+  at: Position,
   edit work: Worklist,
 ) {
   edit demand = @results.demands[callee]
   new = used.without(demand.places)
   demand.places = demand.places.union(new)
-  work.add_if(not new.is_empty(), demand.rank)
+  work.add_if(not new.is_empty(), callee)
   places = new.intersection(altered)
   if places.is_empty() { return }
-  @results.uses.push(Use { places, at, previous: demand.last_use })
+  @results.uses.push(Use { places, at: address_at(at, @entry), previous: demand.last_use })
   demand.last_use = u32(@results.uses.size - 1)
 }

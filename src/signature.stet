@@ -1,40 +1,32 @@
 // Puts together what's been found about each routine.
-import graph { Graph }
 import parallel
-import ./arguments { Needs, Reason, arguments_of }
+import ./arguments { Arguments }
+import ./code { address_at }
 import ./effects
-import ./places { Mask, Place, Places, each_place, register_bits, slot_bits }
-import ./plan { plan_of }
-import ./processor { Address, Image, sp }
+import ./fate { Exit, Fate }
+import ./places { Mask, Places }
+import ./processor { Address, Image }
 import ./results { Results }
 import ./routines { find_routines }
 import ./rows { Rows }
-import ./state { State }
-import ./trace { Gap, Trace }
-import ./value { Value }
-import ./worklist { Ranking }
+import ./schedule { Callers, Schedule }
+import ./summary { Summaries, summarize }
+import ./trace { Gap }
 
-// What the returning paths do to a place. Each number is the address of an instruction.
-pub type Fate =
-  | untouched
-  | restored(saved_at: u32, restored_at: u32)
-  | unsure(doubted_at: u32?)
-  | returned(set_at: u32, call_at: u32, is_sometimes_unchanged: Bool)
-  | destroyed(set_at: u32)
-
-pub fn Fate.is_preserved(self) -> Bool { self is :untouched | :restored(_, _) }
-
-// How far sp has moved when the routine returns, in words.
-pub type StackChange = exactly(Int) | probably(Int) | unknown
-
-pub data Exit { stack_change: StackChange, may_overwrite_caller: Bool }
+// Why a place is an argument. `at` is the address of an instruction.
+pub type Reason =
+  | used(at: u32)
+  | passed(at: u32, callee: u32)
+  | reachable(at: u32)
+  | copied(to: u8, at: u32)  // `to` is a position among Places.
 
 pub data Signature {
   address: u32 = 0,
   has_caller: Bool = false,  // other than itself
   arguments: Rows<Reason> = Rows(),
   undecided_arguments: Rows<u32> = Rows(),
-  exit: Exit? = none,  // none if it never returns
+  uses: Rows<u32> = Rows(),  // the places that callers use, with a call after which they do
+  exit: Exit? = none,        // none if it never returns
   exit_addresses: List<u32> = [],
 
   // If it returns: every register but sp, and each slot above sp that it has something to do with.
@@ -49,26 +41,27 @@ pub fn Signature.new() -> Signature { Signature {} }
 // What's been settled about the listed routines and all that they call, in order of address.
 pub type Analysis {
   addresses: List<u32>,
-  traces: List<Trace>,
-  needs: List<Needs>,
-  results: Results,
-  callers: Graph,
+  schedule: Schedule,
+  callers: Callers,
+  summaries: Summaries,
+  needs: Arguments,
+  uses: Results,
 }
 
 pub fn Analysis.new(image: Image, listed: [Address]) -> Analysis {
   found = find_routines(image, listed)
-  calls = found.calls
-  settled = effects.settle(found)
-  needs = arguments.settle(found, settled.traces)
-  callers = calls.reversed()
-  plans = parallel.filled_by(
-    calls.node_count,
-    id => plan_of(found, id, settled.traces[id], settled.effects),
+  schedule = Schedule.callees_first(found.calls)
+  callers = Callers(schedule)
+  (settled, callers_first) = parallel.both_complete(
+    () => effects.settle(found, schedule, callers),
+    () => Schedule.callers_first(found.calls),
   )
-  inputs = needs.map(own => own.places())
-  used = results.settle(calls, Ranking.leaves_first(callers), inputs, plans, settled.effects)
-  addresses = found.addresses
-  Analysis { addresses, traces: take settled.traces, needs, results: used, callers }
+
+  summaries = summarize(found, settled)
+  needs = arguments.settle(schedule, callers, summaries)
+  needed = parallel.map(schedule.rank, rank => needs.needed_by(rank))
+  uses = results.settle(callers_first, found.addresses, needed, summaries, settled)
+  Analysis { addresses: found.addresses, schedule, callers, summaries, needs, uses }
 }
 
 pub fn Analysis.routine_count(self) -> Int { @addresses.size }
@@ -76,82 +69,82 @@ pub fn Analysis.routine_count(self) -> Int { @addresses.size }
 pub fn Analysis.address_of(self, id: Int) -> Address { @addresses[id] }
 
 // Replaces all that's in `found`, whose lists are used again.
-pub fn Analysis.describe(self, id: Int, edit found: Signature) {
-  (trace, needs) = (@traces[id], @needs[id])
-  var demand = Rows<u32>()
-  @results.each_use(id, (places, at) => demand.add(places, at))
-  found.address = @addresses[id]
-  found.has_caller = @callers.successors(id).any(caller => caller != id)
-  found.arguments.clear()
-  for (place, reason) in arguments_of(needs, trace, demand.places) {
-    found.arguments.add(Places.of(place), reason)
-  }
+pub simd fn Analysis.describe(self, id: Int, edit found: Signature) {
+  (own, rank, entry) = (@summaries.of(id), @schedule.rank[id], @addresses[id])
+  needed = @needs.needed_by(rank)
+  found.clear()
+  (found.address, found.exit) = (entry, own.exit)
+  found.has_caller = @callers.has_other_than_itself(rank)
+  @uses.each_use(id, (places, at) => found.uses.add(places, at))
+  @needs.each_passed(rank, (mask, at, callee) => {
+    found.arguments.add(
+      Places { mask },
+      :passed(address_at(at, entry), @addresses[@schedule.order[callee]]),
+    )
+  })
 
-  found.undecided_arguments.clear()
-  for (place, at) in arguments.undecided_arguments(needs, trace) {
-    found.undecided_arguments.add(Places.of(place), at)
-  }
-
-  found.fates.clear()
-  found.exit =
-    trace.effect.exit.map(state => exit_of(state, trace, needs, demand, edit found.fates))
-  found.exit_addresses = trace.returns
-  found.gaps = trace.gaps
-  found.first_invalid = trace.first_invalid
-}
-
-fn exit_of(
-  state: State,
-  trace: Trace,
-  needs: Needs,
-  demand: Rows<u32>,
-  edit fates: Rows<Fate>,
-) -> Exit {
-  var places = List<Place>()
-  each_place(register_bits, place => places.push(place))
-  var stack_change = StackChange.unknown
-  if state.top() is some(top) {
-    stack_change = if state.registers[sp].is_doubtful() { :probably(top) } else { :exactly(top) }
-    for offset in slots_of_interest(state, needs.places() | trace.copied.places) {
-      if offset >= top { places.push(:slot(offset)) }
+  for note in @summaries.notes_of(id) {
+    match note {
+      :used(mask, at) => found.arguments.add(Places { mask }, :used(address_at(at, entry)))
+      :reachable(mask, at) =>
+        found.arguments.add(Places { mask }, :reachable(address_at(at, entry)))
+      :undecided(mask, at) =>
+        found.undecided_arguments.add(Places { mask: mask & ~needed }, address_at(at, entry))
+      :copied(sources, to, at) => {
+        // A copy that may be left over from a save counts only if a caller uses it.
+        is_used = not found.uses.places.intersection(Places.at_position(to)).is_empty()
+        mask = if is_used { sources } else { sources & own.not_saves }
+        found.arguments.add(Places { mask }, :copied(to, address_at(at, entry)))
+      }
+      :fate(mask, fate) =>
+        found.add_fate(Places { mask: mask & (own.shown | needed) }, located(fate, entry), own.kept)
+      :pushed(offset, at) =>
+        found.add_fate(Places.of(:slot(offset)), :destroyed(address_at(at, entry)), 0)
+      :exit(at) => found.exit_addresses.push(address_at(at, entry))
+      :gap(gap, at) => found.gaps.push((gap, address_at(at, entry)))
+      :invalid(at) => found.first_invalid = address_at(at, entry)
     }
   }
 
-  for place in places {
-    fates.add(Places.of(place), fate_of(place, state.get(place), trace, demand))
-  }
-
-  Exit { stack_change, may_overwrite_caller: state.doubts_caller }
+  found.arguments.sort()
+  found.undecided_arguments.sort()
+  found.fates.sort()
 }
 
-// The slots that are written, and those among the places that are read.
-fn slots_of_interest(state: State, read: Mask) -> List<Int> {
-  var offsets = state.slots.map(slot => slot.offset)
-  each_place(read & slot_bits, place => {
-    if place is :slot(offset) { offsets.push_unique(offset) }
-  })
-
-  offsets.sorted()
+inline fn Signature.clear(edit self) {
+  @arguments.clear()
+  @undecided_arguments.clear()
+  @uses.clear()
+  @exit_addresses.clear()
+  @fates.clear()
+  @gaps.clear()
+  @first_invalid = none
 }
 
-fn fate_of(place: Place, value: Value, trace: Trace, demand: Rows<u32>) -> Fate {
-  // A register is called preserved exactly if it can hold nothing but its own value, with no doubt.
-  claim if place is :register(number) {
-    result.is_preserved() == (value.origins == u64(1) << Int(number) and value.offset == 0)
+// Turns positions into addresses.
+inline fn located(fate: Fate, entry: u32) -> Fate {
+  claim result.is_preserved() == fate.is_preserved()
+
+  match fate {
+    :restored(saved_at, restored_at) =>
+      :restored(address_at(saved_at, entry), address_at(restored_at, entry))
+    :unsure(some(at)) => :unsure(address_at(at, entry))
+    :destroyed(set_at) => :destroyed(address_at(set_at, entry))
+    :untouched | :unsure(none) | :returned(_, _, _) => fate
+  }
+}
+
+// A changed place is a result if a caller uses it. `kept` has those that some path doesn't change.
+inline fn Signature.add_fate(edit self, places: Places, fate: Fate, kept: Mask) {
+  if fate is :destroyed(set_at) {
+    for use in @uses.list {
+      used = places.intersection(use.places)
+      @fates.add(used.intersection(Places { mask: kept }), :returned(set_at, use.evidence, true))
+      @fates.add(used, :returned(set_at, use.evidence, false))
+    }
   }
 
-  if not value.seems_original(place) {
-    call_at = demand.list.first_where(row => row.places.has(place))?.evidence
-      else return :destroyed(value.set_at)
-    return :returned(value.set_at, call_at, value.sources() & place.bit() != 0)
-  }
-
-  if value.is_doubtful() { return :unsure(trace.doubted.address_for(place)) }
-
-  match (trace.copied.address_for(place), trace.restored.address_for(place)) {
-    (some(saved_at), some(restored_at)) => :restored(saved_at, restored_at)
-    else => :untouched
-  }
+  @fates.add(places, fate)
 }
 
 pub inline fn Signature.results(self) -> Places {

@@ -1,6 +1,7 @@
 import /tools/assemble/assembler { assemble }
 import ./emulator
 import ./function_list
+import ./places { Place }
 import ./model { Model }
 import ./random_programs { Style, random_routines }
 import ./whole { find_signatures, list_of }
@@ -84,7 +85,7 @@ test "the signatures agree with a plain version that follows every path" (seed: 
   for found in program.signatures {
     exit = found.exit else panic("a sloppy routine always returns")
     top = plain.follow(found.address, :register(0)).sp_changes.keys()[0]
-    expect exit.stack_change == :exactly(top) and found.gaps.is_empty()
+    expect exit.stack_change == :exactly(i32(top)) and found.gaps.is_empty()
 
     for place in sloppy_places {
       findings = plain.follow(found.address, place)

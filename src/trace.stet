@@ -1,4 +1,5 @@
 // What a walk through one routine found.
+import ./code { Position }
 import ./places { Mask, Place, PlaceSet }
 import ./processor { sp }
 import ./state { State, whole_stack }
@@ -97,10 +98,10 @@ pub fn Clues.address_for(self, place: Place) -> u32? {
 pub type Gap = unknown_call | unknown_jump | partial_callee | lost_stack | far_slot
 
 // At a call, one of the callee's places holds a copy of any of these of the caller's.
-pub data Handoff { at: u32, callee: u32, input: Mask, sources: Mask }
+pub data Handoff { at: Position, call: u32, input: u8, sources: Mask }
 
 // Where sp points before a step, and the slot that a load or a store reaches, if they're known.
-pub data Site { top: i32? = none, slot: i32? = none }
+pub data Site { at: Position = 0, top: i32? = none, slot: i32? = none, pointer_read: u32? = none }
 
 pub data Trace {
   effect: Effect = Effect {},
@@ -113,8 +114,11 @@ pub data Trace {
 
   sites: List<Site> = [],  // by step
 
-  // By step: the slots that it may read through a pointer.
-  pointer_reads: Map<Int, PlaceSet> = Map(),
+  // The slots that a site may read through a pointer.
+  pointer_reads: List<PlaceSet> = [],
+
+  // Whether any site has an offset that a PlaceSet has no bit for.
+  has_far_stack: Bool = false,
 
   // The first address for each kind of gap.
   gaps: List<(Gap, u32)> = [],

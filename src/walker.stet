@@ -1,19 +1,16 @@
 // Follows the values in one routine along all its paths, given the effects of those that it calls.
-import ./code { Code, address_at }
-import ./places { Mask, Place, PlaceSet, each_place, named_slots, slot_bits }
+import ./code { Code }
+import ./places { Mask, Place, PlaceSet, each_place, named_slots, near_bit, slot_bits }
 import ./processor { Register, sp }
-import ./routines { Routines }
 import ./state { State, entry_state, whole_stack }
 import ./trace { Effect, Handoff, Site, Trace }
 import ./value { Value, computed, computed_bit, doubt_bit }
 import ./worklist { Worklist }
 
-pub fn walk(routines: Routines, id: Int, effects: [Effect]) -> Trace {
-  routine = routines.code(id)
+pub fn walk(routine: Code, callees: [u32], effects: [Effect]) -> Trace {
   var walker = Walker {
     state: entry_state,
     trace: Trace { sites: List.filled(routine.ops.size, Site {}) },
-    entry: routines.addresses[id],
   }
 
   var entries = List<State?>.filled(routine.blocks.size, none)
@@ -23,7 +20,7 @@ pub fn walk(routines: Routines, id: Int, effects: [Effect]) -> Trace {
   work.add(routine.entry_block)
   while work.next() is some(block) {
     walker.state = entries[block] else panic("a block is due only once it's been reached")
-    if not walker.run_block(routine, block, routines.calls.successors(id), effects) { continue }
+    if not walker.run_block(routine, block, callees, effects) { continue }
 
     routine.blocks[block].each_successor(next => {
       if edit entries[next] is some(entry) {
@@ -36,15 +33,17 @@ pub fn walk(routines: Routines, id: Int, effects: [Effect]) -> Trace {
     })
   }
 
+  walker.trace.has_far_stack = walker.trace.sites.any(site => is_far(site.top) or is_far(site.slot))
   walker.trace.returns.sort()
   walker.trace.returns.dedup()
   take walker.trace
 }
 
+fn is_far(offset: i32?) -> Bool { offset is some(known) and near_bit(known) is none }
+
 type Walker {
   state: State,
   trace: Trace,
-  entry: u32,
 
   // The operation that's being followed, and its instruction's address.
   step: Int = 0,
@@ -62,11 +61,12 @@ fn Walker.run_block(
   for index in routine.blocks[block].first..routine.blocks[block].end {
     op = routine.ops[index]
     if op.kind == :locate {
-      @at = address_at(op.number(), @entry)
+      @at = op.number()
       continue
     }
 
     @step = index
+    @trace.sites[@step].at = @at
     @trace.sites[@step].top = @state.top().map(top => i32(top))
     @check_stack()
     match op.kind {
@@ -89,7 +89,7 @@ fn Walker.run_block(
       }
       :load => @load(op.a(), op.b(), op.n)
       :store => @store(op.a(), op.b(), op.n)
-      :call => if not @call(callees[op.number()], effects[callees[op.number()]]) { return false }
+      :call => if not @call(op.number(), effects[callees[op.number()]]) { return false }
       :call_unknown => {
         @trace.add_gap(:unknown_call, @at)
         @run_unknown_code()
@@ -240,7 +240,8 @@ fn Walker.load_through_pointer(edit self) {
   @trace.effect.leaked |= reachable
   @state.reachable |= reachable
   @trace.reachable.add(reachable, @at)
-  @trace.pointer_reads[@step] = slots
+  @trace.sites[@step].pointer_read = u32(@trace.pointer_reads.size)
+  @trace.pointer_reads.push(slots)
 }
 
 fn Walker.store_through_pointer(edit self) {
@@ -296,8 +297,8 @@ fn Walker.call(edit self, id: u32, callee: Effect) -> Bool {
     if value.sources() == 0 { return }
     @trace.handoffs.push(Handoff {
       at: @at,
-      callee: id,
-      input: input.bit(),
+      call: id,
+      input: u8(input.bit().trailing_zeros()),
       sources: value.sources(),
     })
   })

@@ -1,6 +1,5 @@
 // Chooses what to visit next while facts are settling. The supporting addresses depend on this
 // order, though a visit that's known to change nothing can be left out.
-import graph { Graph }
 
 // Positions are swept in order, a group at a time, until none in the group is due.
 pub type Worklist { due: List<u64> = [], first: Int = 0, end: Int = 0, cursor: Int = 0 }
@@ -56,35 +55,4 @@ inline fn Worklist.first_due_from(self, from: Int) -> Int {
   }
 
   64 * index + word.trailing_zeros()
-}
-
-// An order for a graph's nodes. Each group is a cycle, or a node that's on none, and comes after
-// all that it leads to. So a node that's on no cycle is visited once.
-pub data Ranking {
-  order: List<u32>,
-  rank: List<u32>,  // each node's position in `order`
-  group_ends: List<u32>,
-}
-
-pub fn Ranking.leaves_first(edges: Graph) -> Ranking {
-  components = edges.strongly_connected_components()
-  var rank = List.filled(edges.node_count, u32(0)), end = 0
-  for position, node in components.order { rank[node] = u32(position) }
-  group_ends = List.filled_by(components.count, component => {
-    end += components.members(component).size
-    u32(end)
-  })
-
-  Ranking { order: components.order, rank, group_ends }
-}
-
-// Visits every position, and again whenever a visit makes it due.
-pub inline fn Ranking.settle(self, visit: fn(Int, edit Worklist)) {
-  var work = Worklist(), first = 0
-  work.reset_to_all(@order.size)
-  for end in @group_ends {
-    work.enter_group(first, end)
-    while work.next() is some(position) { visit(position, edit work) }
-    first = end
-  }
 }

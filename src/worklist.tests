@@ -8,22 +8,3 @@ test "a sweep is finished before an earlier item is visited again" {
   while work.next() is some(item) { items.push(item) }
   expect items == [2 * step, 3 * step, 0]
 }
-
-test "a cycle is settled before what leads to it" {
-  ranking = Ranking.leaves_first(Graph.of_lists([[1], [2], [1, 3], []]))
-  var visited = List<u32>()
-  ranking.settle((position, edit work) => {
-    visited.push(ranking.order[position])
-    if visited.size == 3 {
-      for node in [2, 0] { work.add(ranking.rank[node]) }
-    }
-  })
-
-  expect visited == [3, 2, 1, 2, 0]
-}
-
-test "an empty graph has no work" {
-  var visits = 0
-  Ranking.leaves_first(Graph.new()).settle((_, edit _work) => visits += 1)
-  expect visits == 0
-}

@@ -1,0 +1,216 @@
+// Walks each routine once more, with the final effects, and keeps what the later passes and the
+// report need of its trace.
+import parallel
+import ./code { Position }
+import ./effects { Effects }
+import ./fate { Exit, Fate, StackChange, fate_of }
+import ./places { Mask, Place, Places, each_place, register_bits, slot_bits }
+import ./plan { Planner, Step }
+import ./processor { sp }
+import ./routines { Routines, batch_size }
+import ./rows { Rows }
+import ./state { State }
+import ./trace { Effect, Gap, Handoff, Trace }
+import ./walker { walk }
+
+// Something that a signature may say. Those about arguments are in order of precedence.
+pub type Note =
+  | used(places: Mask, at: Position)
+  | reachable(places: Mask, at: Position)
+
+  // These may be left in another place, which is given by its position among Places.
+  | copied(places: Mask, to: u8, at: Position)
+
+  // These may be either saves or arguments, and a load may read them.
+  | undecided(places: Mask, at: Position)
+
+  // What's changed is put down as destroyed, until a caller is found to use it.
+  | fate(places: Mask, fate: Fate)
+  | pushed(offset: i8, set_at: Position)
+  | exit(at: Position)
+  | gap(gap: Gap, at: Position)
+  | invalid(at: Position)
+
+// A range of one of a batch's lists.
+type Span { first: u32, end: u32 }
+
+pub type Summary {
+  // What it needs by itself. `possible` has the slots that only a pointer may read.
+  pub readonly certain: Mask,
+  pub readonly possible: Mask,
+
+  // The places that it passes on and may not need by itself.
+  pub readonly handed_off: Mask,
+
+  // The places whose copies can't be saves.
+  pub readonly not_saves: Mask,
+
+  // The places whose fates are shown even if they aren't needed.
+  pub readonly shown: Mask,
+
+  // The places that some returning path leaves with their own values.
+  pub readonly kept: Mask,
+
+  pub readonly exit: Exit?,  // none if it never returns
+  notes: Span,
+  handoffs: Span,
+  steps: Span,
+}
+
+// It's for a batch of routines, which have a summary each.
+type Batch {
+  summaries: List<Summary> = [],
+  notes: List<Note> = [],
+  handoffs: List<Handoff> = [],
+  steps: List<Step> = [],
+}
+
+pub type Summaries { batches: List<Batch> }
+
+pub inline fn Summaries.of(self, id: Int) -> read Summary {
+  @batches[id / batch_size].summaries[id % batch_size]
+}
+
+pub inline fn Summaries.notes_of(self, id: Int) -> [Note] {
+  span = @of(id).notes
+  @batches[id / batch_size].notes[span.first..span.end]
+}
+
+pub inline fn Summaries.handoffs_of(self, id: Int) -> [Handoff] {
+  span = @of(id).handoffs
+  @batches[id / batch_size].handoffs[span.first..span.end]
+}
+
+// It's empty for a routine that makes no calls.
+pub inline fn Summaries.plan_of(self, id: Int) -> [Step] {
+  span = @of(id).steps
+  @batches[id / batch_size].steps[span.first..span.end]
+}
+
+pub fn summarize(routines: Routines, effects: Effects) -> Summaries {
+  count = routines.addresses.size
+  batches = parallel.filled_by(count.ceil_div(batch_size), number => {
+    var writer = Writer {}
+    for id in number * batch_size..min((number + 1) * batch_size, count) {
+      writer.add_routine(routines, id, effects)
+    }
+
+    writer.batch.steps = take writer.planner.steps
+    take writer.batch
+  })
+
+  Summaries { batches }
+}
+
+type Writer {
+  batch: Batch = Batch {},
+  planner: Planner = Planner(),
+  callees: List<u32> = [],
+  fates: Rows<Fate> = Rows(),
+}
+
+simd fn Writer.add_routine(edit self, routines: Routines, id: Int, effects: Effects) {
+  @callees.clear()
+  for callee in routines.calls.successors(id) { @callees.push(effects.number_of(callee)) }
+  trace = walk(routines.code(id), @callees, effects.all)
+  first_step = @planner.steps.size
+  if not @callees.is_empty() {
+    own = effects.all[effects.number_of(id)]
+    @planner.add_plan(routines.code(id), trace, own, @callees, effects.all)
+  }
+
+  @batch.add_summary(trace.effect, trace, span(first_step, @planner.steps.size), edit @fates)
+}
+
+inline fn span(first: Int, end: Int) -> Span { Span { first: u32(first), end: u32(end) } }
+
+inline fn Batch.add_summary(
+  edit self,
+  effect: Effect,
+  trace: Trace,
+  steps: Span,
+  edit fates: Rows<Fate>,
+) {
+  (first_note, first_handoff) = (@notes.size, @handoffs.size)
+
+  // If a routine wasn't fully followed, any copy may be a save.
+  not_saves = if effect.is_partial { 0 } else { ~effect.restored }
+
+  // A pointer may read these registers from the stack only on paths that never return. Nothing is
+  // restored on those, so a save looks like any other store.
+  undecided = trace.reachable.places & register_bits & ~(effect.exit?.reachable else 0)
+  reachable = trace.reachable.places & not_saves & ~undecided
+  for (places, at) in trace.used.firsts { @notes.push(:used(places, at)) }
+  for (places, at) in trace.reachable.firsts {
+    if places & reachable != 0 { @notes.push(:reachable(places & reachable, at)) }
+    if places & undecided & not_saves != 0 {
+      @notes.push(:undecided(places & undecided & not_saves, at))
+    }
+  }
+
+  // A register isn't stored without a purpose, so one that isn't a save is certainly an argument.
+  certain = trace.used.places | (reachable & register_bits)
+  var handed_off: Mask = 0
+  for handoff in trace.handoffs {
+    if handoff.sources & ~certain != 0 { @handoffs.push(handoff) }
+    handed_off |= handoff.sources & ~certain
+  }
+
+  var shown = register_bits | trace.copied.places, kept: Mask = 0, exit: Exit? = none
+  if effect.exit is some(state) {
+    state.each_written((place, value) => {
+      shown |= place.bit()
+      kept |= value.sources() & place.bit()
+      copies = value.sources() & ~place.bit()
+      if copies != 0 {
+        @notes.push(:copied(copies, u8(Places.of(place).first_position()), value.set_at))
+      }
+    })
+
+    @add_fates(state, shown | effect.leaked, trace, edit fates)
+    exit = Exit {
+      stack_change: StackChange.of(state.registers[sp]),
+      may_overwrite_caller: state.doubts_caller,
+    }
+  }
+
+  for at in trace.returns { @notes.push(:exit(at)) }
+  for (gap, at) in trace.gaps { @notes.push(:gap(gap, at)) }
+  if trace.first_invalid is some(at) { @notes.push(:invalid(at)) }
+  @summaries.push(Summary {
+    certain,
+    possible: reachable & slot_bits,
+    handed_off,
+    not_saves,
+    shown,
+    kept,
+    exit,
+    notes: span(first_note, @notes.size),
+    handoffs: span(first_handoff, @handoffs.size),
+    steps,
+  })
+}
+
+// Adds the fates of the registers, of the words that are left pushed, and of those of the caller's
+// slots among `places` that aren't popped.
+inline fn Batch.add_fates(
+  edit self,
+  exit: State,
+  places: Mask,
+  trace: Trace,
+  edit fates: Rows<Fate>,
+) {
+  fates.clear()
+  top = exit.top()
+  each_place(places, place => {
+    if place is :slot(offset) and (top is not some(lowest) or offset < lowest) { return }
+    fates.add(Places { mask: place.bit() }, fate_of(place, exit.get(place), trace))
+  })
+
+  for row in fates.list { @notes.push(:fate(row.places.mask, row.evidence)) }
+  for slot in exit.slots {
+    if slot.offset < 0 and top is not none {
+      @notes.push(:pushed(i8(slot.offset), slot.value.set_at))
+    }
+  }
+}
