@@ -1,4 +1,5 @@
 import /tools/assemble/assembler { assemble }
+import ./effect { Effect }
 import ./places { Place }
 import ./routines { find_routines }
 import ./state { State }
@@ -72,7 +73,7 @@ test "a callee's buffer doesn't put its caller's saves in doubt" {
 test "sp is followed through callees that pop and push" {
   expect exit_of("call g; call g; ret; g: addi sp, sp, 2; ret").top() == 4
   exit = exit_of("call g; ret; g: push r3; ret")
-  expect exit.top() == -1 and exit.get(:slot(-1)).origins == Place.register(3).bit()
+  expect exit.top() == -1 and exit.get(:slot(-1)).origins() == Place.register(3).bit()
 }
 
 test "recursion that moves further along the stack at each level still settles" {

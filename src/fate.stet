@@ -14,16 +14,16 @@ pub type Fate =
 pub fn Fate.is_preserved(self) -> Bool { self is :untouched | :restored(_, _) }
 
 // Whether a changed value is a result is decided later.
-pub inline fn fate_of(place: Place, value: Value, trace: Trace) -> Fate {
+pub inline fn fate_of(place: Place, value: Value, set_at: u32, trace: Trace) -> Fate {
   // A register is called preserved exactly if it can hold nothing but its own value, with no doubt.
   claim if place is :register(number) {
-    result.is_preserved() == (value.origins == u64(1) << Int(number) and value.offset == 0)
+    result.is_preserved() == (value.origins() == u64(1) << Int(number))
   }
 
-  if not value.seems_original(place) { return :destroyed(value.set_at) }
-  if value.is_doubtful() { return :unsure(trace.doubted.address_for(place)) }
+  if not value.seems_original(place) { return :destroyed(set_at) }
+  if value.is_doubtful() { return :unsure(trace.doubted.position_for(place)) }
 
-  match (trace.copied.address_for(place), trace.restored.address_for(place)) {
+  match (trace.copied.position_for(place), trace.restored.position_for(place)) {
     (some(saved_at), some(restored_at)) => :restored(saved_at, restored_at)
     else => :untouched
   }

@@ -15,7 +15,7 @@ pub const slot_bits: Mask = ((1 << named_slots) - 1) << 16
 pub const place_bits: Mask = register_bits | slot_bits
 
 // Returns 0 for a slot that has no bit.
-pub fn Place.bit(self) -> Mask {
+pub inline fn Place.bit(self) -> Mask {
   match self {
     :register(number) => u64(1) << Int(number)
     :slot(offset) => if 0 <= offset < named_slots { u64(1) << (16 + offset) } else { 0 }
@@ -41,7 +41,7 @@ pub inline fn each_place(mask: Mask, visit: fn(Place)) {
 }
 
 // What a caller calls one of its callee's places. `top` is the caller's sp at the call, if known.
-pub fn Place.in_caller(self, top: Int?) -> Place? {
+pub inline fn Place.in_caller(self, top: Int?) -> Place? {
   match self {
     :register(_) => self
     :slot(offset) => :slot((try top) + offset)

@@ -1,9 +1,10 @@
 // A plan goes backward through a routine, turning the places whose values are still to be used
 // after each instruction into those before it. It's made once, and followed many times.
 import ./code { Block, Code, Op, Position, no_block }
-import ./places { PlaceSet, lowest_near, near_bit, near_slots_below }
+import ./places { lowest_near, near_bit, near_slots_below }
 import ./processor { Register, sp }
-import ./trace { Effect, Site, Trace }
+import ./effect { Effect }
+import ./trace { Trace }
 
 // A routine's steps begin with `blocks`, and then come each block's, from the last block to the
 // first. A block's number here is its position in that order.
@@ -149,12 +150,6 @@ inline fn Planner.call(edit self, index: Int, at: Position, top: i32?, callee: E
   }))
 }
 
-inline fn Planner.read_through_pointer(edit self, slots: PlaceSet) {
-  @floor = no_floor
-  @pending.used |= slots.mask
-  for offset in slots.far_slots { @add(:read_far(i32(offset))) }
-}
-
 // No value outlasts being below sp.
 inline fn Planner.note_top(edit self, top: i32?) {
   offset = top else return
@@ -181,7 +176,7 @@ pub simd fn Planner.add_plan(
   for number, block in reverse routine.blocks {
     @floor = no_floor
     for index in reverse block.first..block.end {
-      @add_op(routine.ops[index], trace.sites[index], trace, callees, effects)
+      @add_op(routine.ops[index], index, trace, callees, effects)
     }
 
     var edge = @first_edge[number]
@@ -209,11 +204,12 @@ inline fn Planner.find_predecessors(edit self, blocks: [Block]) {
 inline fn Planner.add_op(
   edit self,
   op: Op,
-  site: Site,
+  index: Int,
   trace: Trace,
   callees: [u32],
   effects: [Effect],
 ) {
+  site = trace.sites[index]
   match op.kind {
     :locate => return
     :nothing | :set_stack | :call_unknown | :invalid => {}
@@ -237,6 +233,11 @@ inline fn Planner.add_op(
     }
   }
 
-  if site.pointer_read is some(index) { @read_through_pointer(trace.pointer_reads[index]) }
+  if site.cells_read != 0 or site.has_far_reads { @floor = no_floor }
+  @pending.used |= u64(site.cells_read) << 16
+  if site.has_far_reads {
+    for offset in trace.far_reads[index] { @add(:read_far(offset)) }
+  }
+
   @note_top(site.top)
 }

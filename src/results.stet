@@ -140,7 +140,7 @@ simd fn Search.use_outputs(edit self, call: Call, callee: Int, edit work: Workli
   if call.top is some(top) {
     // A slot that the routine restores may be a result of one of its own callees.
     Places { mask: effect.written_slots }.each_slot(offset => {
-      if @live.has_slot(top + offset) { used = used.union(Places.of(:slot(offset))) }
+      if @live.has_slot(Int(top) + offset) { used = used.union(Places.of(:slot(offset))) }
     })
 
     for slot in exit.slots {

@@ -10,8 +10,10 @@ import ./processor { sp }
 import ./routines { Routines, batch_size }
 import ./rows { Rows }
 import ./state { State }
-import ./trace { Effect, Gap, Handoff, Trace }
-import ./walker { walk }
+import ./effect { Effect }
+import ./trace { Gap, Handoff, Trace }
+import ./value { Value }
+import ./walker { Walker }
 
 // Something that a signature may say. Those about arguments are in order of precedence.
 pub type Note =
@@ -104,6 +106,7 @@ pub fn summarize(routines: Routines, effects: Effects) -> Summaries {
 
 type Writer {
   batch: Batch = Batch {},
+  walker: Walker<1> = Walker(),
   planner: Planner = Planner(),
   callees: List<u32> = [],
   fates: Rows<Fate> = Rows(),
@@ -112,14 +115,19 @@ type Writer {
 simd fn Writer.add_routine(edit self, routines: Routines, id: Int, effects: Effects) {
   @callees.clear()
   for callee in routines.calls.successors(id) { @callees.push(effects.number_of(callee)) }
-  trace = walk(routines.code(id), @callees, effects.all)
+  @walker.walk(routines.code(id), @callees, effects.all)
   first_step = @planner.steps.size
   if not @callees.is_empty() {
     own = effects.all[effects.number_of(id)]
-    @planner.add_plan(routines.code(id), trace, own, @callees, effects.all)
+    @planner.add_plan(routines.code(id), @walker.trace, own, @callees, effects.all)
   }
 
-  @batch.add_summary(trace.effect, trace, span(first_step, @planner.steps.size), edit @fates)
+  @batch.add_summary(
+    @walker.effect,
+    @walker.trace,
+    span(first_step, @planner.steps.size),
+    edit @fates,
+  )
 }
 
 inline fn span(first: Int, end: Int) -> Span { Span { first: u32(first), end: u32(end) } }
@@ -138,7 +146,7 @@ inline fn Batch.add_summary(
 
   // A pointer may read these registers from the stack only on paths that never return. Nothing is
   // restored on those, so a save looks like any other store.
-  undecided = trace.reachable.places & register_bits & ~(effect.exit?.reachable else 0)
+  undecided = trace.reachable.places & register_bits & ~trace.exit_reachable
   reachable = trace.reachable.places & not_saves & ~undecided
   for (places, at) in trace.used.firsts { @notes.push(:used(places, at)) }
   for (places, at) in trace.reachable.firsts {
@@ -158,14 +166,14 @@ inline fn Batch.add_summary(
 
   var shown = register_bits | trace.copied.places, kept: Mask = 0, exit: Exit? = none
   if effect.exit is some(state) {
-    state.each_written((place, value) => {
-      shown |= place.bit()
-      kept |= value.sources() & place.bit()
-      copies = value.sources() & ~place.bit()
-      if copies != 0 {
-        @notes.push(:copied(copies, u8(Places.of(place).first_position()), value.set_at))
-      }
-    })
+    for number in 0..sp {
+      kept |= @add_copies(:register(u8(number)), state.registers[number], trace.exit_set_at[number])
+    }
+
+    for slot in state.slots {
+      shown |= Place.slot(slot.offset).bit()
+      kept |= @add_copies(:slot(slot.offset), slot.value, slot.set_at)
+    }
 
     @add_fates(state, shown | effect.leaked, trace, edit fates)
     exit = Exit {
@@ -191,6 +199,16 @@ inline fn Batch.add_summary(
   })
 }
 
+// Notes any other places whose values may be left in this one. Returns its bit if its own may be.
+inline fn Batch.add_copies(edit self, place: Place, value: Value, set_at: Position) -> Mask {
+  others = value.sources() & ~place.bit()
+  if others != 0 {
+    @notes.push(:copied(others, u8(Places.of(place).first_position()), set_at))
+  }
+
+  value.sources() & place.bit()
+}
+
 // Adds the fates of the registers, of the words that are left pushed, and of those of the caller's
 // slots among `places` that aren't popped.
 inline fn Batch.add_fates(
@@ -204,13 +222,16 @@ inline fn Batch.add_fates(
   top = exit.top()
   each_place(places, place => {
     if place is :slot(offset) and (top is not some(lowest) or offset < lowest) { return }
-    fates.add(Places { mask: place.bit() }, fate_of(place, exit.get(place), trace))
+    set_at = match place {
+      :register(number) => trace.exit_set_at[number]
+      :slot(offset) => exit.slot(offset).set_at
+    }
+
+    fates.add(Places { mask: place.bit() }, fate_of(place, exit.get(place), set_at, trace))
   })
 
   for row in fates.list { @notes.push(:fate(row.places.mask, row.evidence)) }
   for slot in exit.slots {
-    if slot.offset < 0 and top is not none {
-      @notes.push(:pushed(i8(slot.offset), slot.value.set_at))
-    }
+    if slot.offset < 0 and top is not none { @notes.push(:pushed(i8(slot.offset), slot.set_at)) }
   }
 }

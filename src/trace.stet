@@ -1,110 +1,48 @@
-// What a walk through one routine found.
+// What the last walk through a routine finds, besides its effect.
 import ./code { Position }
-import ./places { Mask, Place, PlaceSet }
-import ./processor { sp }
-import ./state { State, whole_stack }
+import ./places { Mask, Place }
+import ./state { never_set }
 
-// All that a caller needs to know about a routine. It only grows while the routines are settling.
-pub data Effect {
-  // What all the returning paths leave, or none if no such path has been found.
-  exit: State? = none,
-
-  // The registers that the exit doesn't show to be original, which may include sp.
-  changed: Mask = 0,
-
-  // The registers that may be left holding something else, even if nothing doubtful happens.
-  altered: u16 = 0,
-
-  // Those that may be left with their own values, and those that may be left with another place's
-  // or a stack address.
-  kept: u16 = 0,
-  moved: u16 = 0,
-
-  // The places whose values may be used or seen, and not just copied.
-  leaked: Mask = 0,
-
-  // The places whose values are copied back into them, on some path.
-  restored: Mask = 0,
-
-  // The caller's slots that it or its callees write, even if they're then restored.
-  written_slots: Mask = 0,
-
-  has_loaded: Bool = false,  // through a pointer
-  is_partial: Bool = false,  // Some of what it does couldn't be followed.
-}
-
-// Returns whether the effect grew.
-pub fn Effect.add_exit(edit self, state: State) -> Bool {
-  // The exit allows for what this return leaves in each register, and for all the earlier ones.
-  claim @exit is some(exit)
-    and every number in 0..16 { exit.registers[number].covers(state.registers[number]) }
-  claim if old @exit is some(before) and @exit is some(exit) {
-    every number in 0..16 { exit.registers[number].covers(before.registers[number]) }
-  }
-
-  var has_grown = @exit is none
-  var exit = @exit.take() else state
-  if not has_grown { has_grown = exit.join(state) }
-
-  // An interrupt overwrites what's below sp, and that could now be anything.
-  if exit.top() is none {
-    exit.expose(whole_stack)
-    _ = exit.store_through_pointer()
-  }
-
-  for number, value in exit.registers {
-    place = Place.register(u8(number))
-    if not value.is_original(place) { @changed |= place.bit() }
-    if number == sp { continue }
-    if not value.seems_original(place) { @altered |= u16(place.bit()) }
-    @kept |= u16(value.sources() & place.bit())
-    if value.sources() & ~place.bit() != 0 or value.stack_offset() is not none {
-      @moved |= u16(place.bit())
-    }
-  }
-
-  @exit = exit
-  has_grown
-}
-
-// Returns whether the effect grew.
-pub fn Effect.join(edit self, other: Effect) -> Bool {
-  before = (@leaked, @restored, @written_slots, @has_loaded, @is_partial)
-  @leaked |= other.leaked
-  @restored |= other.restored
-  @written_slots |= other.written_slots
-  @has_loaded |= other.has_loaded
-  @is_partial |= other.is_partial
-  has_exit_grown = other.exit is some(state) and @add_exit(state)
-  has_exit_grown or before != (@leaked, @restored, @written_slots, @has_loaded, @is_partial)
-}
-
-// For each place, the first address at which something was seen to happen to its original value.
-pub type Clues { pub readonly places: Mask = 0, pub readonly firsts: List<(Mask, u32)> = [] }
+// For each place, the first position at which something was seen to happen to its original value.
+pub type Clues { pub readonly places: Mask = 0, pub readonly firsts: List<(Mask, Position)> = [] }
 
 pub fn Clues.new() -> Clues { Clues {} }
 
-pub fn Clues.add(edit self, places: Mask, at: u32) {
+inline fn Clues.clear(edit self) {
+  @places = 0
+  @firsts.clear()
+}
+
+pub inline fn Clues.add(edit self, places: Mask, at: Position) {
   if places & ~@places == 0 { return }
   @firsts.push((places & ~@places, at))
   @places |= places
 }
 
-pub fn Clues.address_for(self, place: Place) -> u32? {
+pub inline fn Clues.position_for(self, place: Place) -> Position? {
+  if @places & place.bit() == 0 { return none }
   @firsts.first_where(((places, _)) => places & place.bit() != 0)?.1
 }
 
 // Something that couldn't be followed.
 pub type Gap = unknown_call | unknown_jump | partial_callee | lost_stack | far_slot
 
-// At a call, one of the callee's places holds a copy of any of these of the caller's.
+// At the call with this number, the callee's place whose bit is `input` holds a copy of any of
+// these of the caller's.
 pub data Handoff { at: Position, call: u32, input: u8, sources: Mask }
 
-// Where sp points before a step, and the slot that a load or a store reaches, if they're known.
-pub data Site { at: Position = 0, top: i32? = none, slot: i32? = none, pointer_read: u32? = none }
+// How things were the last time that an operation was followed.
+pub data Site {
+  at: Position = 0,
+  top: i32? = none,   // where sp pointed before it
+  slot: i32? = none,  // what a load or a store reached
+
+  // The Frame's cells that it may read through a pointer, and whether it may read other slots so.
+  cells_read: u32 = 0,
+  has_far_reads: Bool = false,
+}
 
 pub data Trace {
-  effect: Effect = Effect {},
   used: Clues = Clues(),
   reachable: Clues = Clues(),  // on the stack, where a load through a pointer may read it
   copied: Clues = Clues(),
@@ -112,22 +50,43 @@ pub data Trace {
   doubted: Clues = Clues(),
   handoffs: List<Handoff> = [],
 
-  sites: List<Site> = [],  // by step
+  // Both are by operation.
+  sites: List<Site> = [],
+  far_reads: Map<Int, List<i32>> = Map(),
 
-  // The slots that a site may read through a pointer.
-  pointer_reads: List<PlaceSet> = [],
-
-  // Whether any site has an offset that a PlaceSet has no bit for.
+  // Whether sp, or any slot that's read or written, is ever too far to have a bit in a PlaceSet.
   has_far_stack: Bool = false,
 
-  // The first address for each kind of gap.
-  gaps: List<(Gap, u32)> = [],
+  // The first position for each kind of gap.
+  gaps: List<(Gap, Position)> = [],
+  gap_kinds: u8 = 0,
 
-  returns: List<u32> = [],
-  first_invalid: u32? = none,
+  returns: List<Position> = [],
+  first_invalid: Position? = none,
+
+  // These are as in a Frame, over all the returning paths.
+  exit_set_at: [Position; 16] = [never_set; 16],
+  exit_reachable: Mask = 0,
 }
 
-pub fn Trace.add_gap(edit self, gap: Gap, at: u32) {
-  @effect.is_partial = true
-  if not @gaps.any(((kind, _)) => kind == gap) { @gaps.push((gap, at)) }
+pub inline fn Trace.reset(edit self, op_count: Int) {
+  @used.clear()
+  @reachable.clear()
+  @copied.clear()
+  @restored.clear()
+  @doubted.clear()
+  @handoffs.clear()
+  @sites.clear()
+  @sites.grow_by(op_count, Site {})
+  if @far_reads.size > 0 { @far_reads = Map() }
+  @gaps.clear()
+  @returns.clear()
+  (@has_far_stack, @gap_kinds, @first_invalid) = (false, 0, none)
+  (@exit_set_at, @exit_reachable) = ([never_set; 16], 0)
+}
+
+pub inline fn Trace.add_gap(edit self, gap: Gap, at: Position) {
+  kind = u8(1) << Int(gap)
+  if @gap_kinds & kind == 0 { @gaps.push((gap, at)) }
+  @gap_kinds |= kind
 }

@@ -11,72 +11,79 @@ pub const doubt_bit: Mask = 1 << 63
 // an offset at each level, and the processor's addresses wrap around.
 const max_offset = 1 << 28
 
-const never_set = u32.max_value()
+// A mask of the places whose value on entry this may be a copy of. If sp's bit is set, the word
+// is instead a stack address, and bits 16 to 47 say exactly how far past the entry's sp it is.
+pub type Value = distinct u64
 
-pub data Value {
-  // The places whose value on entry this may be a copy of. If sp's bit is set, the word is instead
-  // exactly `offset` past the entry's sp, and no other place's bit is set.
-  origins: Mask,
-  offset: i32 = 0,
+pub inline fn Value.origins(self) -> Mask { u64(self) }
 
-  // The lowest address that put something other than the original value here.
-  set_at: u32 = never_set,
+pub const computed = Value(computed_bit)
+
+pub inline fn original(place: Place) -> Value {
+  if place.bit() == 0 { computed } else { Value(place.bit()) }
 }
 
-pub const computed = Value { origins: computed_bit }
+pub inline fn stack_address(offset: i32) -> Value { Value(sp_bit | (u64(u32.wrap(offset)) << 16)) }
 
-pub fn original(place: Place) -> Value {
-  if place.bit() == 0 { computed } else { Value { origins: place.bit() } }
-}
+pub inline fn Value.is_address(self) -> Bool { @origins() & sp_bit != 0 }
 
 // The places that the word may have been copied from.
-pub fn Value.sources(self) -> Mask { @origins & place_bits }
-
-pub fn Value.stack_offset(self) -> Int? {
-  if @origins & sp_bit != 0 { Int(@offset) } else { none }
+pub inline fn Value.sources(self) -> Mask {
+  if @is_address() { 0 } else { @origins() & place_bits }
 }
 
-pub fn Value.is_doubtful(self) -> Bool { @origins & doubt_bit != 0 }
+// This means nothing unless the word is a stack address.
+pub inline fn Value.offset(self) -> i32 { i32.wrap(@origins() >> 16) }
+
+pub inline fn Value.stack_offset(self) -> i32? {
+  if @is_address() { @offset() } else { none }
+}
+
+pub inline fn Value.is_doubtful(self) -> Bool { @origins() & doubt_bit != 0 }
 
 // Whether every path leaves the place's own value, if nothing doubtful has happened.
-pub fn Value.seems_original(self, place: Place) -> Bool {
-  @origins & ~doubt_bit == place.bit() and place.bit() != 0 and @offset == 0
+pub inline fn Value.seems_original(self, place: Place) -> Bool {
+  @origins() & ~doubt_bit == place.bit() and place.bit() != 0
 }
 
-pub fn Value.is_original(self, place: Place) -> Bool {
+pub inline fn Value.is_original(self, place: Place) -> Bool {
   @seems_original(place) and not @is_doubtful()
 }
 
 // Returns none unless the word is a stack address, and the sum can be followed.
-pub fn Value.plus(self, amount: Int) -> Value? {
-  offset = (try @stack_offset()) + amount
-  if offset.abs() > max_offset { return none }
-  Value { ..self, offset: i32(offset) }
+pub inline fn Value.offset_plus(self, amount: i32) -> i32? {
+  sum = Int(try @stack_offset()) + amount
+  if -max_offset <= sum <= max_offset { i32(sum) } else { none }
 }
 
-pub fn Value.with_doubt_of(self, other: Value) -> Value {
-  Value { ..self, origins: @origins | (other.origins & doubt_bit) }
+pub inline fn Value.plus(self, amount: i32) -> Value? {
+  stack_address(try @offset_plus(amount)).with_doubt_of(self)
 }
 
-pub fn Value.written(self, place: Place, at: u32) -> Value {
-  Value { ..self, set_at: if @seems_original(place) { never_set } else { at } }
+pub inline fn Value.with_doubt_of(self, other: Value) -> Value {
+  Value(@origins() | (other.origins() & doubt_bit))
 }
 
 // Whether this allows for every source and doubt that `other` does. A stack address may be put down
 // as computed.
 pub spec fn Value.covers(self, other: Value) -> Bool {
-  other.origins & ~sp_bit & ~@origins == 0
-    and (other.origins & sp_bit == 0 or @origins & (sp_bit | computed_bit) != 0)
+  other.sources() & ~@sources() == 0
+    and other.origins() & (computed_bit | doubt_bit) & ~@origins() == 0
+    and (not other.is_address() or @origins() & (sp_bit | computed_bit) != 0)
+}
+
+// Whether one is a stack address that the other isn't.
+pub inline fn Value.clashes_with(self, other: Value) -> Bool {
+  (@origins() | other.origins()) & sp_bit != 0 and (@origins() ^ other.origins()) & ~doubt_bit != 0
 }
 
 // The word where two paths meet. A stack address survives only if both paths agree on it.
-pub fn Value.join(self, other: Value) -> Value {
+pub inline fn Value.join(self, other: Value) -> Value {
   // No source is made up, and nothing is forgotten about either path.
-  claim result.sources() == @sources() | other.sources()
-  claim result.covers(self) and result.covers(other)
+  tested claim result.sources() == @sources() | other.sources()
+  tested claim result.covers(self) and result.covers(other)
 
-  origins = @origins | other.origins
-  set_at = min(@set_at, other.set_at)
-  if @stack_offset() == other.stack_offset() { return Value { origins, offset: @offset, set_at } }
-  Value { origins: (origins & ~sp_bit) | computed_bit, set_at }
+  origins = @origins() | other.origins()
+  if not @clashes_with(other) { return Value(origins) }
+  Value(@sources() | other.sources() | computed_bit | (origins & doubt_bit))
 }

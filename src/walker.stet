@@ -1,381 +1,328 @@
 // Follows the values in one routine along all its paths, given the effects of those that it calls.
-import ./code { Code }
-import ./places { Mask, Place, PlaceSet, each_place, named_slots, near_bit, slot_bits }
+// This file has the order of the walk, and its parts say what each operation does.
+part walker_calls, walker_memory
+
+import arrays
+import hint
+import cpu/simd512
+import ./code { Code, Kind, Op, Position }
+import ./effect { Effect }
+import ./frame { Frame, cell_of, cells_below }
+import ./lanes { all_lanes }
+import ./places {
+  Mask, Place, each_bit, each_place, near_bit, named_slots, place_bits, register_bits, slot_bits,
+  sp_bit,
+}
 import ./processor { Register, sp }
-import ./state { State, entry_state, whole_stack }
-import ./trace { Effect, Handoff, Site, Trace }
+import ./schedule { call_bit }
+import ./state { Slot, State, entry_registers, never_set, not_exposed, whole_stack }
+import ./trace { Gap, Handoff, Trace }
 import ./value { Value, computed, computed_bit, doubt_bit }
 import ./worklist { Worklist }
 
-pub fn walk(routine: Code, callees: [u32], effects: [Effect]) -> Trace {
-  var walker = Walker {
-    state: entry_state,
-    trace: Trace { sites: List.filled(routine.ops.size, Site {}) },
-  }
+// One is used for many walks, so that its lists are too. `traced` is as for a Frame, and the trace
+// is left empty if it's 0.
+pub type Walker<traced> {
+  frame: Frame<traced> = Frame {},
+  pub readonly effect: Effect = Effect {},
+  pub readonly trace: Trace = Trace {},
 
-  var entries = List<State?>.filled(routine.blocks.size, none)
-  entries[routine.entry_block] = entry_state
-  var work = Worklist()
-  work.reset(routine.blocks.size)
-  work.add(routine.entry_block)
-  while work.next() is some(block) {
-    walker.state = entries[block] else panic("a block is due only once it's been reached")
-    if not walker.run_block(routine, block, callees, effects) { continue }
+  // Has the `call_bit` of each call that was reached.
+  pub readonly calls_reached: u32 = 0,
 
-    routine.blocks[block].each_successor(next => {
-      if edit entries[next] is some(entry) {
-        if not entry.join(walker.state) { return }
-      } else {
-        entries[next] = walker.state
-      }
+  entries: List<Entry<traced>> = [],  // by block
+  walks: Int = 0,
+  due: Worklist = Worklist(),
 
-      work.add(next)
-    })
-  }
+  // What a callee leaves in the caller's places, until they're written.
+  outputs: List<(Place, Value)> = [],
 
-  walker.trace.has_far_stack = walker.trace.sites.any(site => is_far(site.top) or is_far(site.slot))
-  walker.trace.returns.sort()
-  walker.trace.returns.dedup()
-  take walker.trace
+  // If traced, the operation that's being followed, and its position.
+  op_index: Int = 0,
+  at: Position = 0,
 }
 
-fn is_far(offset: i32?) -> Bool { offset is some(known) and near_bit(known) is none }
+// What may be true where a block starts. It's left over from another routine unless `walk` is this
+// one.
+type Entry<traced> { walk: Int = 0, frame: Frame<traced> = Frame {} }
 
-type Walker {
-  state: State,
-  trace: Trace,
+pub fn Walker.new<traced>() -> Walker<traced> { Walker {} }
 
-  // The operation that's being followed, and its instruction's address.
-  step: Int = 0,
-  at: u32 = 0,
-}
+// `callees` has the place of each call's effect among `effects`.
+pub simd fn Walker.walk(edit self, routine: Code, callees: [u32], effects: [Effect]) {
+  simd512.enable()
+  @begin(routine)
 
-// Returns false if the block is cut short, by a call that isn't known to return.
-fn Walker.run_block(
-  edit self,
-  routine: Code,
-  block: Int,
-  callees: [u32],
-  effects: [Effect],
-) -> Bool {
-  for index in routine.blocks[block].first..routine.blocks[block].end {
-    op = routine.ops[index]
-    if op.kind == :locate {
-      @at = op.number()
+  // The frame is already that of this block's entry.
+  var loaded = routine.entry_block
+  while @due.next() is some(number) {
+    if number != loaded { @frame.copy_from(@entries[number].frame) }
+    loaded = -1
+    block = routine.blocks[number]
+    if not @run_block(routine.ops[block.first..block.end], block.first, callees, effects) {
       continue
     }
 
-    @step = index
-    @trace.sites[@step].at = @at
-    @trace.sites[@step].top = @state.top().map(top => i32(top))
-    @check_stack()
-    match op.kind {
-      :nothing | :locate => {}
-      :use | :compute => {
-        @use(op.b())
-        @use(op.c())
-        if op.kind == :compute { @write(:register(op.a()), computed) }
+    block.each_successor(next => {
+      edit entry = @entries[next]
+      if entry.walk == @walks {
+        @due.add_if(entry.frame.join(@frame), next)
+        if next == loaded { loaded = -1 }
+      } else {
+        entry.walk = @walks
+        entry.frame.copy_from(@frame)
+        @due.add(next)
+        loaded = next
       }
-      :set | :set_stack => @write(:register(op.a()), computed)
-      :move | :add_constant | :move_stack => @add_constant(op.a(), op.b(), op.n)
-      :push => {
-        @add_constant(sp, sp, -1)
-        @check_stack()
-        @store(op.a(), sp, 0)
+    })
+  }
+
+  @effect.leaked &= place_bits
+  if traced == 1 {
+    @trace.returns.sort()
+    @trace.returns.dedup()
+  }
+}
+
+inline fn Walker.begin(edit self, routine: Code) {
+  @effect = Effect {}
+  @calls_reached = 0
+  if traced == 1 { @trace.reset(routine.ops.size) }
+  if @entries.size < routine.blocks.size { @entries.grow_to(routine.blocks.size, Entry {}) }
+
+  @walks += 1
+  @frame.reset()
+  @entries[routine.entry_block].walk = @walks
+  @entries[routine.entry_block].frame.reset()
+  @due.reset(routine.blocks.size)
+  @due.add(routine.entry_block)
+}
+
+// Returns false if the block is cut short, by a call that isn't known to return. `first` is the
+// index of its first operation.
+inline fn Walker.run_block(
+  edit self,
+  ops: [Op],
+  first: Int,
+  callees: [u32],
+  effects: [Effect],
+) -> Bool {
+  if ops.is_empty() { return true }
+  if traced == 1 { @at = ops[0].number() }
+  @check_stack()
+  for index in 1..ops.size {
+    op = ops[index]
+    if traced == 1 { @begin_op(first + index) }
+    if Int(op.kind) > Int(Kind.add_constant) or not @try_plain_op(op) {
+      match op.kind {
+        :push => @push(op.a())
+        :pop => {
+          @load(op.a(), sp, 0)
+          @move_stack(sp, 1)
+        }
+        :load => @load(op.a(), op.b(), op.n)
+        :store => @store(op.a(), op.b(), op.n)
+        :move_stack => @move_stack(op.b(), op.n)
+        :call => {
+          @calls_reached |= call_bit(op.number())
+          if not @call(op.number(), effects[callees[op.number()]]) { return false }
+        }
+        :leave => @leave()
+        :locate => if traced == 1 { @at = op.number() - 1 }
+        else => @run_rare_op(op)
       }
-      :pop => {
-        @load(op.a(), sp, 0)
-        @add_constant(sp, sp, 1)
-      }
-      :load => @load(op.a(), op.b(), op.n)
-      :store => @store(op.a(), op.b(), op.n)
-      :call => if not @call(op.number(), effects[callees[op.number()]]) { return false }
-      :call_unknown => {
-        @trace.add_gap(:unknown_call, @at)
-        @run_unknown_code()
-      }
-      :jump_to_unknown => @jump_to_unknown()
-      :leave => @leave()
-      :invalid => @trace.first_invalid = @trace.first_invalid else @at
     }
 
-    @check_stack()
-    @at += 1
+    if traced == 1 { @at += 1 }
   }
 
   true
 }
 
-// While sp is unknown, in doubt or past the named slots, an interrupt could overwrite any frame.
-fn Walker.check_stack(edit self) {
-  match @state.top() {
-    none => @trace.add_gap(:lost_stack, @at)
-    some(top) if top > named_slots => @trace.add_gap(:far_slot, @at)
-    some(_) => if not @state.registers[sp].is_doubtful() { return }
-  }
-
-  @store_anywhere()
+inline fn Walker.begin_op(edit self, index: Int) {
+  @op_index = index
+  top = @frame.state.top()
+  (@trace.sites[index].at, @trace.sites[index].top) = (@at, top)
+  @trace.has_far_stack |= top is some(offset) and near_bit(offset) is none
 }
 
-fn Walker.use(edit self, register: Register) {
-  value = @state.registers[register]
-  @trace.used.add(value.sources(), @at)
+// What an operation on registers does with the values in b and c, as masks of their origins.
+type Rule {
+  uses_b: Mask = 0,
+  uses_c: Mask = 0,
+  copies_b: Mask = 0,
+  keeps_b: Mask = 0,
+  adds: Mask = 0,
+}
+
+table rule_of(kind: Kind) -> Rule {
+  :use          => Rule { uses_b: place_bits, uses_c: place_bits | sp_bit, keeps_b: all_lanes }
+  :set          => Rule { adds: computed_bit }
+  :compute      => Rule { uses_b: place_bits, uses_c: place_bits | sp_bit, adds: computed_bit }
+  :move         => Rule { copies_b: place_bits, keeps_b: all_lanes }
+  :add_constant => Rule { uses_b: place_bits, adds: computed_bit }
+  else          => Rule { keeps_b: all_lanes }
+}
+
+const rules: [Rule; 8] = arrays.map([0, 1, 2, 3, 4, 5, 6, 7], index => rule_of(Kind.all[index]))
+
+// Follows an operation on registers, with no branch on its kind, which a processor couldn't
+// predict. Returns false, and does nothing, if it reads a stack address.
+inline fn Walker.try_plain_op(edit self, op: Op) -> Bool {
+  rule = rules[Int(op.kind)]
+  b = @frame.state.registers[op.b()].origins()
+  c = @frame.state.registers[op.c()].origins() & rule.uses_c
+  if (b | c) & sp_bit != 0 { return false }
+
+  used = (b & rule.uses_b) | c
+  @effect.leaked |= used
+  @note_restore(b & rule.copies_b, :register(op.a()))
+  value = Value((b & rule.keeps_b) | rule.adds)
+  @frame.state.registers[op.a()] = value
+  if traced == 1 {
+    @trace.used.add(used, @at)
+    @trace.copied.add(b & rule.copies_b & Place.register(op.b()).bit(), @at)
+    edit set_at = @frame.register_set_at[op.a()]
+    new = if value.seems_original(:register(op.a())) { never_set } else { @at }
+    set_at = if rule.copies_b | rule.adds != 0 { new } else { set_at }
+  }
+
+  true
+}
+
+simd fn Walker.run_rare_op(edit self, op: Op) {
+  hint.no_inline()
+  simd512.enable()
+  match op.kind {
+    :use | :compute => {
+      @use(op.b())
+      @use(op.c())
+      if op.kind == :compute { @write_register(op.a(), computed) }
+    }
+    :set => @write_register(op.a(), computed)
+    :move | :add_constant => @add_constant(op.a(), op.b(), op.n)
+    :set_stack => @write_stack(computed)
+    :call_unknown => {
+      @add_gap(:unknown_call)
+      @run_unknown_code()
+    }
+    :jump_to_unknown => @jump_to_unknown()
+    :invalid => if traced == 1 { @trace.first_invalid = @trace.first_invalid else @at }
+    else => {}
+  }
+}
+
+inline fn Walker.add_gap(edit self, gap: Gap) {
+  @effect.is_partial = true
+  if traced == 1 { @trace.add_gap(gap, @at) }
+}
+
+inline fn Walker.use(edit self, register: Register) {
+  value = @frame.state.registers[register]
+  if traced == 1 { @trace.used.add(value.sources(), @at) }
   @leak(value)
 }
 
 // The value goes where it can't be followed.
-fn Walker.leak(edit self, value: Value) {
-  @trace.effect.leaked |= value.sources()
-  if value.stack_offset() is some(offset) { @state.expose(offset) }
+inline fn Walker.leak(edit self, value: Value) {
+  if value.is_address() {
+    @frame.state.expose(value.offset())
+  } else {
+    @effect.leaked |= value.origins()
+  }
 }
 
-fn Walker.read(edit self, place: Place) -> Value {
-  if place is :slot(offset) and offset >= named_slots { @trace.add_gap(:far_slot, @at) }
-  @state.get(place)
+inline fn Walker.read(edit self, place: Place) -> Value {
+  match place {
+    :register(number) => @frame.state.registers[number]
+    :slot(offset) => {
+      if offset >= named_slots { @add_gap(:far_slot) }
+      @frame.slot(offset)
+    }
+  }
 }
 
-fn Walker.read_to_copy(edit self, place: Place) -> Value {
+inline fn Walker.read_to_copy(edit self, place: Place) -> Value {
   value = @read(place)
-  @trace.copied.add(value.sources() & place.bit(), @at)
+  if traced == 1 { @trace.copied.add(value.sources() & place.bit(), @at) }
   value
 }
 
-fn Walker.write(edit self, place: Place, value: Value) {
-  // A pointer could read the address back, unseen.
-  if place is :slot(_) and value.stack_offset() is some(offset) { @state.expose(offset) }
-  @trace.effect.written_slots |= place.bit() & slot_bits
-  @state.put(place, value.written(place, @at))
-  if place is :register(processor.sp) | :slot(_) and @state.top() is some(top) {
-    @state.discard_below(top, @at)
-  }
-}
-
-// Writes a value that came from some other place.
-fn Walker.write_copy(edit self, place: Place, value: Value) {
-  @note_restore(place, value)
-  @write(place, value)
-}
-
-fn Walker.note_restore(edit self, place: Place, value: Value) {
-  @trace.restored.add(value.sources() & place.bit(), @at)
-  @trace.effect.restored |= value.sources() & place.bit()
+// A value with these sources is being copied to the place.
+inline fn Walker.note_restore(edit self, sources: Mask, place: Place) {
+  @effect.restored |= sources & place.bit()
+  if traced == 1 { @trace.restored.add(sources & place.bit(), @at) }
 }
 
 // Returns the value with any doubt that there is about `cause`.
-fn Walker.inherit_doubt(edit self, value: Value, cause: Value) -> Value {
-  if cause.is_doubtful() { @trace.doubted.add(value.origins, @at) }
+inline fn Walker.inherit_doubt(edit self, value: Value, cause: Value) -> Value {
+  if traced == 1 {
+    @trace.doubted.add(if cause.is_doubtful() { value.sources() } else { 0 }, @at)
+  }
+
   value.with_doubt_of(cause)
 }
 
-fn Walker.add_constant(edit self, to: Register, from: Register, amount: Int) {
-  if @state.registers[from].plus(amount) is some(address) {
-    @write(:register(to), address)
-  } else if amount == 0 and to != sp {
-    @write_copy(:register(to), @read_to_copy(:register(from)))
+inline fn Walker.set_at_for(self, value: Value, place: Place) -> Position {
+  if traced == 0 or value.seems_original(place) { never_set } else { @at }
+}
+
+// The register isn't sp.
+inline fn Walker.write_register(edit self, register: Register, value: Value) {
+  @frame.state.registers[register] = value
+  if traced == 1 {
+    @frame.register_set_at[register] = @set_at_for(value, :register(register))
+  }
+}
+
+// `to` isn't sp.
+inline fn Walker.add_constant(edit self, to: Register, from: Register, amount: i16) {
+  if @frame.state.registers[from].plus(amount) is some(address) {
+    @write_register(to, address)
   } else {
     @use(from)
-    @write(:register(to), computed)
+    @write_register(to, computed)
   }
-}
-
-// Finds and records the slot that this step reaches, if its base holds a known stack address.
-fn Walker.locate(edit self, base: Register, offset: Int) -> Int? {
-  address = @state.registers[base].plus(offset)
-  @trace.sites[@step].slot = address?.offset
-  address?.stack_offset()
-}
-
-fn Walker.load(edit self, to: Register, base: Register, offset: Int) {
-  slot = @locate(base, offset) else {
-    @use(base)
-    @load_through_pointer()
-    @write(:register(to), computed)
-    return
-  }
-
-  value = @inherit_doubt(@read_to_copy(:slot(slot)), @state.registers[base])
-  @write_copy(:register(to), value)
-
-  // A value that becomes sp is used, and the stack is then unknown.
-  if to == sp and value.stack_offset() is none {
-    @use(sp)
-    @write(:register(sp), computed)
-  }
-}
-
-fn Walker.store(edit self, from: Register, base: Register, offset: Int) {
-  slot = @locate(base, offset) else {
-    @use(base)
-
-    // With sp unknown, this may well be a save, so it isn't counted as a use.
-    if base != sp { @use(from) }
-    @store_through_pointer()
-    return
-  }
-
-  if slot >= named_slots { @trace.add_gap(:far_slot, @at) }
-  @write_copy(:slot(slot), @read_to_copy(:register(from)))
-  if @state.registers[base].is_doubtful() { @store_anywhere() }
-}
-
-fn Walker.load_through_pointer(edit self) {
-  @trace.effect.has_loaded = true
-  exposed = @state.exposed else return
-  var reachable: Mask = 0, slots = PlaceSet()
-  for slot in reverse @state.slots {
-    sources = slot.value.sources()
-    @trace.effect.leaked |= sources
-    if slot.offset < 0 or slot.offset <= exposed {
-      reachable |= sources
-      slots.add_slot(slot.offset)
-    }
-  }
-
-  if exposed < whole_stack {
-    for offset in 0..=exposed { reachable |= @state.get(:slot(offset)).sources() }
-  } else if not @trace.effect.is_partial {
-    @trace.add_gap(:far_slot, @at)
-  }
-
-  @trace.effect.leaked |= reachable
-  @state.reachable |= reachable
-  @trace.reachable.add(reachable, @at)
-  @trace.sites[@step].pointer_read = u32(@trace.pointer_reads.size)
-  @trace.pointer_reads.push(slots)
-}
-
-fn Walker.store_through_pointer(edit self) {
-  @trace.doubted.add(@state.store_through_pointer(), @at)
-}
-
-fn Walker.store_anywhere(edit self) {
-  @state.expose(whole_stack)
-  @store_through_pointer()
 }
 
 // Unknown code is guessed to change nothing, and everything is then in doubt.
-fn Walker.run_unknown_code(edit self) {
+inline fn Walker.run_unknown_code(edit self) {
   @store_anywhere()
   @load_through_pointer()
-  for edit value in @state.registers {
-    value.origins |= doubt_bit
-    @trace.doubted.add(value.origins, @at)
+  lanes.doubt(edit @frame.state.registers, rows: 2)
+  if traced == 1 {
+    @trace.doubted.add(lanes.sources(@frame.state.registers, all_lanes), @at)
   }
 }
 
 // The code that isn't seen is guessed to pop the frame, and return.
-fn Walker.jump_to_unknown(edit self) {
-  @trace.add_gap(:unknown_jump, @at)
-  @write(:register(sp), entry_state.registers[sp])
+inline fn Walker.jump_to_unknown(edit self) {
+  @add_gap(:unknown_jump)
+  @put_stack(entry_registers[sp])
   @run_unknown_code()
   @leave()
 }
 
-fn Walker.leave(edit self) {
-  @trace.returns.push(@at)
-  top = @state.top() else 0
-  @state.slots.retain(slot => slot.offset >= top and not slot.value.is_original(:slot(slot.offset)))
+// The frame is of no use afterward.
+simd fn Walker.leave(edit self) {
+  hint.no_inline()
+  simd512.enable()
+  @frame.list_changed_slots(@frame.state.top() else 0)
 
   // An effect has to stop growing, even if a recursive routine writes further at each level.
-  if @state.slots.any(slot => not -named_slots <= slot.offset < named_slots) {
-    @trace.add_gap(:far_slot, @at)
-    if @state.slots[0].offset >= named_slots { @store_anywhere() }
-    @state.slots.retain(slot => -named_slots <= slot.offset < named_slots)
+  if @frame.state.slots.any(slot => not -named_slots <= slot.offset < named_slots) {
+    @add_gap(:far_slot)
+    if @frame.state.slots[0].offset >= named_slots { @store_anywhere() }
+    @frame.state.slots.retain(slot => -named_slots <= slot.offset < named_slots)
   }
 
-  _ = @trace.effect.add_exit(@state)
-  if @trace.effect.exit?.top() is none { @trace.add_gap(:lost_stack, @at) }
-}
-
-// Returns false if the callee isn't known to return.
-fn Walker.call(edit self, id: u32, callee: Effect) -> Bool {
-  top = @state.top()
-  if callee.is_partial { @trace.add_gap(:partial_callee, @at) }
-  each_place(callee.leaked, input => {
-    value = @read(input.in_caller(top) else return)
-    @leak(value)
-    if value.sources() == 0 { return }
-    @trace.handoffs.push(Handoff {
-      at: @at,
-      call: id,
-      input: u8(input.bit().trailing_zeros()),
-      sources: value.sources(),
-    })
-  })
-
-  if callee.exit is some(exit) and top is some(offset) { @inherit_exposure(exit, offset) }
-  if callee.has_loaded { @load_through_pointer() }
-  exit = callee.exit else return false
-
-  // The callee's stores may come before it reads a slot, or after it writes one.
-  if exit.has_stored { @store_through_pointer() }
-  @take_outputs(exit, callee)
-  if exit.has_stored { @store_through_pointer() }
-  true
-}
-
-fn Walker.inherit_exposure(edit self, exit: State, top: Int) {
-  exposed = exit.exposed else return
-  if exposed == whole_stack {
-    @state.expose(whole_stack)
-  } else if exposed >= min(0, exit.top() else 0) {
-    @state.expose(top + exposed)
-  }
-}
-
-fn Walker.take_outputs(edit self, exit: State, callee: Effect) {
-  top = @state.top()
-
-  // They're all worked out before any is written, since the callee may swap two places.
-  var outputs = List<(Place, Value)>()
-  each_place(callee.changed, place => {
-    outputs.push((place, @output(place, exit.get(place), callee.restored)))
-  })
-
-  for slot in exit.slots {
-    place = Place.slot(slot.offset)
-    if place.in_caller(top) is some(own) {
-      outputs.push((own, @output(place, slot.value, callee.restored)))
+  _ = @effect.add_exit(@frame.state)
+  if @effect.exit?.top() is none { @add_gap(:lost_stack) }
+  if traced == 1 {
+    @trace.returns.push(@at)
+    @trace.exit_reachable |= @frame.reachable
+    for k in 0..16 {
+      @trace.exit_set_at[k] = min(@trace.exit_set_at[k], @frame.register_set_at[k])
     }
   }
-
-  each_place(callee.written_slots, slot => {
-    @trace.effect.written_slots |= (slot.in_caller(top) else return).bit()
-  })
-
-  @write(:register(sp), @output(:register(sp), exit.registers[sp], 0))
-  for (place, value) in outputs { @write(place, value) }
-}
-
-// Translates what a callee leaves in one of its places into the caller's terms.
-fn Walker.output(edit self, place: Place, left: Value, restored_by_callee: Mask) -> Value {
-  if left.stack_offset() is some(offset) {
-    address = @state.registers[sp].plus(offset) else {
-      @use(sp)
-      return computed
-    }
-
-    return @inherit_doubt(address, left)
-  }
-
-  top = @state.top()
-  var joined: Value? = if left.origins & computed_bit != 0 { computed } else { none }
-  each_place(left.origins, source => {
-    var value = computed
-    if source.in_caller(top) is some(own) {
-      value = if source == place { @read(own) } else { @read_to_copy(own) }
-      if source != place {
-        if place.in_caller(top) is some(target) { @note_restore(target, value) }
-
-        // A copy that's left over from the callee's own save is no more than that here.
-        if restored_by_callee & source.bit() != 0 {
-          @trace.effect.restored |= value.sources() & own.bit()
-        }
-      }
-    }
-
-    joined = if joined is some(others) { @state.merge(others, value) } else { value }
-  })
-
-  @inherit_doubt(joined else panic("a word is a stack address, a copy or computed"), left)
 }

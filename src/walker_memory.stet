@@ -1,0 +1,178 @@
+// What loads, stores and moves of sp do.
+part of walker
+
+// While sp is unknown, in doubt or past the named slots, an interrupt could overwrite any frame.
+// This is called where a block starts, and after whatever changes sp or a slot. So between
+// operations, either sp is sound or every slot is already in doubt.
+inline fn Walker.check_stack(edit self) {
+  top = @frame.state.registers[sp]
+  if top.origins() & (sp_bit | doubt_bit) == sp_bit and top.offset() <= named_slots { return }
+  if not top.is_address() {
+    @add_gap(:lost_stack)
+  } else if top.offset() > named_slots {
+    @add_gap(:far_slot)
+  }
+
+  @store_anywhere()
+}
+
+// sp = from + amount
+inline fn Walker.move_stack(edit self, from: Register, amount: i16) {
+  if from == sp and @frame.state.registers[sp].plus(amount) is some(top) and top.offset() <= 0 {
+    // No slot is written, and sp's doubt is as it was, so there's nothing to check.
+    @frame.state.registers[sp] = top
+    @frame.discard_below(top.offset(), @at)
+  } else {
+    @move_stack_anyhow(from, amount)
+  }
+}
+
+simd fn Walker.move_stack_anyhow(edit self, from: Register, amount: i16) {
+  hint.no_inline()
+  simd512.enable()
+  @write_stack(@frame.state.registers[from].plus(amount) else {
+    @use(from)
+    return @write_stack(computed)
+  })
+}
+
+inline fn Walker.write_stack(edit self, top: Value) {
+  @put_stack(top)
+  @check_stack()
+}
+
+inline fn Walker.put_stack(edit self, top: Value) {
+  @frame.state.registers[sp] = top
+  if top.is_address() { @frame.discard_below(top.offset(), @at) }
+}
+
+// Finds and records the slot that this operation reaches, if its base holds a known stack address.
+inline fn Walker.locate(edit self, base: Register, offset: i16) -> i32? {
+  slot = @frame.state.registers[base].offset_plus(offset)
+  if traced == 1 {
+    @trace.sites[@op_index].slot = slot
+    @trace.has_far_stack |= slot is some(known) and near_bit(known) is none
+  }
+
+  slot
+}
+
+inline fn Walker.load(edit self, to: Register, base: Register, offset: i16) {
+  var value = computed
+  if @locate(base, offset) is some(slot) {
+    value = @inherit_doubt(@read_to_copy(:slot(slot)), @frame.state.registers[base])
+    @note_restore(value.sources(), :register(to))
+  } else {
+    @use(base)
+    @load_through_pointer()
+  }
+
+  if to == sp { @load_stack(value) } else { @write_register(to, value) }
+}
+
+// A value that becomes sp is used, and the stack is then unknown.
+simd fn Walker.load_stack(edit self, value: Value) {
+  hint.no_inline()
+  @put_stack(value)
+  if not value.is_address() {
+    @use(sp)
+    @put_stack(computed)
+  }
+
+  @check_stack()
+}
+
+inline fn Walker.push(edit self, from: Register) {
+  @move_stack(sp, -1)
+  @store(from, sp, 0)
+}
+
+inline fn Walker.store(edit self, from: Register, base: Register, offset: i16) {
+  slot = @locate(base, offset) else {
+    @use(base)
+
+    // With sp unknown, this may well be a save, so it isn't counted as a use.
+    if base != sp { @use(from) }
+    return @store_through_pointer()
+  }
+
+  value = @read_to_copy(:register(from))
+  top = @frame.state.registers[sp]
+  if base == sp
+      and offset >= 0
+      and top.offset() <= 0
+      and not value.is_address()
+      and cell_of(slot) is some(cell) {
+    // Nothing is discarded, and this is the only slot that may yet have to be put in doubt.
+    @note_restore(value.origins(), :slot(slot))
+    @effect.written_slots |= Place.slot(slot).bit()
+    @frame.put_cell(cell, @inherit_doubt(value, top), @set_at_for(value, :slot(slot)))
+  } else {
+    @store_anyhow(value, slot, base)
+  }
+}
+
+simd fn Walker.store_anyhow(edit self, value: Value, slot: i32, base: Register) {
+  hint.no_inline()
+  simd512.enable()
+  if slot >= named_slots { @add_gap(:far_slot) }
+  @note_restore(value.sources(), :slot(slot))
+  @write_slot(slot, value)
+  if @frame.state.registers[base].is_doubtful() { @store_anywhere() }
+  @check_stack()
+}
+
+inline fn Walker.write_slot(edit self, offset: i32, value: Value) {
+  // A pointer could read the address back, unseen.
+  if value.is_address() { @frame.state.expose(value.offset()) }
+  @effect.written_slots |= Place.slot(offset).bit()
+  @frame.put(Slot { offset, set_at: @set_at_for(value, :slot(offset)), value })
+  if @frame.state.top() is some(top) { @frame.discard_below(top, @at) }
+}
+
+inline fn Walker.load_through_pointer(edit self) {
+  @effect.has_loaded = true
+  if @frame.state.exposed != not_exposed { @load_from_exposed_stack() }
+}
+
+simd fn Walker.load_from_exposed_stack(edit self) {
+  simd512.enable()
+  exposed = @frame.state.exposed
+  on_stack = lanes.sources(@frame.cells, @frame.written)
+  @effect.leaked |= on_stack
+  for slot in @frame.state.slots { @effect.leaked |= slot.value.sources() }
+
+  var reachable: Mask = 0
+  if exposed < whole_stack {
+    for offset in 0..=exposed { reachable |= @frame.slot(offset).sources() }
+    @effect.leaked |= reachable
+  } else if not @effect.is_partial {
+    @add_gap(:far_slot)
+  }
+
+  if traced == 0 { return }
+  end = max(exposed + 1, 0)
+  cells = @frame.written & cells_below(end)
+  reachable |= if cells == @frame.written { on_stack } else { lanes.sources(@frame.cells, cells) }
+  @trace.sites[@op_index].cells_read = cells
+  @trace.sites[@op_index].has_far_reads = not @frame.state.slots.is_empty()
+  if not @frame.state.slots.is_empty() {
+    far = @frame.state.slots.filter(slot => slot.offset < end)
+    for slot in far { reachable |= slot.value.sources() }
+    @trace.has_far_stack = true
+    @trace.far_reads[@op_index] = far.map(slot => slot.offset)
+  }
+
+  @frame.reachable |= reachable
+  @trace.reachable.add(reachable, @at)
+}
+
+inline fn Walker.store_through_pointer(edit self) {
+  doubted = @frame.store_through_pointer()
+  if traced == 1 { @trace.doubted.add(doubted, @at) }
+}
+
+inline fn Walker.store_anywhere(edit self) {
+  @frame.state.exposed = whole_stack
+  @store_through_pointer()
+}
