@@ -70,3 +70,13 @@ pub inline fn Block.each_successor(self, visit: fn(u32)) {
 
 // The blocks are in order of address, followed by one for each tail call.
 pub data Code { ops: [Op], blocks: [Block], entry_block: Int }
+
+// It only looks at the first few operations, since equal hashes are checked anyway.
+pub inline fn Code.hash(self) -> u32 {
+  var hash = u32(@ops.size)
+  for op in @ops.first_items(16) {
+    hash = (hash +% op.number() +% u32(Int(op.kind) << 24)) *% 0x9e37_79b1
+  }
+
+  hash
+}

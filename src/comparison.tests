@@ -5,6 +5,7 @@ import /tools/assemble/assembler { assemble, image_of }
 import /tools/generate/firmware { varied_routines, web_of_calls }
 import ./function_list { Entry }
 import ./plain/report as plain
+import ./processor { Opcode, decode }
 import ./random_programs { Style, random_routines, random_word }
 import ./whole { report_text }
 
@@ -50,4 +51,28 @@ test "firmware with a few words damaged, and some routines unlisted" (seed: u64)
 
   entries = function_list.parse(assembled.function_list, image.size)
   compare(image, entries.filter(_ => rng.below(10) > 0))
+}
+
+test "many copies of a few routines, which call each other at random" (seed: u64) {
+  var rng = random.new(seed), image = List<u32>(), entries = List<Entry>()
+  originals =
+    List.filled_by(3, _ => List.filled_by(rng.between(1, 8), _ => random_word(edit rng, 8)))
+  for _ in 0..40 {
+    entries.push(Entry { address: image.size, name: "" })
+    image.extend(originals[min(rng.below(4), rng.below(3))])
+    image.push(u32(Opcode.ret.code) << 24)
+  }
+
+  for edit word in image {
+    if decode(word)?.opcode.format == :address {
+      word = (word & 0xff00_0000) | u32(entries[rng.below(entries.size)].address)
+    }
+  }
+
+  compare(image, entries)
+}
+
+test "more routines than fit in one batch" {
+  set_time_limit(120s)
+  compare_source(web_of_calls(1, 530, true))
 }

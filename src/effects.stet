@@ -1,10 +1,12 @@
 // Settles the effects of all the routines, which may call each other in cycles.
+import parallel
+import ./effect { Effect }
+import ./memo { Key, Memo }
 import ./routines { Routines }
 import ./schedule { Callers, Schedule }
-import ./effect { Effect }
 import ./walker { Walker }
 
-// `numbers` has each routine's place in `all`, by id.
+// `numbers` has the place of each routine's effect in `all`, by id.
 pub type Effects { pub readonly all: List<Effect>, numbers: List<u32> }
 
 pub inline fn Effects.number_of(self, id: Int) -> u32 { @numbers[id] }
@@ -12,11 +14,102 @@ pub inline fn Effects.number_of(self, id: Int) -> u32 { @numbers[id] }
 // Every routine starts as one that does nothing and never returns. Whenever a walk adds to an
 // effect, the routine's callers are walked again. `schedule` has callees first.
 pub fn settle(routines: Routines, schedule: Schedule, callers: Callers) -> Effects {
-  var all = List.filled(schedule.order.size, Effect {}), walker = Walker<0>()
-  schedule.settle((rank, edit work) => {
-    walker.walk(routines.code(schedule.order[rank]), schedule.callees_of(rank), all)
-    if all[rank].join(walker.effect) { callers.each_call_of(rank, (caller, _) => work.add(caller)) }
+  var settler = Settler(routines, schedule)
+  settler.run(callers)
+  Effects { numbers: schedule.rank.map(rank => settler.numbers[rank]), all: take settler.all }
+}
+
+type Settler {
+  routines: read Routines,
+  schedule: read Schedule,
+
+  // A routine whose body is common has an effect from `first_shared` up, which never changes and is
+  // unlike the others there. Any other routine has one of its own, which is edited.
+  all: List<Effect>,
+  first_shared: u32,
+  shared: Map<Effect, u32>,
+
+  // These are by rank. A routine needn't be walked again for the sake of a call that it didn't
+  // reach.
+  bodies: List<u32>,
+  numbers: List<u32>,
+  calls_reached: List<u32>,
+
+  memo: Memo<Outcome>,
+  walker: Walker<0> = Walker(),
+  callees: List<u32> = [],  // the numbers of their effects
+}
+
+// What a visit to a routine with a common body comes to.
+type Outcome { number: u32, calls_reached: u32 }
+
+fn Settler.new(routines: Routines, schedule: Schedule) -> Settler {
+  count = schedule.order.size
+  bodies = schedule.order.map(id => routines.body_of(id))
+  first_shared = u32(bodies.count(body => not routines.is_common(body)))
+  var next: u32 = 0
+  numbers = bodies.map(body => if routines.is_common(body) {
+    first_shared
+  } else {
+    replace(edit next, next + 1)
   })
 
-  Effects { all, numbers: schedule.rank }
+  Settler {
+    routines,
+    schedule,
+    all: parallel.filled_by(first_shared + 1, _ => Effect {}),
+    first_shared,
+    shared: Map.of_pairs([(Effect {}, first_shared)]),
+    bodies,
+    numbers,
+    calls_reached: List.filled(count, u32(0)),
+    memo: Memo(min(count - first_shared, 2048)),
+  }
+}
+
+simd fn Settler.run(edit self, callers: Callers) {
+  @schedule.settle((rank, edit work) => {
+    has_grown = if @numbers[rank] < @first_shared { @visit_own(rank) } else { @visit_shared(rank) }
+    if not has_grown { return }
+    callers.each_call_of(
+      rank,
+      (caller, bit) => work.add_if(@calls_reached[caller] & bit != 0, caller),
+    )
+  })
+}
+
+// Both kinds of visit return whether the routine's effect grew.
+inline fn Settler.visit_own(edit self, rank: Int) -> Bool {
+  @walk(rank)
+  @calls_reached[rank] = @walker.calls_reached
+  @all[@numbers[rank]].join(@walker.effect)
+}
+
+inline fn Settler.visit_shared(edit self, rank: Int) -> Bool {
+  before = @numbers[rank]
+  callees = @schedule.callees_of(rank)
+  key = Key.of(@bodies[rank], before, callees.size, call => @numbers[callees[call]])
+  outcome = @memo.get(key) else @work_out(rank, key)
+  (@numbers[rank], @calls_reached[rank]) = (outcome.number, outcome.calls_reached)
+  outcome.number != before
+}
+
+simd fn Settler.work_out(edit self, rank: Int, key: Key) -> Outcome {
+  @walk(rank)
+  var number = @numbers[rank], joined = copy @all[number]
+  if joined.join(@walker.effect) {
+    number = @shared.get_or_insert(joined, u32(@all.size))
+    if number == @all.size { @all.push(joined) }
+  }
+
+  // The number of an effect that may be edited doesn't say what it is.
+  outcome = Outcome { number, calls_reached: @walker.calls_reached }
+  if @callees.all(callee => callee >= @first_shared) { @memo.put(key, outcome) }
+  outcome
+}
+
+inline fn Settler.walk(edit self, rank: Int) {
+  @callees.clear()
+  for callee in @schedule.callees_of(rank) { @callees.push(@numbers[callee]) }
+  @walker.walk(@routines.code_of(@bodies[rank]), @callees, @all)
 }

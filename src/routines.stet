@@ -4,22 +4,30 @@ import parallel
 import ./address_set { AddressSet, Numbering }
 import ./code { Block, Code, Kind, Op, Position, no_block, position_of }
 import ./flow { FlowMap, is_straight }
+import ./memo
 import ./processor { Address, Image, Instruction, Register, address_after, decode, sp }
 
 // The routines that one core takes at a time.
 pub const batch_size = 512
 
-// A routine's id is its place among all of them, which are in order of address.
+// A body is common if this many routines in one batch have it.
+const common_count = 8
+
+// A routine's id is its place among all of them, which are in order of address. Its body is a
+// number for its code, which routines with equal code usually share.
 pub type Routines {
   pub readonly addresses: List<u32>,
-  pub readonly calls: Graph,  // has an edge for each call, in the order of their numbers
-  bodies: List<Body>,
-  batches: List<Batch>,
+  // has an edge for each call, in the order of their numbers
+  pub readonly calls: Graph = Graph.new(),
+  body_numbers: List<u32> = [],  // by id
+  bodies: List<Body> = [],
+  batches: List<Batch> = [],
 }
 
 // Where a routine's code is kept.
 type Body {
-  batch: u32,
+  batch: u16,
+  users: u16 = 1,  // in its batch
   first_op: u32,
   op_end: u32,
   first_block: u32,
@@ -29,8 +37,16 @@ type Body {
 
 type Batch { ops: List<Op> = [], blocks: List<Block> = [] }
 
-pub inline fn Routines.code(self, id: Int) -> Code {
-  body = @bodies[id]
+pub inline fn Routines.body_of(self, id: Int) -> u32 { @body_numbers[id] }
+
+// Whether it's worth remembering the walks of this body. If so, a memo's key has room for its
+// calls.
+pub inline fn Routines.is_common(self, body: u32) -> Bool { @bodies[body].users >= common_count }
+
+pub inline fn Routines.code(self, id: Int) -> Code { @code_of(@body_of(id)) }
+
+pub inline fn Routines.code_of(self, number: u32) -> Code {
+  body = @bodies[number]
   @batches[body.batch].code(body)
 }
 
@@ -60,18 +76,35 @@ pub fn find_routines(image: Image, listed: [Address]) -> Routines {
     take translator.part
   })
 
-  var routines = Routines { addresses, calls: Graph.new(), bodies: [], batches: [] }
-  routines.bodies.reserve_exact(routines.addresses.size)
-  for part in take parts {
-    routines.calls.append(part.calls)
-    routines.bodies.extend(part.bodies)
-    routines.batches.push(take part.batch)
-  }
-
+  var routines = Routines { addresses }, common = Map<u32, u32>()
+  routines.body_numbers.reserve_exact(routines.addresses.size)
+  routines.bodies.reserve_exact(parts.sum(part => part.bodies.size))
+  for part in take parts { routines.append(part, edit common) }
   routines
 }
 
-type Part { batch: Batch = Batch {}, bodies: List<Body> = [], calls: Graph = Graph.new() }
+// `common` has the number of each common body so far, by its hash, so that batches can share those.
+fn Routines.append(edit self, take part: Part, edit common: Map<u32, u32>) {
+  @calls.append(part.calls)
+  @batches.push(take part.batch)
+  numbers = part.bodies.map(body => {
+    number = u32(@bodies.size)
+    @bodies.push(body)
+    if not @is_common(number) { return number }
+    earlier = common.get_or_insert(@code_of(number).hash(), number)
+    if @code_of(earlier) == @code_of(number) { earlier } else { number }
+  })
+
+  for index in part.body_indexes { @body_numbers.push(numbers[index]) }
+}
+
+// A batch of routines, each with the index of its body.
+type Part {
+  batch: Batch = Batch {},
+  bodies: List<Body> = [],
+  body_indexes: List<u16> = [],
+  calls: Graph = Graph.new(),
+}
 
 // A way out of a routine, into another one or out of the image. It's a tail call.
 type Departure { from: Address, to: Address }
@@ -81,6 +114,7 @@ type Translator {
   flows: read FlowMap,
   starts: read Numbering,
   part: Part = Part {},
+  recent_bodies: [u16; 256] = [0; 256],  // by hash
 
   // Routines may share code, so the rest is about the one that's being translated.
   entry: Address = 0,
@@ -105,8 +139,8 @@ simd fn Translator.translate(edit self, batch: Int, entries: [u32]) {
     @find_leaders()
     @add_blocks()
     @part.calls.end_node()
-    @part.bodies.push(Body {
-      batch: u32(batch),
+    @add_body(Body {
+      batch: u16(batch),
       first_op: u32(@first_op),
       op_end: u32(@part.batch.ops.size),
       first_block: u32(first_block),
@@ -114,6 +148,24 @@ simd fn Translator.translate(edit self, batch: Int, entries: [u32]) {
       entry_block: @block_at(entry, guess: 0),
     })
   }
+}
+
+// If an earlier routine in the batch is found to have the same code, its body is used instead.
+inline fn Translator.add_body(edit self, body: Body) {
+  hash = Int(@part.batch.code(body).hash() >> 24)
+  index = @recent_bodies[hash]
+  if @call_count <= memo.max_calls
+      and @part.bodies.get(index) is some(earlier)
+      and @part.batch.code(earlier) == @part.batch.code(body) {
+    @part.bodies[index].users += 1
+    @part.batch.ops.truncate(body.first_op)
+    @part.batch.blocks.truncate(body.first_block)
+  } else {
+    @recent_bodies[hash] = u16(@part.bodies.size)
+    @part.bodies.push(body)
+  }
+
+  @part.body_indexes.push(@recent_bodies[hash])
 }
 
 // Marks the routine's instructions as seen. A block starts wherever paths meet, and on each side of

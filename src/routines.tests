@@ -50,3 +50,16 @@ test "clearing or copying a register doesn't use it" {
   expect routines.ops_of(0, 0)
     == [Op.of(:set, 0, 0), Op.of(:set, 2, 2), Op.of(:move, 3, 4), Op { kind: :invalid }]
 }
+
+test "routines that differ only in where they lie and whom they call share a body, across batches" {
+  source = List
+    .filled_by(600, id => "f{id}: beq r0, r1, .l{id}; call f{id / 2}; .l{id}: out r4, 1; ret\n")
+    .join("")
+  routines = routines_of(
+    source + "beq r0, r1, .l; call f0; .l: out r5, 1; ret",
+    List.filled_by(601, id => 4 * id),
+  )
+  expect routines.body_of(0) == routines.body_of(599) and routines.is_common(routines.body_of(0))
+  expect routines.body_of(0) != routines.body_of(600)
+    and not routines.is_common(routines.body_of(600))
+}

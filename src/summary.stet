@@ -4,6 +4,7 @@ import parallel
 import ./code { Position }
 import ./effects { Effects }
 import ./fate { Exit, Fate, StackChange, fate_of }
+import ./memo { Key, Memo }
 import ./places { Mask, Place, Places, each_place, register_bits, slot_bits }
 import ./plan { Planner, Step }
 import ./processor { sp }
@@ -59,8 +60,9 @@ pub type Summary {
   steps: Span,
 }
 
-// It's for a batch of routines, which have a summary each.
+// It's for a batch of routines, which may share summaries.
 type Batch {
+  indexes: List<u16> = [],  // of each routine's summary
   summaries: List<Summary> = [],
   notes: List<Note> = [],
   handoffs: List<Handoff> = [],
@@ -70,7 +72,8 @@ type Batch {
 pub type Summaries { batches: List<Batch> }
 
 pub inline fn Summaries.of(self, id: Int) -> read Summary {
-  @batches[id / batch_size].summaries[id % batch_size]
+  batch = @batches[id / batch_size]
+  batch.summaries[batch.indexes[id % batch_size]]
 }
 
 pub inline fn Summaries.notes_of(self, id: Int) -> [Note] {
@@ -108,18 +111,30 @@ type Writer {
   batch: Batch = Batch {},
   walker: Walker<1> = Walker(),
   planner: Planner = Planner(),
-  callees: List<u32> = [],
+  memo: Memo<u16> = Memo(64),
+  callees: List<u32> = [],  // the numbers of their effects
   fates: Rows<Fate> = Rows(),
 }
 
 simd fn Writer.add_routine(edit self, routines: Routines, id: Int, effects: Effects) {
   @callees.clear()
   for callee in routines.calls.successors(id) { @callees.push(effects.number_of(callee)) }
-  @walker.walk(routines.code(id), @callees, effects.all)
+  (body, own) = (routines.body_of(id), effects.number_of(id))
+  var index = u16(@batch.summaries.size)
+  if routines.is_common(body) {
+    key = Key.of(body, own, @callees.size, call => @callees[call])
+    index = @memo.get(key) else index
+    @memo.put(key, index)
+  }
+
+  @batch.indexes.push(index)
+  if index < @batch.summaries.size { return }
+
+  routine = routines.code_of(body)
+  @walker.walk(routine, @callees, effects.all)
   first_step = @planner.steps.size
   if not @callees.is_empty() {
-    own = effects.all[effects.number_of(id)]
-    @planner.add_plan(routines.code(id), @walker.trace, own, @callees, effects.all)
+    @planner.add_plan(routine, @walker.trace, effects.all[own], @callees, effects.all)
   }
 
   @batch.add_summary(
