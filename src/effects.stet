@@ -12,11 +12,14 @@ pub type Effects { pub readonly all: List<Effect>, numbers: List<u32> }
 pub inline fn Effects.number_of(self, id: Int) -> u32 { @numbers[id] }
 
 // Every routine starts as one that does nothing and never returns. Whenever a walk adds to an
-// effect, the routine's callers are walked again. `schedule` has callees first.
+// effect, the routine's callers are walked again.
 pub fn settle(routines: Routines, schedule: Schedule, callers: Callers) -> Effects {
   var settler = Settler(routines, schedule)
   settler.run(callers)
-  Effects { numbers: schedule.rank.map(rank => settler.numbers[rank]), all: take settler.all }
+  Effects {
+    numbers: schedule.ranking.rank.map(rank => settler.numbers[rank]),
+    all: take settler.all,
+  }
 }
 
 type Settler {
@@ -44,8 +47,8 @@ type Settler {
 type Outcome { number: u32, calls_reached: u32 }
 
 fn Settler.new(routines: Routines, schedule: Schedule) -> Settler {
-  count = schedule.order.size
-  bodies = schedule.order.map(id => routines.body_of(id))
+  count = schedule.ranking.order.size
+  bodies = schedule.ranking.order.map(id => routines.body_of(id))
   first_shared = u32(bodies.count(body => not routines.is_common(body)))
   var next: u32 = 0
   numbers = bodies.map(body => if routines.is_common(body) {
@@ -68,7 +71,7 @@ fn Settler.new(routines: Routines, schedule: Schedule) -> Settler {
 }
 
 simd fn Settler.run(edit self, callers: Callers) {
-  @schedule.settle((rank, edit work) => {
+  @schedule.ranking.settle((rank, edit work) => {
     has_grown = if @numbers[rank] < @first_shared { @visit_own(rank) } else { @visit_shared(rank) }
     if not has_grown { return }
     callers.each_call_of(

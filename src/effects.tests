@@ -7,7 +7,7 @@ import ./state { State }
 // The effect of the routine at address 0.
 fn effect_of(source: Str) -> Effect {
   routines = find_routines(assemble(source).image(), [0])
-  order = Schedule.callees_first(routines.calls)
+  order = Schedule(routines.calls)
   settled = settle(routines, order, Callers(order))
   settled.all[settled.number_of(0)]
 }

@@ -26,9 +26,11 @@ pub simd fn Report.add_piece(self, piece: Int, edit out: List<u8>) {
   first_id = piece * signatures_per_piece
   if first_id >= @analysis.routine_count() { return }
 
+  end_id = min(first_id + signatures_per_piece, @analysis.routine_count())
+  @analysis.prefetch(first_id, end_id)
   var found = Signature()
   var next = @entries.partition_point(entry => entry.address < @analysis.address_of(first_id))
-  for id in first_id..min(first_id + signatures_per_piece, @analysis.routine_count()) {
+  for id in first_id..end_id {
     @analysis.describe(id, edit found)
     first = next
     while next < @entries.size and @entries[next].address == found.address { next += 1 }

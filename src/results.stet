@@ -1,82 +1,72 @@
 // Settles which of the values that a routine leaves are used by its callers. It follows each
 // caller's plan, keeping the set of places whose values are still to be used.
-import parallel
+import graph { Graph }
 import ./code { Position, address_at }
 import ./effects { Effects }
+import ./journal { Journal }
 import ./places { Mask, PlaceSet, Places, each_bit, register_bits }
+import ./places_table { PlacesTable }
 import ./plan { Call, Step }
 import ./processor { sp }
-import ./schedule { Schedule }
+import ./schedule { Ranking }
 import ./summary { Summaries }
 import ./worklist { Worklist }
 
-// What's kept together for each routine, since a call needs it all.
-type Demand {
-  needs: Mask,
+// `at` is the address of the first call after which the values that a routine puts in these places
+// were found to be used.
+pub data Use { places: Places, at: u32 }
 
-  // The places that callers use after it returns, whether or not it changes them.
-  places: Places = Places {},
-
-  last_use: u32 = no_use,
-  address: u32,
-}
-
-// The first call after which the values that a routine puts in these places were found to be used.
-type Use { places: Places, at: u32, previous: u32 }
-
-const no_use = u32.max_value()
-
-// `demands` is by rank, and `rank` is by id.
-pub type Results { demands: List<Demand>, rank: List<u32>, uses: List<Use> = [] }
-
-// Visits the routine's results, with the address of a call after which they're used.
-pub inline fn Results.each_use(self, id: Int, visit: fn(Places, u32)) {
-  var index = @demands[@rank[id]].last_use
-  while index != no_use {
-    visit(@uses[index].places, @uses[index].at)
-    index = @uses[index].previous
-  }
-}
-
-// `schedule` has callers first, and `needs` and `addresses` are by id.
-pub fn settle(
-  schedule: Schedule,
+// `ranking` has callers first, and all else is by id.
+pub simd fn settle(
+  calls: Graph,
+  ranking: Ranking,
   addresses: [u32],
-  needs: [Mask],
+  needs: PlacesTable,
   summaries: Summaries,
   effects: Effects,
-) -> Results {
-  demands = parallel.map(schedule.order, id => Demand { needs: needs[id], address: addresses[id] })
-  var search = Search { results: Results { demands, rank: schedule.rank }, schedule, effects }
-  schedule.settle((rank, edit work) => {
-    callees = schedule.callees_of(rank)
-    if not callees.is_empty() {
-      search.visit(rank, summaries.plan_of(schedule.order[rank]), callees, edit work)
-    }
+) -> Journal<Use> {
+  count = addresses.size
+  var search = Search {
+    rank: ranking.rank,
+    needs,
+    effects,
+    demands: PlacesTable(count),
+    uses: Journal(count),
+  }
+
+  ranking.settle((rank, edit work) => {
+    id = ranking.order[rank]
+    callees = calls.successors(id)
+    if callees.is_empty() { return }
+    search.entry = addresses[id]
+    search.visit(id, summaries.plan_of(id), callees, edit work)
   })
 
-  take search.results
+  take search.uses
 }
 
 type Search {
-  results: Results,
-  schedule: read Schedule,
+  rank: [u32],
+  needs: read PlacesTable,
   effects: read Effects,
+
+  // The places that callers use after each routine returns, whether or not it changes them.
+  demands: PlacesTable,
+  uses: Journal<Use>,
 
   // The rest is about the routine that's being visited.
   entry: u32 = 0,
-  due: Worklist = Worklist(),
+  due: Worklist<1> = Worklist(),
   blocks: List<Block> = [],
   live: PlaceSet = PlaceSet(),
 }
 
 type Block { first_step: Int = 1, live_after: PlaceSet = PlaceSet() }
 
-simd fn Search.visit(edit self, rank: Int, steps: [Step], callees: [u32], edit work: Worklist) {
+inline fn Search.visit(edit self, id: Int, steps: [Step], callees: [u32], edit work: Worklist<2>) {
   :blocks(count) = steps[0] else panic("a plan begins with its number of blocks")
   while @blocks.size <= count { @blocks.push(Block {}) }
   for edit block in @blocks[..count] { block.live_after.clear() }
-  @entry = @results.demands[rank].address
   @due.reset_to_all(count)
   while @due.next() is some(block) {
     @live.clear()
@@ -92,7 +82,7 @@ simd fn Search.visit(edit self, rank: Int, steps: [Step], callees: [u32], edit w
           if is_last { break }
         }
         :leave => {
-          demanded = @results.demands[rank].places
+          demanded = @demands.get(id)
           @live.add_inputs(demanded.mask, 0)
           Places { pushed: demanded.pushed }.each_slot(offset => @live.add_slot(offset))
         }
@@ -112,8 +102,8 @@ simd fn Search.visit(edit self, rank: Int, steps: [Step], callees: [u32], edit w
   }
 }
 
-inline fn Search.call_back(edit self, call: Call, callee: Int, edit work: Worklist) {
-  var inputs = @results.demands[callee].needs
+inline fn Search.call_back(edit self, call: Call, callee: Int, edit work: Worklist<2>) {
+  var inputs = @needs.get(callee).mask
   if call.is_simple {
     registers = @live.mask & register_bits
     @demand(callee, Places { mask: registers }, Places { mask: call.altered }, call.at, edit work)
@@ -127,8 +117,8 @@ inline fn Search.call_back(edit self, call: Call, callee: Int, edit work: Workli
 }
 
 // Notes which of the callee's places are used, and returns those that it may have copied to them.
-simd fn Search.use_outputs(edit self, call: Call, callee: Int, edit work: Worklist) -> Mask {
-  effect = @effects.all[@effects.number_of(@schedule.order[callee])]
+simd fn Search.use_outputs(edit self, call: Call, callee: Int, edit work: Worklist<2>) -> Mask {
+  effect = @effects.all[@effects.number_of(callee)]
   exit = effect.exit else {
     @live.clear()
     return 0
@@ -163,14 +153,15 @@ inline fn Search.demand(
   used: Places,
   altered: Places,
   at: Position,
-  edit work: Worklist,
+  edit work: Worklist<2>,
 ) {
-  edit demand = @results.demands[callee]
-  new = used.without(demand.places)
-  demand.places = demand.places.union(new)
-  work.add_if(not new.is_empty(), callee)
+  before = @demands.get(callee)
+  new = used.without(before)
+  if new.is_empty() { return }
+  @demands.set(callee, before.union(new))
+  work.add(@rank[callee])
   places = new.intersection(altered)
-  if places.is_empty() { return }
-  @results.uses.push(Use { places, at: address_at(at, @entry), previous: demand.last_use })
-  demand.last_use = u32(@results.uses.size - 1)
+  if not places.is_empty() {
+    @uses.add(callee, Use { places, at: address_at(at, @entry) })
+  }
 }

@@ -1,23 +1,19 @@
 // Puts the routines in the order in which they're visited while facts settle. A routine's rank is
-// its place in that order, and the call graph is renumbered by rank so that a sweep reads it in
-// order.
+// its place in that order.
 import graph { Graph }
 import ./worklist { Worklist }
 
 // Each group is a cycle of calls, or a routine that's on none, so that one is visited only once.
-pub type Schedule {
+pub type Ranking {
   pub readonly order: List<u32>,  // the ids, by rank
   pub readonly rank: List<u32>,   // by id
   group_ends: List<u32>,
-  callees: Edges,
 }
 
-pub fn Schedule.callees_first(calls: Graph) -> Schedule { schedule_by(calls, calls) }
+pub fn Ranking.callers_first(calls: Graph) -> Ranking { leaves_first(calls.reversed()) }
 
-pub fn Schedule.callers_first(calls: Graph) -> Schedule { schedule_by(calls.reversed(), calls) }
-
-// Each group comes after all that `edges` lead to from it.
-fn schedule_by(edges: Graph, calls: Graph) -> Schedule {
+// Each group comes after all that the edges lead to from it.
+fn leaves_first(edges: Graph) -> Ranking {
   components = edges.strongly_connected_components()
   var rank = List.filled(edges.node_count, u32(0)), end = 0
   for position, id in components.order { rank[id] = u32(position) }
@@ -26,23 +22,12 @@ fn schedule_by(edges: Graph, calls: Graph) -> Schedule {
     u32(end)
   })
 
-  var callees = Edges { starts: [0], targets: [] }
-  callees.starts.reserve_exact(calls.node_count)
-  callees.targets.reserve_exact(calls.targets.size)
-  for id in components.order {
-    for callee in calls.successors(id) { callees.targets.push(rank[callee]) }
-    callees.starts.push(u32(callees.targets.size))
-  }
-
-  Schedule { order: components.order, rank, group_ends, callees }
+  Ranking { order: components.order, rank, group_ends }
 }
 
-// The rank of each call's target, in the order of the calls' numbers.
-pub inline fn Schedule.callees_of(self, rank: Int) -> [u32] { @callees.from(rank) }
-
 // Visits every rank, and again whenever a visit makes it due.
-pub inline fn Schedule.settle(self, visit: fn(Int, edit Worklist)) {
-  var work = Worklist(), first = 0
+pub inline fn Ranking.settle(self, visit: fn(Int, edit Worklist<2>)) {
+  var work = Worklist<2>(), first = 0
   work.reset_to_all(@order.size)
   for end in @group_ends {
     work.enter_group(first, end)
@@ -50,6 +35,25 @@ pub inline fn Schedule.settle(self, visit: fn(Int, edit Worklist)) {
     first = end
   }
 }
+
+// A ranking with callees first, and the calls renumbered by it so that a sweep reads them in order.
+pub type Schedule { pub readonly ranking: Ranking, callees: Edges }
+
+pub fn Schedule.new(calls: Graph) -> Schedule {
+  ranking = leaves_first(calls)
+  var callees = Edges { starts: [0], targets: [] }
+  callees.starts.reserve_exact(calls.node_count)
+  callees.targets.reserve_exact(calls.targets.size)
+  for id in ranking.order {
+    for callee in calls.successors(id) { callees.targets.push(ranking.rank[callee]) }
+    callees.starts.push(u32(callees.targets.size))
+  }
+
+  Schedule { ranking, callees }
+}
+
+// The rank of each call's target, in the order of the calls' numbers.
+pub inline fn Schedule.callees_of(self, rank: Int) -> [u32] { @callees.from(rank) }
 
 type Edges { starts: List<u32>, targets: List<u32> }
 
@@ -59,7 +63,7 @@ inline fn Edges.from(self, node: Int) -> [u32] { @targets[@starts[node]..@starts
 pub type Callers { edges: Edges }
 
 pub fn Callers.new(schedule: Schedule) -> Callers {
-  count = schedule.order.size
+  count = schedule.ranking.order.size
   var starts = List.filled(count + 1, u32(0)), total: u32 = 0
   for callee in schedule.callees.targets { starts[callee] += 1 }
   for edit start in starts {
@@ -85,8 +89,4 @@ pub inline fn call_bit(number: u32) -> u32 { u32(1) << Int(number & 31) }
 // Visits each call of a routine, with the caller's rank and the call's bit.
 pub inline fn Callers.each_call_of(self, rank: Int, visit: fn(u32, u32)) {
   for call in @edges.from(rank) { visit(call >> 5, call_bit(call)) }
-}
-
-pub fn Callers.has_other_than_itself(self, rank: Int) -> Bool {
-  @edges.from(rank).any(call => call >> 5 != rank)
 }

@@ -1,10 +1,10 @@
 test "a cycle is settled before what leads to it" {
-  found = Schedule.callees_first(Graph.of_lists([[1], [2], [1, 3], []]))
+  found = Schedule(Graph.of_lists([[1], [2], [1, 3], []]))
   var visited = List<u32>()
-  found.settle((rank, edit work) => {
-    visited.push(found.order[rank])
+  found.ranking.settle((rank, edit work) => {
+    visited.push(found.ranking.order[rank])
     if visited.size == 3 {
-      for id in [2, 0] { work.add(found.rank[id]) }
+      for id in [2, 0] { work.add(found.ranking.rank[id]) }
     }
   })
 
@@ -13,17 +13,16 @@ test "a cycle is settled before what leads to it" {
 
 test "an empty graph has no work" {
   var visits = 0
-  Schedule.callees_first(Graph.new()).settle((_, edit _work) => visits += 1)
+  Schedule(Graph.new()).ranking.settle((_, edit _work) => visits += 1)
   expect visits == 0
 }
 
 test "calls are renumbered by rank, in both directions" {
-  found = Schedule.callees_first(Graph.of_lists([[2, 1, 2], [1], []]))
-  expect found.order == [2, 1, 0] and found.callees_of(2) == [0, 1, 0]
+  found = Schedule(Graph.of_lists([[2, 1, 2], [1], []]))
+  expect found.ranking.order == [2, 1, 0] and found.callees_of(2) == [0, 1, 0]
 
   callers = Callers(found)
   var calls = List<(u32, u32)>()
   callers.each_call_of(0, (caller, bit) => calls.push((caller, bit)))
   expect calls.sorted() == [(2, 0b001), (2, 0b100)]
-  expect callers.has_other_than_itself(1) and not callers.has_other_than_itself(2)
 }

@@ -1,15 +1,17 @@
 // Puts together what's been found about each routine.
+import graph { Graph }
 import parallel
 import ./arguments { Arguments }
 import ./code { address_at }
 import ./effects
 import ./fate { Exit, Fate }
+import ./journal { Journal }
 import ./places { Mask, Places }
 import ./processor { Address, Image }
-import ./results { Results }
+import ./results { Use }
 import ./routines { find_routines }
 import ./rows { Rows }
-import ./schedule { Callers, Schedule }
+import ./schedule { Callers, Ranking, Schedule }
 import ./summary { Summaries, summarize }
 import ./trace { Gap }
 
@@ -41,27 +43,53 @@ pub fn Signature.new() -> Signature { Signature {} }
 // What's been settled about the listed routines and all that they call, in order of address.
 pub type Analysis {
   addresses: List<u32>,
-  schedule: Schedule,
-  callers: Callers,
+  calls: Graph,
+  has_caller: List<Bool>,
   summaries: Summaries,
-  needs: Arguments,
-  uses: Results,
+  arguments: Arguments,
+  uses: Journal<Use>,
 }
 
 pub fn Analysis.new(image: Image, listed: [Address]) -> Analysis {
   found = find_routines(image, listed)
-  schedule = Schedule.callees_first(found.calls)
-  callers = Callers(schedule)
-  (settled, callers_first) = parallel.both_complete(
-    () => effects.settle(found, schedule, callers),
-    () => Schedule.callers_first(found.calls),
+  ((schedule, callers, settled), (callers_first, has_caller)) = parallel.both_complete(
+    () => {
+      order = Schedule(found.calls)
+      all_callers = Callers(order)
+      all_effects = effects.settle(found, order, all_callers)
+      (order, all_callers, all_effects)
+    },
+    () => (Ranking.callers_first(found.calls), find_called(found.calls)),
   )
 
   summaries = summarize(found, settled)
-  needs = arguments.settle(schedule, callers, summaries)
-  needed = parallel.map(schedule.rank, rank => needs.needed_by(rank))
-  uses = results.settle(callers_first, found.addresses, needed, summaries, settled)
-  Analysis { addresses: found.addresses, schedule, callers, summaries, needs, uses }
+  needed = arguments.settle(schedule, callers, summaries)
+  uses =
+    results.settle(found.calls, callers_first, found.addresses, needed.needs, summaries, settled)
+  Analysis {
+    addresses: found.addresses,
+    calls: found.calls,
+    has_caller,
+    summaries,
+    arguments: needed,
+    uses,
+  }
+}
+
+// Marks each routine that some other one calls.
+fn find_called(calls: Graph) -> List<Bool> {
+  var is_called = List.filled(calls.node_count, false)
+  for caller in 0..calls.node_count {
+    for callee in calls.successors(caller) { is_called[callee] |= callee != caller }
+  }
+
+  is_called
+}
+
+// Brings what `describe` will need for these routines into the cache.
+pub fn Analysis.prefetch(self, first: Int, end: Int) {
+  @arguments.passings.prefetch(first, end)
+  @uses.prefetch(first, end)
 }
 
 pub fn Analysis.routine_count(self) -> Int { @addresses.size }
@@ -70,16 +98,15 @@ pub fn Analysis.address_of(self, id: Int) -> Address { @addresses[id] }
 
 // Replaces all that's in `found`, whose lists are used again.
 pub simd fn Analysis.describe(self, id: Int, edit found: Signature) {
-  (own, rank, entry) = (@summaries.of(id), @schedule.rank[id], @addresses[id])
-  needed = @needs.needed_by(rank)
+  (own, entry, needed) = (@summaries.of(id), @addresses[id], @arguments.needs.get(id).mask)
   found.clear()
-  (found.address, found.exit) = (entry, own.exit)
-  found.has_caller = @callers.has_other_than_itself(rank)
-  @uses.each_use(id, (places, at) => found.uses.add(places, at))
-  @needs.each_passed(rank, (mask, at, callee) => {
+  (found.address, found.exit, found.has_caller) = (entry, own.exit, @has_caller[id])
+  @uses.each(id, use => found.uses.add(use.places, use.at))
+  @arguments.passings.each(id, passing => {
+    callee = @addresses[@calls.successors(id)[passing.call]]
     found.arguments.add(
-      Places { mask },
-      :passed(address_at(at, entry), @addresses[@schedule.order[callee]]),
+      Places { mask: passing.places },
+      :passed(address_at(passing.at, entry), callee),
     )
   })
 

@@ -32,7 +32,7 @@ pub type Walker<traced> {
 
   entries: List<Entry<traced>> = [],  // by block
   walks: Int = 0,
-  due: Worklist = Worklist(),
+  due: Worklist<1> = Worklist(),
 
   // What a callee leaves in the caller's places, until they're written.
   outputs: List<(Place, Value)> = [],

@@ -1,22 +1,28 @@
 // Chooses what to visit next while facts are settling. The supporting addresses depend on this
 // order, though a visit that's known to change nothing can be left out.
 
-// Positions are swept in order, a group at a time, until none in the group is due.
-pub type Worklist { due: List<u64> = [], first: Int = 0, end: Int = 0, cursor: Int = 0 }
-
-pub fn Worklist.new() -> Worklist { Worklist {} }
-
-// Starts again with one group of `count` positions, of which none is due.
-pub inline fn Worklist.reset(edit self, count: Int) {
-  @due.clear()
-  for _ in 0..=count / 64 { @due.push(0) }
-  @enter_group(0, count)
+// Positions are swept in order, a group at a time, until none in the group is due. With two
+// `levels` of bits, a sweep of a long group that has little due is quick too.
+pub type Worklist<levels> {
+  due: List<u64> = [],
+  busy: List<u64> = [],  // has a bit for each word of `due` that isn't 0
+  first: Int = 0,
+  end: Int = 0,
+  cursor: Int = 0,
 }
 
+pub fn Worklist.new<levels>() -> Worklist<levels> { Worklist {} }
+
+// Starts again with one group of `count` positions, of which none is due.
+pub inline fn Worklist.reset(edit self, count: Int) { @fill(count, 0) }
+
 // The same, but all are due.
-pub inline fn Worklist.reset_to_all(edit self, count: Int) {
+pub inline fn Worklist.reset_to_all(edit self, count: Int) { @fill(count, u64.max_value()) }
+
+inline fn Worklist.fill(edit self, count: Int, word: u64) {
   @due.clear()
-  for _ in 0..=count / 64 { @due.push(u64.max_value()) }
+  for _ in 0..=count >> 6 { @due.push(word) }
+  if levels == 2 { @busy = List.filled((count >> 12) + 2, word) }
   @enter_group(0, count)
 }
 
@@ -30,6 +36,9 @@ pub inline fn Worklist.add(edit self, position: Int) { @add_if(true, position) }
 // This takes no branch.
 pub inline fn Worklist.add_if(edit self, is_due: Bool, position: Int) {
   @due[position >> 6] |= u64(is_due) << (position & 63)
+  if levels == 2 {
+    @busy[position >> 12] |= u64(is_due) << ((position >> 6) & 63)
+  }
 }
 
 // Returns none when the group is finished.
@@ -40,18 +49,32 @@ pub inline fn Worklist.next(edit self) -> Int? {
     if position >= @end { return none }
   }
 
-  @due[position >> 6] &= ~(u64(1) << (position & 63))
+  index = position >> 6
+  @due[index] &= ~(u64(1) << (position & 63))
+  if levels == 2 {
+    @busy[index >> 6] &= ~(u64(@due[index] == 0) << (index & 63))
+  }
+
   @cursor = position + 1
   position
 }
 
 // Returns the group's end or more if there's none.
 inline fn Worklist.first_due_from(self, from: Int) -> Int {
+  if levels == 1 { return first_bit_from(@due, from, @end) }
+  word = @due[from >> 6] >> (from & 63)
+  if word != 0 { return from + word.trailing_zeros() }
+  index = first_bit_from(@busy, (from >> 6) + 1, @end >> 6)
+  if index > @end >> 6 { @end } else { 64 * index + @due[index].trailing_zeros() }
+}
+
+// Returns more than `last` if there's none up to that.
+inline fn first_bit_from(words: [u64], from: Int, last: Int) -> Int {
   var index = from >> 6
-  var word = @due[index] & (u64.max_value() <<% (from & 63))
-  while word == 0 and index < @end >> 6 {
+  var word = words[index] & (u64.max_value() <<% (from & 63))
+  while word == 0 and index < last >> 6 {
     index += 1
-    word = @due[index]
+    word = words[index]
   }
 
   64 * index + word.trailing_zeros()
