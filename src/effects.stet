@@ -1,13 +1,14 @@
 // Settles the effects of all the routines, which may call each other in cycles.
 import parallel
-import ./effect { Effect }
+import ./effect { Effect, EffectTable, Outline }
 import ./memo { Key, Memo }
 import ./routines { Routines }
 import ./schedule { Callers, Schedule }
 import ./walker { Walker }
+import ./worklist { Worklist }
 
-// `numbers` has the place of each routine's effect in `all`, by id.
-pub type Effects { pub readonly all: List<Effect>, numbers: List<u32> }
+// `numbers` has the place of each routine's effect in the table, by id.
+pub type Effects { pub readonly table: EffectTable, numbers: List<u32> }
 
 pub inline fn Effects.number_of(self, id: Int) -> u32 { @numbers[id] }
 
@@ -18,7 +19,7 @@ pub fn settle(routines: Routines, schedule: Schedule, callers: Callers) -> Effec
   settler.run(callers)
   Effects {
     numbers: schedule.ranking.rank.map(rank => settler.numbers[rank]),
-    all: take settler.all,
+    table: take settler.table,
   }
 }
 
@@ -28,7 +29,7 @@ type Settler {
 
   // A routine whose body is common has an effect from `first_shared` up, which never changes and is
   // unlike the others there. Any other routine has one of its own, which is edited.
-  all: List<Effect>,
+  table: EffectTable,
   first_shared: u32,
   shared: Map<Effect, u32>,
 
@@ -60,7 +61,10 @@ fn Settler.new(routines: Routines, schedule: Schedule) -> Settler {
   Settler {
     routines,
     schedule,
-    all: parallel.filled_by(first_shared + 1, _ => Effect {}),
+    table: EffectTable {
+      all: parallel.filled_by(first_shared + 1, _ => Effect {}),
+      outlines: List.filled(first_shared + 1, Outline {}),
+    },
     first_shared,
     shared: Map.of_pairs([(Effect {}, first_shared)]),
     bodies,
@@ -72,6 +76,7 @@ fn Settler.new(routines: Routines, schedule: Schedule) -> Settler {
 
 simd fn Settler.run(edit self, callers: Callers) {
   @schedule.ranking.settle((rank, edit work) => {
+    if @numbers[rank] < @first_shared { @prefetch(work) }
     has_grown = if @numbers[rank] < @first_shared { @visit_own(rank) } else { @visit_shared(rank) }
     if not has_grown { return }
     callers.each_call_of(
@@ -81,11 +86,24 @@ simd fn Settler.run(edit self, callers: Callers) {
   })
 }
 
-// Both kinds of visit return whether the routine's effect grew.
+// A walk takes longer than a read from memory, so each one overlaps the reads for the next two.
+inline fn Settler.prefetch(self, work: Worklist<2>) {
+  next = work.peek() else return
+  @routines.prefetch_code(@bodies[next])
+  @table.all.prefetch(@numbers[next])
+  @table.all.prefetch(@numbers[next] + 1)
+  for callee in @schedule.callees_of(next) { @table.outlines.prefetch(@numbers[callee]) }
+  if work.peek_after(next) is some(later) { @routines.prefetch_body(@bodies[later]) }
+}
+
+// Both kinds of visit return whether the routine's effect grew in a way that its callers may see.
 inline fn Settler.visit_own(edit self, rank: Int) -> Bool {
   @walk(rank)
   @calls_reached[rank] = @walker.calls_reached
-  @all[@numbers[rank]].join(@walker.effect)
+  edit effect = @table.all[@numbers[rank]]
+  if not effect.join(@walker.effect) { return false }
+  outline = effect.outline()
+  (replace(edit @table.outlines[@numbers[rank]], outline) != outline) | outline.has_details()
 }
 
 inline fn Settler.visit_shared(edit self, rank: Int) -> Bool {
@@ -99,10 +117,13 @@ inline fn Settler.visit_shared(edit self, rank: Int) -> Bool {
 
 simd fn Settler.work_out(edit self, rank: Int, key: Key) -> Outcome {
   @walk(rank)
-  var number = @numbers[rank], joined = copy @all[number]
+  var number = @numbers[rank], joined = copy @table.all[number]
   if joined.join(@walker.effect) {
-    number = @shared.get_or_insert(joined, u32(@all.size))
-    if number == @all.size { @all.push(joined) }
+    number = @shared.get_or_insert(joined, u32(@table.all.size))
+    if number == @table.all.size {
+      @table.outlines.push(joined.outline())
+      @table.all.push(joined)
+    }
   }
 
   // The number of an effect that may be edited doesn't say what it is.
@@ -114,5 +135,5 @@ simd fn Settler.work_out(edit self, rank: Int, key: Key) -> Outcome {
 inline fn Settler.walk(edit self, rank: Int) {
   @callees.clear()
   for callee in @schedule.callees_of(rank) { @callees.push(@numbers[callee]) }
-  @walker.walk(@routines.code_of(@bodies[rank]), @callees, @all)
+  @walker.walk(@routines.code_of(@bodies[rank]), @callees, @table)
 }

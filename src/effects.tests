@@ -9,7 +9,7 @@ fn effect_of(source: Str) -> Effect {
   routines = find_routines(assemble(source).image(), [0])
   order = Schedule(routines.calls)
   settled = settle(routines, order, Callers(order))
-  settled.all[settled.number_of(0)]
+  settled.table.all[settled.number_of(0)]
 }
 
 fn exit_of(source: Str) -> State { effect_of(source).exit else panic("it never returns") }

@@ -104,17 +104,14 @@ pub inline fn absorb<n>(edit values: [Value; n], others: [Value; n], among: u64)
   union(added) != 0
 }
 
-// Gives the registers what a callee leaves in them. The answer is right for each one that's left
-// with no other place's value, and isn't a stack address before or after.
-pub inline fn pass_through(edit registers: [Value; 16], left: [Value; 16]) {
+// Gives the registers what a callee leaves in them, from the sets in its Outline. The answer is
+// right for each one that's left with no other place's value, and isn't a stack address before or
+// after.
+pub inline fn pass_through(edit registers: [Value; 16], kept: u64, computed: u64, doubtful: u64) {
   for row in 0..2 {
-    var mine = load(registers, row)
-    theirs = load(left, row)
-    for k in 0..8 {
-      kept = if theirs[k] & (u64(1) << (8 * row + k)) != 0 { mine[k] } else { 0 }
-      mine[k] = kept | (theirs[k] & (computed_bit | doubt_bit))
-    }
-
+    var mine = only(load(registers, row), row, kept)
+    (made, doubts) = (only([computed_bit; 8], row, computed), only([doubt_bit; 8], row, doubtful))
+    for k in 0..8 { mine[k] |= made[k] | doubts[k] }
     store(edit registers, row, mine)
   }
 }

@@ -3,7 +3,7 @@
 import ./code { Block, Code, Op, Position, no_block }
 import ./places { lowest_near, near_bit, near_slots_below }
 import ./processor { Register, sp }
-import ./effect { Effect }
+import ./effect { Effect, Outline }
 import ./trace { Trace }
 
 // A routine's steps begin with `blocks`, and then come each block's, from the last block to the
@@ -134,20 +134,10 @@ inline fn Planner.store(edit self, from: Register, base: Register, slot: i32?) {
   @use(base)
 }
 
-inline fn Planner.call(edit self, index: Int, at: Position, top: i32?, callee: Effect) {
+inline fn Planner.call(edit self, index: u32, at: Position, top: i32?, callee: Outline) {
   if top is some(offset) { @floor = min(@floor, offset) }
-  is_simple = callee.exit is some(exit)
-    and exit.slots.is_empty()
-    and callee.written_slots == 0
-    and callee.moved == 0
-  @add(:call(Call {
-    index: u32(index),
-    at,
-    top,
-    kept: callee.kept,
-    altered: callee.altered,
-    is_simple,
-  }))
+  is_simple = callee.returns and not callee.has_details()
+  @add(:call(Call { index, at, top, kept: callee.kept, altered: u16(callee.altered()), is_simple }))
 }
 
 // No value outlasts being below sp.
@@ -159,14 +149,14 @@ inline fn Planner.note_top(edit self, top: i32?) {
   if @has_far_stack { @add(:drop_below(offset)) }
 }
 
-// `own` is the routine's effect, and `callees` has the number of each call's among `effects`.
+// `own` is the routine's effect, and `callees` has the number of each call's among `outlines`.
 pub simd fn Planner.add_plan(
   edit self,
   routine: Code,
   trace: Trace,
   own: Effect,
   callees: [u32],
-  effects: [Effect],
+  outlines: [Outline],
 ) {
   count = routine.blocks.size
   @steps.push(:blocks(u32(count)))
@@ -176,7 +166,7 @@ pub simd fn Planner.add_plan(
   for number, block in reverse routine.blocks {
     @floor = no_floor
     for index in reverse block.first..block.end {
-      @add_op(routine.ops[index], index, trace, callees, effects)
+      @add_op(routine.ops[index], index, trace, callees, outlines)
     }
 
     var edge = @first_edge[number]
@@ -207,7 +197,7 @@ inline fn Planner.add_op(
   index: Int,
   trace: Trace,
   callees: [u32],
-  effects: [Effect],
+  outlines: [Outline],
 ) {
   site = trace.sites[index]
   match op.kind {
@@ -226,7 +216,7 @@ inline fn Planner.add_op(
     }
     :load | :pop => @load(op.a(), op.b(), site.slot)
     :store | :push => @store(op.a(), op.b(), site.slot)
-    :call => @call(op.number(), site.at, site.top, effects[callees[op.number()]])
+    :call => @call(op.number(), site.at, site.top, outlines[callees[op.number()]])
     :leave | :jump_to_unknown => {
       @add(:leave)
       @floor = no_floor

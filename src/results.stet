@@ -118,7 +118,8 @@ inline fn Search.call_back(edit self, call: Call, callee: Int, edit work: Workli
 
 // Notes which of the callee's places are used, and returns those that it may have copied to them.
 simd fn Search.use_outputs(edit self, call: Call, callee: Int, edit work: Worklist<2>) -> Mask {
-  effect = @effects.all[@effects.number_of(callee)]
+  number = @effects.number_of(callee)
+  (effect, moved) = (@effects.table.all[number], @effects.table.outlines[number].moved)
   exit = effect.exit else {
     @live.clear()
     return 0
@@ -126,7 +127,7 @@ simd fn Search.use_outputs(edit self, call: Call, callee: Int, edit work: Workli
 
   var used = Places { mask: @live.mask & register_bits }, altered = Places { mask: call.altered }
   var sources = used.mask & u64(call.kept)
-  each_bit(used.mask & u64(effect.moved), number => sources |= exit.registers[number].sources())
+  each_bit(used.mask & u64(moved), register => sources |= exit.registers[register].sources())
   if call.top is some(top) {
     // A slot that the routine restores may be a result of one of its own callees.
     Places { mask: effect.written_slots }.each_slot(offset => {

@@ -50,6 +50,21 @@ pub inline fn Routines.code_of(self, number: u32) -> Code {
   @batches[body.batch].code(body)
 }
 
+pub inline fn Routines.prefetch_body(self, number: u32) { @bodies.prefetch(number) }
+
+// Brings the first few cache lines of the code into the cache.
+pub inline fn Routines.prefetch_code(self, number: u32) {
+  body = @bodies[number]
+  batch = @batches[body.batch]
+  for line in 0..6 {
+    batch.ops.prefetch(min(body.first_op + 16 * line, Int(body.op_end) - 1))
+  }
+
+  for line in 0..4 {
+    batch.blocks.prefetch(min(body.first_block + 4 * line, Int(body.block_end) - 1))
+  }
+}
+
 inline fn Batch.code(self, body: Body) -> Code {
   Code {
     ops: @ops[body.first_op..body.op_end],

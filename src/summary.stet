@@ -131,10 +131,16 @@ simd fn Writer.add_routine(edit self, routines: Routines, id: Int, effects: Effe
   if index < @batch.summaries.size { return }
 
   routine = routines.code_of(body)
-  @walker.walk(routine, @callees, effects.all)
+  @walker.walk(routine, @callees, effects.table)
   first_step = @planner.steps.size
   if not @callees.is_empty() {
-    @planner.add_plan(routine, @walker.trace, effects.all[own], @callees, effects.all)
+    @planner.add_plan(
+      routine,
+      @walker.trace,
+      effects.table.all[own],
+      @callees,
+      effects.table.outlines,
+    )
   }
 
   @batch.add_summary(

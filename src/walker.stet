@@ -6,7 +6,7 @@ import arrays
 import hint
 import cpu/simd512
 import ./code { Code, Kind, Op, Position }
-import ./effect { Effect }
+import ./effect { Effect, EffectTable, Outline }
 import ./frame { Frame, cell_of, cells_below }
 import ./lanes { all_lanes }
 import ./places {
@@ -15,9 +15,9 @@ import ./places {
 }
 import ./processor { Register, sp }
 import ./schedule { call_bit }
-import ./state { Slot, State, entry_registers, never_set, not_exposed, whole_stack }
+import ./state { Slot, entry_registers, never_set, not_exposed, whole_stack }
 import ./trace { Gap, Handoff, Trace }
-import ./value { Value, computed, computed_bit, doubt_bit }
+import ./value { Value, computed, computed_bit, doubt_bit, stack_address }
 import ./worklist { Worklist }
 
 // One is used for many walks, so that its lists are too. `traced` is as for a Frame, and the trace
@@ -49,7 +49,7 @@ type Entry<traced> { walk: Int = 0, frame: Frame<traced> = Frame {} }
 pub fn Walker.new<traced>() -> Walker<traced> { Walker {} }
 
 // `callees` has the place of each call's effect among `effects`.
-pub simd fn Walker.walk(edit self, routine: Code, callees: [u32], effects: [Effect]) {
+pub simd fn Walker.walk(edit self, routine: Code, callees: [u32], effects: EffectTable) {
   simd512.enable()
   @begin(routine)
 
@@ -105,7 +105,7 @@ inline fn Walker.run_block(
   ops: [Op],
   first: Int,
   callees: [u32],
-  effects: [Effect],
+  effects: EffectTable,
 ) -> Bool {
   if ops.is_empty() { return true }
   if traced == 1 { @at = ops[0].number() }
@@ -125,7 +125,7 @@ inline fn Walker.run_block(
         :move_stack => @move_stack(op.b(), op.n)
         :call => {
           @calls_reached |= call_bit(op.number())
-          if not @call(op.number(), effects[callees[op.number()]]) { return false }
+          if not @call(op.number(), callees[op.number()], effects) { return false }
         }
         :leave => @leave()
         :locate => if traced == 1 { @at = op.number() - 1 }

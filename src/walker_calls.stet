@@ -1,27 +1,32 @@
 // What a call does, given its callee's effect.
 part of walker
 
-// Returns false if the callee isn't known to return.
-simd fn Walker.call(edit self, number: u32, callee: Effect) -> Bool {
-  hint.no_inline()
-  simd512.enable()
-  if traced == 0 {
-    @effect.is_partial |= callee.is_partial
-  } else if callee.is_partial {
-    @add_gap(:partial_callee)
-  }
-
+// Returns false if the callee isn't known to return. `callee` is its effect's number.
+inline fn Walker.call(edit self, number: u32, callee: u32, effects: EffectTable) -> Bool {
+  outline = effects.outlines[callee]
+  @effect.is_partial |= outline.is_partial
+  if traced == 1 and outline.is_partial { @add_gap(:partial_callee) }
   addresses =
     lanes.find(@frame.state.registers, (origins, _) => origins & sp_bit != 0) & register_bits
-  @pass_inputs(number, callee.leaked, addresses)
-  if callee.exit is some(exit) { @inherit_exposure(exit) }
-  if callee.has_loaded { @load_through_pointer() }
-  exit = callee.exit else return false
+  @pass_inputs(number, outline.leaked, addresses)
+  @inherit_exposure(outline.exposed)
+  if outline.has_loaded { @load_through_pointer() }
+  if not outline.returns { return false }
 
   // The callee's stores may come before it reads a slot, or after it writes one.
-  if exit.has_stored { @store_through_pointer() }
-  @take_outputs(exit, callee, addresses)
-  if exit.has_stored { @store_through_pointer() }
+  if outline.has_stored { @store_through_pointer() }
+
+  // The outputs are all worked out before any is written, since the callee may swap two places.
+  singly = u64(outline.moved) | (outline.changed() & u64(outline.kept) & addresses)
+  has_details = (singly != 0) | outline.has_slots
+  if has_details { @find_outputs(effects.all[callee], singly) }
+  top = @output_stack(outline)
+  lanes.pass_through(edit @frame.state.registers, outline.kept, outline.computed, outline.doubtful)
+  if traced == 1 { @note_outputs(outline.changed() & ~singly, outline.doubtful) }
+  @put_stack(top)
+  if has_details { @write_outputs() }
+
+  if outline.has_stored { @store_through_pointer() }
   @check_stack()
   true
 }
@@ -50,29 +55,24 @@ inline fn Walker.pass_input(edit self, call: u32, input: Int, value: Value) {
   }
 }
 
-inline fn Walker.inherit_exposure(edit self, exit: State) {
+inline fn Walker.inherit_exposure(edit self, exposed: i32) {
   top = @frame.state.top() else return
-  if exit.exposed == whole_stack {
-    @frame.state.expose(whole_stack)
-  } else if exit.exposed >= min(0, exit.top() else 0) {
-    @frame.state.expose(top + exit.exposed)
+  if exposed == not_exposed { return }
+  @frame.state.expose(if exposed == whole_stack { whole_stack } else { top + exposed })
+}
+
+// Where the callee leaves sp.
+inline fn Walker.output_stack(edit self, callee: Outline) -> Value {
+  doubt = Value((u64(callee.doubtful) >> sp) << 63)
+  if callee.computed >> sp != 0 {
+    computed | doubt
+  } else {
+    @output_address(stack_address(callee.top) | doubt)
   }
 }
 
-inline fn Walker.take_outputs(edit self, exit: State, callee: Effect, addresses: Mask) {
-  // They're all worked out before any is written, since the callee may swap two places.
-  singly = u64(callee.moved) | (u64(callee.changed & callee.kept) & addresses)
-  @outputs.clear()
-  if singly | callee.written_slots != 0 or not exit.slots.is_empty() {
-    @find_outputs(exit, callee, singly)
-  }
-
-  left = exit.registers[sp]
-  top = if left.is_address() { @output_address(left) } else { computed.with_doubt_of(left) }
-
-  lanes.pass_through(edit @frame.state.registers, exit.registers)
-  if traced == 1 { @note_outputs(exit, u64(callee.changed) & ~singly) }
-  @put_stack(top)
+simd fn Walker.write_outputs(edit self) {
+  hint.no_inline()
   for index in 0..@outputs.size {
     (place, value) = copy @outputs[index]
     match place {
@@ -83,8 +83,7 @@ inline fn Walker.take_outputs(edit self, exit: State, callee: Effect, addresses:
 }
 
 // Adds to the trace what `pass_through` did to these registers.
-inline fn Walker.note_outputs(edit self, exit: State, registers: Mask) {
-  doubtful = lanes.find(exit.registers, (origins, _) => origins & doubt_bit != 0)
+inline fn Walker.note_outputs(edit self, registers: Mask, doubtful: Mask) {
   @trace.doubted.add(lanes.sources(@frame.state.registers, registers & doubtful), @at)
   originals = lanes.find(@frame.state.registers, (origins, own) => origins & ~doubt_bit == own)
   (changed, unchanged) = (u32(registers), u32(originals))
@@ -99,8 +98,10 @@ inline fn Walker.note_outputs(edit self, exit: State, registers: Mask) {
 }
 
 // Finds what's left in these registers, and in the slots.
-simd fn Walker.find_outputs(edit self, exit: State, callee: Effect, registers: Mask) {
+simd fn Walker.find_outputs(edit self, callee: Effect, registers: Mask) {
   hint.no_inline()
+  exit = callee.exit else panic("only a callee that returns has outputs")
+  @outputs.clear()
   each_bit(registers, number => {
     place = Place.register(u8(number))
     @outputs.push((place, @output(place, exit.registers[number], callee.restored)))

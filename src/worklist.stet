@@ -59,6 +59,14 @@ pub inline fn Worklist.next(edit self) -> Int? {
   position
 }
 
+// What `next` would return now, unless the sweep is over.
+pub inline fn Worklist.peek(self) -> Int? { @peek_after(@cursor - 1) }
+
+pub inline fn Worklist.peek_after(self, position: Int) -> Int? {
+  found = @first_due_from(position + 1)
+  if found < @end { found } else { none }
+}
+
 // Returns the group's end or more if there's none.
 inline fn Worklist.first_due_from(self, from: Int) -> Int {
   if levels == 1 { return first_bit_from(@due, from, @end) }
