@@ -8,7 +8,9 @@ pub fn varied_routines(seed: u64, count: Int) -> Text {
   // too. That's quite another load, so only odd seeds have it.
   var rng = random.new(seed)
   conventions = List.filled_by(count, _ => random_convention(edit rng, may_pop: seed % 2 == 1))
-  var writer = Writer { rng, conventions }
+
+  // The fewer calls can be skipped, the longer it takes to find that a routine returns.
+  var writer = Writer { rng, conventions, skipped_thirds: Int(seed % 3) }
   for routine in 0..count { writer.add_routine(routine) }
   take writer.source
 }
@@ -57,6 +59,7 @@ fn random_convention(edit rng: random.Rng, may_pop: Bool) -> Convention {
 type Writer {
   rng: random.Rng,
   conventions: List<Convention>,
+  skipped_thirds: Int,  // how many of three calls to later routines can be skipped
   source: Text = "",
   instructions: Int = 0,
   labels: Int = 0,
@@ -80,7 +83,7 @@ fn Writer.add_routine(edit self, routine: Int) {
   own = copy @conventions[routine]
   @current = routine
   @working = own.arguments + own.saved + own.scratch
-  length = min(15 + (-22.0 * (1.0 - @rng.float()).ln()).to_int_clamped(0, 1000), 150)
+  length = min(15 + (-20.0 * (1.0 - @rng.float()).ln()).to_int_clamped(0, 1000), 150)
   body_end = @instructions + length - own.saved.size - 3
 
   @source.add("f{routine}:\n")
@@ -135,7 +138,7 @@ fn Writer.add_call(edit self, passes_address: Bool) {
 
   theirs = copy @conventions[callee]
   skip = @new_label()
-  if callee <= @current { @add("beq r{@working[0]}, r{@working[1]}, {skip}") }
+  if callee <= @current or @rng.below(3) < @skipped_thirds { @add("beq r{@working[0]}, r{@working[1]}, {skip}") }
 
   for _ in 0..theirs.stack_arguments { @add("push {@register()}") }
   for index, number in theirs.arguments {
