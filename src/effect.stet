@@ -1,8 +1,9 @@
 // All that a caller needs to know about a routine. It only grows while the routines are settling.
 import ./lanes
 import ./places { Mask, place_bits, register_bits, sp_bit }
+import ./processor { Register }
 import ./state { State, not_exposed, whole_stack }
-import ./value { computed_bit, doubt_bit }
+import ./value { Value, computed_bit, doubt_bit }
 
 pub data Effect {
   // The places whose values may be used or seen, and not just copied.
@@ -17,26 +18,42 @@ pub data Effect {
   has_loaded: Bool = false,  // through a pointer
   is_partial: Bool = false,  // Some of what it does couldn't be followed.
 
-  // What all the returning paths leave, or none if no such path has been found.
-  exit: State? = none,
+  // `exit` has what all the returning paths leave, and means nothing until one has been found.
+  returns: Bool = false,
+  exit: State = State(),
+}
+
+// Goes back to doing nothing, and never returning.
+pub inline fn Effect.reset(edit self) {
+  (@leaked, @restored, @written_slots) = (0, 0, 0)
+  (@has_loaded, @is_partial, @returns) = (false, false, false)
+}
+
+pub inline fn Effect.copy_from(edit self, other: Effect) {
+  (@leaked, @restored, @written_slots) = (other.leaked, other.restored, other.written_slots)
+  (@has_loaded, @is_partial, @returns) = (other.has_loaded, other.is_partial, other.returns)
+  @exit.copy_from(other.exit)
 }
 
 // Returns whether the effect grew.
 pub inline fn Effect.add_exit(edit self, state: State) -> Bool {
   // The exit allows for what this return leaves in each register, and for all the earlier ones.
-  tested claim @exit is some(exit)
-    and every number in 0..16 { exit.registers[number].covers(state.registers[number]) }
-  tested claim if old @exit is some(before) and @exit is some(exit) {
-    every number in 0..16 { exit.registers[number].covers(before.registers[number]) }
+  tested claim @returns
+    and every number in 0..16 { @exit.registers[number].covers(state.registers[number]) }
+  tested claim if old @returns {
+    every number in 0..16 {
+      @exit.registers[number].covers((old @exit.registers)[number])
+    }
   }
 
   var has_grown = true
-  if edit @exit is some(exit) { has_grown = exit.join(state) } else { @exit = state }
+  if @returns { has_grown = @exit.join(state) } else { @exit.copy_from(state) }
+  @returns = true
 
   // An interrupt overwrites what's below sp, and that could now be anything.
-  if edit @exit is some(exit) and exit.top() is none {
-    exit.expose(whole_stack)
-    _ = exit.store_through_pointer()
+  if @exit.top() is none {
+    @exit.expose(whole_stack)
+    _ = @exit.store_through_pointer()
   }
 
   has_grown
@@ -53,7 +70,7 @@ pub inline fn Effect.join(edit self, other: Effect) -> Bool {
   @written_slots |= other.written_slots
   @has_loaded |= other.has_loaded
   @is_partial |= other.is_partial
-  (other.exit is some(state) and @add_exit(state)) or has_grown
+  (other.returns and @add_exit(other.exit)) or has_grown
 }
 
 // What every call needs of its callee's effect, in 32 bytes, so that thousands fit in the cache.
@@ -78,7 +95,8 @@ pub data Outline {
 
 pub inline fn Effect.outline(self) -> Outline {
   own = Outline { leaked: @leaked, has_loaded: @has_loaded, is_partial: @is_partial }
-  exit = @exit else return own
+  if not @returns { return own }
+  exit = @exit
   top = exit.top() else 0
   Outline {
     ..own,
@@ -105,8 +123,63 @@ pub inline fn Outline.altered(self) -> Mask { u64(~@kept | @computed | @moved) &
 // The registers that aren't shown to be original.
 pub inline fn Outline.changed(self) -> Mask { @altered() | (u64(@doubtful) & register_bits) }
 
+pub inline fn Outline.doubt_for(self, register: Register) -> Value {
+  Value(((u64(@doubtful) >> Int(register)) & 1) << 63)
+}
+
 // Whether a caller may need more of the effect than this.
 pub inline fn Outline.has_details(self) -> Bool { (@moved != 0) | @has_slots }
 
 // Effects by number, each with its outline.
-pub data EffectTable { all: List<Effect>, outlines: List<Outline> }
+pub data EffectTable { all: List<Effect> = [], outlines: List<Outline> = [] }
+
+// Callers have to be walked again if it's `visible`.
+pub type Growth = no_growth | hidden | visible
+
+pub inline fn EffectTable.join(edit self, number: Int, other: Effect) -> Growth {
+  if not @all[number].join(other) { return :no_growth }
+  outline = @all[number].outline()
+  if (replace(edit @outlines[number], outline) != outline) | outline.has_details() {
+    :visible
+  } else {
+    :hidden
+  }
+}
+
+// Returns the new effect's number.
+pub fn EffectTable.add(edit self, take effect: Effect) -> u32 {
+  @outlines.push(effect.outline())
+  @all.push(effect)
+  u32(@all.size - 1)
+}
+
+pub inline fn EffectTable.set(edit self, number: Int, other: EffectTable, from: Int) {
+  @outlines[number] = other.outlines[from]
+  @all[number].copy_from(other.all[from])
+}
+
+pub inline fn EffectTable.prefetch(self, number: Int) {
+  @outlines.prefetch(number)
+  @all.prefetch(number)
+  for register in [0, 8, 15] { @all[number].exit.registers.prefetch(register) }
+  @all.prefetch(number + 1)
+}
+
+// The effects of one routine's callees, by the numbers of its calls. An effect is only filled in if
+// its outline has details.
+pub type CalleeEffects {
+  pub readonly outlines: List<Outline> = [],
+  pub readonly details: List<Effect> = [],
+}
+
+pub fn CalleeEffects.new() -> CalleeEffects { CalleeEffects {} }
+
+pub inline fn CalleeEffects.clear(edit self) { @outlines.clear() }
+
+pub inline fn CalleeEffects.add(edit self, table: EffectTable, number: Int) {
+  call = @outlines.size
+  @outlines.push(table.outlines[number])
+  if not @outlines[call].has_details() { return }
+  if @details.size <= call { @details.grow_to(call + 1, Effect {}) }
+  @details[call].copy_from(table.all[number])
+}

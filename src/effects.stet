@@ -1,6 +1,8 @@
 // Settles the effects of all the routines, which may call each other in cycles.
 import parallel
-import ./effect { Effect, EffectTable, Outline }
+import ./code { Code }
+import ./effect { CalleeEffects, Effect, EffectTable, Outline }
+import ./guesses { Guesses, Pace }
 import ./memo { Key, Memo }
 import ./routines { Routines }
 import ./schedule { Callers, Schedule }
@@ -13,127 +15,168 @@ pub type Effects { pub readonly table: EffectTable, numbers: List<u32> }
 pub inline fn Effects.number_of(self, id: Int) -> u32 { @numbers[id] }
 
 // Every routine starts as one that does nothing and never returns. Whenever a walk adds to an
-// effect, the routine's callers are walked again.
-pub fn settle(routines: Routines, schedule: Schedule, callers: Callers) -> Effects {
-  var settler = Settler(routines, schedule)
-  settler.run(callers)
-  Effects {
-    numbers: schedule.ranking.rank.map(rank => settler.numbers[rank]),
-    table: take settler.table,
+// effect, the routine's callers are walked again. The answer doesn't depend on `pace`.
+pub fn settle(
+  routines: Routines,
+  schedule: Schedule,
+  callers: Callers,
+  pace: Pace = Pace {},
+) -> Effects {
+  count = schedule.ranking.order.size
+  progress = Progress(routines, schedule, callers)
+  var settler = Settler {
+    shared: Map.of_pairs([(Effect {}, progress.first_shared)]),
+    memo: Memo(min(count - progress.first_shared, 2048)),
+    guesses: Guesses(count, pace),
+    progress,
   }
+
+  settler.run(schedule)
+  numbers = schedule.ranking.rank.map(rank => settler.progress.numbers[rank])
+  Effects { numbers, table: take settler.progress.table }
 }
 
-type Settler {
+// How far the effects have got. Routines are given by rank.
+pub type Progress {
   routines: read Routines,
   schedule: read Schedule,
+  callers: read Callers,
 
   // A routine whose body is common has an effect from `first_shared` up, which never changes and is
   // unlike the others there. Any other routine has one of its own, which is edited.
-  table: EffectTable,
+  pub readonly table: EffectTable,
   first_shared: u32,
-  shared: Map<Effect, u32>,
 
-  // These are by rank. A routine needn't be walked again for the sake of a call that it didn't
-  // reach.
   bodies: List<u32>,
   numbers: List<u32>,
-  calls_reached: List<u32>,
+  calls_reached: List<u32>,  // by the latest walk
+}
 
+fn Progress.new(routines: Routines, schedule: Schedule, callers: Callers) -> Progress {
+  bodies = schedule.ranking.order.map(id => routines.body_of(id))
+  var own_count: u32 = 0
+  first_shared = u32(bodies.count(body => not routines.is_common(body)))
+  numbers = bodies.map(body => {
+    if routines.is_common(body) { first_shared } else { replace(edit own_count, own_count + 1) }
+  })
+
+  table = EffectTable {
+    all: parallel.filled_by(first_shared + 1, _ => Effect {}),
+    outlines: List.filled(first_shared + 1, Outline {}),
+  }
+
+  calls_reached = List.filled(bodies.size, u32(0))
+  Progress { routines, schedule, callers, table, first_shared, bodies, numbers, calls_reached }
+}
+
+pub inline fn Progress.code_of(self, rank: Int) -> Code { @routines.code_of(@bodies[rank]) }
+pub inline fn Progress.callees_of(self, rank: Int) -> [u32] { @schedule.callees_of(rank) }
+pub inline fn Progress.number_of(self, rank: Int) -> u32 { @numbers[rank] }
+pub inline fn Progress.is_shared(self, rank: Int) -> Bool { @numbers[rank] >= @first_shared }
+
+// Visits each call of a routine, with whether its caller reached it. If not, the caller needn't be
+// walked again for its sake.
+pub inline fn Progress.each_affected_caller(self, rank: Int, visit: fn(u32, Bool)) {
+  @callers.each_call_of(rank, (caller, bit) => visit(caller, @calls_reached[caller] & bit != 0))
+}
+
+// A walk takes longer than a read from memory, so each one overlaps the reads for the next two.
+pub inline fn Progress.prefetch(self, next: Int, later: Int) {
+  @routines.prefetch_code(@bodies[next])
+  @table.prefetch(@numbers[next])
+  for callee in @callees_of(next) { @table.prefetch(@numbers[callee]) }
+  @routines.prefetch_body(@bodies[later])
+  @callees_of(later).prefetch(0)
+}
+
+type Settler {
+  progress: Progress,
+  shared: Map<Effect, u32>,  // the numbers of the shared effects
   memo: Memo<Outcome>,
+  guesses: Guesses,
   walker: Walker<0> = Walker(),
-  callees: List<u32> = [],  // the numbers of their effects
+  callees: CalleeEffects = CalleeEffects(),
 }
 
 // What a visit to a routine with a common body comes to.
 type Outcome { number: u32, calls_reached: u32 }
 
-fn Settler.new(routines: Routines, schedule: Schedule) -> Settler {
-  count = schedule.ranking.order.size
-  bodies = schedule.ranking.order.map(id => routines.body_of(id))
-  first_shared = u32(bodies.count(body => not routines.is_common(body)))
-  var next: u32 = 0
-  numbers = bodies.map(body => if routines.is_common(body) {
-    first_shared
-  } else {
-    replace(edit next, next + 1)
+simd fn Settler.run(edit self, schedule: Schedule) {
+  schedule.ranking.settle((rank, edit work) => {
+    is_visible = if @progress.is_shared(rank) {
+      @visit_shared(rank)
+    } else {
+      @visit_own(rank, work)
+    }
+
+    if is_visible {
+      @progress.each_affected_caller(
+        rank,
+        (caller, is_affected) => work.add_if(is_affected, caller),
+      )
+    }
   })
-
-  Settler {
-    routines,
-    schedule,
-    table: EffectTable {
-      all: parallel.filled_by(first_shared + 1, _ => Effect {}),
-      outlines: List.filled(first_shared + 1, Outline {}),
-    },
-    first_shared,
-    shared: Map.of_pairs([(Effect {}, first_shared)]),
-    bodies,
-    numbers,
-    calls_reached: List.filled(count, u32(0)),
-    memo: Memo(min(count - first_shared, 2048)),
-  }
-}
-
-simd fn Settler.run(edit self, callers: Callers) {
-  @schedule.ranking.settle((rank, edit work) => {
-    if @numbers[rank] < @first_shared { @prefetch(work) }
-    has_grown = if @numbers[rank] < @first_shared { @visit_own(rank) } else { @visit_shared(rank) }
-    if not has_grown { return }
-    callers.each_call_of(
-      rank,
-      (caller, bit) => work.add_if(@calls_reached[caller] & bit != 0, caller),
-    )
-  })
-}
-
-// A walk takes longer than a read from memory, so each one overlaps the reads for the next two.
-inline fn Settler.prefetch(self, work: Worklist<2>) {
-  next = work.peek() else return
-  @routines.prefetch_code(@bodies[next])
-  @table.all.prefetch(@numbers[next])
-  @table.all.prefetch(@numbers[next] + 1)
-  for callee in @schedule.callees_of(next) { @table.outlines.prefetch(@numbers[callee]) }
-  if work.peek_after(next) is some(later) { @routines.prefetch_body(@bodies[later]) }
 }
 
 // Both kinds of visit return whether the routine's effect grew in a way that its callers may see.
-inline fn Settler.visit_own(edit self, rank: Int) -> Bool {
+inline fn Settler.visit_own(edit self, rank: Int, work: Worklist<2>) -> Bool {
+  @guesses.advance(rank, work, @progress)
+  number = @progress.numbers[rank]
+  if @guesses.confirmed(rank, @progress.callees_of(rank)) is some(guess) {
+    @progress.calls_reached[rank] = guess.calls_reached
+    @progress.table.set(number, @guesses.table_for(rank), guess.grown else return false)
+    @guesses.note_growth(rank, is_as_guessed: true)
+    return guess.is_visible
+  }
+
+  @progress.prefetch(rank, rank)
+  if work.peek() is some(next) { @progress.prefetch(next, work.peek_after(next) else next) }
   @walk(rank)
-  @calls_reached[rank] = @walker.calls_reached
-  edit effect = @table.all[@numbers[rank]]
-  if not effect.join(@walker.effect) { return false }
-  outline = effect.outline()
-  (replace(edit @table.outlines[@numbers[rank]], outline) != outline) | outline.has_details()
+  @progress.calls_reached[rank] = @walker.calls_reached
+  growth = @progress.table.join(number, @walker.effect)
+  if growth != :no_growth {
+    @guesses.note_growth(rank, @guesses.foresaw(rank, @progress.table.all[number]))
+  }
+
+  growth == :visible
 }
 
 inline fn Settler.visit_shared(edit self, rank: Int) -> Bool {
-  before = @numbers[rank]
-  callees = @schedule.callees_of(rank)
-  key = Key.of(@bodies[rank], before, callees.size, call => @numbers[callees[call]])
+  before = @progress.numbers[rank]
+  callees = @progress.callees_of(rank)
+  key = Key.of(
+    @progress.bodies[rank],
+    before,
+    callees.size,
+    call => @progress.numbers[callees[call]],
+  )
   outcome = @memo.get(key) else @work_out(rank, key)
-  (@numbers[rank], @calls_reached[rank]) = (outcome.number, outcome.calls_reached)
+  (@progress.numbers[rank], @progress.calls_reached[rank]) = (outcome.number, outcome.calls_reached)
+  if outcome.number != before { @guesses.note_growth(rank, is_as_guessed: false) }
   outcome.number != before
 }
 
 simd fn Settler.work_out(edit self, rank: Int, key: Key) -> Outcome {
   @walk(rank)
-  var number = @numbers[rank], joined = copy @table.all[number]
+  var number = @progress.numbers[rank], joined = copy @progress.table.all[number]
   if joined.join(@walker.effect) {
-    number = @shared.get_or_insert(joined, u32(@table.all.size))
-    if number == @table.all.size {
-      @table.outlines.push(joined.outline())
-      @table.all.push(joined)
-    }
+    number = @shared.get_or_insert_by(joined, () => @progress.table.add(joined))
   }
 
   // The number of an effect that may be edited doesn't say what it is.
   outcome = Outcome { number, calls_reached: @walker.calls_reached }
-  if @callees.all(callee => callee >= @first_shared) { @memo.put(key, outcome) }
+  if @progress.callees_of(rank).all(callee => @progress.is_shared(callee)) {
+    @memo.put(key, outcome)
+  }
+
   outcome
 }
 
 inline fn Settler.walk(edit self, rank: Int) {
   @callees.clear()
-  for callee in @schedule.callees_of(rank) { @callees.push(@numbers[callee]) }
-  @walker.walk(@routines.code_of(@bodies[rank]), @callees, @table)
+  for callee in @progress.callees_of(rank) {
+    @callees.add(@progress.table, @progress.numbers[callee])
+  }
+
+  @walker.walk(@progress.code_of(rank), @callees)
 }

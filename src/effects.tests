@@ -1,6 +1,9 @@
-import /tools/assemble/assembler { assemble }
+import random
+import /tools/assemble/assembler { assemble, image_of }
+import /tools/generate/firmware { varied_routines, web_of_calls }
 import ./effect { Effect }
 import ./places { Place }
+import ./random_programs { random_word }
 import ./routines { find_routines }
 import ./state { State }
 
@@ -12,7 +15,11 @@ fn effect_of(source: Str) -> Effect {
   settled.table.all[settled.number_of(0)]
 }
 
-fn exit_of(source: Str) -> State { effect_of(source).exit else panic("it never returns") }
+fn exit_of(source: Str) -> State {
+  found = effect_of(source)
+  expect found.returns
+  found.exit
+}
 
 fn fate_of_r4(source: Str) -> Str {
   value = exit_of(source).get(:register(4))
@@ -81,4 +88,25 @@ test "recursion that moves further along the stack at each level still settles" 
     "f: st r0, [sp+0]; beq r0, r1, .out; addi sp, sp, 1; call f; addi sp, sp, -1; .out: ret"
   ).is_partial
   expect exit_of("f: beq r0, r1, .out; push r0; call f; .out: ret").top() is none
+}
+
+fn effects_at(routines: Routines, pace: Pace) -> List<Effect> {
+  order = Schedule(routines.calls)
+  settled = settle(routines, order, Callers(order), pace)
+  List.filled_by(routines.addresses.size, id => settled.table.all[settled.number_of(id)])
+}
+
+test "the effects are the same whether or not walks are guessed at ahead of their turn" (
+  seed: u64,
+) {
+  var rng = random.new(seed)
+  var image =
+    copy assemble(varied_routines(seed, 30) + web_of_calls(seed, 9, true).replace("f", "w")).words
+  for _ in 0..rng.below(4) {
+    image[rng.below(image.size)] = random_word(edit rng, image.size)
+  }
+
+  routines = find_routines(image_of(image), List.filled_by(20, _ => rng.below(image.size)))
+  short_rounds = Pace { most: rng.between(1, 6), fewest: 1, width: rng.between(1, 8) }
+  expect effects_at(routines, short_rounds) == effects_at(routines, Pace { fewest: 1_000_000 })
 }

@@ -149,24 +149,22 @@ inline fn Planner.note_top(edit self, top: i32?) {
   if @has_far_stack { @add(:drop_below(offset)) }
 }
 
-// `own` is the routine's effect, and `callees` has the number of each call's among `outlines`.
+// `own` is the routine's effect, and `callees` has each call's.
 pub simd fn Planner.add_plan(
   edit self,
   routine: Code,
   trace: Trace,
   own: Effect,
-  callees: [u32],
-  outlines: [Outline],
+  callees: [Outline],
 ) {
   count = routine.blocks.size
   @steps.push(:blocks(u32(count)))
-  @has_far_stack = trace.has_far_stack
-    or (own.exit is some(exit) and exit.slots.any(slot => slot.offset < lowest_near))
+  @has_far_stack = trace.has_far_stack or own.exit.slots.any(slot => slot.offset < lowest_near)
   @find_predecessors(routine.blocks)
   for number, block in reverse routine.blocks {
     @floor = no_floor
     for index in reverse block.first..block.end {
-      @add_op(routine.ops[index], index, trace, callees, outlines)
+      @add_op(routine.ops[index], index, trace, callees)
     }
 
     var edge = @first_edge[number]
@@ -191,14 +189,7 @@ inline fn Planner.find_predecessors(edit self, blocks: [Block]) {
   }
 }
 
-inline fn Planner.add_op(
-  edit self,
-  op: Op,
-  index: Int,
-  trace: Trace,
-  callees: [u32],
-  outlines: [Outline],
-) {
+inline fn Planner.add_op(edit self, op: Op, index: Int, trace: Trace, callees: [Outline]) {
   site = trace.sites[index]
   match op.kind {
     :locate => return
@@ -216,7 +207,7 @@ inline fn Planner.add_op(
     }
     :load | :pop => @load(op.a(), op.b(), site.slot)
     :store | :push => @store(op.a(), op.b(), site.slot)
-    :call => @call(op.number(), site.at, site.top, outlines[callees[op.number()]])
+    :call => @call(op.number(), site.at, site.top, callees[op.number()])
     :leave | :jump_to_unknown => {
       @add(:leave)
       @floor = no_floor

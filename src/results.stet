@@ -120,7 +120,8 @@ inline fn Search.call_back(edit self, call: Call, callee: Int, edit work: Workli
 simd fn Search.use_outputs(edit self, call: Call, callee: Int, edit work: Worklist<2>) -> Mask {
   number = @effects.number_of(callee)
   (effect, moved) = (@effects.table.all[number], @effects.table.outlines[number].moved)
-  exit = effect.exit else {
+  exit = effect.exit
+  if not effect.returns {
     @live.clear()
     return 0
   }

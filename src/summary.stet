@@ -11,7 +11,7 @@ import ./processor { sp }
 import ./routines { Routines, batch_size }
 import ./rows { Rows }
 import ./state { State }
-import ./effect { Effect }
+import ./effect { CalleeEffects, Effect }
 import ./trace { Gap, Handoff, Trace }
 import ./value { Value }
 import ./walker { Walker }
@@ -112,17 +112,16 @@ type Writer {
   walker: Walker<1> = Walker(),
   planner: Planner = Planner(),
   memo: Memo<u16> = Memo(64),
-  callees: List<u32> = [],  // the numbers of their effects
+  callees: CalleeEffects = CalleeEffects(),
   fates: Rows<Fate> = Rows(),
 }
 
 simd fn Writer.add_routine(edit self, routines: Routines, id: Int, effects: Effects) {
-  @callees.clear()
-  for callee in routines.calls.successors(id) { @callees.push(effects.number_of(callee)) }
+  callees = routines.calls.successors(id)
   (body, own) = (routines.body_of(id), effects.number_of(id))
   var index = u16(@batch.summaries.size)
   if routines.is_common(body) {
-    key = Key.of(body, own, @callees.size, call => @callees[call])
+    key = Key.of(body, own, callees.size, call => effects.number_of(callees[call]))
     index = @memo.get(key) else index
     @memo.put(key, index)
   }
@@ -131,16 +130,19 @@ simd fn Writer.add_routine(edit self, routines: Routines, id: Int, effects: Effe
   if index < @batch.summaries.size { return }
 
   routine = routines.code_of(body)
-  @walker.walk(routine, @callees, effects.table)
+  if id + 1 < routines.addresses.size {
+    effects.table.prefetch(effects.number_of(id + 1))
+    for callee in routines.calls.successors(id + 1) {
+      effects.table.prefetch(effects.number_of(callee))
+    }
+  }
+
+  @callees.clear()
+  for callee in callees { @callees.add(effects.table, effects.number_of(callee)) }
+  @walker.walk(routine, @callees)
   first_step = @planner.steps.size
-  if not @callees.is_empty() {
-    @planner.add_plan(
-      routine,
-      @walker.trace,
-      effects.table.all[own],
-      @callees,
-      effects.table.outlines,
-    )
+  if not callees.is_empty() {
+    @planner.add_plan(routine, @walker.trace, effects.table.all[own], @callees.outlines)
   }
 
   @batch.add_summary(
@@ -186,7 +188,8 @@ inline fn Batch.add_summary(
   }
 
   var shown = register_bits | trace.copied.places, kept: Mask = 0, exit: Exit? = none
-  if effect.exit is some(state) {
+  if effect.returns {
+    state = effect.exit
     for number in 0..sp {
       kept |= @add_copies(:register(u8(number)), state.registers[number], trace.exit_set_at[number])
     }

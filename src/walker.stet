@@ -6,7 +6,7 @@ import arrays
 import hint
 import cpu/simd512
 import ./code { Code, Kind, Op, Position }
-import ./effect { Effect, EffectTable, Outline }
+import ./effect { CalleeEffects, Effect, Outline }
 import ./frame { Frame, cell_of, cells_below }
 import ./lanes { all_lanes }
 import ./places {
@@ -48,8 +48,7 @@ type Entry<traced> { walk: Int = 0, frame: Frame<traced> = Frame {} }
 
 pub fn Walker.new<traced>() -> Walker<traced> { Walker {} }
 
-// `callees` has the place of each call's effect among `effects`.
-pub simd fn Walker.walk(edit self, routine: Code, callees: [u32], effects: EffectTable) {
+pub simd fn Walker.walk(edit self, routine: Code, callees: CalleeEffects) {
   simd512.enable()
   @begin(routine)
 
@@ -59,9 +58,7 @@ pub simd fn Walker.walk(edit self, routine: Code, callees: [u32], effects: Effec
     if number != loaded { @frame.copy_from(@entries[number].frame) }
     loaded = -1
     block = routine.blocks[number]
-    if not @run_block(routine.ops[block.first..block.end], block.first, callees, effects) {
-      continue
-    }
+    if not @run_block(routine.ops[block.first..block.end], block.first, callees) { continue }
 
     block.each_successor(next => {
       edit entry = @entries[next]
@@ -85,7 +82,7 @@ pub simd fn Walker.walk(edit self, routine: Code, callees: [u32], effects: Effec
 }
 
 inline fn Walker.begin(edit self, routine: Code) {
-  @effect = Effect {}
+  @effect.reset()
   @calls_reached = 0
   if traced == 1 { @trace.reset(routine.ops.size) }
   if @entries.size < routine.blocks.size { @entries.grow_to(routine.blocks.size, Entry {}) }
@@ -100,13 +97,7 @@ inline fn Walker.begin(edit self, routine: Code) {
 
 // Returns false if the block is cut short, by a call that isn't known to return. `first` is the
 // index of its first operation.
-inline fn Walker.run_block(
-  edit self,
-  ops: [Op],
-  first: Int,
-  callees: [u32],
-  effects: EffectTable,
-) -> Bool {
+inline fn Walker.run_block(edit self, ops: [Op], first: Int, callees: CalleeEffects) -> Bool {
   if ops.is_empty() { return true }
   if traced == 1 { @at = ops[0].number() }
   @check_stack()
@@ -125,7 +116,7 @@ inline fn Walker.run_block(
         :move_stack => @move_stack(op.b(), op.n)
         :call => {
           @calls_reached |= call_bit(op.number())
-          if not @call(op.number(), callees[op.number()], effects) { return false }
+          if not @call(op.number(), callees) { return false }
         }
         :leave => @leave()
         :locate => if traced == 1 { @at = op.number() - 1 }
@@ -317,7 +308,7 @@ simd fn Walker.leave(edit self) {
   }
 
   _ = @effect.add_exit(@frame.state)
-  if @effect.exit?.top() is none { @add_gap(:lost_stack) }
+  if @effect.exit.top() is none { @add_gap(:lost_stack) }
   if traced == 1 {
     @trace.returns.push(@at)
     @trace.exit_reachable |= @frame.reachable

@@ -1,9 +1,9 @@
 // What a call does, given its callee's effect.
 part of walker
 
-// Returns false if the callee isn't known to return. `callee` is its effect's number.
-inline fn Walker.call(edit self, number: u32, callee: u32, effects: EffectTable) -> Bool {
-  outline = effects.outlines[callee]
+// Returns false if the callee isn't known to return.
+inline fn Walker.call(edit self, number: u32, callees: CalleeEffects) -> Bool {
+  outline = callees.outlines[number]
   @effect.is_partial |= outline.is_partial
   if traced == 1 and outline.is_partial { @add_gap(:partial_callee) }
   addresses =
@@ -18,13 +18,14 @@ inline fn Walker.call(edit self, number: u32, callee: u32, effects: EffectTable)
 
   // The outputs are all worked out before any is written, since the callee may swap two places.
   singly = u64(outline.moved) | (outline.changed() & u64(outline.kept) & addresses)
-  has_details = (singly != 0) | outline.has_slots
-  if has_details { @find_outputs(effects.all[callee], singly) }
+  @outputs.clear()
+  if outline.has_details() { @find_outputs(callees.details[number], outline.moved) }
+  each_bit(singly & ~u64(outline.moved), register => @find_address_output(u8(register), outline))
   top = @output_stack(outline)
   lanes.pass_through(edit @frame.state.registers, outline.kept, outline.computed, outline.doubtful)
   if traced == 1 { @note_outputs(outline.changed() & ~singly, outline.doubtful) }
   @put_stack(top)
-  if has_details { @write_outputs() }
+  if not @outputs.is_empty() { @write_outputs() }
 
   if outline.has_stored { @store_through_pointer() }
   @check_stack()
@@ -63,7 +64,7 @@ inline fn Walker.inherit_exposure(edit self, exposed: i32) {
 
 // Where the callee leaves sp.
 inline fn Walker.output_stack(edit self, callee: Outline) -> Value {
-  doubt = Value((u64(callee.doubtful) >> sp) << 63)
+  doubt = callee.doubt_for(sp)
   if callee.computed >> sp != 0 {
     computed | doubt
   } else {
@@ -100,8 +101,7 @@ inline fn Walker.note_outputs(edit self, registers: Mask, doubtful: Mask) {
 // Finds what's left in these registers, and in the slots.
 simd fn Walker.find_outputs(edit self, callee: Effect, registers: Mask) {
   hint.no_inline()
-  exit = callee.exit else panic("only a callee that returns has outputs")
-  @outputs.clear()
+  exit = callee.exit
   each_bit(registers, number => {
     place = Place.register(u8(number))
     @outputs.push((place, @output(place, exit.registers[number], callee.restored)))
@@ -118,6 +118,13 @@ simd fn Walker.find_outputs(edit self, callee: Effect, registers: Mask) {
     callee.written_slots >> 16,
     offset => @effect.written_slots |= Place.slot(top + offset).bit(),
   )
+}
+
+// The register holds a stack address, and the callee may leave it so.
+inline fn Walker.find_address_output(edit self, register: Register, callee: Outline) {
+  var value = @frame.state.registers[register]
+  if (callee.computed >> Int(register)) & 1 != 0 { value = @frame.state.merge(computed, value) }
+  @outputs.push((:register(register), value | callee.doubt_for(register)))
 }
 
 // Translates a stack address that a callee leaves into the caller's terms.

@@ -30,6 +30,9 @@ pub inline fn Worklist.enter_group(edit self, first: Int, end: Int) {
   (@first, @end, @cursor) = (first, end, first)
 }
 
+pub inline fn Worklist.group_end(self) -> Int { @end }
+pub inline fn Worklist.group_size(self) -> Int { @end - @first }
+
 // The position mustn't be in a group that has been finished.
 pub inline fn Worklist.add(edit self, position: Int) { @add_if(true, position) }
 
@@ -43,9 +46,9 @@ pub inline fn Worklist.add_if(edit self, is_due: Bool, position: Int) {
 
 // Returns none when the group is finished.
 pub inline fn Worklist.next(edit self) -> Int? {
-  var position = @first_due_from(@cursor)
+  var position = @first_due_from(@cursor, @end)
   if position >= @end {
-    position = @first_due_from(@first)
+    position = @first_due_from(@first, @end)
     if position >= @end { return none }
   }
 
@@ -62,18 +65,21 @@ pub inline fn Worklist.next(edit self) -> Int? {
 // What `next` would return now, unless the sweep is over.
 pub inline fn Worklist.peek(self) -> Int? { @peek_after(@cursor - 1) }
 
-pub inline fn Worklist.peek_after(self, position: Int) -> Int? {
-  found = @first_due_from(position + 1)
-  if found < @end { found } else { none }
+pub inline fn Worklist.peek_after(self, position: Int) -> Int? { @first_due(position + 1, @end) }
+
+// The first due position in a range, whatever its group.
+pub inline fn Worklist.first_due(self, from: Int, end: Int) -> Int? {
+  found = @first_due_from(from, end)
+  if found < end { found } else { none }
 }
 
-// Returns the group's end or more if there's none.
-inline fn Worklist.first_due_from(self, from: Int) -> Int {
-  if levels == 1 { return first_bit_from(@due, from, @end) }
+// Returns `end` or more if there's none.
+inline fn Worklist.first_due_from(self, from: Int, end: Int) -> Int {
+  if levels == 1 { return first_bit_from(@due, from, end) }
   word = @due[from >> 6] >> (from & 63)
   if word != 0 { return from + word.trailing_zeros() }
-  index = first_bit_from(@busy, (from >> 6) + 1, @end >> 6)
-  if index > @end >> 6 { @end } else { 64 * index + @due[index].trailing_zeros() }
+  index = first_bit_from(@busy, (from >> 6) + 1, end >> 6)
+  if index > end >> 6 { end } else { 64 * index + @due[index].trailing_zeros() }
 }
 
 // Returns more than `last` if there's none up to that.

@@ -138,7 +138,9 @@ fn Writer.add_call(edit self, passes_address: Bool) {
 
   theirs = copy @conventions[callee]
   skip = @new_label()
-  if callee <= @current or @rng.below(3) < @skipped_thirds { @add("beq r{@working[0]}, r{@working[1]}, {skip}") }
+  if callee <= @current or @rng.below(3) < @skipped_thirds {
+    @add("beq r{@working[0]}, r{@working[1]}, {skip}")
+  }
 
   for _ in 0..theirs.stack_arguments { @add("push {@register()}") }
   for index, number in theirs.arguments {
