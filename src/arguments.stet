@@ -30,11 +30,19 @@ pub simd fn settle(schedule: Schedule, callers: Callers, summaries: Summaries) -
     search.set(rank, own.certain | own.possible, own.certain)
   }
 
-  schedule.ranking.settle((rank, edit work) => {
-    if search.visit(rank, schedule, summaries) {
-      callers.each_call_of(rank, (caller, _) => work.add(caller))
-    }
-  })
+  schedule.ranking.settle_with_prefetch(
+    ids => {
+      for id in ids { summaries.prefetch(id) }
+      for id in ids {
+        for index in [0, 4, 8] { summaries.handoffs_of(id).prefetch(index) }
+      }
+    },
+    (rank, edit work) => {
+      if search.visit(rank, schedule, summaries) {
+        callers.each_call_of(rank, (caller, _) => work.add(caller))
+      }
+    },
+  )
 
   Arguments { needs: search.needs.gathered(schedule.ranking.rank), passings: take search.passings }
 }

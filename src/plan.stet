@@ -1,9 +1,10 @@
 // A plan goes backward through a routine, turning the places whose values are still to be used
 // after each instruction into those before it. It's made once, and followed many times.
 import ./code { Block, Code, Op, Position, no_block }
-import ./places { lowest_near, near_bit, near_slots_below }
+import ./places { Mask, each_bit, lowest_near, near_bit, near_slots_below }
 import ./processor { Register, sp }
-import ./effect { Effect, Outline }
+import ./effect { CalleeEffects, Effect }
+import ./state { Slot }
 import ./trace { Trace }
 
 // A routine's steps begin with `blocks`, and then come each block's, from the last block to the
@@ -13,6 +14,13 @@ pub type Step =
   | transfer(Transfer)
   | call(Call)
   | leave
+
+  // These come just before a call, and say what the callee does that its Call doesn't.
+  | register_output(register: Register, sources: Mask)
+  | slot_output(SlotOutput)
+  // One that it restores may be a result of its own callees.
+  | written_slots(slots: Mask, top: i32)
+  | no_return
 
   // Hands what's live to a block that leads to this one.
   | flow(block: u32, is_last: Bool)
@@ -33,15 +41,11 @@ pub inline fn Transfer.apply(self, live: u64) -> u64 {
   (live & @kept) | @used | (((live >> Int(@to)) & 1) << Int(@from))
 }
 
-// The masks of registers are the callee's effect's, which is only needed if `is_simple` is false.
-pub data Call {
-  index: u32,  // among the routine's calls
-  at: Position,
-  top: i32?,
-  kept: u16,
-  altered: u16,
-  is_simple: Bool,
-}
+// `kept` and `altered` are as in the callee's Outline.
+pub data Call { index: u32, at: Position, top: i32?, kept: u16, altered: u16 }
+
+// One of the slots in the callee's exit. `top` is sp at the call.
+pub data SlotOutput { sources: Mask, top: i32, offset: i8, is_altered: Bool }
 
 const no_floor = Int.min_value()
 const no_edge = u32.max_value()
@@ -134,10 +138,32 @@ inline fn Planner.store(edit self, from: Register, base: Register, slot: i32?) {
   @use(base)
 }
 
-inline fn Planner.call(edit self, index: u32, at: Position, top: i32?, callee: Outline) {
+inline fn Planner.call(edit self, index: u32, at: Position, top: i32?, callees: CalleeEffects) {
   if top is some(offset) { @floor = min(@floor, offset) }
-  is_simple = callee.returns and not callee.has_details()
-  @add(:call(Call { index, at, top, kept: callee.kept, altered: u16(callee.altered()), is_simple }))
+  callee = callees.outlines[index]
+  @flush()
+  if not callee.returns { @steps.push(:no_return) }
+  if callee.has_details() { @add_outputs(callees.details[index], callee.moved, top) }
+  @steps.push(:call(Call { index, at, top, kept: callee.kept, altered: u16(callee.altered()) }))
+}
+
+inline fn Planner.add_outputs(edit self, callee: Effect, moved: Mask, top: i32?) {
+  each_bit(moved, register => {
+    sources = callee.exit.registers[register].sources()
+    if sources != 0 { @steps.push(:register_output(u8(register), sources)) }
+  })
+
+  base = top else return
+  if callee.written_slots != 0 { @steps.push(:written_slots(callee.written_slots, base)) }
+  for Slot { offset, value, .. } in callee.exit.slots {
+    is_altered = not value.seems_original(:slot(offset))
+    @steps.push(:slot_output(SlotOutput {
+      sources: value.sources(),
+      top: base,
+      offset: i8(offset),
+      is_altered,
+    }))
+  }
 }
 
 // No value outlasts being below sp.
@@ -149,13 +175,13 @@ inline fn Planner.note_top(edit self, top: i32?) {
   if @has_far_stack { @add(:drop_below(offset)) }
 }
 
-// `own` is the routine's effect, and `callees` has each call's.
+// `own` is the routine's effect.
 pub simd fn Planner.add_plan(
   edit self,
   routine: Code,
   trace: Trace,
   own: Effect,
-  callees: [Outline],
+  callees: CalleeEffects,
 ) {
   count = routine.blocks.size
   @steps.push(:blocks(u32(count)))
@@ -189,7 +215,7 @@ inline fn Planner.find_predecessors(edit self, blocks: [Block]) {
   }
 }
 
-inline fn Planner.add_op(edit self, op: Op, index: Int, trace: Trace, callees: [Outline]) {
+inline fn Planner.add_op(edit self, op: Op, index: Int, trace: Trace, callees: CalleeEffects) {
   site = trace.sites[index]
   match op.kind {
     :locate => return
@@ -207,7 +233,7 @@ inline fn Planner.add_op(edit self, op: Op, index: Int, trace: Trace, callees: [
     }
     :load | :pop => @load(op.a(), op.b(), site.slot)
     :store | :push => @store(op.a(), op.b(), site.slot)
-    :call => @call(op.number(), site.at, site.top, callees[op.number()])
+    :call => @call(op.number(), site.at, site.top, callees)
     :leave | :jump_to_unknown => {
       @add(:leave)
       @floor = no_floor

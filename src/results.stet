@@ -2,11 +2,10 @@
 // caller's plan, keeping the set of places whose values are still to be used.
 import graph { Graph }
 import ./code { Position, address_at }
-import ./effects { Effects }
 import ./journal { Journal }
-import ./places { Mask, PlaceSet, Places, each_bit, register_bits }
+import ./places { Mask, PlaceSet, Places, register_bits }
 import ./places_table { PlacesTable }
-import ./plan { Call, Step }
+import ./plan { Call, SlotOutput, Step }
 import ./processor { sp }
 import ./schedule { Ranking }
 import ./summary { Summaries }
@@ -23,32 +22,41 @@ pub simd fn settle(
   addresses: [u32],
   needs: PlacesTable,
   summaries: Summaries,
-  effects: Effects,
 ) -> Journal<Use> {
   count = addresses.size
   var search = Search {
     rank: ranking.rank,
     needs,
-    effects,
     demands: PlacesTable(count),
     uses: Journal(count),
   }
 
-  ranking.settle((rank, edit work) => {
-    id = ranking.order[rank]
-    callees = calls.successors(id)
-    if callees.is_empty() { return }
-    search.entry = addresses[id]
-    search.visit(id, summaries.plan_of(id), callees, edit work)
-  })
+  ranking.settle_with_prefetch(
+    ids => {
+      for id in ids { summaries.prefetch(id) }
+      for id in ids { calls.successors(id).prefetch(0) }
+      for id in ids { prefetch_lines(summaries.plan_of(id)) }
+    },
+    (rank, edit work) => {
+      id = ranking.order[rank]
+      callees = calls.successors(id)
+      if callees.is_empty() { return }
+      search.entry = addresses[id]
+      search.visit(id, summaries.plan_of(id), callees, edit work)
+    },
+  )
 
   take search.uses
+}
+
+// A step takes 24 bytes.
+inline fn prefetch_lines(steps: [Step]) {
+  for index in 0..min(steps.size, 64) by 2 { steps.prefetch(index) }
 }
 
 type Search {
   rank: [u32],
   needs: read PlacesTable,
-  effects: read Effects,
 
   // The places that callers use after each routine returns, whether or not it changes them.
   demands: PlacesTable,
@@ -59,6 +67,7 @@ type Search {
   due: Worklist<1> = Worklist(),
   blocks: List<Block> = [],
   live: PlaceSet = PlaceSet(),
+  outputs: Outputs = Outputs {},
 }
 
 type Block { first_step: Int = 1, live_after: PlaceSet = PlaceSet() }
@@ -77,6 +86,16 @@ inline fn Search.visit(edit self, id: Int, steps: [Step], callees: [u32], edit w
       match steps[next - 1] {
         :transfer(transfer) => @live.mask = transfer.apply(@live.mask)
         :call(call) => @call_back(call, callees[call.index], edit work)
+        :register_output(register, sources) => @outputs.sources |= if (@live.mask >> Int(register))
+              & 1
+            != 0 {
+          sources
+        } else {
+          0
+        }
+        :written_slots(slots, top) => @note_written_slots(slots, top)
+        :slot_output(output) => @note_slot_output(output)
+        :no_return => @live.clear()
         :flow(earlier, is_last) => {
           @due.add_if(@blocks[earlier].live_after.add_all(@live), earlier)
           if is_last { break }
@@ -102,68 +121,44 @@ inline fn Search.visit(edit self, id: Int, steps: [Step], callees: [u32], edit w
   }
 }
 
-inline fn Search.call_back(edit self, call: Call, callee: Int, edit work: Worklist<2>) {
-  var inputs = @needs.get(callee).mask
-  if call.is_simple {
-    registers = @live.mask & register_bits
-    @demand(callee, Places { mask: registers }, Places { mask: call.altered }, call.at, edit work)
-    inputs |= registers & u64(call.kept)
-  } else {
-    inputs |= @use_outputs(call, callee, edit work)
-  }
-
-  @live.mask &= ~register_bits
-  @live.add_inputs(inputs, call.top.map(top => Int(top)))
+// What's been found to be used of the next call's outputs, besides its registers.
+type Outputs {
+  slots: Places = Places {},
+  altered_slots: Places = Places {},  // those that the callee may change
+  sources: Mask = 0,                  // the callee's places that it may have copied to them
 }
 
-// Notes which of the callee's places are used, and returns those that it may have copied to them.
-simd fn Search.use_outputs(edit self, call: Call, callee: Int, edit work: Worklist<2>) -> Mask {
-  number = @effects.number_of(callee)
-  (effect, moved) = (@effects.table.all[number], @effects.table.outlines[number].moved)
-  exit = effect.exit
-  if not effect.returns {
-    @live.clear()
-    return 0
-  }
+fn Search.note_written_slots(edit self, slots: Mask, top: Int) {
+  Places { mask: slots }.each_slot(offset => {
+    if @live.has_slot(top + offset) {
+      @outputs.slots = @outputs.slots.union(Places.of(:slot(offset)))
+    }
+  })
+}
 
-  var used = Places { mask: @live.mask & register_bits }, altered = Places { mask: call.altered }
-  var sources = used.mask & u64(call.kept)
-  each_bit(used.mask & u64(moved), register => sources |= exit.registers[register].sources())
-  if call.top is some(top) {
-    // A slot that the routine restores may be a result of one of its own callees.
-    Places { mask: effect.written_slots }.each_slot(offset => {
-      if @live.has_slot(Int(top) + offset) { used = used.union(Places.of(:slot(offset))) }
-    })
+fn Search.note_slot_output(edit self, output: SlotOutput) {
+  if not @live.remove_slot(Int(output.top) + output.offset) { return }
+  place = Places.of(:slot(output.offset))
+  @outputs.slots = @outputs.slots.union(place)
+  if output.is_altered { @outputs.altered_slots = @outputs.altered_slots.union(place) }
+  @outputs.sources |= output.sources
+}
 
-    for slot in exit.slots {
-      if not @live.remove_slot(top + slot.offset) { continue }
-      place = Places.of(:slot(slot.offset))
-      used = used.union(place)
-      if not slot.value.seems_original(:slot(slot.offset)) { altered = altered.union(place) }
-      sources |= slot.value.sources()
+inline fn Search.call_back(edit self, call: Call, callee: Int, edit work: Worklist<2>) {
+  outputs = replace(edit @outputs, Outputs {})
+  registers = @live.mask & register_bits
+  before = @demands.get(callee)
+  new = outputs.slots.union(Places { mask: registers }).without(before)
+  if not new.is_empty() {
+    @demands.set(callee, before.union(new))
+    work.add(@rank[callee])
+    places = new.intersection(outputs.altered_slots.union(Places { mask: call.altered }))
+    if not places.is_empty() {
+      @uses.add(callee, Use { places, at: address_at(call.at, @entry) })
     }
   }
 
-  @demand(callee, used, altered, call.at, edit work)
-  sources
-}
-
-// `altered` has the places that the callee may change.
-inline fn Search.demand(
-  edit self,
-  callee: Int,
-  used: Places,
-  altered: Places,
-  at: Position,
-  edit work: Worklist<2>,
-) {
-  before = @demands.get(callee)
-  new = used.without(before)
-  if new.is_empty() { return }
-  @demands.set(callee, before.union(new))
-  work.add(@rank[callee])
-  places = new.intersection(altered)
-  if not places.is_empty() {
-    @uses.add(callee, Use { places, at: address_at(at, @entry) })
-  }
+  @live.mask &= ~register_bits
+  inputs = @needs.get(callee).mask | (registers & u64(call.kept)) | outputs.sources
+  @live.add_inputs(inputs, call.top.map(top => Int(top)))
 }

@@ -37,6 +37,11 @@ type Body {
 
 type Batch { ops: List<Op> = [], blocks: List<Block> = [] }
 
+// Frees the code.
+pub fn Routines.into_addresses_and_calls(take self) -> (List<u32>, Graph) {
+  (take @addresses, take @calls)
+}
+
 pub inline fn Routines.body_of(self, id: Int) -> u32 { @body_numbers[id] }
 
 // Whether it's worth remembering the walks of this body. If so, a memo's key has room for its

@@ -52,28 +52,19 @@ pub type Analysis {
 
 pub fn Analysis.new(image: Image, listed: [Address]) -> Analysis {
   found = find_routines(image, listed)
-  ((schedule, callers, settled), (callers_first, has_caller)) = parallel.both_complete(
+  ((callers, schedule), (callers_first, has_caller)) = parallel.both_complete(
     () => {
-      order = Schedule(found.calls)
-      all_callers = Callers(order)
-      all_effects = effects.settle(found, order, all_callers)
-      (order, all_callers, all_effects)
+      callees_first = Schedule(found.calls)
+      (Callers(callees_first), callees_first)
     },
     () => (Ranking.callers_first(found.calls), find_called(found.calls)),
   )
 
-  summaries = summarize(found, settled)
+  summaries = summarize(found, effects.settle(found, schedule, callers))
+  (addresses, calls) = found.into_addresses_and_calls()
   needed = arguments.settle(schedule, callers, summaries)
-  uses =
-    results.settle(found.calls, callers_first, found.addresses, needed.needs, summaries, settled)
-  Analysis {
-    addresses: found.addresses,
-    calls: found.calls,
-    has_caller,
-    summaries,
-    arguments: needed,
-    uses,
-  }
+  uses = results.settle(calls, callers_first, addresses, needed.needs, summaries)
+  Analysis { addresses, calls, has_caller, summaries, arguments: needed, uses }
 }
 
 // Marks each routine that some other one calls.

@@ -76,6 +76,13 @@ pub inline fn Summaries.of(self, id: Int) -> read Summary {
   batch.summaries[batch.indexes[id % batch_size]]
 }
 
+pub inline fn Summaries.prefetch(self, id: Int) {
+  batch = @batches[id / batch_size]
+  for index in 0..2 {
+    batch.summaries.prefetch(batch.indexes[id % batch_size] + index)
+  }
+}
+
 pub inline fn Summaries.notes_of(self, id: Int) -> [Note] {
   span = @of(id).notes
   @batches[id / batch_size].notes[span.first..span.end]
@@ -142,7 +149,7 @@ simd fn Writer.add_routine(edit self, routines: Routines, id: Int, effects: Effe
   @walker.walk(routine, @callees)
   first_step = @planner.steps.size
   if not callees.is_empty() {
-    @planner.add_plan(routine, @walker.trace, effects.table.all[own], @callees.outlines)
+    @planner.add_plan(routine, @walker.trace, effects.table.all[own], @callees)
   }
 
   @batch.add_summary(
