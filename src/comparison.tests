@@ -76,3 +76,10 @@ test "more routines than fit in one batch" {
   set_time_limit(120s)
   compare_source(web_of_calls(1, 530, true))
 }
+
+test "routines with more blocks than get whole frames" (seed: u64) {
+  set_time_limit(120s)
+  var rng = random.new(seed)
+  blocks = List.filled_by(rng.between(1010, 1024), n => "blt r6, r7, .pad{n}; .pad{n}:;").join("")
+  compare_source(random_routines(seed, :wild).join("").replace("f0:;", "f0:; {blocks}"))
+}

@@ -143,16 +143,31 @@ inline fn Frame.merge_cells(edit self, other: Frame<traced>, among: u32) -> Bool
   has_grown or before != (@state.exposed, @written)
 }
 
+// A Frame with all its slots listed, which usually takes much less room.
+pub type Parked { state: State, reachable: Mask, register_set_at: [Position; 16] }
+
+pub fn Frame.parked(self) -> Parked {
+  var state = copy @state
+  state.slots.reserve_exact(@written.count_ones())
+  each_bit(@written, cell => state.put(@slot_in(cell)))
+  Parked { state, reachable: @reachable, register_set_at: @register_set_at }
+}
+
+pub fn Frame.unpark(edit self, parked: Parked) {
+  @state.copy_from(parked.state)
+  (@written, @reachable, @register_set_at) = (0, parked.reachable, parked.register_set_at)
+  @state.slots.clear()
+  for slot in parked.state.slots { @put(slot) }
+}
+
+inline fn Frame.slot_in(self, cell: Cell) -> Slot {
+  set_at = if traced == 1 { @cell_set_at[cell] } else { never_set }
+  Slot { offset: i32(lowest_near + cell), set_at, value: @cells[cell] }
+}
+
 // Leaves the state listing all the slots from `top` up that aren't original, and no others.
 pub inline fn Frame.list_changed_slots(edit self, top: i32) {
-  each_bit(replace(edit @written, 0) & ~cells_below(top), cell => {
-    @state.put(Slot {
-      offset: i32(lowest_near + cell),
-      set_at: @cell_set_at[cell],
-      value: @cells[cell],
-    })
-  })
-
+  each_bit(replace(edit @written, 0) & ~cells_below(top), cell => @state.put(@slot_in(cell)))
   if @state.slots.is_empty() { return }
   @state.slots.retain(
     slot => slot.offset >= top and not slot.value.is_original(Place.slot(slot.offset))

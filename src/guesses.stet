@@ -12,8 +12,8 @@ import ./worklist { Worklist }
 
 const guesser_count = 8
 
-// A routine is left for its turn if its calls don't have a bit each, or if it's so long that
-// several walkers with room for it would take much memory.
+// A routine is left for its turn if its calls don't have a bit each, or if it would hold up a
+// round.
 const max_calls = 32
 const max_blocks = 1000
 

@@ -7,6 +7,7 @@ import hint
 import cpu/simd512
 import ./code { Code, Kind, Op, Position }
 import ./effect { CalleeEffects, Effect, Outline }
+import ./entries { Entries }
 import ./frame { Frame, cell_of, cells_below }
 import ./lanes { all_lanes }
 import ./places {
@@ -30,8 +31,7 @@ pub type Walker<traced> {
   // Has the `call_bit` of each call that was reached.
   pub readonly calls_reached: u32 = 0,
 
-  entries: List<Entry<traced>> = [],  // by block
-  walks: Int = 0,
+  entries: Entries<traced> = Entries(),
   due: Worklist<1> = Worklist(),
 
   // What a callee leaves in the caller's places, until they're written.
@@ -42,10 +42,6 @@ pub type Walker<traced> {
   at: Position = 0,
 }
 
-// What may be true where a block starts. It's left over from another routine unless `walk` is this
-// one.
-type Entry<traced> { walk: Int = 0, frame: Frame<traced> = Frame {} }
-
 pub fn Walker.new<traced>() -> Walker<traced> { Walker {} }
 
 pub simd fn Walker.walk(edit self, routine: Code, callees: CalleeEffects) {
@@ -55,22 +51,15 @@ pub simd fn Walker.walk(edit self, routine: Code, callees: CalleeEffects) {
   // The frame is already that of this block's entry.
   var loaded = routine.entry_block
   while @due.next() is some(number) {
-    if number != loaded { @frame.copy_from(@entries[number].frame) }
+    if number != loaded { @entries.load(number, edit @frame) }
     loaded = -1
     block = routine.blocks[number]
     if not @run_block(routine.ops[block.first..block.end], block.first, callees) { continue }
 
     block.each_successor(next => {
-      edit entry = @entries[next]
-      if entry.walk == @walks {
-        @due.add_if(entry.frame.join(@frame), next)
-        if next == loaded { loaded = -1 }
-      } else {
-        entry.walk = @walks
-        entry.frame.copy_from(@frame)
-        @due.add(next)
-        loaded = next
-      }
+      arrival = @entries.arrive(next, @frame)
+      @due.add_if(arrival != :nothing_new, next)
+      if arrival == :first { loaded = next }
     })
   }
 
@@ -85,12 +74,9 @@ inline fn Walker.begin(edit self, routine: Code) {
   @effect.reset()
   @calls_reached = 0
   if traced == 1 { @trace.reset(routine.ops.size) }
-  if @entries.size < routine.blocks.size { @entries.grow_to(routine.blocks.size, Entry {}) }
-
-  @walks += 1
   @frame.reset()
-  @entries[routine.entry_block].walk = @walks
-  @entries[routine.entry_block].frame.reset()
+  @entries.reset(routine.blocks.size)
+  _ = @entries.arrive(routine.entry_block, @frame)
   @due.reset(routine.blocks.size)
   @due.add(routine.entry_block)
 }
