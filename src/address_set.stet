@@ -8,6 +8,9 @@ pub fn AddressSet.new(image_size: Int) -> AddressSet {
   AddressSet { words: List.filled(image_size.ceil_div(64), u64(0)) }
 }
 
+// Each word has the bits for 64 addresses.
+pub fn AddressSet.of_words(take words: List<u64>) -> AddressSet { AddressSet { words } }
+
 pub inline fn AddressSet.has(self, at: Address) -> Bool { @words[at >> 6] & bit_of(at) != 0 }
 
 pub inline fn AddressSet.add(edit self, at: Address) { @words[at >> 6] |= bit_of(at) }
@@ -15,6 +18,18 @@ pub inline fn AddressSet.add(edit self, at: Address) { @words[at >> 6] |= bit_of
 pub inline fn AddressSet.remove(edit self, at: Address) { @words[at >> 6] &= ~bit_of(at) }
 
 inline fn bit_of(at: Address) -> u64 { u64(1) << (at & 63) }
+
+// The highest address below `end` that isn't in the set.
+pub inline fn AddressSet.last_missing_before(self, end: Int) -> Address? {
+  var at = end - 1
+  while at >= 0 {
+    missing = ~@words[at >> 6] <<% (63 - (at & 63))
+    if missing != 0 { return at - missing.leading_zeros() }
+    at = (at & ~63) - 1
+  }
+
+  none
+}
 
 // The addresses, in order.
 pub fn AddressSet.list(self) -> List<u32> {

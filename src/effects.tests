@@ -6,10 +6,11 @@ import ./places { Place }
 import ./random_programs { random_word }
 import ./routines { find_routines }
 import ./state { State }
+import ./whole { flows_of }
 
 // The effect of the routine at address 0.
 fn effect_of(source: Str) -> Effect {
-  routines = find_routines(assemble(source).image(), [0])
+  routines = find_routines(flows_of(assemble(source).image()), [0])
   order = Schedule(routines.calls)
   settled = settle(routines, order, Callers(order))
   settled.table.all[settled.number_of(0)]
@@ -106,7 +107,8 @@ test "the effects are the same whether or not walks are guessed at ahead of thei
     image[rng.below(image.size)] = random_word(edit rng, image.size)
   }
 
-  routines = find_routines(image_of(image), List.filled_by(20, _ => rng.below(image.size)))
+  routines =
+    find_routines(flows_of(image_of(image)), List.filled_by(20, _ => rng.below(image.size)))
   short_rounds = Pace { most: rng.between(1, 6), fewest: 1, width: rng.between(1, 8) }
   expect effects_at(routines, short_rounds) == effects_at(routines, Pace { fewest: 1_000_000 })
 }

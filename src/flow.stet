@@ -4,7 +4,7 @@ import ./address_set { AddressSet }
 import ./processor { Address, Image, Instruction, Opcode, address_after, decode }
 
 // The words that one core takes at a time.
-const stretch_words = 1 << 15
+pub const stretch_words = 1 << 15
 
 // A target may be outside the image, where the code is unknown.
 pub type Flow =
@@ -55,82 +55,14 @@ fn find_forbidden_bits() -> [u32; 256] {
   bits
 }
 
-// `returning` marks each address from which some path reaches a return. Unknown code is taken to
-// return.
-pub type FlowMap { image: read Image, returning: List<Bool> }
+// An image, and what `find_returning` gives for it.
+pub data FlowMap { image: Image, returning: AddressSet }
 
-pub fn FlowMap.new(image: Image, stretch: Int = stretch_words) -> FlowMap {
-  var map = FlowMap { image, returning: List.filled(image.size(), false) }
-  map.returning.parallel_chunks(
-    stretch,
-    (first, edit part) => mark_stretch(image, first, edit part),
-  )
-  map.resolve(map.sweep())
-  map
+pub inline fn can_return(image: Image, returning: AddressSet, from: Address) -> Bool {
+  from >= image.size() or returning.has(from)
 }
 
-pub inline fn FlowMap.can_return(self, from: Address) -> Bool {
-  from >= @returning.size or @returning[from]
-}
-
-// Marks the addresses that reach a return by going only forward, and staying in their stretch.
-fn mark_stretch(image: Image, first: Int, edit returning: [Bool]) {
-  var is_returning = false
-  for index in reverse 0..returning.size {
-    at = first + index
-    if not is_straight(image.word(at)) {
-      is_returning = flow_at(image, at).leads_to_return(to => returning.get(to - first) == true)
-    }
-
-    returning[index] = is_returning
-  }
-}
-
-// An address that may be found to return once its target is.
-type Wait { target: u32, at: u32 }
-
-// Goes backward over all that's unmarked, and returns the jumps, branches and calls that still are.
-fn FlowMap.sweep(edit self) -> List<Wait> {
-  var waits = List<Wait>()
-  for at in reverse 0..@returning.size {
-    if @returning[at] or @try_to_mark(at) { continue }
-    flow_at(@image, at).each_target(to => {
-      if to != at + 1 and not @can_return(to) { waits.push(Wait { target: u32(to), at: u32(at) }) }
-    })
-  }
-
-  waits
-}
-
-// Marks the rest, by going back from each new mark to whatever waits for it.
-fn FlowMap.resolve(edit self, take waits: List<Wait>) {
-  waits.sort_by_int(wait => Int(wait.target))
-  var awaited = AddressSet(@returning.size), pending = waits.map(wait => wait.at)
-  for wait in waits { awaited.add(wait.target) }
-  while pending.pop() is some(last) {
-    for at in reverse 0..=Int(last) {
-      if @returning[at] or not @try_to_mark(at) { break }
-      if not awaited.has(at) { continue }
-      for wait in waits[waits.partition_point(wait => wait.target < at)..] {
-        if wait.target != at { break }
-        pending.push(wait.at)
-      }
-    }
-  }
-}
-
-inline fn FlowMap.try_to_mark(edit self, at: Address) -> Bool {
-  is_returning = if is_straight(@image.word(at)) {
-    @can_return(address_after(at))
-  } else {
-    flow_at(@image, at).leads_to_return(to => @can_return(to))
-  }
-
-  @returning[at] = is_returning
-  is_returning
-}
-
-inline fn Flow.leads_to_return(self, can_return: fn(Address) -> Bool) -> Bool {
+pub inline fn Flow.leads_to_return(self, can_return: fn(Address) -> Bool) -> Bool {
   match self {
     :stops => false
     :returns | :jumps_to_unknown => true
@@ -140,7 +72,7 @@ inline fn Flow.leads_to_return(self, can_return: fn(Address) -> Bool) -> Bool {
   }
 }
 
-inline fn Flow.each_target(self, visit: fn(Address)) {
+pub inline fn Flow.each_target(self, visit: fn(Address)) {
   match self {
     :stops | :returns | :jumps_to_unknown => {}
     :goes(to) => visit(to)
@@ -156,7 +88,7 @@ inline fn Flow.each_target(self, visit: fn(Address)) {
 pub inline fn FlowMap.local_flow(self, at: Address) -> Flow {
   flow = flow_at(@image, at)
   :calls(target, next) = flow else return flow
-  if @can_return(target) { :goes(next) } else { :stops }
+  if can_return(@image, @returning, target) { :goes(next) } else { :stops }
 }
 
 // Returns the listed addresses, and all others in the image that they lead to a call of.

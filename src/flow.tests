@@ -2,12 +2,14 @@ import random
 import /tools/assemble/assembler { assemble, image_of }
 import ./plain/flow as plain
 import ./random_programs { random_word }
+import ./returning { find_returning }
+import ./whole { flows_of }
 
 fn starts_from_zero(source: Str) -> List<u32> {
-  FlowMap(assemble(source).image()).routine_starts([0]).list()
+  flows_of(assemble(source).image()).routine_starts([0]).list()
 }
 
-fn returns_from_zero(source: Str) -> Bool { FlowMap(assemble(source).image()).can_return(0) }
+fn returns_from_zero(source: Str) -> Bool { find_returning(assemble(source).image()).has(0) }
 
 test "a routine that's called is found, even if it isn't listed" {
   expect starts_from_zero("call a; ret; a: beq r0, r1, .skip; call b; .skip: ret; b: ret")
@@ -45,10 +47,13 @@ test "a word is straight only if it's an instruction that goes on to the next" (
 
 test "the routines are the same however the image is divided among cores" (seed: u64) {
   var rng = random.new(seed)
-  size = rng.between(1, 80)
+  size = rng.between(1, 200)
   words = List.filled_by(size, _ => random_word(edit rng, size))
   image = image_of(words)
-  (map, expected) = (FlowMap(image, stretch: rng.between(1, 20)), plain.FlowMap(words))
+  (map, expected) = (
+    FlowMap { returning: find_returning(image, stretch: 64 * rng.between(1, 2)), image },
+    plain.FlowMap(words),
+  )
   for at in 0..size {
     expect map.routine_starts([at]).list() == expected.routine_starts([at]).map(start => u32(start))
   }

@@ -3,9 +3,11 @@ import cli
 import io
 import parallel
 import system
-import ./function_list
+import ./flow { FlowMap }
+import ./function_list { Entry }
 import ./processor
 import ./report { Report }
+import ./returning { find_returning }
 
 // Works out what each routine in a Platen firmware image takes, returns, preserves and destroys.
 data Options {
@@ -41,7 +43,13 @@ fn run(options: Options) -> u8 {
 
   image = processor.read_image(bytes)
   listed = io.reader_or_stdin(options.functions.path()).read_all()
-  found = Report(image, function_list.parse(listed, image.size()))
+  var entries = List<Entry>()
+  (_, returning) = parallel.both_complete(
+    () => entries = function_list.parse(listed, image.size()),
+    () => find_returning(image),
+  )
+
+  found = Report(FlowMap { image, returning }, entries)
   print(found) catch e { return complain(3, "the output is incomplete: {e}") }
   0
 }

@@ -1,8 +1,8 @@
 // Turns an image and its list of functions into the text that's printed, a piece at a time.
 import ./fate { Exit, Fate, StackChange }
+import ./flow { FlowMap }
 import ./function_list { Entry }
 import ./places { Places, named_slots }
-import ./processor { Image }
 import ./signature { Analysis, Reason, Signature }
 import ./trace { Gap }
 import ./writing { add_address, add_column, add_list }
@@ -11,12 +11,12 @@ const signatures_per_piece = 256
 
 pub type Report { analysis: Analysis, entries: List<Entry> }
 
-pub fn Report.new(image: Image, take entries: List<Entry>) -> Report {
-  report_in_order(image, function_list.in_order(entries))
+pub fn Report.new(take flows: FlowMap, take entries: List<Entry>) -> Report {
+  report_in_order(flows, function_list.in_order(entries))
 }
 
-fn report_in_order(image: Image, take entries: List<Entry>) -> Report {
-  Report { analysis: Analysis(image, entries.map(entry => entry.address)), entries }
+fn report_in_order(take flows: FlowMap, take entries: List<Entry>) -> Report {
+  Report { analysis: Analysis(flows, entries.map(entry => entry.address)), entries }
 }
 
 pub fn Report.piece_count(self) -> Int { @analysis.routine_count().ceil_div(signatures_per_piece) }
@@ -219,10 +219,10 @@ inline fn add_gap(edit out: List<u8>, gap: Gap) {
 }
 
 // The text depends on nothing but the Report.
-pub proof fn listing_order_is_ignored(image: Image, first: List<Entry>, second: List<Entry>) {
+pub proof fn listing_order_is_ignored(flows: FlowMap, first: List<Entry>, second: List<Entry>) {
   require is_permutation(first, second)
 
-  claim identical(Report(image, first), Report(image, second))
+  claim identical(Report(flows, first), Report(flows, second))
 
   function_list.order_is_forgotten(first, second)
 }

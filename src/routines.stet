@@ -78,9 +78,9 @@ inline fn Batch.code(self, body: Body) -> Code {
   }
 }
 
-// Returns the listed routines and all that they call.
-pub fn find_routines(image: Image, listed: [Address]) -> Routines {
-  flows = FlowMap(image)
+// Returns the listed routines and all that they call. The image isn't needed afterward.
+pub fn find_routines(take flows: FlowMap, listed: [Address]) -> Routines {
+  image = flows.image
   starts = Numbering(flows.routine_starts(listed))
   addresses = starts.set.list()
   parts = parallel.filled_by(addresses.size.ceil_div(batch_size), batch => {

@@ -1,8 +1,9 @@
 import /tools/assemble/assembler { assemble }
 import ./code { entry_position }
+import ./whole { flows_of }
 
 fn routines_of(source: Str, listed: [Address] = [0]) -> Routines {
-  find_routines(assemble(source).image(), listed)
+  find_routines(flows_of(assemble(source).image()), listed)
 }
 
 fn Routines.ops_of(self, id: Int, block: Int) -> List<Op> {

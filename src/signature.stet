@@ -5,9 +5,10 @@ import ./arguments { Arguments }
 import ./code { address_at }
 import ./effects
 import ./fate { Exit, Fate }
+import ./flow { FlowMap }
 import ./journal { Journal }
 import ./places { Mask, Places }
-import ./processor { Address, Image }
+import ./processor { Address }
 import ./results { Use }
 import ./routines { find_routines }
 import ./rows { Rows }
@@ -50,19 +51,17 @@ pub type Analysis {
   uses: Journal<Use>,
 }
 
-pub fn Analysis.new(image: Image, listed: [Address]) -> Analysis {
-  found = find_routines(image, listed)
-  ((callers, schedule), (callers_first, has_caller)) = parallel.both_complete(
-    () => {
-      callees_first = Schedule(found.calls)
-      (Callers(callees_first), callees_first)
-    },
-    () => (Ranking.callers_first(found.calls), find_called(found.calls)),
-  )
-
+pub fn Analysis.new(take flows: FlowMap, listed: [Address]) -> Analysis {
+  found = find_routines(flows, listed)
+  schedule = Schedule(found.calls)
+  callers = Callers(schedule)
   summaries = summarize(found, effects.settle(found, schedule, callers))
   (addresses, calls) = found.into_addresses_and_calls()
-  needed = arguments.settle(schedule, callers, summaries)
+  (needed, (callers_first, has_caller)) = parallel.both_complete(
+    () => arguments.settle(schedule, callers, summaries),
+    () => (Ranking.callers_first(calls), find_called(calls)),
+  )
+
   uses = results.settle(calls, callers_first, addresses, needed.needs, summaries)
   Analysis { addresses, calls, has_caller, summaries, arguments: needed, uses }
 }

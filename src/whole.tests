@@ -1,19 +1,23 @@
 // Gives tests all of a report, or all of its signatures, at once.
+import ./flow { FlowMap }
 import ./function_list { Entry }
 import ./places { Place, Places, each_place, register_bits }
 import ./processor { Address, Image }
 import ./report { Report }
+import ./returning { find_returning }
 import ./signature { Analysis, Signature }
 
+pub fn flows_of(image: Image) -> FlowMap { FlowMap { returning: find_returning(image), image } }
+
 pub fn report_text(image: Image, entries: [Entry]) -> Text {
-  found = Report(image, entries)
+  found = Report(flows_of(image), entries)
   var out = List<u8>()
   for piece in 0..found.piece_count() { found.add_piece(piece, edit out) }
   out.into_text() else panic("a report is UTF-8")
 }
 
 pub fn find_signatures(image: Image, listed: [Address]) -> List<Signature> {
-  analysis = Analysis(image, listed)
+  analysis = Analysis(flows_of(image), listed)
   List.filled_by(analysis.routine_count(), id => {
     var found = Signature()
     analysis.describe(id, edit found)
