@@ -5,6 +5,7 @@ import ./places { Mask, Places, register_bits }
 import ./places_table { PlacesTable }
 import ./schedule { Callers, Schedule }
 import ./summary { Summaries }
+import ./worklist { Lookahead }
 
 // These places are needed only because they're passed to the call with this number.
 pub data Passing { places: Mask, at: Position, call: u32 }
@@ -13,54 +14,65 @@ pub data Passing { places: Mask, at: Position, call: u32 }
 pub data Arguments {
   // The places that a routine needs whatever its caller does afterward. A value that it only copies
   // isn't among them, since each caller follows the copy for itself.
-  needs: PlacesTable,
+  needs: PlacesTable<1>,
   passings: Journal<Passing>,
 }
 
 pub simd fn settle(schedule: Schedule, callers: Callers, summaries: Summaries) -> Arguments {
-  count = schedule.ranking.order.size
+  ranking = schedule.ranking
   var search = Search {
-    needs: PlacesTable(count),
-    certain: PlacesTable(count),
-    passings: Journal(count),
+    table: PlacesTable(ranking.order.size),
+    passings: Journal(ranking.order.size),
   }
 
-  for id, rank in schedule.ranking.rank {
+  for id, rank in ranking.rank {
     own = summaries.of(id)
     search.set(rank, own.certain | own.possible, own.certain)
   }
 
-  schedule.ranking.settle_with_prefetch(
-    ids => {
-      for id in ids { summaries.prefetch(id) }
-      for id in ids {
-        for index in [0, 4, 8] { summaries.handoffs_of(id).prefetch(index) }
-      }
-    },
-    (rank, edit work) => {
-      if search.visit(rank, schedule, summaries) {
-        callers.each_call_of(rank, (caller, _) => work.add(caller))
-      }
-    },
-  )
+  var lookahead = Lookahead()
+  ranking.settle((rank, edit work) => {
+    lookahead.advance(rank, work, ranks => search.prefetch(ranks, schedule, summaries))
+    if search.visit(rank, schedule, summaries) {
+      callers.each_call_of(rank, (caller, _) => work.add(caller))
+    }
+  })
 
-  Arguments { needs: search.needs.gathered(schedule.ranking.rank), passings: take search.passings }
+  search.passings.renumber(ranking.rank)
+  Arguments { needs: search.table.gathered(ranking.rank, needed), passings: take search.passings }
 }
 
-// The tables are by rank. A slot that only a pointer may read is needed but isn't certain, as a
-// caller may have a save there, and not an argument.
-type Search { needs: PlacesTable, certain: PlacesTable, passings: Journal<Passing> }
+// Both are by rank.
+type Search { table: PlacesTable<2>, passings: Journal<Passing> }
+
+// The table's columns. A slot that only a pointer may read is needed but isn't certain, as a caller
+// may have a save there, and not an argument.
+const needed = 0
+const certainly_needed = 1
 
 inline fn Search.set(edit self, rank: Int, needs: Mask, certain: Mask) {
-  @needs.set(rank, Places { mask: needs })
-  @certain.set(rank, Places { mask: certain })
+  @table.set(rank, needed, Places { mask: needs })
+  @table.set(rank, certainly_needed, Places { mask: certain })
+}
+
+inline fn Search.prefetch(self, ranks: [u32], schedule: Schedule, summaries: Summaries) {
+  for rank in ranks { summaries.prefetch(schedule.ranking.order[rank]) }
+  for rank in ranks {
+    for callee in schedule.callees_of(rank) { @table.prefetch(callee) }
+  }
+
+  for rank in ranks {
+    for index in [0, 4, 8] {
+      summaries.handoffs_of(schedule.ranking.order[rank]).prefetch(index)
+    }
+  }
 }
 
 // Returns whether the routine's needs grew.
 inline fn Search.visit(edit self, rank: Int, schedule: Schedule, summaries: Summaries) -> Bool {
   id = schedule.ranking.order[rank]
   own = summaries.of(id)
-  before = (@needs.get(rank).mask, @certain.get(rank).mask)
+  before = (@table.get(rank, needed).mask, @table.get(rank, certainly_needed).mask)
   var needs = before.0, certain = before.1
   if own.handed_off & ~certain == 0 { return false }
 
@@ -68,13 +80,15 @@ inline fn Search.visit(edit self, rank: Int, schedule: Schedule, summaries: Summ
   for handoff in summaries.handoffs_of(id) {
     callee = callees[handoff.call]
     input = u64(1) << Int(handoff.input)
-    if (@needs.get(callee).mask & input == 0) | (handoff.sources & ~certain == 0) { continue }
+    if (@table.get(callee, needed).mask & input == 0) | (handoff.sources & ~certain == 0) {
+      continue
+    }
 
     // A register isn't stored without a purpose, so one that isn't a save is certainly an argument.
-    is_certain = @certain.get(callee).mask & input != 0
+    is_certain = @table.get(callee, certainly_needed).mask & input != 0
     places = if is_certain { handoff.sources } else { handoff.sources & own.not_saves }
     if places & ~needs != 0 {
-      @passings.add(id, Passing { places: places & ~needs, at: handoff.at, call: handoff.call })
+      @passings.add(rank, Passing { places: places & ~needs, at: handoff.at, call: handoff.call })
     }
 
     needs |= places

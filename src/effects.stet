@@ -142,6 +142,11 @@ inline fn Settler.visit_own(edit self, rank: Int, work: Worklist<2>) -> Bool {
 }
 
 inline fn Settler.visit_shared(edit self, rank: Int) -> Bool {
+  // In a dense sweep, this routine's turn is coming soon.
+  for callee in @progress.callees_of(min(rank + 8, @progress.numbers.size - 1)) {
+    @progress.numbers.prefetch(callee)
+  }
+
   before = @progress.numbers[rank]
   callees = @progress.callees_of(rank)
   key = Key.of(

@@ -18,6 +18,11 @@ pub inline fn Journal.add<T>(edit self, id: Int, take finding: T) {
   @last[id] = u32(@entries.size - 1)
 }
 
+// Gives each routine a new number. `numbers` has the old ones, in the new order.
+pub fn Journal.renumber<T>(edit self, numbers: [u32]) {
+  @last = numbers.map(number => @last[number])
+}
+
 // Visits a routine's findings, from the latest back.
 pub inline fn Journal.each<T>(self, id: Int, visit: fn(T)) {
   var index = @last[id]

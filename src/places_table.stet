@@ -1,38 +1,46 @@
-// A set of Places for each routine, in four bytes where possible. The passes look these up at
+// Sets of Places for each routine, in four bytes where possible. The passes look these up at
 // random, and a table that fits in the processor's cache is many times quicker.
+import hint
 import ./places { Places, sp_bit }
 
-// `near` has the low half of each mask. Its bit for sp says that the whole set is in `wide`.
-pub type PlacesTable { near: List<u32>, wide: Map<Int, Places> = Map() }
+// Each routine has `n` sets, side by side. `near` has the low half of each one's mask, and its bit
+// for sp says that the whole set is in `wide`.
+pub type PlacesTable<n> { near: List<[u32; n]>, wide: Map<(Int, Int), Places> = Map() }
 
-pub fn PlacesTable.new(count: Int) -> PlacesTable {
-  PlacesTable { near: List.filled(count, u32(0)) }
+pub fn PlacesTable.new<n>(count: Int) -> PlacesTable<n> {
+  PlacesTable { near: List.filled(count, [u32(0); n]) }
 }
 
-pub inline fn PlacesTable.get(self, index: Int) -> Places {
-  mask = u64(@near[index])
-  if mask & sp_bit == 0 { Places { mask } } else { @get_wide(index) }
+pub inline fn PlacesTable.get(self, routine: Int, column: Int = 0) -> Places {
+  mask = u64(@near[routine][column])
+  if mask & sp_bit == 0 { Places { mask } } else { @get_wide(routine, column) }
 }
 
-fn PlacesTable.get_wide(self, index: Int) -> Places { @wide[index] }
+fn PlacesTable.get_wide(self, routine: Int, column: Int) -> Places {
+  hint.no_inline()
+  @wide[(routine, column)]
+}
 
 // The places don't include sp.
-pub inline fn PlacesTable.set(edit self, index: Int, places: Places) {
+pub inline fn PlacesTable.set(edit self, routine: Int, column: Int, places: Places) {
   if (places.mask >> 32) | places.pushed == 0 {
-    @near[index] = u32(places.mask)
+    @near[routine][column] = u32(places.mask)
   } else {
-    @set_wide(index, places)
+    @set_wide(routine, column, places)
   }
 }
 
-fn PlacesTable.set_wide(edit self, index: Int, places: Places) {
-  @near[index] = u32(sp_bit)
-  @wide[index] = places
+fn PlacesTable.set_wide(edit self, routine: Int, column: Int, places: Places) {
+  hint.no_inline()
+  @near[routine][column] = u32(sp_bit)
+  @wide[(routine, column)] = places
 }
 
-// The same sets, in another order.
-pub fn PlacesTable.gathered(self, indexes: [u32]) -> PlacesTable {
-  var table = PlacesTable(indexes.size)
-  for to, from in indexes { table.set(to, @get(from)) }
+pub inline fn PlacesTable.prefetch(self, routine: Int) { @near.prefetch(routine) }
+
+// One column's sets, in another order.
+pub fn PlacesTable.gathered(self, routines: [u32], column: Int) -> PlacesTable<1> {
+  var table = PlacesTable<1>(routines.size)
+  for to, from in routines { table.set(to, 0, @get(from, column)) }
   table
 }

@@ -32,6 +32,7 @@ pub simd fn Report.add_piece(self, piece: Int, edit out: List<u8>) {
   var next = @entries.partition_point(entry => entry.address < @analysis.address_of(first_id))
   for id in first_id..end_id {
     @analysis.describe(id, edit found)
+    if @entries.get(next + 8) is some(later) { later.name.bytes.prefetch(0) }
     first = next
     while next < @entries.size and @entries[next].address == found.address { next += 1 }
 

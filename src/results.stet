@@ -9,7 +9,7 @@ import ./plan { Call, SlotOutput, Step }
 import ./processor { sp }
 import ./schedule { Ranking }
 import ./summary { Summaries }
-import ./worklist { Worklist }
+import ./worklist { Lookahead, Worklist }
 
 // `at` is the address of the first call after which the values that a routine puts in these places
 // were found to be used.
@@ -20,46 +20,31 @@ pub simd fn settle(
   calls: Graph,
   ranking: Ranking,
   addresses: [u32],
-  needs: PlacesTable,
+  needs: PlacesTable<1>,
   summaries: Summaries,
 ) -> Journal<Use> {
   count = addresses.size
-  var search = Search {
-    rank: ranking.rank,
-    needs,
-    demands: PlacesTable(count),
-    uses: Journal(count),
-  }
+  var search = Search { calls, ranking, summaries, table: PlacesTable(count), uses: Journal(count) }
+  for id in 0..count { search.table.set(id, needed, needs.get(id)) }
 
-  ranking.settle_with_prefetch(
-    ids => {
-      for id in ids { summaries.prefetch(id) }
-      for id in ids { calls.successors(id).prefetch(0) }
-      for id in ids { prefetch_lines(summaries.plan_of(id)) }
-    },
-    (rank, edit work) => {
-      id = ranking.order[rank]
-      callees = calls.successors(id)
-      if callees.is_empty() { return }
-      search.entry = addresses[id]
-      search.visit(id, summaries.plan_of(id), callees, edit work)
-    },
-  )
+  var lookahead = Lookahead()
+  ranking.settle((rank, edit work) => {
+    lookahead.advance(rank, work, ranks => search.prefetch(ranks))
+    id = ranking.order[rank]
+    callees = calls.successors(id)
+    if callees.is_empty() { return }
+    search.entry = addresses[id]
+    search.visit(id, summaries.plan_of(id), callees, edit work)
+  })
 
   take search.uses
 }
 
-// A step takes 24 bytes.
-inline fn prefetch_lines(steps: [Step]) {
-  for index in 0..min(steps.size, 64) by 2 { steps.prefetch(index) }
-}
-
 type Search {
-  rank: [u32],
-  needs: read PlacesTable,
-
-  // The places that callers use after each routine returns, whether or not it changes them.
-  demands: PlacesTable,
+  calls: read Graph,
+  ranking: read Ranking,
+  summaries: read Summaries,
+  table: PlacesTable<2>,
   uses: Journal<Use>,
 
   // The rest is about the routine that's being visited.
@@ -68,6 +53,27 @@ type Search {
   blocks: List<Block> = [],
   live: PlaceSet = PlaceSet(),
   outputs: Outputs = Outputs {},
+}
+
+// The table's columns: what a routine needs, and the places that callers use after it returns,
+// whether or not it changes them.
+const needed = 0
+const demanded = 1
+
+inline fn Search.prefetch(self, ranks: [u32]) {
+  order = @ranking.order
+  for rank in ranks { @summaries.prefetch(order[rank]) }
+  for rank in ranks { @calls.successors(order[rank]).prefetch(0) }
+  for rank in ranks {
+    for callee in @calls.successors(order[rank]) {
+      @table.prefetch(callee)
+      @ranking.rank.prefetch(callee)
+    }
+
+    // A cache line holds two steps at the least.
+    steps = @summaries.plan_of(order[rank])
+    for index in 0..min(steps.size, 64) by 2 { steps.prefetch(index) }
+  }
 }
 
 type Block { first_step: Int = 1, live_after: PlaceSet = PlaceSet() }
@@ -101,9 +107,9 @@ inline fn Search.visit(edit self, id: Int, steps: [Step], callees: [u32], edit w
           if is_last { break }
         }
         :leave => {
-          demanded = @demands.get(id)
-          @live.add_inputs(demanded.mask, 0)
-          Places { pushed: demanded.pushed }.each_slot(offset => @live.add_slot(offset))
+          places = @table.get(id, demanded)
+          @live.add_inputs(places.mask, 0)
+          Places { pushed: places.pushed }.each_slot(offset => @live.add_slot(offset))
         }
         :stop => break
         :load_far(to, offset) => if @live.remove_register(to) or to == sp { @live.add_slot(offset) }
@@ -147,11 +153,11 @@ fn Search.note_slot_output(edit self, output: SlotOutput) {
 inline fn Search.call_back(edit self, call: Call, callee: Int, edit work: Worklist<2>) {
   outputs = replace(edit @outputs, Outputs {})
   registers = @live.mask & register_bits
-  before = @demands.get(callee)
+  before = @table.get(callee, demanded)
   new = outputs.slots.union(Places { mask: registers }).without(before)
   if not new.is_empty() {
-    @demands.set(callee, before.union(new))
-    work.add(@rank[callee])
+    @table.set(callee, demanded, before.union(new))
+    work.add(@ranking.rank[callee])
     places = new.intersection(outputs.altered_slots.union(Places { mask: call.altered }))
     if not places.is_empty() {
       @uses.add(callee, Use { places, at: address_at(call.at, @entry) })
@@ -159,6 +165,6 @@ inline fn Search.call_back(edit self, call: Call, callee: Int, edit work: Workli
   }
 
   @live.mask &= ~register_bits
-  inputs = @needs.get(callee).mask | (registers & u64(call.kept)) | outputs.sources
+  inputs = @table.get(callee, needed).mask | (registers & u64(call.kept)) | outputs.sources
   @live.add_inputs(inputs, call.top.map(top => Int(top)))
 }

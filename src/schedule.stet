@@ -36,32 +36,6 @@ pub inline fn Ranking.settle(self, visit: fn(Int, edit Worklist<2>)) {
   }
 }
 
-// The same, for visits that are quicker than a read from memory. `prefetch` is given the ids of the
-// next few due routines, so that it can start their reads together.
-pub inline fn Ranking.settle_with_prefetch(
-  self,
-  prefetch: fn([u32]),
-  visit: fn(Int, edit Worklist<2>),
-) {
-  var ids = [u32(0); 16], first = 0, last = -1
-  @settle((rank, edit work) => {
-    if not first <= rank <= last {
-      // The later groups are far off if this one is large.
-      end = if work.group_size() > ids.size { work.group_end() } else { @order.size }
-      (first, last, ids[0]) = (rank, rank, @order[rank])
-      var count = 1
-      while count < ids.size and work.first_due(last + 1, end) is some(next) {
-        (last, ids[count]) = (next, @order[next])
-        count += 1
-      }
-
-      if count > 1 { prefetch(ids[..count]) }
-    }
-
-    visit(rank, edit work)
-  })
-}
-
 // A ranking with callees first, and the calls renumbered by it so that a sweep reads them in order.
 pub type Schedule { pub readonly ranking: Ranking, callees: Edges }
 

@@ -80,6 +80,9 @@ fn find_called(calls: Graph) -> List<Bool> {
 pub fn Analysis.prefetch(self, first: Int, end: Int) {
   @arguments.passings.prefetch(first, end)
   @uses.prefetch(first, end)
+  for callee in @calls.targets[@calls.first_edge(first)..@calls.first_edge(end)] {
+    @addresses.prefetch(callee)
+  }
 }
 
 pub fn Analysis.routine_count(self) -> Int { @addresses.size }
@@ -88,6 +91,7 @@ pub fn Analysis.address_of(self, id: Int) -> Address { @addresses[id] }
 
 // Replaces all that's in `found`, whose lists are used again.
 pub simd fn Analysis.describe(self, id: Int, edit found: Signature) {
+  @summaries.prefetch_notes(min(id + 1, @addresses.size - 1))
   (own, entry, needed) = (@summaries.of(id), @addresses[id], @arguments.needs.get(id).mask)
   found.clear()
   (found.address, found.exit, found.has_caller) = (entry, own.exit, @has_caller[id])

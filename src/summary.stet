@@ -88,6 +88,11 @@ pub inline fn Summaries.notes_of(self, id: Int) -> [Note] {
   @batches[id / batch_size].notes[span.first..span.end]
 }
 
+pub inline fn Summaries.prefetch_notes(self, id: Int) {
+  notes = @notes_of(id)
+  for index in 0..8 { notes.prefetch(min(2 * index, notes.size)) }
+}
+
 pub inline fn Summaries.handoffs_of(self, id: Int) -> [Handoff] {
   span = @of(id).handoffs
   @batches[id / batch_size].handoffs[span.first..span.end]

@@ -6,6 +6,7 @@
 pub type Worklist<levels> {
   due: List<u64> = [],
   busy: List<u64> = [],  // has a bit for each word of `due` that isn't 0
+  count: Int = 0,
   first: Int = 0,
   end: Int = 0,
   cursor: Int = 0,
@@ -20,6 +21,7 @@ pub inline fn Worklist.reset(edit self, count: Int) { @fill(count, 0) }
 pub inline fn Worklist.reset_to_all(edit self, count: Int) { @fill(count, u64.max_value()) }
 
 inline fn Worklist.fill(edit self, count: Int, word: u64) {
+  @count = count
   @due.clear()
   for _ in 0..=count >> 6 { @due.push(word) }
   if levels == 2 { @busy = List.filled((count >> 12) + 2, word) }
@@ -92,4 +94,26 @@ inline fn first_bit_from(words: [u64], from: Int, last: Int) -> Int {
   }
 
   64 * index + word.trailing_zeros()
+}
+
+// Looks at the next few due positions, for a pass whose visits are quicker than a read from memory.
+// It can then start their reads together.
+pub type Lookahead { positions: [u32; 16] = [0; 16], first: Int = 0, last: Int = -1 }
+
+pub fn Lookahead.new() -> Lookahead { Lookahead {} }
+
+// Called as each position's turn comes. `prefetch` isn't called if it has been given that one.
+pub inline fn Lookahead.advance(edit self, position: Int, work: Worklist<2>, prefetch: fn([u32])) {
+  if @first <= position <= @last { return }
+
+  // The later groups are far off if this one is large.
+  end = if work.group_size() > @positions.size { work.end } else { work.count }
+  (@first, @last, @positions[0]) = (position, position, u32(position))
+  var count = 1
+  while count < @positions.size and work.first_due(@last + 1, end) is some(next) {
+    (@last, @positions[count]) = (next, u32(next))
+    count += 1
+  }
+
+  prefetch(@positions[..count])
 }

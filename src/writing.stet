@@ -9,8 +9,11 @@ const spaces: u64 = 0x2020_2020_2020_2020
 
 // Adds the byte `before`, and then the address, as in 0x0001f.
 pub inline fn add_address(edit out: List<u8>, address: u32, before: u8 = ' ') {
-  out.put_le64(u64(before) | 0x78_3000 | ((hex_digits(address) >> 24) << 24))
+  add_word(edit out, u64(before) | 0x78_3000 | ((hex_digits(address) >> 24) << 24))
 }
+
+// This is inlined, which `put_le64` isn't.
+inline fn add_word(edit out: List<u8>, word: u64) { out.extend(word.le_bytes()) }
 
 // The eight digits of a number, with the first in the lowest byte.
 inline fn hex_digits(number: u32) -> u64 {
@@ -56,8 +59,8 @@ pub inline fn add_column(edit out: List<u8>, places: Places) {
   })
 
   end = max(out.size + 1, start + places_width + 2)
-  out.put_le64(spaces)
-  out.put_le64(spaces)
+  add_word(edit out, spaces)
+  add_word(edit out, spaces)
   out.truncate(end)
 }
 
@@ -72,7 +75,7 @@ fn short(text: Str) -> Short {
 
 inline fn add_short(edit out: List<u8>, text: Short) {
   end = out.size + text.size
-  out.put_le64(text.bytes)
+  add_word(edit out, text.bytes)
   out.truncate(end)
 }
 
