@@ -38,9 +38,9 @@ pub inline fn Effect.copy_from(edit self, other: Effect) {
 // Returns whether the effect grew.
 pub inline fn Effect.add_exit(edit self, state: State) -> Bool {
   // The exit allows for what this return leaves in each register, and for all the earlier ones.
-  tested claim @returns
+  claim @returns
     and every number in 0..16 { @exit.registers[number].covers(state.registers[number]) }
-  tested claim if old @returns {
+  claim if old @returns {
     every number in 0..16 {
       @exit.registers[number].covers((old @exit.registers)[number])
     }

@@ -96,7 +96,7 @@ pub inline fn Frame.store_through_pointer(edit self) -> Mask {
 // Takes in another path to the same point. Returns whether that adds to what may be true there.
 pub inline fn Frame.join(edit self, other: Frame<traced>) -> Bool {
   // What either path does to a register is never forgotten.
-  tested claim every number in 0..16 {
+  claim every number in 0..16 {
     @state.registers[number].covers((old @state.registers)[number])
       and @state.registers[number].covers(other.state.registers[number])
   }

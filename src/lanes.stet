@@ -7,17 +7,29 @@ type Row = [u64; 8]
 
 pub const all_lanes = u64.max_value()
 
+spec fn is_among(lane: Int, among: u64) -> Bool { among & (u64(1) << lane) != 0 }
+
 inline fn load<n>(values: [Value; n], row: Int) -> Row {
+  claim every k in 0..8 { result[k] == values[8 * row + k].origins() }
+
   var loaded = [u64(0); 8]
   for k in 0..8 { loaded[k] = values[8 * row + k].origins() }
   loaded
 }
 
 inline fn store<n>(edit values: [Value; n], row: Int, origins: Row) {
+  claim every lane in 0..n {
+    values[lane] == if lane / 8 == row { Value(origins[lane % 8]) } else { (old values)[lane] }
+  }
+
   for k in 0..8 { values[8 * row + k] = Value(origins[k]) }
 }
 
 inline fn only(origins: Row, row: Int, among: u64) -> Row {
+  claim every k in 0..8 {
+    result[k] == if is_among(8 * row + k, among) { origins[k] } else { 0 }
+  }
+
   var kept = [u64(0); 8]
   for k in 0..8 {
     kept[k] = if among & (u64(1) << (8 * row + k)) != 0 { origins[k] } else { 0 }
@@ -27,6 +39,8 @@ inline fn only(origins: Row, row: Int, among: u64) -> Row {
 }
 
 inline fn union(origins: Row) -> u64 {
+  claim every k in 0..8 { origins[k] & ~result == 0 }
+
   var all: u64 = 0
   for k in 0..8 { all |= origins[k] }
   all
@@ -72,8 +86,18 @@ pub inline fn doubt<n>(edit values: [Value; n], rows: Int) {
 
 // Whether any value clashes with the one in the same place.
 pub inline fn have_clash<n>(first: [Value; n], second: [Value; n], among: u64) -> Bool {
+  claim result or every lane in 0..n / 8 * 8 {
+    not (is_among(lane, among) and first[lane].clashes_with(second[lane]))
+  }
+
   var all = [u64(0); 8]
   for row in 0..n / 8 {
+    invariant every lane in 0..8 * row {
+      if is_among(lane, among) and first[lane].clashes_with(second[lane]) {
+        all[lane % 8] & ~doubt_bit != 0
+      }
+    }
+
     (mine, theirs) = (load(first, row), load(second, row))
     var differences = [u64(0); 8]
     for k in 0..8 {
@@ -89,8 +113,21 @@ pub inline fn have_clash<n>(first: [Value; n], second: [Value; n], among: u64) -
 
 // Joins values that don't clash, and returns whether any grew.
 pub inline fn absorb<n>(edit values: [Value; n], others: [Value; n], among: u64) -> Bool {
+  claim every lane in 0..n / 8 * 8 {
+    if is_among(lane, among) { values[lane] == (old values)[lane] | others[lane] }
+  }
+
   var added = [u64(0); 8]
   for row in 0..n / 8 {
+    invariant every lane in 0..n {
+      values[lane]
+        == if lane < 8 * row and is_among(lane, among) {
+          (old values)[lane] | others[lane]
+        } else {
+          (old values)[lane]
+        }
+    }
+
     var mine = load(values, row)
     theirs = only(load(others, row), row, among)
     for k in 0..8 {

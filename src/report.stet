@@ -223,7 +223,9 @@ inline fn add_gap(edit out: List<u8>, gap: Gap) {
 pub proof fn listing_order_is_ignored(flows: FlowMap, first: List<Entry>, second: List<Entry>) {
   require is_permutation(first, second)
 
-  claim identical(Report(flows, first), Report(flows, second))
+  claim if Report(flows, first) returns one and Report(flows, second) returns other {
+    identical(one, other)
+  }
 
   function_list.order_is_forgotten(first, second)
 }

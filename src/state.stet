@@ -108,8 +108,8 @@ pub inline fn State.store_through_pointer(edit self) -> Mask {
 
 // Joins two values, and exposes any stack address that's lost by it.
 pub inline fn State.merge(edit self, first: Value, second: Value) -> Value {
-  tested claim result.covers(first) and result.covers(second)
-  tested claim @registers == old @registers
+  claim result.covers(first) and result.covers(second)
+  claim @registers == old @registers
 
   if first.clashes_with(second) {
     if first.is_address() { @expose(first.offset()) }
@@ -122,7 +122,7 @@ pub inline fn State.merge(edit self, first: Value, second: Value) -> Value {
 // Takes in another path to the same point. Returns whether that adds to what may be true there.
 pub inline fn State.join(edit self, other: State) -> Bool {
   // What either path does to a register is never forgotten.
-  tested claim every number in 0..16 {
+  claim every number in 0..16 {
     @registers[number].covers((old @registers)[number])
       and @registers[number].covers(other.registers[number])
   }
@@ -145,6 +145,11 @@ pub inline fn State.join(edit self, other: State) -> Bool {
 }
 
 fn State.merge_registers(edit self, other: State) -> Bool {
+  claim every number in 0..16 {
+    @registers[number].covers((old @registers)[number])
+      and @registers[number].covers(other.registers[number])
+  }
+
   before = @exposed
   var has_grown = false
   for number in 0..16 {
@@ -158,7 +163,7 @@ fn State.merge_registers(edit self, other: State) -> Bool {
 }
 
 fn State.join_slots(edit self, other: State) -> Bool {
-  tested claim @registers == old @registers
+  claim @registers == old @registers
 
   before = (@exposed, @slots.size)
   var has_grown = false, next = 0, at = 0

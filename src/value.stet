@@ -80,8 +80,8 @@ pub inline fn Value.clashes_with(self, other: Value) -> Bool {
 // The word where two paths meet. A stack address survives only if both paths agree on it.
 pub inline fn Value.join(self, other: Value) -> Value {
   // No source is made up, and nothing is forgotten about either path.
-  tested claim result.sources() == @sources() | other.sources()
-  tested claim result.covers(self) and result.covers(other)
+  claim result.sources() == @sources() | other.sources()
+  claim result.covers(self) and result.covers(other)
 
   origins = @origins() | other.origins()
   if not @clashes_with(other) { return Value(origins) }
