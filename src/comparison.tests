@@ -3,7 +3,8 @@
 import random
 import /tools/assemble/assembler { assemble, image_of }
 import /tools/generate/firmware { varied_routines, web_of_calls }
-import ./function_list { Entry }
+import ./function_list { BadLine, Entry }
+import ./plain/function_list as plain_list
 import ./plain/report as plain
 import ./processor { Opcode, decode }
 import ./random_programs { Style, random_routines, random_word }
@@ -82,4 +83,34 @@ test "routines with more blocks than get whole frames" (seed: u64) {
   var rng = random.new(seed)
   blocks = List.filled_by(rng.between(1010, 1024), n => "blt r6, r7, .pad{n}; .pad{n}:;").join("")
   compare_source(random_routines(seed, :wild).join("").replace("f0:;", "f0:; {blocks}"))
+}
+
+test "lists of functions, good and bad" (seed: u64) {
+  pieces: List<Text> = [
+    "\n1",
+    "\r\n0x2",
+    "\n",
+    "\r",
+    " ",
+    " ",
+    "\t",
+    "#",
+    "a",
+    "~",
+    "é",
+    "\u{7f}",
+    "\u{202e}",
+    "\u{feff}",
+  ]
+  var rng = random.new(seed), text = copy "0 ".bytes
+  for _ in 0..rng.below(12) { text.extend(pieces[rng.below(pieces.size)]) }
+  if rng.below(4) == 0 { text[rng.below(text.size)] = u8(rng.below(256)) }
+
+  expected = plain_list.parse(text, 32) catch bad {
+    expect function_list.parse(text, 32) fails BadLine { number, problem }
+      and (number, problem) == (bad.number, bad.problem)
+    return
+  }
+
+  expect function_list.parse(text, 32) == expected
 }

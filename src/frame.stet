@@ -9,7 +9,7 @@ import ./state { Slot, State, entry_registers, never_set, not_exposed }
 import ./value { Value, computed }
 
 const cell_count = 32
-pub const cells_end = lowest_near + cell_count
+const cells_end = lowest_near + cell_count
 
 pub type Cell = Int where 0 <= it < cell_count
 

@@ -25,6 +25,12 @@ fn check(name: Str, source: Str, count: Int, lines: [Str]) {
   start = Clock.monotonic()
   text = exec.output("{program} rom list", timeout: 60s, max_output_bytes: 1 << 30)
   Console.print("{name}: {assembled.words.size} words in {Clock.monotonic() - start}")
+  one_core = exec.Start { settings: [exec.EnvVar { name: "STET_CORES", value: "1" }] }
+  alone = exec.output("{program} rom list", one_core, timeout: 60s, max_output_bytes: 1 << 30)
+  if alone != text {
+    fail error.other("{name}: the report is different on one core")
+  }
+
   for line in lines {
     if text.count(line) != count { fail error.other("{name}: {text.count(line)} times: {line}") }
   }

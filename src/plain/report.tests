@@ -1,5 +1,5 @@
 // This folder has the program as it was before it was tuned. It's the plain version that tests
-// compare the fast one with, so it shares only the decoder and the list's parser with it.
+// compare the fast one with, so it shares only the decoder and some types with it.
 import ./arguments { Reason }
 import /src/function_list { Entry }
 import ./places { Place, named_slots }
