@@ -56,18 +56,36 @@ a bitwise or. Three passes over the call graph each run until nothing changes:
 | src/arguments.stet | callees first | which entry values are really used, and not just saved |
 | src/results.stet | callers first | which of the values left behind are used |
 
-A full ROM of 80,000 routines that all call each other takes about 3 seconds and 260 MB. Code that
-several routines jump into is studied once for each, and a routine costs its length times the stack
-words that it writes. So a contrived image, such as one routine with 100,000 pushes and branches, can
-take more time or memory than you have.
+Before them, src/routines.stet translates each routine into four-byte operations, and routines that
+differ only in their addresses share one copy. The supporting addresses depend on the order in which
+effects settle, so that order is fixed. Other cores walk routines ahead of their turn, and a result is
+used only if what it was made from still holds (src/guesses.stet). The later passes read a short
+summary of each routine (src/summary.stet), and the report is written a piece at a time.
+
+## Speed
+tools/generate makes two kinds of image that nearly fill the ROM:
+
+    stet build tools/generate/main.stet -o tmp/generate
+    tmp/generate varied --seed 1 tmp/big.rom tmp/big.txt
+
+| Kind | Routines | Time on 4 cores | Memory |
+|-|-|-|-|
+| varied | 23,000, each with its own convention | 0.18 s | 55 MB |
+| web | 80,000 short ones that all call each other | 0.13 s | 25 MB |
+
+The web's routines are alike. If each uses registers at random, it takes about 1 s and 260 MB.
+
+Code that several routines jump into is studied once for each, and a routine costs its length times
+the stack words that it writes. So a contrived image, such as one routine with 100,000 pushes and
+branches, can take more time or memory than you have.
 
 ## What's proved
-- The report is the same for every order of the list's entries, and no entry is dropped by the sort.
-  Parsing the list is only tested.
+- The findings that the report is printed from are the same for every order of the list's entries,
+  and no entry is dropped by the sort. Parsing the list, and printing, are only tested.
 - Where paths meet, and at each return, nothing that a path may have done to a register is forgotten.
   A register is called preserved exactly when its mask then holds its own value alone, with no doubt.
-  That each instruction and call updates the masks correctly, and that the passes don't stop early,
-  are only tested. So are stack slots.
+  That each instruction and call updates the masks correctly, that the passes don't stop early, and
+  that findings are stored and reused faithfully are only tested. So are stack slots.
 - No two places share a bit of a mask.
 - Decoding never panics, and an image is accepted exactly if it's whole words that fit in the ROM.
 
@@ -78,5 +96,7 @@ take more time or memory than you have.
 - In random programs, registers that are only saved and restored are never arguments.
 - Arguments, results and preserved places agree with a plain version that follows every path, on
   programs with no recursion or pointers to the stack.
+- Whole reports agree, byte for byte, with those of the untuned program in src/plain, on random
+  programs, damaged firmware and nonsense. Walking ahead on other cores changes no effect.
 - The supporting addresses are checked by examples. Images of nonsense must get a report, and a script
-  runs images that nearly fill the ROM.
+  runs images that nearly fill the ROM, on all cores and on one.
