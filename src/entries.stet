@@ -1,5 +1,4 @@
 // What may be true where each block of a routine starts, during a walk.
-import hint
 import ./frame { Frame, Parked }
 
 // Only this many blocks get whole Frames, or a very long routine would take too much memory.
@@ -51,7 +50,6 @@ pub inline fn Entries.arrive(edit self, block: Int, path: Frame<traced>) -> Arri
 }
 
 simd fn Entries.arrive_at_parked(edit self, index: Int, path: Frame<traced>) -> Arrival {
-  hint.no_inline()
   @spare.unpark(@parked[index] else {
     @parked[index] = path.parked()
     return :first

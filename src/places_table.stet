@@ -1,6 +1,5 @@
 // Sets of Places for each routine, in four bytes where possible. The passes look these up at
 // random, and a table that fits in the processor's cache is many times quicker.
-import hint
 import ./places { Places, sp_bit }
 
 // Each routine has `n` sets, side by side. `near` has the low half of each one's mask, and its bit
@@ -16,10 +15,7 @@ pub inline fn PlacesTable.get(self, routine: Int, column: Int = 0) -> Places {
   if mask & sp_bit == 0 { Places { mask } } else { @get_wide(routine, column) }
 }
 
-fn PlacesTable.get_wide(self, routine: Int, column: Int) -> Places {
-  hint.no_inline()
-  @wide[(routine, column)]
-}
+fn PlacesTable.get_wide(self, routine: Int, column: Int) -> Places { @wide[(routine, column)] }
 
 // The places don't include sp.
 pub inline fn PlacesTable.set(edit self, routine: Int, column: Int, places: Places) {
@@ -31,7 +27,6 @@ pub inline fn PlacesTable.set(edit self, routine: Int, column: Int, places: Plac
 }
 
 fn PlacesTable.set_wide(edit self, routine: Int, column: Int, places: Places) {
-  hint.no_inline()
   @near[routine][column] = u32(sp_bit)
   @wide[(routine, column)] = places
 }

@@ -2,8 +2,6 @@
 // This file has the order of the walk, and its parts say what each operation does.
 part walker_calls, walker_memory
 
-import arrays
-import hint
 import cpu/simd512
 import ./code { Code, Kind, Op, Position }
 import ./effect { CalleeEffects, Effect, Outline }
@@ -141,7 +139,13 @@ table rule_of(kind: Kind) -> Rule {
   else          => Rule { keeps_b: all_lanes }
 }
 
-const rules: [Rule; 8] = arrays.map([0, 1, 2, 3, 4, 5, 6, 7], index => rule_of(Kind.all[index]))
+const rules: [Rule; 8] = first_rules()
+
+fn first_rules() -> [Rule; 8] {
+  var found = [Rule {}; 8]
+  for index in 0..8 { found[index] = rule_of(Kind.all[index]) }
+  found
+}
 
 // Follows an operation on registers, with no branch on its kind, which a processor couldn't
 // predict. Returns false, and does nothing, if it reads a stack address.
@@ -168,7 +172,6 @@ inline fn Walker.try_plain_op(edit self, op: Op) -> Bool {
 }
 
 simd fn Walker.run_rare_op(edit self, op: Op) {
-  hint.no_inline()
   simd512.enable()
   match op.kind {
     :use | :compute => {
@@ -282,7 +285,6 @@ inline fn Walker.jump_to_unknown(edit self) {
 
 // The frame is of no use afterward.
 simd fn Walker.leave(edit self) {
-  hint.no_inline()
   simd512.enable()
   @frame.list_changed_slots(@frame.state.top() else 0)
 

@@ -73,7 +73,6 @@ inline fn Walker.output_stack(edit self, callee: Outline) -> Value {
 }
 
 simd fn Walker.write_outputs(edit self) {
-  hint.no_inline()
   for index in 0..@outputs.size {
     (place, value) = copy @outputs[index]
     match place {
@@ -100,7 +99,6 @@ inline fn Walker.note_outputs(edit self, registers: Mask, doubtful: Mask) {
 
 // Finds what's left in these registers, and in the slots.
 simd fn Walker.find_outputs(edit self, callee: Effect, registers: Mask) {
-  hint.no_inline()
   exit = callee.exit
   each_bit(registers, number => {
     place = Place.register(u8(number))

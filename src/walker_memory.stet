@@ -28,7 +28,6 @@ inline fn Walker.move_stack(edit self, from: Register, amount: i16) {
 }
 
 simd fn Walker.move_stack_anyhow(edit self, from: Register, amount: i16) {
-  hint.no_inline()
   simd512.enable()
   @write_stack(@frame.state.registers[from].plus(amount) else {
     @use(from)
@@ -72,7 +71,6 @@ inline fn Walker.load(edit self, to: Register, base: Register, offset: i16) {
 
 // A value that becomes sp is used, and the stack is then unknown.
 simd fn Walker.load_stack(edit self, value: Value) {
-  hint.no_inline()
   @put_stack(value)
   if not value.is_address() {
     @use(sp)
@@ -113,7 +111,6 @@ inline fn Walker.store(edit self, from: Register, base: Register, offset: i16) {
 }
 
 simd fn Walker.store_anyhow(edit self, value: Value, slot: i32, base: Register) {
-  hint.no_inline()
   simd512.enable()
   if slot >= named_slots { @add_gap(:far_slot) }
   @note_restore(value.sources(), :slot(slot))
