@@ -7,14 +7,14 @@ import ./function_list { BadLine, Entry }
 import ./plain/function_list as plain_list
 import ./plain/report as plain
 import ./processor { Opcode, decode }
-import ./random_programs { Style, random_routines, random_word }
+import ./random_programs { Style, padding, random_routines, random_word }
 import ./whole { report_text }
 
-fn compare(image: [u32], entries: [Entry]) {
+pub fn compare(image: [u32], entries: [Entry]) {
   expect report_text(image_of(image), entries) == plain.report(image, entries)
 }
 
-fn compare_source(source: Str) {
+pub fn compare_source(source: Str) {
   assembled = assemble(source)
   compare(assembled.words, function_list.parse(assembled.function_list, assembled.words.size))
 }
@@ -81,7 +81,7 @@ test "more routines than fit in one batch" {
 test "routines with more blocks than get whole frames" (seed: u64) {
   set_time_limit(120s)
   var rng = random.new(seed)
-  blocks = List.filled_by(rng.between(1010, 1024), n => "blt r6, r7, .pad{n}; .pad{n}:;").join("")
+  blocks = padding("pad", rng.between(1010, 1024))
   compare_source(random_routines(seed, :wild).join("").replace("f0:;", "f0:; {blocks}"))
 }
 

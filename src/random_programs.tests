@@ -142,3 +142,8 @@ pub fn random_word(edit rng: random.Rng, image_size: Int) -> u32 {
   if opcode.format == :address { operands = u32(rng.below(image_size + 1)) }
   (u32(opcode.code) << 24) | (operands & opcode.format.operand_bits)
 }
+
+// Adds this many blocks to a routine, which only use r6 and r7.
+pub fn padding(label: Str, block_count: Int) -> Text {
+  List.filled_by(block_count, n => "blt r6, r7, .{label}{n}; .{label}{n}:;").join("")
+}

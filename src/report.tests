@@ -2,12 +2,7 @@ import random
 import /tools/assemble/assembler { assemble, image_of }
 import ./processor { address_text }
 import ./random_programs { Style, random_routines, random_word }
-import ./whole { report_text }
-
-fn report_of(source: Str) -> Text {
-  firmware = assemble(source)
-  report_text(firmware.image(), function_list.parse(firmware.function_list, firmware.words.size))
-}
+import ./whole { report_of, report_text }
 
 test "a signature gives the addresses that support it" {
   expect report_of("f: push r4; li r4, 1; li r2, 1; st r2, [sp+2]; pop r4; addi sp, sp, 1; ret")

@@ -1,4 +1,5 @@
 // Gives tests all of a report, or all of its signatures, at once.
+import /tools/assemble/assembler { assemble }
 import ./flow { FlowMap }
 import ./function_list { Entry }
 import ./places { Place, Places, each_place, register_bits }
@@ -14,6 +15,11 @@ pub fn report_text(image: Image, entries: [Entry]) -> Text {
   var out = List<u8>()
   for piece in 0..found.piece_count() { found.add_piece(piece, edit out) }
   out.into_text() else panic("a report is UTF-8")
+}
+
+pub fn report_of(source: Str) -> Text {
+  firmware = assemble(source)
+  report_text(firmware.image(), function_list.parse(firmware.function_list, firmware.words.size))
 }
 
 pub fn find_signatures(image: Image, listed: [Address]) -> List<Signature> {
