@@ -7,7 +7,7 @@ import ./function_list { BadLine, Entry }
 import ./plain/function_list as plain_list
 import ./plain/report as plain
 import ./processor { Opcode, decode }
-import ./random_programs { Style, padding, random_routines, random_word }
+import ./random_programs { Style, busy_callers, padding, random_routines, random_word }
 import ./whole { report_text }
 
 pub fn compare(image: [u32], entries: [Entry]) {
@@ -76,6 +76,11 @@ test "many copies of a few routines, which call each other at random" (seed: u64
 test "more routines than fit in one batch" {
   set_time_limit(120s)
   compare_source(web_of_calls(1, 530, true))
+}
+
+test "enough routines for full rounds of guesses, some with more calls than there are bits for" {
+  set_time_limit(120s)
+  compare_source(busy_callers(1, 3000, 30, 70))
 }
 
 test "routines with more blocks than get whole frames" (seed: u64) {

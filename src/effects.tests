@@ -2,8 +2,9 @@ import random
 import /tools/assemble/assembler { assemble, image_of }
 import /tools/generate/firmware { varied_routines, web_of_calls }
 import ./effect { Effect }
+import ./function_list
 import ./places { Place }
-import ./random_programs { random_word }
+import ./random_programs { busy_callers, padding, random_word }
 import ./routines { find_routines }
 import ./state { State }
 import ./whole { flows_of }
@@ -111,4 +112,40 @@ test "the effects are the same whether or not walks are guessed at ahead of thei
     find_routines(flows_of(image_of(image)), List.filled_by(20, _ => rng.below(image.size)))
   short_rounds = Pace { most: rng.between(1, 6), fewest: 1, width: rng.between(1, 8) }
   expect effects_at(routines, short_rounds) == effects_at(routines, Pace { fewest: 1_000_000 })
+}
+
+fn expect_guesses_change_nothing(source: Str, pace: Pace) {
+  firmware = assemble(source)
+  entries = function_list.parse(firmware.function_list, firmware.words.size)
+  routines = find_routines(flows_of(firmware.image()), entries.map(entry => entry.address))
+  expect effects_at(routines, pace) == effects_at(routines, Pace { fewest: 1_000_000 })
+}
+
+test "guesses change nothing in routines that make about as many calls as there are bits for" (
+  seed: u64,
+) {
+  (fewest, most) = each((31, 32), (33, 33), (34, 70))
+  expect_guesses_change_nothing(busy_callers(seed, 90, fewest, most), Pace { most: 8, fewest: 1 })
+}
+
+// Calls 0 and 32 have the same bit. In `f`, the first is of a routine in its own stretch, and the
+// last is of one in an earlier stretch, whose guessed effect it can't have been given.
+test "a guess isn't trusted about one call on the strength of another with the same bit" {
+  between = "call late;".repeat(each(30, 31, 32, 63))
+  fillers = List.filled_by(each(0..4), n => "filler{n}: addi r0, r0, {n + 1}; ret;").join("")
+  expect_guesses_change_nothing(
+    """
+      first: halt; early: li r4, 0; ret; {fillers} late: li r5, 0; ret
+      f: call late; blt r0, r1, .skip; {between} call early; .skip: ret
+      """,
+    Pace { most: 2, fewest: 1 },
+  )
+}
+
+test "guesses change nothing where a routine has too many blocks to be guessed at" {
+  blocks = padding("pad", each(997..=1001))
+  expect_guesses_change_nothing(
+    "a: li r1, 0; ret; b: {blocks} call a; ret; c: call b; ret; d: li r2, 0; call c; ret",
+    Pace { most: each(1, 4), fewest: 1 },
+  )
 }

@@ -147,3 +147,26 @@ pub fn random_word(edit rng: random.Rng, image_size: Int) -> u32 {
 pub fn padding(label: Str, block_count: Int) -> Text {
   List.filled_by(block_count, n => "blt r6, r7, .{label}{n}; .{label}{n}:;").join("")
 }
+
+// A third of these routines make from `fewest` to `most` calls, mostly of those just before them.
+// A call that's wrongly taken not to return cuts off the calls after it.
+pub fn busy_callers(seed: u64, count: Int, fewest: Int, most: Int) -> Text {
+  var rng = random.new(seed), source = "f0: ret\n"
+  for routine in 1..count {
+    // The constant keeps routines from sharing a body.
+    source.add("f{routine}: addi r{rng.below(15)}, r{rng.below(15)}, {routine}\n")
+    calls = if rng.below(3) == 0 { rng.between(fewest, most) } else { rng.below(2) }
+    for call in 0..calls {
+      if rng.below(4 * most) == 0 {
+        skip = ".l{routine}_{call}"
+        source.add("blt r0, r1, {skip}; call f{rng.between(routine, count - 1)}; {skip}:\n")
+      } else {
+        source.add("call f{max(routine - rng.between(1, 40), 0)}\n")
+      }
+    }
+
+    source.add("ret\n")
+  }
+
+  source
+}
