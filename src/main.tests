@@ -1,6 +1,7 @@
 // These tests run the real main on a simulated machine.
 import server/scenarios { CommandResult, read_file_bytes, run_command, write_file }
 import /tools/assemble/assembler { assemble }
+import ./plain/report as plain
 
 fn with_firmware(source: Str, scene: fn()) {
   firmware = assemble(source)
@@ -51,5 +52,17 @@ test "the example is what its source assembles to, and has these signatures" wit
       "0x0001a sub_0001a(r9)",
       "0x00020 read_pixel()",
     ]
+  })
+}
+
+test "every piece is printed once and in order, whether or not the last round is full"
+    with scenarios {
+  set_time_limit(120s)
+  count = each(1, 2) * pieces_per_round * 256 + each(-1, 0, 1)
+  source = List.filled_by(count, number => "f{number}: halt\n").join("")
+  firmware = assemble(source)
+  expected = plain.report(firmware.words, function_list.parse(firmware.function_list, count))
+  with_firmware(source, () => {
+    expect run_command("rom list") == CommandResult { stdout: expected }
   })
 }

@@ -40,6 +40,15 @@ test "a result may be on the stack" {
   expect returns("f: push r0; push r0; ret; a: call f; pop r1; pop r2; out r1, 1; ret") == "[sp-2]"
 }
 
+test "a slot is a result even if it only restores what a caller had there" {
+  expect returns("""
+    f: st r0, [sp+0]; ret
+    restorer: ld r0, [sp+0]; st r1, [sp+0]; call f; li r0, 0; ret
+    a: push r2; call restorer; pop r2; out r2, 1; halt
+    """)
+    == "[sp+0]"
+}
+
 test "results pass around a cycle of calls" {
   expect returns(
     "f: li r0, 0; li r1, 0; li r2, 0; beq r5, r6, .out; call g; mov r0, r1; .out: ret; g: jmp f; a: call g; out r0, 1; halt"

@@ -26,3 +26,14 @@ test "calls are renumbered by rank, in both directions" {
   callers.each_call_of(0, (caller, bit) => calls.push((caller, bit)))
   expect calls.sorted() == [(2, 0b001), (2, 0b100)]
 }
+
+test "a caller is told the same bit for a call as its walk sets, past the 32nd too" {
+  lists = [List.filled_by(70, call => call + 1)] + List.filled(70, List<Int>())
+  found = Schedule(Graph.of_lists(lists))
+  callers = Callers(found)
+  for call in 0..70 {
+    var bits = List<u32>()
+    callers.each_call_of(found.ranking.rank[call + 1], (_, bit) => bits.push(bit))
+    expect bits == [call_bit(u32(call))]
+  }
+}

@@ -1,0 +1,156 @@
+// The tuned code changes how it works at certain sizes, which small random programs seldom reach.
+// These tests go to both sides of each, and compare whole reports with the plain version's. The
+// limits on blocks are in entries.tests, and those on guesses in effects.tests.
+import random
+import /tools/assemble/assembler { assemble }
+import ./comparison { compare, compare_source }
+import ./flow { stretch_words }
+import ./function_list { Entry }
+import ./processor { rom_words }
+import ./whole { report_of }
+
+// Where the named slots, a PlaceSet's bits, a Frame's cells and a PlacesTable's four bytes end.
+const slot_edges: List<Int> = [-46, -24, 0, 8, 16, 24, 46]
+
+fn near_an_edge(edit rng: random.Rng) -> Int {
+  slot_edges[rng.below(slot_edges.size)] + rng.between(-2, 1)
+}
+
+// It keeps sp known, and moves it, loads and stores only near the edges. `exits` has where each
+// routine leaves sp.
+fn routine_near_edges(edit rng: random.Rng, routine: Int, exits: [Int]) -> Text {
+  var source = "f{routine}:;", top = 0
+  slots = List.filled_by(3, _ => near_an_edge(edit rng))
+  for step in 0..rng.between(2, 14) {
+    (register, slot) = ("r{rng.below(3)}", slots[rng.below(3)])
+    callee = rng.between(routine + 1, exits.size)
+    statement = match rng.below(12) {
+      0 | 1 => {
+        lowest = slot - rng.below(2)
+        source.add("addi sp, sp, {lowest - replace(edit top, lowest)};")
+        continue
+      }
+      2 | 3 | 4 if callee < exits.size => "call f{callee}; addi sp, sp, {-exits[callee]};"
+      5 | 6 => "st {register}, [sp+{slot - top}];"
+      7 | 8 => "ld {register}, [sp+{slot - top}];"
+      9 => "ld r3, [sp+{near_an_edge(edit rng)}]; out r3, 1;"
+      10 => "addi r5, sp, {slot - top}; add r5, r5, r6; {["ld", "st"][rng.below(2)]} r3, [r5+0];"
+      else => "{["li", "out"][rng.below(2)]} {register}, 1;"
+    }
+
+    skip = ".l{routine}_{step}"
+    source.add(
+      if rng.below(4) == 0 { "blt r6, r7, {skip}; {statement} {skip}:;" } else { statement }
+    )
+  }
+
+  source + "addi sp, sp, {exits[routine] - top}; ret\n"
+}
+
+test "slots on both sides of each edge" (seed: u64) {
+  var rng = random.new(seed)
+  for _ in 0..8 {
+    exits = List.filled_by(4, _ => if rng.below(3) == 0 { near_an_edge(edit rng) } else { 0 })
+    compare_source(
+      List.filled_by(4, number => routine_near_edges(edit rng, number, exits)).join("")
+    )
+  }
+}
+
+test "a save, an argument and a result in each slot near an edge" {
+  slot = each(slot_edges) + each(-2..=1)
+  top = each(-50, -25, -24, 0)
+  compare_source("""
+    saver: addi sp, sp, -50; st r4, [sp+{50 + slot}]; call leaf; ld r4, [sp+{50 + slot}]
+    addi sp, sp, 50; ret
+    caller: addi sp, sp, {top}; call leaf; st r4, [sp+{slot}]; call callee; addi sp, sp, 50
+    ld r0, [sp+{slot}]; out r0, 1; halt
+    callee: ld r0, [sp+{slot}]; out r0, 1; addi sp, sp, -50; st r1, [sp+{50 + slot}]; ret
+    leaf: li r4, 0; ret
+    """)
+}
+
+test "a result is lost below sp, in a slot that only callees touch" {
+  depth = each(23, 24, 25, 60)
+  compare_source("""
+    f: addi sp, sp, -{depth}; call write; addi sp, sp, 1; addi sp, sp, -1; call read; halt
+    write: st r0, [sp+0]; ret
+    read: ld r0, [sp+0]; out r0, 1; ret
+    """)
+}
+
+test "sp as far from the entry as is followed, and one word further" {
+  (step, extra) = each((16384, 0), (16384, 1), (-16384, 0), (-16384, -1))
+  levels = List.filled_by(14, level => "f{level}: call f{level + 1}; call f{level + 1}; ret\n")
+  source = """
+    f: call f0; addi r0, sp, {extra}; addi sp, sp, {extra}; ret
+    {levels.join("")}f14: addi sp, sp, {step}; ret
+    """
+  compare_source(source)
+  expect report_of(source).cut_text("\n\n").0.contains("with sp unknown") == (extra != 0)
+}
+
+// Each copy's last call is of one of two leaves, so only the last number of a memo's key differs.
+test "alike routines, with about as many copies as are common and calls as fit in a key" {
+  (copies, calls) = (each(7, 8, 9), each(1, 5, 6, 7))
+  var source = ""
+  for number in 0..copies {
+    source.add("a{number}: li r4, 0; ret; b{number}: out r5, 1; ret\n")
+    last = if number % 2 == 0 { "a" } else { "b" }
+    source.add("f{number}: {"call a0;".repeat(calls - 1)} call {last}{number}; ret\n")
+  }
+
+  compare_source(source)
+}
+
+test "routines that differ only after the operations that are hashed, in one batch or in two" {
+  start = "out r0, 1;".repeat(each(13, 14, 15, 16))
+  first_unlike = each(8, 512)
+  var source = ""
+  for number in 0..first_unlike + 8 {
+    source.add("f{number}: {start} li r{if number < first_unlike { 4 } else { 5 }}, 0; ret\n")
+  }
+
+  compare_source(source)
+}
+
+test "about as many routines as fill a piece of the report, or a batch" {
+  count = each(256, 512) + each(-1, 0, 1)
+  var source = "f0: ret\n"
+  for number in 1..count {
+    source.add("f{number}:\nalias{number}: li r{number % 13}, 0; call f{number - 1}; ret\n")
+  }
+
+  compare_source(source)
+}
+
+// Only the last call is in the cycle, and it has the bit of an earlier one once there are 33.
+test "a cycle through a routine's last call, which may share a bit" {
+  calls = "call leaf;".repeat(each(0, 30, 31, 32, 33, 64))
+  f = "f: blt r0, r1, .out; {calls} call g; .out: ret\n"
+  g = "g: call f; mov r4, r5; out r6, 1; ret\n"
+  compare_source(each(f + g, g + f) + "leaf: ret")
+}
+
+test "an unlisted routine that's only called from the edge of a core's stretch" {
+  at = stretch_words + each(-1, 0)
+  image = List.filled(at, u32(0)) + assemble("call {at + 2}; ret; li r4, 0; ret").words
+  compare(image, [Entry { address: at, name: "f" }])
+}
+
+test "code that runs off the end of the ROM, or of an image that's one word shorter" {
+  set_time_limit(120s)
+  is_full = each(true, false)
+  var image = List.filled(rom_words - Int(not is_full), u32(0))
+
+  // Address 0 returns only by way of a jump backward, so that's found late.
+  words = assemble("jmp 2; ret; jmp 1; call {image.size - 1}; out r5, 1; ret; li r5, 0").words
+  for at in 0..6 { image[at] = words[at] }
+  image[image.size - 1] = words[6]
+  compare(image, [Entry { address: 3, name: "f" }])
+}
+
+test "a routine with more calls, and more words, than fit in an operation's 16 bits" {
+  set_time_limit(120s)
+  compare_source("f: {"call a;".repeat(1 << 16)} call b; out r5, 1; ret; a: ret; b: li r5, 0; ret")
+}
