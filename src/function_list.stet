@@ -18,10 +18,16 @@ const blank = ascii_set(" \t")
 const printable = ascii_set_where(byte => byte is ' '..='~')
 
 pub fn parse(text: [u8], image_size: Int) -> List<Entry> {
+  // What a line gives doesn't depend on the lines around it.
+  claim if succeeds { result == entries_in(lines_of(text), image_size) }
+
   var entries = List<Entry>(), number = 0
-  for line in (text.strip_prefix([0xef, 0xbb, 0xbf]) else text).split('\n') {
+  for line in without_mark(text).split('\n') {
+    invariant entries + entries_in(_rest.remaining(), image_size)
+      == entries_in(lines_of(text), image_size)
+
     number += 1
-    content = line.cut('#').0.trim()
+    content = content_of(line)
     if content.is_empty() { continue }
     entries.push(parse_entry(content, image_size) catch problem {
       fail BadLine { number, problem }
@@ -29,6 +35,26 @@ pub fn parse(text: [u8], image_size: Int) -> List<Entry> {
   }
 
   entries
+}
+
+// Leaves out a byte-order mark.
+inline fn without_mark(text: [u8]) -> [u8] { text.strip_prefix([0xef, 0xbb, 0xbf]) else text }
+
+inline fn content_of(line: [u8]) -> [u8] { line.cut('#').0.trim() }
+
+fn entry_on(line: [u8], image_size: Int) -> Entry? {
+  content = content_of(line)
+  if content.is_empty() {
+    none
+  } else {
+    parse_entry(content, image_size) catch _ { return none }
+  }
+}
+
+spec fn lines_of(text: [u8]) -> [[u8]] { without_mark(text).parts('\n') }
+
+spec fn entries_in(lines: [[u8]], image_size: Int) -> [Entry] {
+  lines.filter_map(line => entry_on(line, image_size))
 }
 
 fn parse_entry(line: [u8], image_size: Int) -> Entry {
@@ -62,4 +88,33 @@ pub proof fn order_is_forgotten(first: List<Entry>, second: List<Entry>) {
   require is_permutation(first, second)
 
   claim identical(in_order(first), in_order(second))
+}
+
+// Reordering a list's lines only reorders its entries.
+pub proof fn line_order_only_reorders(first: [u8], second: [u8], image_size: Int) {
+  require is_permutation(lines_of(first), lines_of(second))
+
+  claim if parse(first, image_size) returns one and parse(second, image_size) returns other {
+    is_permutation(one, other)
+  }
+
+  reordered_lines(lines_of(first), lines_of(second), image_size)
+}
+
+proof fn reordered_lines(first: [[u8]], second: [[u8]], image_size: Int) {
+  require is_permutation(first, second)
+
+  claim is_permutation(entries_in(first, image_size), entries_in(second, image_size))
+
+  prove every entry: Entry {
+    entries_in(first, image_size).count_of(entry) == entries_in(second, image_size).count_of(entry)
+  } by {
+    entries_are_counted(first, image_size, entry)
+    entries_are_counted(second, image_size, entry)
+  }
+}
+
+proof fn entries_are_counted(lines: [[u8]], image_size: Int, entry: Entry) {
+  claim entries_in(lines, image_size).count_of(entry)
+    == lines.count(line => entry_on(line, image_size) == entry)
 }

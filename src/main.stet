@@ -5,8 +5,8 @@ import parallel
 import system
 import ./flow { FlowMap }
 import ./function_list { Entry }
+import ./printing { print_report }
 import ./processor
-import ./report { Report }
 import ./returning { find_returning }
 
 // Works out what each routine in a Platen firmware image takes, returns, preserves and destroys.
@@ -16,9 +16,6 @@ data Options {
 }
 
 Options is cli.Cli { image as "IMAGE", functions as "FUNCTIONS" }
-
-// How many pieces of the report are put into words while as many others are being written.
-const pieces_per_round = 6
 
 fn main() -> u8 {
   options = cli.read<Options>("signatures") catch e { return cli.report(e) }
@@ -49,27 +46,11 @@ fn run(options: Options) -> u8 {
     () => find_returning(image),
   )
 
-  found = Report(FlowMap { image, returning }, entries)
-  print(found) catch e { return complain(3, "the output is incomplete: {e}") }
+  _ = print_report(FlowMap { image, returning }, entries) catch e {
+    return complain(3, "the output is incomplete: {e}")
+  }
+
   0
-}
-
-// `add` can't be called beside a parallel loop, but with_stdout also reports what Stdout loses.
-fn print(found: Report) {
-  var ready = List.filled(pieces_per_round, List<u8>()), next = copy ready
-  io.with_stdout(_add => {
-    for round in 0..=found.piece_count().ceil_div(pieces_per_round) {
-      _ = parallel.both_complete(
-        () => for piece in ready { Stdout.write(piece) },
-        () => next.parallel_each((index, edit piece) => {
-          piece.clear()
-          found.add_piece(round * pieces_per_round + index, edit piece)
-        }),
-      )
-
-      swap(edit ready, edit next)
-    }
-  })
 }
 
 fn complain(exit_code: u8, message: Str) -> u8 {

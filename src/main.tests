@@ -2,6 +2,7 @@
 import server/scenarios { CommandResult, read_file_bytes, run_command, write_file }
 import /tools/assemble/assembler { assemble }
 import ./plain/report as plain
+import ./printing { pieces_per_round }
 
 fn with_firmware(source: Str, scene: fn()) {
   firmware = assemble(source)

@@ -21,8 +21,26 @@ fn report_in_order(take flows: FlowMap, take entries: List<Entry>) -> Report {
 
 pub fn Report.piece_count(self) -> Int { @analysis.routine_count().ceil_div(signatures_per_piece) }
 
-// Adds nothing if the piece is past the last.
+// One piece of the text by itself. To a proof, it's none if making it panics.
+pub fn Report.piece(self, number: Int) -> List<u8>? {
+  var out = List<u8>()
+  @add_piece(number, edit out)
+  out
+}
+
+// Replaces each list with a piece of the text, from piece `first` on. They're made on all cores.
+pub fn Report.fill_pieces(self, first: Int, edit pieces: [List<u8>]) {
+  claim every index in 0..pieces.size { @piece(first + index) == pieces[index] }
+
+  pieces.parallel_each((index, edit piece) => {
+    piece.clear()
+    @add_piece(first + index, edit piece)
+  })
+}
+
 pub simd fn Report.add_piece(self, piece: Int, edit out: List<u8>) {
+  claim if piece >= @piece_count() { out == old out }
+
   first_id = piece * signatures_per_piece
   if first_id >= @analysis.routine_count() { return }
 
@@ -219,12 +237,20 @@ inline fn add_gap(edit out: List<u8>, gap: Gap) {
   }
 }
 
-// The text depends on nothing but the Report.
+// The whole text, which main is proved to print.
+pub spec fn Report.text(self) -> [u8] { @text_before(@piece_count()) }
+
+pub spec fn Report.text_before(self, end: Int) -> [u8] {
+  if not 0 < end <= Int.max_value() { return [] }
+  @text_before(end - 1) + (@piece(end - 1) else [])
+}
+
+// Every order of the list's entries gives the same text, byte for byte.
 pub proof fn listing_order_is_ignored(flows: FlowMap, first: List<Entry>, second: List<Entry>) {
   require is_permutation(first, second)
 
   claim if Report(flows, first) returns one and Report(flows, second) returns other {
-    identical(one, other)
+    identical(one, other) and one.text() == other.text()
   }
 
   function_list.order_is_forgotten(first, second)
