@@ -1,3 +1,4 @@
+import ./places { Place }
 import ./value { original, stack_address }
 
 const r4 = original(:register(4))

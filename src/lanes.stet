@@ -1,13 +1,11 @@
 // Works on the Values in an array eight at a time, as vectors. `among` has a bit for each one, and
 // those whose bits are clear are left out.
-import ./places { Mask, place_bits, sp_bit }
+import ./places { Mask, has_bit, place_bits, sp_bit }
 import ./value { Value, computed_bit, doubt_bit }
 
 type Row = [u64; 8]
 
 pub const all_lanes = u64.max_value()
-
-spec fn is_among(lane: Int, among: u64) -> Bool { among & (u64(1) << lane) != 0 }
 
 inline fn load<n>(values: [Value; n], row: Int) -> Row {
   claim every k in 0..8 { result[k] == values[8 * row + k].origins() }
@@ -27,7 +25,7 @@ inline fn store<n>(edit values: [Value; n], row: Int, origins: Row) {
 
 inline fn only(origins: Row, row: Int, among: u64) -> Row {
   claim every k in 0..8 {
-    result[k] == if is_among(8 * row + k, among) { origins[k] } else { 0 }
+    result[k] == if has_bit(among, 8 * row + k) { origins[k] } else { 0 }
   }
 
   var kept = [u64(0); 8]
@@ -76,7 +74,16 @@ pub inline fn sources<n>(values: [Value; n], among: u64) -> Mask {
 
 // Puts the first `rows` of eight in doubt.
 pub inline fn doubt<n>(edit values: [Value; n], rows: Int) {
+  claim every lane in 0..n / 8 * 8 {
+    values[lane] == if lane < 8 * rows { (old values)[lane].doubted() } else { (old values)[lane] }
+  }
+
   for row in 0..n / 8 {
+    invariant row <= max(rows, 0)
+    invariant every lane in 0..n {
+      values[lane] == if lane < 8 * row { (old values)[lane].doubted() } else { (old values)[lane] }
+    }
+
     if row >= rows { break }
     var origins = load(values, row)
     for k in 0..8 { origins[k] |= doubt_bit }
@@ -87,13 +94,13 @@ pub inline fn doubt<n>(edit values: [Value; n], rows: Int) {
 // Whether any value clashes with the one in the same place.
 pub inline fn have_clash<n>(first: [Value; n], second: [Value; n], among: u64) -> Bool {
   claim result or every lane in 0..n / 8 * 8 {
-    not (is_among(lane, among) and first[lane].clashes_with(second[lane]))
+    not (has_bit(among, lane) and first[lane].clashes_with(second[lane]))
   }
 
   var all = [u64(0); 8]
   for row in 0..n / 8 {
     invariant every lane in 0..8 * row {
-      if is_among(lane, among) and first[lane].clashes_with(second[lane]) {
+      if has_bit(among, lane) and first[lane].clashes_with(second[lane]) {
         all[lane % 8] & ~doubt_bit != 0
       }
     }
@@ -114,19 +121,24 @@ pub inline fn have_clash<n>(first: [Value; n], second: [Value; n], among: u64) -
 // Joins values that don't clash, and returns whether any grew.
 pub inline fn absorb<n>(edit values: [Value; n], others: [Value; n], among: u64) -> Bool {
   claim every lane in 0..n / 8 * 8 {
-    if is_among(lane, among) { values[lane] == (old values)[lane] | others[lane] }
+    values[lane]
+      == if has_bit(among, lane) { (old values)[lane] | others[lane] } else { (old values)[lane] }
   }
+
+  claim result or values == old values
 
   var added = [u64(0); 8]
   for row in 0..n / 8 {
     invariant every lane in 0..n {
       values[lane]
-        == if lane < 8 * row and is_among(lane, among) {
+        == if lane < 8 * row and has_bit(among, lane) {
           (old values)[lane] | others[lane]
         } else {
           (old values)[lane]
         }
     }
+
+    invariant every lane in 0..n { added[lane % 8] != 0 or values[lane] == (old values)[lane] }
 
     var mine = load(values, row)
     theirs = only(load(others, row), row, among)

@@ -16,6 +16,9 @@ pub const place_bits: Mask = register_bits | slot_bits
 
 // Returns 0 for a slot that has no bit.
 pub inline fn Place.bit(self) -> Mask {
+  claim result & ~(if self is :slot(_) { slot_bits } else { register_bits | sp_bit }) == 0
+  claim (result & sp_bit != 0) == (self == :register(sp))
+
   match self {
     :register(number) => u64(1) << Int(number)
     :slot(offset) => if 0 <= offset < named_slots { u64(1) << (16 + offset) } else { 0 }
@@ -23,6 +26,31 @@ pub inline fn Place.bit(self) -> Mask {
 }
 
 pub type BitIndex = Int where 0 <= it < 64
+
+pub spec fn has_bit(bits: u64, index: Int) -> Bool {
+  0 <= index < 64 and bits & (u64(1) << index) != 0
+}
+
+// The bits of a mask, from the lowest up. A loop over these can say in its invariant which are
+// left.
+pub data Bits { left: u64 }
+
+pub inline fn bits_of(mask: u64) -> Bits { Bits { left: mask } }
+
+pub Bits is Iterator {
+  inline fn next(edit self) -> BitIndex? {
+    claim (result is none) == (old @left == 0)
+    claim if result is some(index) { has_bit(old @left, index) }
+    claim every index in 0..64 {
+      has_bit(@left, index) == (has_bit(old @left, index) and result != index)
+    }
+
+    if @left == 0 { return none }
+    index = @left.trailing_zeros()
+    @left &= @left - 1
+    index
+  }
+}
 
 pub inline fn each_bit(bits: u64, visit: fn(BitIndex)) {
   var remaining = bits

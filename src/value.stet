@@ -1,5 +1,6 @@
 // What's known about one word, at one point in a routine, over all the paths that lead there.
 import ./places { Mask, Place, place_bits, sp_bit }
+import ./processor
 
 // On some path the word is a constant, the result of arithmetic, or unknown.
 pub const computed_bit: Mask = 1 << 62
@@ -20,6 +21,8 @@ pub inline fn Value.origins(self) -> Mask { u64(self) }
 pub const computed = Value(computed_bit)
 
 pub inline fn original(place: Place) -> Value {
+  claim place.bit() != 0 or result.is_lost()
+
   if place.bit() == 0 { computed } else { Value(place.bit()) }
 }
 
@@ -47,6 +50,8 @@ pub inline fn Value.seems_original(self, place: Place) -> Bool {
 }
 
 pub inline fn Value.is_original(self, place: Place) -> Bool {
+  claim result == (place.bit() != 0 and self == original(place))
+
   @seems_original(place) and not @is_doubtful()
 }
 
@@ -64,12 +69,49 @@ pub inline fn Value.with_doubt_of(self, other: Value) -> Value {
   Value(@origins() | (other.origins() & doubt_bit))
 }
 
-// Whether this allows for every source and doubt that `other` does. A stack address may be put down
-// as computed.
+// Whether this allows for every source and doubt that `other` does. A stack address covers only
+// itself, and may be put down as computed.
 pub spec fn Value.covers(self, other: Value) -> Bool {
+  opaque
+
   other.sources() & ~@sources() == 0
     and other.origins() & (computed_bit | doubt_bit) & ~@origins() == 0
-    and (not other.is_address() or @origins() & (sp_bit | computed_bit) != 0)
+    and if @is_address() {
+      other.is_address() and other.offset() == @offset()
+    } else {
+      not other.is_address() or @origins() & computed_bit != 0
+    }
+}
+
+// Whether the word could be anything, so that nothing is called preserved on the strength of it.
+pub spec fn Value.is_unknown(self) -> Bool {
+  opaque
+
+  @is_doubtful() or (not @is_address() and @origins() & computed_bit != 0)
+}
+
+// Whether this promises nothing about the word that `other` doesn't.
+pub spec fn Value.allows_for(self, other: Value) -> Bool { @is_unknown() or @covers(other) }
+
+// Whether this is `rule` itself, or else is unknown and has no source that `rule` lacks.
+pub spec fn Value.stands_for(self, rule: Value) -> Bool {
+  opaque
+
+  claim self != rule or result
+  claim if result { @allows_for(rule) }
+  claim if @is_lost() { result }
+
+  self == rule or (@is_unknown() and @sources() & ~rule.sources() == 0)
+}
+
+// Whether it's unknown, and isn't a copy of any place.
+pub spec fn Value.is_lost(self) -> Bool { @is_unknown() and @sources() == 0 }
+
+pub spec fn Value.doubted(self) -> Value {
+  claim result.covers(self) and result.stands_for(self) and result.is_unknown()
+  claim result.stack_offset() == @stack_offset() and result.sources() == @sources()
+
+  self | Value(doubt_bit)
 }
 
 // Whether one is a stack address that the other isn't.
@@ -86,4 +128,33 @@ pub inline fn Value.join(self, other: Value) -> Value {
   origins = @origins() | other.origins()
   if not @clashes_with(other) { return Value(origins) }
   Value(@sources() | other.sources() | computed_bit | (origins & doubt_bit))
+}
+
+pub proof fn covering_is_reflexive(value: Value, other: Value) {
+  about value.covers(other)
+  claim value != other or value.covers(other)
+}
+
+pub proof fn covering_is_transitive(first: Value, second: Value, third: Value) {
+  about first.covers(second), second.covers(third)
+  claim if first.covers(second) and second.covers(third) { first.covers(third) }
+}
+
+pub proof fn standing_for_is_transitive(first: Value, second: Value, third: Value) {
+  about first.stands_for(second), second.stands_for(third)
+  claim if first.stands_for(second) and second.stands_for(third) { first.stands_for(third) }
+}
+
+pub proof fn only_the_unknown_covers_the_unknown(value: Value, other: Value) {
+  about value.covers(other)
+  claim if value.covers(other) and other.is_unknown() { value.is_unknown() }
+}
+
+// If a word is said to hold a place's own value, so does any word that it allows for. A mask with
+// no bits stands for no word at all.
+pub proof fn only_originals_are_allowed_for(said: Value, real: Value, place: Place) {
+  require place != :register(processor.sp)
+  claim if said.is_original(place) and said.allows_for(real) {
+    not real.is_unknown() and not real.is_address() and real.sources() & ~place.bit() == 0
+  }
 }

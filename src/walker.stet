@@ -292,7 +292,7 @@ simd fn Walker.leave(edit self) {
   if @frame.state.slots.any(slot => not -named_slots <= slot.offset < named_slots) {
     @add_gap(:far_slot)
     if @frame.state.slots[0].offset >= named_slots { @store_anywhere() }
-    @frame.state.slots.retain(slot => -named_slots <= slot.offset < named_slots)
+    @frame.state.keep_named_slots()
   }
 
   _ = @effect.add_exit(@frame.state)
