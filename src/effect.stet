@@ -1,26 +1,54 @@
 // All that a caller needs to know about a routine. It only grows while the routines are settling.
+import parallel
 import ./lanes
-import ./places { Mask, place_bits, register_bits, sp_bit }
-import ./processor { Register }
+import ./places { Mask, has_bit, place_bits, register_bits, sp_bit }
+import ./processor { Register, sp }
 import ./state { State, not_exposed, whole_stack }
 import ./value { Value, computed_bit, doubt_bit }
 
-pub data Effect {
+pub type Effect {
   // The places whose values may be used or seen, and not just copied.
-  leaked: Mask = 0,
+  pub leaked: Mask = 0,
 
   // The places whose values are copied back into them, on some path.
-  restored: Mask = 0,
+  pub restored: Mask = 0,
 
   // The caller's slots that it or its callees write, even if they're then restored.
-  written_slots: Mask = 0,
+  pub written_slots: Mask = 0,
 
-  has_loaded: Bool = false,  // through a pointer
-  is_partial: Bool = false,  // Some of what it does couldn't be followed.
+  pub has_loaded: Bool = false,  // through a pointer
+  pub is_partial: Bool = false,  // Some of what it does couldn't be followed.
 
   // `exit` has what all the returning paths leave, and means nothing until one has been found.
-  returns: Bool = false,
-  exit: State = State(),
+  pub readonly returns: Bool = false,
+  pub readonly exit: State = State(),
+}
+  claim not @returns or @exit.has_sp_or_unknown()
+  claim if @returns and @exit.top() is none { @exit.doubts_every_slot() }
+
+pub fn Effect.new() -> Effect { Effect {} }
+
+// Whether this has all that `other` does.
+pub spec fn Effect.covers(self, other: Effect) -> Bool {
+  (other.leaked & ~@leaked)
+        | (other.restored & ~@restored)
+        | (other.written_slots & ~@written_slots)
+      == 0
+    and @has_loaded >= other.has_loaded
+    and @is_partial >= other.is_partial
+    and (not other.returns or (@returns and @exit.covers(other.exit)))
+}
+
+pub spec fn Effect.has_only_new_exit(self, before: Effect) -> Bool {
+  @leaked == before.leaked
+    and @restored == before.restored
+    and @written_slots == before.written_slots
+    and @has_loaded == before.has_loaded
+    and @is_partial == before.is_partial
+}
+
+spec fn Effect.says_the_same_as(self, other: Effect) -> Bool {
+  @has_only_new_exit(other) and @returns == other.returns and @exit.says_the_same_as(other.exit)
 }
 
 // Goes back to doing nothing, and never returning.
@@ -30,6 +58,8 @@ pub inline fn Effect.reset(edit self) {
 }
 
 pub inline fn Effect.copy_from(edit self, other: Effect) {
+  claim self == other
+
   (@leaked, @restored, @written_slots) = (other.leaked, other.restored, other.written_slots)
   (@has_loaded, @is_partial, @returns) = (other.has_loaded, other.is_partial, other.returns)
   @exit.copy_from(other.exit)
@@ -37,14 +67,12 @@ pub inline fn Effect.copy_from(edit self, other: Effect) {
 
 // Returns whether the effect grew.
 pub inline fn Effect.add_exit(edit self, state: State) -> Bool {
-  // The exit allows for what this return leaves in each register, and for all the earlier ones.
-  claim @returns
-    and every number in 0..16 { @exit.registers[number].covers(state.registers[number]) }
-  claim if old @returns {
-    every number in 0..16 {
-      @exit.registers[number].covers((old @exit.registers)[number])
-    }
-  }
+  proved require state.has_sp_or_unknown()
+
+  // The exit has all that this return leaves, and all that the earlier ones do.
+  claim @returns and @exit.covers(state) and @has_only_new_exit(old self)
+  claim if old @returns { @exit.covers(old @exit) }
+  claim result or @says_the_same_as(old self)
 
   var has_grown = true
   if @returns { has_grown = @exit.join(state) } else { @exit.copy_from(state) }
@@ -61,6 +89,9 @@ pub inline fn Effect.add_exit(edit self, state: State) -> Bool {
 
 // Returns whether the effect grew.
 pub inline fn Effect.join(edit self, other: Effect) -> Bool {
+  claim @covers(old self) and @covers(other)
+  claim result or @says_the_same_as(old self)
+
   added = (other.leaked & ~@leaked)
     | (other.restored & ~@restored)
     | (other.written_slots & ~@written_slots)
@@ -93,7 +124,33 @@ pub data Outline {
   moved: u16 = 0,  // may hold another place's value, or are stack addresses, and aren't sp
 }
 
+// Whether each field says what its comment does of the effect.
+pub spec fn Outline.describes(self, effect: Effect) -> Bool {
+  exit = effect.exit
+  @leaked == effect.leaked
+    and @has_loaded == effect.has_loaded
+    and @is_partial == effect.is_partial
+    and @returns == effect.returns
+    and (not @returns
+      or (@has_stored == exit.has_stored
+        and @has_slots == (effect.written_slots != 0 or exit.slots.size > 0)
+        and @top == (exit.top() else 0)
+        and @exposed == (if exit.exposed >= min(0, @top) { exit.exposed } else { not_exposed })
+        and every number in 0..16 { @describes_register(number, exit.registers[number]) }))
+}
+
+pub spec fn Outline.describes_register(self, number: Int, left: Value) -> Bool {
+  own = if 0 <= number < 16 { u64(1) << number } else { 0 }
+  has_bit(@kept, number) == (left.origins() & own != 0)
+    and has_bit(@computed, number) == (left.origins() & computed_bit != 0)
+    and has_bit(@doubtful, number) == left.is_doubtful()
+    and has_bit(@moved, number)
+      == (number != sp and (left.is_address() or left.sources() & ~own != 0))
+}
+
 pub inline fn Effect.outline(self) -> Outline {
+  claim result.describes(self)
+
   own = Outline { leaked: @leaked, has_loaded: @has_loaded, is_partial: @is_partial }
   if not @returns { return own }
   exit = @exit
@@ -131,12 +188,31 @@ pub inline fn Outline.doubt_for(self, register: Register) -> Value {
 pub inline fn Outline.has_details(self) -> Bool { (@moved != 0) | @has_slots }
 
 // Effects by number, each with its outline.
-pub data EffectTable { all: List<Effect> = [], outlines: List<Outline> = [] }
+pub type EffectTable { pub readonly all: List<Effect>, pub readonly outlines: List<Outline> }
+  // An outline is never out of date.
+  claim @outlines.size == @all.size
+  claim every number, outline in @outlines { outline.describes(@all[number]) }
+
+// Each effect does nothing, and never returns.
+pub fn EffectTable.new(count: Int = 0) -> EffectTable {
+  EffectTable {
+    all: parallel.filled_by(count, _ => Effect {}),
+    outlines: List.filled(count, Outline {}),
+  }
+}
 
 // Callers have to be walked again if it's `visible`.
 pub type Growth = no_growth | hidden | visible
 
 pub inline fn EffectTable.join(edit self, number: Int, other: Effect) -> Growth {
+  claim @all[number].covers((old @all)[number]) and @all[number].covers(other)
+
+  // Unless callers are told, they'd be given just what they were before.
+  claim if result != :visible {
+    @outlines == old @outlines
+      and (not @outlines[number].has_details() or @all[number].says_the_same_as((old @all)[number]))
+  }
+
   if not @all[number].join(other) { return :no_growth }
   outline = @all[number].outline()
   if (replace(edit @outlines[number], outline) != outline) | outline.has_details() {
@@ -170,15 +246,29 @@ pub inline fn EffectTable.prefetch(self, number: Int) {
 pub type CalleeEffects {
   pub readonly outlines: List<Outline> = [],
   pub readonly details: List<Effect> = [],
+  pub readonly effects: ProofOnly<List<Effect>> = proof_only([]),  // all of them, in full
 }
+  claim @effects.size == @outlines.size
+  claim every call, outline in @outlines {
+    outline.describes(@effects[call])
+      and (not outline.has_details() or @details.get(call) == @effects[call])
+  }
 
 pub fn CalleeEffects.new() -> CalleeEffects { CalleeEffects {} }
 
-pub inline fn CalleeEffects.clear(edit self) { @outlines.clear() }
+pub inline fn CalleeEffects.clear(edit self) {
+  claim @effects.size == 0
+
+  @outlines.clear()
+  @effects = proof_only([])
+}
 
 pub inline fn CalleeEffects.add(edit self, table: EffectTable, number: Int) {
+  claim @effects == old @effects + [table.all[number]]
+
   call = @outlines.size
   @outlines.push(table.outlines[number])
+  @effects = proof_only(@effects + [table.all[number]])
   if not @outlines[call].has_details() { return }
   if @details.size <= call { @details.grow_to(call + 1, Effect {}) }
   @details[call].copy_from(table.all[number])

@@ -1,7 +1,6 @@
 // Settles the effects of all the routines, which may call each other in cycles.
-import parallel
 import ./code { Code }
-import ./effect { CalleeEffects, Effect, EffectTable, Outline }
+import ./effect { CalleeEffects, Effect, EffectTable }
 import ./guesses { Guesses, Pace }
 import ./memo { Key, Memo }
 import ./routines { Routines }
@@ -25,7 +24,7 @@ pub fn settle(
   count = schedule.ranking.order.size
   progress = Progress(routines, schedule, callers)
   var settler = Settler {
-    shared: Map.of_pairs([(Effect {}, progress.first_shared)]),
+    shared: Map.of_pairs([(Effect(), progress.first_shared)]),
     memo: Memo(min(count - progress.first_shared, 2048)),
     guesses: Guesses(count, pace),
     progress,
@@ -60,11 +59,7 @@ fn Progress.new(routines: Routines, schedule: Schedule, callers: Callers) -> Pro
     if routines.is_common(body) { first_shared } else { replace(edit own_count, own_count + 1) }
   })
 
-  table = EffectTable {
-    all: parallel.filled_by(first_shared + 1, _ => Effect {}),
-    outlines: List.filled(first_shared + 1, Outline {}),
-  }
-
+  table = EffectTable(first_shared + 1)
   calls_reached = List.filled(bodies.size, u32(0))
   Progress { routines, schedule, callers, table, first_shared, bodies, numbers, calls_reached }
 }

@@ -80,6 +80,11 @@ pub spec fn Frame.covers(self, other: Frame<traced>) -> Bool {
     and @state.has_stored >= other.state.has_stored
 }
 
+pub spec fn Frame.says_the_same_as(self, other: Frame<traced>) -> Bool {
+  @state.has_only_new_slots(other.state)
+    and every offset: i32 { @value_at(offset) == other.value_at(offset) }
+}
+
 // Whether all but the slots is the same, and no cell has come to be listed.
 pub spec fn Frame.has_only_new_slots(self, before: Frame<traced>) -> Bool {
   @state.has_only_new_slots(before.state) and (@lists_no_cells() or not before.lists_no_cells())

@@ -49,7 +49,7 @@ pub type Guesses {
 type Guesser {
   first: Int = 0,
   guesses: List<Guess?> = [],  // by rank, from `first`
-  table: EffectTable = EffectTable {},
+  table: EffectTable = EffectTable(),
   grown_count: Int = 0,  // how much of the table is in use
   due: Worklist<1> = Worklist(),
   walker: Walker<0> = Walker(),
@@ -153,7 +153,7 @@ inline fn Guesser.guess(edit self, rank: Int, progress: Progress) -> Guess? {
 
   @walker.walk(routine, @callees)
   number = @grown_count
-  if number == @table.all.size { _ = @table.add(Effect {}) }
+  if number == @table.all.size { _ = @table.add(Effect()) }
   @table.set(number, progress.table, progress.number_of(rank))
   growth = @table.join(number, @walker.effect)
   @grown_count += Int(growth != :no_growth)

@@ -46,12 +46,24 @@ inline fn union(origins: Row) -> u64 {
 
 // A bit for each value whose origins pass a test, which is also given the value's own bit.
 pub inline fn find<n>(values: [Value; n], test: fn(u64, u64) -> Bool) -> u64 {
+  claim every lane in 0..64 {
+    has_bit(result, lane) == (lane < n / 8 * 8 and test(values[lane].origins(), u64(1) << lane))
+  }
+
   var found: u64 = 0
   for row in 0..n / 8 {
+    invariant every lane in 0..64 {
+      has_bit(found, lane) == (lane < 8 * row and test(values[lane].origins(), u64(1) << lane))
+    }
+
     origins = load(values, row)
     var bits: u64 = 0
     for k in 0..8 {
       bits |= if test(origins[k], u64(1) << (8 * row + k)) { u64(1) << k } else { 0 }
+    }
+
+    prove every k in 0..64 {
+      has_bit(bits, k) == (k < 8 and test(origins[k], u64(1) << (8 * row + k)))
     }
 
     found |= bits << (8 * row)

@@ -182,6 +182,17 @@ pub spec fn State.has_only_new_slots(self, before: State) -> Bool {
     and @doubts_caller == before.doubts_caller
 }
 
+// Whether sp is a stack address or else unknown, and not a copy of some other place.
+pub spec fn State.has_sp_or_unknown(self) -> Bool {
+  @registers[sp].is_address() or @registers[sp].is_unknown()
+}
+
+pub spec fn State.doubts_every_slot(self) -> Bool {
+  @exposed == whole_stack and @has_stored and @doubts_caller and every offset: i32 {
+    listed(@slots, offset) is not some(value) or value == value.doubted()
+  }
+}
+
 // Whether a pointer may reach the slot, going by what's assumed of pointers.
 pub spec fn State.is_exposed(self, offset: i32) -> Bool {
   @exposed != not_exposed and (offset < 0 or @exposed >= 0)

@@ -23,7 +23,7 @@ import ./worklist { Worklist }
 // is left empty if it's 0.
 pub type Walker<traced> {
   frame: Frame<traced> = Frame {},
-  pub readonly effect: Effect = Effect {},
+  pub readonly effect: Effect = Effect(),
   pub readonly trace: Trace = Trace {},
 
   // Has the `call_bit` of each call that was reached.

@@ -1,5 +1,6 @@
 // Chooses what to visit next while facts are settling. The supporting addresses depend on this
 // order, though a visit that's known to change nothing can be left out.
+import ./places { has_bit }
 
 // Positions are swept in order, a group at a time, until none in the group is due. With two
 // `levels` of bits, a sweep of a long group that has little due is quick too.
@@ -7,15 +8,26 @@ pub type Worklist<levels> {
   due: List<u64> = [],
   busy: List<u64> = [],  // has a bit for each word of `due` that isn't 0
   count: Int = 0,
-  first: Int = 0,
-  end: Int = 0,
+  pub readonly first: Int = 0,
+  pub readonly end: Int = 0,
   cursor: Int = 0,
 }
+  claim levels == 1 or every index in 0..@due.size { @due[index] == 0 or is_set(@busy, index) }
+
+spec fn is_set(words: [u64], position: Int) -> Bool {
+  0 <= position < 64 * words.size and has_bit(words[position / 64], position % 64)
+}
+
+pub spec fn Worklist.is_due(self, position: Int) -> Bool { is_set(@due, position) }
 
 pub fn Worklist.new<levels>() -> Worklist<levels> { Worklist {} }
 
 // Starts again with one group of `count` positions, of which none is due.
-pub inline fn Worklist.reset(edit self, count: Int) { @fill(count, 0) }
+pub inline fn Worklist.reset(edit self, count: Int) {
+  claim @first == 0 and @end == count
+
+  @fill(count, 0)
+}
 
 // The same, but all are due.
 pub inline fn Worklist.reset_to_all(edit self, count: Int) { @fill(count, u64.max_value()) }
@@ -40,6 +52,11 @@ pub inline fn Worklist.add(edit self, position: Int) { @add_if(true, position) }
 
 // This takes no branch.
 pub inline fn Worklist.add_if(edit self, is_due: Bool, position: Int) {
+  claim @first == old @first and @end == old @end
+  claim every other: Int {
+    @is_due(other) == ((old self).is_due(other) or (is_due and other == position))
+  }
+
   @due[position >> 6] |= u64(is_due) << (position & 63)
   if levels == 2 {
     @busy[position >> 12] |= u64(is_due) << ((position >> 6) & 63)
@@ -48,6 +65,17 @@ pub inline fn Worklist.add_if(edit self, is_due: Bool, position: Int) {
 
 // Returns none when the group is finished.
 pub inline fn Worklist.next(edit self) -> Int? {
+  // A position stays due until it's returned, and the group isn't finished while any is due.
+  claim every position: Int {
+    result == position or @is_due(position) == (old self).is_due(position)
+  }
+
+  claim if result is none {
+    every position in @first..@end { not @is_due(position) }
+  }
+
+  claim @first == old @first and @end == old @end
+
   var position = @first_due_from(@cursor, @end)
   if position >= @end {
     position = @first_due_from(@first, @end)
@@ -77,6 +105,8 @@ pub inline fn Worklist.first_due(self, from: Int, end: Int) -> Int? {
 
 // Returns `end` or more if there's none.
 inline fn Worklist.first_due_from(self, from: Int, end: Int) -> Int {
+  claim every position in from..min(result, end) { not @is_due(position) }
+
   if levels == 1 { return first_bit_from(@due, from, end) }
   word = @due[from >> 6] >> (from & 63)
   if word != 0 { return from + word.trailing_zeros() }
@@ -86,9 +116,15 @@ inline fn Worklist.first_due_from(self, from: Int, end: Int) -> Int {
 
 // Returns more than `last` if there's none up to that.
 inline fn first_bit_from(words: [u64], from: Int, last: Int) -> Int {
+  claim every position in from..min(result, last + 1) { not is_set(words, position) }
+
   var index = from >> 6
   var word = words[index] & (u64.max_value() <<% (from & 63))
   while word == 0 and index < last >> 6 {
+    invariant every position in from..64 * index + 64 {
+      is_set(words, position) == (position / 64 == index and has_bit(word, position % 64))
+    }
+
     index += 1
     word = words[index]
   }
