@@ -1,6 +1,6 @@
 // A routine's code, as blocks of four-byte operations. It doesn't say where the routine lies or
 // whom it calls, so routines that differ only in those have equal code.
-import ./processor { Address, Register, rom_words }
+import ./processor { Address, Register, rom_words, sp }
 
 // An instruction's distance from its routine's entry, plus `entry_position`. So positions are in
 // the order of their addresses.
@@ -41,12 +41,27 @@ pub type Kind =
   | locate  // Its number is the next operation's position.
 
 pub data Op { kind: Kind, registers: u8 = 0, n: i16 = 0 }
+  where is_well_formed(kind, registers >> 4, registers & 15, n)
+
+// The walker's shortcuts rely on this.
+inline fn is_well_formed(kind: Kind, a: u8, b: u8, n: i16) -> Bool {
+  match kind {
+    :nothing | :use => a == b
+    :move => a != sp and n == 0
+    :set | :compute | :add_constant | :pop => a != sp
+    else => true
+  }
+}
 
 pub inline fn Op.of(kind: Kind, a: Register, b: Register, n: i16 = 0) -> Op {
+  claim result.kind == kind and result.a() == a and result.b() == b and result.n == n
+
   Op { kind, registers: (a << 4) | b, n }
 }
 
 pub inline fn Op.numbered(kind: Kind, number: u32) -> Op {
+  claim result.kind == kind and result.number() == number
+
   Op { kind, registers: u8(number >> 16), n: i16.wrap(number) }
 }
 

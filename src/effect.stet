@@ -36,7 +36,12 @@ pub spec fn Effect.covers(self, other: Effect) -> Bool {
       == 0
     and @has_loaded >= other.has_loaded
     and @is_partial >= other.is_partial
-    and (not other.returns or (@returns and @exit.covers(other.exit)))
+    and @keeps_exit_of(other)
+}
+
+// Whether the exit still has all that it had.
+pub spec fn Effect.keeps_exit_of(self, before: Effect) -> Bool {
+  not before.returns or (@returns and @exit.covers(before.exit))
 }
 
 pub spec fn Effect.has_only_new_exit(self, before: Effect) -> Bool {
@@ -71,7 +76,7 @@ pub inline fn Effect.add_exit(edit self, state: State) -> Bool {
 
   // The exit has all that this return leaves, and all that the earlier ones do.
   claim @returns and @exit.covers(state) and @has_only_new_exit(old self)
-  claim if old @returns { @exit.covers(old @exit) }
+  claim @keeps_exit_of(old self)
   claim result or @says_the_same_as(old self)
 
   var has_grown = true

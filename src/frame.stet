@@ -5,6 +5,7 @@
 import ./code { Position }
 import ./lanes
 import ./places { Mask, bits_of, has_bit, lowest_near, named_slots }
+import ./processor { sp }
 import ./state { Slot, State, entry_registers, listed, never_set, not_exposed }
 import ./value { Value, computed, original }
 
@@ -90,6 +91,40 @@ pub spec fn Frame.has_only_new_slots(self, before: Frame<traced>) -> Bool {
   @state.has_only_new_slots(before.state) and (@lists_no_cells() or not before.lists_no_cells())
 }
 
+pub spec fn Frame.is_below_sp(self, offset: i32) -> Bool {
+  @state.top() is some(top) and offset < top
+}
+
+// An interrupt may overwrite what's below sp, so nothing is known of that.
+pub spec fn Frame.allows_for_interrupts(self) -> Bool {
+  @state.has_sp_or_unknown()
+    and every offset: i32 { not @is_below_sp(offset) or @value_at(offset).is_unknown() }
+}
+
+pub spec fn Frame.knows_no_slot(self) -> Bool {
+  every offset: i32 { @value_at(offset).is_unknown() }
+}
+
+// This holds between operations. While sp is unknown, any slot could be below it.
+pub spec fn Frame.is_sound(self) -> Bool {
+  @lists_no_cells()
+    and @allows_for_interrupts()
+    and (not @state.registers[sp].is_unknown() or @knows_no_slot())
+}
+
+// Whether no slot has been written since `before`, though more may be exposed or in doubt.
+pub spec fn Frame.keeps_slots_of(self, before: Frame<traced>) -> Bool {
+  @state.exposed >= before.state.exposed
+    and @state.has_stored >= before.state.has_stored
+    and (@lists_no_cells() or not before.lists_no_cells())
+    and every offset: i32 { @value_at(offset).stands_for(before.value_at(offset)) }
+}
+
+// The same, and no register has changed.
+pub spec fn Frame.only_adds_doubt_to(self, before: Frame<traced>) -> Bool {
+  @state.registers == before.state.registers and @keeps_slots_of(before)
+}
+
 // Goes back to how things are on entry.
 pub inline fn Frame.reset(edit self) {
   claim @lists_no_cells() and @state.registers == entry_registers
@@ -115,7 +150,7 @@ pub inline fn Frame.copy_from(edit self, other: Frame<traced>) {
 }
 
 pub inline fn Frame.slot(self, offset: Int) -> Value {
-  claim every near: i32 { near != offset or result == @value_at(near) }
+  claim i32.of(offset) is some(near) and result == @value_at(near)
 
   cell = cell_of(offset) else return @state.slot(offset).value
   (written, unwritten) = (@cells[cell], @state.unwritten(offset))
@@ -151,7 +186,7 @@ pub inline fn Frame.discard_below(edit self, top: i32, at: Position) {
   claim @has_only_new_slots(old self)
   claim every offset: i32 {
     if offset < top {
-      @value_at(offset).is_lost()
+      @value_at(offset).is_unknown()
     } else {
       @value_at(offset) == (old self).value_at(offset)
     }
@@ -165,7 +200,7 @@ pub inline fn Frame.discard_below(edit self, top: i32, at: Position) {
       if other >= top {
         @value_at(other) == (old self).value_at(other)
       } else {
-        0 <= other < offset or @value_at(other).is_lost()
+        0 <= other < offset or @value_at(other).is_unknown()
       }
     }
 
@@ -177,6 +212,10 @@ pub inline fn Frame.discard_below(edit self, top: i32, at: Position) {
 // hold.
 pub inline fn Frame.store_through_pointer(edit self) -> Mask {
   claim @state.registers == old @state.registers and @state.exposed == old @state.exposed
+  claim every offset: i32 {
+    @state.value_at(offset).stands_for((old @state).value_at(offset))
+  }
+
   claim @state.has_stored and (@lists_no_cells() or not (old self).lists_no_cells())
   claim every offset: i32 {
     @value_at(offset).stands_for((old self).value_at(offset))
@@ -223,7 +262,7 @@ spec fn Frame.cell(self, cell: Cell) -> Value {
 }
 
 // Whether the state is the same, except that more may be exposed.
-spec fn Frame.has_only_new_cells(self, before: Frame<traced>) -> Bool {
+pub spec fn Frame.has_only_new_cells(self, before: Frame<traced>) -> Bool {
   @state.registers == before.state.registers
     and @state.slots == before.state.slots
     and @state.has_stored == before.state.has_stored

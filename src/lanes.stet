@@ -169,10 +169,28 @@ pub inline fn absorb<n>(edit values: [Value; n], others: [Value; n], among: u64)
 // right for each one that's left with no other place's value, and isn't a stack address before or
 // after.
 pub inline fn pass_through(edit registers: [Value; 16], kept: u64, computed: u64, doubtful: u64) {
+  claim every lane in 0..16 {
+    registers[lane] == passed_through((old registers)[lane], lane, kept, computed, doubtful)
+  }
+
   for row in 0..2 {
     var mine = only(load(registers, row), row, kept)
     (made, doubts) = (only([computed_bit; 8], row, computed), only([doubt_bit; 8], row, doubtful))
     for k in 0..8 { mine[k] |= made[k] | doubts[k] }
     store(edit registers, row, mine)
   }
+}
+
+pub spec fn passed_through(
+  value: Value,
+  lane: Int,
+  kept: u64,
+  computed: u64,
+  doubtful: u64,
+) -> Value {
+  Value(
+    (if has_bit(kept, lane) { value.origins() } else { 0 })
+      | (if has_bit(computed, lane) { computed_bit } else { 0 })
+      | (if has_bit(doubtful, lane) { doubt_bit } else { 0 })
+  )
 }

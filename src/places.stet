@@ -62,10 +62,11 @@ pub inline fn each_bit(bits: u64, visit: fn(BitIndex)) {
 
 // Visits the places in a mask in order, apart from sp.
 pub inline fn each_place(mask: Mask, visit: fn(Place)) {
-  each_bit(
-    mask & place_bits,
-    index => visit(if index < 16 { :register(u8(index)) } else { :slot(index - 16) }),
-  )
+  each_bit(mask & place_bits, index => visit(Place.at_bit(index)))
+}
+
+pub inline fn Place.at_bit(index: BitIndex) -> Place {
+  if index < 16 { :register(u8(index)) } else { :slot(index - 16) }
 }
 
 // What a caller calls one of its callee's places. `top` is the caller's sp at the call, if known.

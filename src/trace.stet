@@ -14,6 +14,8 @@ inline fn Clues.clear(edit self) {
 }
 
 pub inline fn Clues.add(edit self, places: Mask, at: Position) {
+  claim @places == old @places | places
+
   if places & ~@places == 0 { return }
   @firsts.push((places & ~@places, at))
   @places |= places

@@ -21,7 +21,7 @@ pub inline fn Value.origins(self) -> Mask { u64(self) }
 pub const computed = Value(computed_bit)
 
 pub inline fn original(place: Place) -> Value {
-  claim place.bit() != 0 or result.is_lost()
+  claim place.bit() != 0 or result.is_unknown()
 
   if place.bit() == 0 { computed } else { Value(place.bit()) }
 }
@@ -62,10 +62,20 @@ pub inline fn Value.offset_plus(self, amount: i32) -> i32? {
 }
 
 pub inline fn Value.plus(self, amount: i32) -> Value? {
+  // A stack address moves by just that much, and keeps its doubt.
+  claim (result is none) == (@offset_plus(amount) is none)
+  claim if result is some(moved) {
+    moved.is_address()
+      and moved.offset() == @offset() + amount
+      and moved.is_unknown() == @is_unknown()
+  }
+
   stack_address(try @offset_plus(amount)).with_doubt_of(self)
 }
 
 pub inline fn Value.with_doubt_of(self, other: Value) -> Value {
+  claim result == if other.is_doubtful() { @doubted() } else { self }
+
   Value(@origins() | (other.origins() & doubt_bit))
 }
 
@@ -93,22 +103,20 @@ pub spec fn Value.is_unknown(self) -> Bool {
 // Whether this promises nothing about the word that `other` doesn't.
 pub spec fn Value.allows_for(self, other: Value) -> Bool { @is_unknown() or @covers(other) }
 
-// Whether this is `rule` itself, or else is unknown and has no source that `rule` lacks.
+// Whether this is `rule` itself, perhaps with a doubt added.
 pub spec fn Value.stands_for(self, rule: Value) -> Bool {
   opaque
 
-  claim self != rule or result
-  claim if result { @allows_for(rule) }
-  claim if @is_lost() { result }
+  claim if self == rule or self == rule.doubted() { result }
+  claim if result {
+    @covers(rule) and @stack_offset() == rule.stack_offset() and @sources() == rule.sources()
+  }
 
-  self == rule or (@is_unknown() and @sources() & ~rule.sources() == 0)
+  self == rule or self == rule.doubted()
 }
 
-// Whether it's unknown, and isn't a copy of any place.
-pub spec fn Value.is_lost(self) -> Bool { @is_unknown() and @sources() == 0 }
-
 pub spec fn Value.doubted(self) -> Value {
-  claim result.covers(self) and result.stands_for(self) and result.is_unknown()
+  claim result.covers(self) and result.is_unknown()
   claim result.stack_offset() == @stack_offset() and result.sources() == @sources()
 
   self | Value(doubt_bit)

@@ -9,12 +9,16 @@ import ./entries { Entries }
 import ./frame { Frame, cell_of, cells_below }
 import ./lanes { all_lanes }
 import ./places {
-  Mask, Place, each_bit, each_place, near_bit, named_slots, place_bits, register_bits, slot_bits,
-  sp_bit,
+  BitIndex, Mask, Place, bits_of, each_bit, has_bit, near_bit, named_slots, place_bits,
+  register_bits, slot_bits, sp_bit,
 }
 import ./processor { Register, sp }
+import ./rules {
+  allows_for_anything, allows_for_call, allows_for_output, allows_for_return, follows_call,
+  follows_op, input, is_end, is_step, loaded, restored_by, sum, used_by,
+}
 import ./schedule { call_bit }
-import ./state { Slot, entry_registers, never_set, not_exposed, whole_stack }
+import ./state { Slot, State, entry_registers, listed, never_set, not_exposed, whole_stack }
 import ./trace { Gap, Handoff, Trace }
 import ./value { Value, computed, computed_bit, doubt_bit, stack_address }
 import ./worklist { Worklist }
@@ -35,6 +39,10 @@ pub type Walker<traced> {
   // What a callee leaves in the caller's places, until they're written.
   outputs: List<(Place, Value)> = [],
 
+  // For the proof of a call: the frame as it was before, and the callee's whole exit.
+  caller: ProofOnly<Frame<traced>> = proof_only(Frame {}),
+  callee: ProofOnly<State> = proof_only(State()),
+
   // If traced, the operation that's being followed, and its position.
   op_index: Int = 0,
   at: Position = 0,
@@ -47,17 +55,17 @@ pub simd fn Walker.walk(edit self, routine: Code, callees: CalleeEffects) {
   @begin(routine)
 
   // The frame is already that of this block's entry.
-  var loaded = routine.entry_block
+  var current = routine.entry_block
   while @due.next() is some(number) {
-    if number != loaded { @entries.load(number, edit @frame) }
-    loaded = -1
+    if number != current { @entries.load(number, edit @frame) }
+    current = -1
     block = routine.blocks[number]
     if not @run_block(routine.ops[block.first..block.end], block.first, callees) { continue }
 
     block.each_successor(next => {
       arrival = @entries.arrive(next, @frame)
       @due.add_if(arrival != :nothing_new, next)
-      if arrival == :first { loaded = next }
+      if arrival == :first { current = next }
     })
   }
 
@@ -82,36 +90,76 @@ inline fn Walker.begin(edit self, routine: Code) {
 // Returns false if the block is cut short, by a call that isn't known to return. `first` is the
 // index of its first operation.
 inline fn Walker.run_block(edit self, ops: [Op], first: Int, callees: CalleeEffects) -> Bool {
+  proved require @frame.lists_no_cells() and @frame.allows_for_interrupts()
+
   if ops.is_empty() { return true }
   if traced == 1 { @at = ops[0].number() }
   @check_stack()
   for index in 1..ops.size {
-    op = ops[index]
-    if traced == 1 { @begin_op(first + index) }
-    if Int(op.kind) > Int(Kind.add_constant) or not @try_plain_op(op) {
-      match op.kind {
-        :push => @push(op.a())
-        :pop => {
-          @load(op.a(), sp, 0)
-          @move_stack(sp, 1)
-        }
-        :load => @load(op.a(), op.b(), op.n)
-        :store => @store(op.a(), op.b(), op.n)
-        :move_stack => @move_stack(op.b(), op.n)
-        :call => {
-          @calls_reached |= call_bit(op.number())
-          if not @call(op.number(), callees) { return false }
-        }
-        :leave => @leave()
-        :locate => if traced == 1 { @at = op.number() - 1 }
-        else => @run_rare_op(op)
-      }
-    }
+    invariant @frame.is_sound()
 
+    if traced == 1 { @begin_op(first + index) }
+    if not @run_op(ops[index], callees) { return false }
     if traced == 1 { @at += 1 }
   }
 
   true
+}
+
+// Returns false if the path ends here.
+inline fn Walker.run_op(edit self, op: Op, callees: CalleeEffects) -> Bool {
+  proved require @frame.is_sound()
+
+  // Each instruction, call and return does to the masks all that it may do to the values.
+  claim if result {
+    is_step(old @frame, op, callees.effects, @frame)
+  } else {
+    is_end(old @frame, op, callees.effects, @effect)
+  }
+
+  claim not result or @frame.is_sound()
+  claim @effect.keeps_exit_of(old @effect)
+
+  // A save or a restore isn't counted as a use, and no restore is missed.
+  claim @has_noted(old self, used_by(old @frame, op), restored_by(old @frame, op))
+
+  if Int(op.kind) <= Int(Kind.add_constant) and @try_plain_op(op) { return true }
+  match op.kind {
+    :push => @push(op)
+    :pop => @pop(op)
+    :load => @load(op.a(), op.b(), op.n)
+    :store => @store(op.a(), op.b(), op.n)
+    :move_stack => @move_stack(op.b(), op.n)
+    :call => {
+      @calls_reached |= call_bit(op.number())
+      return @call(op.number(), callees)
+    }
+    :leave => {
+      @leave()
+      return false
+    }
+    :jump_to_unknown => {
+      @jump_to_unknown()
+      return false
+    }
+    :locate => if traced == 1 { @at = op.number() - 1 }
+    else => @run_rare_op(op)
+  }
+
+  true
+}
+
+// Whether an operation that isn't a call or a return has been followed as rules.stet says.
+spec fn Walker.has_followed(self, op: Op, before: Walker<traced>) -> Bool {
+  follows_op(before.frame, op, @frame)
+    and @frame.is_sound()
+    and @has_noted(before, used_by(before.frame, op), restored_by(before.frame, op))
+}
+
+// Whether just these places have been found to be used since `before`, and at least these restored.
+spec fn Walker.has_noted(self, before: Walker<traced>, used: Mask, restored: Mask) -> Bool {
+  (traced == 0 or @trace.used.places == before.trace.used.places | used)
+    and (before.effect.restored | restored) & ~@effect.restored == 0
 }
 
 inline fn Walker.begin_op(edit self, index: Int) {
@@ -139,7 +187,7 @@ table rule_of(kind: Kind) -> Rule {
   else          => Rule { keeps_b: all_lanes }
 }
 
-const rules: [Rule; 8] = first_rules()
+const plain_rules: [Rule; 8] = first_rules()
 
 fn first_rules() -> [Rule; 8] {
   var found = [Rule {}; 8]
@@ -150,7 +198,16 @@ fn first_rules() -> [Rule; 8] {
 // Follows an operation on registers, with no branch on its kind, which a processor couldn't
 // predict. Returns false, and does nothing, if it reads a stack address.
 inline fn Walker.try_plain_op(edit self, op: Op) -> Bool {
-  rule = rules[Int(op.kind)]
+  proved require @frame.is_sound() and Int(op.kind) <= Int(Kind.add_constant)
+  claim if result {
+    @has_followed(op, old self)
+  } else {
+    @frame == old @frame and @has_noted(old self, 0, 0)
+  }
+
+  claim result or op.kind != :move or @frame.state.registers[op.b()].is_address()
+
+  rule = plain_rules[Int(op.kind)]
   b = @frame.state.registers[op.b()].origins()
   c = @frame.state.registers[op.c()].origins() & rule.uses_c
   if (b | c) & sp_bit != 0 { return false }
@@ -172,6 +229,12 @@ inline fn Walker.try_plain_op(edit self, op: Op) -> Bool {
 }
 
 simd fn Walker.run_rare_op(edit self, op: Op) {
+  proved require @frame.is_sound()
+  proved require op.kind is not :push | :pop | :load | :store | :move_stack | :call | :leave
+    | :jump_to_unknown
+  proved require op.kind != :move or @frame.state.registers[op.b()].is_address()
+  claim @has_followed(op, old self)
+
   simd512.enable()
   match op.kind {
     :use | :compute => {
@@ -186,7 +249,6 @@ simd fn Walker.run_rare_op(edit self, op: Op) {
       @add_gap(:unknown_call)
       @run_unknown_code()
     }
-    :jump_to_unknown => @jump_to_unknown()
     :invalid => if traced == 1 { @trace.first_invalid = @trace.first_invalid else @at }
     else => {}
   }
@@ -267,6 +329,12 @@ inline fn Walker.add_constant(edit self, to: Register, from: Register, amount: i
 
 // Unknown code is guessed to change nothing, and everything is then in doubt.
 inline fn Walker.run_unknown_code(edit self) {
+  claim @frame.keeps_slots_of(old @frame) and @frame.knows_no_slot() and @has_noted(old self, 0, 0)
+  claim @frame.state.exposed == whole_stack and @frame.state.has_stored
+  claim every number in 0..16 {
+    @frame.state.registers[number] == (old @frame.state.registers)[number].doubted()
+  }
+
   @store_anywhere()
   @load_through_pointer()
   lanes.doubt(edit @frame.state.registers, rows: 2)
@@ -276,7 +344,12 @@ inline fn Walker.run_unknown_code(edit self) {
 }
 
 // The code that isn't seen is guessed to pop the frame, and return.
-inline fn Walker.jump_to_unknown(edit self) {
+simd fn Walker.jump_to_unknown(edit self) {
+  proved require @frame.lists_no_cells()
+  claim allows_for_anything(@effect) and @effect.keeps_exit_of(old @effect)
+  claim @has_noted(old self, 0, 0)
+
+  simd512.enable()
   @add_gap(:unknown_jump)
   @put_stack(entry_registers[sp])
   @run_unknown_code()
@@ -285,6 +358,10 @@ inline fn Walker.jump_to_unknown(edit self) {
 
 // The frame is of no use afterward.
 simd fn Walker.leave(edit self) {
+  proved require @frame.lists_no_cells() and @frame.state.has_sp_or_unknown()
+  claim allows_for_return(@effect, old @frame) and @effect.keeps_exit_of(old @effect)
+  claim @has_noted(old self, 0, 0)
+
   simd512.enable()
   @frame.list_changed_slots(@frame.state.top() else 0)
 

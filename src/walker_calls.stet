@@ -3,11 +3,17 @@ part of walker
 
 // Returns false if the callee isn't known to return.
 inline fn Walker.call(edit self, number: u32, callees: CalleeEffects) -> Bool {
+  proved require @frame.is_sound()
+  claim callees.effects.get(number) is some(callee)
+    and result == callee.returns
+    and (not result or (follows_call(old @frame, callee, @frame) and @frame.is_sound()))
+  claim @has_noted(old self, 0, 0)
+
   outline = callees.outlines[number]
+  (@caller, @callee) = (proof_only(@frame), proof_only(callees.effects[number].exit))
   @effect.is_partial |= outline.is_partial
   if traced == 1 and outline.is_partial { @add_gap(:partial_callee) }
-  addresses =
-    lanes.find(@frame.state.registers, (origins, _) => origins & sp_bit != 0) & register_bits
+  addresses = find_addresses(@frame.state.registers)
   @pass_inputs(number, outline.leaked, addresses)
   @inherit_exposure(outline.exposed)
   if outline.has_loaded { @load_through_pointer() }
@@ -15,25 +21,164 @@ inline fn Walker.call(edit self, number: u32, callees: CalleeEffects) -> Bool {
 
   // The callee's stores may come before it reads a slot, or after it writes one.
   if outline.has_stored { @store_through_pointer() }
-
-  // The outputs are all worked out before any is written, since the callee may swap two places.
-  singly = u64(outline.moved) | (outline.changed() & u64(outline.kept) & addresses)
-  @outputs.clear()
-  if outline.has_details() { @find_outputs(callees.details[number], outline.moved) }
-  each_bit(singly & ~u64(outline.moved), register => @find_address_output(u8(register), outline))
-  top = @output_stack(outline)
-  lanes.pass_through(edit @frame.state.registers, outline.kept, outline.computed, outline.doubtful)
-  if traced == 1 { @note_outputs(outline.changed() & ~singly, outline.doubtful) }
-  @put_stack(top)
-  if not @outputs.is_empty() { @write_outputs() }
-
+  prove @frame.only_adds_doubt_to(@caller)
+  @take_outputs(number, callees, addresses)
+  spec taken = @frame
   if outline.has_stored { @store_through_pointer() }
   @check_stack()
+  prove @frame.only_adds_doubt_to(taken)
+  prove @is_left_by_call()
   true
+}
+
+inline fn find_addresses(registers: [Value; 16]) -> Mask {
+  claim every number in 0..64 {
+    has_bit(result, number) == (number < sp and registers[number].is_address())
+  }
+
+  lanes.find(registers, (origins, _) => origins & sp_bit != 0) & register_bits
+}
+
+// Whether no place has been written since `before`, and no value has been found to be used.
+spec fn Walker.has_only_read(self, before: Walker<traced>) -> Bool {
+  @frame.has_only_new_cells(before.frame)
+    and @frame.written == before.frame.written
+    and @frame.cells == before.frame.cells
+    and @has_noted(before, 0, 0)
+}
+
+// Whether the value may be put in the place as the call's output.
+spec fn Walker.is_output(self, place: Place, value: Value) -> Bool {
+  allows_for_call(value, place, @caller, @callee)
+}
+
+spec fn Walker.has_right_outputs(self) -> Bool {
+  every output in @outputs { output.0 != :register(sp) and @is_output(output.0, output.1) }
+}
+
+spec fn has_output(outputs: [(Place, Value)], place: Place, first: Int) -> Bool {
+  any index in max(first, 0)..outputs.size { outputs[index].0 == place }
+}
+
+// Whether each place is as the call leaves it.
+spec fn Walker.is_left_by_call(self) -> Bool {
+  (every number: Register {
+    @is_output(:register(number), @frame.state.registers[number])
+  }) and every offset: i32 { @is_output(:slot(offset), @frame.value_at(offset)) }
+}
+
+// The same, except for places that the outputs from `first` on have yet to be written to.
+spec fn Walker.awaits_outputs(self, first: Int) -> Bool {
+  (every number: Register {
+    @is_output(:register(number), @frame.state.registers[number])
+      or has_output(@outputs, :register(number), first)
+  })
+    and every offset: i32 {
+      @is_output(:slot(offset), @frame.value_at(offset))
+        or has_output(@outputs, :slot(offset), first)
+    }
+}
+
+// The outputs are all worked out before any is written, since the callee may swap two places.
+inline fn Walker.take_outputs(edit self, number: u32, callees: CalleeEffects, addresses: Mask) {
+  proved require callees.effects.get(number) is some(callee)
+    and callee.returns
+    and callee.exit == @callee
+  proved require @frame.only_adds_doubt_to(@caller) and @caller.is_sound()
+  proved require every bit in 0..64 {
+    has_bit(addresses, bit) == (bit < sp and @caller.state.registers[bit].is_address())
+  }
+
+  claim @is_left_by_call() and @frame.lists_no_cells() and @frame.allows_for_interrupts()
+  claim @frame.state.exposed >= old @frame.state.exposed and @has_noted(old self, 0, 0)
+
+  outline = callees.outlines[number]
+  prove outline.describes(callees.effects[number])
+  singly = find_singly(outline, addresses)
+  @outputs.clear()
+  if outline.has_details() { @find_outputs(callees.details[number], outline.moved) }
+  @find_address_outputs(singly, outline)
+  prove every bit: Register {
+    if has_bit(singly, bit) { has_output(@outputs, :register(bit), 0) }
+  }
+
+  prove every offset: i32 {
+    if @caller.state.top() is some(top) and listed(@callee.slots, offset - top) is not none {
+      has_output(@outputs, :slot(offset), 0)
+    }
+  }
+
+  top = @output_stack(outline)
+  lanes.pass_through(edit @frame.state.registers, outline.kept, outline.computed, outline.doubtful)
+  prove every bit: Register {
+    if bit != sp and not has_bit(singly, bit) {
+      @is_output(:register(bit), @frame.state.registers[bit])
+    }
+  } by {
+    passing_through_is_right(outline, bit, @caller, @callee)
+  }
+
+  if traced == 1 { @note_outputs(outline.changed() & ~singly, outline.doubtful) }
+  @put_stack(top)
+  prove every offset: i32 { @frame.value_at(offset).allows_for(@caller.value_at(offset)) }
+  prove every offset: i32 {
+    @is_output(:slot(offset), @frame.value_at(offset)) or has_output(@outputs, :slot(offset), 0)
+  }
+
+  prove @awaits_outputs(0)
+  if not @outputs.is_empty() { @write_outputs() }
+}
+
+// The registers that `pass_through` can't be trusted with.
+inline fn find_singly(callee: Outline, addresses: Mask) -> Mask {
+  claim every bit in 0..64 {
+    has_bit(result, bit)
+      == (has_bit(callee.moved, bit)
+        or (bit < sp
+          and has_bit(addresses, bit)
+          and has_bit(callee.kept, bit)
+          and (has_bit(callee.computed, bit) or has_bit(callee.doubtful, bit))))
+  }
+
+  u64(callee.moved) | (callee.changed() & u64(callee.kept) & addresses)
+}
+
+proof fn passing_through_is_right<traced>(
+  callee: Outline,
+  number: Register,
+  caller: Frame<traced>,
+  exit: State,
+) {
+  require number != sp and callee.describes_register(number, exit.registers[number])
+  require not has_bit(callee.moved, number)
+  require not (caller.state.registers[number].is_address()
+    and has_bit(callee.kept, number)
+    and (has_bit(callee.computed, number) or has_bit(callee.doubtful, number)))
+
+  claim allows_for_call(
+    lanes.passed_through(
+      caller.state.registers[number],
+      number,
+      callee.kept,
+      callee.computed,
+      callee.doubtful,
+    ),
+    :register(number),
+    caller,
+    exit,
+  )
+
+  prove every bit in 0..64 {
+    if has_bit(exit.registers[number].sources(), bit) {
+      bit == number and has_bit(callee.kept, number)
+    }
+  }
 }
 
 // `addresses` has the registers that hold stack addresses.
 inline fn Walker.pass_inputs(edit self, call: u32, inputs: Mask, addresses: Mask) {
+  claim @has_only_read(old self)
+
   var singly = inputs & register_bits
   if traced == 0 {
     @effect.leaked |= lanes.sources(@frame.state.registers, singly)
@@ -50,6 +195,8 @@ inline fn Walker.pass_inputs(edit self, call: u32, inputs: Mask, addresses: Mask
 }
 
 inline fn Walker.pass_input(edit self, call: u32, input: Int, value: Value) {
+  claim @has_only_read(old self)
+
   @leak(value)
   if traced == 1 and value.sources() & ~@trace.used.places != 0 {
     @trace.handoffs.push(Handoff { at: @at, call, input: u8(input), sources: value.sources() })
@@ -64,6 +211,12 @@ inline fn Walker.inherit_exposure(edit self, exposed: i32) {
 
 // Where the callee leaves sp.
 inline fn Walker.output_stack(edit self, callee: Outline) -> Value {
+  proved require @frame.only_adds_doubt_to(@caller) and @callee.has_sp_or_unknown()
+  proved require callee.describes_register(sp, @callee.registers[sp])
+    and callee.top == (@callee.top() else 0)
+  claim @is_output(:register(sp), result) and (result.is_address() or result.is_unknown())
+  claim @has_only_read(old self)
+
   doubt = callee.doubt_for(sp)
   if callee.computed >> sp != 0 {
     computed | doubt
@@ -73,7 +226,15 @@ inline fn Walker.output_stack(edit self, callee: Outline) -> Value {
 }
 
 simd fn Walker.write_outputs(edit self) {
+  proved require @has_right_outputs() and @awaits_outputs(0)
+  proved require @frame.lists_no_cells() and @frame.allows_for_interrupts()
+  claim @is_left_by_call() and @frame.lists_no_cells() and @frame.allows_for_interrupts()
+  claim @frame.state.exposed >= old @frame.state.exposed and @has_noted(old self, 0, 0)
+
   for index in 0..@outputs.size {
+    invariant @awaits_outputs(index) and @frame.lists_no_cells() and @frame.allows_for_interrupts()
+    invariant @frame.state.exposed >= old @frame.state.exposed and @has_noted(old self, 0, 0)
+
     (place, value) = copy @outputs[index]
     match place {
       :register(number) => @write_register(number, value)
@@ -84,6 +245,8 @@ simd fn Walker.write_outputs(edit self) {
 
 // Adds to the trace what `pass_through` did to these registers.
 inline fn Walker.note_outputs(edit self, registers: Mask, doubtful: Mask) {
+  claim @has_only_read(old self)
+
   @trace.doubted.add(lanes.sources(@frame.state.registers, registers & doubtful), @at)
   originals = lanes.find(@frame.state.registers, (origins, own) => origins & ~doubt_bit == own)
   (changed, unchanged) = (u32(registers), u32(originals))
@@ -99,17 +262,43 @@ inline fn Walker.note_outputs(edit self, registers: Mask, doubtful: Mask) {
 
 // Finds what's left in these registers, and in the slots.
 simd fn Walker.find_outputs(edit self, callee: Effect, registers: Mask) {
+  proved require @frame.only_adds_doubt_to(@caller) and callee.exit == @callee
+  proved require @outputs.is_empty() and every bit in sp..64 { not has_bit(registers, bit) }
+  claim @has_right_outputs() and @has_only_read(old self)
+  claim every number: Register {
+    not has_bit(registers, number) or has_output(@outputs, :register(number), 0)
+  }
+
+  claim if @caller.state.top() is some(top) {
+    every slot in callee.exit.slots { has_output(@outputs, :slot(top + slot.offset), 0) }
+  }
+
   exit = callee.exit
-  each_bit(registers, number => {
+  for number in bits_of(registers) {
+    invariant @has_right_outputs() and @has_only_read(old self)
+    invariant every bit in sp..64 { not has_bit(_rest.left, bit) }
+    invariant every bit: Register {
+      not has_bit(registers, bit)
+        or has_bit(_rest.left, bit)
+        or has_output(@outputs, :register(bit), 0)
+    }
+
     place = Place.register(u8(number))
-    @outputs.push((place, @output(place, exit.registers[number], callee.restored)))
-  })
+    @add_output(place, @output(place, exit.registers[number], callee.restored))
+  }
 
   top = @frame.state.top() else return
-  for slot in exit.slots {
-    @outputs.push(
-      (:slot(top + slot.offset), @output(:slot(slot.offset), slot.value, callee.restored))
-    )
+  for index, slot in exit.slots {
+    invariant @has_right_outputs() and @has_only_read(old self)
+    invariant every bit: Register {
+      not has_bit(registers, bit) or has_output(@outputs, :register(bit), 0)
+    }
+
+    invariant every done in exit.slots[..index] {
+      has_output(@outputs, :slot(top + done.offset), 0)
+    }
+
+    @add_output(:slot(top + slot.offset), @output(:slot(slot.offset), slot.value, callee.restored))
   }
 
   each_bit(
@@ -118,17 +307,81 @@ simd fn Walker.find_outputs(edit self, callee: Effect, registers: Mask) {
   )
 }
 
-// The register holds a stack address, and the callee may leave it so.
-inline fn Walker.find_address_output(edit self, register: Register, callee: Outline) {
+inline fn Walker.add_output(edit self, place: Place, value: Value) {
+  proved require @has_right_outputs() and place != :register(sp) and @is_output(place, value)
+  claim @has_right_outputs() and has_output(@outputs, place, 0)
+  claim every other: Place {
+    has_output(@outputs, other, 0) or not has_output(old @outputs, other, 0)
+  }
+
+  @outputs.push((place, value))
+}
+
+// Those of these registers that aren't moved hold stack addresses, which the callee may leave so.
+inline fn Walker.find_address_outputs(edit self, registers: Mask, callee: Outline) {
+  proved require @frame.only_adds_doubt_to(@caller) and @has_right_outputs()
+  proved require every number in 0..16 {
+    callee.describes_register(number, @callee.registers[number])
+  }
+
+  proved require every bit in 0..64 {
+    if has_bit(registers, bit) and not has_bit(callee.moved, bit) {
+      bit < sp and (has_bit(callee.computed, bit) or has_bit(callee.doubtful, bit))
+    }
+  }
+
+  claim @has_right_outputs() and @has_only_read(old self)
+  claim every other: Place {
+    has_output(@outputs, other, 0) or not has_output(old @outputs, other, 0)
+  }
+
+  claim every bit: Register {
+    not has_bit(registers, bit)
+      or has_bit(callee.moved, bit)
+      or has_output(@outputs, :register(bit), 0)
+  }
+
+  for number in bits_of(registers & ~u64(callee.moved)) {
+    invariant @has_right_outputs() and @has_only_read(old self)
+    invariant every other: Place {
+      has_output(@outputs, other, 0) or not has_output(old @outputs, other, 0)
+    }
+
+    invariant every bit in 0..64 {
+      not has_bit(_rest.left, bit) or (has_bit(registers, bit) and not has_bit(callee.moved, bit))
+    }
+
+    invariant every bit: Register {
+      not has_bit(registers, bit)
+        or has_bit(callee.moved, bit)
+        or has_bit(_rest.left, bit)
+        or has_output(@outputs, :register(bit), 0)
+    }
+
+    register = u8(number)
+    @add_output(:register(register), @address_output(register, callee))
+  }
+}
+
+inline fn Walker.address_output(edit self, register: Register, callee: Outline) -> Value {
+  claim result.is_unknown()
+    or not (has_bit(callee.computed, register) or has_bit(callee.doubtful, register))
+  claim @has_only_read(old self)
+
   var value = @frame.state.registers[register]
   if (callee.computed >> Int(register)) & 1 != 0 { value = @frame.state.merge(computed, value) }
-  @outputs.push((:register(register), value | callee.doubt_for(register)))
+  value | callee.doubt_for(register)
 }
 
 // Translates a stack address that a callee leaves into the caller's terms.
 inline fn Walker.output_address(edit self, left: Value) -> Value {
+  claim result.stands_for(sum((old @frame.state.registers)[sp], left.offset()))
+  claim (result.is_unknown() or not left.is_doubtful())
+    and (result.is_address() or result.is_unknown())
+  claim @has_only_read(old self)
+
   address = @frame.state.registers[sp].plus(left.offset()) else {
-    @use(sp)
+    @leak(@frame.state.registers[sp])
     return computed
   }
 
@@ -137,26 +390,46 @@ inline fn Walker.output_address(edit self, left: Value) -> Value {
 
 // Translates what a callee leaves in one of its places into the caller's terms.
 inline fn Walker.output(edit self, place: Place, left: Value, restored_by_callee: Mask) -> Value {
+  proved require @frame.only_adds_doubt_to(@caller)
+  claim allows_for_output(result, @caller, left) and @has_only_read(old self)
+
   if left.is_address() { return @output_address(left) }
 
-  top = @frame.state.top().map(offset => Int(offset))
   var joined: Value? = if left.origins() & computed_bit != 0 { computed } else { none }
-  each_place(left.origins(), source => {
-    var value = computed
-    if source.in_caller(top) is some(own) {
-      value = if source == place { @read(own) } else { @read_to_copy(own) }
-      if source != place {
-        if place.in_caller(top) is some(target) { @note_restore(value.sources(), target) }
-
-        // A copy that's left over from the callee's own save is no more than that here.
-        if restored_by_callee & source.bit() != 0 {
-          @effect.restored |= value.sources() & own.bit()
-        }
+  for bit in bits_of(left.sources()) {
+    invariant @has_only_read(old self)
+    invariant left.origins() & computed_bit == 0 or (joined is some(value) and value.is_unknown())
+    invariant every done in 0..64 {
+      if has_bit(left.sources(), done) and not has_bit(_rest.left, done) {
+        joined is some(value) and value.covers(input(@caller, done))
       }
     }
 
+    value = @read_source(bit, place, restored_by_callee)
     joined = if joined is some(others) { @frame.state.merge(others, value) } else { value }
-  })
+  }
 
   @inherit_doubt(joined else panic("a word is a stack address, a copy or computed"), left)
+}
+
+// Reads the place that the callee knows by this bit, and may copy to `place`.
+inline fn Walker.read_source(
+  edit self,
+  bit: BitIndex,
+  place: Place,
+  restored_by_callee: Mask,
+) -> Value {
+  proved require @frame.only_adds_doubt_to(@caller)
+  claim result.covers(input(@caller, bit)) and @has_only_read(old self)
+
+  (source, top) = (Place.at_bit(bit), @frame.state.top().map(offset => Int(offset)))
+  own = source.in_caller(top) else return computed
+  if source == place { return @read(own) }
+
+  value = @read_to_copy(own)
+  if place.in_caller(top) is some(target) { @note_restore(value.sources(), target) }
+
+  // A copy that's left over from the callee's own save is no more than that here.
+  if restored_by_callee & source.bit() != 0 { @effect.restored |= value.sources() & own.bit() }
+  value
 }

@@ -5,6 +5,9 @@ part of walker
 // This is called where a block starts, and after whatever changes sp or a slot. So between
 // operations, either sp is sound or every slot is already in doubt.
 inline fn Walker.check_stack(edit self) {
+  claim @frame.only_adds_doubt_to(old @frame) and @has_noted(old self, 0, 0)
+  claim not @frame.state.registers[sp].is_unknown() or @frame.knows_no_slot()
+
   top = @frame.state.registers[sp]
   if top.origins() & (sp_bit | doubt_bit) == sp_bit and top.offset() <= named_slots { return }
   if not top.is_address() {
@@ -16,8 +19,46 @@ inline fn Walker.check_stack(edit self) {
   @store_anywhere()
 }
 
+// Whether sp is now `top`, what's below it is forgotten, and nothing else has been written.
+spec fn Walker.has_moved_stack(self, before: Walker<traced>, top: Value) -> Bool {
+  (every number in 0..16 {
+    @frame.state.registers[number]
+      == if number == sp { top } else { before.frame.state.registers[number] }
+  })
+    and @frame.state.exposed >= before.frame.state.exposed
+    and @frame.state.has_stored >= before.frame.state.has_stored
+    and (@frame.lists_no_cells() or not before.frame.lists_no_cells())
+    and every offset: i32 {
+      if @frame.is_below_sp(offset) {
+        @frame.value_at(offset).is_unknown()
+      } else {
+        @frame.value_at(offset).stands_for(before.frame.value_at(offset))
+      }
+    }
+}
+
+// Whether one slot now holds `value`, unless it's below sp, and nothing else has been written.
+spec fn Walker.has_written_slot(self, before: Walker<traced>, slot: i32, value: Value) -> Bool {
+  @frame.state.registers == before.frame.state.registers
+    and @frame.state.exposed >= before.frame.state.exposed
+    and (@frame.lists_no_cells() or not before.frame.lists_no_cells())
+    and every offset: i32 {
+      if @frame.is_below_sp(offset) {
+        @frame.value_at(offset).is_unknown()
+      } else {
+        @frame.value_at(offset)
+          .stands_for(if offset == slot { value } else { before.frame.value_at(offset) })
+      }
+    }
+}
+
 // sp = from + amount
 inline fn Walker.move_stack(edit self, from: Register, amount: i16) {
+  proved require @frame.is_sound()
+  claim @has_moved_stack(old self, sum((old @frame.state.registers)[from], amount))
+    and @frame.is_sound()
+  claim @has_noted(old self, (old @frame.state.registers)[from].sources(), 0)
+
   if from == sp and @frame.state.registers[sp].plus(amount) is some(top) and top.offset() <= 0 {
     // No slot is written, and sp's doubt is as it was, so there's nothing to check.
     @frame.state.registers[sp] = top
@@ -28,6 +69,11 @@ inline fn Walker.move_stack(edit self, from: Register, amount: i16) {
 }
 
 simd fn Walker.move_stack_anyhow(edit self, from: Register, amount: i16) {
+  proved require @frame.lists_no_cells()
+  claim @has_moved_stack(old self, sum((old @frame.state.registers)[from], amount))
+    and @frame.is_sound()
+  claim @has_noted(old self, (old @frame.state.registers)[from].sources(), 0)
+
   simd512.enable()
   @write_stack(@frame.state.registers[from].plus(amount) else {
     @use(from)
@@ -36,11 +82,16 @@ simd fn Walker.move_stack_anyhow(edit self, from: Register, amount: i16) {
 }
 
 inline fn Walker.write_stack(edit self, top: Value) {
+  proved require @frame.lists_no_cells() and (top.is_address() or top.is_unknown())
+  claim @has_moved_stack(old self, top) and @frame.is_sound() and @has_noted(old self, 0, 0)
+
   @put_stack(top)
   @check_stack()
 }
 
 inline fn Walker.put_stack(edit self, top: Value) {
+  claim @has_moved_stack(old self, top) and @has_noted(old self, 0, 0)
+
   @frame.state.registers[sp] = top
   if top.is_address() { @frame.discard_below(top.offset(), @at) }
 }
@@ -57,6 +108,11 @@ inline fn Walker.locate(edit self, base: Register, offset: i16) -> i32? {
 }
 
 inline fn Walker.load(edit self, to: Register, base: Register, offset: i16) {
+  proved require @frame.is_sound()
+  claim @has_followed(Op.of(:load, to, base, offset), old self)
+  claim to == sp or @frame.state.registers[sp] == (old @frame.state.registers)[sp]
+  claim to == sp or @frame.keeps_slots_of(old @frame)
+
   var value = computed
   if @locate(base, offset) is some(slot) {
     value = @inherit_doubt(@read_to_copy(:slot(slot)), @frame.state.registers[base])
@@ -66,11 +122,23 @@ inline fn Walker.load(edit self, to: Register, base: Register, offset: i16) {
     @load_through_pointer()
   }
 
+  prove value == loaded(old @frame, (old @frame.state.registers)[base], offset)
+  prove @frame.only_adds_doubt_to(old @frame) and @frame.is_sound()
+  prove @has_noted(
+    old self,
+    (old @frame.state.registers)[base].sources(),
+    value.sources() & Place.register(to).bit(),
+  )
   if to == sp { @load_stack(value) } else { @write_register(to, value) }
 }
 
 // A value that becomes sp is used, and the stack is then unknown.
 simd fn Walker.load_stack(edit self, value: Value) {
+  proved require @frame.lists_no_cells()
+  claim @has_moved_stack(old self, if value.is_address() { value } else { computed })
+    and @frame.is_sound()
+  claim @has_noted(old self, value.sources(), 0)
+
   @put_stack(value)
   if not value.is_address() {
     @use(sp)
@@ -80,18 +148,35 @@ simd fn Walker.load_stack(edit self, value: Value) {
   @check_stack()
 }
 
-inline fn Walker.push(edit self, from: Register) {
+inline fn Walker.push(edit self, op: Op) {
+  proved require @frame.is_sound() and op.kind == :push
+  claim @has_followed(op, old self)
+
   @move_stack(sp, -1)
-  @store(from, sp, 0)
+  @store(op.a(), sp, 0)
+}
+
+inline fn Walker.pop(edit self, op: Op) {
+  proved require @frame.is_sound() and op.kind == :pop
+  claim @has_followed(op, old self)
+
+  @load(op.a(), sp, 0)
+  @move_stack(sp, 1)
 }
 
 inline fn Walker.store(edit self, from: Register, base: Register, offset: i16) {
+  proved require @frame.is_sound()
+  claim @has_followed(Op.of(:store, from, base, offset), old self)
+  claim @frame.state.registers == old @frame.state.registers
+
   slot = @locate(base, offset) else {
     @use(base)
 
     // With sp unknown, this may well be a save, so it isn't counted as a use.
     if base != sp { @use(from) }
-    return @store_through_pointer()
+    @store_through_pointer()
+    prove @frame.only_adds_doubt_to(old @frame)
+    return
   }
 
   value = @read_to_copy(:register(from))
@@ -108,9 +193,20 @@ inline fn Walker.store(edit self, from: Register, base: Register, offset: i16) {
   } else {
     @store_anyhow(value, slot, base)
   }
+
+  prove @has_written_slot(old self, slot, value)
+  prove @frame.is_sound()
+  prove not (old @frame.state.registers)[base].is_doubtful() or @frame.knows_no_slot()
+  prove @has_noted(old self, 0, 0)
 }
 
 simd fn Walker.store_anyhow(edit self, value: Value, slot: i32, base: Register) {
+  proved require @frame.is_sound()
+  claim @has_written_slot(old self, slot, value)
+    and @frame.is_sound()
+    and @has_noted(old self, 0, 0)
+  claim not @frame.state.registers[base].is_doubtful() or @frame.knows_no_slot()
+
   simd512.enable()
   if slot >= named_slots { @add_gap(:far_slot) }
   @note_restore(value.sources(), :slot(slot))
@@ -120,6 +216,8 @@ simd fn Walker.store_anyhow(edit self, value: Value, slot: i32, base: Register) 
 }
 
 inline fn Walker.write_slot(edit self, offset: i32, value: Value) {
+  claim @has_written_slot(old self, offset, value) and @has_noted(old self, 0, 0)
+
   // A pointer could read the address back, unseen.
   if value.is_address() { @frame.state.expose(value.offset()) }
   @effect.written_slots |= Place.slot(offset).bit()
@@ -133,6 +231,11 @@ inline fn Walker.load_through_pointer(edit self) {
 }
 
 simd fn Walker.load_from_exposed_stack(edit self) {
+  claim @frame.state == old @frame.state
+    and @frame.written == old @frame.written
+    and @frame.cells == old @frame.cells
+  claim @has_noted(old self, 0, 0)
+
   simd512.enable()
   exposed = @frame.state.exposed
   on_stack = lanes.sources(@frame.cells, @frame.written)
@@ -165,6 +268,16 @@ simd fn Walker.load_from_exposed_stack(edit self) {
 }
 
 inline fn Walker.store_through_pointer(edit self) {
+  claim @frame.only_adds_doubt_to(old @frame) and @has_noted(old self, 0, 0)
+  claim every offset: i32 {
+    @frame.state.value_at(offset).stands_for((old @frame.state).value_at(offset))
+  }
+
+  claim @frame.state.has_stored and @frame.state.exposed == old @frame.state.exposed
+  claim every offset: i32 {
+    not @frame.state.is_exposed(offset) or @frame.value_at(offset).is_unknown()
+  }
+
   doubted = @frame.store_through_pointer()
   if traced == 1 { @trace.doubted.add(doubted, @at) }
 }
