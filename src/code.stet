@@ -76,13 +76,6 @@ pub const no_block = u32.max_value()
 // two successors, and then `no_block`.
 pub data Block { first: u32, end: u32, successors: [u32; 2] }
 
-pub inline fn Block.each_successor(self, visit: fn(u32)) {
-  for next in @successors {
-    if next == no_block { break }
-    visit(next)
-  }
-}
-
 // The blocks are in order of address, followed by one for each tail call.
 pub data Code { ops: [Op], blocks: [Block], entry_block: Int }
 

@@ -73,6 +73,8 @@ pub spec fn has_no_cells(slots: [Slot]) -> Bool {
 
 // Whether this has all that `other` does about the registers and the slots, and as much exposed.
 pub spec fn Frame.covers(self, other: Frame<traced>) -> Bool {
+  opaque
+
   (every number in 0..16 {
     @state.registers[number].covers(other.state.registers[number])
   })
@@ -127,7 +129,8 @@ pub spec fn Frame.only_adds_doubt_to(self, before: Frame<traced>) -> Bool {
 
 // Goes back to how things are on entry.
 pub inline fn Frame.reset(edit self) {
-  claim @lists_no_cells() and @state.registers == entry_registers
+  claim @lists_no_cells() and @allows_for_interrupts() and @covers(Frame<traced> {})
+  claim @state.registers == entry_registers
   claim every offset: i32 { @value_at(offset) == original(:slot(offset)) }
 
   @state.registers = entry_registers
@@ -419,4 +422,23 @@ pub inline fn Frame.list_changed_slots(edit self, top: i32) {
   among = replace(edit @written, 0) & ~cells_below(top)
   list_cells<traced>(edit @state, among, @cells, @cell_set_at)
   @state.keep_changed_slots(top)
+}
+
+pub proof fn covering_is_reflexive<traced>(frame: Frame<traced>, other: Frame<traced>) {
+  about frame.covers(other)
+  claim frame != other or frame.covers(other)
+}
+
+pub proof fn covering_is_transitive<traced>(
+  first: Frame<traced>,
+  second: Frame<traced>,
+  third: Frame<traced>,
+) {
+  about first.covers(second), second.covers(third)
+  claim if first.covers(second) and second.covers(third) { first.covers(third) }
+}
+
+pub proof fn covering_allows_for_interrupts<traced>(frame: Frame<traced>, other: Frame<traced>) {
+  about frame.covers(other), other.allows_for_interrupts()
+  claim if frame.covers(other) and other.allows_for_interrupts() { frame.allows_for_interrupts() }
 }

@@ -224,3 +224,15 @@ pub spec fn is_end<traced>(
     else => false
   }
 }
+
+pub proof fn growth_keeps_end<traced>(
+  frame: Frame<traced>,
+  op: Op,
+  callees: [Effect],
+  effect: Effect,
+  later: Effect,
+) {
+  require later.keeps_exit_of(effect)
+
+  claim if is_end(frame, op, callees, effect) { is_end(frame, op, callees, later) }
+}

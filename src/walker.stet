@@ -3,11 +3,15 @@
 part walker_calls, walker_memory
 
 import cpu/simd512
-import ./code { Code, Kind, Op, Position }
+import ./code { Code, Kind, Op, Position, no_block }
 import ./effect { CalleeEffects, Effect, Outline }
 import ./entries { Entries }
 import ./frame { Frame, cell_of, cells_below }
 import ./lanes { all_lanes }
+import ./paths {
+  growth_keeps_path_whole, have_grown, is_path, is_reached_by, is_settled, is_up_to_date,
+  is_whole_path,
+}
 import ./places {
   BitIndex, Mask, Place, bits_of, each_bit, has_bit, near_bit, named_slots, place_bits,
   register_bits, slot_bits, sp_bit,
@@ -39,6 +43,10 @@ pub type Walker<traced> {
   // What a callee leaves in the caller's places, until they're written.
   outputs: List<(Place, Value)> = [],
 
+  // For the proof of the walk: the frames along the latest block, and along each block.
+  path: ProofOnly<List<Frame<traced>>> = proof_only([]),
+  paths: ProofOnly<List<List<Frame<traced>>>> = proof_only([]),
+
   // For the proof of a call: the frame as it was before, and the callee's whole exit.
   caller: ProofOnly<Frame<traced>> = proof_only(Frame {}),
   callee: ProofOnly<State> = proof_only(State()),
@@ -51,32 +59,87 @@ pub type Walker<traced> {
 pub fn Walker.new<traced>() -> Walker<traced> { Walker {} }
 
 pub simd fn Walker.walk(edit self, routine: Code, callees: CalleeEffects) {
+  // The walk doesn't stop until every path has been followed.
+  claim @has_settled(routine, callees.effects)
+
   simd512.enable()
-  @begin(routine)
+  @begin(routine, callees)
 
   // The frame is already that of this block's entry.
   var current = routine.entry_block
   while @due.next() is some(number) {
-    if number != current { @entries.load(number, edit @frame) }
-    current = -1
-    block = routine.blocks[number]
-    if not @run_block(routine.ops[block.first..block.end], block.first, callees) { continue }
+    invariant @is_settling(routine, callees.effects, none) and @is_at(current)
 
-    block.each_successor(next => {
-      arrival = @entries.arrive(next, @frame)
-      @due.add_if(arrival != :nothing_new, next)
-      if arrival == :first { current = next }
-    })
+    if number != current { @entries.load(number, edit @frame) }
+    prove @is_settling(routine, callees.effects, number) and @is_at(number)
+    current = @visit(routine, number, callees)
   }
 
+  spec found = @effect
   @effect.leaked &= place_bits
+  prove every number, entry in @entries.frames {
+    entry is none
+      or is_whole_path(@paths[number], routine, number, @entries.frames, callees.effects, @effect)
+  } by {
+    growth_keeps_path_whole(
+      @paths[number],
+      routine,
+      number,
+      callees.effects,
+      @entries.frames,
+      @entries.frames,
+      found,
+      @effect,
+    )
+  }
+
   if traced == 1 {
     @trace.returns.sort()
     @trace.returns.dedup()
   }
 }
 
-inline fn Walker.begin(edit self, routine: Code) {
+pub spec fn Walker.has_settled(self, routine: Code, callees: [Effect]) -> Bool {
+  is_settled(routine, callees, @effect, @entries.frames, @paths)
+}
+
+// Whether all would be settled but for the blocks that are due, and the one that's being visited.
+spec fn Walker.is_settling(self, routine: Code, callees: [Effect], visiting: Int?) -> Bool {
+  entries = @entries.frames
+  entries.size == routine.blocks.size
+    and @paths.size == entries.size
+    and @due.first == 0
+    and @due.end == entries.size
+    and is_reached_by(entries, routine.entry_block, Frame<traced> {})
+    and @has_usable_entries()
+    and (every number, entry in entries {
+      visiting == number or @due.is_due(number) or is_up_to_date(@paths[number], entry)
+    })
+    and every number, path in @paths {
+      path.size == 0 or is_whole_path(path, routine, number, entries, callees, @effect)
+    }
+}
+
+spec fn Walker.has_usable_entries(self) -> Bool {
+  (every entry in @entries.frames {
+    entry is not some(reached) or reached.allows_for_interrupts()
+  })
+    and every number: Int {
+      not @due.is_due(number) or @entries.frames.get(number) is some(some(_))
+    }
+}
+
+// Whether the frame will do for this block's entry. Any will do for -1.
+spec fn Walker.is_at(self, block: Int) -> Bool {
+  block == -1
+    or (@entries.frames.get(block) is some(some(entry))
+      and @frame.covers(entry)
+      and @frame.lists_no_cells())
+}
+
+inline fn Walker.begin(edit self, routine: Code, callees: CalleeEffects) {
+  claim @is_settling(routine, callees.effects, none) and @is_at(routine.entry_block)
+
   @effect.reset()
   @calls_reached = 0
   if traced == 1 { @trace.reset(routine.ops.size) }
@@ -85,22 +148,104 @@ inline fn Walker.begin(edit self, routine: Code) {
   _ = @entries.arrive(routine.entry_block, @frame)
   @due.reset(routine.blocks.size)
   @due.add(routine.entry_block)
+  @paths = proof_only(range_list(0, routine.blocks.size).map(_ => []))
 }
 
-// Returns false if the block is cut short, by a call that isn't known to return. `first` is the
-// index of its first operation.
+// Follows a block from its entry. Returns a block whose entry is just the frame that's left, or -1.
+inline fn Walker.visit(edit self, routine: Code, number: Int, callees: CalleeEffects) -> Int {
+  proved require @is_settling(routine, callees.effects, number) and number != -1 and @is_at(number)
+  claim @is_settling(routine, callees.effects, none) and @is_at(result)
+
+  block = routine.blocks[number]
+  var current = -1
+  if @run_block(routine.ops[block.first..block.end], block.first, callees) {
+    if block.successors[0] != no_block {
+      current = @go_on_to(block.successors[0], current)
+      if block.successors[1] != no_block { current = @go_on_to(block.successors[1], current) }
+    }
+  }
+
+  prove @has_only_grown(old self)
+  prove is_whole_path(@path, routine, number, @entries.frames, callees.effects, @effect)
+  prove every other, path in @paths {
+    path.size == 0 or is_whole_path(path, routine, other, @entries.frames, callees.effects, @effect)
+  } by {
+    growth_keeps_path_whole(
+      path,
+      routine,
+      other,
+      callees.effects,
+      old @entries.frames,
+      @entries.frames,
+      old @effect,
+      @effect,
+    )
+  }
+
+  @paths = proof_only(@paths.with_item_at(number, @path))
+  current
+}
+
+// Whether entries have only grown since `before`, and each one that has is due.
+spec fn Walker.has_only_grown(self, before: Walker<traced>) -> Bool {
+  have_grown(before.entries.frames, @entries.frames)
+    and @due.first == before.due.first
+    and @due.end == before.due.end
+    and every number, entry in @entries.frames {
+      @due.is_due(number)
+        or (not before.due.is_due(number)
+          and (entry is not some(now) or is_reached_by(before.entries.frames, number, now)))
+    }
+}
+
+// Takes the frame to the next block. `current` and the result are as for `visit`.
+inline fn Walker.go_on_to(edit self, next: Int, current: Int) -> Int {
+  proved require @frame.lists_no_cells() and @frame.allows_for_interrupts()
+  proved require @has_usable_entries() and @is_at(current)
+  claim is_reached_by(@entries.frames, next, @frame) and @has_only_grown(old self)
+  claim @has_usable_entries() and @is_at(result)
+
+  arrival = @entries.arrive(next, @frame)
+  @due.add_if(arrival != :nothing_new, next)
+  if arrival == :first {
+    next
+  } else if arrival == :something_new and next == current {
+    -1
+  } else {
+    current
+  }
+}
+
+// Returns false if the block ends in a return, or is cut short by a call that isn't known to
+// return. `first` is the index of its first operation.
 inline fn Walker.run_block(edit self, ops: [Op], first: Int, callees: CalleeEffects) -> Bool {
   proved require @frame.lists_no_cells() and @frame.allows_for_interrupts()
+  claim is_path(@path, ops, callees.effects) and @path[0].covers(old @frame)
+  claim @effect.keeps_exit_of(old @effect)
+  claim if result {
+    @path.size >= ops.size
+      and @path[@path.size - 1] == @frame
+      and @frame.lists_no_cells()
+      and @frame.allows_for_interrupts()
+  } else {
+    @path.size < ops.size
+      and is_end(@path[@path.size - 1], ops[@path.size], callees.effects, @effect)
+  }
 
+  @path = proof_only([@frame])
   if ops.is_empty() { return true }
   if traced == 1 { @at = ops[0].number() }
   @check_stack()
+  @path = proof_only([@frame])
   for index in 1..ops.size {
-    invariant @frame.is_sound()
+    invariant @frame.is_sound() and @effect.keeps_exit_of(old @effect)
+    invariant is_path(@path, ops, callees.effects) and @path[0].covers(old @frame)
+    invariant @path.size == index and @path[index - 1] == @frame
 
     if traced == 1 { @begin_op(first + index) }
     if not @run_op(ops[index], callees) { return false }
     if traced == 1 { @at += 1 }
+    @path = proof_only(@path + [@frame])
   }
 
   true

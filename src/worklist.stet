@@ -24,7 +24,7 @@ pub fn Worklist.new<levels>() -> Worklist<levels> { Worklist {} }
 
 // Starts again with one group of `count` positions, of which none is due.
 pub inline fn Worklist.reset(edit self, count: Int) {
-  claim @first == 0 and @end == count
+  claim @first == 0 and @end == count and every position: Int { not @is_due(position) }
 
   @fill(count, 0)
 }
@@ -33,6 +33,8 @@ pub inline fn Worklist.reset(edit self, count: Int) {
 pub inline fn Worklist.reset_to_all(edit self, count: Int) { @fill(count, u64.max_value()) }
 
 inline fn Worklist.fill(edit self, count: Int, word: u64) {
+  require word == 0 or word == u64.max_value()
+
   @count = count
   @due.clear()
   for _ in 0..=count >> 6 { @due.push(word) }
@@ -75,6 +77,7 @@ pub inline fn Worklist.next(edit self) -> Int? {
   }
 
   claim @first == old @first and @end == old @end
+  claim if levels == 1 and result is some(position) { (old self).is_due(position) }
 
   var position = @first_due_from(@cursor, @end)
   if position >= @end {
@@ -106,6 +109,7 @@ pub inline fn Worklist.first_due(self, from: Int, end: Int) -> Int? {
 // Returns `end` or more if there's none.
 inline fn Worklist.first_due_from(self, from: Int, end: Int) -> Int {
   claim every position in from..min(result, end) { not @is_due(position) }
+  claim levels != 1 or result >= end or @is_due(result)
 
   if levels == 1 { return first_bit_from(@due, from, end) }
   word = @due[from >> 6] >> (from & 63)
@@ -117,6 +121,7 @@ inline fn Worklist.first_due_from(self, from: Int, end: Int) -> Int {
 // Returns more than `last` if there's none up to that.
 inline fn first_bit_from(words: [u64], from: Int, last: Int) -> Int {
   claim every position in from..min(result, last + 1) { not is_set(words, position) }
+  claim result > last or is_set(words, result)
 
   var index = from >> 6
   var word = words[index] & (u64.max_value() <<% (from & 63))
