@@ -95,7 +95,7 @@ pub inline fn Effect.add_exit(edit self, state: State) -> Bool {
 // Returns whether the effect grew.
 pub inline fn Effect.join(edit self, other: Effect) -> Bool {
   claim @covers(old self) and @covers(other)
-  claim result or @says_the_same_as(old self)
+  claim result or (@says_the_same_as(old self) and (old self).covers(other))
 
   added = (other.leaked & ~@leaked)
     | (other.restored & ~@restored)

@@ -13,6 +13,10 @@ pub type Effects { pub readonly table: EffectTable, numbers: List<u32> }
 
 pub inline fn Effects.number_of(self, id: Int) -> u32 { @numbers[id] }
 
+pub spec fn Effects.of(self, id: Int) -> Effect {
+  @table.all.get(@numbers.get(id) else 0) else Effect()
+}
+
 // Every routine starts as one that does nothing and never returns. Whenever a walk adds to an
 // effect, the routine's callers are walked again. The answer doesn't depend on `pace`.
 pub fn settle(

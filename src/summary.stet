@@ -1,7 +1,7 @@
 // Walks each routine once more, with the final effects, and keeps what the later passes and the
 // report need of its trace.
 import parallel
-import ./code { Position }
+import ./code { Code, Position }
 import ./effects { Effects }
 import ./fate { Exit, Fate, StackChange, fate_of }
 import ./memo { Key, Memo }
@@ -126,6 +126,7 @@ type Writer {
   memo: Memo<u16> = Memo(64),
   callees: CalleeEffects = CalleeEffects(),
   fates: Rows<Fate> = Rows(),
+  spare: Effect = Effect(),
 }
 
 simd fn Writer.add_routine(edit self, routines: Routines, id: Int, effects: Effects) {
@@ -149,9 +150,7 @@ simd fn Writer.add_routine(edit self, routines: Routines, id: Int, effects: Effe
     }
   }
 
-  @callees.clear()
-  for callee in callees { @callees.add(effects.table, effects.number_of(callee)) }
-  @walker.walk(routine, @callees)
+  @walk_and_check(routine, own, callees, effects)
   first_step = @planner.steps.size
   if not callees.is_empty() {
     @planner.add_plan(routine, @walker.trace, effects.table.all[own], @callees)
@@ -163,6 +162,33 @@ simd fn Writer.add_routine(edit self, routines: Routines, id: Int, effects: Effe
     span(first_step, @planner.steps.size),
     edit @fates,
   )
+}
+
+// Settling takes many shortcuts, and none has to be trusted. If one left an effect short of what
+// its routine does, the program stops here, before anything is called preserved on the strength of
+// it.
+inline fn Writer.walk_and_check(
+  edit self,
+  routine: Code,
+  own: u32,
+  callees: [u32],
+  effects: Effects,
+) {
+  // The walk has followed every path, given the callees' final effects. And the effect that the
+  // routine's own callers are given has all that it found.
+  claim @walker.has_settled(routine, callees.map(callee => effects.of(callee)))
+  claim effects.table.all[own].covers(@walker.effect)
+
+  @callees.clear()
+  for index, callee in callees {
+    invariant @callees.effects == callees[..index].map(done => effects.of(done))
+
+    @callees.add(effects.table, effects.number_of(callee))
+  }
+
+  @walker.walk(routine, @callees)
+  @spare.copy_from(effects.table.all[own])
+  if @spare.join(@walker.effect) { panic("effects were left before they had settled") }
 }
 
 inline fn span(first: Int, end: Int) -> Span { Span { first: u32(first), end: u32(end) } }
