@@ -6,6 +6,7 @@
 // effects that hold by then. Most are, since a routine calls few of those just before its stretch.
 import ./effect { CalleeEffects, Effect, EffectTable }
 import ./effects { Progress }
+import ./places { has_bit }
 import ./schedule { call_bit }
 import ./walker { Walker }
 import ./worklist { Worklist }
@@ -30,6 +31,12 @@ pub data Guess {
   calls_guessed: u32,  // the calls for which it was given a guessed effect
   grown: u16?,         // the place of its new effect in its guesser's table
   is_visible: Bool,    // whether its callers have to be walked again
+}
+
+// Whether the walk didn't reach a call, or else gave it the effect that it turned out to have.
+spec fn Guess.assumed_rightly(self, call: Int, change: Change) -> Bool {
+  not has_bit(@calls_reached, call % 32)
+    or change == if has_bit(@calls_guessed, call % 32) { Change.as_guessed } else { :unchanged }
 }
 
 pub type Guesses {
@@ -134,7 +141,18 @@ simd fn Guesser.sweep(edit self, work: Worklist<2>, progress: Progress) {
   }
 }
 
+spec fn Guesser.has_guessed_growth(self, rank: u32) -> Bool {
+  @guesses.get(rank - @first) is some(some(guess)) and guess.grown is not none
+}
+
 inline fn Guesser.guess(edit self, rank: Int, progress: Progress) -> Guess? {
+  // Each call's bit says whether that call, and no other, was given a guessed effect.
+  claim if result is some(guess) {
+    every call, callee in progress.callees_of(rank) {
+      has_bit(guess.calls_guessed, call % 32) == (old self).has_guessed_growth(callee)
+    }
+  }
+
   (routine, callees) = (progress.code_of(rank), progress.callees_of(rank))
   if progress.is_shared(rank) or callees.size > max_calls or routine.blocks.size > max_blocks {
     return none
@@ -143,6 +161,10 @@ inline fn Guesser.guess(edit self, rank: Int, progress: Progress) -> Guess? {
   var calls_guessed: u32 = 0
   @callees.clear()
   for call, callee in callees {
+    invariant every earlier in 0..32 {
+      has_bit(calls_guessed, earlier) == (earlier < call and @has_guessed_growth(callees[earlier]))
+    }
+
     if @guesses.get(callee - @first) is some(some(earlier)) and earlier.grown is some(number) {
       @callees.add(@table, number)
       calls_guessed |= call_bit(u32(call))
@@ -171,10 +193,19 @@ inline fn Guesses.guesser_for(self, rank: Int) -> read Guesser {
 
 // Returns the guess for a routine, if it was made from the effects that hold now.
 pub inline fn Guesses.confirmed(self, rank: Int, callees: [u32]) -> Guess? {
+  claim if result is some(guess) {
+    @changes[rank] == :unchanged
+      and every call, callee in callees { guess.assumed_rightly(call, @changes[callee]) }
+  }
+
   guesser = @guesser_for(rank)
   guess = try try guesser.guesses.get(rank - guesser.first)
   var is_right = @changes[rank] == :unchanged
   for call, callee in callees {
+    invariant not is_right
+      or (@changes[rank] == :unchanged
+        and every done in 0..call { guess.assumed_rightly(done, @changes[callees[done]]) })
+
     bit = call_bit(u32(call))
     assumed: Change = if guess.calls_guessed & bit != 0 { :as_guessed } else { :unchanged }
     is_right &= (@changes[callee] == assumed) | (guess.calls_reached & bit == 0)

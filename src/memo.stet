@@ -10,6 +10,10 @@ pub data Key { numbers: [u32; 2 + max_calls] }
 pub inline fn Key.of(body: u32, own: u32, call_count: Int, callee: fn(Int) -> u32) -> Key {
   require call_count <= max_calls
 
+  // Nothing that a walk depends on is left out.
+  claim result.numbers[0] == body and result.numbers[1] == own
+  claim every call in 0..call_count { result.numbers[2 + call] == callee(call) }
+
   var numbers = [u32(0); 2 + max_calls]
   (numbers[0], numbers[1]) = (body, own)
   for call in 0..call_count { numbers[2 + call] = callee(call) }
@@ -19,14 +23,26 @@ pub inline fn Key.of(body: u32, own: u32, call_count: Int, callee: fn(Int) -> u3
 // Each key has one place, and takes it from whichever was there.
 pub type Memo<T> { entries: List<(Key, T)?> }
 
-pub fn Memo.new<T: Plain>(size: Int) -> Memo<T> { Memo { entries: List.filled(size, none) } }
+// What has been put in, and is still there.
+pub spec fn Memo.contents<T: Plain>(self) -> [(Key, T)?] { @entries }
+
+pub fn Memo.new<T: Plain>(size: Int) -> Memo<T> {
+  claim every entry in result.contents() { entry is none }
+
+  Memo { entries: List.filled(size, none) }
+}
 
 pub inline fn Memo.get<T: Plain>(self, key: Key) -> T? {
+  // Keys that have the same place are never mixed up.
+  claim if result is some(value) { @contents().has((key, value)) }
+
   (found, value) = try @entries[@place_of(key)]
   if found == key { value } else { none }
 }
 
 pub inline fn Memo.put<T: Plain>(edit self, key: Key, value: T) {
+  claim every entry in @contents() { entry == (key, value) or (old self).contents().has(entry) }
+
   @entries[@place_of(key)] = (key, value)
 }
 

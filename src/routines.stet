@@ -107,15 +107,19 @@ pub fn find_routines(take flows: FlowMap, listed: [Address]) -> Routines {
 fn Routines.append(edit self, take part: Part, edit common: Map<u32, u32>) {
   @calls.append(part.calls)
   @batches.push(take part.batch)
-  numbers = part.bodies.map(body => {
-    number = u32(@bodies.size)
-    @bodies.push(body)
-    if not @is_common(number) { return number }
-    earlier = common.get_or_insert(@code_of(number).hash(), number)
-    if @code_of(earlier) == @code_of(number) { earlier } else { number }
-  })
-
+  numbers = part.bodies.map(body => @number_body(body, edit common))
   for index in part.body_indexes { @body_numbers.push(numbers[index]) }
+}
+
+inline fn Routines.number_body(edit self, body: Body, edit common: Map<u32, u32>) -> u32 {
+  // An earlier batch's body is used only if all of its code is the same.
+  claim if @batches.get(body.batch) is some(batch) { @code_of(result) == batch.code(body) }
+
+  number = u32(@bodies.size)
+  @bodies.push(body)
+  if not @is_common(number) { return number }
+  earlier = common.get_or_insert(@code_of(number).hash(), number)
+  if @code_of(earlier) == @code_of(number) { earlier } else { number }
 }
 
 // A batch of routines, each with the index of its body.
@@ -124,6 +128,10 @@ type Part {
   bodies: List<Body> = [],
   body_indexes: List<u16> = [],
   calls: Graph = Graph.new(),
+}
+
+spec fn Part.has_bodies_before(self, op: Int, block: Int) -> Bool {
+  every body in @bodies { body.op_end <= op and body.block_end <= block }
 }
 
 // A way out of a routine, into another one or out of the image. It's a tail call.
@@ -149,11 +157,15 @@ type Translator {
 }
 
 simd fn Translator.translate(edit self, batch: Int, entries: [u32]) {
+  proved require @part.bodies.is_empty()
+
   // Routines usually lie one after another, with an operation or so for each word.
   words = min(Int(entries[entries.size - 1] - entries[0]), 64 * entries.size)
   @part.batch.ops.reserve(words + words / 2)
   @part.batch.blocks.reserve(words / 4)
   for entry in entries {
+    invariant @part.has_bodies_before(@part.batch.ops.size, @part.batch.blocks.size)
+
     first_block = @part.batch.blocks.size
     (@entry, @first_op, @call_count) = (entry, @part.batch.ops.size, 0)
     @find_leaders()
@@ -172,6 +184,14 @@ simd fn Translator.translate(edit self, batch: Int, entries: [u32]) {
 
 // If an earlier routine in the batch is found to have the same code, its body is used instead.
 inline fn Translator.add_body(edit self, body: Body) {
+  proved require @part.has_bodies_before(body.first_op, body.first_block)
+  proved require body.op_end == @part.batch.ops.size and body.block_end == @part.batch.blocks.size
+
+  // The routine gets just the code that was made for it, and no earlier routine's is cut off.
+  claim @part.body_indexes.last() is some(index)
+    and @part.batch.code(@part.bodies[index]) == (old @part.batch).code(body)
+  claim @part.has_bodies_before(@part.batch.ops.size, @part.batch.blocks.size)
+
   hash = Int(@part.batch.code(body).hash() >> 24)
   index = @recent_bodies[hash]
   if @call_count <= memo.max_calls

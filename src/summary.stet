@@ -109,6 +109,8 @@ pub fn summarize(routines: Routines, effects: Effects) -> Summaries {
   batches = parallel.filled_by(count.ceil_div(batch_size), number => {
     var writer = Writer {}
     for id in number * batch_size..min((number + 1) * batch_size, count) {
+      invariant writer.has_true_memo()
+
       writer.add_routine(routines, id, effects)
     }
 
@@ -127,9 +129,51 @@ type Writer {
   callees: CalleeEffects = CalleeEffects(),
   fates: Rows<Fate> = Rows(),
   spare: Effect = Effect(),
+  sources: ProofOnly<List<Source>> = proof_only([]),  // of each summary
+}
+
+// All that a summary depends on: a body, and the numbers of its own and its callees' effects.
+spec data Source { body: u32, own: u32, callees: List<u32> }
+
+spec fn source_of(routines: Routines, id: Int, effects: Effects) -> Source {
+  Source {
+    body: routines.body_of(id),
+    own: effects.number_of(id),
+    callees: routines.calls.successors(id).map(callee => effects.number_of(callee)),
+  }
+}
+
+// Routines with the same body make as many calls as each other.
+spec fn Source.agrees_with(self, other: Source) -> Bool {
+  @body == other.body
+    and @own == other.own
+    and every call in 0..min(@callees.size, other.callees.size) {
+      @callees[call] == other.callees[call]
+    }
+}
+
+spec fn Source.has_key(self, key: Key) -> Bool {
+  key.numbers[0] == @body
+    and key.numbers[1] == @own
+    and @callees.size <= memo.max_calls
+    and every call in 0..@callees.size { key.numbers[2 + call] == @callees[call] }
+}
+
+spec fn Writer.has_true_memo(self) -> Bool {
+  @sources.size == @batch.summaries.size and every entry in @memo.contents() {
+    entry is not some((key, index)) or (@sources.get(index) is some(source) and source.has_key(key))
+  }
 }
 
 simd fn Writer.add_routine(edit self, routines: Routines, id: Int, effects: Effects) {
+  proved require @has_true_memo()
+
+  // A summary is used again only for the same code and effects.
+  claim @has_true_memo()
+  claim @batch.indexes.last() is some(index)
+    and @sources.get(index) is some(source)
+    and source.agrees_with(source_of(routines, id, effects))
+
   callees = routines.calls.successors(id)
   (body, own) = (routines.body_of(id), effects.number_of(id))
   var index = u16(@batch.summaries.size)
@@ -142,7 +186,16 @@ simd fn Writer.add_routine(edit self, routines: Routines, id: Int, effects: Effe
   @batch.indexes.push(index)
   if index < @batch.summaries.size { return }
 
-  routine = routines.code_of(body)
+  @summarize(routines, id, effects)
+  @sources = proof_only(@sources + [source_of(routines, id, effects)])
+}
+
+inline fn Writer.summarize(edit self, routines: Routines, id: Int, effects: Effects) {
+  claim @batch.summaries.size == (old @batch.summaries).size + 1
+    and @batch.indexes == old @batch.indexes
+
+  (callees, own) = (routines.calls.successors(id), effects.number_of(id))
+  routine = routines.code(id)
   if id + 1 < routines.addresses.size {
     effects.table.prefetch(effects.number_of(id + 1))
     for callee in routines.calls.successors(id + 1) {
