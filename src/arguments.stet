@@ -1,10 +1,11 @@
 // Settles which values each routine needs from its caller.
 import ./code { Position }
 import ./journal { Journal }
-import ./places { Mask, Places, register_bits }
+import ./places { Mask, Places, has_bit, register_bits }
 import ./places_table { PlacesTable }
 import ./schedule { Callers, Schedule }
 import ./summary { Summaries }
+import ./trace { Handoff }
 import ./worklist { Lookahead }
 
 // These places are needed only because they're passed to the call with this number.
@@ -68,8 +69,35 @@ inline fn Search.prefetch(self, ranks: [u32], schedule: Schedule, summaries: Sum
   }
 }
 
+spec fn Search.has_only_passed(
+  self,
+  before: Search,
+  rank: Int,
+  schedule: Schedule,
+  summaries: Summaries,
+) -> Bool {
+  id = schedule.ranking.order.get(rank) else return true
+  new = @table.at(rank, needed).mask & ~before.table.at(rank, needed).mask
+  every bit in 0..64 {
+    if has_bit(new, bit) and has_bit(summaries.of(id).walked.restored, bit) {
+      any handoff in summaries.handoffs_of(id) {
+        has_bit(handoff.sources, bit) and @certainly_needs(schedule.callees_of(rank), handoff)
+      }
+    }
+  }
+}
+
+spec fn Search.certainly_needs(self, callees: [u32], handoff: Handoff) -> Bool {
+  callees.get(handoff.call) is some(callee)
+    and has_bit(@table.at(callee, certainly_needed).mask, handoff.input)
+}
+
 // Returns whether the routine's needs grew.
 inline fn Search.visit(edit self, rank: Int, schedule: Schedule, summaries: Summaries) -> Bool {
+  // A place that's saved and restored comes to be needed only by being passed to a callee, in a
+  // place that the callee certainly needs.
+  claim @has_only_passed(old self, rank, schedule, summaries)
+
   id = schedule.ranking.order[rank]
   own = summaries.of(id)
   before = (@table.get(rank, needed).mask, @table.get(rank, certainly_needed).mask)
@@ -78,6 +106,10 @@ inline fn Search.visit(edit self, rank: Int, schedule: Schedule, summaries: Summ
 
   callees = schedule.callees_of(rank)
   for handoff in summaries.handoffs_of(id) {
+    invariant needs == @table.at(rank, needed).mask
+      and certain == @table.at(rank, certainly_needed).mask
+    invariant @has_only_passed(old self, rank, schedule, summaries)
+
     callee = callees[handoff.call]
     input = u64(1) << Int(handoff.input)
     if (@table.get(callee, needed).mask & input == 0) | (handoff.sources & ~certain == 0) {

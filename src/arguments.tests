@@ -45,6 +45,26 @@ test "a register that's only saved and restored isn't an argument" {
   expect takes(source) == ""
 }
 
+test "a save isn't an argument however deep it is, or whatever happens meanwhile" {
+  depth = each(0, 22, 23, 24, 44, 45, 46, 900)
+  meanwhile = each(
+    "",
+    "call clobber",
+    "mov r0, sp; call read",
+    "mov r0, sp; st r0, [r0+0]",
+    "in r0, 1; callr r0",
+    "in r0, 1; .top: call clobber; blt r0, r4, .top",
+    "in r0, 1; blt r0, r4, .on; halt; .on:",
+  )
+  expect takes("""
+    addi sp, sp, -{depth}; push r4; li r4, 1; push r4; {meanwhile}
+    addi sp, sp, 1; pop r4; addi sp, sp, {depth}; ret
+    clobber: li r4, 0; ret
+    read: ld r0, [r0+0]; out r0, 1; ret
+    """)
+    == ""
+}
+
 test "a register that's saved and also used is an argument" {
   expect takes("push r4; out r4, 1; pop r4; ret") == "r4"
   expect takes("push r4; li r4, 0; pop r4; out r4, 1; ret") == "r4"

@@ -15,7 +15,8 @@ pub fn Fate.is_preserved(self) -> Bool { self is :untouched | :restored(_, _) }
 
 // Whether a changed value is a result is decided later.
 pub inline fn fate_of(place: Place, value: Value, set_at: u32, trace: Trace) -> Fate {
-  // A register is called preserved exactly if it can hold nothing but its own value, with no doubt.
+  // A place is called preserved exactly if it can hold nothing but its own value, with no doubt.
+  claim result.is_preserved() == value.is_original(place)
   claim if place is :register(number) {
     result.is_preserved() == (value.origins() == u64(1) << Int(number))
   }

@@ -10,15 +10,32 @@ pub fn PlacesTable.new<n>(count: Int) -> PlacesTable<n> {
   PlacesTable { near: List.filled(count, [u32(0); n]) }
 }
 
+pub spec fn PlacesTable.at(self, routine: Int, column: Int) -> Places {
+  opaque
+
+  sets = @near.get(routine) else return Places {}
+  mask = u64(sets.get(column) else 0)
+  if mask & sp_bit == 0 { Places { mask } } else { @wide.get((routine, column)) else Places {} }
+}
+
 pub inline fn PlacesTable.get(self, routine: Int, column: Int = 0) -> Places {
+  claim result == @at(routine, column)
+
   mask = u64(@near[routine][column])
   if mask & sp_bit == 0 { Places { mask } } else { @get_wide(routine, column) }
 }
 
 fn PlacesTable.get_wide(self, routine: Int, column: Int) -> Places { @wide[(routine, column)] }
 
-// The places don't include sp.
 pub inline fn PlacesTable.set(edit self, routine: Int, column: Int, places: Places) {
+  require places.mask & sp_bit == 0
+  claim every other: Int {
+    every side in 0..n {
+      @at(other, side)
+        == if other == routine and side == column { places } else { (old self).at(other, side) }
+    }
+  }
+
   if (places.mask >> 32) | places.pushed == 0 {
     @near[routine][column] = u32(places.mask)
   } else {

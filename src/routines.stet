@@ -113,7 +113,8 @@ fn Routines.append(edit self, take part: Part, edit common: Map<u32, u32>) {
 
 inline fn Routines.number_body(edit self, body: Body, edit common: Map<u32, u32>) -> u32 {
   // An earlier batch's body is used only if all of its code is the same.
-  claim if @batches.get(body.batch) is some(batch) { @code_of(result) == batch.code(body) }
+  claim @bodies == old @bodies + [body]
+  claim result == @bodies.size - 1 or @code_of(result) == @code_of(u32(@bodies.size - 1))
 
   number = u32(@bodies.size)
   @bodies.push(body)

@@ -15,6 +15,20 @@ pub fn Rows.clear<T>(edit self) {
 
 // A place keeps the first evidence that it's given.
 pub inline fn Rows.add<T: Equal + Plain>(edit self, places: Places, evidence: T) {
+  claim @places == (old @places).union(places)
+
+  // No place gets another's evidence.
+  claim every index, row in @list {
+    if (old @list).get(index) is some(before) {
+      row.evidence == before.evidence
+        and (row.places == before.places
+          or (row.evidence == evidence
+            and row.places == before.places.union(places.without(old @places))))
+    } else {
+      row.evidence == evidence and row.places == places.without(old @places)
+    }
+  }
+
   new = places.without(@places)
   if new.is_empty() { return }
   @places = @places.union(new)
@@ -29,11 +43,17 @@ pub inline fn Rows.add<T: Equal + Plain>(edit self, places: Places, evidence: T)
 }
 
 // Puts the rows in order of their first places. There are only a few, and they're nearly in order.
-pub fn Rows.sort<T: Plain>(edit self) {
+pub fn Rows.sort<T: Equal + Plain>(edit self) {
+  claim every row in @list { (old @list).has(row) }
+
   for next in 1..@list.size {
+    invariant every each in @list { (old @list).has(each) }
+
     row = copy @list[next]
     var at = next
     while at > 0 and @list[at - 1].places.first_position() > row.places.first_position() {
+      invariant every each in @list { (old @list).has(each) }
+
       @list[at] = @list[at - 1]
       at -= 1
     }

@@ -7,13 +7,14 @@ import ./effects
 import ./fate { Exit, Fate }
 import ./flow { FlowMap }
 import ./journal { Journal }
-import ./places { Mask, Places }
+import ./places { Mask, Places, has_bit }
 import ./processor { Address }
 import ./results { Use }
 import ./routines { find_routines }
 import ./rows { Rows }
 import ./schedule { Callers, Ranking, Schedule }
-import ./summary { Summaries, summarize }
+import ./state { State }
+import ./summary { Note, Summaries, preserves_only_originals, summarize }
 import ./trace { Gap }
 
 // Why a place is an argument. `at` is the address of an instruction.
@@ -89,22 +90,54 @@ pub fn Analysis.routine_count(self) -> Int { @addresses.size }
 
 pub fn Analysis.address_of(self, id: Int) -> Address { @addresses[id] }
 
+// Whether each of these places is more than saved and restored.
+spec fn Analysis.excuses(self, id: Int, found: Signature, places: Mask) -> Bool {
+  only_saved = @summaries.of(id).walked.only_saved() & ~@arguments.needs.get(id).mask
+  every bit in 0..64 {
+    if has_bit(places, bit) and has_bit(only_saved, bit) {
+      has_used_copy(@summaries.notes_of(id), found.uses.places, bit)
+    }
+  }
+}
+
+spec fn has_used_copy(notes: [Note], uses: Places, bit: Int) -> Bool {
+  any note in notes {
+    note is :copied(sources, to, _)
+      and has_bit(sources, bit)
+      and not uses.intersection(Places.at_position(to)).is_empty()
+  }
+}
+
 // Replaces all that's in `found`, whose lists are used again.
 pub simd fn Analysis.describe(self, id: Int, edit found: Signature) {
+  // A place is called preserved only if the walk's exit has its own value there, with no doubt.
+  claim preserves_only_originals(found.fates, @summaries.of(id).walked.exit)
+
+  // A place that's saved and restored, and that the routine doesn't use, isn't an argument unless a
+  // callee needs it, or a caller uses a copy of it. Nor is it one that the routine "may take".
+  claim @excuses(id, found, found.arguments.places.mask)
+  claim found.undecided_arguments.places.mask & @summaries.of(id).walked.only_saved() == 0
+
   @summaries.prefetch_notes(min(id + 1, @addresses.size - 1))
   (own, entry, needed) = (@summaries.of(id), @addresses[id], @arguments.needs.get(id).mask)
   found.clear()
   (found.address, found.exit, found.has_caller) = (entry, own.exit, @has_caller[id])
   @uses.each(id, use => found.uses.add(use.places, use.at))
   @arguments.passings.each(id, passing => {
+    invariant found.arguments.places.mask & ~needed == 0
+
     callee = @addresses[@calls.successors(id)[passing.call]]
     found.arguments.add(
-      Places { mask: passing.places },
+      Places { mask: passing.places & needed },
       :passed(address_at(passing.at, entry), callee),
     )
   })
 
   for note in @summaries.notes_of(id) {
+    invariant preserves_only_originals(found.fates, own.walked.exit)
+    invariant @excuses(id, found, found.arguments.places.mask)
+    invariant found.undecided_arguments.places.mask & own.walked.only_saved() == 0
+
     match note {
       :used(mask, at) => found.arguments.add(Places { mask }, :used(address_at(at, entry)))
       :reachable(mask, at) =>
@@ -157,8 +190,19 @@ inline fn located(fate: Fate, entry: u32) -> Fate {
 
 // A changed place is a result if a caller uses it. `kept` has those that some path doesn't change.
 inline fn Signature.add_fate(edit self, places: Places, fate: Fate, kept: Mask) {
+  claim every exit: State {
+    if preserves_only_originals(old @fates, exit)
+        and (not fate.is_preserved() or (places.pushed == 0 and exit.has_originals(places.mask))) {
+      preserves_only_originals(@fates, exit)
+    }
+  }
+
   if fate is :destroyed(set_at) {
     for use in @uses.list {
+      invariant every exit: State {
+        if preserves_only_originals(old @fates, exit) { preserves_only_originals(@fates, exit) }
+      }
+
       used = places.intersection(use.places)
       @fates.add(used.intersection(Places { mask: kept }), :returned(set_at, use.evidence, true))
       @fates.add(used, :returned(set_at, use.evidence, false))

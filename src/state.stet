@@ -2,7 +2,7 @@
 // which keeps a routine's exit small. During a walk, a Frame holds those near sp in an array.
 import ./code { Position }
 import ./lanes { all_lanes }
-import ./places { Mask, Place, named_slots, slot_bits }
+import ./places { BitIndex, Mask, Place, has_bit, named_slots, slot_bits }
 import ./processor { sp }
 import ./value { Value, computed, doubt_bit, original }
 
@@ -191,6 +191,18 @@ pub spec fn State.doubts_every_slot(self) -> Bool {
   @exposed == whole_stack and @has_stored and @doubts_caller and every offset: i32 {
     listed(@slots, offset) is not some(value) or value == value.doubted()
   }
+}
+
+// Whether each of these places holds its own value, with no doubt.
+pub spec fn State.has_originals(self, places: Mask) -> Bool {
+  every bit in 0..64 { not has_bit(places, bit) or @is_original_at(bit) }
+}
+
+pub spec fn State.is_original_at(self, bit: BitIndex) -> Bool {
+  opaque
+
+  value = if bit < 16 { @registers[bit] } else { @value_at(i32(bit - 16)) }
+  value.is_original(Place.at_bit(bit))
 }
 
 // Whether a pointer may reach the slot, going by what's assumed of pointers.

@@ -5,7 +5,7 @@ import ./code { Code, Position }
 import ./effects { Effects }
 import ./fate { Exit, Fate, StackChange, fate_of }
 import ./memo { Key, Memo }
-import ./places { Mask, Place, Places, each_place, register_bits, slot_bits }
+import ./places { Mask, Place, Places, bits_of, place_bits, register_bits, slot_bits }
 import ./plan { Planner, Step }
 import ./processor { sp }
 import ./routines { Routines, batch_size }
@@ -58,6 +58,34 @@ pub type Summary {
   notes: Span,
   handoffs: Span,
   steps: Span,
+
+  // What the routine's last walk found, which the rest is proved to be true to.
+  pub readonly walked: ProofOnly<Walked>,
+}
+  // A place that's restored needs more than a copy to be an argument.
+  claim @not_saves & @walked.restored == 0
+  claim (@certain | @possible) & @walked.only_saved() == 0
+
+pub spec data Walked { used: Mask, restored: Mask, exit: State }
+
+// The places whose values are put back, and that the routine itself never uses.
+pub spec fn Walked.only_saved(self) -> Mask { @restored & ~@used }
+
+pub spec fn Note.is_true_to(self, walked: Walked) -> Bool {
+  match self {
+    :used(places, _) | :reachable(places, _) | :undecided(places, _) =>
+      places & walked.only_saved() == 0
+    :fate(places, fate) => not fate.is_preserved() or walked.exit.has_originals(places)
+    else => true
+  }
+}
+
+spec fn are_true_to(notes: [Note], first: Int, end: Int, walked: Walked) -> Bool {
+  0 <= first and end <= notes.size and every index in first..end { notes[index].is_true_to(walked) }
+}
+
+spec fn walked(effect: Effect, trace: Trace) -> Walked {
+  Walked { used: trace.used.places, restored: effect.restored, exit: effect.exit }
 }
 
 // It's for a batch of routines, which may share summaries.
@@ -68,6 +96,9 @@ type Batch {
   handoffs: List<Handoff> = [],
   steps: List<Step> = [],
 }
+  claim every summary in @summaries {
+    are_true_to(@notes, summary.notes.first, summary.notes.end, summary.walked)
+  }
 
 pub type Summaries { batches: List<Batch> }
 
@@ -84,6 +115,8 @@ pub inline fn Summaries.prefetch(self, id: Int) {
 }
 
 pub inline fn Summaries.notes_of(self, id: Int) -> [Note] {
+  claim every note in result { note.is_true_to(@of(id).walked) }
+
   span = @of(id).notes
   @batches[id / batch_size].notes[span.first..span.end]
 }
@@ -194,6 +227,14 @@ inline fn Writer.summarize(edit self, routines: Routines, id: Int, effects: Effe
   claim @batch.summaries.size == (old @batch.summaries).size + 1
     and @batch.indexes == old @batch.indexes
 
+  claim @batch.summaries.last() is some(summary)
+    and summary.walked == walked(@walker.effect, @walker.trace)
+  claim @walker.has_settled(
+    routines.code(id),
+    routines.calls.successors(id).map(callee => effects.of(callee)),
+  )
+  claim effects.of(id).covers(@walker.effect)
+
   (callees, own) = (routines.calls.successors(id), effects.number_of(id))
   routine = routines.code(id)
   if id + 1 < routines.addresses.size {
@@ -253,6 +294,9 @@ inline fn Batch.add_summary(
   steps: Span,
   edit fates: Rows<Fate>,
 ) {
+  claim @summaries.size == (old @summaries).size + 1 and @indexes == old @indexes
+  claim @summaries.last() is some(summary) and summary.walked == walked(effect, trace)
+
   (first_note, first_handoff) = (@notes.size, @handoffs.size)
 
   // If a routine wasn't fully followed, any copy may be a save.
@@ -262,13 +306,7 @@ inline fn Batch.add_summary(
   // restored on those, so a save looks like any other store.
   undecided = trace.reachable.places & register_bits & ~trace.exit_reachable
   reachable = trace.reachable.places & not_saves & ~undecided
-  for (places, at) in trace.used.firsts { @notes.push(:used(places, at)) }
-  for (places, at) in trace.reachable.firsts {
-    if places & reachable != 0 { @notes.push(:reachable(places & reachable, at)) }
-    if places & undecided & not_saves != 0 {
-      @notes.push(:undecided(places & undecided & not_saves, at))
-    }
-  }
+  add_reads(edit @notes, effect, trace, reachable, undecided & not_saves)
 
   // A register isn't stored without a purpose, so one that isn't a save is certainly an argument.
   certain = trace.used.places | (reachable & register_bits)
@@ -280,26 +318,16 @@ inline fn Batch.add_summary(
 
   var shown = register_bits | trace.copied.places, kept: Mask = 0, exit: Exit? = none
   if effect.returns {
-    state = effect.exit
-    for number in 0..sp {
-      kept |= @add_copies(:register(u8(number)), state.registers[number], trace.exit_set_at[number])
-    }
-
-    for slot in state.slots {
-      shown |= Place.slot(slot.offset).bit()
-      kept |= @add_copies(:slot(slot.offset), slot.value, slot.set_at)
-    }
-
-    @add_fates(state, shown | effect.leaked, trace, edit fates)
+    for slot in effect.exit.slots { shown |= Place.slot(slot.offset).bit() }
+    kept = add_all_copies(edit @notes, effect, trace)
+    add_fates(edit @notes, effect, trace, shown | effect.leaked, edit fates)
     exit = Exit {
-      stack_change: StackChange.of(state.registers[sp]),
-      may_overwrite_caller: state.doubts_caller,
+      stack_change: StackChange.of(effect.exit.registers[sp]),
+      may_overwrite_caller: effect.exit.doubts_caller,
     }
   }
 
-  for at in trace.returns { @notes.push(:exit(at)) }
-  for (gap, at) in trace.gaps { @notes.push(:gap(gap, at)) }
-  if trace.first_invalid is some(at) { @notes.push(:invalid(at)) }
+  add_positions(edit @notes, effect, trace)
   @summaries.push(Summary {
     certain,
     possible: reachable & slot_bits,
@@ -311,14 +339,65 @@ inline fn Batch.add_summary(
     notes: span(first_note, @notes.size),
     handoffs: span(first_handoff, @handoffs.size),
     steps,
+    walked: proof_only(walked(effect, trace)),
   })
 }
 
+// Whether the notes are those from `before`, and then some that are true to the walk.
+spec fn has_added(notes: [Note], before: [Note], effect: Effect, trace: Trace) -> Bool {
+  before.is_prefix_of(notes) and are_true_to(notes, before.size, notes.size, walked(effect, trace))
+}
+
+inline fn add_reads(
+  edit notes: List<Note>,
+  effect: Effect,
+  trace: Trace,
+  reachable: Mask,
+  undecided: Mask,
+) {
+  proved require (reachable | undecided) & effect.restored == 0
+  claim has_added(notes, old notes, effect, trace)
+
+  for (places, at) in trace.used.firsts {
+    invariant has_added(notes, old notes, effect, trace)
+
+    notes.push(:used(places, at))
+  }
+
+  for (places, at) in trace.reachable.firsts {
+    invariant has_added(notes, old notes, effect, trace)
+
+    if places & reachable != 0 { notes.push(:reachable(places & reachable, at)) }
+    if places & undecided != 0 { notes.push(:undecided(places & undecided, at)) }
+  }
+}
+
+// Returns the places that may be left with their own values.
+inline fn add_all_copies(edit notes: List<Note>, effect: Effect, trace: Trace) -> Mask {
+  claim has_added(notes, old notes, effect, trace)
+
+  var kept: Mask = 0
+  for number in 0..sp {
+    invariant has_added(notes, old notes, effect, trace)
+
+    value = effect.exit.registers[number]
+    kept |= add_copies(edit notes, :register(u8(number)), value, trace.exit_set_at[number])
+  }
+
+  for slot in effect.exit.slots {
+    invariant has_added(notes, old notes, effect, trace)
+
+    kept |= add_copies(edit notes, :slot(slot.offset), slot.value, slot.set_at)
+  }
+
+  kept
+}
+
 // Notes any other places whose values may be left in this one. Returns its bit if its own may be.
-inline fn Batch.add_copies(edit self, place: Place, value: Value, set_at: Position) -> Mask {
+inline fn add_copies(edit notes: List<Note>, place: Place, value: Value, set_at: Position) -> Mask {
   others = value.sources() & ~place.bit()
   if others != 0 {
-    @notes.push(:copied(others, u8(Places.of(place).first_position()), set_at))
+    notes.push(:copied(others, u8(Places.of(place).first_position()), set_at))
   }
 
   value.sources() & place.bit()
@@ -326,27 +405,68 @@ inline fn Batch.add_copies(edit self, place: Place, value: Value, set_at: Positi
 
 // Adds the fates of the registers, of the words that are left pushed, and of those of the caller's
 // slots among `places` that aren't popped.
-inline fn Batch.add_fates(
-  edit self,
-  exit: State,
-  places: Mask,
+inline fn add_fates(
+  edit notes: List<Note>,
+  effect: Effect,
   trace: Trace,
+  places: Mask,
   edit fates: Rows<Fate>,
 ) {
+  claim has_added(notes, old notes, effect, trace)
+
   fates.clear()
+  exit = effect.exit
   top = exit.top()
-  each_place(places, place => {
-    if place is :slot(offset) and (top is not some(lowest) or offset < lowest) { return }
+  for bit in bits_of(places & place_bits) {
+    invariant preserves_only_originals(fates, exit)
+
+    place = Place.at_bit(bit)
+    if place is :slot(offset) and (top is not some(lowest) or offset < lowest) { continue }
     set_at = match place {
       :register(number) => trace.exit_set_at[number]
       :slot(offset) => exit.slot(offset).set_at
     }
 
-    fates.add(Places { mask: place.bit() }, fate_of(place, exit.get(place), set_at, trace))
-  })
-
-  for row in fates.list { @notes.push(:fate(row.places.mask, row.evidence)) }
-  for slot in exit.slots {
-    if slot.offset < 0 and top is not none { @notes.push(:pushed(i8(slot.offset), slot.set_at)) }
+    fate = fate_of(place, exit.get(place), set_at, trace)
+    prove not fate.is_preserved() or exit.has_originals(place.bit())
+    fates.add(Places { mask: place.bit() }, fate)
   }
+
+  for row in fates.list {
+    invariant has_added(notes, old notes, effect, trace)
+
+    notes.push(:fate(row.places.mask, row.evidence))
+  }
+
+  for slot in exit.slots {
+    invariant has_added(notes, old notes, effect, trace)
+
+    if slot.offset < 0 and top is not none { notes.push(:pushed(i8(slot.offset), slot.set_at)) }
+  }
+}
+
+// Whether each place that's called preserved holds its own value at the exit.
+pub spec fn preserves_only_originals(fates: Rows<Fate>, exit: State) -> Bool {
+  every row in fates.list {
+    not row.evidence.is_preserved()
+      or (row.places.pushed == 0 and exit.has_originals(row.places.mask))
+  }
+}
+
+inline fn add_positions(edit notes: List<Note>, effect: Effect, trace: Trace) {
+  claim has_added(notes, old notes, effect, trace)
+
+  for at in trace.returns {
+    invariant has_added(notes, old notes, effect, trace)
+
+    notes.push(:exit(at))
+  }
+
+  for (gap, at) in trace.gaps {
+    invariant has_added(notes, old notes, effect, trace)
+
+    notes.push(:gap(gap, at))
+  }
+
+  if trace.first_invalid is some(at) { notes.push(:invalid(at)) }
 }

@@ -5,6 +5,7 @@ import ./state { never_set }
 
 // For each place, the first position at which something was seen to happen to its original value.
 pub type Clues { pub readonly places: Mask = 0, pub readonly firsts: List<(Mask, Position)> = [] }
+  claim every first in @firsts { first.0 & ~@places == 0 }
 
 pub fn Clues.new() -> Clues { Clues {} }
 
