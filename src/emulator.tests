@@ -90,12 +90,19 @@ fn Run.use(edit self, register: Int) -> Word {
 fn Run.execute(edit self, word: u32, at: Int) -> Int? {
   (a, b, c) = (Int((word >> 20) & 15), Int((word >> 16) & 15), Int(word & 15))
   n = u32.wrap(Int(i16.wrap(word)))
+  if word & unused_bits(word >> 24) != 0 { return none }
   match word >> 24 {
     0x02 => return @leave()
     0x10 => @registers[a] = @get(b)
     0x11 => @registers[a] = Word { value: n }
+    0x12 => @registers[a] = Word { value: n <<% 16 }
     0x13 => @registers[a] = if n == 0 { @get(b) } else { @sum(b, n, is_exact: b == 15) }
     0x20 => @registers[a] = @sum(b, @use(c).value, is_exact: false)
+    0x21 | 0x25 if b == c => @registers[a] = Word { value: 0 }
+    0x23 | 0x24 if b == c => @registers[a] = @get(b)
+    0x21..=0x27 => @registers[a] = Word {
+      value: arithmetic(word >> 24, @use(b).value, @use(c).value),
+    }
     0x30 => @registers[a] = @load(b, n)
     0x31 => if not @store(@get(a), b, n) { return none }
     0x32 => {
@@ -108,7 +115,9 @@ fn Run.execute(edit self, word: u32, at: Int) -> Int? {
     }
     0x34 => @registers[a] = Word { value: 0x2000_0000 + u32(@rng.below(1 << 20)) }
     0x35 => _ = @use(a)
-    0x42 => {
+    0x40 if a == b => return at + 1 + Int(i16.wrap(word))
+    0x41 | 0x42 if a == b => {}
+    0x40..=0x42 => {
       _ = (@use(a), @use(b))
       if @rng.below(2) == 0 { return at + 1 + Int(i16.wrap(word)) }
     }
@@ -116,11 +125,32 @@ fn Run.execute(edit self, word: u32, at: Int) -> Int? {
     0x51 => return @enter(Int(word & 0xf_ffff), at + 1)
     0x52 => return Int(@use(a).value & 0xf_ffff)
     0x53 => return @enter(Int(@use(a).value & 0xf_ffff), at + 1)
-    0x01 => return none
-    else => panic("the random programs have no other instructions")
+    else => return none
   }
 
   at + 1
+}
+
+table unused_bits(opcode: u32) -> u32 {
+  0x01 or 0x02                 => 0xff_ffff
+  0x10                         => 0x00_ffff
+  0x11 or 0x12 or 0x34 or 0x35 => 0x0f_0000
+  0x20..=0x27                  => 0x00_fff0
+  0x32 or 0x33 or 0x52 or 0x53 => 0x0f_ffff
+  0x50 or 0x51                 => 0xf0_0000
+  else                         => 0
+}
+
+fn arithmetic(opcode: u32, b: u32, c: u32) -> u32 {
+  match opcode {
+    0x21 => b -% c
+    0x22 => b *% c
+    0x23 => b & c
+    0x24 => b | c
+    0x25 => b ^ c
+    0x26 => b <<% Int(c & 31)
+    else => b >> Int(c & 31)
+  }
 }
 
 fn Run.sum(edit self, register: Int, amount: u32, is_exact: Bool) -> Word {

@@ -170,3 +170,46 @@ pub fn busy_callers(seed: u64, count: Int, fewest: Int, most: Int) -> Text {
 
   source
 }
+
+// Where the named slots, a PlaceSet's bits, a Frame's cells and a PlacesTable's four bytes end.
+pub const slot_edges: List<Int> = [-46, -24, 0, 8, 16, 24, 46]
+
+fn near_an_edge(edit rng: random.Rng) -> Int {
+  slot_edges[rng.below(slot_edges.size)] + rng.between(-2, 1)
+}
+
+pub fn routines_near_edges(edit rng: random.Rng) -> Text {
+  exits = List.filled_by(4, _ => if rng.below(3) == 0 { near_an_edge(edit rng) } else { 0 })
+  List.filled_by(4, number => routine_near_edges(edit rng, number, exits)).join("")
+}
+
+// It keeps sp known, and moves it, loads and stores only near the edges. `exits` has where each
+// routine leaves sp.
+fn routine_near_edges(edit rng: random.Rng, routine: Int, exits: [Int]) -> Text {
+  var source = "f{routine}:;", top = 0
+  slots = List.filled_by(3, _ => near_an_edge(edit rng))
+  for step in 0..rng.between(2, 14) {
+    (register, slot) = ("r{rng.below(3)}", slots[rng.below(3)])
+    callee = rng.between(routine + 1, exits.size)
+    statement = match rng.below(12) {
+      0 | 1 => {
+        lowest = slot - rng.below(2)
+        source.add("addi sp, sp, {lowest - replace(edit top, lowest)};")
+        continue
+      }
+      2 | 3 | 4 if callee < exits.size => "call f{callee}; addi sp, sp, {-exits[callee]};"
+      5 | 6 => "st {register}, [sp+{slot - top}];"
+      7 | 8 => "ld {register}, [sp+{slot - top}];"
+      9 => "ld r3, [sp+{near_an_edge(edit rng)}]; out r3, 1;"
+      10 => "addi r5, sp, {slot - top}; add r5, r5, r6; {["ld", "st"][rng.below(2)]} r3, [r5+0];"
+      else => "{["li", "out"][rng.below(2)]} {register}, 1;"
+    }
+
+    skip = ".l{routine}_{step}"
+    source.add(
+      if rng.below(4) == 0 { "blt r6, r7, {skip}; {statement} {skip}:;" } else { statement }
+    )
+  }
+
+  source + "addi sp, sp, {exits[routine] - top}; ret\n"
+}

@@ -1,9 +1,11 @@
+import random
 import /tools/assemble/assembler { assemble }
 import ./emulator
 import ./function_list
 import ./places { Place }
 import ./model { Model }
-import ./random_programs { Style, random_routines }
+import ./processor { Opcode }
+import ./random_programs { Style, random_routines, random_word, routines_near_edges }
 import ./whole { find_signatures, list_of }
 
 type Program { source: Text, image: List<u32>, signatures: List<Signature> }
@@ -41,13 +43,50 @@ fn Signature.fault_in(self, run: emulator.Run) -> Text? {
   none
 }
 
-test "no run loses a preserved value, or uses one that isn't an argument" (seed: u64) {
-  program = random_program(seed, each(Style.all))
-  starts = program.signatures.map(found => Int(found.address))
-  for found in program.signatures {
+fn Program.expect_no_faults(self) {
+  starts = @signatures.map(found => Int(found.address))
+  for found in @signatures {
     for run_seed in u64(0)..8 {
-      fault = found.fault_in(emulator.run(program.image, starts, found.address, run_seed))
-      expect fault.map(text => "{text} at {found.address} in {program.source}") == none
+      fault = found.fault_in(emulator.run(@image, starts, found.address, run_seed))
+      expect fault.map(text => "{text} at {found.address} in {@source}") == none
+    }
+  }
+}
+
+test "no run loses a preserved value, or uses one that isn't an argument" (seed: u64) {
+  random_program(seed, each(Style.all)).expect_no_faults()
+}
+
+test "nor does one with slots on both sides of each edge" (seed: u64) {
+  var rng = random.new(seed)
+  analyzed(routines_near_edges(edit rng)).expect_no_faults()
+}
+
+test "nor does one of nonsense" (seed: u64) {
+  var rng = random.new(seed), source = ""
+  size = rng.between(1, 40)
+  for at in 0..size {
+    label = if at == 0 or rng.below(8) == 0 { "f{at}:" } else { "" }
+    source.add(
+      if rng.below(6) == 0 { "{label} ret;" } else { "{label} word {random_word(edit rng, size)};" }
+    )
+  }
+
+  analyzed(source).expect_no_faults()
+}
+
+// The proofs start from operations, so this is what checks each instruction's translation.
+test "nor does any one instruction, with any of its operands alike or sp" {
+  opcode = each(Opcode.all)
+  registers = [u32(0), 4, 15]
+  for a in registers {
+    for b in registers {
+      for last in [u32(0), 1, 4, 15, 0xffff] {
+        operands = ((a << 20) | (b << 16) | last) & opcode.format.operand_bits
+        word = "word {(u32(opcode.code) << 24) | operands}"
+        analyzed("f: {word}; ret; ret").expect_no_faults()
+        analyzed("f: push r5; {word}; pop r5; ret").expect_no_faults()
+      }
     }
   }
 }
