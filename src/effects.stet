@@ -9,7 +9,7 @@ import ./walker { Walker }
 import ./worklist { Worklist }
 
 // `numbers` has the place of each routine's effect in the table, by id.
-pub type Effects { pub readonly table: EffectTable, numbers: List<u32> }
+pub type Effects { pub readonly table: EffectTable, pub readonly numbers: List<u32> }
 
 pub inline fn Effects.number_of(self, id: Int) -> u32 { @numbers[id] }
 

@@ -19,7 +19,7 @@ pub type Routines {
   pub readonly addresses: List<u32>,
   // has an edge for each call, in the order of their numbers
   pub readonly calls: Graph = Graph.new(),
-  body_numbers: List<u32> = [],  // by id
+  pub readonly body_numbers: List<u32> = [],  // by id
   bodies: List<Body> = [],
   batches: List<Batch> = [],
 }

@@ -164,10 +164,18 @@ pub spec fn follows_call<traced>(
     and (every offset: i32 {
       allows_for_call(after.value_at(offset), :slot(offset), before, exit)
     })
+    and after.state.exposed >= exposed_by_call(before, exit)
     and (not exit.has_stored or every offset: i32 {
-      not before.state.is_exposed(offset) or after.value_at(offset).is_unknown()
+      not after.state.is_exposed(offset) or after.value_at(offset).is_unknown()
     })
-    and (not exit.has_stored or exit.exposed != whole_stack or after.knows_no_slot())
+}
+
+// A pointer that may reach a callee's caller's slots is exposed in the caller too.
+spec fn exposed_by_call<traced>(caller: Frame<traced>, exit: State) -> Int {
+  top = caller.state.top() else return caller.state.exposed
+  if exit.exposed < 0 { return caller.state.exposed }
+  if exit.exposed == whole_stack { return whole_stack }
+  max(Int(caller.state.exposed), min(top + exit.exposed, whole_stack))
 }
 
 // Whether an effect allows for returning with this frame. A caller can't rely on what's below sp.

@@ -170,9 +170,9 @@ spec data Source { body: u32, own: u32, callees: List<u32> }
 
 spec fn source_of(routines: Routines, id: Int, effects: Effects) -> Source {
   Source {
-    body: routines.body_of(id),
-    own: effects.number_of(id),
-    callees: routines.calls.successors(id).map(callee => effects.number_of(callee)),
+    body: routines.body_numbers.get(id) else 0,
+    own: effects.numbers.get(id) else 0,
+    callees: routines.calls.successors(id).map(callee => effects.numbers.get(callee) else 0),
   }
 }
 

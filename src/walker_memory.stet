@@ -7,6 +7,7 @@ part of walker
 inline fn Walker.check_stack(edit self) {
   claim @frame.only_adds_doubt_to(old @frame) and @has_noted(old self, 0, 0)
   claim not @frame.state.registers[sp].is_unknown() or @frame.knows_no_slot()
+  claim @frame.state.exposed == old @frame.state.exposed or @frame.knows_no_slot()
 
   top = @frame.state.registers[sp]
   if top.origins() & (sp_bit | doubt_bit) == sp_bit and top.offset() <= named_slots { return }
