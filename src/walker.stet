@@ -1,6 +1,6 @@
 // Follows the values in one routine along all its paths, given the effects of those that it calls.
 // This file has the order of the walk, and its parts say what each operation does.
-part walker_calls, walker_memory
+part walker_calls, walker_memory, walker_terms
 
 import cpu/simd512
 import ./code { Code, Kind, Op, Position, no_block }
@@ -99,44 +99,6 @@ pub simd fn Walker.walk(edit self, routine: Code, callees: CalleeEffects) {
   }
 }
 
-pub spec fn Walker.has_settled(self, routine: Code, callees: [Effect]) -> Bool {
-  is_settled(routine, callees, @effect, @entries.frames, @paths)
-}
-
-// Whether all would be settled but for the blocks that are due, and the one that's being visited.
-spec fn Walker.is_settling(self, routine: Code, callees: [Effect], visiting: Int?) -> Bool {
-  entries = @entries.frames
-  entries.size == routine.blocks.size
-    and @paths.size == entries.size
-    and @due.first == 0
-    and @due.end == entries.size
-    and is_reached_by(entries, routine.entry_block, Frame<traced> {})
-    and @has_usable_entries()
-    and (every number, entry in entries {
-      visiting == number or @due.is_due(number) or is_up_to_date(@paths[number], entry)
-    })
-    and every number, path in @paths {
-      path.size == 0 or is_whole_path(path, routine, number, entries, callees, @effect)
-    }
-}
-
-spec fn Walker.has_usable_entries(self) -> Bool {
-  (every entry in @entries.frames {
-    entry is not some(reached) or reached.allows_for_interrupts()
-  })
-    and every number: Int {
-      not @due.is_due(number) or @entries.frames.get(number) is some(some(_))
-    }
-}
-
-// Whether the frame will do for this block's entry. Any will do for -1.
-spec fn Walker.is_at(self, block: Int) -> Bool {
-  block == -1
-    or (@entries.frames.get(block) is some(some(entry))
-      and @frame.covers(entry)
-      and @frame.lists_no_cells())
-}
-
 inline fn Walker.begin(edit self, routine: Code, callees: CalleeEffects) {
   claim @is_settling(routine, callees.effects, none) and @is_at(routine.entry_block)
 
@@ -184,18 +146,6 @@ inline fn Walker.visit(edit self, routine: Code, number: Int, callees: CalleeEff
 
   @paths = proof_only(@paths.with_item_at(number, @path))
   current
-}
-
-// Whether entries have only grown since `before`, and each one that has is due.
-spec fn Walker.has_only_grown(self, before: Walker<traced>) -> Bool {
-  have_grown(before.entries.frames, @entries.frames)
-    and @due.first == before.due.first
-    and @due.end == before.due.end
-    and every number, entry in @entries.frames {
-      @due.is_due(number)
-        or (not before.due.is_due(number)
-          and (entry is not some(now) or is_reached_by(before.entries.frames, number, now)))
-    }
 }
 
 // Takes the frame to the next block. `current` and the result are as for `visit`.
@@ -292,19 +242,6 @@ inline fn Walker.run_op(edit self, op: Op, callees: CalleeEffects) -> Bool {
   }
 
   true
-}
-
-// Whether an operation that isn't a call or a return has been followed as rules.stet says.
-spec fn Walker.has_followed(self, op: Op, before: Walker<traced>) -> Bool {
-  follows_op(before.frame, op, @frame)
-    and @frame.is_sound()
-    and @has_noted(before, used_by(before.frame, op), restored_by(before.frame, op))
-}
-
-// Whether just these places have been found to be used since `before`, and at least these restored.
-spec fn Walker.has_noted(self, before: Walker<traced>, used: Mask, restored: Mask) -> Bool {
-  (traced == 0 or @trace.used.places == before.trace.used.places | used)
-    and (before.effect.restored | restored) & ~@effect.restored == 0
 }
 
 inline fn Walker.begin_op(edit self, index: Int) {

@@ -39,46 +39,6 @@ inline fn find_addresses(registers: [Value; 16]) -> Mask {
   lanes.find(registers, (origins, _) => origins & sp_bit != 0) & register_bits
 }
 
-// Whether no place has been written since `before`, and no value has been found to be used.
-spec fn Walker.has_only_read(self, before: Walker<traced>) -> Bool {
-  @frame.has_only_new_cells(before.frame)
-    and @frame.written == before.frame.written
-    and @frame.cells == before.frame.cells
-    and @has_noted(before, 0, 0)
-}
-
-// Whether the value may be put in the place as the call's output.
-spec fn Walker.is_output(self, place: Place, value: Value) -> Bool {
-  allows_for_call(value, place, @caller, @callee)
-}
-
-spec fn Walker.has_right_outputs(self) -> Bool {
-  every output in @outputs { output.0 != :register(sp) and @is_output(output.0, output.1) }
-}
-
-spec fn has_output(outputs: [(Place, Value)], place: Place, first: Int) -> Bool {
-  any index in max(first, 0)..outputs.size { outputs[index].0 == place }
-}
-
-// Whether each place is as the call leaves it.
-spec fn Walker.is_left_by_call(self) -> Bool {
-  (every number: Register {
-    @is_output(:register(number), @frame.state.registers[number])
-  }) and every offset: i32 { @is_output(:slot(offset), @frame.value_at(offset)) }
-}
-
-// The same, except for places that the outputs from `first` on have yet to be written to.
-spec fn Walker.awaits_outputs(self, first: Int) -> Bool {
-  (every number: Register {
-    @is_output(:register(number), @frame.state.registers[number])
-      or has_output(@outputs, :register(number), first)
-  })
-    and every offset: i32 {
-      @is_output(:slot(offset), @frame.value_at(offset))
-        or has_output(@outputs, :slot(offset), first)
-    }
-}
-
 // The outputs are all worked out before any is written, since the callee may swap two places.
 inline fn Walker.take_outputs(edit self, number: u32, callees: CalleeEffects, addresses: Mask) {
   proved require callees.effects.get(number) is some(callee)
@@ -141,38 +101,6 @@ inline fn find_singly(callee: Outline, addresses: Mask) -> Mask {
   }
 
   u64(callee.moved) | (callee.changed() & u64(callee.kept) & addresses)
-}
-
-proof fn passing_through_is_right<traced>(
-  callee: Outline,
-  number: Register,
-  caller: Frame<traced>,
-  exit: State,
-) {
-  require number != sp and callee.describes_register(number, exit.registers[number])
-  require not has_bit(callee.moved, number)
-  require not (caller.state.registers[number].is_address()
-    and has_bit(callee.kept, number)
-    and (has_bit(callee.computed, number) or has_bit(callee.doubtful, number)))
-
-  claim allows_for_call(
-    lanes.passed_through(
-      caller.state.registers[number],
-      number,
-      callee.kept,
-      callee.computed,
-      callee.doubtful,
-    ),
-    :register(number),
-    caller,
-    exit,
-  )
-
-  prove every bit in 0..64 {
-    if has_bit(exit.registers[number].sources(), bit) {
-      bit == number and has_bit(callee.kept, number)
-    }
-  }
 }
 
 // `addresses` has the registers that hold stack addresses.

@@ -20,39 +20,6 @@ inline fn Walker.check_stack(edit self) {
   @store_anywhere()
 }
 
-// Whether sp is now `top`, what's below it is forgotten, and nothing else has been written.
-spec fn Walker.has_moved_stack(self, before: Walker<traced>, top: Value) -> Bool {
-  (every number in 0..16 {
-    @frame.state.registers[number]
-      == if number == sp { top } else { before.frame.state.registers[number] }
-  })
-    and @frame.state.exposed >= before.frame.state.exposed
-    and @frame.state.has_stored >= before.frame.state.has_stored
-    and (@frame.lists_no_cells() or not before.frame.lists_no_cells())
-    and every offset: i32 {
-      if @frame.is_below_sp(offset) {
-        @frame.value_at(offset).is_unknown()
-      } else {
-        @frame.value_at(offset).stands_for(before.frame.value_at(offset))
-      }
-    }
-}
-
-// Whether one slot now holds `value`, unless it's below sp, and nothing else has been written.
-spec fn Walker.has_written_slot(self, before: Walker<traced>, slot: i32, value: Value) -> Bool {
-  @frame.state.registers == before.frame.state.registers
-    and @frame.state.exposed >= before.frame.state.exposed
-    and (@frame.lists_no_cells() or not before.frame.lists_no_cells())
-    and every offset: i32 {
-      if @frame.is_below_sp(offset) {
-        @frame.value_at(offset).is_unknown()
-      } else {
-        @frame.value_at(offset)
-          .stands_for(if offset == slot { value } else { before.frame.value_at(offset) })
-      }
-    }
-}
-
 // sp = from + amount
 inline fn Walker.move_stack(edit self, from: Register, amount: i16) {
   proved require @frame.is_sound()
