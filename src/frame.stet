@@ -198,7 +198,6 @@ pub inline fn Frame.discard_below(edit self, top: i32, at: Position) {
   @written &= ~cells_below(top)
   @state.remove_slots_below(top)
   for offset in reverse 0..min(top, named_slots) {
-    invariant @has_only_new_slots(old self)
     invariant every other: i32 {
       if other >= top {
         @value_at(other) == (old self).value_at(other)
@@ -307,7 +306,6 @@ inline fn Frame.merge_cells(edit self, other: Frame<traced>, among: u32) -> Bool
   before = (@state.exposed, @written)
   var has_grown = false
   for cell in bits_of(among) {
-    invariant @has_only_new_cells(old self) and @written == old @written
     invariant every index in 0..64 { has_bit(among, index) or not has_bit(_rest.left, index) }
     invariant every index in 0..cell_count {
       @cells[index]
@@ -316,10 +314,6 @@ inline fn Frame.merge_cells(edit self, other: Frame<traced>, among: u32) -> Bool
         } else {
           (old @cells)[index]
         }
-    }
-
-    invariant has_grown or every index in 0..cell_count {
-      not has_bit(@written, index) or @cells[index] == (old @cells)[index]
     }
 
     mine = @slot(lowest_near + cell)
@@ -389,7 +383,6 @@ inline fn list_cells<traced>(
   }
 
   for cell in bits_of(among) {
-    invariant state.has_only_new_slots(old state)
     invariant every index in 0..64 { has_bit(among, index) or not has_bit(_rest.left, index) }
     invariant every offset: i32 {
       listed(state.slots, offset)

@@ -110,7 +110,6 @@ proof fn reordered_lines(first: [[u8]], second: [[u8]], image_size: Int) {
     entries_in(first, image_size).count_of(entry) == entries_in(second, image_size).count_of(entry)
   } by {
     entries_are_counted(first, image_size, entry)
-    entries_are_counted(second, image_size, entry)
   }
 }
 

@@ -92,9 +92,6 @@ pub inline fn doubt<n>(edit values: [Value; n], rows: Int) {
 
   for row in 0..n / 8 {
     invariant row <= max(rows, 0)
-    invariant every lane in 0..n {
-      values[lane] == if lane < 8 * row { (old values)[lane].doubted() } else { (old values)[lane] }
-    }
 
     if row >= rows { break }
     var origins = load(values, row)
@@ -141,15 +138,6 @@ pub inline fn absorb<n>(edit values: [Value; n], others: [Value; n], among: u64)
 
   var added = [u64(0); 8]
   for row in 0..n / 8 {
-    invariant every lane in 0..n {
-      values[lane]
-        == if lane < 8 * row and has_bit(among, lane) {
-          (old values)[lane] | others[lane]
-        } else {
-          (old values)[lane]
-        }
-    }
-
     invariant every lane in 0..n { added[lane % 8] != 0 or values[lane] == (old values)[lane] }
 
     var mine = load(values, row)

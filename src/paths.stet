@@ -4,7 +4,7 @@ import ./effect { Effect }
 import ./frame { Frame }
 import ./rules { is_end, is_step }
 
-// What may be true where each block starts. It's none for a block that isn't reached.
+// `entries` has what may be true where each block starts, or none if it isn't reached.
 pub spec fn is_reached_by<traced>(
   entries: [Frame<traced>?],
   block: Int,
@@ -64,8 +64,8 @@ pub spec fn is_up_to_date<traced>(path: [Frame<traced>], entry: Frame<traced>?) 
 }
 
 // Whether nothing more is to be found. The routine starts with each place holding its own value,
-// and each block that's reached has been followed from its final entry. So by induction, the
-// entries allow for every run, however it loops, and `effect` for every return.
+// and each block that's reached has been followed from its final entry, to its successors' entries
+// or to a return that `effect` allows for.
 pub spec fn is_settled<traced>(
   routine: Code,
   callees: [Effect],

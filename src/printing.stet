@@ -31,7 +31,6 @@ fn write_in_rounds(found: Report) -> Written {
   var ready = List.filled(pieces_per_round, List<u8>()), next = copy ready
   var written: Written = proof_only([])
   for round in 0..rounds + 1 {
-    invariant ready.size == pieces_per_round and next.size == pieces_per_round
     invariant written == found.text_before((round - 1) * pieces_per_round)
     invariant written + ready.flat_map(piece => piece)
       == found.text_before(round * pieces_per_round)

@@ -165,8 +165,6 @@ simd fn Translator.translate(edit self, batch: Int, entries: [u32]) {
   @part.batch.ops.reserve(words + words / 2)
   @part.batch.blocks.reserve(words / 4)
   for entry in entries {
-    invariant @part.has_bodies_before(@part.batch.ops.size, @part.batch.blocks.size)
-
     first_block = @part.batch.blocks.size
     (@entry, @first_op, @call_count) = (entry, @part.batch.ops.size, 0)
     @find_leaders()

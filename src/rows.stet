@@ -47,13 +47,9 @@ pub fn Rows.sort<T: Equal + Plain>(edit self) {
   claim every row in @list { (old @list).has(row) }
 
   for next in 1..@list.size {
-    invariant every each in @list { (old @list).has(each) }
-
     row = copy @list[next]
     var at = next
     while at > 0 and @list[at - 1].places.first_position() > row.places.first_position() {
-      invariant every each in @list { (old @list).has(each) }
-
       @list[at] = @list[at - 1]
       at -= 1
     }

@@ -136,7 +136,6 @@ pub simd fn Analysis.describe(self, id: Int, edit found: Signature) {
   for note in @summaries.notes_of(id) {
     invariant preserves_only_originals(found.fates, own.walked.exit)
     invariant @excuses(id, found, found.arguments.places.mask)
-    invariant found.undecided_arguments.places.mask & own.walked.only_saved() == 0
 
     match note {
       :used(mask, at) => found.arguments.add(Places { mask }, :used(address_at(at, entry)))

@@ -289,15 +289,6 @@ pub inline fn State.join(edit self, other: State) -> Bool {
   @exposed = max(@exposed, other.exposed)
   @has_stored |= other.has_stored
   @doubts_caller |= other.doubts_caller
-  prove every offset: i32 { listed(@slots, offset) == joined_at(old self, other, offset) }
-  prove every offset: i32 { @value_at(offset).covers((old self).value_at(offset)) } by {
-    cases listed(@slots, offset) is none
-  }
-
-  prove every offset: i32 { @value_at(offset).covers(other.value_at(offset)) } by {
-    cases listed(@slots, offset) is none
-  }
-
   has_grown
 }
 
@@ -337,8 +328,6 @@ fn State.join_slots(edit self, other: State) -> Bool {
   var has_grown = false, next = 0, at = 0
   while at < @slots.size or next < other.slots.size {
     invariant 0 <= at <= @slots.size and 0 <= next <= other.slots.size and is_descending(@slots)
-    invariant @registers == old @registers and @exposed >= old @exposed
-    invariant @has_stored == old @has_stored and @doubts_caller == old @doubts_caller
     invariant at == 0
       or next == other.slots.size
       or other.slots[next].offset < @slots[at - 1].offset
@@ -356,6 +345,8 @@ fn State.join_slots(edit self, other: State) -> Bool {
     }
 
     invariant @slots.size >= (old @slots).size
+
+    // A change shows either in `has_grown` or in the size of the list.
     invariant has_grown
       or @slots.size > (old @slots).size
       or every offset: i32 { listed(@slots, offset) == listed(old @slots, offset) }

@@ -142,8 +142,6 @@ pub fn summarize(routines: Routines, effects: Effects) -> Summaries {
   batches = parallel.filled_by(count.ceil_div(batch_size), number => {
     var writer = Writer {}
     for id in number * batch_size..min((number + 1) * batch_size, count) {
-      invariant writer.has_true_memo()
-
       writer.add_routine(routines, id, effects)
     }
 
@@ -378,15 +376,11 @@ inline fn add_all_copies(edit notes: List<Note>, effect: Effect, trace: Trace) -
 
   var kept: Mask = 0
   for number in 0..sp {
-    invariant has_added(notes, old notes, effect, trace)
-
     value = effect.exit.registers[number]
     kept |= add_copies(edit notes, :register(u8(number)), value, trace.exit_set_at[number])
   }
 
   for slot in effect.exit.slots {
-    invariant has_added(notes, old notes, effect, trace)
-
     kept |= add_copies(edit notes, :slot(slot.offset), slot.value, slot.set_at)
   }
 
@@ -432,15 +426,8 @@ inline fn add_fates(
     fates.add(Places { mask: place.bit() }, fate)
   }
 
-  for row in fates.list {
-    invariant has_added(notes, old notes, effect, trace)
-
-    notes.push(:fate(row.places.mask, row.evidence))
-  }
-
+  for row in fates.list { notes.push(:fate(row.places.mask, row.evidence)) }
   for slot in exit.slots {
-    invariant has_added(notes, old notes, effect, trace)
-
     if slot.offset < 0 and top is not none { notes.push(:pushed(i8(slot.offset), slot.set_at)) }
   }
 }
@@ -456,17 +443,7 @@ pub spec fn preserves_only_originals(fates: Rows<Fate>, exit: State) -> Bool {
 inline fn add_positions(edit notes: List<Note>, effect: Effect, trace: Trace) {
   claim has_added(notes, old notes, effect, trace)
 
-  for at in trace.returns {
-    invariant has_added(notes, old notes, effect, trace)
-
-    notes.push(:exit(at))
-  }
-
-  for (gap, at) in trace.gaps {
-    invariant has_added(notes, old notes, effect, trace)
-
-    notes.push(:gap(gap, at))
-  }
-
+  for at in trace.returns { notes.push(:exit(at)) }
+  for (gap, at) in trace.gaps { notes.push(:gap(gap, at)) }
   if trace.first_invalid is some(at) { notes.push(:invalid(at)) }
 }

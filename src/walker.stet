@@ -71,7 +71,6 @@ pub simd fn Walker.walk(edit self, routine: Code, callees: CalleeEffects) {
     invariant @is_settling(routine, callees.effects, none) and @is_at(current)
 
     if number != current { @entries.load(number, edit @frame) }
-    prove @is_settling(routine, callees.effects, number) and @is_at(number)
     current = @visit(routine, number, callees)
   }
 
@@ -128,7 +127,6 @@ inline fn Walker.visit(edit self, routine: Code, number: Int, callees: CalleeEff
   }
 
   prove @has_only_grown(old self)
-  prove is_whole_path(@path, routine, number, @entries.frames, callees.effects, @effect)
   prove every other, path in @paths {
     path.size == 0 or is_whole_path(path, routine, other, @entries.frames, callees.effects, @effect)
   } by {
@@ -188,7 +186,7 @@ inline fn Walker.run_block(edit self, ops: [Op], first: Int, callees: CalleeEffe
   @check_stack()
   @path = proof_only([@frame])
   for index in 1..ops.size {
-    invariant @frame.is_sound() and @effect.keeps_exit_of(old @effect)
+    // `path` has the frame before each operation so far, and each follows from the one before it.
     invariant is_path(@path, ops, callees.effects) and @path[0].covers(old @frame)
     invariant @path.size == index and @path[index - 1] == @frame
 

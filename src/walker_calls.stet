@@ -21,13 +21,11 @@ inline fn Walker.call(edit self, number: u32, callees: CalleeEffects) -> Bool {
 
   // The callee's stores may come before it reads a slot, or after it writes one.
   if outline.has_stored { @store_through_pointer() }
-  prove @frame.only_adds_doubt_to(@caller)
   @take_outputs(number, callees, addresses)
   spec taken = @frame
   if outline.has_stored { @store_through_pointer() }
   @check_stack()
   prove @frame.only_adds_doubt_to(taken)
-  prove @is_left_by_call()
   true
 }
 
@@ -58,9 +56,6 @@ inline fn Walker.take_outputs(edit self, number: u32, callees: CalleeEffects, ad
   @outputs.clear()
   if outline.has_details() { @find_outputs(callees.details[number], outline.moved) }
   @find_address_outputs(singly, outline)
-  prove every bit: Register {
-    if has_bit(singly, bit) { has_output(@outputs, :register(bit), 0) }
-  }
 
   prove every offset: i32 {
     if @caller.state.top() is some(top) and listed(@callee.slots, offset - top) is not none {
@@ -161,7 +156,6 @@ simd fn Walker.write_outputs(edit self) {
 
   for index in 0..@outputs.size {
     invariant @awaits_outputs(index) and @frame.lists_no_cells() and @frame.allows_for_interrupts()
-    invariant @frame.state.exposed >= old @frame.state.exposed and @has_noted(old self, 0, 0)
 
     (place, value) = copy @outputs[index]
     match place {
@@ -216,15 +210,8 @@ simd fn Walker.find_outputs(edit self, callee: Effect, registers: Mask) {
   }
 
   top = @frame.state.top() else return
-  for index, slot in exit.slots {
+  for slot in exit.slots {
     invariant @has_right_outputs() and @has_only_read(old self)
-    invariant every bit: Register {
-      not has_bit(registers, bit) or has_output(@outputs, :register(bit), 0)
-    }
-
-    invariant every done in exit.slots[..index] {
-      has_output(@outputs, :slot(top + done.offset), 0)
-    }
 
     @add_output(:slot(top + slot.offset), @output(:slot(slot.offset), slot.value, callee.restored))
   }
@@ -270,11 +257,6 @@ inline fn Walker.find_address_outputs(edit self, registers: Mask, callee: Outlin
   }
 
   for number in bits_of(registers & ~u64(callee.moved)) {
-    invariant @has_right_outputs() and @has_only_read(old self)
-    invariant every other: Place {
-      has_output(@outputs, other, 0) or not has_output(old @outputs, other, 0)
-    }
-
     invariant every bit in 0..64 {
       not has_bit(_rest.left, bit) or (has_bit(registers, bit) and not has_bit(callee.moved, bit))
     }
@@ -325,7 +307,6 @@ inline fn Walker.output(edit self, place: Place, left: Value, restored_by_callee
 
   var joined: Value? = if left.origins() & computed_bit != 0 { computed } else { none }
   for bit in bits_of(left.sources()) {
-    invariant @has_only_read(old self)
     invariant left.origins() & computed_bit == 0 or (joined is some(value) and value.is_unknown())
     invariant every done in 0..64 {
       if has_bit(left.sources(), done) and not has_bit(_rest.left, done) {

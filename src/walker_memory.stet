@@ -146,7 +146,6 @@ inline fn Walker.store(edit self, from: Register, base: Register, offset: i16) {
     prove @frame.only_adds_doubt_to(old @frame)
     spec registers = old @frame.state.registers
     spec used = registers[base].sources() | if base != sp { registers[from].sources() } else { 0 }
-    prove used == used_by(old @frame, Op.of(:store, from, base, offset))
     prove @has_noted(old self, used, 0)
     return
   }
