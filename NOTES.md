@@ -25,6 +25,8 @@
 ## Other rules
 - Signatures are printed in order of address. An address that's listed twice gets one, with all its
   names. A routine that's called but isn't listed gets one too.
+- Places on a line are in order: registers, and then slots from the lowest up. Lines of one kind are
+  in order of their first places.
 - Jumping or falling into another routine's first instruction is a tail call.
 - What follows a call that never returns isn't read as code. A routine that never returns has no
   lines for what it preserves or destroys.

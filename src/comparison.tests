@@ -8,7 +8,7 @@ import ./plain/function_list as plain_list
 import ./plain/report as plain
 import ./processor { Opcode, decode }
 import ./random_programs { Style, busy_callers, padding, random_routines, random_word }
-import ./whole { report_text }
+import ./whole { report_of, report_text }
 
 pub fn compare(image: [u32], entries: [Entry]) {
   expect report_text(image_of(image), entries) == plain.report(image, entries)
@@ -25,6 +25,17 @@ test "the example" { compare_source(example_source.utf8_lossy()) }
 
 test "random programs" (seed: u64) {
   compare_source(random_routines(seed, each(Style.all)).join(""))
+}
+
+test "registers that a routine may take are in order, though they're found out of order" {
+  compare_source(random_routines(8802070522259899225, :wild).join(""))
+  source = """
+    f: push r1; add r2, sp, r6; ld r3, [r2+0]; push r0; ld r3, [r2+0]; halt
+    g: push r1; add r2, sp, r6; .top: ld r3, [r2+0]; st r0, [sp+0]; jmp .top
+    """
+  compare_source(source)
+  lines = report_of(source).lines().filter(line => line.starts_with("  may take"))
+  expect lines.map(line => "{line[13..18].trim()}") == ["r0", "r1", "r0 r1"]
 }
 
 test "nonsense" (seed: u64) {

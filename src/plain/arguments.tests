@@ -76,7 +76,7 @@ pub fn undecided_arguments(needs: Needs, trace: Trace) -> List<(Place, u32)> {
     )
   }
 
-  found
+  found.sorted_by(((place, _)) => place.bit())
 }
 
 // The places whose copies can't be saves. If a routine wasn't fully followed, any copy may be one.
