@@ -67,7 +67,7 @@ fn encode_operands(format: Format, operands: [Str], at: Int, labels: Map<Text, I
     (:a_n, [a, n]) => (try register(a) << 20) | (try constant(try number(n)))
     (:a_b_n, [a, b, n]) => (try pair(a, b)) | (try constant(try number(n)))
     (:a_b_distance, [a, b, to]) =>
-      (try pair(a, b)) | (try constant((try target(to, labels)) - at - 1))
+      (try pair(a, b)) | (try constant(try (try target(to, labels)).checked_sub(at + 1)))
     (:address, [to]) => u32(try processor.Address.of(try target(to, labels)))
     else => none
   }

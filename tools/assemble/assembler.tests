@@ -14,3 +14,7 @@ test "a mistake is refused" {
   source = each("fly r0", "push r15", "mov r0", "li r0, 32768", "jmp nowhere", "f: ret; f: ret")
   expect assemble(source) fails BadStatement { .. }
 }
+
+test "a branch to the lowest number there is gets refused" {
+  expect assemble("bne r0, r1, -9223372036854775808") fails BadStatement { .. }
+}
