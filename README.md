@@ -80,23 +80,65 @@ the stack words that it writes. So a contrived image, such as one routine with 1
 branches, can take more time or memory than you have.
 
 ## What's proved
-- The findings that the report is printed from are the same for every order of the list's entries,
-  and no entry is dropped by the sort. Parsing the list, and printing, are only tested.
-- Where paths meet, and at each return, nothing that a path may have done to a register is forgotten.
-  A register is called preserved exactly when its mask then holds its own value alone, with no doubt.
-  That each instruction and call updates the masks correctly, that the passes don't stop early, and
-  that findings are stored and reused faithfully are only tested. So are stack slots.
-- No two places share a bit of a mask.
-- Decoding never panics, and an image is accepted exactly if it's whole words that fit in the ROM.
+**The order of the list doesn't matter.** Reordering its lines only reorders its entries, and every
+order of the entries gives the same text, byte for byte. That text is what's written, with each
+piece once and in order. This covers runs that finish. Reading the files, and main's passing
+the parsed list on to be printed, are only tested.
+
+**A register that's only saved and restored isn't an argument.**
+- No move, push, pop, or load or store at a known stack address counts as a use of the value that it
+  copies, unless that goes into sp. A move, load or pop that gives a register its own value back is
+  always noted as a restore.
+- A place that's restored, and that the routine doesn't use, is never one that it "may take". It's
+  an argument only if a caller uses a copy of it, or the pass over arguments finds that it's needed.
+  A step of that pass finds so only if it's passed in a place that a callee certainly needs.
+- Only tested: restores that a callee makes for its caller, saves that are never seen to be restored,
+  what each call is handed, which copies callers use, and how that pass starts and is read out.
+
+**A place is called preserved only if every returning path gives back its value.** This is proved a
+link at a time, for registers and stack slots alike, in terms of src/rules.stet and src/paths.stet.
+- Each operation leaves in each place just what the rules say, perhaps with a doubt added. What's
+  below sp is unknown, as is every slot while sp is, or once a store could have hit it.
+- A call allows for all that its callee's effect says, though it mostly reads only an outline. An
+  outline is never out of date, and growth is hidden only if callers would be given the same.
+- Where paths meet, nothing is forgotten and no change is hidden, in whole frames and parked ones. A
+  walk doesn't stop until each block that's reached has been followed from its final entry, to its
+  successors or to a return that the routine's exit allows for.
+- A signature calls a place preserved only if that exit has its own value there, with no doubt, and
+  only such a place is put under "preserves".
+- Routines share a body only if all its code is the same, and a summary only if their body and the
+  effects are. A guess is used only if each call that it reached is marked as having the effect that
+  it was given.
+- Only tested: that the rules are true of the processor, and that these links add up to a fact about
+  whole runs. So are turning instructions into operations and blocks, which stack addresses get out
+  as pointers, code that reaches past the 46 named slots, finding a routine's own body and summary by
+  its number, and spelling out the places on a line.
+
+Claims that only rule things out would also hold of a program that found no arguments and preserved
+nothing. That it does find them is only tested.
+
+**Smaller things.** No two places share a bit of a mask. A worklist isn't finished while anything in
+its group is due. Decoding never panics, and an image is accepted exactly if it's whole words that
+fit in the ROM.
+
+## What's checked on every run
+That the effects have settled isn't proved. Instead, each routine is walked once more with the final
+effects, unless an alike one just was, and the program panics if that finds anything that its callers
+weren't told. So a slip in the order of the walks, the memo or the guesses can't leave an effect
+short. It's proved that passing this check means that.
 
 ## What's only tested
-- An emulator runs random programs, with recursion, pointers and damaged stacks. No run may lose a
-  value that's called preserved, or use an unlisted one in a routine that has no "may take more"
-  warning. Reads of the stack through a pointer are covered only by examples.
-- In random programs, registers that are only saved and restored are never arguments.
+- An emulator runs random programs, with recursion, pointers and damaged stacks, as well as nonsense
+  and each instruction by itself. No run may lose a value that's called preserved, or use an unlisted
+  one in a routine that has no "may take more" warning. Reads of the stack through a pointer are
+  covered only by examples.
+- In random programs, and in examples with deep frames, registers that are only saved and restored are
+  never arguments.
 - Arguments, results and preserved places agree with a plain version that follows every path, on
-  programs with no recursion or pointers to the stack.
+  programs with no recursion or pointers to the stack. Only tests show that the passes over arguments
+  and results run until nothing changes.
 - Whole reports agree, byte for byte, with those of the untuned program in src/plain, on random
-  programs, damaged firmware and nonsense. Walking ahead on other cores changes no effect.
+  programs, damaged firmware and nonsense, and on both sides of the sizes at which the tuned code
+  changes how it works (src/thresholds.tests). Walking ahead on other cores changes no effect.
 - The supporting addresses are checked by examples. Images of nonsense must get a report, and a script
   runs images that nearly fill the ROM, on all cores and on one.
