@@ -81,9 +81,9 @@ branches, can take more time or memory than you have.
 
 ## What's proved
 **The order of the list doesn't matter.** Reordering its lines only reorders its entries, and every
-order of the entries gives the same text, byte for byte. That text is what's written, with each
-piece once and in order. This covers runs that finish. Reading the files, and main's passing
-the parsed list on to be printed, are only tested.
+order of the entries gives the same text, byte for byte. The writes that main makes add up to that
+text, with each piece once and in order. This covers runs that finish. Reading the files, passing the
+parsed list on, and that no write is left out of that sum are only tested.
 
 **A register that's only saved and restored isn't an argument.**
 - No move, push, pop, or load or store at a known stack address counts as a use of the value that it
@@ -105,14 +105,14 @@ link at a time, for registers and stack slots alike, in terms of src/rules.stet 
   walk doesn't stop until each block that's reached has been followed from its final entry, to its
   successors or to a return that the routine's exit allows for.
 - A signature calls a place preserved only if that exit has its own value there, with no doubt, and
-  only such a place is put under "preserves".
+  only that finding has the label "preserves".
 - Routines share a body only if all its code is the same, and a summary only if their body and the
   effects are. A guess is used only if each call that it reached is marked as having the effect that
   it was given.
 - Only tested: that the rules are true of the processor, and that these links add up to a fact about
   whole runs. So are turning instructions into operations and blocks, which stack addresses get out
   as pointers, code that reaches past the 46 named slots, finding a routine's own body and summary by
-  its number, and spelling out the places on a line.
+  its number, and putting a signature's lines into words.
 
 Claims that only rule things out would also hold of a program that found no arguments and preserved
 nothing. That it does find them is only tested.
