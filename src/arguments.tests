@@ -90,6 +90,15 @@ test "a value that a pointer can read from the stack is an argument" {
   ) == "r1"
 }
 
+test "a pointer can read what's pushed for a callee, even on a path that never returns" {
+  expect takes("""
+    push r7; push r8; push r9; call check; addi sp, sp, 3; ret
+    check: beq r1, r2, .ok; mov r0, sp; call show_third; halt; .ok: ret
+    show_third: ld r0, [r0+2]; out r0, 1; ret
+    """)
+    == "r1 r2 r7 r8 r9"
+}
+
 test "arguments pass around a cycle of calls" {
   expect takes("f: mov r1, r2; mov r2, r3; call g; ret; g: out r1, 1; jmp f") == "r2 r3"
   expect takes("f: in r0, 1; in r1, 1; beq r0, r1, .out; call f; .out: ret") == ""

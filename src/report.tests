@@ -120,3 +120,11 @@ test "a stack argument that's too far up to be named gets a warning, in the call
   expect text.contains("may take more: 0x00000 calls a routine that may take more\n")
   expect text.contains("may take more: 0x00002 reaches past the 46 stack words")
 }
+
+test "a routine that walks up its caller's stack warns that it may take more" {
+  text = report_of("""
+    sum: mov r1, sp; li r0, 0; li r5, 0
+    .next: ld r2, [r1+0]; add r0, r0, r2; addi r1, r1, 1; addi r3, r3, -1; bne r3, r5, .next; ret
+    """)
+  expect text.contains("may take more: 0x00003 may read its caller's stack through a pointer\n")
+}

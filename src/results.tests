@@ -34,6 +34,14 @@ test "a result may be passed to another routine, or handed up to the caller's ca
     == "r2"
 }
 
+test "a result may be read through a pointer that starts below it" {
+  caller = each(
+    "a: call f; push r1; push r5; call die; die: mov r0, sp; call show_second; halt",
+    "a: call f; st r1, [sp+1]; mov r0, sp; call show_second; halt",
+  )
+  expect returns(sets_three + caller + "; show_second: ld r0, [r0+1]; out r0, 1; ret") == "r1"
+}
+
 test "a result may be on the stack" {
   expect returns("f: st r0, [sp+0]; st r0, [sp+1]; ret; a: call f; ld r1, [sp+1]; out r1, 1; ret")
     == "[sp+1]"
