@@ -24,6 +24,7 @@ pub type Run {
   calls: List<Call>,
   call_count: Int = 0,
   pub readonly used: Set<Place> = Set(),
+  pub readonly read_by_pointer: Set<Place> = Set(),
   pub readonly has_returned: Bool = false,
 }
 
@@ -163,9 +164,11 @@ fn Run.sum(edit self, register: Int, amount: u32, is_exact: Bool) -> Word {
 
 fn Run.load(edit self, base: Int, offset: u32) -> Word {
   word = @word_at(@use(base).value +% offset)
+  if base == 15 { return word }
 
   // A pointer can read a save, which doesn't make that an argument.
-  if base == 15 { word } else { Word { ..word, origin: none } }
+  if word.origin is some(place) { @read_by_pointer.add(place) }
+  Word { ..word, origin: none }
 }
 
 // Returns false if the store breaks an assumption.

@@ -213,3 +213,31 @@ fn routine_near_edges(edit rng: random.Rng, routine: Int, exits: [Int]) -> Text 
 
   source + "addi sp, sp, {exits[routine] - top}; ret\n"
 }
+
+// `caller` pushes r8 to r12, and perhaps by way of `wrapper`, `taker` reads some of those words
+// through a pointer that starts at one of them. Nothing is saved.
+pub fn routines_with_a_list(edit rng: random.Rng) -> Text {
+  (outer, inner) = ([0, 0, 3][rng.below(3)], [0, 2, 30][rng.below(3)])
+  wrapper = if outer == 0 and rng.below(2) == 0 {
+    "jmp taker"
+  } else {
+    "addi sp, sp, {-outer}; call taker; addi sp, sp, {outer}; ret"
+  }
+
+  is_wrapped = outer > 0 or rng.below(2) == 0
+  (first, wanted) = (rng.below(3), rng.below(5))
+  reading = [
+    "call show",
+    "add r0, r0, r6; ld r1, [r0+{wanted - first}]; out r1, 1",
+    ".next: ld r1, [r0+0]; out r1, 1; addi r0, r0, 1; blt r1, r7, .next",
+  ][rng.below(3)]
+  (before, after) = [("", ""), ("", "halt"), ("blt r5, r7, .out", "halt")][rng.below(3)]
+  """
+    caller: push r8; push r9; push r10; push r11; push r12; li r6, 0
+    call {if is_wrapped { "wrapper" } else { "taker" }}; addi sp, sp, 5; ret
+    wrapper: {wrapper}
+    taker: addi sp, sp, {-inner}; {before}; addi r0, sp, {outer + inner + first}; {reading}; {after}
+    .out: addi sp, sp, {inner}; ret
+    show: ld r1, [r0+{wanted - first}]; out r1, 1; ret
+    """
+}

@@ -5,7 +5,9 @@ import ./function_list
 import ./places { Place }
 import ./model { Model }
 import ./processor { Opcode }
-import ./random_programs { Style, random_routines, random_word, routines_near_edges }
+import ./random_programs {
+  Style, random_routines, random_word, routines_near_edges, routines_with_a_list,
+}
 import ./whole { find_signatures, list_of }
 
 type Program { source: Text, image: List<u32>, signatures: List<Signature> }
@@ -89,6 +91,25 @@ test "nor does any one instruction, with any of its operands alike or sp" {
       }
     }
   }
+}
+
+test "what a pointer reads from a list of arguments is listed, or else there's a warning" (
+  seed: u64,
+) {
+  var rng = random.new(seed)
+  program = analyzed(routines_with_a_list(edit rng))
+  starts = program.signatures.map(found => Int(found.address))
+  for found in program.signatures {
+    for run_seed in u64(0)..8 {
+      for place in emulator.run(program.image, starts, found.address, run_seed).read_by_pointer {
+        // The routine that pushes the list knows all that's in it, so a warning won't do there.
+        is_warned = place is :slot(_) and not found.gaps.is_empty()
+        expect found.takes(place) or found.undecided_arguments.places.has(place) or is_warned
+      }
+    }
+  }
+
+  expect program.signatures[0].gaps.is_empty()
 }
 
 test "registers that are only saved and restored are never arguments" (seed: u64) {
