@@ -19,6 +19,10 @@ pub type Effect {
   pub has_loaded: Bool = false,  // through a pointer
   pub is_partial: Bool = false,  // Some of what it does couldn't be followed.
 
+  // The highest of the caller's named slots at which such a pointer may have started, or -1. It's
+  // for all paths, whereas the exit only has what's exposed on those that return.
+  pub exposed_to_loads: i8 = -1,
+
   // `exit` has what all the returning paths leave, and means nothing until one has been found.
   pub readonly returns: Bool = false,
   pub readonly exit: State = State(),
@@ -36,6 +40,7 @@ pub spec fn Effect.covers(self, other: Effect) -> Bool {
       == 0
     and @has_loaded >= other.has_loaded
     and @is_partial >= other.is_partial
+    and @exposed_to_loads >= other.exposed_to_loads
     and @keeps_exit_of(other)
 }
 
@@ -50,6 +55,7 @@ pub spec fn Effect.has_only_new_exit(self, before: Effect) -> Bool {
     and @written_slots == before.written_slots
     and @has_loaded == before.has_loaded
     and @is_partial == before.is_partial
+    and @exposed_to_loads == before.exposed_to_loads
 }
 
 spec fn Effect.says_the_same_as(self, other: Effect) -> Bool {
@@ -60,6 +66,7 @@ spec fn Effect.says_the_same_as(self, other: Effect) -> Bool {
 pub inline fn Effect.reset(edit self) {
   (@leaked, @restored, @written_slots) = (0, 0, 0)
   (@has_loaded, @is_partial, @returns) = (false, false, false)
+  @exposed_to_loads = -1
 }
 
 pub inline fn Effect.copy_from(edit self, other: Effect) {
@@ -67,6 +74,7 @@ pub inline fn Effect.copy_from(edit self, other: Effect) {
 
   (@leaked, @restored, @written_slots) = (other.leaked, other.restored, other.written_slots)
   (@has_loaded, @is_partial, @returns) = (other.has_loaded, other.is_partial, other.returns)
+  @exposed_to_loads = other.exposed_to_loads
   @exit.copy_from(other.exit)
 }
 
@@ -100,12 +108,16 @@ pub inline fn Effect.join(edit self, other: Effect) -> Bool {
   added = (other.leaked & ~@leaked)
     | (other.restored & ~@restored)
     | (other.written_slots & ~@written_slots)
-  has_grown = (added != 0) | (other.has_loaded > @has_loaded) | (other.is_partial > @is_partial)
+  has_grown = (added != 0)
+    | (other.has_loaded > @has_loaded)
+    | (other.is_partial > @is_partial)
+    | (other.exposed_to_loads > @exposed_to_loads)
   @leaked |= other.leaked
   @restored |= other.restored
   @written_slots |= other.written_slots
   @has_loaded |= other.has_loaded
   @is_partial |= other.is_partial
+  @exposed_to_loads = max(@exposed_to_loads, other.exposed_to_loads)
   (other.returns and @add_exit(other.exit)) or has_grown
 }
 
@@ -114,6 +126,7 @@ pub data Outline {
   leaked: Mask = 0,
   has_loaded: Bool = false,
   is_partial: Bool = false,
+  exposed_to_loads: i8 = -1,
   returns: Bool = false,
 
   // The rest is about the exit. `top` is sp's offset, unless sp is among `computed`.
@@ -135,6 +148,7 @@ pub spec fn Outline.describes(self, effect: Effect) -> Bool {
   @leaked == effect.leaked
     and @has_loaded == effect.has_loaded
     and @is_partial == effect.is_partial
+    and @exposed_to_loads == effect.exposed_to_loads
     and @returns == effect.returns
     and (not @returns
       or (@has_stored == exit.has_stored
@@ -156,7 +170,13 @@ pub spec fn Outline.describes_register(self, number: Int, left: Value) -> Bool {
 pub inline fn Effect.outline(self) -> Outline {
   claim result.describes(self)
 
-  own = Outline { leaked: @leaked, has_loaded: @has_loaded, is_partial: @is_partial }
+  own = Outline {
+    leaked: @leaked,
+    has_loaded: @has_loaded,
+    is_partial: @is_partial,
+    exposed_to_loads: @exposed_to_loads,
+  }
+
   if not @returns { return own }
   exit = @exit
   top = exit.top() else 0

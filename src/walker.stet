@@ -22,7 +22,9 @@ import ./rules {
   follows_op, input, is_end, is_step, loaded, restored_by, sum, used_by,
 }
 import ./schedule { call_bit }
-import ./state { Slot, State, entry_registers, listed, never_set, not_exposed, whole_stack }
+import ./state {
+  Exposure, Slot, State, entry_registers, listed, never_set, not_exposed, whole_stack,
+}
 import ./trace { Gap, Handoff, Trace }
 import ./value { Value, computed, computed_bit, doubt_bit, stack_address }
 import ./worklist { Worklist }

@@ -16,7 +16,7 @@ inline fn Walker.call(edit self, number: u32, callees: CalleeEffects) -> Bool {
   addresses = find_addresses(@frame.state.registers)
   @pass_inputs(number, outline.leaked, addresses)
   @inherit_exposure(outline.exposed)
-  if outline.has_loaded { @load_through_pointer() }
+  if outline.has_loaded { @load_through_pointer(@exposure_to_loads(outline)) }
   if not outline.returns { return false }
 
   // The callee's stores may come before it reads a slot, or after it writes one.
@@ -130,6 +130,13 @@ inline fn Walker.inherit_exposure(edit self, exposed: i32) {
   top = @frame.state.top() else return
   if exposed == not_exposed { return }
   @frame.state.expose(if exposed == whole_stack { whole_stack } else { top + exposed })
+}
+
+// What a callee exposes to its own loads, in the caller's terms.
+inline fn Walker.exposure_to_loads(self, callee: Outline) -> Exposure {
+  if callee.exposed_to_loads < 0 { return not_exposed }
+  top = @frame.state.top() else return not_exposed
+  min(top + callee.exposed_to_loads, whole_stack)
 }
 
 // Where the callee leaves sp.

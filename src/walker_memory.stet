@@ -97,6 +97,8 @@ inline fn Walker.load(edit self, to: Register, base: Register, offset: i16) {
     (old @frame.state.registers)[base].sources(),
     value.sources() & Place.register(to).bit(),
   )
+  prove restored_by(old @frame, Op.of(:load, to, base, offset))
+    == value.sources() & Place.register(to).bit()
   if to == sp { @load_stack(value) } else { @write_register(to, value) }
 }
 
@@ -196,33 +198,38 @@ inline fn Walker.write_slot(edit self, offset: i32, value: Value) {
   if @frame.state.top() is some(top) { @frame.discard_below(top, @at) }
 }
 
-inline fn Walker.load_through_pointer(edit self) {
+// `by_callee` is what a callee exposes to its own loads, perhaps on a path that never returns.
+inline fn Walker.load_through_pointer(edit self, by_callee: Exposure = not_exposed) {
   @effect.has_loaded = true
-  if @frame.state.exposed != not_exposed { @load_from_exposed_stack() }
+  exposed = max(@frame.state.exposed, by_callee)
+  if exposed != not_exposed { @load_from_exposed_stack(exposed) }
 }
 
-simd fn Walker.load_from_exposed_stack(edit self) {
+simd fn Walker.load_from_exposed_stack(edit self, exposed: Exposure) {
   claim @frame.state == old @frame.state
     and @frame.written == old @frame.written
     and @frame.cells == old @frame.cells
   claim @has_noted(old self, 0, 0)
 
   simd512.enable()
-  exposed = @frame.state.exposed
   on_stack = lanes.sources(@frame.cells, @frame.written)
   @effect.leaked |= on_stack
   for slot in @frame.state.slots { @effect.leaked |= slot.value.sources() }
 
   var reachable: Mask = 0
-  if exposed < whole_stack {
+  if exposed == whole_stack {
+    if not @effect.is_partial { @add_gap(:far_slot) }
+  } else if exposed >= 0 {
     for offset in 0..=exposed { reachable |= @frame.slot(offset).sources() }
     @effect.leaked |= reachable
-  } else if not @effect.is_partial {
-    @add_gap(:far_slot)
+
+    // It may read further up too. Each caller sees to that for itself, so the effect isn't partial.
+    @effect.exposed_to_loads = max(@effect.exposed_to_loads, i8(exposed))
+    if traced == 1 { @trace.add_gap(:pointer_read, @at) }
   }
 
   if traced == 0 { return }
-  end = max(exposed + 1, 0)
+  end = if exposed < 0 { 0 } else { Int.max_value() }
   cells = @frame.written & cells_below(end)
   reachable |= if cells == @frame.written { on_stack } else { lanes.sources(@frame.cells, cells) }
   @trace.sites[@op_index].cells_read = cells

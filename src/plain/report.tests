@@ -136,6 +136,7 @@ fn gap_text(gap: Gap) -> Text {
     :partial_callee => "calls a routine that may take more"
     :lost_stack => "is where sp becomes unknown"
     :far_slot => "reaches past the {named_slots} stack words that are followed between routines"
+    :pointer_read => "may read its caller's stack through a pointer"
   }
 }
 

@@ -22,6 +22,9 @@ pub data Effect {
 
   has_loaded: Bool = false,  // through a pointer
   is_partial: Bool = false,  // Some of what it does couldn't be followed.
+
+  // The highest of the caller's named slots at which such a pointer may have started, on any path.
+  exposed_to_loads: Int = -1,
 }
 
 // Returns whether the effect grew.
@@ -47,14 +50,16 @@ pub fn Effect.add_exit(edit self, state: State) -> Bool {
 
 // Returns whether the effect grew.
 pub fn Effect.join(edit self, other: Effect) -> Bool {
-  before = (@leaked, @restored, @written_slots, @has_loaded, @is_partial)
+  before = (@leaked, @restored, @written_slots, @has_loaded, @is_partial, @exposed_to_loads)
   @leaked |= other.leaked
   @restored |= other.restored
   @written_slots |= other.written_slots
   @has_loaded |= other.has_loaded
   @is_partial |= other.is_partial
+  @exposed_to_loads = max(@exposed_to_loads, other.exposed_to_loads)
   has_exit_grown = other.exit is some(state) and @add_exit(state)
-  has_exit_grown or before != (@leaked, @restored, @written_slots, @has_loaded, @is_partial)
+  has_exit_grown
+    or before != (@leaked, @restored, @written_slots, @has_loaded, @is_partial, @exposed_to_loads)
 }
 
 // For each place, the first address at which something was seen to happen to its original value.
@@ -73,7 +78,7 @@ pub fn Clues.address_for(self, place: Place) -> u32? {
 }
 
 // Something that couldn't be followed.
-pub type Gap = unknown_call | unknown_jump | partial_callee | lost_stack | far_slot
+pub type Gap = unknown_call | unknown_jump | partial_callee | lost_stack | far_slot | pointer_read
 
 // At a call, one of the callee's places holds a copy of any of these of the caller's.
 pub data Handoff { at: u32, callee: RoutineId, input: Mask, sources: Mask }
@@ -104,5 +109,9 @@ pub data Trace {
 
 pub fn Trace.add_gap(edit self, gap: Gap, at: u32) {
   @effect.is_partial = true
+  @add_warning(gap, at)
+}
+
+pub fn Trace.add_warning(edit self, gap: Gap, at: u32) {
   if not @gaps.any(((kind, _)) => kind == gap) { @gaps.push((gap, at)) }
 }

@@ -191,12 +191,15 @@ fn Walker.store(edit self, from: Register, base: Register, offset: Int) {
 
 fn Walker.load_through_pointer(edit self) {
   @trace.effect.has_loaded = true
-  exposed = @state.exposed else return
+  if @state.exposed is some(exposed) { @load_from_stack(exposed) }
+}
+
+fn Walker.load_from_stack(edit self, exposed: Int) {
   var reachable: Mask = 0, slots = PlaceSet()
   for slot in reverse @state.slots {
     sources = slot.value.sources()
     @trace.effect.leaked |= sources
-    if slot.offset < 0 or slot.offset <= exposed {
+    if slot.offset < 0 or exposed >= 0 {
       reachable |= sources
       slots.add(:slot(slot.offset))
     }
@@ -206,6 +209,11 @@ fn Walker.load_through_pointer(edit self) {
     for offset in 0..=exposed { reachable |= @state.get(:slot(offset)).sources() }
   } else if not @trace.effect.is_partial {
     @trace.add_gap(:far_slot, @at)
+  }
+
+  if 0 <= exposed < whole_stack {
+    @trace.effect.exposed_to_loads = max(@trace.effect.exposed_to_loads, exposed)
+    @trace.add_warning(:pointer_read, @at)
   }
 
   @trace.effect.leaked |= reachable
@@ -274,7 +282,14 @@ fn Walker.call(edit self, id: RoutineId, callee: Effect) -> Bool {
   })
 
   if callee.exit is some(exit) and top is some(offset) { @inherit_exposure(exit, offset) }
-  if callee.has_loaded { @load_through_pointer() }
+  if callee.exposed_to_loads >= 0 and top is some(offset) {
+    @trace.effect.has_loaded = true
+    start = min(offset + callee.exposed_to_loads, whole_stack)
+    @load_from_stack(max(start, @state.exposed else start))
+  } else if callee.has_loaded {
+    @load_through_pointer()
+  }
+
   exit = callee.exit else return false
 
   // The callee's stores may come before it reads a slot, or after it writes one.
