@@ -65,6 +65,14 @@ test "a save isn't an argument however deep it is, or whatever happens meanwhile
     == ""
 }
 
+test "a save that a helper pushes isn't an argument, even if the helper reads through a pointer" {
+  expect takes("""
+    call enter; li r4, 1; pop r4; ret
+    enter: push r4; li r0, 64; blt sp, r0, .overflow; ld r0, [r0+0]; ret; .overflow: halt
+    """)
+    == ""
+}
+
 test "a register that's saved and also used is an argument" {
   expect takes("push r4; out r4, 1; pop r4; ret") == "r4"
   expect takes("push r4; li r4, 0; pop r4; out r4, 1; ret") == "r4"
