@@ -241,3 +241,31 @@ pub fn routines_with_a_list(edit rng: random.Rng) -> Text {
     show: ld r1, [r0+{wanted - first}]; out r1, 1; ret
     """
 }
+
+// `f` saves r4 and restores it, and `top` calls `f`. The saving and the restoring may each be done
+// by helpers, and any of them may do other work while r4 is on the stack.
+pub fn routines_that_share_a_save(edit rng: random.Rng) -> Text {
+  work = List.filled_by(4, _ => other_work[rng.below(other_work.size)])
+  saving = ["push r4", "call save", "call enter", "call push_and_pass"][rng.below(4)]
+  restoring = ["pop r4; ret", "call restore; ret", "jmp restore"][rng.below(3)]
+  """
+    top: call f; ret
+    f: {saving}; li r4, 1; {work[0]}; {restoring}
+    enter: call save; {work[1]}; ret
+    save: push r4; {work[2]}; ret
+    push_and_pass: push r4; jmp show_top
+    restore: {work[3]}; pop r4; ret
+    show_top: mov r0, sp
+    show: ld r0, [r0+0]; out r0, 1; ret
+    """
+}
+
+// None of it moves sp, or names r4 or its slot.
+const other_work: List<Text> = [
+  "",
+  "in r0, 1; ld r0, [r0+0]",
+  "li r0, 64; sub r1, sp, r0; ld r0, [r0+0]",
+  "in r0, 1; push r0; mov r0, sp; call show; addi sp, sp, 1",
+  "in r0, 1; push r0; call show_top; addi sp, sp, 1",
+  "in r0, 1; push r0; mov r0, sp; li r1, 0; add r0, r0, r1; st r0, [r0+0]; addi sp, sp, 1",
+]

@@ -6,7 +6,8 @@ import ./places { Place }
 import ./model { Model }
 import ./processor { Opcode }
 import ./random_programs {
-  Style, random_routines, random_word, routines_near_edges, routines_with_a_list,
+  Style, random_routines, random_word, routines_near_edges, routines_that_share_a_save,
+  routines_with_a_list,
 }
 import ./whole { find_signatures, list_of }
 
@@ -120,6 +121,13 @@ test "registers that are only saved and restored are never arguments" (seed: u64
       expect found.fate_list()
         .any(((place, fate)) => place == saved and (fate.is_preserved() or fate is :unsure(_)))
     }
+  }
+}
+
+test "nor is one whose saving and restoring are left to helpers" (seed: u64) {
+  var rng = random.new(seed)
+  for found in analyzed(routines_that_share_a_save(edit rng)).signatures[..2] {
+    expect not found.takes(:register(4)) and found.undecided_arguments.places.is_empty()
   }
 }
 
