@@ -1,7 +1,7 @@
 // Settles which values each routine needs from its caller.
 import ./code { Position }
 import ./journal { Journal }
-import ./places { Mask, Places, has_bit, register_bits }
+import ./places { Mask, Places, has_bit }
 import ./places_table { PlacesTable }
 import ./schedule { Callers, Schedule }
 import ./summary { Summaries }
@@ -46,8 +46,8 @@ pub simd fn settle(schedule: Schedule, callers: Callers, summaries: Summaries) -
 // Both are by rank.
 type Search { table: PlacesTable<2>, passings: Journal<Passing> }
 
-// The table's columns. A slot that only a pointer may read is needed but isn't certain, as a caller
-// may have a save there, and not an argument.
+// The table's columns. A value that only a pointer may read is needed, but isn't certain if it's in
+// a slot or is left pushed, as it may then be a caller's save, and not an argument.
 const needed = 0
 const certainly_needed = 1
 
@@ -116,7 +116,6 @@ inline fn Search.visit(edit self, rank: Int, schedule: Schedule, summaries: Summ
       continue
     }
 
-    // A register isn't stored without a purpose, so one that isn't a save is certainly an argument.
     is_certain = @table.get(callee, certainly_needed).mask & input != 0
     places = if is_certain { handoff.sources } else { handoff.sources & own.not_saves }
     if places & ~needs != 0 {
@@ -124,7 +123,7 @@ inline fn Search.visit(edit self, rank: Int, schedule: Schedule, summaries: Summ
     }
 
     needs |= places
-    certain |= if is_certain { places } else { places & register_bits }
+    certain |= if is_certain { places } else { places & own.not_callers_saves }
     @set(rank, needs, certain)
   }
 

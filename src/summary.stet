@@ -5,7 +5,7 @@ import ./code { Code, Position }
 import ./effects { Effects }
 import ./fate { Exit, Fate, StackChange, fate_of }
 import ./memo { Key, Memo }
-import ./places { Mask, Place, Places, bits_of, place_bits, register_bits, slot_bits }
+import ./places { Mask, Place, Places, bits_of, place_bits, register_bits }
 import ./plan { Planner, Step }
 import ./processor { sp }
 import ./routines { Routines, batch_size }
@@ -38,9 +38,13 @@ pub type Note =
 type Span { first: u32, end: u32 }
 
 pub type Summary {
-  // What it needs by itself. `possible` has the slots that only a pointer may read.
+  // What it needs by itself. `possible` has what only a pointer may read, and may be a caller's
+  // save.
   pub readonly certain: Mask,
   pub readonly possible: Mask,
+
+  // The places whose values, if a pointer may read them, can't be on the stack as a caller's saves.
+  pub readonly not_callers_saves: Mask,
 
   // The places that it passes on and may not need by itself.
   pub readonly handed_off: Mask,
@@ -307,7 +311,9 @@ inline fn Batch.add_summary(
   add_reads(edit @notes, effect, trace, reachable, undecided & not_saves)
 
   // A register isn't stored without a purpose, so one that isn't a save is certainly an argument.
-  certain = trace.used.places | (reachable & register_bits)
+  // But it may be a caller's save if it's left pushed.
+  not_callers_saves = register_bits & ~left_pushed(effect)
+  certain = trace.used.places | (reachable & not_callers_saves)
   var handed_off: Mask = 0
   for handoff in trace.handoffs {
     if handoff.sources & ~certain != 0 { @handoffs.push(handoff) }
@@ -328,7 +334,8 @@ inline fn Batch.add_summary(
   add_positions(edit @notes, effect, trace)
   @summaries.push(Summary {
     certain,
-    possible: reachable & slot_bits,
+    possible: reachable & ~not_callers_saves,
+    not_callers_saves,
     handed_off,
     not_saves,
     shown,
@@ -339,6 +346,18 @@ inline fn Batch.add_summary(
     steps,
     walked: proof_only(walked(effect, trace)),
   })
+}
+
+// The places whose values may be in the words that a routine leaves pushed.
+inline fn left_pushed(effect: Effect) -> Mask {
+  if not effect.returns { return 0 }
+
+  var places: Mask = 0
+  for slot in effect.exit.slots {
+    if slot.offset < 0 { places |= slot.value.sources() }
+  }
+
+  places
 }
 
 // Whether the notes are those from `before`, and then some that are true to the walk.

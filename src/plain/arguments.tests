@@ -19,7 +19,8 @@ pub type Reason =
 pub type Needs {
   certain: Mask = 0,
 
-  // Slots that only a pointer may read. A caller may have a save there, and not an argument.
+  // Slots that only a pointer may read, and such registers if they're left pushed. Either may be a
+  // caller's save, and not an argument.
   possible: Mask = 0,
 
   reasons: List<(Mask, Reason)> = [],
@@ -38,7 +39,7 @@ pub fn settle(routines: [Routine], traces: [Trace], calls: Graph) -> List<Needs>
       if needs[handoff.callee].certain & handoff.input != 0 {
         needs[id].add_certain(handoff.sources, reason)
       } else if needs[handoff.callee].possible & handoff.input != 0 {
-        needs[id].add_possible(handoff.sources & not_saves(traces[id]), reason)
+        needs[id].add_possible(handoff.sources & not_saves(traces[id]), traces[id], reason)
       }
     }
 
@@ -54,7 +55,7 @@ fn own_needs(trace: Trace) -> Needs {
   var needs = Needs {}
   for (places, at) in trace.used.firsts { needs.add_certain(places, :used(at)) }
   for (places, at) in trace.reachable.firsts {
-    needs.add_possible(places & not_saves(trace) & ~undecided(trace), :reachable(at))
+    needs.add_possible(places & not_saves(trace) & ~undecided(trace), trace, :reachable(at))
   }
 
   needs
@@ -90,10 +91,17 @@ fn Needs.add_certain(edit self, places: Mask, reason: Reason) {
 }
 
 // A register isn't stored without a purpose, so one that isn't a save is certainly an argument.
-fn Needs.add_possible(edit self, places: Mask, reason: Reason) {
+fn Needs.add_possible(edit self, places: Mask, trace: Trace, reason: Reason) {
   if places & ~@places() != 0 { @reasons.push((places & ~@places(), reason)) }
-  @certain |= places & register_bits
-  @possible |= places & slot_bits
+  var for_caller = slot_bits
+  if trace.effect.exit is some(exit) {
+    exit.each_written((place, value) => {
+      if place is :slot(offset) and offset < 0 { for_caller |= value.sources() }
+    })
+  }
+
+  @certain |= places & ~for_caller
+  @possible |= places & for_caller
 }
 
 // Returns all of a routine's arguments in order: what it needs, and what it leaves in some other
