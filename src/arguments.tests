@@ -73,6 +73,14 @@ test "a save that a helper pushes isn't an argument, even if the helper reads th
     == ""
 }
 
+test "a save through a frame pointer isn't an argument, even once sp is unknown" {
+  expect takes("""
+    mov r13, sp; li r0, -8; and sp, sp, r0; mov r14, sp; addi sp, sp, -1
+    st r4, [r14-1]; li r4, 1; ld r4, [r14-1]; mov sp, r13; ret
+    """)
+    == ""
+}
+
 test "a register that's saved and also used is an argument" {
   expect takes("push r4; out r4, 1; pop r4; ret") == "r4"
   expect takes("push r4; li r4, 0; pop r4; out r4, 1; ret") == "r4"
