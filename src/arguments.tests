@@ -81,6 +81,32 @@ test "a save through a frame pointer isn't an argument, even once sp is unknown"
     == ""
 }
 
+test "nor is any other save, however sp comes to be unknown" {
+  losing = each(
+    "",
+    "and sp, sp, r0",
+    "lui sp, 1",
+    "ld sp, [r0+0]",
+    "blt r0, r1, .joined; push r0; .joined:",
+    "call grow",
+  )
+  (pointing, slot) = each(
+    ("", "sp+0"),
+    ("mov r14, sp", "r14+0"),
+    ("addi r14, sp, 2", "r14-2"),
+    ("mov r0, sp; mov r14, r0", "r14+0"),
+    ("push sp; pop r14", "r14+1"),
+    ("call point", "r14+0"),
+  )
+  routine = """
+    mov r13, sp; li r0, -8; li r1, 0; {losing}; addi sp, sp, -2; {pointing}
+    st r4, [{slot}]; li r4, 1; ld r4, [{slot}]; mov sp, r13; ret
+    grow: sub sp, sp, r1; ret
+    point: mov r14, sp; ret
+    """
+  expect takes(each("", "call f; ret; f:") + routine) == ""
+}
+
 test "a register that's saved and also used is an argument" {
   expect takes("push r4; out r4, 1; pop r4; ret") == "r4"
   expect takes("push r4; li r4, 0; pop r4; out r4, 1; ret") == "r4"
