@@ -42,6 +42,8 @@
 - A pointer into the caller's stack makes arguments of the slots up to where it starts, and gives a
   "may take more" warning for the rest. A caller that pushes those words lists them all, and has no
   warning. This warning doesn't count for the two exceptions above.
+- While sp is unknown, a store through sp isn't a use. Nor is one through a computed address, which
+  may be a frame pointer, but that gets a "may take" line.
 - A routine's own frame can be any size. Between routines, the 46 stack words on each side of the
   entry's sp are followed, as that's what fits in a mask, and reaching further gives a warning.
 - A slot that isn't shown is left alone, unless it's popped, sp is unknown or a warning says that the

@@ -29,7 +29,7 @@ Here is one of the signatures for [example/scanner.asm](example/scanner.asm):
 | Line | Meaning |
 |-|-|
 | takes | The value on entry is used, passed to a routine that uses it, or left in another place |
-| may take | It could be a save or an argument, since the path that stores it never returns |
+| may take | It could be a save or an argument, since it's stored on a path that never returns, or while sp is unknown |
 | returns | It may be changed, and some caller uses it afterward |
 | preserves | Every returning path gives back its original value |
 | unsure | It would be preserved, but a pointer into the frame or unknown code could overwrite it |

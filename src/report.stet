@@ -73,7 +73,7 @@ inline fn add_signature(edit out: List<u8>, found: Signature, entries: [Entry]) 
   for row in found.undecided_arguments.list {
     out.extend("  may take   ")
     add_column(edit out, row.places)
-    add_reason(edit out, :reachable(row.evidence))
+    add_reason(edit out, row.evidence)
   }
 
   if found.exit is some(exit) {
@@ -171,6 +171,7 @@ inline fn add_reason(edit out: List<u8>, reason: Reason) {
       add_cited(edit out, " at", at)
     }
     :reachable(at) => add_cited(edit out, "on the stack, where a pointer may read it at", at)
+    :stored_blindly(at) => add_cited(edit out, "stored, perhaps on the stack, at", at)
     :copied(to, at) => {
       out.extend("copied to ")
       add_list(edit out, Places.at_position(to))

@@ -67,6 +67,16 @@ test "a routine that never returns says which stores can't be told from saves" {
       """)
 }
 
+test "so does one whose sp is unknown, unless the pointer is one that it was given" {
+  expect report_of("f: sub sp, sp, r0; addi r1, sp, 1; st r4, [r1+0]; st r5, [r2+0]; halt")
+    .starts_with("""
+      0x00000 f(r0, r2, r5)
+        takes      r0            used at 0x00000
+        takes      r2 r5         used at 0x00003
+        may take   r4            stored, perhaps on the stack, at 0x00002
+      """)
+}
+
 test "a result names the call after which it's used" {
   text =
     report_of("f: call g; add r0, r0, r1; halt; g: li r0, 0; beq r2, r0, .out; li r1, 1; .out: ret")

@@ -6,7 +6,7 @@ import ./frame { Frame }
 import ./places { Mask, Place, has_bit }
 import ./processor { Register, sp }
 import ./state { State, listed, whole_stack }
-import ./value { Value, computed }
+import ./value { Value, computed, computed_bit }
 
 // What's known of value + amount. Only a stack address survives arithmetic.
 pub spec fn sum(value: Value, amount: i32) -> Value { value.plus(amount) else computed }
@@ -82,8 +82,13 @@ pub spec fn used_by<traced>(frame: Frame<traced>, op: Op) -> Mask {
     :add_constant | :move_stack => b.sources()
     :push | :pop => top.sources()
     :load => b.sources() | if op.a() == sp { loaded(frame, b, op.n).sources() } else { 0 }
-    :store => b.sources()
-      | if op.b() != sp and b.offset_plus(op.n) is none { a.sources() } else { 0 }
+    :store => {
+      // Whatever is made from an unknown sp counts as computed.
+      may_be_save = op.b() == sp
+        or b.offset_plus(op.n) is not none
+        or (not top.is_address() and b.origins() & computed_bit != 0)
+      b.sources() | if may_be_save { 0 } else { a.sources() }
+    }
     else => 0
   }
 }

@@ -17,18 +17,19 @@ import ./state { State }
 import ./summary { Note, Summaries, preserves_only_originals, summarize }
 import ./trace { Gap }
 
-// Why a place is an argument. `at` is the address of an instruction.
+// Why a place is an argument, or may be one. `at` is the address of an instruction.
 pub type Reason =
   | used(at: u32)
   | passed(at: u32, callee: u32)
   | reachable(at: u32)
+  | stored_blindly(at: u32)
   | copied(to: u8, at: u32)  // `to` is a position among Places.
 
 pub data Signature {
   address: u32 = 0,
   has_caller: Bool = false,  // other than itself
   arguments: Rows<Reason> = Rows(),
-  undecided_arguments: Rows<u32> = Rows(),
+  undecided_arguments: Rows<Reason> = Rows(),
   uses: Rows<u32> = Rows(),  // the places that callers use, with a call after which they do
   exit: Exit? = none,        // none if it never returns
   exit_addresses: List<u32> = [],
@@ -141,8 +142,14 @@ pub simd fn Analysis.describe(self, id: Int, edit found: Signature) {
       :used(mask, at) => found.arguments.add(Places { mask }, :used(address_at(at, entry)))
       :reachable(mask, at) =>
         found.arguments.add(Places { mask }, :reachable(address_at(at, entry)))
-      :undecided(mask, at) =>
-        found.undecided_arguments.add(Places { mask: mask & ~needed }, address_at(at, entry))
+      :undecided(mask, at) => found.undecided_arguments.add(
+        Places { mask: mask & ~needed },
+        :reachable(address_at(at, entry)),
+      )
+      :stored_blindly(mask, at) => found.undecided_arguments.add(
+        Places { mask: mask & ~needed },
+        :stored_blindly(address_at(at, entry)),
+      )
       :copied(sources, to, at) => {
         // A copy that may be left over from a save counts only if a caller uses it.
         is_used = not found.uses.places.intersection(Places.at_position(to)).is_empty()

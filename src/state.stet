@@ -3,8 +3,8 @@
 import ./code { Position }
 import ./lanes { all_lanes }
 import ./places { BitIndex, Mask, Place, has_bit, named_slots, slot_bits }
-import ./processor { sp }
-import ./value { Value, computed, doubt_bit, original }
+import ./processor { Register, sp }
+import ./value { Value, computed, computed_bit, doubt_bit, original }
 
 // An exposure that may reach the frame of any caller, however far up.
 pub const whole_stack = named_slots
@@ -91,6 +91,11 @@ pub inline fn State.copy_from(edit self, other: State) {
 
 // Where sp points, if that's known.
 pub inline fn State.top(self) -> i32? { @registers[sp].stack_offset() }
+
+// Whether the register may have been made from sp, while that's unknown.
+pub inline fn State.may_be_frame_pointer(self, register: Register) -> Bool {
+  @top() is none and @registers[register].origins() & computed_bit != 0
+}
 
 pub inline fn State.get(self, place: Place) -> Value {
   match place {

@@ -27,6 +27,9 @@ pub type Note =
   // These may be either saves or arguments, and a load may read them.
   | undecided(places: Mask, at: Position)
 
+  // So may these, since they're stored while sp is unknown.
+  | stored_blindly(places: Mask, at: Position)
+
   // What's changed is put down as destroyed, until a caller is found to use it.
   | fate(places: Mask, fate: Fate)
   | pushed(offset: i8, set_at: Position)
@@ -77,7 +80,7 @@ pub spec fn Walked.only_saved(self) -> Mask { @restored & ~@used }
 
 pub spec fn Note.is_true_to(self, walked: Walked) -> Bool {
   match self {
-    :used(places, _) | :reachable(places, _) | :undecided(places, _) =>
+    :used(places, _) | :reachable(places, _) | :undecided(places, _) | :stored_blindly(places, _) =>
       places & walked.only_saved() == 0
     :fate(places, fate) => not fate.is_preserved() or walked.exit.has_originals(places)
     else => true
@@ -386,6 +389,12 @@ inline fn add_reads(
 
     if places & reachable != 0 { notes.push(:reachable(places & reachable, at)) }
     if places & undecided != 0 { notes.push(:undecided(places & undecided, at)) }
+  }
+
+  for (places, at) in trace.stored_blindly.firsts {
+    invariant has_added(notes, old notes, effect, trace)
+
+    notes.push(:stored_blindly(places & ~effect.restored, at))
   }
 }
 

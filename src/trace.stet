@@ -47,7 +47,8 @@ pub data Site {
 
 pub data Trace {
   used: Clues = Clues(),
-  reachable: Clues = Clues(),  // on the stack, where a load through a pointer may read it
+  reachable: Clues = Clues(),       // on the stack, where a load through a pointer may read it
+  stored_blindly: Clues = Clues(),  // through what may be a frame pointer, while sp is unknown
   copied: Clues = Clues(),
   restored: Clues = Clues(),
   doubted: Clues = Clues(),
@@ -75,6 +76,7 @@ pub data Trace {
 pub inline fn Trace.reset(edit self, op_count: Int) {
   @used.clear()
   @reachable.clear()
+  @stored_blindly.clear()
   @copied.clear()
   @restored.clear()
   @doubted.clear()

@@ -143,11 +143,15 @@ inline fn Walker.store(edit self, from: Register, base: Register, offset: i16) {
     @use(base)
 
     // With sp unknown, this may well be a save, so it isn't counted as a use.
-    if base != sp { @use(from) }
+    if base != sp {
+      if @frame.state.may_be_frame_pointer(base) { @store_blindly(from) } else { @use(from) }
+    }
+
     @store_through_pointer()
     prove @frame.only_adds_doubt_to(old @frame)
     spec registers = old @frame.state.registers
-    spec used = registers[base].sources() | if base != sp { registers[from].sources() } else { 0 }
+    spec is_use = base != sp and not (old @frame.state).may_be_frame_pointer(base)
+    spec used = registers[base].sources() | if is_use { registers[from].sources() } else { 0 }
     prove @has_noted(old self, used, 0)
     return
   }
@@ -171,6 +175,13 @@ inline fn Walker.store(edit self, from: Register, base: Register, offset: i16) {
   prove @frame.is_sound()
   prove not (old @frame.state.registers)[base].is_doubtful() or @frame.knows_no_slot()
   prove @has_noted(old self, 0, 0)
+}
+
+// The value may go to the stack or anywhere else.
+inline fn Walker.store_blindly(edit self, from: Register) {
+  value = @frame.state.registers[from]
+  if traced == 1 { @trace.stored_blindly.add(value.sources(), @at) }
+  @leak(value)
 }
 
 simd fn Walker.store_anyhow(edit self, value: Value, slot: i32, base: Register) {

@@ -7,11 +7,12 @@ import ./routines { Routine }
 import ./trace { Trace }
 import ./worklist { Worklist }
 
-// Why a place is an argument. `at` is the address of an instruction.
+// Why a place is an argument, or may be one. `at` is the address of an instruction.
 pub type Reason =
   | used(at: u32)
   | passed(at: u32, callee: Address)
   | reachable(at: u32)
+  | stored_blindly(at: u32)
   | copied(to: Place, at: u32)
 
 // The places that a routine needs whatever its caller does afterward. A value that it only copies
@@ -67,13 +68,20 @@ fn undecided(trace: Trace) -> Mask {
   trace.reachable.places & register_bits & ~(trace.effect.exit?.reachable else 0)
 }
 
-// The registers that may be either saves or arguments, each with a load that may read it.
-pub fn undecided_arguments(needs: Needs, trace: Trace) -> List<(Place, u32)> {
-  var found = List<(Place, u32)>()
+// The places that may be either saves or arguments.
+pub fn undecided_arguments(needs: Needs, trace: Trace) -> List<(Place, Reason)> {
+  var found = List<(Place, Reason)>()
   for (places, at) in trace.reachable.firsts {
     each_place(
       places & undecided(trace) & not_saves(trace) & ~needs.places(),
-      place => found.push((place, at)),
+      place => found.push((place, :reachable(at))),
+    )
+  }
+
+  for (places, at) in trace.stored_blindly.firsts {
+    each_place(
+      places & ~trace.effect.restored & ~needs.places(),
+      place => found.push((place, :stored_blindly(at))),
     )
   }
 

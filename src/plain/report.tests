@@ -39,8 +39,8 @@ fn add_signature(edit text: Text, found: Signature, entries: [Entry]) {
     add_row(edit text, "takes", rows.map(((place, _)) => place), reason_text(reason))
   }
 
-  for at, rows in found.undecided_arguments.group_by(((_, at)) => at) {
-    add_row(edit text, "may take", rows.map(((place, _)) => place), reason_text(:reachable(at)))
+  for reason, rows in found.undecided_arguments.group_by(((_, reason)) => reason) {
+    add_row(edit text, "may take", rows.map(((place, _)) => place), reason_text(reason))
   }
 
   if found.exit is some(exit) {
@@ -97,6 +97,7 @@ fn reason_text(reason: Reason) -> Text {
     :used(at) => "used at {address_text(at)}"
     :passed(at, callee) => "passed to {address_text(callee)} at {address_text(at)}"
     :reachable(at) => "on the stack, where a pointer may read it at {address_text(at)}"
+    :stored_blindly(at) => "stored, perhaps on the stack, at {address_text(at)}"
     :copied(to, at) => "copied to {to.name()}, which is set at {address_text(at)}"
   }
 }

@@ -35,7 +35,7 @@ pub data Signature {
   address: Address,
   has_caller: Bool,  // other than itself
   arguments: List<(Place, Reason)>,
-  undecided_arguments: List<(Place, u32)>,
+  undecided_arguments: List<(Place, Reason)>,
   exit: Exit?,  // none if it never returns
   gaps: List<(Gap, u32)>,
   first_invalid: u32?,

@@ -89,7 +89,8 @@ pub data Site { top: i32? = none, slot: i32? = none }
 pub data Trace {
   effect: Effect = Effect {},
   used: Clues = Clues(),
-  reachable: Clues = Clues(),  // on the stack, where a load through a pointer may read it
+  reachable: Clues = Clues(),       // on the stack, where a load through a pointer may read it
+  stored_blindly: Clues = Clues(),  // through what may be a frame pointer, while sp is unknown
   copied: Clues = Clues(),
   restored: Clues = Clues(),
   doubted: Clues = Clues(),

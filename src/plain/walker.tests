@@ -179,7 +179,15 @@ fn Walker.store(edit self, from: Register, base: Register, offset: Int) {
     @use(base)
 
     // With sp unknown, this may well be a save, so it isn't counted as a use.
-    if base != sp { @use(from) }
+    if base != sp {
+      if @state.top() is none and @state.registers[base].origins & computed_bit != 0 {
+        @trace.stored_blindly.add(@state.registers[from].sources(), @at)
+        @leak(@state.registers[from])
+      } else {
+        @use(from)
+      }
+    }
+
     @store_through_pointer()
     return
   }
