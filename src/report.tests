@@ -138,3 +138,13 @@ test "a routine that walks up its caller's stack warns that it may take more" {
     """)
   expect text.contains("may take more: 0x00003 may read its caller's stack through a pointer\n")
 }
+
+test "a pointer that could be anywhere on the stack isn't said to reach past the named slots" {
+  text = report_of("""
+    f: push r14; mov r14, sp; call g; mov sp, r14; pop r14; ld r0, [r7+0]; ret
+    g: push r14; addi sp, sp, -1; mov r0, sp; call fill; addi sp, sp, 1; pop r14; ret
+    fill: in r1, 1; st r1, [r0+0]; ret
+    """)
+  expect text.lines().filter(line => line.contains("may take more"))
+    == ["  warning    may take more: 0x00005 may read any of the stack through a pointer"]
+}
