@@ -269,3 +269,19 @@ const other_work: List<Text> = [
   "in r0, 1; push r0; call show_top; addi sp, sp, 1",
   "in r0, 1; push r0; mov r0, sp; li r1, 0; add r0, r0, r1; st r0, [r0+0]; addi sp, sp, 1",
 ]
+
+// Each routine calls the next, and may have a frame pointer. Their frames are a few words at most.
+pub fn routines_with_small_frames(edit rng: random.Rng) -> Text {
+  var source = ""
+  for routine in 0..4 {
+    (opening, closing) = [
+      ("", ""),
+      ("push r14", "pop r14"),
+      ("push r14; mov r14, sp", "mov sp, r14; pop r14"),
+    ][rng.below(3)]
+    work = List.filled_by(2, _ => other_work[rng.below(other_work.size)])
+    source.add("f{routine}: {opening}; {work[0]}; call f{routine + 1}; {work[1]}; {closing}; ret\n")
+  }
+
+  source + "f4: ret; show_top: mov r0, sp; show: ld r0, [r0+0]; out r0, 1; ret"
+}

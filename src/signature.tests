@@ -7,7 +7,7 @@ import ./model { Model }
 import ./processor { Opcode }
 import ./random_programs {
   Style, random_routines, random_word, routines_near_edges, routines_that_share_a_save,
-  routines_with_a_list,
+  routines_with_a_list, routines_with_small_frames,
 }
 import ./whole { find_signatures, list_of }
 
@@ -128,6 +128,17 @@ test "nor is one whose saving and restoring are left to helpers" (seed: u64) {
   var rng = random.new(seed)
   for found in analyzed(routines_that_share_a_save(edit rng)).signatures[..2] {
     expect not found.takes(:register(4)) and found.undecided_arguments.places.is_empty()
+  }
+}
+
+test "no warning blames far slots, a lost sp or unknown code in a program that has none" (
+  seed: u64,
+) {
+  var rng = random.new(seed)
+  for found in analyzed(routines_with_small_frames(edit rng)).signatures {
+    for (gap, _) in found.gaps {
+      expect gap is not :far_slot | :lost_stack | :unknown_call | :unknown_jump
+    }
   }
 }
 
