@@ -236,6 +236,7 @@ inline fn add_gap(edit out: List<u8>, gap: Gap) {
     :lost_stack => out.extend(" is where sp becomes unknown\n")
     :far_slot => out.extend(far_slot_text)
     :pointer_read => out.extend(" may read its caller's stack through a pointer\n")
+    :stray_pointer => out.extend(" may read any of the stack through a pointer\n")
   }
 }
 

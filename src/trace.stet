@@ -28,7 +28,14 @@ pub inline fn Clues.position_for(self, place: Place) -> Position? {
 }
 
 // Something that couldn't be followed.
-pub type Gap = unknown_call | unknown_jump | partial_callee | lost_stack | far_slot | pointer_read
+pub type Gap =
+  | unknown_call
+  | unknown_jump
+  | partial_callee
+  | lost_stack
+  | far_slot
+  | pointer_read   // of the caller's stack. Only this one doesn't make the effect partial.
+  | stray_pointer  // a load that could read any caller's stack, however far up
 
 // At the call with this number, the callee's place whose bit is `input` holds a copy of any of
 // these of the caller's.

@@ -229,7 +229,7 @@ simd fn Walker.load_from_exposed_stack(edit self, exposed: Exposure) {
 
   var reachable: Mask = 0
   if exposed == whole_stack {
-    if not @effect.is_partial { @add_gap(:far_slot) }
+    if not @effect.is_partial { @add_gap(:stray_pointer) }
   } else if exposed >= 0 {
     for offset in 0..=exposed { reachable |= @frame.slot(offset).sources() }
     @effect.leaked |= reachable

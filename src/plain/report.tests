@@ -138,6 +138,7 @@ fn gap_text(gap: Gap) -> Text {
     :lost_stack => "is where sp becomes unknown"
     :far_slot => "reaches past the {named_slots} stack words that are followed between routines"
     :pointer_read => "may read its caller's stack through a pointer"
+    :stray_pointer => "may read any of the stack through a pointer"
   }
 }
 

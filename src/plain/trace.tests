@@ -78,7 +78,14 @@ pub fn Clues.address_for(self, place: Place) -> u32? {
 }
 
 // Something that couldn't be followed.
-pub type Gap = unknown_call | unknown_jump | partial_callee | lost_stack | far_slot | pointer_read
+pub type Gap =
+  | unknown_call
+  | unknown_jump
+  | partial_callee
+  | lost_stack
+  | far_slot
+  | pointer_read   // of the caller's stack. Only this one doesn't make the effect partial.
+  | stray_pointer  // a load that could read any caller's stack, however far up
 
 // At a call, one of the callee's places holds a copy of any of these of the caller's.
 pub data Handoff { at: u32, callee: RoutineId, input: Mask, sources: Mask }

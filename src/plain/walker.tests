@@ -216,7 +216,7 @@ fn Walker.load_from_stack(edit self, exposed: Int) {
   if exposed < whole_stack {
     for offset in 0..=exposed { reachable |= @state.get(:slot(offset)).sources() }
   } else if not @trace.effect.is_partial {
-    @trace.add_gap(:far_slot, @at)
+    @trace.add_gap(:stray_pointer, @at)
   }
 
   if 0 <= exposed < whole_stack {
