@@ -19,6 +19,10 @@ test "a bad line is refused, with its number" {
   expect parse(['0', ' ', 'a', each(u8(27), u8(255))], 32) fails BadLine { problem: :bad_name, .. }
 }
 
+test "a list whose lines end in CR alone is refused, and isn't taken for one long comment" {
+  expect parse("# scanner\r0 reset\r6 scan_page\r", 32) fails BadLine { number: 1, .. }
+}
+
 test "entries are sorted, and repeats are dropped" {
   expect in_order(parse("2 b\n1 z\n2 a\n2 b", 3)) == parse("1 z\n2 a\n2 b", 3)
 }
