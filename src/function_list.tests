@@ -1,3 +1,5 @@
+import random
+
 test "a line has an address in hex, and perhaps a name" {
   expect parse("# lamp code\r\n0x1F  lamp on # checked\r\n\r\n10\r\n0Xa\tfeed", 32) == [
     Entry { address: 31, name: "lamp on" },
@@ -21,6 +23,28 @@ test "a bad line is refused, with its number" {
 
 test "a list whose lines end in CR alone is refused, and isn't taken for one long comment" {
   expect parse("# scanner\r0 reset\r6 scan_page\r", 32) fails BadLine { number: 1, .. }
+}
+
+test "no function is lost without a word, however the lines end" (seed: u64) {
+  var rng = random.new(seed), text = "", expected = List<Entry>(), has_bare_return = false
+  for address in 0..rng.between(1, 5) {
+    if rng.below(4) > 0 {
+      name = ["", "lamp"][rng.below(2)]
+      text.add("{address} {name}")
+      expected.push(Entry { address, name })
+    }
+
+    ending = ["\n", "\r\n", "\n\r", "\r"][rng.below(4)]
+    has_bare_return |= ending == "\r"
+    text.add(["", "# checked"][rng.below(2)] + ending)
+  }
+
+  entries = parse(text, 32) catch _ {
+    expect has_bare_return
+    return
+  }
+
+  expect entries == expected
 }
 
 test "entries are sorted, and repeats are dropped" {
