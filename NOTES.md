@@ -25,6 +25,7 @@
 ## Other rules
 - Signatures are printed in order of address. An address that's listed twice gets one, with all its
   names. A routine that's called but isn't listed gets one too.
+- A list is refused if it has a CR inside a line, since that may be a line ending.
 - Places on a line are in order: registers, and then slots from the lowest up. Lines of one kind are
   in order of their first places.
 - Jumping or falling into another routine's first instruction is a tail call.

@@ -10,6 +10,7 @@ pub table Problem | message: Str {
   bad_address     | "expected an address in hex"
   outside_image   | "the address is outside the image (addresses count words, not bytes)"
   bad_name        | "the name isn't printable UTF-8"
+  bare_return     | "lines have to end in LF or CR LF, and not in CR alone"
 }
 
 pub data BadLine { number: Int, problem: Problem }
@@ -27,6 +28,7 @@ pub fn parse(text: [u8], image_size: Int) -> List<Entry> {
       == entries_in(lines_of(text), image_size)
 
     number += 1
+    if line.trim().has('\r') { fail BadLine { number, problem: :bare_return } }
     content = content_of(line)
     if content.is_empty() { continue }
     entries.push(parse_entry(content, image_size) catch problem {

@@ -22,7 +22,10 @@ test "a bad line is refused, with its number" {
 }
 
 test "a list whose lines end in CR alone is refused, and isn't taken for one long comment" {
-  expect parse("# scanner\r0 reset\r6 scan_page\r", 32) fails BadLine { number: 1, .. }
+  expect parse("# scanner\r0 reset\r6 scan_page\r", 32) fails BadLine {
+    number: 1,
+    problem: :bare_return,
+  }
 }
 
 test "no function is lost without a word, however the lines end" (seed: u64) {

@@ -6,6 +6,7 @@ const blank = ascii_set(" \t")
 pub fn parse(text: [u8], image_size: Int) -> List<Entry> {
   var entries = List<Entry>()
   for index, line in (text.strip_prefix([0xef, 0xbb, 0xbf]) else text).lines() {
+    if line.trim().has('\r') { fail BadLine { number: index + 1, problem: :bare_return } }
     content = line.cut('#').0.trim()
     if content.is_empty() { continue }
     entries.push(parse_entry(content, image_size) catch problem {
