@@ -28,6 +28,14 @@ test "a save, an argument and a result in each slot near an edge" {
     """)
 }
 
+test "a pointer near the last named slot, on a callee's path that never returns" {
+  (top, start) = (each(-2, 0, 1, 2), each(0, 1, 44, 45, 46))
+  compare_source("""
+    f: addi sp, sp, {top}; st r4, [sp+{start + 1}]; call check; ret
+    check: blt r6, r7, .ok; addi r0, sp, {start}; add r0, r0, r6; ld r0, [r0+0]; halt; .ok: ret
+    """)
+}
+
 test "a result is lost below sp, in a slot that only callees touch" {
   depth = each(23, 24, 25, 60)
   compare_source("""
