@@ -1,6 +1,29 @@
 # Notes
 
 ## Open questions
+The first five are where a rule below doesn't hold today, or where an answer is poor.
+
+- **Is `push r1; mov r0, sp; call print; pop r1` a save, or an argument?** Here it's a save, so r1
+  isn't listed, there's no warning, and a result that's passed in r1 is called destroyed. That keeps
+  rule 1 and breaks rules 4 and 5. A "may take" line would mend it, but `push r14; mov r14, sp` looks
+  the same, so many routines with a frame pointer would get one too.
+- **Can a routine count on a word below sp?** Here it can't, since an interrupt may overwrite it. So
+  `st r1, [sp-1]; addi sp, sp, -1` loses r1 with no warning, though the code works on most runs. If a
+  callee keeps a pointer to its caller's save there, and stores through it, the register is still
+  called preserved, against rule 2. The alternative is to warn of every load or store below sp.
+- **May a doubtful value be dropped, to keep rule 1?** In three cases it's kept, so a register that's
+  really only saved is listed as an argument:
+  - A helper stores it in its caller's slot, where a pointer may then read it.
+  - It's saved through a frame pointer that a callee seems to destroy, having pushed it while its own
+    sp was unknown.
+  - It's saved in another register, which a caller then pushes while sp is unknown, or where a pointer
+    may read it. That register is called a result too.
+- **Where does a jump through a register leave sp?** Here it's guessed to be where it was on entry. If
+  the routine's other exits pop arguments, they disagree, and sp is unknown in it and in all the
+  routines above it. That's 13,249 of the 23,000 in the README's varied image. The alternative is to
+  go by the other exits.
+- **Is a dump that's cut short a "damaged image"?** Here it's refused, if it ends inside a word or
+  before a listed address. The alternative is a warning in place of each missing signature.
 - **Is a register that's parked in a global variable "only saved and restored"?** Here it isn't,
   since other code can read the variable. A save is a copy to another register, or to the stack
   through sp or a frame pointer.
@@ -10,7 +33,8 @@
 - **How far can a pointer reach?** If any store could hit any word, no routine that saves a register
   and writes to memory would preserve it. So two things are assumed. A pointer that a routine is
   given, or loads from memory, doesn't point at stack words that it or its callees reach through sp.
-  A pointer that's made from sp stays in its maker's frame, or in the caller's where it began.
+  A pointer that's made from sp stays in its maker's frame, or in the caller's where it began. So if
+  a routine pushes one word for a callee that reads on past it, its own caller's words are missed.
 
 ## Rules that must always hold
 1. A register that is only saved and restored is never reported as an argument.
@@ -40,9 +64,11 @@
 - A value that's left in another place is an argument even if no caller uses the copy, unless the
   routine also restores it or has a "may take more" warning.
 - A value on the stack that a pointer may read is an argument, with the same two exceptions.
-- A pointer into the caller's stack makes arguments of the slots up to where it starts, and gives a
-  "may take more" warning for the rest. A caller that pushes those words lists them all, and has no
-  warning. This warning doesn't count for the two exceptions above.
+  If it's left pushed, a caller that restores it doesn't take it either.
+- A pointer that may read the caller's stack makes arguments of the slots up to where it starts, and
+  gives a "may take more" warning for the rest. That warning isn't one of the exceptions above. A
+  caller that pushes those words lists them all, and has no warning.
+- Any use of sp that can't be followed is taken to make a pointer, even a comparison.
 - While sp is unknown, a store through sp isn't a use. Nor is one through a computed address, which
   may be a frame pointer, but that gets a "may take" line.
 - A routine's own frame can be any size. Between routines, the 46 stack words on each side of the

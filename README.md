@@ -9,7 +9,8 @@ processor that [PROCESSOR.md](PROCESSOR.md) describes. No calling convention is 
 
 The second file lists the functions, one to a line: an address in hex, and perhaps a name. Addresses
 count words, `#` starts a comment, and `-` in place of the file reads standard input. The exit code
-is 1 for a bad image or list, and 2 for a wrong command line or a file that can't be read.
+is 1 for a bad image or list, 2 for a wrong command line or a file that can't be read, and 3 if the
+output couldn't be written.
 
 Here is one of the signatures for [example/scanner.asm](example/scanner.asm):
 
@@ -39,7 +40,7 @@ Here is one of the signatures for [example/scanner.asm](example/scanner.asm):
 
 Slots are counted in words from where sp pointed on entry, so `[sp+0]` is the last word that the
 caller pushed, and `[sp-1]` is one that the routine pushes. [NOTES.md](NOTES.md) has the finer rules,
-and the two things that are assumed about pointers.
+what's assumed about pointers, and the cases in which a signature is known to be wrong.
 
 To try firmware of your own, assemble it into an image and a list:
 
@@ -85,15 +86,16 @@ order of the entries gives the same text, byte for byte. The writes that main ma
 text, with each piece once and in order. This covers runs that finish. Reading the files, passing the
 parsed list on, and that no write is left out of that sum are only tested.
 
-**A register that's only saved and restored isn't an argument.**
+**A register that's only saved and restored isn't an argument.** Only these parts of that are proved.
 - No move, push, pop, or load or store at a known stack address counts as a use of the value that it
-  copies, unless that goes into sp. A move, load or pop that gives a register its own value back is
-  always noted as a restore.
+  copies, unless that goes into sp. Nor, while sp is unknown, does a store through sp or a computed
+  address. A move, load or pop that gives a register its own value back is always noted as a restore.
 - A place that's restored, and that the routine doesn't use, is never one that it "may take". It's
   an argument only if a caller uses a copy of it, or the pass over arguments finds that it's needed.
   A step of that pass finds so only if it's passed in a place that a callee certainly needs.
 - Only tested: restores that a callee makes for its caller, saves that are never seen to be restored,
-  what each call is handed, which copies callers use, and how that pass starts and is read out.
+  what each call is handed, which of a callee's needs are certain, which copies callers use, and how
+  that pass starts and is read out.
 
 **A place is called preserved only if every returning path gives back its value.** This is proved a
 link at a time, for registers and stack slots alike, in terms of src/rules.stet and src/paths.stet.
@@ -130,10 +132,10 @@ short. It's proved that passing this check means that.
 ## What's only tested
 - An emulator runs random programs, with recursion, pointers and damaged stacks, as well as nonsense
   and each instruction by itself. No run may lose a value that's called preserved, or use an unlisted
-  one in a routine that has no "may take more" warning. Reads of the stack through a pointer are
-  covered only by examples.
-- In random programs, and in examples with deep frames, registers that are only saved and restored are
-  never arguments.
+  one in a routine that has no "may take more" warning. It overwrites what's below sp after every
+  instruction. What a pointer reads from the stack is checked only in programs that save nothing.
+- In random programs, and in examples with deep frames or an unknown sp, registers that are only saved
+  and restored are never arguments, even if helpers do the saving.
 - Arguments, results and preserved places agree with a plain version that follows every path, on
   programs with no recursion or pointers to the stack. Only tests show that the passes over arguments
   and results run until nothing changes.

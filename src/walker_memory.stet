@@ -142,7 +142,7 @@ inline fn Walker.store(edit self, from: Register, base: Register, offset: i16) {
   slot = @locate(base, offset) else {
     @use(base)
 
-    // With sp unknown, this may well be a save, so it isn't counted as a use.
+    // With sp unknown, a store through it or a frame pointer may well be a save, so it isn't a use.
     if base != sp {
       if @frame.state.may_be_frame_pointer(base) { @store_blindly(from) } else { @use(from) }
     }
