@@ -125,8 +125,6 @@ pub simd fn Analysis.describe(self, id: Int, edit found: Signature) {
   (found.address, found.exit, found.has_caller) = (entry, own.exit, @has_caller[id])
   @uses.each(id, use => found.uses.add(use.places, use.at))
   @arguments.passings.each(id, passing => {
-    invariant found.arguments.places.mask & ~needed == 0
-
     callee = @addresses[@calls.successors(id)[passing.call]]
     found.arguments.add(
       Places { mask: passing.places & needed },

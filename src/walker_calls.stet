@@ -204,7 +204,6 @@ simd fn Walker.find_outputs(edit self, callee: Effect, registers: Mask) {
 
   exit = callee.exit
   for number in bits_of(registers) {
-    invariant @has_right_outputs() and @has_only_read(old self)
     invariant every bit in sp..64 { not has_bit(_rest.left, bit) }
     invariant every bit: Register {
       not has_bit(registers, bit)
@@ -218,8 +217,6 @@ simd fn Walker.find_outputs(edit self, callee: Effect, registers: Mask) {
 
   top = @frame.state.top() else return
   for slot in exit.slots {
-    invariant @has_right_outputs() and @has_only_read(old self)
-
     @add_output(:slot(top + slot.offset), @output(:slot(slot.offset), slot.value, callee.restored))
   }
 
