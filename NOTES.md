@@ -1,8 +1,6 @@
 # Notes
 
 ## Open questions
-The first five are where a rule below doesn't hold today, or where an answer is poor.
-
 - **Is `push r1; mov r0, sp; call print; pop r1` a save, or an argument?** Here it's a save, so r1
   isn't listed, there's no warning, and a result that's passed in r1 is called destroyed. That keeps
   rule 1 and breaks rules 4 and 5. A "may take" line would mend it, but `push r14; mov r14, sp` looks
@@ -22,19 +20,6 @@ The first five are where a rule below doesn't hold today, or where an answer is 
   the routine's other exits pop arguments, they disagree, and sp is unknown in it and in all the
   routines above it. That's 13,249 of the 23,000 in the README's varied image. The alternative is to
   go by the other exits.
-- **Is a dump that's cut short a "damaged image"?** Here it's refused, if it ends inside a word or
-  before a listed address. The alternative is a warning in place of each missing signature.
-- **Is a register that's parked in a global variable "only saved and restored"?** Here it isn't,
-  since other code can read the variable. A save is a copy to another register, or to the stack
-  through sp or a frame pointer.
-- **What if a caller reads the copy that a save left behind?** Then the register isn't only saved,
-  so it's an argument, and the copy is a result. Every branch is taken to go both ways, unless it
-  compares a register with itself.
-- **How far can a pointer reach?** If any store could hit any word, no routine that saves a register
-  and writes to memory would preserve it. So two things are assumed. A pointer that a routine is
-  given, or loads from memory, doesn't point at stack words that it or its callees reach through sp.
-  A pointer that's made from sp stays in its maker's frame, or in the caller's where it began. So if
-  a routine pushes one word for a callee that reads on past it, its own caller's words are missed.
 
 ## Rules that must always hold
 1. A register that is only saved and restored is never reported as an argument.
@@ -44,14 +29,25 @@ The first five are where a rule below doesn't hold today, or where an answer is 
    one exception is a callee's "may take" line, which isn't repeated in its callers.
 5. A changed value is called a result exactly when some caller goes on to use it, in code that can
    be followed.
-6. A damaged image still gets a signature for every function that I listed.
+6. A damaged image still gets a signature for every function that I listed. But a dump that ends
+   inside a word, or before a listed address, is refused.
 
 ## Other rules
 - Signatures are printed in order of address. An address that's listed twice gets one, with all its
   names. A routine that's called but isn't listed gets one too.
 - A list is refused if it has a CR inside a line, since that may be a line ending.
 - Places on a line are in order: registers, and then slots from the lowest up. Lines of one kind are
-  in order of their first places.
+  in order of their first places, and that goes for "may take" lines too.
+- A save is a copy to another register, or to the stack through sp or a frame pointer. A register
+  that's parked in a global variable is used, since other code can read the variable.
+- If a caller really reads the copy that a save left behind, the register is an argument, and the
+  copy is a result.
+- Every branch is taken to go both ways, unless it compares a register with itself.
+- A pointer that a routine is given, or loads from memory, is assumed not to point at stack words that
+  it or its callees reach through sp.
+- A pointer that's made from sp is assumed to stay in its maker's frame, or in the caller's where it
+  began. So if a routine pushes one word for a callee that reads on past it, as a wrapper of printf
+  may, its own caller's words are missed.
 - Jumping or falling into another routine's first instruction is a tail call.
 - What follows a call that never returns isn't read as code. A routine that never returns has no
   lines for what it preserves or destroys.
@@ -75,3 +71,4 @@ The first five are where a rule below doesn't hold today, or where an answer is 
   entry's sp are followed, as that's what fits in a mask, and reaching further gives a warning.
 - A slot that isn't shown is left alone, unless it's popped, sp is unknown or a warning says that the
   caller's stack may be overwritten.
+- A contrived image may be slow.
