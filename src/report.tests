@@ -148,3 +148,18 @@ test "a pointer that could be anywhere on the stack isn't said to reach past the
   expect text.lines().filter(line => line.contains("may take more"))
     == ["  warning    may take more: 0x00005 may read any of the stack through a pointer"]
 }
+
+test "a check for stack overflow makes no pointer" {
+  expect report_of("""
+    f: blt r0, sp, .ok; halt; .ok: push r4; ld r4, [r2+0]; st r4, [r2+1]; pop r4; ret
+    """)
+    == """
+      0x00000 f(r0, r2)
+        takes      r0            used at 0x00000
+        takes      r2            used at 0x00003
+        preserves  r0-r3 r5-r14  unchanged at every exit
+        preserves  r4            saved at 0x00002, restored at 0x00005
+        exits      at 0x00006, with sp unchanged
+
+      """
+}
