@@ -285,3 +285,27 @@ pub fn routines_with_small_frames(edit rng: random.Rng) -> Text {
 
   source + "f4: ret; show_top: mov r0, sp; show: ld r0, [r0+0]; out r0, 1; ret"
 }
+
+// Each routine calls the next, and somewhere compares `subject` with a limit, itself or by way of
+// helpers. r7 holds a number at that point.
+pub fn routines_with_checks(seed: u64, subject: Str) -> Text {
+  var rng = random.new(seed), source = ""
+  for routine in 0..3 {
+    branch = ["beq", "bne", "blt"][rng.below(3)]
+    check = [
+      "{branch} r0, {subject}, .ok{routine}; halt; .ok{routine}:",
+      "{branch} {subject}, r0, .ok{routine}; halt; .ok{routine}:",
+      "mov r1, {subject}; {branch} r0, r1, .ok{routine}; halt; .ok{routine}: li r1, 0",
+      "mov r1, {subject}; call {["check", "pass_on"][rng.below(2)]}; li r1, 0",
+    ][rng.below(4)]
+    var steps: List<Text> = ["push r4", "ld r4, [r2+0]", "call f{routine + 1}", "st r4, [r2+1]"]
+    steps.insert(rng.below(4), "li r7, 0; {check}")
+    source.add("f{routine}: {steps.join("; ")}; pop r4; ret\n")
+  }
+
+  source + """
+    f3: ret
+    pass_on: jmp check
+    check: ld r0, [r3+0]; blt r0, r1, .fits; halt; .fits: ret
+    """
+}

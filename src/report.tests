@@ -1,7 +1,7 @@
 import random
 import /tools/assemble/assembler { assemble, image_of }
 import ./processor { address_text }
-import ./random_programs { Style, random_routines, random_word }
+import ./random_programs { Style, random_routines, random_word, routines_with_checks }
 import ./whole { report_of, report_text }
 
 test "a signature gives the addresses that support it" {
@@ -162,4 +162,8 @@ test "a check for stack overflow makes no pointer" {
         exits      at 0x00006, with sp unchanged
 
       """
+}
+
+test "comparing a stack address changes no more than comparing a number does" (seed: u64) {
+  expect report_of(routines_with_checks(seed, "sp")) == report_of(routines_with_checks(seed, "r7"))
 }
