@@ -64,7 +64,8 @@
 - A pointer that may read the caller's stack makes arguments of the slots up to where it starts, and
   gives a "may take more" warning for the rest. That warning isn't one of the exceptions above. A
   caller that pushes those words lists them all, and has no warning.
-- Any use of sp that can't be followed is taken to make a pointer, even a comparison.
+- Any use of a stack address that can't be followed is taken to make a pointer. A branch that compares
+  one makes none, even in a callee that it's passed to.
 - While sp is unknown, a store through sp isn't a use. Nor is one through a computed address, which
   may be a frame pointer, but that gets a "may take" line.
 - A routine's own frame can be any size. Between routines, the 46 stack words on each side of the

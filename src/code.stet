@@ -22,6 +22,7 @@ pub type Kind =
   // These work on registers alone, and don't change sp.
   | nothing
   | use           // uses b and c. a is b.
+  | compare       // the same, but all that comes of it is a branch
   | set           // puts something new in a. b is a.
   | compute       // uses b and c, and sets a
   | move          // a = b
@@ -46,7 +47,7 @@ pub data Op { kind: Kind, registers: u8 = 0, n: i16 = 0 }
 // The walker's shortcuts rely on this.
 inline fn is_well_formed(kind: Kind, a: u8, b: u8, n: i16) -> Bool {
   match kind {
-    :nothing | :use => a == b
+    :nothing | :use | :compare => a == b
     :move => a != sp and n == 0
     :set | :compute | :add_constant | :pop => a != sp
     else => true

@@ -7,8 +7,11 @@ import ./state { State, not_exposed, whole_stack }
 import ./value { Value, computed_bit, doubt_bit }
 
 pub type Effect {
-  // The places whose values may be used or seen, and not just copied.
+  // The places whose values may be used or seen, and not just copied or compared.
   pub leaked: Mask = 0,
+
+  // Those, and any that a branch may compare. That's a use too, but makes no pointer of an address.
+  pub inputs: Mask = 0,
 
   // The places whose values are copied back into them, on some path.
   pub restored: Mask = 0,
@@ -35,6 +38,7 @@ pub fn Effect.new() -> Effect { Effect {} }
 // Whether this has all that `other` does.
 pub spec fn Effect.covers(self, other: Effect) -> Bool {
   (other.leaked & ~@leaked)
+        | (other.inputs & ~@inputs)
         | (other.restored & ~@restored)
         | (other.written_slots & ~@written_slots)
       == 0
@@ -51,6 +55,7 @@ pub spec fn Effect.keeps_exit_of(self, before: Effect) -> Bool {
 
 pub spec fn Effect.has_only_new_exit(self, before: Effect) -> Bool {
   @leaked == before.leaked
+    and @inputs == before.inputs
     and @restored == before.restored
     and @written_slots == before.written_slots
     and @has_loaded == before.has_loaded
@@ -64,7 +69,7 @@ spec fn Effect.says_the_same_as(self, other: Effect) -> Bool {
 
 // Goes back to doing nothing, and never returning.
 pub inline fn Effect.reset(edit self) {
-  (@leaked, @restored, @written_slots) = (0, 0, 0)
+  (@leaked, @inputs, @restored, @written_slots) = (0, 0, 0, 0)
   (@has_loaded, @is_partial, @returns) = (false, false, false)
   @exposed_to_loads = -1
 }
@@ -72,7 +77,8 @@ pub inline fn Effect.reset(edit self) {
 pub inline fn Effect.copy_from(edit self, other: Effect) {
   claim self == other
 
-  (@leaked, @restored, @written_slots) = (other.leaked, other.restored, other.written_slots)
+  (@leaked, @inputs) = (other.leaked, other.inputs)
+  (@restored, @written_slots) = (other.restored, other.written_slots)
   (@has_loaded, @is_partial, @returns) = (other.has_loaded, other.is_partial, other.returns)
   @exposed_to_loads = other.exposed_to_loads
   @exit.copy_from(other.exit)
@@ -106,6 +112,7 @@ pub inline fn Effect.join(edit self, other: Effect) -> Bool {
   claim result or (@says_the_same_as(old self) and (old self).covers(other))
 
   added = (other.leaked & ~@leaked)
+    | (other.inputs & ~@inputs)
     | (other.restored & ~@restored)
     | (other.written_slots & ~@written_slots)
   has_grown = (added != 0)
@@ -113,6 +120,7 @@ pub inline fn Effect.join(edit self, other: Effect) -> Bool {
     | (other.is_partial > @is_partial)
     | (other.exposed_to_loads > @exposed_to_loads)
   @leaked |= other.leaked
+  @inputs |= other.inputs
   @restored |= other.restored
   @written_slots |= other.written_slots
   @has_loaded |= other.has_loaded
@@ -121,9 +129,10 @@ pub inline fn Effect.join(edit self, other: Effect) -> Bool {
   (other.returns and @add_exit(other.exit)) or has_grown
 }
 
-// What every call needs of its callee's effect, in 32 bytes, so that thousands fit in the cache.
+// What every call needs of its callee's effect, in 40 bytes, so that thousands fit in the cache.
 pub data Outline {
   leaked: Mask = 0,
+  inputs: Mask = 0,
   has_loaded: Bool = false,
   is_partial: Bool = false,
   exposed_to_loads: i8 = -1,
@@ -146,6 +155,7 @@ pub data Outline {
 pub spec fn Outline.describes(self, effect: Effect) -> Bool {
   exit = effect.exit
   @leaked == effect.leaked
+    and @inputs == effect.inputs
     and @has_loaded == effect.has_loaded
     and @is_partial == effect.is_partial
     and @exposed_to_loads == effect.exposed_to_loads
@@ -172,6 +182,7 @@ pub inline fn Effect.outline(self) -> Outline {
 
   own = Outline {
     leaked: @leaked,
+    inputs: @inputs,
     has_loaded: @has_loaded,
     is_partial: @is_partial,
     exposed_to_loads: @exposed_to_loads,

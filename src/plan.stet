@@ -221,7 +221,7 @@ inline fn Planner.add_op(edit self, op: Op, index: Int, trace: Trace, callees: C
     :locate => return
     :nothing | :set_stack | :call_unknown | :invalid => {}
     :set => @set(op.a())
-    :use | :compute => {
+    :use | :compare | :compute => {
       if op.kind == :compute { @set(op.a()) }
       @use(op.b())
       @use(op.c())

@@ -365,7 +365,7 @@ inline fn Translator.add_instruction(edit self, at: Address, instruction: Instru
       @add(at, Op.of(:load, sp, sp))
       addition(sp, sp, 1)
     }
-    :if_equal | :if_not_equal | :if_less => if a == b { return } else { use(a, b) }
+    :if_equal | :if_not_equal | :if_less => if a == b { return } else { Op.of(:compare, a, a, b) }
     :call => return @add_call(at, address)
     :call_register | :jump_register => {
       @add(at, use(a, a))

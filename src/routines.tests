@@ -20,7 +20,7 @@ const leave = Op { kind: :leave }
 test "blocks start where paths split and meet" {
   routines = routines_of("li r0, 1; .top: beq r0, r1, .out; in r1, 0; jmp .top; .out: ret")
   expect successors_of(routines.code(0)) == [[1], [3, 2], [1], []]
-  expect routines.ops_of(0, 1) == [use(0, 1)]
+  expect routines.ops_of(0, 1) == [Op.of(:compare, 0, 0, 1)]
   expect routines.code(0).ops[routines.code(0).blocks[3].first..]
     == [Op.numbered(:locate, entry_position + 4), leave]
 }

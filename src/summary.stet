@@ -327,7 +327,7 @@ inline fn Batch.add_summary(
   if effect.returns {
     for slot in effect.exit.slots { shown |= Place.slot(slot.offset).bit() }
     kept = add_all_copies(edit @notes, effect, trace)
-    add_fates(edit @notes, effect, trace, shown | effect.leaked, edit fates)
+    add_fates(edit @notes, effect, trace, shown | effect.inputs, edit fates)
     exit = Exit {
       stack_change: StackChange.of(effect.exit.registers[sp]),
       may_overwrite_caller: effect.exit.doubts_caller,

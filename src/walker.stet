@@ -78,6 +78,7 @@ pub simd fn Walker.walk(edit self, routine: Code, callees: CalleeEffects) {
 
   spec found = @effect
   @effect.leaked &= place_bits
+  @effect.inputs |= @effect.leaked
   prove every number, entry in @entries.frames {
     entry is none
       or is_whole_path(@paths[number], routine, number, @entries.frames, callees.effects, @effect)
@@ -255,13 +256,17 @@ inline fn Walker.begin_op(edit self, index: Int) {
 type Rule {
   uses_b: Mask = 0,
   uses_c: Mask = 0,
+  compares: Mask = 0,  // those that it uses only for a branch
   copies_b: Mask = 0,
   keeps_b: Mask = 0,
   adds: Mask = 0,
 }
 
+const reading = Rule { uses_b: place_bits, uses_c: place_bits | sp_bit, keeps_b: all_lanes }
+
 table rule_of(kind: Kind) -> Rule {
-  :use          => Rule { uses_b: place_bits, uses_c: place_bits | sp_bit, keeps_b: all_lanes }
+  :use          => reading
+  :compare      => Rule { ..reading, compares: place_bits }
   :set          => Rule { adds: computed_bit }
   :compute      => Rule { uses_b: place_bits, uses_c: place_bits | sp_bit, adds: computed_bit }
   :move         => Rule { copies_b: place_bits, keeps_b: all_lanes }
@@ -295,7 +300,8 @@ inline fn Walker.try_plain_op(edit self, op: Op) -> Bool {
   if (b | c) & sp_bit != 0 { return false }
 
   used = (b & rule.uses_b) | c
-  @effect.leaked |= used
+  @effect.leaked |= used & ~rule.compares
+  @effect.inputs |= used
   @note_restore(b & rule.copies_b, :register(op.a()))
   value = Value((b & rule.keeps_b) | rule.adds)
   @frame.state.registers[op.a()] = value
@@ -323,6 +329,11 @@ simd fn Walker.run_rare_op(edit self, op: Op) {
       @use(op.b())
       @use(op.c())
       if op.kind == :compute { @write_register(op.a(), computed) }
+    }
+    :compare => {
+      sources = @frame.state.registers[op.b()].sources() | @frame.state.registers[op.c()].sources()
+      if traced == 1 { @trace.used.add(sources, @at) }
+      @effect.inputs |= sources
     }
     :set => @write_register(op.a(), computed)
     :move | :add_constant => @add_constant(op.a(), op.b(), op.n)

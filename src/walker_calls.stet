@@ -14,7 +14,7 @@ inline fn Walker.call(edit self, number: u32, callees: CalleeEffects) -> Bool {
   @effect.is_partial |= outline.is_partial
   if traced == 1 and outline.is_partial { @add_gap(:partial_callee) }
   addresses = find_addresses(@frame.state.registers)
-  @pass_inputs(number, outline.leaked, addresses)
+  @pass_inputs(number, outline, addresses)
   @inherit_exposure(outline.exposed)
   if outline.has_loaded { @load_through_pointer(@exposure_to_loads(outline)) }
   if not outline.returns { return false }
@@ -99,12 +99,13 @@ inline fn find_singly(callee: Outline, addresses: Mask) -> Mask {
 }
 
 // `addresses` has the registers that hold stack addresses.
-inline fn Walker.pass_inputs(edit self, call: u32, inputs: Mask, addresses: Mask) {
+inline fn Walker.pass_inputs(edit self, call: u32, callee: Outline, addresses: Mask) {
   claim @has_only_read(old self)
 
-  var singly = inputs & register_bits
+  var singly = callee.inputs & register_bits
   if traced == 0 {
-    @effect.leaked |= lanes.sources(@frame.state.registers, singly)
+    @effect.leaked |= lanes.sources(@frame.state.registers, singly & callee.leaked)
+    @effect.inputs |= lanes.sources(@frame.state.registers, singly)
     singly &= addresses
   } else {
     // What's already used here is an argument whatever the callee does with it.
@@ -112,15 +113,18 @@ inline fn Walker.pass_inputs(edit self, call: u32, inputs: Mask, addresses: Mask
     singly &= lanes.find(@frame.state.registers, (origins, _) => origins & unused != 0)
   }
 
-  each_bit(singly, input => @pass_input(call, input, @frame.state.registers[input]))
+  each_bit(singly, input => @pass_input(call, callee, input, @frame.state.registers[input]))
   top = @frame.state.top() else return
-  each_bit(inputs & slot_bits, input => @pass_input(call, input, @read(:slot(top + input - 16))))
+  each_bit(
+    callee.inputs & slot_bits,
+    input => @pass_input(call, callee, input, @read(:slot(top + input - 16))),
+  )
 }
 
-inline fn Walker.pass_input(edit self, call: u32, input: Int, value: Value) {
+inline fn Walker.pass_input(edit self, call: u32, callee: Outline, input: Int, value: Value) {
   claim @has_only_read(old self)
 
-  @leak(value)
+  if (callee.leaked >> input) & 1 != 0 { @leak(value) } else { @effect.inputs |= value.sources() }
   if traced == 1 and value.sources() & ~@trace.used.places != 0 {
     @trace.handoffs.push(Handoff { at: @at, call, input: u8(input), sources: value.sources() })
   }

@@ -9,6 +9,7 @@ pub type RoutineId = u32
 // What an instruction does with values. A move is an addition of 0.
 pub type Action =
   | use(Register)
+  | compare(Register)
   | set(Register)
   | add_constant(to: Register, from: Register, amount: i16)
   | load(to: Register, base: Register, offset: i16)
@@ -175,8 +176,8 @@ fn Code.each_action(self, instruction: Instruction, add: fn(Action)) {
       add(:add_constant(sp, sp, 1))
     }
     :if_equal | :if_not_equal | :if_less => if a != b {
-      add(:use(a))
-      add(:use(b))
+      add(:compare(a))
+      add(:compare(b))
     }
     :call => add(@call_of(address))
     :call_register => {

@@ -11,8 +11,11 @@ pub data Effect {
   // The registers that the exit doesn't show to be original, which may include sp.
   changed: Mask = 0,
 
-  // The places whose values may be used or seen, and not just copied.
+  // The places whose values may be used or seen, and not just copied or compared.
   leaked: Mask = 0,
+
+  // The places whose values a branch may compare.
+  compared: Mask = 0,
 
   // The places whose values are copied back into them, on some path.
   restored: Mask = 0,
@@ -50,16 +53,16 @@ pub fn Effect.add_exit(edit self, state: State) -> Bool {
 
 // Returns whether the effect grew.
 pub fn Effect.join(edit self, other: Effect) -> Bool {
-  before = (@leaked, @restored, @written_slots, @has_loaded, @is_partial, @exposed_to_loads)
+  before = Effect { ..self, exit: none }
   @leaked |= other.leaked
+  @compared |= other.compared & ~other.leaked
   @restored |= other.restored
   @written_slots |= other.written_slots
   @has_loaded |= other.has_loaded
   @is_partial |= other.is_partial
   @exposed_to_loads = max(@exposed_to_loads, other.exposed_to_loads)
-  has_exit_grown = other.exit is some(state) and @add_exit(state)
-  has_exit_grown
-    or before != (@leaked, @restored, @written_slots, @has_loaded, @is_partial, @exposed_to_loads)
+  has_grown = before != Effect { ..self, exit: none }
+  (other.exit is some(state) and @add_exit(state)) or has_grown
 }
 
 // For each place, the first address at which something was seen to happen to its original value.

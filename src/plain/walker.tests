@@ -55,6 +55,7 @@ fn Walker.run_block(edit self, routine: Routine, block: Int, effects: [Effect]) 
     @check_stack()
     match step.action {
       :use(register) => @use(register)
+      :compare(register) => @compare(register)
       :set(register) => @write(:register(register), computed)
       :add_constant(to, from, amount) => @add_constant(to, from, amount)
       :load(to, base, offset) => @load(to, base, offset)
@@ -90,6 +91,13 @@ fn Walker.use(edit self, register: Register) {
   value = @state.registers[register]
   @trace.used.add(value.sources(), @at)
   @leak(value)
+}
+
+// No pointer comes of this, even if it's a stack address.
+fn Walker.compare(edit self, register: Register) {
+  sources = @state.registers[register].sources()
+  @trace.used.add(sources, @at)
+  @trace.effect.compared |= sources
 }
 
 // The value goes where it can't be followed.
@@ -277,9 +285,10 @@ fn Walker.leave(edit self) {
 fn Walker.call(edit self, id: RoutineId, callee: Effect) -> Bool {
   top = @state.top()
   if callee.is_partial { @trace.add_gap(:partial_callee, @at) }
-  each_place(callee.leaked, input => {
+  each_place(callee.leaked | callee.compared, input => {
     value = @read(input.in_caller(top) else return)
-    @leak(value)
+    if callee.leaked & input.bit() != 0 { @leak(value) }
+    @trace.effect.compared |= value.sources()
     if value.sources() == 0 { return }
     @trace.handoffs.push(Handoff {
       at: @at,
