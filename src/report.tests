@@ -167,3 +167,28 @@ test "a check for stack overflow makes no pointer" {
 test "comparing a stack address changes no more than comparing a number does" (seed: u64) {
   expect report_of(routines_with_checks(seed, "sp")) == report_of(routines_with_checks(seed, "r7"))
 }
+
+test "a save is unsure if a callee stores through a pointer that it kept below sp" {
+  expect report_of("""
+    f: push r4; call g; pop r4; ret
+    g: push sp; pop r1; ld r1, [sp-1]; st r2, [r1+1]; ret
+    """)
+    .contains("  unsure     r4            kept, unless 0x00001 overwrites it\n")
+}
+
+test "a load or a store below sp gets a warning, in the callers too" {
+  text = report_of("f: call g; ret; g: st r1, [sp-1]; ld r2, [sp-1]; out r2, 1; ret")
+  expect text.contains("may take more: 0x00000 calls a routine that may take more\n")
+  expect text.contains("may take more: 0x00002 uses a word below sp\n")
+  expect report_of("f: push r1; mov r0, sp; pop r1; ld r2, [r0+0]; out r2, 1; ret") == """
+    0x00000 f()
+      preserves  r1            saved at 0x00000, restored at 0x00002
+      preserves  r3-r14        unchanged at every exit
+      destroys   r0            set at 0x00001
+      destroys   r2            set at 0x00003
+      exits      at 0x00005, with sp unchanged
+      warning    may take more: 0x00003 uses a word below sp
+      note       no caller was found, so what it destroys may be a result
+
+    """
+}
