@@ -10,8 +10,9 @@ const heap: u32 = 0x1000_0000
 // A pointer that was made from sp, by the call that has this number, when it had this value.
 type Lineage { call: Int, first_value: u32? }
 
-// `origin` is the place that the word is an exact copy of.
-type Word { value: u32, origin: Place? = none, lineage: Lineage? = none }
+// `origin` is the place that the word is an exact copy of. Nothing is assumed of where a word points
+// if it was loaded from below sp.
+type Word { value: u32, origin: Place? = none, lineage: Lineage? = none, is_stray: Bool = false }
 
 // A tail call has nowhere to return to.
 type Call { number: Int, start: Int, return_to: Int?, entry_sp: u32 }
@@ -38,7 +39,13 @@ fn first_word(place: Place) -> Word {
 }
 
 // Stops early if the run is long, leaves the image or breaks an assumption about pointers.
-pub fn run(image: [u32], routine_starts: [Int], start: Int, seed: u64) -> Run {
+pub fn run(
+  image: [u32],
+  routine_starts: [Int],
+  start: Int,
+  seed: u64,
+  has_interrupts: Bool = true,
+) -> Run {
   var machine = Run {
     rng: random.new(seed),
     registers: List.filled_by(15, number => first_word(:register(u8(number))))
@@ -51,9 +58,14 @@ pub fn run(image: [u32], routine_starts: [Int], start: Int, seed: u64) -> Run {
 
   var at = start
   for _ in 0..300 {
-    at = machine.execute(image.get(at) else break, at) else break
+    (top, word) = (machine.sp(), image.get(at) else break)
+    at = machine.execute(word, at) else break
     if routine_starts.has(at) and at != machine.current().start { _ = machine.enter(at, none) }
-    machine.interrupt()
+    if has_interrupts {
+      machine.interrupt()
+    } else if word >> 24 != 0x32 {
+      machine.reclaim(top)
+    }
   }
 
   machine
@@ -163,7 +175,9 @@ fn Run.sum(edit self, register: Int, amount: u32, is_exact: Bool) -> Word {
 }
 
 fn Run.load(edit self, base: Int, offset: u32) -> Word {
-  word = @word_at(@use(base).value +% offset)
+  address = @use(base).value +% offset
+  var word = @word_at(address)
+  word.is_stray |= address < @sp()
   if base == 15 { return word }
 
   // A pointer can read a save, which doesn't make that an argument.
@@ -182,7 +196,7 @@ fn Run.store(edit self, word: Word, base: Int, offset: u32) -> Bool {
   }
 
   if pointer.lineage is some(made) {
-    if not @is_in_reach(made, address) { return false }
+    if not pointer.is_stray and not @is_in_reach(made, address) { return false }
   } else {
     if [first_sp, @sp()].any(stack => (Int(address) - Int(stack)).abs() < 1000) { return false }
     if word.origin is some(place) { @used.add(place) }
@@ -220,4 +234,13 @@ fn Run.leave(edit self) -> Int? {
 fn Run.interrupt(edit self) {
   top = @sp()
   @memory.retain((address, _) => not Int(top) - 1000 < address < top)
+}
+
+// Other than by a push, sp may have come down from `top` over words that survived.
+// README.md gives it as a limit that they aren't followed, so they lose their origins.
+fn Run.reclaim(edit self, top: u32) {
+  if not Int(top) - 1000 < @sp() < top { return }
+  for address in @sp()..top {
+    if edit @memory.get(address) is some(word) { word.origin = none }
+  }
 }

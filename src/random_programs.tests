@@ -309,3 +309,19 @@ pub fn routines_with_checks(seed: u64, subject: Str) -> Text {
     check: ld r0, [r3+0]; blt r0, r1, .fits; halt; .fits: ret
     """
 }
+
+// A value or a pointer is left in the word below sp, and is then fetched and used. The pointer may be
+// to the save of `f` or of `top`.
+pub fn routines_that_go_below_sp(edit rng: random.Rng) -> Text {
+  (kept, reach) = (["r3", "r0"][rng.below(2)], rng.below(2))
+  leaving = ["st {kept}, [sp-1]", "push {kept}; pop r1", "call leave"][rng.below(3)]
+  fetching = ["ld r1, [sp-1]", "call fetch"][rng.below(2)]
+  using = if kept == "r3" { "out r1, 1" } else { "st r2, [r1+{2 + reach}]" }
+  """
+    top: push r5; call f; pop r5; ret
+    f: push r4; call g; pop r4; ret
+    g: addi sp, sp, -2; mov r0, sp; {leaving}; li r0, 0; {fetching}; {using}; addi sp, sp, 2; ret
+    leave: push {kept}; pop r1; ret
+    fetch: ld r1, [sp-1]; ret
+    """
+}

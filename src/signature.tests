@@ -6,8 +6,8 @@ import ./places { Place }
 import ./model { Model }
 import ./processor { Opcode }
 import ./random_programs {
-  Style, random_routines, random_word, routines_near_edges, routines_that_share_a_save,
-  routines_with_a_list, routines_with_small_frames,
+  Style, random_routines, random_word, routines_near_edges, routines_that_go_below_sp,
+  routines_that_share_a_save, routines_with_a_list, routines_with_small_frames,
 }
 import ./whole { find_signatures, list_of }
 
@@ -49,8 +49,9 @@ fn Signature.fault_in(self, run: emulator.Run) -> Text? {
 fn Program.expect_no_faults(self) {
   starts = @signatures.map(found => Int(found.address))
   for found in @signatures {
-    for run_seed in u64(0)..8 {
-      fault = found.fault_in(emulator.run(@image, starts, found.address, run_seed))
+    for run_seed in u64(0)..16 {
+      run = emulator.run(@image, starts, found.address, run_seed, has_interrupts: run_seed < 8)
+      fault = found.fault_in(run)
       expect fault.map(text => "{text} at {found.address} in {@source}") == none
     }
   }
@@ -63,6 +64,11 @@ test "no run loses a preserved value, or uses one that isn't an argument" (seed:
 test "nor does one with slots on both sides of each edge" (seed: u64) {
   var rng = random.new(seed)
   analyzed(routines_near_edges(edit rng)).expect_no_faults()
+}
+
+test "nor does one that keeps values and pointers below sp" (seed: u64) {
+  var rng = random.new(seed)
+  analyzed(routines_that_go_below_sp(edit rng)).expect_no_faults()
 }
 
 test "nor does one of nonsense" (seed: u64) {
