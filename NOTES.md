@@ -5,10 +5,6 @@
   isn't listed, there's no warning, and a result that's passed in r1 is called destroyed. That keeps
   rule 1 and breaks rules 4 and 5. A "may take" line would mend it, but `push r14; mov r14, sp` looks
   the same, so many routines with a frame pointer would get one too.
-- **Can a routine count on a word below sp?** Here it can't, since an interrupt may overwrite it. So
-  `st r1, [sp-1]; addi sp, sp, -1` loses r1 with no warning, though the code works on most runs. If a
-  callee keeps a pointer to its caller's save there, and stores through it, the register is still
-  called preserved, against rule 2. The alternative is to warn of every load or store below sp.
 - **May a doubtful value be dropped, to keep rule 1?** In three cases it's kept, so a register that's
   really only saved is listed as an argument:
   - A helper stores it in its caller's slot, where a pointer may then read it.
@@ -23,7 +19,8 @@
 
 ## Rules that must always hold
 1. A register that is only saved and restored is never reported as an argument.
-2. A register is called preserved only if every returning path gives back its original value.
+2. A register is called preserved only if every returning path gives back its original value,
+   whether or not an interrupt comes.
 3. The signatures don't depend on the order in which functions are listed.
 4. If a routine needs a value from me, its signature lists it, or warns that it may take more. The
    one exception is a callee's "may take" line, which isn't repeated in its callers.
@@ -66,6 +63,8 @@
   caller that pushes those words lists them all, and has no warning.
 - Any use of a stack address that can't be followed is taken to make a pointer. A branch that compares
   one makes none, even in a callee that it's passed to.
+- A word below sp may survive or not, so nothing is known of it. A load or a store at a known address
+  there gets a "may take more" warning, and what's loaded may be a pointer to any of the stack.
 - While sp is unknown, a store through sp isn't a use. Nor is one through a computed address, which
   may be a frame pointer, but that gets a "may take" line.
 - A routine's own frame can be any size. Between routines, the 46 stack words on each side of the

@@ -10,8 +10,8 @@ const heap: u32 = 0x1000_0000
 // A pointer that was made from sp, by the call that has this number, when it had this value.
 type Lineage { call: Int, first_value: u32? }
 
-// `origin` is the place that the word is an exact copy of. Nothing is assumed of where a word points
-// if it was loaded from below sp.
+// `origin` is the place that the word is an exact copy of. Nothing is assumed of where a word
+// points if it was loaded from below sp.
 type Word { value: u32, origin: Place? = none, lineage: Lineage? = none, is_stray: Bool = false }
 
 // A tail call has nowhere to return to.
@@ -61,11 +61,7 @@ pub fn run(
     (top, word) = (machine.sp(), image.get(at) else break)
     at = machine.execute(word, at) else break
     if routine_starts.has(at) and at != machine.current().start { _ = machine.enter(at, none) }
-    if has_interrupts {
-      machine.interrupt()
-    } else if word >> 24 != 0x32 {
-      machine.reclaim(top)
-    }
+    if has_interrupts { machine.interrupt() } else if word >> 24 != 0x32 { machine.reclaim(top) }
   }
 
   machine

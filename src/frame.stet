@@ -93,7 +93,7 @@ pub spec fn Frame.has_only_new_slots(self, before: Frame<traced>) -> Bool {
   @state.has_only_new_slots(before.state) and (@lists_no_cells() or not before.lists_no_cells())
 }
 
-pub spec fn Frame.is_below_sp(self, offset: i32) -> Bool {
+pub inline fn Frame.is_below_sp(self, offset: i32) -> Bool {
   @state.top() is some(top) and offset < top
 }
 

@@ -20,6 +20,8 @@ pub type Findings {
   pub readonly is_restored: Bool = false,
   pub readonly is_lost: Bool = false,        // by some returning path
   pub readonly left_in: Set<Place> = Set(),  // by some returning path
+  pub readonly loads_below_sp: Bool = false,
+  pub readonly stores_below_sp: Bool = false,
   pub readonly sp_changes: Set<Int> = Set(),
   returns: List<Return> = [],
 }
@@ -123,6 +125,8 @@ fn Model.step(self, point: Point, home: Place, edit findings: Findings) -> List<
     else => panic("the sloppy programs have no other instructions")
   }
 
+  findings.loads_below_sp |= word >> 24 == 0x30 and is_stack and n < 0
+  findings.stores_below_sp |= word >> 24 == 0x31 and is_stack and n < 0
   findings.is_used |= uses.any(place => point.holds(place))
   if set is some(place) { next.put(place, false) }
   if copied is some((to, from)) {

@@ -310,8 +310,8 @@ pub fn routines_with_checks(seed: u64, subject: Str) -> Text {
     """
 }
 
-// A value or a pointer is left in the word below sp, and is then fetched and used. The pointer may be
-// to the save of `f` or of `top`.
+// A value or a pointer is left in the word below sp, and is then fetched and used. The pointer may
+// be to the save of `f` or of `top`.
 pub fn routines_that_go_below_sp(edit rng: random.Rng) -> Text {
   (kept, reach) = (["r3", "r0"][rng.below(2)], rng.below(2))
   leaving = ["st {kept}, [sp-1]", "push {kept}; pop r1", "call leave"][rng.below(3)]

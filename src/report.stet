@@ -235,6 +235,7 @@ inline fn add_gap(edit out: List<u8>, gap: Gap) {
     :partial_callee => out.extend(" calls a routine that may take more\n")
     :lost_stack => out.extend(" is where sp becomes unknown\n")
     :far_slot => out.extend(far_slot_text)
+    :below_sp => out.extend(" uses a word below sp\n")
     :pointer_read => out.extend(" may read its caller's stack through a pointer\n")
     :stray_pointer => out.extend(" may read any of the stack through a pointer\n")
   }

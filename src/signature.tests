@@ -167,10 +167,15 @@ test "the signatures agree with a plain version that follows every path" (seed: 
   program = random_program(seed, :sloppy)
   plain = Model(program.image, program.signatures.map(found => Int(found.address)))
   used_after = plain.used_after_return(sloppy_places)
+
+  // What's loaded from below sp may be a pointer, with which a routine may read any result.
+  has_stray_reads =
+    program.signatures.any(found => plain.follow(found.address, :register(0)).loads_below_sp)
   for found in program.signatures {
     exit = found.exit else panic("a sloppy routine always returns")
-    top = plain.follow(found.address, :register(0)).sp_changes.keys()[0]
-    expect exit.stack_change == :exactly(i32(top)) and found.gaps.is_empty()
+    paths = plain.follow(found.address, :register(0))
+    (top, is_warned) = (paths.sp_changes.keys()[0], paths.loads_below_sp or paths.stores_below_sp)
+    expect exit.stack_change == :exactly(i32(top)) and found.gaps.is_empty() != is_warned
 
     for place in sloppy_places {
       findings = plain.follow(found.address, place)
@@ -178,9 +183,10 @@ test "the signatures agree with a plain version that follows every path" (seed: 
       fate = found.fate_list().first_where(((other, _)) => other == place)?.1 else Fate.untouched
       if place is not :slot(offset) or offset >= top {
         is_changed = is_pushed or findings.is_lost
-        expect fate.is_preserved() == not is_changed
-        expect (fate is :returned(_, _, _))
-          == (is_changed and used_after.has((found.address, place)))
+        expect (fate.is_preserved() or (paths.loads_below_sp and fate is :unsure(_)))
+          == not is_changed
+        is_result = is_changed and used_after.has((found.address, place))
+        if is_result or not has_stray_reads { expect (fate is :returned(_, _, _)) == is_result }
       }
 
       if is_pushed { continue }
@@ -189,7 +195,7 @@ test "the signatures agree with a plain version that follows every path" (seed: 
         expect found.takes(place)
       } else if copies.is_empty() {
         expect not found.takes(place)
-      } else if not findings.is_restored {
+      } else if not findings.is_restored and not is_warned {
         expect found.takes(place)
       }
     }

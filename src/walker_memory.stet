@@ -67,6 +67,7 @@ inline fn Walker.put_stack(edit self, top: Value) {
 // Finds and records the slot that this operation reaches, if its base holds a known stack address.
 inline fn Walker.locate(edit self, base: Register, offset: i16) -> i32? {
   slot = @frame.state.registers[base].offset_plus(offset)
+  if slot is some(known) and @frame.is_below_sp(known) { @add_gap(:below_sp) }
   if traced == 1 {
     @trace.sites[@op_index].slot = slot
     @trace.has_far_stack |= slot is some(known) and near_bit(known) is none
@@ -85,6 +86,9 @@ inline fn Walker.load(edit self, to: Register, base: Register, offset: i16) {
   if @locate(base, offset) is some(slot) {
     value = @inherit_doubt(@read_to_copy(:slot(slot)), @frame.state.registers[base])
     @note_restore(value.sources(), :register(to))
+
+    // The word may have survived, and any routine may have left a stack address in it.
+    if @frame.is_below_sp(slot) { @frame.state.expose(whole_stack) }
   } else {
     @use(base)
     @load_through_pointer()

@@ -137,6 +137,7 @@ fn gap_text(gap: Gap) -> Text {
     :partial_callee => "calls a routine that may take more"
     :lost_stack => "is where sp becomes unknown"
     :far_slot => "reaches past the {named_slots} stack words that are followed between routines"
+    :below_sp => "uses a word below sp"
     :pointer_read => "may read its caller's stack through a pointer"
     :stray_pointer => "may read any of the stack through a pointer"
   }

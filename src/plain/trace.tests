@@ -87,6 +87,7 @@ pub type Gap =
   | partial_callee
   | lost_stack
   | far_slot
+  | below_sp
   | pointer_read   // of the caller's stack. Only this one doesn't make the effect partial.
   | stray_pointer  // a load that could read any caller's stack, however far up
 

@@ -172,6 +172,11 @@ fn Walker.load(edit self, to: Register, base: Register, offset: Int) {
     return
   }
 
+  if @state.top() is some(top) and slot < top {
+    @trace.add_gap(:below_sp, @at)
+    @state.expose(whole_stack)  // What's there may be a pointer to any of it.
+  }
+
   value = @inherit_doubt(@read_to_copy(:slot(slot)), @state.registers[base])
   @write_copy(:register(to), value)
 
@@ -200,6 +205,7 @@ fn Walker.store(edit self, from: Register, base: Register, offset: Int) {
     return
   }
 
+  if @state.top() is some(top) and slot < top { @trace.add_gap(:below_sp, @at) }
   if slot >= named_slots { @trace.add_gap(:far_slot, @at) }
   @write_copy(:slot(slot), @read_to_copy(:register(from)))
   if @state.registers[base].is_doubtful() { @store_anywhere() }
