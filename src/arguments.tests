@@ -107,6 +107,14 @@ test "nor is any other save, however sp comes to be unknown" {
   expect takes(each("", "call f; ret; f:") + routine) == ""
 }
 
+test "nor is a save through a frame pointer that a callee pushed while its sp was unknown" {
+  expect takes("""
+    f: mov r14, sp; addi sp, sp, -1; call g; st r4, [r14-1]; pop r4; ret
+    g: mov r13, sp; and sp, sp, r0; push r14; pop r14; mov sp, r13; ret
+    """)
+    == "r0"
+}
+
 test "a register that's saved and also used is an argument" {
   expect takes("push r4; out r4, 1; pop r4; ret") == "r4"
   expect takes("push r4; li r4, 0; pop r4; out r4, 1; ret") == "r4"
