@@ -115,6 +115,52 @@ test "nor is a save through a frame pointer that a callee pushed while its sp wa
     == "r0"
 }
 
+// Each of these gives r14 back, having kept it on the stack while sp was unknown.
+const mislaying: List<Text> = [
+  "mov r13, sp; and sp, sp, r0; push r14; pop r14; mov sp, r13",
+  "mov r13, sp; and sp, sp, r0; push r14; pop r5; mov r14, r5; mov sp, r13",
+  "mov r13, sp; and sp, sp, r0; push r0; mov r5, sp; st r14, [r5+0]; ld r14, [r5+0]; mov sp, r13",
+]
+
+// `f` makes r14 its frame pointer, and `storing` comes after it has been mislaid.
+fn after_mislaying(storing: Str) -> Text {
+  mislay = each(mislaying)
+  way = each(mislay, "call g", "call pass_on", "call move_first", "blt r0, r1, .on; call g; .on:")
+  """
+    f: li r0, -8; li r1, 0; mov r14, sp; addi sp, sp, -1; {way}; {storing}; pop r4; ret
+    g: {mislay}; ret
+    pass_on: jmp g
+    move_first: mov r8, r14; call h; mov r14, r8; ret
+    h: {mislay.replace("r14", "r8")}; ret
+    keep: push r14; li r14, 0; pop r14; ret
+    hand_over: mov r7, r14; ret
+    forget: li r14, 64; ret
+    lose_and_forget: mov r13, sp; and sp, sp, r0; li r14, 64; mov sp, r13; ret
+    """
+}
+
+test "nor is one through any frame pointer that's mislaid, wherever that goes next" {
+  saving = each(
+    "st r4, [r14-1]",
+    "addi r7, r14, -1; st r4, [r7+0]",
+    "call keep; st r4, [r14-1]",
+    "call hand_over; st r4, [r7-1]",
+    "push r14; pop r7; st r4, [r7-1]",
+  )
+  expect takes(after_mislaying(saving)) == ""
+}
+
+test "a register that's parked in a global is used, even once a frame pointer is mislaid" {
+  parking = each(
+    "li r7, 64; st r4, [r7+0]",
+    "li r14, 64; st r4, [r14+0]",
+    "in r7, 1; ld r14, [r7+0]; st r4, [r14+0]",
+    "call forget; st r4, [r14+0]",
+    "mov r14, sp; call lose_and_forget; st r4, [r14+0]",
+  )
+  expect takes(after_mislaying(parking)) == "r4"
+}
+
 test "a register that's saved and also used is an argument" {
   expect takes("push r4; out r4, 1; pop r4; ret") == "r4"
   expect takes("push r4; li r4, 0; pop r4; out r4, 1; ret") == "r4"
