@@ -5,11 +5,9 @@
   isn't listed, there's no warning, and a result that's passed in r1 is called destroyed. That keeps
   rule 1 and breaks rules 4 and 5. A "may take" line would mend it, but `push r14; mov r14, sp` looks
   the same, so many routines with a frame pointer would get one too.
-- **May a doubtful value be dropped, to keep rule 1?** In three cases it's kept, so a register that's
+- **May a doubtful value be dropped, to keep rule 1?** In two cases it's kept, so a register that's
   really only saved is listed as an argument:
   - A helper stores it in its caller's slot, where a pointer may then read it.
-  - It's saved through a frame pointer that a callee seems to destroy, having pushed it while its own
-    sp was unknown.
   - It's saved in another register, which a caller then pushes while sp is unknown, or where a pointer
     may read it. That register is called a result too.
 - **Where does a jump through a register leave sp?** Here it's guessed to be where it was on entry. If
@@ -67,6 +65,8 @@
   there gets a "may take more" warning, and what's loaded may be a pointer to any of the stack.
 - While sp is unknown, a store through sp isn't a use. Nor is one through a computed address, which
   may be a frame pointer, but that gets a "may take" line.
+- Nor is a store through a frame pointer that seems destroyed, since the routine or a callee pushed it
+  while sp was unknown. That gets no line, as there's already a "may take more" warning.
 - A routine's own frame can be any size. Between routines, the 46 stack words on each side of the
   entry's sp are followed, as that's what fits in a mask, and reaching further gives a warning.
 - A slot that isn't shown is left alone, unless it's popped, sp is unknown or a warning says that the

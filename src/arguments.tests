@@ -1,4 +1,5 @@
 import /tools/assemble/assembler { assemble }
+import ./comparison { compare_source }
 import ./whole { find_signatures, list_of }
 
 // The arguments of the routine at address 0.
@@ -147,7 +148,9 @@ test "nor is one through any frame pointer that's mislaid, wherever that goes ne
     "call hand_over; st r4, [r7-1]",
     "push r14; pop r7; st r4, [r7-1]",
   )
-  expect takes(after_mislaying(saving)) == ""
+  source = after_mislaying(saving)
+  expect takes(source) == ""
+  compare_source(source)
 }
 
 test "a register that's parked in a global is used, even once a frame pointer is mislaid" {

@@ -16,6 +16,10 @@ pub type Effect {
   // The places whose values are copied back into them, on some path.
   pub restored: Mask = 0,
 
+  // The registers whose values may go on the stack while sp is unknown. Such a register may be
+  // restored, though it seems to be destroyed.
+  pub mislaid: u16 = 0,
+
   // The caller's slots that it or its callees write, even if they're then restored.
   pub written_slots: Mask = 0,
 
@@ -42,6 +46,7 @@ pub spec fn Effect.covers(self, other: Effect) -> Bool {
         | (other.restored & ~@restored)
         | (other.written_slots & ~@written_slots)
       == 0
+    and other.mislaid & ~@mislaid == 0
     and @has_loaded >= other.has_loaded
     and @is_partial >= other.is_partial
     and @exposed_to_loads >= other.exposed_to_loads
@@ -57,6 +62,7 @@ pub spec fn Effect.has_only_new_exit(self, before: Effect) -> Bool {
   @leaked == before.leaked
     and @inputs == before.inputs
     and @restored == before.restored
+    and @mislaid == before.mislaid
     and @written_slots == before.written_slots
     and @has_loaded == before.has_loaded
     and @is_partial == before.is_partial
@@ -71,7 +77,7 @@ spec fn Effect.says_the_same_as(self, other: Effect) -> Bool {
 pub inline fn Effect.reset(edit self) {
   (@leaked, @inputs, @restored, @written_slots) = (0, 0, 0, 0)
   (@has_loaded, @is_partial, @returns) = (false, false, false)
-  @exposed_to_loads = -1
+  (@mislaid, @exposed_to_loads) = (0, -1)
 }
 
 pub inline fn Effect.copy_from(edit self, other: Effect) {
@@ -80,7 +86,7 @@ pub inline fn Effect.copy_from(edit self, other: Effect) {
   (@leaked, @inputs) = (other.leaked, other.inputs)
   (@restored, @written_slots) = (other.restored, other.written_slots)
   (@has_loaded, @is_partial, @returns) = (other.has_loaded, other.is_partial, other.returns)
-  @exposed_to_loads = other.exposed_to_loads
+  (@mislaid, @exposed_to_loads) = (other.mislaid, other.exposed_to_loads)
   @exit.copy_from(other.exit)
 }
 
@@ -116,12 +122,14 @@ pub inline fn Effect.join(edit self, other: Effect) -> Bool {
     | (other.restored & ~@restored)
     | (other.written_slots & ~@written_slots)
   has_grown = (added != 0)
+    | (other.mislaid & ~@mislaid != 0)
     | (other.has_loaded > @has_loaded)
     | (other.is_partial > @is_partial)
     | (other.exposed_to_loads > @exposed_to_loads)
   @leaked |= other.leaked
   @inputs |= other.inputs
   @restored |= other.restored
+  @mislaid |= other.mislaid
   @written_slots |= other.written_slots
   @has_loaded |= other.has_loaded
   @is_partial |= other.is_partial
@@ -133,6 +141,7 @@ pub inline fn Effect.join(edit self, other: Effect) -> Bool {
 pub data Outline {
   leaked: Mask = 0,
   inputs: Mask = 0,
+  mislaid: u16 = 0,
   has_loaded: Bool = false,
   is_partial: Bool = false,
   exposed_to_loads: i8 = -1,
@@ -156,6 +165,7 @@ pub spec fn Outline.describes(self, effect: Effect) -> Bool {
   exit = effect.exit
   @leaked == effect.leaked
     and @inputs == effect.inputs
+    and @mislaid == effect.mislaid
     and @has_loaded == effect.has_loaded
     and @is_partial == effect.is_partial
     and @exposed_to_loads == effect.exposed_to_loads
@@ -183,6 +193,7 @@ pub inline fn Effect.outline(self) -> Outline {
   own = Outline {
     leaked: @leaked,
     inputs: @inputs,
+    mislaid: @mislaid,
     has_loaded: @has_loaded,
     is_partial: @is_partial,
     exposed_to_loads: @exposed_to_loads,

@@ -1,11 +1,11 @@
 // A State as a walk keeps it, with the slots that are near the entry's sp in an array of cells.
 //
 // `traced` is 1 in the last walk of a routine, which finds the supporting addresses. It's 0 while
-// effects are settling, and `set_at` and `reachable` are then left alone.
+// effects are settling, and `set_at`, `reachable` and `lost` are then left alone.
 import ./code { Position }
 import ./lanes
 import ./places { Mask, bits_of, has_bit, lowest_near, named_slots }
-import ./processor { sp }
+import ./processor { Register, sp }
 import ./state { Slot, State, entry_registers, listed, never_set, not_exposed }
 import ./value { Value, computed, original }
 
@@ -23,6 +23,26 @@ pub inline fn cells_below(top: Int) -> u32 {
   u32((u64(1) << (top.clamp(lowest_near, cells_end) - lowest_near)) - 1)
 }
 
+// Where there may be a frame pointer that only seems to be computed, since it was pushed and popped
+// while sp was unknown. Any stack word may hold one if `is_on_stack`.
+pub data LostPointers { registers: u16 = 0, is_on_stack: Bool = false }
+
+pub inline fn LostPointers.has(self, register: Register) -> Bool {
+  (@registers >> Int(register)) & 1 != 0
+}
+
+pub inline fn LostPointers.put(edit self, register: Register, is_lost: Bool) {
+  @registers = (@registers & ~(u16(1) << Int(register))) | (u16(is_lost) << Int(register))
+}
+
+// Returns whether that adds any.
+inline fn LostPointers.join(edit self, other: LostPointers) -> Bool {
+  before = self
+  @registers |= other.registers
+  @is_on_stack |= other.is_on_stack
+  self != before
+}
+
 pub data Frame<traced> {
   // It lists only the slots that have no cell.
   state: State = State(),
@@ -33,6 +53,8 @@ pub data Frame<traced> {
 
   // The places whose values were on the stack when a load through a pointer could have read them.
   reachable: Mask = 0,
+
+  lost: LostPointers = LostPointers {},
 
   // The lowest position that put something other than the original value in each place.
   register_set_at: [Position; 16] = [never_set; 16],
@@ -97,6 +119,11 @@ pub inline fn Frame.is_below_sp(self, offset: i32) -> Bool {
   @state.top() is some(top) and offset < top
 }
 
+// Whether a load or a store through the register may be to the stack, though its slot isn't known.
+pub inline fn Frame.may_point_to_stack(self, register: Register) -> Bool {
+  register == sp or @state.may_be_frame_pointer(register) or @lost.has(register)
+}
+
 // An interrupt may overwrite what's below sp, so nothing is known of that.
 pub spec fn Frame.allows_for_interrupts(self) -> Bool {
   @state.has_sp_or_unknown()
@@ -137,7 +164,9 @@ pub inline fn Frame.reset(edit self) {
   @state.clear_slots()
   (@state.exposed, @state.has_stored, @state.doubts_caller) = (not_exposed, false, false)
   @written = 0
-  if traced == 1 { (@reachable, @register_set_at) = (0, [never_set; 16]) }
+  if traced == 1 {
+    (@reachable, @lost, @register_set_at) = (0, LostPointers {}, [never_set; 16])
+  }
 }
 
 pub inline fn Frame.copy_from(edit self, other: Frame<traced>) {
@@ -147,7 +176,7 @@ pub inline fn Frame.copy_from(edit self, other: Frame<traced>) {
   @written = other.written
   @cells = other.cells
   if traced == 0 { return }
-  @reachable = other.reachable
+  (@reachable, @lost) = (other.reachable, other.lost)
   @register_set_at = other.register_set_at
   @cell_set_at = other.cell_set_at
 }
@@ -246,6 +275,7 @@ pub inline fn Frame.join(edit self, other: Frame<traced>) -> Bool {
   if traced == 1 {
     has_grown |= other.reachable & ~@reachable != 0
     @reachable |= other.reachable
+    has_grown |= @lost.join(other.lost)
     for k in 0..16 {
       @register_set_at[k] = min(@register_set_at[k], other.register_set_at[k])
     }
@@ -328,7 +358,12 @@ inline fn Frame.merge_cells(edit self, other: Frame<traced>, among: u32) -> Bool
 }
 
 // A Frame with all its slots listed, which usually takes much less room.
-pub type Parked { pub readonly state: State, reachable: Mask, register_set_at: [Position; 16] }
+pub type Parked {
+  pub readonly state: State,
+  reachable: Mask,
+  lost: LostPointers,
+  register_set_at: [Position; 16],
+}
 
 // Whether the state says just what this does, with all the slots in its list.
 pub spec fn Frame.is_listed_in(self, state: State) -> Bool {
@@ -342,7 +377,7 @@ pub fn Frame.parked(self) -> Parked {
   var state = copy @state
   state.reserve_slots(@written.count_ones())
   list_cells<traced>(edit state, @written, @cells, @cell_set_at)
-  Parked { state, reachable: @reachable, register_set_at: @register_set_at }
+  Parked { state, reachable: @reachable, lost: @lost, register_set_at: @register_set_at }
 }
 
 pub fn Frame.unpark(edit self, parked: Parked) {
@@ -350,6 +385,7 @@ pub fn Frame.unpark(edit self, parked: Parked) {
 
   @state.copy_from(parked.state)
   (@written, @reachable, @register_set_at) = (0, parked.reachable, parked.register_set_at)
+  @lost = parked.lost
   @state.clear_slots()
   for index, slot in parked.state.slots {
     invariant @lists_no_cells() and @state.has_only_new_slots(parked.state)

@@ -87,6 +87,7 @@ pub spec fn used_by<traced>(frame: Frame<traced>, op: Op) -> Mask {
       may_be_save = op.b() == sp
         or b.offset_plus(op.n) is not none
         or (not top.is_address() and b.origins() & computed_bit != 0)
+        or has_bit(frame.lost.registers, op.b())
       b.sources() | if may_be_save { 0 } else { a.sources() }
     }
     else => 0

@@ -308,6 +308,10 @@ inline fn Walker.try_plain_op(edit self, op: Op) -> Bool {
   if traced == 1 {
     @trace.used.add(used, @at)
     @trace.copied.add(b & rule.copies_b & Place.register(op.b()).bit(), @at)
+    if @frame.lost.registers != 0 {
+      @frame.lost.put(op.a(), op.kind is not :set | :compute and @frame.lost.has(op.b()))
+    }
+
     edit set_at = @frame.register_set_at[op.a()]
     new = if value.seems_original(:register(op.a())) { never_set } else { @at }
     set_at = if rule.copies_b | rule.adds != 0 { new } else { set_at }
@@ -407,6 +411,7 @@ inline fn Walker.write_register(edit self, register: Register, value: Value) {
   @frame.state.registers[register] = value
   if traced == 1 {
     @frame.register_set_at[register] = @set_at_for(value, :register(register))
+    @frame.lost.put(register, false)
   }
 }
 

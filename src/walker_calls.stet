@@ -19,14 +19,40 @@ inline fn Walker.call(edit self, number: u32, callees: CalleeEffects) -> Bool {
   if outline.has_loaded { @load_through_pointer(@exposure_to_loads(outline)) }
   if not outline.returns { return false }
 
+  if outline.mislaid != 0 {
+    @effect.mislaid |= u16(lanes.sources(@frame.state.registers, outline.mislaid) & register_bits)
+  }
+
+  lost = if traced == 1 { @lost_after_call(number, callees, addresses) } else { 0 }
+
   // The callee's stores may come before it reads a slot, or after it writes one.
   if outline.has_stored { @store_through_pointer() }
   @take_outputs(number, callees, addresses)
   spec taken = @frame
+  if traced == 1 { @frame.lost.registers = lost }
   if outline.has_stored { @store_through_pointer() }
   @check_stack()
   prove @frame.only_adds_doubt_to(taken)
   true
+}
+
+// The registers that a callee may leave with a lost frame pointer, whether or not it loses that
+// itself.
+inline fn Walker.lost_after_call(
+  self,
+  number: u32,
+  callees: CalleeEffects,
+  addresses: Mask,
+) -> u16 {
+  (callee, before) = (callees.outlines[number], @frame.lost.registers)
+  var lost = (before & callee.kept) | ((before | u16(addresses)) & callee.mislaid & callee.computed)
+  if before == 0 { return lost }
+  each_bit(callee.moved, register => {
+    sources = callees.details[number].exit.registers[register].sources()
+    lost |= u16(sources & u64(before) != 0) << register
+  })
+
+  lost
 }
 
 inline fn find_addresses(registers: [Value; 16]) -> Mask {

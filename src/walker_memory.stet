@@ -82,8 +82,9 @@ inline fn Walker.load(edit self, to: Register, base: Register, offset: i16) {
   claim to == sp or @frame.state.registers[sp] == (old @frame.state.registers)[sp]
   claim to == sp or @frame.keeps_slots_of(old @frame)
 
-  var value = computed
+  var value = computed, is_from_stack = @frame.may_point_to_stack(base)
   if @locate(base, offset) is some(slot) {
+    is_from_stack = true
     value = @inherit_doubt(@read_to_copy(:slot(slot)), @frame.state.registers[base])
     @note_restore(value.sources(), :register(to))
 
@@ -103,7 +104,11 @@ inline fn Walker.load(edit self, to: Register, base: Register, offset: i16) {
   )
   prove restored_by(old @frame, Op.of(:load, to, base, offset))
     == value.sources() & Place.register(to).bit()
-  if to == sp { @load_stack(value) } else { @write_register(to, value) }
+  if to == sp { return @load_stack(value) }
+  @write_register(to, value)
+  if traced == 1 and @frame.lost.is_on_stack {
+    @frame.lost.put(to, is_from_stack and value.origins() & computed_bit != 0)
+  }
 }
 
 // A value that becomes sp is used, and the stack is then unknown.
@@ -146,21 +151,19 @@ inline fn Walker.store(edit self, from: Register, base: Register, offset: i16) {
   slot = @locate(base, offset) else {
     @use(base)
 
-    // With sp unknown, a store through it or a frame pointer may well be a save, so it isn't a use.
-    if base != sp {
-      if @frame.state.may_be_frame_pointer(base) { @store_blindly(from) } else { @use(from) }
-    }
-
+    // A store through an unknown sp or frame pointer may well be a save, so it isn't a use.
+    if @frame.may_point_to_stack(base) { @store_blindly(from, base) } else { @use(from) }
     @store_through_pointer()
     prove @frame.only_adds_doubt_to(old @frame)
     spec registers = old @frame.state.registers
-    spec is_use = base != sp and not (old @frame.state).may_be_frame_pointer(base)
+    spec is_use = not (old @frame).may_point_to_stack(base)
     spec used = registers[base].sources() | if is_use { registers[from].sources() } else { 0 }
     prove @has_noted(old self, used, 0)
     return
   }
 
   value = @read_to_copy(:register(from))
+  if traced == 1 { @frame.lost.is_on_stack |= @frame.lost.has(from) }
   top = @frame.state.registers[sp]
   if base == sp
       and offset >= 0
@@ -181,11 +184,19 @@ inline fn Walker.store(edit self, from: Register, base: Register, offset: i16) {
   prove @has_noted(old self, 0, 0)
 }
 
-// The value may go to the stack or anywhere else.
-inline fn Walker.store_blindly(edit self, from: Register) {
+// The value goes to a stack word that can't be followed or, unless the base is sp, anywhere else.
+inline fn Walker.store_blindly(edit self, from: Register, base: Register) {
   value = @frame.state.registers[from]
-  if traced == 1 { @trace.stored_blindly.add(value.sources(), @at) }
-  @leak(value)
+  if traced == 1 {
+    @frame.lost.is_on_stack |= value.is_address() or @frame.lost.has(from)
+  }
+
+  if base != sp { @leak(value) }
+
+  // A pointer is lost only where there's a warning, so that needs no "may take" line as well.
+  if @frame.state.top() is not none { return }
+  @effect.mislaid |= u16(value.sources() & register_bits)
+  if traced == 1 and base != sp { @trace.stored_blindly.add(value.sources(), @at) }
 }
 
 simd fn Walker.store_anyhow(edit self, value: Value, slot: i32, base: Register) {

@@ -21,6 +21,11 @@ pub data State {
   // The places whose values were on the stack when a load through a pointer could have read them.
   reachable: Mask = 0,
 
+  // The registers that may hold a frame pointer that was pushed and popped while sp was unknown,
+  // and whether the stack may hold one.
+  lost_pointers: Mask = 0,
+  has_lost_pointer_on_stack: Bool = false,
+
   // Whether anything has been stored through a pointer.
   has_stored: Bool = false,
 
@@ -130,6 +135,10 @@ pub fn State.join(edit self, other: State) -> Bool {
   }
 
   if other.exposed is some(offset) { @expose(offset) }
+  has_grown |= other.lost_pointers & ~@lost_pointers != 0
+  has_grown |= other.has_lost_pointer_on_stack and not @has_lost_pointer_on_stack
+  @lost_pointers |= other.lost_pointers
+  @has_lost_pointer_on_stack |= other.has_lost_pointer_on_stack
   @reachable |= other.reachable
   @has_stored |= other.has_stored
   @doubts_caller |= other.doubts_caller

@@ -20,6 +20,9 @@ pub data Effect {
   // The places whose values are copied back into them, on some path.
   restored: Mask = 0,
 
+  // The registers whose values may go on the stack while sp is unknown.
+  mislaid: Mask = 0,
+
   // The caller's slots that it or its callees write, even if they're then restored.
   written_slots: Mask = 0,
 
@@ -57,6 +60,7 @@ pub fn Effect.join(edit self, other: Effect) -> Bool {
   @leaked |= other.leaked
   @compared |= other.compared & ~other.leaked
   @restored |= other.restored
+  @mislaid |= other.mislaid
   @written_slots |= other.written_slots
   @has_loaded |= other.has_loaded
   @is_partial |= other.is_partial

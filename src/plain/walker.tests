@@ -1,7 +1,7 @@
 // Follows the values in one routine along all its paths, given the effects of those that it calls.
-import ./places { Mask, Place, PlaceSet, each_place, named_slots, slot_bits }
+import ./places { Mask, Place, PlaceSet, each_place, named_slots, register_bits, slot_bits }
 import /src/processor { Register, sp }
-import ./routines { Routine, RoutineId }
+import ./routines { Action, Routine, RoutineId }
 import ./state { State, entry_state, whole_stack }
 import ./trace { Effect, Handoff, Site, Trace }
 import ./value { Value, computed, computed_bit, doubt_bit }
@@ -53,6 +53,7 @@ fn Walker.run_block(edit self, routine: Routine, block: Int, effects: [Effect]) 
     @at = step.at
     @trace.sites[@step].top = @state.top().map(top => i32(top))
     @check_stack()
+    before = copy @state
     match step.action {
       :use(register) => @use(register)
       :compare(register) => @compare(register)
@@ -70,10 +71,62 @@ fn Walker.run_block(edit self, routine: Routine, block: Int, effects: [Effect]) 
       :invalid => @trace.first_invalid = @trace.first_invalid else @at
     }
 
+    @follow_lost_pointers(step.action, before, effects)
     @check_stack()
   }
 
   true
+}
+
+// Updates where a frame pointer may be, if it was pushed and popped while sp was unknown.
+fn Walker.follow_lost_pointers(edit self, action: Action, before: State, effects: [Effect]) {
+  match action {
+    :set(to) => @mark_lost(to, false)
+    :add_constant(to, from, _) => @mark_lost(to, is_lost(before, from))
+    :load(to, base, _) => {
+      is_from_stack = @trace.sites[@step].slot is not none or may_be_save(before, base)
+      is_computed = @state.registers[to].origins & computed_bit != 0
+      @mark_lost(to, before.has_lost_pointer_on_stack and is_from_stack and is_computed)
+    }
+    :store(from, base, _) => if @trace.sites[@step].slot is not none {
+      @state.has_lost_pointer_on_stack |= is_lost(before, from)
+    } else if may_be_save(before, base) {
+      @state.has_lost_pointer_on_stack |= may_be_address(before, from)
+    }
+    :call(id) => if effects[id].exit is some(exit) {
+      for number in u8(0)..sp {
+        (left, bit) = (exit.registers[number], Place.register(number).bit())
+        is_mislaid = effects[id].mislaid & bit != 0 and left.origins & computed_bit != 0
+        is_copy = left.sources() & before.lost_pointers != 0
+        @mark_lost(number, is_copy or (is_mislaid and may_be_address(before, number)))
+      }
+    }
+    else => {}
+  }
+}
+
+fn Walker.mark_lost(edit self, register: Register, is_now_lost: Bool) {
+  bit = Place.register(register).bit() & register_bits
+  @state.lost_pointers = if is_now_lost {
+    @state.lost_pointers | bit
+  } else {
+    @state.lost_pointers & ~bit
+  }
+}
+
+fn is_lost(state: State, register: Register) -> Bool {
+  state.lost_pointers & Place.register(register).bit() != 0
+}
+
+fn may_be_address(state: State, register: Register) -> Bool {
+  is_lost(state, register) or state.registers[register].stack_offset() is not none
+}
+
+// Whether a store through this base, to no known slot, may be to the stack.
+fn may_be_save(state: State, base: Register) -> Bool {
+  base == sp
+    or is_lost(state, base)
+    or (state.top() is none and state.registers[base].origins & computed_bit != 0)
 }
 
 // While sp is unknown, in doubt or past the named slots, an interrupt could overwrite any frame.
@@ -191,15 +244,15 @@ fn Walker.store(edit self, from: Register, base: Register, offset: Int) {
   slot = @locate(base, offset) else {
     @use(base)
 
-    // With sp unknown, this may well be a save, so it isn't counted as a use.
-    if base != sp {
-      if @state.top() is none and @state.registers[base].origins & computed_bit != 0 {
-        @trace.stored_blindly.add(@state.registers[from].sources(), @at)
-        @leak(@state.registers[from])
-      } else {
-        @use(from)
-      }
+    stored = @state.registers[from]
+    if not may_be_save(@state, base) {
+      @use(from)
+    } else if @state.top() is none {
+      @trace.effect.mislaid |= stored.sources() & register_bits
+      if base != sp { @trace.stored_blindly.add(stored.sources(), @at) }
     }
+
+    if base != sp { @leak(stored) }
 
     @store_through_pointer()
     return
@@ -314,6 +367,9 @@ fn Walker.call(edit self, id: RoutineId, callee: Effect) -> Bool {
   }
 
   exit = callee.exit else return false
+  each_place(callee.mislaid, place => {
+    @trace.effect.mislaid |= @state.get(place).sources() & register_bits
+  })
 
   // The callee's stores may come before it reads a slot, or after it writes one.
   if exit.has_stored { @store_through_pointer() }
