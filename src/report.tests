@@ -192,3 +192,14 @@ test "a load or a store below sp gets a warning, in the callers too" {
 
     """
 }
+
+test "a save is only one that a routine may take, if it's in doubt whether a caller reads its copy" {
+  expect report_of(
+    "f: mov r6, r4; li r4, 0; mov r4, r6; ret; g: call f; and sp, sp, r0; push r6; halt"
+  )
+    .starts_with("""
+      0x00000 f() -> r6
+        may take   r4            copied to r6, which is set at 0x00000
+        returns    r6            set at 0x00000, used after the call at 0x00004
+      """)
+}
