@@ -1,5 +1,6 @@
 import /tools/assemble/assembler { assemble }
 import ./comparison { compare_source }
+import ./function_list
 import ./whole { find_signatures, list_of }
 
 // The arguments of the routine at address 0.
@@ -209,4 +210,57 @@ test "a saved register is an argument if a caller uses a copy of it" {
     found = find_signatures(assemble(callee + caller).image(), [5])[0]
     expect list_of(found.arguments.places).size == count
   }
+}
+
+// What's said of r4 by `f`, which saves it in r6, when a caller then does this.
+fn r4_after_copy(meanwhile: Str, reading: Str) -> Str {
+  source = """
+    f: mov r6, r4; li r4, 0; {meanwhile}; mov r4, r6; ret
+    g: addi sp, sp, -{each(0, 30)}; call {each("f", "wrapper")}; {reading}; halt
+    wrapper: call f; ret
+    print: ld r0, [r0+0]; out r0, 1; ret
+    print_top: mov r0, sp; jmp print
+    send: out r6, 1; ret
+    mislay: mov r13, sp; and sp, sp, r0; push r14; pop r14; mov sp, r13; ret
+    """
+  compare_source(source)
+  firmware = assemble(source)
+  entries = function_list.parse(firmware.function_list, firmware.words.size)
+  found = find_signatures(firmware.image(), entries.map(entry => entry.address))[0]
+  expect found.results().has(:register(6))
+  match (
+    found.arguments.places.has(:register(4)),
+    found.undecided_arguments.places.has(:register(4)),
+  ) {
+    (true, true) => "both"
+    (true, false) => "takes"
+    (false, true) => "may take"
+    (false, false) => "nothing"
+  }
+}
+
+const doubtful_reads: List<Text> = [
+  "and sp, sp, r0; push r6",
+  "and sp, sp, r0; mov r14, sp; st r6, [r14+0]",
+  "mov r14, sp; call mislay; st r6, [r14+0]",
+  "mov r7, r6; and sp, sp, r0; push r7",
+  "push r6; out sp, 1; ld r0, [r2+0]; pop r6",
+  "push r6; mov r0, sp; call print",
+  "push r6; call print_top",
+  "push r6; callr r0",
+]
+
+test "no doubt about a caller's read of a save's copy puts the register in the heading" {
+  reading = each(doubtful_reads)
+  expect r4_after_copy("", reading) == "may take"
+}
+
+test "there's no line for that if a warning says that the routine may take more" {
+  warned = each("st r0, [sp-1]", "out sp, 1; ld r0, [r2+0]")
+  expect r4_after_copy(warned, each(doubtful_reads)) == "nothing"
+}
+
+test "a real read of the copy does put it there, whatever doubts there are too" {
+  reading = each("out r6, 1", "call send", "li r0, 64; st r6, [r0+0]", "push r6; pop r7; out r7, 1")
+  expect r4_after_copy("", "{reading}; {each(doubtful_reads)}") == "takes"
 }
