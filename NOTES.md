@@ -5,11 +5,9 @@
   isn't listed, there's no warning, and a result that's passed in r1 is called destroyed. That keeps
   rule 1 and breaks rules 4 and 5. A "may take" line would mend it, but `push r14; mov r14, sp` looks
   the same, so many routines with a frame pointer would get one too.
-- **May a doubtful value be dropped, to keep rule 1?** In two cases it's kept, so a register that's
+- **May a doubtful value be dropped, to keep rule 1?** In one case it's kept, so a register that's
   really only saved is listed as an argument:
   - A helper stores it in its caller's slot, where a pointer may then read it.
-  - It's saved in another register, which a caller then pushes while sp is unknown, or where a pointer
-    may read it. That register is called a result too.
 - **Where does a jump through a register leave sp?** Here it's guessed to be where it was on entry. If
   the routine's other exits pop arguments, they disagree, and sp is unknown in it and in all the
   routines above it. That's 13,249 of the 23,000 in the README's varied image. The alternative is to
@@ -36,7 +34,9 @@
 - A save is a copy to another register, or to the stack through sp or a frame pointer. A register
   that's parked in a global variable is used, since other code can read the variable.
 - If a caller really reads the copy that a save left behind, the register is an argument, and the
-  copy is a result.
+  copy is a result. If the caller only stores the copy as it might a save, or where a pointer may read
+  it, the copy is still a result, but the register gets a "may take" line. That line is left out if
+  there's a "may take more" warning.
 - Every branch is taken to go both ways, unless it compares a register with itself.
 - A pointer that a routine is given, or loads from memory, is assumed not to point at stack words that
   it or its callees reach through sp.

@@ -11,11 +11,12 @@ import ./worklist { Lookahead }
 // These places are needed only because they're passed to the call with this number.
 pub data Passing { places: Mask, at: Position, call: u32 }
 
-// Both are by id.
+// All are by id.
 pub data Arguments {
   // The places that a routine needs whatever its caller does afterward. A value that it only copies
   // isn't among them, since each caller follows the copy for itself.
   needs: PlacesTable<1>,
+  certain_needs: PlacesTable<1>,  // those that can't be a caller's saves
   passings: Journal<Passing>,
 }
 
@@ -40,7 +41,11 @@ pub simd fn settle(schedule: Schedule, callers: Callers, summaries: Summaries) -
   })
 
   search.passings.renumber(ranking.rank)
-  Arguments { needs: search.table.gathered(ranking.rank, needed), passings: take search.passings }
+  Arguments {
+    needs: search.table.gathered(ranking.rank, needed),
+    certain_needs: search.table.gathered(ranking.rank, certainly_needed),
+    passings: take search.passings,
+  }
 }
 
 // Both are by rank.

@@ -5,7 +5,7 @@ import ./places { Mask, each_bit, lowest_near, near_bit, near_slots_below }
 import ./processor { Register, sp }
 import ./effect { CalleeEffects, Effect }
 import ./state { Slot }
-import ./trace { Trace }
+import ./trace { Site, Trace }
 
 // A routine's steps begin with `blocks`, and then come each block's, from the last block to the
 // first. A block's number here is its position in that order.
@@ -29,16 +29,23 @@ pub type Step =
   // These are for the slots that have no bit in a PlaceSet.
   | load_far(to: Register, offset: i32)
   | store_far(from: Register, offset: i32)
-  | read_far(offset: i32)
+  | read_far(offset: i32)  // through a pointer, perhaps
   | drop_below(top: i32)
 
 // What a run of instructions does to a PlaceSet's mask. A copy is a use only if it's live, so the
 // bit `from` becomes live if the bit `to` was. Nothing asks whether sp is live, so its bit stands
 // for no copy.
-pub data Transfer { kept: u64 = u64.max_value(), used: u64 = 0, to: u8 = sp, from: u8 = sp }
+pub data Transfer {
+  kept: u64 = u64.max_value(),
+  used: u64 = 0,
+  perhaps_used: u64 = 0,  // where a pointer may read it, or by a store that may be a save
+  to: u8 = sp,
+  from: u8 = sp,
+}
 
-pub inline fn Transfer.apply(self, live: u64) -> u64 {
-  (live & @kept) | @used | (((live >> Int(@to)) & 1) << Int(@from))
+pub inline fn Transfer.apply(self, live: u64, counts_doubts: Bool) -> u64 {
+  used = if counts_doubts { @used | @perhaps_used } else { @used }
+  (live & @kept) | used | (((live >> Int(@to)) & 1) << Int(@from))
 }
 
 // `kept` and `altered` are as in the callee's Outline.
@@ -76,7 +83,10 @@ inline fn Planner.add(edit self, step: Step) {
 }
 
 inline fn Planner.flush(edit self) {
-  if @pending.kept != u64.max_value() or @pending.used != 0 { @steps.push(:transfer(@pending)) }
+  if @pending.kept != u64.max_value() or @pending.used | @pending.perhaps_used != 0 {
+    @steps.push(:transfer(@pending))
+  }
+
   @pending = Transfer {}
 }
 
@@ -94,6 +104,7 @@ inline fn Planner.set(edit self, register: Register) { @overwrite(u64(1) << Int(
 inline fn Planner.overwrite(edit self, bits: u64) {
   @pending.kept &= ~bits
   @pending.used &= ~bits
+  @pending.perhaps_used &= ~bits
   @pending.from = if (bits >> Int(@pending.from)) & 1 != 0 { sp } else { @pending.from }
 }
 
@@ -108,6 +119,10 @@ inline fn Planner.copy_bit(edit self, to: u8, from: u8) {
     (@pending.kept, @pending.to, @pending.from) = (@pending.kept & ~to_bit, to, from)
   } else if @pending.from == to {
     @pending.from = from
+  }
+
+  if @pending.perhaps_used & to_bit != 0 {
+    @pending.perhaps_used = (@pending.perhaps_used & ~to_bit) | (u64(1) << Int(from))
   }
 }
 
@@ -125,8 +140,9 @@ inline fn Planner.load(edit self, to: Register, base: Register, slot: i32?) {
   @use(base)
 }
 
-inline fn Planner.store(edit self, from: Register, base: Register, slot: i32?) {
-  match slot {
+inline fn Planner.store(edit self, from: Register, base: Register, site: Site) {
+  match site.slot {
+    none if site.may_be_save => @pending.perhaps_used |= u64(1) << Int(from)
     none => @use(from)
     some(offset) => if near_bit(offset) is some(bit) {
       @copy_bit(bit, from)
@@ -232,7 +248,7 @@ inline fn Planner.add_op(edit self, op: Op, index: Int, trace: Trace, callees: C
       @use(op.b())
     }
     :load | :pop => @load(op.a(), op.b(), site.slot)
-    :store | :push => @store(op.a(), op.b(), site.slot)
+    :store | :push => @store(op.a(), op.b(), site)
     :call => @call(op.number(), site.at, site.top, callees)
     :leave | :jump_to_unknown => {
       @add(:leave)
@@ -241,7 +257,7 @@ inline fn Planner.add_op(edit self, op: Op, index: Int, trace: Trace, callees: C
   }
 
   if site.cells_read != 0 or site.has_far_reads { @floor = no_floor }
-  @pending.used |= u64(site.cells_read) << 16
+  @pending.perhaps_used |= u64(site.cells_read) << 16
   if site.has_far_reads {
     for offset in trace.far_reads[index] { @add(:read_far(offset)) }
   }

@@ -15,16 +15,26 @@ import ./worklist { Lookahead, Worklist }
 // were found to be used.
 pub data Use { places: Places, at: u32 }
 
-// `ranking` has callers first, and all else is by id.
+// `ranking` has callers first, and all else is by id. A read through a pointer, and a store that
+// may be a save, are uses only if `counts_doubts`.
 pub simd fn settle(
   calls: Graph,
   ranking: Ranking,
   addresses: [u32],
   needs: PlacesTable<1>,
   summaries: Summaries,
+  counts_doubts: Bool,
 ) -> Journal<Use> {
   count = addresses.size
-  var search = Search { calls, ranking, summaries, table: PlacesTable(count), uses: Journal(count) }
+  var search = Search {
+    calls,
+    ranking,
+    summaries,
+    counts_doubts,
+    table: PlacesTable(count),
+    uses: Journal(count),
+  }
+
   for id in 0..count { search.table.set(id, needed, needs.get(id)) }
 
   var lookahead = Lookahead()
@@ -44,6 +54,7 @@ type Search {
   calls: read Graph,
   ranking: read Ranking,
   summaries: read Summaries,
+  counts_doubts: Bool,
   table: PlacesTable<2>,
   uses: Journal<Use>,
 
@@ -90,7 +101,7 @@ inline fn Search.visit(edit self, id: Int, steps: [Step], callees: [u32], edit w
     loop {
       next += 1
       match steps[next - 1] {
-        :transfer(transfer) => @live.mask = transfer.apply(@live.mask)
+        :transfer(transfer) => @live.mask = transfer.apply(@live.mask, @counts_doubts)
         :call(call) => @call_back(call, callees[call.index], edit work)
         :register_output(register, sources) => @outputs.sources |= if (@live.mask >> Int(register))
               & 1
@@ -116,7 +127,7 @@ inline fn Search.visit(edit self, id: Int, steps: [Step], callees: [u32], edit w
         :store_far(from, offset) => if @live.remove_slot(offset) {
           @live.mask |= u64(1) << Int(from)
         }
-        :read_far(offset) => @live.add_slot(offset)
+        :read_far(offset) => if @counts_doubts { @live.add_slot(offset) }
         :drop_below(top) => @live.remove_slots_below(top)
         :blocks(_) => panic("a block ends before the next plan")
       }

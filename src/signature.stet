@@ -30,8 +30,9 @@ pub data Signature {
   has_caller: Bool = false,  // other than itself
   arguments: Rows<Reason> = Rows(),
   undecided_arguments: Rows<Reason> = Rows(),
-  uses: Rows<u32> = Rows(),  // the places that callers use, with a call after which they do
-  exit: Exit? = none,        // none if it never returns
+  uses: Rows<u32> = Rows(),          // the places that callers use, with a call after which they do
+  certain_uses: Places = Places {},  // those of them that are used beyond doubt
+  exit: Exit? = none,                // none if it never returns
   exit_addresses: List<u32> = [],
 
   // If it returns: every register but sp, and each slot above sp that it has something to do with.
@@ -51,6 +52,7 @@ pub type Analysis {
   summaries: Summaries,
   arguments: Arguments,
   uses: Journal<Use>,
+  certain_uses: Journal<Use>,
 }
 
 pub fn Analysis.new(take flows: FlowMap, listed: [Address]) -> Analysis {
@@ -64,8 +66,26 @@ pub fn Analysis.new(take flows: FlowMap, listed: [Address]) -> Analysis {
     () => (Ranking.callers_first(calls), find_called(calls)),
   )
 
-  uses = results.settle(calls, callers_first, addresses, needed.needs, summaries)
-  Analysis { addresses, calls, has_caller, summaries, arguments: needed, uses }
+  (uses, certain_uses) = parallel.both_complete(
+    () => results.settle(
+      calls,
+      callers_first,
+      addresses,
+      needed.needs,
+      summaries,
+      counts_doubts: true,
+    ),
+    () => results.settle(
+      calls,
+      callers_first,
+      addresses,
+      needed.certain_needs,
+      summaries,
+      counts_doubts: false,
+    ),
+  )
+
+  Analysis { addresses, calls, has_caller, summaries, arguments: needed, uses, certain_uses }
 }
 
 // Marks each routine that some other one calls.
@@ -82,6 +102,7 @@ fn find_called(calls: Graph) -> List<Bool> {
 pub fn Analysis.prefetch(self, first: Int, end: Int) {
   @arguments.passings.prefetch(first, end)
   @uses.prefetch(first, end)
+  @certain_uses.prefetch(first, end)
   for callee in @calls.targets[@calls.first_edge(first)..@calls.first_edge(end)] {
     @addresses.prefetch(callee)
   }
@@ -92,11 +113,11 @@ pub fn Analysis.routine_count(self) -> Int { @addresses.size }
 pub fn Analysis.address_of(self, id: Int) -> Address { @addresses[id] }
 
 // Whether each of these places is more than saved and restored.
-spec fn Analysis.excuses(self, id: Int, found: Signature, places: Mask) -> Bool {
+spec fn Analysis.excuses(self, id: Int, places: Mask, uses: Places) -> Bool {
   only_saved = @summaries.of(id).walked.only_saved() & ~@arguments.needs.get(id).mask
   every bit in 0..64 {
     if has_bit(places, bit) and has_bit(only_saved, bit) {
-      has_used_copy(@summaries.notes_of(id), found.uses.places, bit)
+      has_used_copy(@summaries.notes_of(id), uses, bit)
     }
   }
 }
@@ -115,15 +136,21 @@ pub simd fn Analysis.describe(self, id: Int, edit found: Signature) {
   claim preserves_only_originals(found.fates, @summaries.of(id).walked.exit)
 
   // A place that's saved and restored, and that the routine doesn't use, isn't an argument unless a
-  // callee needs it, or a caller uses a copy of it. Nor is it one that the routine "may take".
-  claim @excuses(id, found, found.arguments.places.mask)
-  claim found.undecided_arguments.places.mask & @summaries.of(id).walked.only_saved() == 0
+  // callee needs it, or a caller certainly uses a copy of it. It's one that the routine "may take"
+  // only if a caller may use a copy.
+  claim @excuses(id, found.arguments.places.mask, found.certain_uses)
+  claim every bit in 0..64 {
+    if has_bit(found.undecided_arguments.places.mask & @summaries.of(id).walked.only_saved(), bit) {
+      has_used_copy(@summaries.notes_of(id), found.uses.places, bit)
+    }
+  }
 
   @summaries.prefetch_notes(min(id + 1, @addresses.size - 1))
   (own, entry, needed) = (@summaries.of(id), @addresses[id], @arguments.needs.get(id).mask)
   found.clear()
   (found.address, found.exit, found.has_caller) = (entry, own.exit, @has_caller[id])
   @uses.each(id, use => found.uses.add(use.places, use.at))
+  @certain_uses.each(id, use => found.certain_uses = found.certain_uses.union(use.places))
   @arguments.passings.each(id, passing => {
     callee = @addresses[@calls.successors(id)[passing.call]]
     found.arguments.add(
@@ -134,7 +161,7 @@ pub simd fn Analysis.describe(self, id: Int, edit found: Signature) {
 
   for note in @summaries.notes_of(id) {
     invariant preserves_only_originals(found.fates, own.walked.exit)
-    invariant @excuses(id, found, found.arguments.places.mask)
+    invariant @excuses(id, found.arguments.places.mask, found.certain_uses)
 
     match note {
       :used(mask, at) => found.arguments.add(Places { mask }, :used(address_at(at, entry)))
@@ -149,8 +176,8 @@ pub simd fn Analysis.describe(self, id: Int, edit found: Signature) {
         :stored_blindly(address_at(at, entry)),
       )
       :copied(sources, to, at) => {
-        // A copy that may be left over from a save counts only if a caller uses it.
-        is_used = not found.uses.places.intersection(Places.at_position(to)).is_empty()
+        // A copy that may be left over from a save counts only if a caller certainly uses it.
+        is_used = not found.certain_uses.intersection(Places.at_position(to)).is_empty()
         mask = if is_used { sources } else { sources & own.not_saves }
         found.arguments.add(Places { mask }, :copied(to, address_at(at, entry)))
       }
@@ -164,15 +191,33 @@ pub simd fn Analysis.describe(self, id: Int, edit found: Signature) {
     }
   }
 
+  if found.gaps.is_empty() and found.certain_uses != found.uses.places {
+    @add_doubtful_copies(id, edit found)
+  }
+
   found.arguments.sort()
   found.undecided_arguments.sort()
   found.fates.sort()
+}
+
+// Adds the places that are arguments only if a caller really reads a copy, as one may.
+inline fn Analysis.add_doubtful_copies(self, id: Int, edit found: Signature) {
+  for note in @summaries.notes_of(id) {
+    :copied(sources, to, at) = note else continue
+    if found.uses.places.intersection(Places.at_position(to)).is_empty() { continue }
+    found.add_doubt(sources, :copied(to, address_at(at, found.address)))
+  }
+}
+
+inline fn Signature.add_doubt(edit self, places: Mask, reason: Reason) {
+  @undecided_arguments.add(Places { mask: places }.without(@arguments.places), reason)
 }
 
 inline fn Signature.clear(edit self) {
   @arguments.clear()
   @undecided_arguments.clear()
   @uses.clear()
+  @certain_uses = Places {}
   @exit_addresses.clear()
   @fates.clear()
   @gaps.clear()

@@ -45,8 +45,9 @@ pub data Handoff { at: Position, call: u32, input: u8, sources: Mask }
 // How things were the last time that an operation was followed.
 pub data Site {
   at: Position = 0,
-  top: i32? = none,   // where sp pointed before it
-  slot: i32? = none,  // what a load or a store reached
+  top: i32? = none,           // where sp pointed before it
+  slot: i32? = none,          // what a load or a store reached
+  may_be_save: Bool = false,  // for a store that reached no known slot
 
   // The Frame's cells that it may read through a pointer, and whether it may read other slots so.
   cells_read: u32 = 0,

@@ -152,12 +152,13 @@ inline fn Walker.store(edit self, from: Register, base: Register, offset: i16) {
     @use(base)
 
     // A store through an unknown sp or frame pointer may well be a save, so it isn't a use.
-    if @frame.may_point_to_stack(base) { @store_blindly(from, base) } else { @use(from) }
+    may_be_save = @frame.may_point_to_stack(base)
+    if traced == 1 { @trace.sites[@op_index].may_be_save = may_be_save }
+    if may_be_save { @store_blindly(from, base) } else { @use(from) }
     @store_through_pointer()
     prove @frame.only_adds_doubt_to(old @frame)
     spec registers = old @frame.state.registers
-    spec is_use = not (old @frame).may_point_to_stack(base)
-    spec used = registers[base].sources() | if is_use { registers[from].sources() } else { 0 }
+    spec used = registers[base].sources() | if may_be_save { 0 } else { registers[from].sources() }
     prove @has_noted(old self, used, 0)
     return
   }

@@ -29,6 +29,11 @@ pub type Needs {
 
 pub fn Needs.places(self) -> Mask { @certain | @possible }
 
+// The places in which a caller's value counts as used.
+pub fn Needs.inputs(self, counts_doubts: Bool) -> Mask {
+  if counts_doubts { @places() } else { @certain }
+}
+
 pub fn settle(routines: [Routine], traces: [Trace], calls: Graph) -> List<Needs> {
   callers = calls.reversed()
   var needs = traces.map(trace => own_needs(trace))
@@ -68,8 +73,13 @@ fn undecided(trace: Trace) -> Mask {
   trace.reachable.places & register_bits & ~(trace.effect.exit?.reachable else 0)
 }
 
-// The places that may be either saves or arguments.
-pub fn undecided_arguments(needs: Needs, trace: Trace) -> List<(Place, Reason)> {
+// The places that may be either saves or arguments. `taken` has those that are arguments.
+pub fn undecided_arguments(
+  needs: Needs,
+  trace: Trace,
+  demand: Demand,
+  taken: [Place],
+) -> List<(Place, Reason)> {
   var found = List<(Place, Reason)>()
   for (places, at) in trace.reachable.firsts {
     each_place(
@@ -83,6 +93,21 @@ pub fn undecided_arguments(needs: Needs, trace: Trace) -> List<(Place, Reason)> 
       places & ~trace.effect.restored & ~needs.places(),
       place => found.push((place, :stored_blindly(at))),
     )
+  }
+
+  var doubts = List<(Mask, Reason)>()
+  if trace.gaps.is_empty() and trace.effect.exit is some(exit) {
+    exit.each_written((place, value) => {
+      if demand.call_that_uses(place) is none { return }
+      doubts.push((value.sources() & ~place.bit(), :copied(place, value.set_at)))
+    })
+  }
+
+  for (places, reason) in doubts {
+    each_place(places, place => {
+      if taken.has(place) or found.any(((other, _)) => other == place) { return }
+      found.push((place, reason))
+    })
   }
 
   found.sorted_by(((place, _)) => place.bit())
@@ -113,7 +138,7 @@ fn Needs.add_possible(edit self, places: Mask, trace: Trace, reason: Reason) {
 }
 
 // Returns all of a routine's arguments in order: what it needs, and what it leaves in some other
-// place. A copy that may be left over from a save counts only if a caller uses it.
+// place. A copy that may be left over from a save counts only if a caller certainly uses it.
 pub fn arguments_of(needs: Needs, trace: Trace, demand: Demand) -> List<(Place, Reason)> {
   var all = copy needs
   if trace.effect.exit is some(exit) {

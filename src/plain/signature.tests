@@ -47,15 +47,22 @@ pub fn find_signatures(image: [u32], listed: [Address]) -> List<Signature> {
   calls = call_graph(found)
   settled = effects.settle(found, calls)
   needs = arguments.settle(found, settled.traces, calls)
-  demands = results.settle(found, settled, needs, calls)
+  demands = results.settle(found, settled, needs, calls, counts_doubts: true)
+  certain_demands = results.settle(found, settled, needs, calls, counts_doubts: false)
   callers = calls.reversed()
   List.filled_by(found.size, id => {
     trace = settled.traces[id]
+    taken = arguments_of(needs[id], trace, certain_demands[id])
     Signature {
       address: found[id].address,
       has_caller: callers.successors(id).any(caller => caller != id),
-      arguments: arguments_of(needs[id], trace, demands[id]),
-      undecided_arguments: arguments.undecided_arguments(needs[id], trace),
+      arguments: taken,
+      undecided_arguments: arguments.undecided_arguments(
+        needs[id],
+        trace,
+        demands[id],
+        taken.map(((place, _)) => place),
+      ),
       exit: if trace.effect.exit is some(state) {
         exit_of(state, trace, needs[id], demands[id])
       } else {

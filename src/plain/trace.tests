@@ -99,7 +99,7 @@ pub type Gap =
 pub data Handoff { at: u32, callee: RoutineId, input: Mask, sources: Mask }
 
 // Where sp points before a step, and the slot that a load or a store reaches, if they're known.
-pub data Site { top: i32? = none, slot: i32? = none }
+pub data Site { top: i32? = none, slot: i32? = none, may_be_save: Bool = false }
 
 pub data Trace {
   effect: Effect = Effect {},

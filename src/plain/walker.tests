@@ -245,6 +245,7 @@ fn Walker.store(edit self, from: Register, base: Register, offset: Int) {
     @use(base)
 
     stored = @state.registers[from]
+    @trace.sites[@step].may_be_save = may_be_save(@state, base)
     if not may_be_save(@state, base) {
       @use(from)
     } else if @state.top() is none {
