@@ -203,3 +203,59 @@ test "a save is only one that a routine may take, if it's in doubt whether a cal
         returns    r6            set at 0x00000, used after the call at 0x00004
       """)
 }
+
+const print = "; print: ld r2, [r0+0]; out r2, 1; ret"
+
+test "a routine may take a value that it restores, if it passes the address of its word" {
+  expect report_of("""
+    main: call get; call show; halt
+    get: in r1, 1; ret
+    show: push r1; mov r0, sp; call print; pop r1; ret{print}
+    """)
+    == """
+      0x00000 main()
+        exits      never
+
+      0x00003 get() -> r1
+        returns    r1            set at 0x00003, used after the call at 0x00000
+        preserves  r0 r2-r14     unchanged at every exit
+        exits      at 0x00004, with sp unchanged
+
+      0x00005 show()
+        may take   r1            on the stack, where a pointer may read it at 0x00007
+        preserves  r1            saved at 0x00005, restored at 0x00008
+        preserves  r3-r14        unchanged at every exit
+        destroys   r0            set at 0x00006
+        destroys   r2            set at 0x00007
+        exits      at 0x00009, with sp unchanged
+
+      0x0000a print(r0)
+        takes      r0            used at 0x0000a
+        preserves  r0 r1 r3-r14  unchanged at every exit
+        destroys   r2            set at 0x0000a
+        exits      at 0x0000c, with sp unchanged
+
+      """
+}
+
+test "the address may be passed on the stack" {
+  expect report_of("""
+    show: push r1; mov r0, sp; push r0; call print; pop r0; pop r1; ret
+    print: ld r0, [sp+0]; ld r2, [r0+0]; out r2, 1; ret
+    """)
+    .starts_with("""
+      0x00000 show()
+        may take   r1            on the stack, where a pointer may read it at 0x00003
+        preserves  r1            saved at 0x00000, restored at 0x00005
+      """)
+}
+
+test "there's no such line unless it's that word's address, and a callee that loads takes it" {
+  source = each(
+    "f: push r7; mov r7, sp; call g; pop r7; ret; g: push r7; mov r7, sp; ld r2, [r0+0]; out r2, 1; pop r7; ret",
+    "f: push r7; mov r7, sp; call g; pop r7; ret; g: push r7; out sp, 1; ld r2, [r0+0]; pop r7; ret",
+    "show: push r4; in r4, 1; push r4; mov r0, sp; call print; pop r4; pop r4; ret" + print,
+    "show: push r1; mov r0, sp; call fill; pop r1; ret; fill: st r2, [r0+0]; ret",
+  )
+  expect not report_of(source).contains("  may take   ")
+}
