@@ -325,3 +325,31 @@ pub fn routines_that_go_below_sp(edit rng: random.Rng) -> Text {
     fetch: ld r1, [sp-1]; ret
     """
 }
+
+// `show` pushes r8 to r10, has a callee read one of them by its address, and restores them all.
+// Before that, `main` gets all three from `get`. Returns the source, and the register that's read.
+pub fn routines_that_pass_a_save(edit rng: random.Rng) -> (Text, u8) {
+  (word, depth) = (rng.below(3), [0, 2, 30][rng.below(3)])
+  passing = [
+    "addi r0, sp, {depth + word}; call print",
+    "addi r1, sp, {depth + word}; call pass_on",
+    "addi r0, sp, {depth + word}; push r0; call print_pushed; addi sp, sp, 1",
+    "call point; call print",
+    "call point_and_print",
+  ][rng.below(5)]
+  (before, after) = [("", ""), ("blt r5, r6, .on", "halt"), ("st r5, [sp-1]", "")][rng.below(3)]
+  source = """
+    show: push r10; push r9; push r8; addi sp, sp, {-depth}; {before}; {passing}; {after}
+    .on: addi sp, sp, {depth}; pop r8; pop r9; pop r10; ret
+    get: in r8, 1; in r9, 1; in r10, 1; ret
+    main: call get; call {["show", "wrapper", "saving_wrapper"][rng.below(3)]}; halt
+    wrapper: jmp show
+    saving_wrapper: push r9; call show; pop r9; ret
+    point: addi r0, sp, {depth + word}; ret
+    point_and_print: addi r0, sp, {depth + word}; jmp print
+    pass_on: mov r0, r1; jmp print
+    print_pushed: ld r0, [sp+0]
+    print: ld r2, [r0+0]; out r2, 1; ret
+    """
+  (source, u8(8 + word))
+}

@@ -1,5 +1,6 @@
 import random
 import /tools/assemble/assembler { assemble }
+import ./comparison { compare_source }
 import ./emulator
 import ./function_list
 import ./places { Place }
@@ -7,7 +8,8 @@ import ./model { Model }
 import ./processor { Opcode }
 import ./random_programs {
   Style, random_routines, random_word, routines_near_edges, routines_that_go_below_sp,
-  routines_that_share_a_save, routines_with_a_list, routines_with_small_frames,
+  routines_that_pass_a_save, routines_that_share_a_save, routines_with_a_list,
+  routines_with_small_frames,
 }
 import ./whole { find_signatures, list_of }
 
@@ -117,6 +119,24 @@ test "what a pointer reads from a list of arguments is listed, or else there's a
   }
 
   expect program.signatures[0].gaps.is_empty()
+}
+
+test "a save that a callee reads by its address is one that the routine may take" (seed: u64) {
+  var rng = random.new(seed)
+  (source, register) = routines_that_pass_a_save(edit rng)
+  program = analyzed(source)
+  (show, get) = (program.signatures[0], program.signatures[1])
+  starts = program.signatures.map(found => Int(found.address))
+  for run_seed in u64(0)..8 {
+    for place in emulator.run(program.image, starts, 0, run_seed).read_by_pointer {
+      expect place == :register(register)
+      expect show.undecided_arguments.places.has(place) or not show.gaps.is_empty()
+      expect get.results().has(place)
+    }
+  }
+
+  for saved in u8(8)..=10 { expect not show.takes(:register(saved)) }
+  compare_source(source)
 }
 
 test "registers that are only saved and restored are never arguments" (seed: u64) {
