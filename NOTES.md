@@ -1,10 +1,6 @@
 # Notes
 
 ## Open questions
-- **Is `push r1; mov r0, sp; call print; pop r1` a save, or an argument?** Here it's a save, so r1
-  isn't listed, there's no warning, and a result that's passed in r1 is called destroyed. That keeps
-  rule 1 and breaks rules 4 and 5. A "may take" line would mend it, but `push r14; mov r14, sp` looks
-  the same, so many routines with a frame pointer would get one too.
 - **May a doubtful value be dropped, to keep rule 1?** In one case it's kept, so a register that's
   really only saved is listed as an argument:
   - A helper stores it in its caller's slot, where a pointer may then read it.
@@ -56,6 +52,10 @@
   routine also restores it or has a "may take more" warning.
 - A value on the stack that a pointer may read is an argument, with the same two exceptions.
   If it's left pushed, a caller that restores it doesn't take it either.
+- A restored value gets a "may take" line, citing the call, if its word's exact address is passed in a
+  place that the callee takes, and the callee may load through a pointer. It isn't enough that the
+  callee only copies that place. If it's a helper that passes the address, the line is left out where
+  there's a "may take more" warning. For results, all of this counts as a use, however far up.
 - A pointer that may read the caller's stack makes arguments of the slots up to where it starts, and
   gives a "may take more" warning for the rest. That warning isn't one of the exceptions above. A
   caller that pushes those words lists them all, and has no warning.

@@ -17,6 +17,9 @@ pub data Arguments {
   // isn't among them, since each caller follows the copy for itself.
   needs: PlacesTable<1>,
   certain_needs: PlacesTable<1>,  // those that can't be a caller's saves
+
+  // The places that it may need, though they look like saves. That's enough to make a result.
+  doubtful: PlacesTable<1>,
   passings: Journal<Passing>,
 }
 
@@ -29,7 +32,7 @@ pub simd fn settle(schedule: Schedule, callers: Callers, summaries: Summaries) -
 
   for id, rank in ranking.rank {
     own = summaries.of(id)
-    search.set(rank, own.certain | own.possible, own.certain)
+    search.set(rank, own.certain | own.possible, own.certain, own.doubtful)
   }
 
   var lookahead = Lookahead()
@@ -44,21 +47,24 @@ pub simd fn settle(schedule: Schedule, callers: Callers, summaries: Summaries) -
   Arguments {
     needs: search.table.gathered(ranking.rank, needed),
     certain_needs: search.table.gathered(ranking.rank, certainly_needed),
+    doubtful: search.table.gathered(ranking.rank, perhaps_needed),
     passings: take search.passings,
   }
 }
 
 // Both are by rank.
-type Search { table: PlacesTable<2>, passings: Journal<Passing> }
+type Search { table: PlacesTable<3>, passings: Journal<Passing> }
 
 // The table's columns. A value that only a pointer may read is needed, but isn't certain if it's in
 // a slot or is left pushed, as it may then be a caller's save, and not an argument.
 const needed = 0
 const certainly_needed = 1
+const perhaps_needed = 2
 
-inline fn Search.set(edit self, rank: Int, needs: Mask, certain: Mask) {
+inline fn Search.set(edit self, rank: Int, needs: Mask, certain: Mask, doubtful: Mask) {
   @table.set(rank, needed, Places { mask: needs })
   @table.set(rank, certainly_needed, Places { mask: certain })
+  @table.set(rank, perhaps_needed, Places { mask: doubtful })
 }
 
 inline fn Search.prefetch(self, ranks: [u32], schedule: Schedule, summaries: Summaries) {
@@ -93,7 +99,8 @@ spec fn Search.has_only_passed(
 }
 
 spec fn Search.certainly_needs(self, callees: [u32], handoff: Handoff) -> Bool {
-  callees.get(handoff.call) is some(callee)
+  not handoff.is_by_address
+    and callees.get(handoff.call) is some(callee)
     and has_bit(@table.at(callee, certainly_needed).mask, handoff.input)
 }
 
@@ -105,8 +112,12 @@ inline fn Search.visit(edit self, rank: Int, schedule: Schedule, summaries: Summ
 
   id = schedule.ranking.order[rank]
   own = summaries.of(id)
-  before = (@table.get(rank, needed).mask, @table.get(rank, certainly_needed).mask)
-  var needs = before.0, certain = before.1
+  before = (
+    @table.get(rank, needed).mask,
+    @table.get(rank, certainly_needed).mask,
+    @table.get(rank, perhaps_needed).mask,
+  )
+  var needs = before.0, certain = before.1, doubtful = before.2
   if own.handed_off & ~certain == 0 { return false }
 
   callees = schedule.callees_of(rank)
@@ -117,9 +128,10 @@ inline fn Search.visit(edit self, rank: Int, schedule: Schedule, summaries: Summ
 
     callee = callees[handoff.call]
     input = u64(1) << Int(handoff.input)
-    if (@table.get(callee, needed).mask & input == 0) | (handoff.sources & ~certain == 0) {
-      continue
-    }
+    is_needed = @table.get(callee, needed).mask & input != 0
+    is_doubtful = @table.get(callee, perhaps_needed).mask & input != 0
+    if (if handoff.is_by_address { is_needed } else { is_doubtful }) { doubtful |= handoff.sources }
+    if (not is_needed) | handoff.is_by_address | (handoff.sources & ~certain == 0) { continue }
 
     is_certain = @table.get(callee, certainly_needed).mask & input != 0
     places = if is_certain { handoff.sources } else { handoff.sources & own.not_saves }
@@ -129,8 +141,9 @@ inline fn Search.visit(edit self, rank: Int, schedule: Schedule, summaries: Summ
 
     needs |= places
     certain |= if is_certain { places } else { places & own.not_callers_saves }
-    @set(rank, needs, certain)
+    @set(rank, needs, certain, doubtful)
   }
 
-  (needs, certain) != before
+  @set(rank, needs, certain, doubtful & ~certain)
+  (needs, certain, doubtful & ~certain) != before
 }

@@ -165,7 +165,16 @@ test "a check for stack overflow makes no pointer" {
 }
 
 test "comparing a stack address changes no more than comparing a number does" (seed: u64) {
-  expect report_of(routines_with_checks(seed, "sp")) == report_of(routines_with_checks(seed, "r7"))
+  // The helper takes the address of r4's word, and loads its limit, so that gets a line by another
+  // rule.
+  source = routines_with_checks(seed, "sp")
+  lines = report_of(source).lines()
+  others = lines.filter(line => not line.starts_with("  may take   r4  "))
+  expect others == report_of(routines_with_checks(seed, "r7")).lines()
+  expect lines.size - others.size == source.lines().count(line => {
+    after_push = line.cut_text("push r4").1 else ""
+    after_push.contains("call check") or after_push.contains("call pass_on")
+  })
 }
 
 test "a save is unsure if a callee stores through a pointer that it kept below sp" {

@@ -1,6 +1,7 @@
 // Settles which of the values that a routine leaves are used by its callers. It follows each
 // caller's plan, keeping the set of places whose values are still to be used.
 import graph { Graph }
+import ./arguments { Arguments }
 import ./code { Position, address_at }
 import ./journal { Journal }
 import ./places { Mask, PlaceSet, Places, register_bits }
@@ -21,7 +22,7 @@ pub simd fn settle(
   calls: Graph,
   ranking: Ranking,
   addresses: [u32],
-  needs: PlacesTable<1>,
+  arguments: Arguments,
   summaries: Summaries,
   counts_doubts: Bool,
 ) -> Journal<Use> {
@@ -35,7 +36,15 @@ pub simd fn settle(
     uses: Journal(count),
   }
 
-  for id in 0..count { search.table.set(id, needed, needs.get(id)) }
+  for id in 0..count {
+    inputs = if counts_doubts {
+      arguments.needs.get(id).union(arguments.doubtful.get(id))
+    } else {
+      arguments.certain_needs.get(id)
+    }
+
+    search.table.set(id, needed, inputs)
+  }
 
   var lookahead = Lookahead()
   ranking.settle((rank, edit work) => {

@@ -67,22 +67,8 @@ pub fn Analysis.new(take flows: FlowMap, listed: [Address]) -> Analysis {
   )
 
   (uses, certain_uses) = parallel.both_complete(
-    () => results.settle(
-      calls,
-      callers_first,
-      addresses,
-      needed.needs,
-      summaries,
-      counts_doubts: true,
-    ),
-    () => results.settle(
-      calls,
-      callers_first,
-      addresses,
-      needed.certain_needs,
-      summaries,
-      counts_doubts: false,
-    ),
+    () => results.settle(calls, callers_first, addresses, needed, summaries, counts_doubts: true),
+    () => results.settle(calls, callers_first, addresses, needed, summaries, counts_doubts: false),
   )
 
   Analysis { addresses, calls, has_caller, summaries, arguments: needed, uses, certain_uses }
@@ -137,11 +123,12 @@ pub simd fn Analysis.describe(self, id: Int, edit found: Signature) {
 
   // A place that's saved and restored, and that the routine doesn't use, isn't an argument unless a
   // callee needs it, or a caller certainly uses a copy of it. It's one that the routine "may take"
-  // only if a caller may use a copy.
+  // only if a caller may use a copy, or the pass over arguments finds that a callee may need it.
   claim @excuses(id, found.arguments.places.mask, found.certain_uses)
   claim every bit in 0..64 {
     if has_bit(found.undecided_arguments.places.mask & @summaries.of(id).walked.only_saved(), bit) {
       has_used_copy(@summaries.notes_of(id), found.uses.places, bit)
+        or has_bit(@arguments.doubtful.at(id, 0).mask, bit)
     }
   }
 
@@ -191,6 +178,7 @@ pub simd fn Analysis.describe(self, id: Int, edit found: Signature) {
     }
   }
 
+  @add_doubtful_handoffs(id, edit found)
   if found.gaps.is_empty() and found.certain_uses != found.uses.places {
     @add_doubtful_copies(id, edit found)
   }
@@ -198,6 +186,23 @@ pub simd fn Analysis.describe(self, id: Int, edit found: Signature) {
   found.arguments.sort()
   found.undecided_arguments.sort()
   found.fates.sort()
+}
+
+// Adds the saves that a callee may read.
+inline fn Analysis.add_doubtful_handoffs(self, id: Int, edit found: Signature) {
+  saves = @arguments.doubtful.get(id).mask & @summaries.of(id).restored
+  if saves == 0 { return }
+
+  for handoff in @summaries.handoffs_of(id) {
+    (callee, at) = (@calls.successors(id)[handoff.call], address_at(handoff.at, found.address))
+    input = u64(1) << Int(handoff.input)
+    if @arguments.needs.get(callee).mask & input == 0 { continue }
+    if handoff.is_by_address {
+      found.add_doubt(handoff.sources & saves, :reachable(at))
+    } else if found.gaps.is_empty() and @arguments.doubtful.get(callee).mask & input != 0 {
+      found.add_doubt(handoff.sources & saves, :passed(at, @addresses[callee]))
+    }
+  }
 }
 
 // Adds the places that are arguments only if a caller really reads a copy, as one may.

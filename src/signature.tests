@@ -152,9 +152,15 @@ test "registers that are only saved and restored are never arguments" (seed: u64
 
 test "nor is one whose saving and restoring are left to helpers" (seed: u64) {
   var rng = random.new(seed)
-  for found in analyzed(routines_that_share_a_save(edit rng)).signatures[..2] {
-    expect not found.takes(:register(4)) and found.undecided_arguments.places.is_empty()
-  }
+  program = analyzed(routines_that_share_a_save(edit rng))
+  (top, saver) = (program.signatures[0], program.signatures[1])
+  expect not top.takes(:register(4)) and top.undecided_arguments.places.is_empty()
+  expect not saver.takes(:register(4))
+
+  // Only this helper passes the address of the save.
+  is_passed = program.source.contains("call push_and_pass")
+  expect saver.undecided_arguments.places
+    == if is_passed { Places.of(:register(4)) } else { Places {} }
 }
 
 test "no warning blames far slots, a lost sp or unknown code in a program that has none" (

@@ -46,13 +46,17 @@ pub type Summary {
   pub readonly certain: Mask,
   pub readonly possible: Mask,
 
+  // What it may need by itself, though it looks like a save.
+  pub readonly doubtful: Mask,
+
   // The places whose values, if a pointer may read them, can't be on the stack as a caller's saves.
   pub readonly not_callers_saves: Mask,
 
   // The places that it passes on and may not need by itself.
   pub readonly handed_off: Mask,
 
-  // The places whose copies can't be saves.
+  // The places whose values are put back on some path, and those whose copies can't be saves.
+  pub readonly restored: Mask,
   pub readonly not_saves: Mask,
 
   // The places whose fates are shown even if they aren't needed.
@@ -338,8 +342,10 @@ inline fn Batch.add_summary(
   @summaries.push(Summary {
     certain,
     possible: reachable & ~not_callers_saves,
+    doubtful: trace.stored_by_lost_pointer,
     not_callers_saves,
     handed_off,
+    restored: effect.restored,
     not_saves,
     shown,
     kept,

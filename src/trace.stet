@@ -39,8 +39,8 @@ pub type Gap =
   | stray_pointer  // a load that could read any caller's stack, however far up
 
 // At the call with this number, the callee's place whose bit is `input` holds a copy of any of
-// these of the caller's.
-pub data Handoff { at: Position, call: u32, input: u8, sources: Mask }
+// these of the caller's. If `is_by_address`, it holds the address of a word that does.
+pub data Handoff { at: Position, call: u32, input: u8, is_by_address: Bool, sources: Mask }
 
 // How things were the last time that an operation was followed.
 pub data Site {
@@ -58,6 +58,7 @@ pub data Trace {
   used: Clues = Clues(),
   reachable: Clues = Clues(),       // on the stack, where a load through a pointer may read it
   stored_blindly: Clues = Clues(),  // through what may be a frame pointer, while sp is unknown
+  stored_by_lost_pointer: Mask = 0,
   copied: Clues = Clues(),
   restored: Clues = Clues(),
   doubted: Clues = Clues(),
@@ -96,7 +97,7 @@ pub inline fn Trace.reset(edit self, op_count: Int) {
   @gaps.clear()
   @returns.clear()
   (@has_far_stack, @gap_kinds, @first_invalid) = (false, 0, none)
-  (@exit_set_at, @exit_reachable) = ([never_set; 16], 0)
+  (@stored_by_lost_pointer, @exit_set_at, @exit_reachable) = (0, [never_set; 16], 0)
 }
 
 pub inline fn Trace.add_gap(edit self, gap: Gap, at: Position) {

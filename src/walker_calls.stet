@@ -151,8 +151,20 @@ inline fn Walker.pass_input(edit self, call: u32, callee: Outline, input: Int, v
   claim @has_only_read(old self)
 
   if (callee.leaked >> input) & 1 != 0 { @leak(value) } else { @effect.inputs |= value.sources() }
-  if traced == 1 and value.sources() & ~@trace.used.places != 0 {
-    @trace.handoffs.push(Handoff { at: @at, call, input: u8(input), sources: value.sources() })
+  var sources = value.sources()
+  if value.is_address() and callee.has_loaded {
+    sources = @frame.slot(value.offset()).sources()
+    @effect.inputs |= sources
+  }
+
+  if traced == 1 and sources & ~@trace.used.places != 0 {
+    @trace.handoffs.push(Handoff {
+      at: @at,
+      call,
+      input: u8(input),
+      is_by_address: value.is_address(),
+      sources,
+    })
   }
 }
 

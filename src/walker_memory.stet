@@ -195,7 +195,11 @@ inline fn Walker.store_blindly(edit self, from: Register, base: Register) {
   if base != sp { @leak(value) }
 
   // A pointer is lost only where there's a warning, so that needs no "may take" line as well.
-  if @frame.state.top() is not none { return }
+  if @frame.state.top() is not none {
+    if traced == 1 { @trace.stored_by_lost_pointer |= value.sources() }
+    return
+  }
+
   @effect.mislaid |= u16(value.sources() & register_bits)
   if traced == 1 and base != sp { @trace.stored_blindly.add(value.sources(), @at) }
 }

@@ -4,7 +4,7 @@ import ./places { Mask, Place, each_place, register_bits, slot_bits }
 import /src/processor { Address }
 import ./results { Demand }
 import ./routines { Routine }
-import ./trace { Trace }
+import ./trace { Handoff, Trace }
 import ./worklist { Worklist }
 
 // Why a place is an argument, or may be one. `at` is the address of an instruction.
@@ -24,6 +24,9 @@ pub type Needs {
   // caller's save, and not an argument.
   possible: Mask = 0,
 
+  // What a callee may read by its address, or what's stored through a lost frame pointer.
+  doubtful: Mask = 0,
+
   reasons: List<(Mask, Reason)> = [],
 }
 
@@ -31,7 +34,7 @@ pub fn Needs.places(self) -> Mask { @certain | @possible }
 
 // The places in which a caller's value counts as used.
 pub fn Needs.inputs(self, counts_doubts: Bool) -> Mask {
-  if counts_doubts { @places() } else { @certain }
+  if counts_doubts { @places() | @doubtful } else { @certain }
 }
 
 pub fn settle(routines: [Routine], traces: [Trace], calls: Graph) -> List<Needs> {
@@ -39,8 +42,17 @@ pub fn settle(routines: [Routine], traces: [Trace], calls: Graph) -> List<Needs>
   var needs = traces.map(trace => own_needs(trace))
   var work = Worklist.leaves_first(calls)
   while work.next() is some(id) {
-    before = (needs[id].certain, needs[id].possible)
+    before = copy needs[id]
     for handoff in traces[id].handoffs {
+      theirs = if handoff.is_by_address {
+        needs[handoff.callee].places()
+      } else {
+        needs[handoff.callee].doubtful
+      }
+
+      if theirs & handoff.input != 0 { needs[id].doubtful |= handoff.sources }
+      if handoff.is_by_address { continue }
+
       reason = Reason.passed(handoff.at, routines[handoff.callee].address)
       if needs[handoff.callee].certain & handoff.input != 0 {
         needs[id].add_certain(handoff.sources, reason)
@@ -49,7 +61,7 @@ pub fn settle(routines: [Routine], traces: [Trace], calls: Graph) -> List<Needs>
       }
     }
 
-    if before != (needs[id].certain, needs[id].possible) {
+    if before != needs[id] {
       for caller in callers.successors(id) { work.add(caller) }
     }
   }
@@ -58,7 +70,7 @@ pub fn settle(routines: [Routine], traces: [Trace], calls: Graph) -> List<Needs>
 }
 
 fn own_needs(trace: Trace) -> Needs {
-  var needs = Needs {}
+  var needs = Needs { doubtful: trace.stored_by_lost_pointer }
   for (places, at) in trace.used.firsts { needs.add_certain(places, :used(at)) }
   for (places, at) in trace.reachable.firsts {
     needs.add_possible(places & not_saves(trace) & ~undecided(trace), trace, :reachable(at))
@@ -76,6 +88,8 @@ fn undecided(trace: Trace) -> Mask {
 // The places that may be either saves or arguments. `taken` has those that are arguments.
 pub fn undecided_arguments(
   needs: Needs,
+  all_needs: [Needs],
+  routines: [Routine],
   trace: Trace,
   demand: Demand,
   taken: [Place],
@@ -96,6 +110,15 @@ pub fn undecided_arguments(
   }
 
   var doubts = List<(Mask, Reason)>()
+  for Handoff { at, callee, input, sources, is_by_address } in trace.handoffs {
+    if all_needs[callee].places() & input == 0 { continue }
+    if is_by_address {
+      doubts.push((sources & trace.effect.restored, :reachable(at)))
+    } else if all_needs[callee].doubtful & input != 0 and trace.gaps.is_empty() {
+      doubts.push((sources, :passed(at, routines[callee].address)))
+    }
+  }
+
   if trace.gaps.is_empty() and trace.effect.exit is some(exit) {
     exit.each_written((place, value) => {
       if demand.call_that_uses(place) is none { return }

@@ -59,6 +59,8 @@ pub fn find_signatures(image: [u32], listed: [Address]) -> List<Signature> {
       arguments: taken,
       undecided_arguments: arguments.undecided_arguments(
         needs[id],
+        needs,
+        found,
         trace,
         demands[id],
         taken.map(((place, _)) => place),

@@ -95,8 +95,15 @@ pub type Gap =
   | pointer_read   // of the caller's stack. Only this one doesn't make the effect partial.
   | stray_pointer  // a load that could read any caller's stack, however far up
 
-// At a call, one of the callee's places holds a copy of any of these of the caller's.
-pub data Handoff { at: u32, callee: RoutineId, input: Mask, sources: Mask }
+// At a call, one of the callee's places holds a copy of any of these of the caller's. Or else it
+// holds the address of a word that does, and the callee may load through a pointer.
+pub data Handoff {
+  at: u32,
+  callee: RoutineId,
+  input: Mask,
+  sources: Mask,
+  is_by_address: Bool = false,
+}
 
 // Where sp points before a step, and the slot that a load or a store reaches, if they're known.
 pub data Site { top: i32? = none, slot: i32? = none, may_be_save: Bool = false }
@@ -106,6 +113,7 @@ pub data Trace {
   used: Clues = Clues(),
   reachable: Clues = Clues(),       // on the stack, where a load through a pointer may read it
   stored_blindly: Clues = Clues(),  // through what may be a frame pointer, while sp is unknown
+  stored_by_lost_pointer: Mask = 0,
   copied: Clues = Clues(),
   restored: Clues = Clues(),
   doubted: Clues = Clues(),

@@ -251,6 +251,8 @@ fn Walker.store(edit self, from: Register, base: Register, offset: Int) {
     } else if @state.top() is none {
       @trace.effect.mislaid |= stored.sources() & register_bits
       if base != sp { @trace.stored_blindly.add(stored.sources(), @at) }
+    } else {
+      @trace.stored_by_lost_pointer |= stored.sources()
     }
 
     if base != sp { @leak(stored) }
@@ -349,13 +351,13 @@ fn Walker.call(edit self, id: RoutineId, callee: Effect) -> Bool {
     value = @read(input.in_caller(top) else return)
     if callee.leaked & input.bit() != 0 { @leak(value) }
     @trace.effect.compared |= value.sources()
-    if value.sources() == 0 { return }
-    @trace.handoffs.push(Handoff {
-      at: @at,
-      callee: id,
-      input: input.bit(),
-      sources: value.sources(),
-    })
+    handoff = Handoff { at: @at, callee: id, input: input.bit(), sources: value.sources() }
+    if handoff.sources != 0 { @trace.handoffs.push(handoff) }
+    if callee.has_loaded and value.stack_offset() is some(offset) {
+      sources = @state.get(:slot(offset)).sources()
+      @trace.effect.compared |= sources
+      @trace.handoffs.push(Handoff { ..handoff, sources, is_by_address: true })
+    }
   })
 
   if callee.exit is some(exit) and top is some(offset) { @inherit_exposure(exit, offset) }
