@@ -268,3 +268,15 @@ test "there's no such line unless it's that word's address, and a callee that lo
   )
   expect not report_of(source).contains("  may take   ")
 }
+
+test "a routine only may take a save that a helper stores for it, where a pointer may read it" {
+  expect report_of("""
+    f: addi sp, sp, -1; call g; li r4, 0; pop r4; ret
+    g: st r4, [sp+0]; out sp, 1; ld r1, [r2+0]; ret
+    """)
+    .starts_with("""
+      0x00000 f(r2)
+        takes      r2            passed to 0x00005 at 0x00001
+        may take   r4            passed to 0x00005 at 0x00001
+      """)
+}
