@@ -353,3 +353,25 @@ pub fn routines_that_pass_a_save(edit rng: random.Rng) -> (Text, u8) {
     """
   (source, u8(8 + word))
 }
+
+// Helpers put r4 away for `f`, in its slot or in r6, while a pointer may read it from the stack.
+// `f` restores it if `is_restored`.
+pub fn routines_that_put_a_save_away(edit rng: random.Rng, is_restored: Bool) -> Text {
+  reading = ["out sp, 1; ld r0, [r2+0]", "mov r0, sp; call show", "call show_top"][rng.below(3)]
+  (saving, restoring) = [
+    ("st r4, [sp+0]; {reading}", "ld r4, [sp+0]"),
+    ("push r4; {reading}; pop r0; st r0, [sp+0]; li r0, 0", "ld r4, [sp+0]"),
+    ("call push_it; pop r0; st r0, [sp+0]; li r0, 0", "ld r4, [sp+0]"),
+    ("mov r6, r4; push r6; {reading}; pop r6", "mov r4, r6"),
+  ][rng.below(4)]
+  """
+    top: call f; ret
+    f: addi sp, sp, -1; call {["save", "enter"][rng.below(2)]}; li r4, 1
+    {if is_restored { restoring } else { "" }}; li r6, 0; addi sp, sp, 1; ret
+    enter: jmp save
+    save: {saving}; ret
+    push_it: push r4; {reading}; ret
+    show_top: mov r0, sp
+    show: ld r0, [r0+0]; out r0, 1; ret
+    """
+}

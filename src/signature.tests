@@ -8,8 +8,8 @@ import ./model { Model }
 import ./processor { Opcode }
 import ./random_programs {
   Style, random_routines, random_word, routines_near_edges, routines_that_go_below_sp,
-  routines_that_pass_a_save, routines_that_share_a_save, routines_with_a_list,
-  routines_with_small_frames,
+  routines_that_pass_a_save, routines_that_put_a_save_away, routines_that_share_a_save,
+  routines_with_a_list, routines_with_small_frames,
 }
 import ./whole { find_signatures, list_of }
 
@@ -161,6 +161,18 @@ test "nor is one whose saving and restoring are left to helpers" (seed: u64) {
   is_passed = program.source.contains("call push_and_pass")
   expect saver.undecided_arguments.places
     == if is_passed { Places.of(:register(4)) } else { Places {} }
+}
+
+test "nor is one that helpers put away where a pointer may read it, unless it's never restored" (
+  seed: u64,
+) {
+  var rng = random.new(seed)
+  is_restored = each(true, false)
+  program = analyzed(routines_that_put_a_save_away(edit rng, is_restored))
+  (top, saver, r4) = (program.signatures[0], program.signatures[1], Place.register(4))
+  expect top.takes(r4) != is_restored and saver.takes(r4) != is_restored
+  expect saver.undecided_arguments.places.has(r4) == (is_restored and saver.gaps.is_empty())
+  compare_source(program.source)
 }
 
 test "no warning blames far slots, a lost sp or unknown code in a program that has none" (
