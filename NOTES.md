@@ -1,9 +1,6 @@
 # Notes
 
 ## Open questions
-- **May a doubtful value be dropped, to keep rule 1?** In one case it's kept, so a register that's
-  really only saved is listed as an argument:
-  - A helper stores it in its caller's slot, where a pointer may then read it.
 - **Where does a jump through a register leave sp?** Here it's guessed to be where it was on entry. If
   the routine's other exits pop arguments, they disagree, and sp is unknown in it and in all the
   routines above it. That's 13,249 of the 23,000 in the README's varied image. The alternative is to
@@ -51,7 +48,9 @@
 - A value that's left in another place is an argument even if no caller uses the copy, unless the
   routine also restores it or has a "may take more" warning.
 - A value on the stack that a pointer may read is an argument, with the same two exceptions.
-  If it's left pushed, a caller that restores it doesn't take it either.
+  If it's left pushed, a caller that restores it doesn't take it either. Nor does it if the value is
+  left in its slot or another register, but it then gets a "may take" line, unless there's a "may take
+  more" warning.
 - A restored value gets a "may take" line, citing the call, if its word's exact address is passed in a
   place that the callee takes, and the callee may load through a pointer. It isn't enough that the
   callee only copies that place. If it's a helper that passes the address, the line is left out where

@@ -56,7 +56,7 @@ pub simd fn settle(schedule: Schedule, callers: Callers, summaries: Summaries) -
 type Search { table: PlacesTable<3>, passings: Journal<Passing> }
 
 // The table's columns. A value that only a pointer may read is needed, but isn't certain if it's in
-// a slot or is left pushed, as it may then be a caller's save, and not an argument.
+// a slot or is left in another place, as it may then be a caller's save, and not an argument.
 const needed = 0
 const certainly_needed = 1
 const perhaps_needed = 2
@@ -141,6 +141,7 @@ inline fn Search.visit(edit self, rank: Int, schedule: Schedule, summaries: Summ
 
     needs |= places
     certain |= if is_certain { places } else { places & own.not_callers_saves }
+    doubtful |= places & own.put_away
     @set(rank, needs, certain, doubtful)
   }
 

@@ -52,6 +52,9 @@ pub type Summary {
   // The places whose values, if a pointer may read them, can't be on the stack as a caller's saves.
   pub readonly not_callers_saves: Mask,
 
+  // The registers whose values it leaves in another register or a caller's slot, and not pushed.
+  pub readonly put_away: Mask,
+
   // The places that it passes on and may not need by itself.
   pub readonly handed_off: Mask,
 
@@ -318,8 +321,9 @@ inline fn Batch.add_summary(
   add_reads(edit @notes, effect, trace, reachable, undecided & not_saves)
 
   // A register isn't stored without a purpose, so one that isn't a save is certainly an argument.
-  // But it may be a caller's save if it's left pushed.
-  not_callers_saves = register_bits & ~left_pushed(effect)
+  // But it may be a caller's save if it's left in some other place.
+  (pushed, put_away) = left_elsewhere(effect)
+  not_callers_saves = register_bits & ~(pushed | put_away)
   certain = trace.used.places | (reachable & not_callers_saves)
   var handed_off: Mask = 0
   for handoff in trace.handoffs {
@@ -342,8 +346,9 @@ inline fn Batch.add_summary(
   @summaries.push(Summary {
     certain,
     possible: reachable & ~not_callers_saves,
-    doubtful: trace.stored_by_lost_pointer,
+    doubtful: trace.stored_by_lost_pointer | (reachable & put_away),
     not_callers_saves,
+    put_away,
     handed_off,
     restored: effect.restored,
     not_saves,
@@ -357,16 +362,21 @@ inline fn Batch.add_summary(
   })
 }
 
-// The places whose values may be in the words that a routine leaves pushed.
-inline fn left_pushed(effect: Effect) -> Mask {
-  if not effect.returns { return 0 }
+// The registers whose values may be in the words that a routine leaves pushed, and any others whose
+// values it may leave in another place.
+inline fn left_elsewhere(effect: Effect) -> (Mask, Mask) {
+  if not effect.returns { return (0, 0) }
 
-  var places: Mask = 0
-  for slot in effect.exit.slots {
-    if slot.offset < 0 { places |= slot.value.sources() }
+  var pushed: Mask = 0, others: Mask = 0
+  for number in 0..sp {
+    others |= effect.exit.registers[number].sources() & ~(u64(1) << number)
   }
 
-  places
+  for slot in effect.exit.slots {
+    if slot.offset < 0 { pushed |= slot.value.sources() } else { others |= slot.value.sources() }
+  }
+
+  (pushed & register_bits, others & register_bits & ~pushed)
 }
 
 // Whether the notes are those from `before`, and then some that are true to the walk.

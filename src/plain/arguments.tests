@@ -20,11 +20,12 @@ pub type Reason =
 pub type Needs {
   certain: Mask = 0,
 
-  // Slots that only a pointer may read, and such registers if they're left pushed. Either may be a
-  // caller's save, and not an argument.
+  // Slots that only a pointer may read, and such registers if they're left elsewhere. Either may be
+  // a caller's save, and not an argument.
   possible: Mask = 0,
 
-  // What a callee may read by its address, or what's stored through a lost frame pointer.
+  // What a callee may read by its address, what's stored through a lost frame pointer, and the
+  // possible registers that aren't left pushed.
   doubtful: Mask = 0,
 
   reasons: List<(Mask, Reason)> = [],
@@ -149,13 +150,16 @@ fn Needs.add_certain(edit self, places: Mask, reason: Reason) {
 // A register isn't stored without a purpose, so one that isn't a save is certainly an argument.
 fn Needs.add_possible(edit self, places: Mask, trace: Trace, reason: Reason) {
   if places & ~@places() != 0 { @reasons.push((places & ~@places(), reason)) }
-  var for_caller = slot_bits
+  var pushed: Mask = 0, left: Mask = 0
   if trace.effect.exit is some(exit) {
     exit.each_written((place, value) => {
-      if place is :slot(offset) and offset < 0 { for_caller |= value.sources() }
+      left |= value.sources() & ~place.bit()
+      if place is :slot(offset) and offset < 0 { pushed |= value.sources() }
     })
   }
 
+  for_caller = slot_bits | left
+  @doubtful |= places & register_bits & left & ~pushed
   @certain |= places & ~for_caller
   @possible |= places & for_caller
 }
