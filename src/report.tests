@@ -280,3 +280,39 @@ test "a routine only may take a save that a helper stores for it, where a pointe
         may take   r4            passed to 0x00005 at 0x00001
       """)
 }
+
+test "a jump through a register is guessed to leave sp where the other exits do" {
+  expect report_of("main: push r1; call f; ret; f: beq r1, r2, .out; jr r1; .out: pop r3; ret")
+    == """
+      0x00000 main(r1, r2)
+        takes      r1 r2         passed to 0x00003 at 0x00001
+        unsure     r0-r2 r4-r14  kept, unless 0x00001 overwrites it
+        destroys   r3            set at 0x00001
+        exits      at 0x00002, with sp probably unchanged
+        warning    may overwrite its caller's stack
+        warning    may take more: 0x00001 calls a routine that may take more
+        note       no caller was found, so what it destroys may be a result
+
+      0x00003 f(r1, r2)
+        takes      r1 r2         used at 0x00003
+        unsure     r0-r2 r4-r14  kept, unless 0x00004 overwrites it
+        destroys   r3            set at 0x00005
+        exits      at 0x00004 0x00006, with sp probably 1 word higher
+        warning    may overwrite its caller's stack
+        warning    may take more: 0x00004 jumps to unknown code
+
+      """
+}
+
+test "if they settle nothing, it's guessed to leave sp as it was on entry" {
+  (others, movement) = each(
+    ("halt", "probably unchanged"),
+    ("pop r3; jr r2", "probably unchanged"),
+    ("pop r3; jmp stop", "probably unchanged"),
+    ("call f; ret", "probably unchanged"),
+    ("call f; pop r3; ret", "unknown"),
+    ("pop r3; beq r1, r3, .end; pop r3; .end: ret", "unknown"),
+  )
+  text = report_of("f: beq r1, r2, .out; push r1; jr r1; .out: {others}; stop: halt")
+  expect text.contains("with sp {movement}\n")
+}
