@@ -4,7 +4,7 @@ import /tools/generate/firmware { varied_routines, web_of_calls }
 import ./effect { Effect }
 import ./function_list
 import ./places { Place }
-import ./random_programs { busy_callers, padding, random_word }
+import ./random_programs { busy_callers, padding, random_word, routines_with_jumps }
 import ./routines { find_routines }
 import ./state { State }
 import ./whole { flows_of }
@@ -126,6 +126,12 @@ test "guesses change nothing in routines that make about as many calls as there 
 ) {
   (fewest, most) = each((31, 32), (33, 33), (34, 70))
   expect_guesses_change_nothing(busy_callers(seed, 90, fewest, most), Pace { most: 8, fewest: 1 })
+}
+
+test "guesses change nothing where jumps through registers wait for other exits" (seed: u64) {
+  var rng = random.new(seed)
+  source = routines_with_jumps(seed, List.filled_by(30, _ => rng.below(3)), 1)
+  expect_guesses_change_nothing(source, Pace { most: rng.between(1, 6), fewest: 1 })
 }
 
 // Calls 0 and 32 have the same bit. In `f`, the first is of a routine in its own stretch, and the

@@ -375,3 +375,37 @@ pub fn routines_that_put_a_save_away(edit rng: random.Rng, is_restored: Bool) ->
     show: ld r0, [r0+0]; out r0, 1; ret
     """
 }
+
+// Each routine moves sp by its number in `pops`, and most may jump through a register first. They
+// call each other in cycles, but only calls of later ones can't be skipped. One that doesn't move
+// sp may have no other exit. There are `copies` of them all, which are alike.
+pub fn routines_with_jumps(seed: u64, pops: [Int], copies: Int) -> Text {
+  var source = ""
+  for set in 0..copies {
+    var rng = random.new(seed)
+    for routine, pop in pops {
+      name = "f{set}_{routine}"
+      var steps = List<Text>()
+      for step in 0..rng.between(1, 3) {
+        (callee, skip) = (rng.below(pops.size), ".{name}_{step}")
+        call = "addi sp, sp, {-pops[callee]}; call f{set}_{callee}"
+        steps.push(if callee > routine { call } else { "blt r0, r1, {skip}; {call}; {skip}:" })
+      }
+
+      if rng.below(4) > 0 {
+        steps.insert(rng.between(0, steps.size), "blt r0, r1, .{name}; jr r2; .{name}:")
+      }
+
+      has_return = pop != 0 or rng.below(2) == 0
+      ending = if has_return {
+        "addi sp, sp, {pop}; ret"
+      } else {
+        ["jr r2", "blt r0, r1, stop; jr r2"][rng.below(2)]
+      }
+
+      source.add("{name}: {steps.join("; ")}; {ending}\n")
+    }
+  }
+
+  source + "stop: halt"
+}

@@ -9,7 +9,7 @@ import ./processor { Opcode }
 import ./random_programs {
   Style, random_routines, random_word, routines_near_edges, routines_that_go_below_sp,
   routines_that_pass_a_save, routines_that_put_a_save_away, routines_that_share_a_save,
-  routines_with_a_list, routines_with_small_frames,
+  routines_with_a_list, routines_with_jumps, routines_with_small_frames,
 }
 import ./whole { find_signatures, list_of }
 
@@ -184,6 +184,22 @@ test "no warning blames far slots, a lost sp or unknown code in a program that h
       expect gap is not :far_slot | :lost_stack | :unknown_call | :unknown_jump
     }
   }
+}
+
+test "no jump through a register loses sp, whatever the order in which exits are found" (
+  seed: u64,
+) {
+  var rng = random.new(seed)
+  pops = List.filled_by(rng.between(1, 6), _ => [0, 0, 1, 3, -1, 47][rng.below(6)])
+  copies = each(1, 8)  // Eight are enough to share their walks.
+  program = analyzed(routines_with_jumps(seed, pops, copies))
+  for id in 0..copies * pops.size {
+    pop = i32(pops[id % pops.size])
+    change = program.signatures[id].exit?.stack_change
+    expect change == :exactly(pop) or change == :probably(pop)
+  }
+
+  compare_source(program.source)
 }
 
 // All that the sloppy programs change, and more.
