@@ -1,10 +1,11 @@
 # Notes
 
 ## Open questions
-- **Where does a jump through a register leave sp?** Here it's guessed to be where it was on entry. If
-  the routine's other exits pop arguments, they disagree, and sp is unknown in it and in all the
-  routines above it. That's 13,249 of the 23,000 in the README's varied image. The alternative is to
-  go by the other exits.
+- **Should a jump that's a routine's only exit take its guess about sp from elsewhere?** Here it's
+  guessed to leave sp as on entry. In the README's varied image, four routines that pop their arguments
+  guard the jump with a `blt` of a register with itself, so their `ret` is never reached. They alone
+  leave 13,227 of the 23,000 with sp unknown. If those branches can be taken, none is. The alternatives
+  are to go by a `ret` that can't be reached, or by what the callers expect.
 
 ## Rules that must always hold
 1. A register that is only saved and restored is never reported as an argument.
@@ -41,6 +42,10 @@
   lines for what it preserves or destroys.
 - Unknown code is a call or a jump through a register, or to an address outside the image. Nothing is
   called preserved on a path through it, in that routine or any caller. Jump tables aren't followed.
+- A jump through a register is guessed to leave sp where the routine's other exits do, and the
+  signature says "probably". If there are none, or they disagree, sp is guessed to be as on entry. So
+  it is if they're reached only through calls that return by such jumps, in a cycle in which no routine
+  has another way out.
 - `xor` or `sub` of a register with itself doesn't read it, and `or` or `and` is a move. Any other
   arithmetic uses its operands even if nothing uses its answer, and is never taken to undo itself,
   except on stack addresses.

@@ -95,6 +95,12 @@ type Settler {
   guesses: Guesses,
   walker: Walker<0> = Walker(),
   callees: CalleeEffects = CalleeEffects(),
+
+  // An effect can't take back a guess about a jump through a register. So a routine's walks are put
+  // aside until one reaches another exit, or until it's released because nothing else in its group
+  // is due.
+  waiting: List<u32> = [],
+  released: Set<u32> = Set(),
 }
 
 // What a visit to a routine with a common body comes to.
@@ -114,7 +120,30 @@ simd fn Settler.run(edit self, schedule: Schedule) {
         (caller, is_affected) => work.add_if(is_affected, caller),
       )
     }
+
+    if not @waiting.is_empty() and work.first_due(work.first, work.end) is none {
+      @release(edit work)
+    }
   })
+}
+
+// Starts a new sweep of the group, in which no routine that has waited does so again.
+fn Settler.release(edit self, edit work: Worklist<2>) {
+  work.enter_group(work.first, work.end)
+  while @waiting.pop() is some(rank) {
+    @released.add(rank)
+    work.add(rank)
+  }
+}
+
+// Returns whether the latest walk, which was of this routine, is put aside.
+inline fn Settler.try_to_wait(edit self, rank: Int) -> Bool {
+  if not @walker.has_guessed_early(@progress.code_of(rank)) or @released.has(u32(rank)) {
+    return false
+  }
+
+  @waiting.push(u32(rank))
+  true
 }
 
 // Both kinds of visit return whether the routine's effect grew in a way that its callers may see.
@@ -132,6 +161,8 @@ inline fn Settler.visit_own(edit self, rank: Int, work: Worklist<2>) -> Bool {
   if work.peek() is some(next) { @progress.prefetch(next, work.peek_after(next) else next) }
   @walk(rank)
   @progress.calls_reached[rank] = @walker.calls_reached
+  if @try_to_wait(rank) { return false }
+
   growth = @progress.table.join(number, @walker.effect)
   if growth != :no_growth {
     @guesses.note_growth(rank, @guesses.foresaw(rank, @progress.table.all[number]))
@@ -163,13 +194,15 @@ inline fn Settler.visit_shared(edit self, rank: Int) -> Bool {
 simd fn Settler.work_out(edit self, rank: Int, key: Key) -> Outcome {
   @walk(rank)
   var number = @progress.numbers[rank], joined = copy @progress.table.all[number]
-  if joined.join(@walker.effect) {
+  if not @try_to_wait(rank) and joined.join(@walker.effect) {
     number = @shared.get_or_insert_by(joined, () => @progress.table.add(joined))
   }
 
-  // The number of an effect that may be edited doesn't say what it is.
+  // The number of an effect that may be edited doesn't say what it is, and no key says who may
+  // wait.
   outcome = Outcome { number, calls_reached: @walker.calls_reached }
-  if @progress.callees_of(rank).all(callee => @progress.is_shared(callee)) {
+  if @progress.callees_of(rank).all(callee => @progress.is_shared(callee))
+      and not @walker.has_guessed_early(@progress.code_of(rank)) {
     @memo.put(key, outcome)
   }
 

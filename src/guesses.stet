@@ -174,6 +174,8 @@ inline fn Guesser.guess(edit self, rank: Int, progress: Progress) -> Guess? {
   }
 
   @walker.walk(routine, @callees)
+  if @walker.has_guessed_early(routine) { return none }
+
   number = @grown_count
   if number == @table.all.size { _ = @table.add(Effect()) }
   @table.set(number, progress.table, progress.number_of(rank))

@@ -3,7 +3,7 @@ import graph { Graph }
 import parallel
 import ./address_set { AddressSet, Numbering }
 import ./code { Block, Code, Kind, Op, Position, no_block, position_of }
-import ./flow { FlowMap, is_straight }
+import ./flow { FlowMap, can_return, is_straight }
 import ./memo
 import ./processor { Address, Image, Instruction, Register, address_after, decode, sp }
 
@@ -273,7 +273,7 @@ inline fn Translator.add_blocks(edit self) {
     Departure { from, to } = copy @departures[index]
     first = @begin_block()
     @add_call(from, to)
-    @add(from, Op { kind: :leave })
+    if can_return(@image, @flows.returning, to) { @add(from, Op { kind: :leave }) }
     @end_block(first, [no_block, no_block])
   }
 

@@ -22,9 +22,7 @@ import ./rules {
   follows_op, input, is_end, is_step, loaded, restored_by, sum, used_by,
 }
 import ./schedule { call_bit }
-import ./state {
-  Exposure, Slot, State, entry_registers, listed, never_set, not_exposed, whole_stack,
-}
+import ./state { Exposure, Slot, State, listed, never_set, not_exposed, whole_stack }
 import ./trace { Gap, Handoff, Trace }
 import ./value { Value, computed, computed_bit, doubt_bit, stack_address }
 import ./worklist { Worklist }
@@ -38,6 +36,12 @@ pub type Walker<traced> {
 
   // Has the `call_bit` of each call that was reached.
   pub readonly calls_reached: u32 = 0,
+
+  // Where a jump through a register is guessed to leave sp, whether one was reached, and what the
+  // other exits that were reached leave in sp.
+  top_after_jump: i32 = 0,
+  has_jumped: Bool = false,
+  sp_at_other_exits: Value? = none,
 
   entries: Entries<traced> = Entries(),
   due: Worklist<1> = Worklist(),
@@ -60,7 +64,26 @@ pub type Walker<traced> {
 
 pub fn Walker.new<traced>() -> Walker<traced> { Walker {} }
 
-pub simd fn Walker.walk(edit self, routine: Code, callees: CalleeEffects) {
+// A jump through a register is guessed to leave sp where the other exits do, or else as it was on
+// entry. A path ends at such a jump, so the guess changes nothing about those exits.
+pub inline fn Walker.walk(edit self, routine: Code, callees: CalleeEffects) {
+  claim @has_settled(routine, callees.effects)
+
+  @top_after_jump = 0
+  @follow_paths(routine, callees)
+  if @has_jumped and @sp_at_other_exits?.stack_offset() is some(top) and top != 0 {
+    @top_after_jump = top
+    @follow_paths(routine, callees)
+  }
+}
+
+// Whether the latest walk, which was of this routine, had to guess about a jump before it could
+// reach any of the other exits.
+pub inline fn Walker.has_guessed_early(self, routine: Code) -> Bool {
+  @has_jumped and @sp_at_other_exits is none and routine.ops.any(op => op.kind == :leave)
+}
+
+simd fn Walker.follow_paths(edit self, routine: Code, callees: CalleeEffects) {
   // The walk doesn't stop until every path has been followed.
   claim @has_settled(routine, callees.effects)
 
@@ -105,7 +128,7 @@ inline fn Walker.begin(edit self, routine: Code, callees: CalleeEffects) {
   claim @is_settling(routine, callees.effects, none) and @is_at(routine.entry_block)
 
   @effect.reset()
-  @calls_reached = 0
+  (@calls_reached, @has_jumped, @sp_at_other_exits) = (0, false, none)
   if traced == 1 { @trace.reset(routine.ops.size) }
   @frame.reset()
   @entries.reset(routine.blocks.size)
@@ -231,6 +254,8 @@ inline fn Walker.run_op(edit self, op: Op, callees: CalleeEffects) -> Bool {
       return @call(op.number(), callees)
     }
     :leave => {
+      top = @frame.state.registers[sp]
+      @sp_at_other_exits = top.join(@sp_at_other_exits else top)
       @leave()
       return false
     }
@@ -449,7 +474,8 @@ simd fn Walker.jump_to_unknown(edit self) {
 
   simd512.enable()
   @add_gap(:unknown_jump)
-  @put_stack(entry_registers[sp])
+  @has_jumped = true
+  @write_stack(stack_address(@top_after_jump))
   @run_unknown_code()
   @leave()
 }

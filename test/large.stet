@@ -17,6 +17,17 @@ fn one_long_routine() -> Text {
   source + "blt r0, r6, .out; jmp .top; .out: pop r4; ret"
 }
 
+// A jump table's bounds check may compare a register with itself, and then the jump is the only
+// exit. Here no `blt` does so.
+fn varied_routines_that_reach_their_returns() -> Text {
+  var source = varied_routines(1, 23_000)
+  for n in 0..15 {
+    source = source.replace("blt r{n}, r{n},", "blt r{n}, r{(n + 1) % 15},")
+  }
+
+  source
+}
+
 fn check(name: Str, source: Str, count: Int, lines: [Str]) {
   assembled = assemble(source)
   io.save("rom", assembled.image_bytes())
@@ -47,5 +58,6 @@ fn main() {
   check("a chain of calls", web_of_calls(1, routine_count, false), routine_count, web)
   check("a web of calls", web_of_calls(1, routine_count, true), routine_count, web)
   check("varied routines", varied_routines(1, 23_000), 23_000, ["  exits      at "])
+  check("avoidable jumps", varied_routines_that_reach_their_returns(), 0, ["sp unknown"])
   check("one long routine", one_long_routine(), 1, ["f(r0, r1, r2, r3, r6)\n", "preserves  r4  "])
 }

@@ -9,15 +9,29 @@ import ./worklist { Worklist }
 pub data Settled { effects: List<Effect>, traces: List<Trace> }
 
 // Every routine starts as one that does nothing and never returns. Whenever a walk adds to an
-// effect, the routine's callers are walked again.
+// effect, the routine's callers are walked again. A walk that reaches a jump through a register,
+// but none of the routine's other exits, doesn't count until its group has once had nothing else to
+// do.
 pub fn settle(routines: [Routine], calls: Graph) -> Settled {
   callers = calls.reversed()
   var effects = List.filled(routines.size, Effect {}), traces = List.filled(routines.size, Trace {})
   var work = Worklist.leaves_first(calls)
+  var waiting = List<Int>(), released = Set<Int>()
   while work.next() is some(id) {
     traces[id] = walk(routines[id], effects)
-    if effects[id].join(traces[id].effect) {
+    has_only_jumped = traces[id].effect.exit is not none and traces[id].other_exit_tops.is_empty()
+    if has_only_jumped
+        and routines[id].steps.any(step => step.action == :leave)
+        and not released.has(id) {
+      waiting.push(id)
+    } else if effects[id].join(traces[id].effect) {
       for caller in callers.successors(id) { work.add(caller) }
+    }
+
+    if not waiting.is_empty() and work.is_group_finished() {
+      released.extend(waiting)
+      for other in replace(edit waiting, []) { work.add(other) }
+      work.restart_sweep()
     }
   }
 

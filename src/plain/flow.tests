@@ -77,6 +77,8 @@ fn Flow.each_target(self, visit: fn(Address)) {
   }
 }
 
+pub fn FlowMap.returns_from(self, at: Address) -> Bool { can_return(@returning, at) }
+
 pub fn FlowMap.is_branch(self, at: Address) -> Bool { @flows[at] is :branches(_, _) }
 
 // Visits the addresses that can run after the one at `at`, without going into a call. What follows

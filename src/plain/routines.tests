@@ -95,8 +95,9 @@ fn Code.routine(self, start: Address, edit marks: [Mark]) -> Routine {
 
   for departure in departures {
     first = u32(steps.size)
-    for action in [@call_of(departure.to), :leave] {
-      steps.push(Step { at: u32(departure.from), action })
+    steps.push(Step { at: u32(departure.from), action: @call_of(departure.to) })
+    if @flows.returns_from(departure.to) {
+      steps.push(Step { at: u32(departure.from), action: :leave })
     }
 
     blocks.push(Block { first, end: u32(steps.size) })

@@ -128,6 +128,7 @@ pub data Trace {
   gaps: List<(Gap, u32)> = [],
 
   returns: List<u32> = [],
+  other_exit_tops: List<Int?> = [],  // where sp points at those that aren't jumps through registers
   first_invalid: u32? = none,
 }
 

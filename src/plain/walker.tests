@@ -7,8 +7,20 @@ import ./trace { Effect, Handoff, Site, Trace }
 import ./value { Value, computed, computed_bit, doubt_bit }
 import ./worklist { Worklist }
 
+// A jump through a register is guessed to leave sp where all the other exits do, or else unchanged.
 pub fn walk(routine: Routine, effects: [Effect]) -> Trace {
+  trace = walk_with_guess(routine, effects, 0)
+  tops = trace.other_exit_tops
+  if tops.first() is some(some(top)) and top != 0 and tops.all(other => other == top) {
+    return walk_with_guess(routine, effects, top)
+  }
+
+  trace
+}
+
+fn walk_with_guess(routine: Routine, effects: [Effect], top_after_jump: Int) -> Trace {
   var walker = Walker {
+    top_after_jump,
     state: entry_state,
     trace: Trace { sites: List.filled(routine.steps.size, Site {}) },
     at: u32(routine.address),
@@ -40,6 +52,7 @@ pub fn walk(routine: Routine, effects: [Effect]) -> Trace {
 type Walker {
   state: State,
   trace: Trace,
+  top_after_jump: Int,
 
   // The step that's being followed, and its instruction's address.
   step: Int = 0,
@@ -67,7 +80,10 @@ fn Walker.run_block(edit self, routine: Routine, block: Int, effects: [Effect]) 
         @run_unknown_code()
       }
       :jump_to_unknown => @jump_to_unknown()
-      :leave => @leave()
+      :leave => {
+        @trace.other_exit_tops.push(@state.top())
+        @leave()
+      }
       :invalid => @trace.first_invalid = @trace.first_invalid else @at
     }
 
@@ -322,7 +338,7 @@ fn Walker.run_unknown_code(edit self) {
 // The code that isn't seen is guessed to pop the frame, and return.
 fn Walker.jump_to_unknown(edit self) {
   @trace.add_gap(:unknown_jump, @at)
-  @write(:register(sp), entry_state.registers[sp])
+  @write(:register(sp), Value { ..entry_state.registers[sp], offset: i32(@top_after_jump) })
   @run_unknown_code()
   @leave()
 }

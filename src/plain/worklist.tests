@@ -57,6 +57,12 @@ pub fn Worklist.add(edit self, item: Int) {
   @due.add(@rank[item])
 }
 
+pub fn Worklist.is_group_finished(self) -> Bool {
+  @due.first_from(@start) is not some(position) or position >= @group_end[@start]
+}
+
+pub fn Worklist.restart_sweep(edit self) { @cursor = @start }
+
 pub fn Worklist.next(edit self) -> Int? {
   position = match @due.first_from(@cursor) {
     some(ahead) if ahead < @group_end[@start] => ahead

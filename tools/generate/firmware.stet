@@ -4,8 +4,8 @@ import random
 // Each routine has its own convention, saves and frame. Most call their neighbors, and a few call
 // routines anywhere, so that thousands end up in one cycle. 23,000 of them nearly fill the ROM.
 pub fn varied_routines(seed: u64, count: Int) -> Text {
-  // A routine that pops its arguments and has a jump table leaves sp unknown, in all its callers
-  // too. That's quite another load, so only odd seeds have it.
+  // A routine that pops its arguments and can't avoid its jump table leaves sp unknown, in all its
+  // callers too. That's quite another load, so only odd seeds have it.
   var rng = random.new(seed)
   conventions = List.filled_by(count, _ => random_convention(edit rng, may_pop: seed % 2 == 1))
 
