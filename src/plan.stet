@@ -12,6 +12,7 @@ import ./trace { Site, Trace }
 pub type Step =
   | blocks(count: u32)
   | transfer(Transfer)
+  | perhaps_use(places: u64)  // where a pointer may read them, or by a store that may be a save
   | call(Call)
   | leave
 
@@ -35,17 +36,10 @@ pub type Step =
 // What a run of instructions does to a PlaceSet's mask. A copy is a use only if it's live, so the
 // bit `from` becomes live if the bit `to` was. Nothing asks whether sp is live, so its bit stands
 // for no copy.
-pub data Transfer {
-  kept: u64 = u64.max_value(),
-  used: u64 = 0,
-  perhaps_used: u64 = 0,  // where a pointer may read it, or by a store that may be a save
-  to: u8 = sp,
-  from: u8 = sp,
-}
+pub data Transfer { kept: u64 = u64.max_value(), used: u64 = 0, to: u8 = sp, from: u8 = sp }
 
-pub inline fn Transfer.apply(self, live: u64, counts_doubts: Bool) -> u64 {
-  used = if counts_doubts { @used | @perhaps_used } else { @used }
-  (live & @kept) | used | (((live >> Int(@to)) & 1) << Int(@from))
+pub inline fn Transfer.apply(self, live: u64) -> u64 {
+  (live & @kept) | @used | (((live >> Int(@to)) & 1) << Int(@from))
 }
 
 // `kept` and `altered` are as in the callee's Outline.
@@ -62,6 +56,7 @@ const no_edge = u32.max_value()
 pub type Planner {
   pub steps: List<Step> = [],
   pending: Transfer = Transfer {},
+  perhaps_used: u64 = 0,  // by the same instructions
 
   // Whether a slot that has no bit can be both live and below sp.
   has_far_stack: Bool = false,
@@ -83,17 +78,15 @@ inline fn Planner.add(edit self, step: Step) {
 }
 
 inline fn Planner.flush(edit self) {
-  if @pending.kept != u64.max_value() or @pending.used | @pending.perhaps_used != 0 {
-    @steps.push(:transfer(@pending))
-  }
-
-  @pending = Transfer {}
+  if @pending.kept != u64.max_value() or @pending.used != 0 { @steps.push(:transfer(@pending)) }
+  if @perhaps_used != 0 { @steps.push(:perhaps_use(@perhaps_used)) }
+  (@pending, @perhaps_used) = (Transfer {}, 0)
 }
 
 // Ends a block that no other leads to. What's live before its first call is of no interest.
 fn Planner.stop(edit self) {
-  @pending = Transfer {}
-  while @steps.last() is some(:transfer(_)) { @steps.pop() }
+  (@pending, @perhaps_used) = (Transfer {}, 0)
+  while @steps.last() is some(:transfer(_) | :perhaps_use(_)) { @steps.pop() }
   @steps.push(:stop)
 }
 
@@ -104,7 +97,7 @@ inline fn Planner.set(edit self, register: Register) { @overwrite(u64(1) << Int(
 inline fn Planner.overwrite(edit self, bits: u64) {
   @pending.kept &= ~bits
   @pending.used &= ~bits
-  @pending.perhaps_used &= ~bits
+  @perhaps_used &= ~bits
   @pending.from = if (bits >> Int(@pending.from)) & 1 != 0 { sp } else { @pending.from }
 }
 
@@ -121,8 +114,8 @@ inline fn Planner.copy_bit(edit self, to: u8, from: u8) {
     @pending.from = from
   }
 
-  if @pending.perhaps_used & to_bit != 0 {
-    @pending.perhaps_used = (@pending.perhaps_used & ~to_bit) | (u64(1) << Int(from))
+  if @perhaps_used & to_bit != 0 {
+    @perhaps_used = (@perhaps_used & ~to_bit) | (u64(1) << Int(from))
   }
 }
 
@@ -142,7 +135,7 @@ inline fn Planner.load(edit self, to: Register, base: Register, slot: i32?) {
 
 inline fn Planner.store(edit self, from: Register, base: Register, site: Site) {
   match site.slot {
-    none if site.may_be_save => @pending.perhaps_used |= u64(1) << Int(from)
+    none if site.may_be_save => @perhaps_used |= u64(1) << Int(from)
     none => @use(from)
     some(offset) => if near_bit(offset) is some(bit) {
       @copy_bit(bit, from)
@@ -257,7 +250,7 @@ inline fn Planner.add_op(edit self, op: Op, index: Int, trace: Trace, callees: C
   }
 
   if site.cells_read != 0 or site.has_far_reads { @floor = no_floor }
-  @pending.perhaps_used |= u64(site.cells_read) << 16
+  @perhaps_used |= u64(site.cells_read) << 16
   if site.has_far_reads {
     for offset in trace.far_reads[index] { @add(:read_far(offset)) }
   }

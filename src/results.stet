@@ -110,7 +110,8 @@ inline fn Search.visit(edit self, id: Int, steps: [Step], callees: [u32], edit w
     loop {
       next += 1
       match steps[next - 1] {
-        :transfer(transfer) => @live.mask = transfer.apply(@live.mask, @counts_doubts)
+        :transfer(transfer) => @live.mask = transfer.apply(@live.mask)
+        :perhaps_use(places) => if @counts_doubts { @live.mask |= places }
         :call(call) => @call_back(call, callees[call.index], edit work)
         :register_output(register, sources) => @outputs.sources |= if (@live.mask >> Int(register))
               & 1
