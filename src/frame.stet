@@ -442,6 +442,7 @@ inline fn list_cells<traced>(
 // Leaves the state listing all the slots from `top` up that aren't original, and no others.
 pub inline fn Frame.list_changed_slots(edit self, top: i32) {
   claim @state.has_only_new_slots(old @state)
+  claim every offset: i32 { offset >= top or listed(@state.slots, offset) is none }
   claim if (old self).lists_no_cells() {
     every offset: i32 {
       offset < top or @state.value_at(offset).covers((old self).value_at(offset))

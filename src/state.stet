@@ -160,6 +160,8 @@ pub inline fn State.keep_changed_slots(edit self, top: i32) {
     offset < top or @value_at(offset).covers((old self).value_at(offset))
   }
 
+  claim every offset: i32 { offset >= top or listed(@slots, offset) is none }
+
   if @slots.is_empty() { return }
   @slots.retain(slot => slot.offset >= top and not slot.value.is_original(:slot(slot.offset)))
 }

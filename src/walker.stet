@@ -454,6 +454,7 @@ inline fn Walker.add_constant(edit self, to: Register, from: Register, amount: i
 inline fn Walker.run_unknown_code(edit self) {
   claim @frame.keeps_slots_of(old @frame) and @frame.knows_no_slot() and @has_noted(old self, 0, 0)
   claim @frame.state.exposed == whole_stack and @frame.state.has_stored
+  claim @frame.state.doubts_caller
   claim every number in 0..16 {
     @frame.state.registers[number] == (old @frame.state.registers)[number].doubted()
   }
@@ -485,6 +486,13 @@ simd fn Walker.leave(edit self) {
   proved require @frame.lists_no_cells() and @frame.state.has_sp_or_unknown()
   claim allows_for_return(@effect, old @frame) and @effect.keeps_exit_of(old @effect)
   claim @has_noted(old self, 0, 0)
+
+  // A doubt about the caller's stack goes for the slots that are popped too.
+  claim if old @frame.state.doubts_caller {
+    every offset: i32 {
+      offset >= ((old @frame.state).top() else 0) or @effect.exit.value_at(offset).is_unknown()
+    }
+  }
 
   simd512.enable()
   @frame.list_changed_slots(@frame.state.top() else 0)
