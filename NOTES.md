@@ -1,21 +1,27 @@
 # Notes
 
 ## Open questions
-- **Should a jump that's a routine's only exit take its guess about sp from elsewhere?** Here it's
-  guessed to leave sp as on entry. In the README's varied image, four routines that pop their arguments
+- **Where does a jump through a register leave sp, if it's the routine's only exit?** Here it's
+  guessed to be as on entry. In the README's varied image, four routines that pop their arguments
   guard the jump with a `blt` of a register with itself, so their `ret` is never reached. They alone
-  leave 13,227 of the 23,000 with sp unknown. If those branches can be taken, none is. The alternatives
-  are to go by a `ret` that can't be reached, or by what the callers expect.
+  leave 13,227 of the 23,000 with sp unknown, and if those branches can be taken, none is. The
+  alternatives are to go by a `ret` that can't be reached, or by what the callers expect.
+- **Should a caller repeat a callee's "may take" line?** Here it doesn't. So a wrapper that only calls
+  `show: push r1; mov r0, sp; call print; pop r1; ret` says nothing of r1, though `show` does. The
+  alternative puts the line in every routine above, up to one that sets r1.
+- **Should there be a warning when sp comes back down over a word?** Here there's none, since every
+  new frame does that. So `push r1; addi sp, sp, 1; addi sp, sp, -1; pop r2` loses r1 silently, as
+  does passing a callee the address of a word that's been popped. README.md gives this as a limit.
 
 ## Rules that must always hold
-1. A register that is only saved and restored is never reported as an argument.
+1. A register that is only saved and restored is never in a heading's arguments.
 2. A register is called preserved only if every returning path gives back its original value,
    whether or not an interrupt comes.
 3. The signatures don't depend on the order in which functions are listed.
-4. If a routine needs a value from me, its signature lists it, or warns that it may take more. The
-   one exception is a callee's "may take" line, which isn't repeated in its callers.
+4. If a routine needs a value from me, its signature lists it or warns me, within the limits that
+   README.md gives.
 5. A changed value is called a result exactly when some caller goes on to use it, in code that can
-   be followed.
+   be followed. A read that may happen, such as one through a pointer, counts as a use.
 6. A damaged image still gets a signature for every function that I listed. But a dump that ends
    inside a word, or before a listed address, is refused.
 
@@ -43,9 +49,8 @@
 - Unknown code is a call or a jump through a register, or to an address outside the image. Nothing is
   called preserved on a path through it, in that routine or any caller. Jump tables aren't followed.
 - A jump through a register is guessed to leave sp where the routine's other exits do, and the
-  signature says "probably". If there are none, or they disagree, sp is guessed to be as on entry. So
-  it is if they're reached only through calls that return by such jumps, in a cycle in which no routine
-  has another way out.
+  signature says "probably". If there are none, or they disagree, sp is guessed to be as on entry.
+  That's also the guess in a cycle of calls where no other exit can be reached until it's made.
 - `xor` or `sub` of a register with itself doesn't read it, and `or` or `and` is a move. Any other
   arithmetic uses its operands even if nothing uses its answer, and is never taken to undo itself,
   except on stack addresses.
@@ -64,7 +69,8 @@
   gives a "may take more" warning for the rest. That warning isn't one of the exceptions above. A
   caller that pushes those words lists them all, and has no warning.
 - Any use of a stack address that can't be followed is taken to make a pointer. A branch that compares
-  one makes none, even in a callee that it's passed to.
+  one makes none, even in a callee that it's passed to. But if that callee loads through any pointer,
+  as to fetch its limit, a save at that address still gets its "may take" line.
 - A word below sp may survive or not, so nothing is known of it. A load or a store at a known address
   there gets a "may take more" warning, and what's loaded may be a pointer to any of the stack.
 - While sp is unknown, a store through sp isn't a use. Nor is one through a computed address, which

@@ -30,22 +30,36 @@ Here is one of the signatures for [example/scanner.asm](example/scanner.asm):
 | Line | Meaning |
 |-|-|
 | takes | The value on entry is used, passed to a routine that uses it, or left in another place |
-| may take | It could be a save or an argument, since it's stored on a path that never returns, or while sp is unknown |
+| may take | It could be a save or an argument, as when its word's address is passed to a callee, or it's stored while sp is unknown |
 | returns | It may be changed, and some caller uses it afterward |
 | preserves | Every returning path gives back its original value |
 | unsure | It would be preserved, but a pointer into the frame or unknown code could overwrite it |
 | destroys | It may be changed, and no caller uses it |
 | exits | Where the routine returns, and how far it has moved sp |
-| warning | Something couldn't be followed, such as a call through a register |
+| warning | Something couldn't be followed, such as a call through a register or a word below sp |
 
 Slots are counted in words from where sp pointed on entry, so `[sp+0]` is the last word that the
-caller pushed, and `[sp-1]` is one that the routine pushes. [NOTES.md](NOTES.md) has the finer rules,
-what's assumed about pointers, and the cases in which a signature is known to be wrong.
+caller pushed, and `[sp-1]` is one that the routine pushes. [NOTES.md](NOTES.md) has the finer rules.
 
 To try firmware of your own, assemble it into an image and a list:
 
     stet build tools/assemble/main.stet -o tmp/assemble
     tmp/assemble example/scanner.asm tmp/mine.rom tmp/mine.txt
+
+## Limits
+If a routine needs a value from you, its signature lists it or warns you, except in these cases.
+
+- **A save that's read through a pointer** gets a "may take" line only if its word's exact address is
+  passed in a place that a callee takes, and that callee may load through a pointer. A frame pointer
+  that no callee takes causes no line, and the saves above the word that's passed get none.
+- **A callee's "may take" line** isn't repeated in its callers, so read the callees' signatures too.
+- **Pointers are assumed to keep their distance.** One that a routine is given, or loads from memory,
+  doesn't point at stack words that it or its callees reach through sp. One that's made from sp stays
+  in its maker's frame, or in the caller's where it began. So if a wrapper of printf pushes one word
+  for a callee that reads on past it, the words that the wrapper's caller pushed are missed.
+- **A word that falls below sp is forgotten.** A load or a store at a known address there gets a
+  warning. There's none if sp first comes back down over the word, or if only a callee's pointer
+  reaches it. An interrupt could break such code.
 
 ## How it works
 For each register and slot, a 64-bit mask says which entry values it may be a copy of. Paths meet by
@@ -56,6 +70,9 @@ a bitwise or. Three passes over the call graph each run until nothing changes:
 | src/effects.stet, with src/walker.stet | callees first | what each routine leaves in each place |
 | src/arguments.stet | callees first | which entry values are really used, and not just saved |
 | src/results.stet | callers first | which of the values left behind are used |
+
+The last runs twice, side by side. A doubtful read is enough to make a result, but only a certain one
+makes an argument of the register that a save's copy came from.
 
 Before them, src/routines.stet translates each routine into four-byte operations, and routines that
 differ only in their addresses share one copy. The supporting addresses depend on the order in which
@@ -71,8 +88,8 @@ tools/generate makes two kinds of image that nearly fill the ROM:
 
 | Kind | Routines | Time on 4 cores | Memory |
 |-|-|-|-|
-| varied | 23,000, each with its own convention | 0.18 s | 55 MB |
-| web | 80,000 short ones that all call each other | 0.13 s | 25 MB |
+| varied | 23,000, each with its own convention | 0.16 s | 55 MB |
+| web | 80,000 short ones that all call each other | 0.12 s | 30 MB |
 
 The web's routines are alike. If each uses registers at random, it takes about 1 s and 260 MB.
 
@@ -89,13 +106,16 @@ parsed list on, and that no write is left out of that sum are only tested.
 **A register that's only saved and restored isn't an argument.** Only these parts of that are proved.
 - No move, push, pop, or load or store at a known stack address counts as a use of the value that it
   copies, unless that goes into sp. Nor, while sp is unknown, does a store through sp or a computed
-  address. A move, load or pop that gives a register its own value back is always noted as a restore.
-- A place that's restored, and that the routine doesn't use, is never one that it "may take". It's
-  an argument only if a caller uses a copy of it, or the pass over arguments finds that it's needed.
-  A step of that pass finds so only if it's passed in a place that a callee certainly needs.
+  address, nor ever one through a register that's marked as a mislaid frame pointer. A move, load or
+  pop that gives a register its own value back is always noted as a restore.
+- A place that's restored, and that the routine doesn't use, is an argument only if a caller certainly
+  uses a copy of it, or the pass over arguments finds that it's needed. A step of that pass finds so
+  only if the value itself, and not its address, is passed in a place that a callee certainly needs.
+- Such a place is one that the routine "may take" only if a caller may use a copy of it, or that pass
+  marks it as doubtful.
 - Only tested: restores that a callee makes for its caller, saves that are never seen to be restored,
-  what each call is handed, which of a callee's needs are certain, which copies callers use, and how
-  that pass starts and is read out.
+  which frame pointers are marked, what each call is handed, which of a callee's needs are certain or
+  doubtful, which copies callers use and how certainly, and how that pass starts and is read out.
 
 **A place is called preserved only if every returning path gives back its value.** This is proved a
 link at a time, for registers and stack slots alike, in terms of src/rules.stet and src/paths.stet.
@@ -113,11 +133,11 @@ link at a time, for registers and stack slots alike, in terms of src/rules.stet 
   it was given.
 - Only tested: that the rules are true of the processor, and that these links add up to a fact about
   whole runs. So are turning instructions into operations and blocks, which stack addresses get out
-  as pointers, code that reaches past the 46 named slots, finding a routine's own body and summary by
-  its number, and putting a signature's lines into words.
+  as pointers, where a jump through a register leaves sp, code that reaches past the 46 named slots,
+  finding a routine's own body and summary by its number, and putting a signature's lines into words.
 
 Claims that only rule things out would also hold of a program that found no arguments and preserved
-nothing. That it does find them is only tested.
+nothing. That it does find them, or else warns, is only tested.
 
 **Smaller things.** No two places share a bit of a mask. A worklist isn't finished while anything in
 its group is due. Decoding never panics, and an image is accepted exactly if it's whole words that
@@ -132,13 +152,16 @@ short. It's proved that passing this check means that.
 ## What's only tested
 - An emulator runs random programs, with recursion, pointers and damaged stacks, as well as nonsense
   and each instruction by itself. No run may lose a value that's called preserved, or use an unlisted
-  one in a routine that has no "may take more" warning. It overwrites what's below sp after every
-  instruction. What a pointer reads from the stack is checked only in programs that save nothing.
+  one in a routine that has no "may take more" warning. Half the runs overwrite what's below sp after
+  every instruction, and in the others it survives. What a pointer reads from the stack is checked
+  only in programs that save nothing, and in those that pass a save's address to a callee.
 - In random programs, and in examples with deep frames or an unknown sp, registers that are only saved
   and restored are never arguments, even if helpers do the saving.
+- A check for stack overflow acts as any other comparison does. In random cycles of routines that jump
+  through registers, sp stays known.
 - Arguments, results and preserved places agree with a plain version that follows every path, on
-  programs with no recursion or pointers to the stack. Only tests show that the passes over arguments
-  and results run until nothing changes.
+  programs with no recursion or pointers to the stack, apart from the doubts that come of a word below
+  sp. Only tests show that the passes over arguments and results run until nothing changes.
 - Whole reports agree, byte for byte, with those of the untuned program in src/plain, on random
   programs, damaged firmware and nonsense, and on both sides of the sizes at which the tuned code
   changes how it works (src/thresholds.tests). Walking ahead on other cores changes no effect.

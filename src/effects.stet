@@ -97,8 +97,7 @@ type Settler {
   callees: CalleeEffects = CalleeEffects(),
 
   // An effect can't take back a guess about a jump through a register. So a routine's walks are put
-  // aside until one reaches another exit, or until it's released because nothing else in its group
-  // is due.
+  // aside until one reaches another exit, or it's released because nothing in its group is due.
   waiting: List<u32> = [],
   released: Set<u32> = Set(),
 }
@@ -198,8 +197,8 @@ simd fn Settler.work_out(edit self, rank: Int, key: Key) -> Outcome {
     number = @shared.get_or_insert_by(joined, () => @progress.table.add(joined))
   }
 
-  // The number of an effect that may be edited doesn't say what it is, and no key says who may
-  // wait.
+  // The number of an effect that may be edited doesn't say what it is. Nor does a key say whether
+  // the routine has been released.
   outcome = Outcome { number, calls_reached: @walker.calls_reached }
   if @progress.callees_of(rank).all(callee => @progress.is_shared(callee))
       and not @walker.has_guessed_early(@progress.code_of(rank)) {

@@ -165,8 +165,7 @@ test "a check for stack overflow makes no pointer" {
 }
 
 test "comparing a stack address changes no more than comparing a number does" (seed: u64) {
-  // The helper takes the address of r4's word, and loads its limit, so that gets a line by another
-  // rule.
+  // A helper that's passed the address of r4's word loads its limit, so r4 gets a "may take" line.
   source = routines_with_checks(seed, "sp")
   lines = report_of(source).lines()
   others = lines.filter(line => not line.starts_with("  may take   r4  "))
