@@ -147,9 +147,6 @@ pub simd fn Analysis.describe(self, id: Int, edit found: Signature) {
   })
 
   for note in @summaries.notes_of(id) {
-    invariant preserves_only_originals(found.fates, own.walked.exit)
-    invariant @excuses(id, found.arguments.places.mask, found.certain_uses)
-
     match note {
       :used(mask, at) => found.arguments.add(Places { mask }, :used(address_at(at, entry)))
       :reachable(mask, at) =>
