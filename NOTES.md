@@ -1,29 +1,29 @@
 # Notes
 
 ## Open questions
-- **Where does a jump through a register leave sp, if it's the routine's only exit?** Here it's
-  guessed to be as on entry. In the README's varied image, four routines that pop their arguments
-  guard the jump with a `blt` of a register with itself, so their `ret` is never reached. They alone
-  leave 13,227 of the 23,000 with sp unknown, and if those branches can be taken, none is. The
-  alternatives are to go by a `ret` that can't be reached, or by what the callers expect.
-- **Should a caller repeat a callee's "may take" line?** Here it doesn't. So a wrapper that only calls
-  `show: push r1; mov r0, sp; call print; pop r1; ret` says nothing of r1, though `show` does. The
-  alternative puts the line in every routine above, up to one that sets r1.
-- **Should there be a warning when sp comes back down over a word?** Here there's none, since every
-  new frame does that. So `push r1; addi sp, sp, 1; addi sp, sp, -1; pop r2` loses r1 silently, as
-  does passing a callee the address of a word that's been popped. README.md gives this as a limit.
+- **Should "passed to" name a target that only copies the place?** Here it doesn't, as it doesn't for
+  a direct call. If the lowest target takes r1 only by leaving it in r2, and a higher one uses it, the
+  higher one is named.
+- **Should there be a warning if a `callr`'s targets leave sp differently, and nothing follows but a
+  `halt` or an endless loop of jumps?** Here there's none. Direct calls get none, and a warning can
+  change a routine's arguments, which would break rule 7.
 
 ## Rules that must always hold
+Where I give targets, what these say of the firmware holds only if my targets are complete.
+
 1. A register that is only saved and restored is never in a heading's arguments.
-2. A register is called preserved only if every returning path gives back its original value,
-   whether or not an interrupt comes.
-3. The signatures don't depend on the order in which functions are listed.
+2. A register is called preserved only if every returning path, through every target, gives back its
+   original value, whether or not an interrupt comes.
+3. No output depends on the order of the list's lines or targets.
 4. If a routine needs a value from me, its signature lists it or warns me, within the limits that
    README.md gives.
 5. A changed value is called a result exactly when some caller goes on to use it, in code that can
    be followed. A read that may happen, such as one through a pointer, counts as a use.
 6. A damaged image still gets a signature for every function that I listed. But a dump that ends
-   inside a word, or before a listed address, is refused.
+   inside a word, or before a listed address, is refused. So is a line of targets whose address
+   doesn't hold a `jr` or `callr`.
+7. An instruction with targets gives the same arguments, results and preserved places as using its
+   register and then choosing among direct jumps or calls to them.
 
 ## Other rules
 - Signatures are printed in order of address. An address that's listed twice gets one, with all its
@@ -31,6 +31,9 @@
 - A list is refused if it has a CR inside a line, since that may be a line ending.
 - Places on a line are in order: registers, and then slots from the lowest up. Lines of one kind are
   in order of their first places, and that goes for "may take" lines too.
+- A line gives targets if `->` comes straight after its address, with or without blanks. Later in a
+  name, it's part of the name. A range has no blanks inside it, and either end may have `0x`.
+- A line with `->` and no targets changes no answer, but its address is still checked.
 - A save is a copy to another register, or to the stack through sp or a frame pointer. A register
   that's parked in a global variable is used, since other code can read the variable.
 - If a caller really reads the copy that a save left behind, the register is an argument, and the
@@ -46,11 +49,21 @@
 - Jumping or falling into another routine's first instruction is a tail call.
 - What follows a call that never returns isn't read as code. A routine that never returns has no
   lines for what it preserves or destroys.
-- Unknown code is a call or a jump through a register, or to an address outside the image. Nothing is
-  called preserved on a path through it, in that routine or any caller. Jump tables aren't followed.
-- A jump through a register is guessed to leave sp where the routine's other exits do, and the
-  signature says "probably". If there are none, or they disagree, sp is guessed to be as on entry.
-  That's also the guess in a cycle of calls where no other exit can be reached until it's made.
+- Unknown code is a `jr` or `callr` without targets, or any address outside the image. Nothing is
+  called preserved on a path through it, in that routine or any caller.
+- A `jr` without targets is guessed to leave sp where the routine's other exits do, and the signature
+  says "probably". If none can be reached, or they disagree, sp is guessed to be as on entry. That's
+  also the guess in a cycle of calls where no other exit can be reached until it's made.
+- Each target of a `callr` that's reached is a routine. If none returns, what follows isn't code. If
+  they leave sp differently, it becomes unknown at the next instruction.
+- A target of a `jr` is more of the same routine, or else a tail call. The `jr` is among the exits,
+  once, only if such a call returns.
+- Supporting addresses cite the `jr` or `callr` itself. Where several of its targets take a place,
+  "passed to" names the lowest.
+- A routine that reaches an instruction with targets, itself or through any chain of calls or tail
+  calls, ends with a note that cites the lowest such instruction. Being a target earns no note.
+- `--unresolved` prints a line for each `jr` or `callr` that's reached and has no targets, in order of
+  address. It names the lowest routine that has the instruction, as that routine's heading does.
 - `xor` or `sub` of a register with itself doesn't read it, and `or` or `and` is a move. Any other
   arithmetic uses its operands even if nothing uses its answer, and is never taken to undo itself,
   except on stack addresses.
@@ -65,6 +78,7 @@
   place that the callee takes, and the callee may load through a pointer. It isn't enough that the
   callee only copies that place. If it's a helper that passes the address, the line is left out where
   there's a "may take more" warning. For results, all of this counts as a use, however far up.
+- A caller doesn't repeat its callee's "may take" lines.
 - A pointer that may read the caller's stack makes arguments of the slots up to where it starts, and
   gives a "may take more" warning for the rest. That warning isn't one of the exceptions above. A
   caller that pushes those words lists them all, and has no warning.
@@ -73,6 +87,7 @@
   as to fetch its limit, a save at that address still gets its "may take" line.
 - A word below sp may survive or not, so nothing is known of it. A load or a store at a known address
   there gets a "may take more" warning, and what's loaded may be a pointer to any of the stack.
+  There's no warning when sp comes back down over such a word, or a callee is passed its address.
 - While sp is unknown, a store through sp isn't a use. Nor is one through a computed address, which
   may be a frame pointer, but that gets a "may take" line.
 - Nor is a store through a frame pointer that seems destroyed, since the routine or a callee pushed it
