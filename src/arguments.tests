@@ -225,7 +225,7 @@ fn r4_after_copy(meanwhile: Str, reading: Str) -> Str {
     """
   compare_source(source)
   firmware = assemble(source)
-  entries = function_list.parse(firmware.function_list, firmware.words.size)
+  entries = function_list.parse(firmware.function_list, firmware.image()).entries
   found = find_signatures(firmware.image(), entries.map(entry => entry.address))[0]
   expect found.results().has(:register(6))
   match (

@@ -16,7 +16,7 @@ pub fn compare(image: [u32], entries: [Entry]) {
 
 pub fn compare_source(source: Str) {
   assembled = assemble(source)
-  compare(assembled.words, function_list.parse(assembled.function_list, assembled.words.size))
+  compare(assembled.words, function_list.parse(assembled.function_list, assembled.image()).entries)
 }
 
 const example_source: [u8] = embed "../example/scanner.asm"
@@ -61,7 +61,7 @@ test "firmware with a few words damaged, and some routines unlisted" (seed: u64)
     image[rng.below(image.size)] = random_word(edit rng, image.size)
   }
 
-  entries = function_list.parse(assembled.function_list, image.size)
+  entries = function_list.parse(assembled.function_list, assembled.image()).entries
   compare(image, entries.filter(_ => rng.below(10) > 0))
 }
 
@@ -122,11 +122,33 @@ test "lists of functions, good and bad" (seed: u64) {
   for _ in 0..rng.below(12) { text.extend(pieces[rng.below(pieces.size)]) }
   if rng.below(4) == 0 { text[rng.below(text.size)] = u8(rng.below(256)) }
 
-  expected = plain_list.parse(text, 32) catch bad {
-    expect function_list.parse(text, 32) fails BadLine { number, problem }
+  compare_list(text)
+}
+
+test "lines of targets, good and bad" (seed: u64) {
+  var rng = random.new(seed)
+  starts: List<Text> = ["0", "1", "2", "3", "20", "1 ", "0x2\t", "2 a"]
+  pieces: List<Text> = [" 5", " 0Xa", "\t1f", " ", "-", "-7", "-0xfffff", "0", "g", ">", "#"]
+  for _ in 0..20 {
+    var text = ""
+    for _ in 0..rng.between(1, 2) {
+      text.add(starts[rng.below(starts.size)] + if rng.below(5) > 0 { "->" } else { "" })
+      for _ in 0..rng.below(5) { text.add(pieces[rng.below(pieces.size)]) }
+      text.push('\n')
+    }
+
+    compare_list(text)
+  }
+}
+
+fn compare_list(text: [u8]) {
+  firmware = assemble("ret; jr r1; callr sp; word 0x52000001;" + "ret;".repeat(28))
+  image = firmware.image()
+  expected = plain_list.parse(text, firmware.words) catch bad {
+    expect function_list.parse(text, image) fails BadLine { number, problem }
       and (number, problem) == (bad.number, bad.problem)
     return
   }
 
-  expect function_list.parse(text, 32) == expected
+  expect function_list.parse(text, image) == expected
 }

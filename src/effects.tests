@@ -116,7 +116,7 @@ test "the effects are the same whether or not walks are guessed at ahead of thei
 
 fn expect_guesses_change_nothing(source: Str, pace: Pace) {
   firmware = assemble(source)
-  entries = function_list.parse(firmware.function_list, firmware.words.size)
+  entries = function_list.parse(firmware.function_list, firmware.image()).entries
   routines = find_routines(flows_of(firmware.image()), entries.map(entry => entry.address))
   expect effects_at(routines, pace) == effects_at(routines, Pace { fewest: 1_000_000 })
 }

@@ -1,79 +1,113 @@
-// Reads the list of functions. Each line has an address in hex, and perhaps a name.
-import ./processor { Address }
+// Reads the list of functions. Each line has an address in hex, and perhaps a name. Or else `->`
+// follows the address, and then come the targets of the instruction there.
+import ./processor { Address, Image, decode }
+import ./targets { TargetRange }
 
 // The name is empty if the line has none.
 pub data Entry { address: Address, name: Str }
 
 Entry is Ordered
 
+pub data Listing { entries: List<Entry> = [], ranges: List<TargetRange> = [] }
+
 pub table Problem | message: Str {
   bad_address     | "expected an address in hex"
   outside_image   | "the address is outside the image (addresses count words, not bytes)"
   bad_name        | "the name isn't printable UTF-8"
   bare_return     | "lines have to end in LF or CR LF, and not in CR alone"
+  not_indirect    | "only a jr or a callr can have targets, and the address holds neither"
+  bad_target      | "expected each target to be an address in hex up to fffff, or a range such as 50-53"
+  backward_range  | "a range of targets runs backward"
 }
 
 pub data BadLine { number: Int, problem: Problem }
 
-const blank = ascii_set(" \t")
+const address_end = ascii_set(" \t-")
 const printable = ascii_set_where(byte => byte is ' '..='~')
 
-pub fn parse(text: [u8], image_size: Int) -> List<Entry> {
+pub fn parse(text: [u8], image: Image) -> Listing {
   // What a line gives doesn't depend on the lines around it.
-  claim if succeeds { result == entries_in(lines_of(text), image_size) }
+  claim if succeeds { result.entries == entries_in(lines_of(text), image) }
 
-  var entries = List<Entry>(), number = 0
+  var entries = List<Entry>(), ranges = List<TargetRange>(), number = 0
   for line in without_mark(text).split('\n') {
-    invariant entries + entries_in(_rest.remaining(), image_size)
-      == entries_in(lines_of(text), image_size)
+    invariant entries + entries_in(_rest.remaining(), image) == entries_in(lines_of(text), image)
 
     number += 1
     if line.trim().has('\r') { fail BadLine { number, problem: :bare_return } }
     content = content_of(line)
     if content.is_empty() { continue }
-    entries.push(parse_entry(content, image_size) catch problem {
-      fail BadLine { number, problem }
-    })
+    parsed = parse_line(content, image) catch problem { fail BadLine { number, problem } }
+    match parsed {
+      :function(entry) => entries.push(entry)
+      :targets(given) => ranges.extend(given)
+    }
   }
 
-  entries
+  Listing { entries, ranges }
 }
+
+type Line = function(Entry) | targets(List<TargetRange>)
 
 // Leaves out a byte-order mark.
 inline fn without_mark(text: [u8]) -> [u8] { text.strip_prefix([0xef, 0xbb, 0xbf]) else text }
 
 inline fn content_of(line: [u8]) -> [u8] { line.cut('#').0.trim() }
 
-fn entry_on(line: [u8], image_size: Int) -> Entry? {
+fn entry_on(line: [u8], image: Image) -> Entry? {
   content = content_of(line)
-  if content.is_empty() {
-    none
-  } else {
-    parse_entry(content, image_size) catch _ { return none }
-  }
+  if content.is_empty() { return none }
+  parsed = parse_line(content, image) catch _ { return none }
+  if parsed is :function(entry) { entry } else { none }
 }
 
 spec fn lines_of(text: [u8]) -> [[u8]] { without_mark(text).parts('\n') }
 
-spec fn entries_in(lines: [[u8]], image_size: Int) -> [Entry] {
-  lines.filter_map(line => entry_on(line, image_size))
+spec fn entries_in(lines: [[u8]], image: Image) -> [Entry] {
+  lines.filter_map(line => entry_on(line, image))
 }
 
-fn parse_entry(line: [u8], image_size: Int) -> Entry {
-  claim if succeeds { result.address < image_size }
+fn parse_line(line: [u8], image: Image) -> Line {
+  claim if succeeds and result is :function(entry) { entry.address < image.size() }
 
-  (word, rest) = line.cut_in(blank)
-  digits = word.strip_prefix("0x") else word.strip_prefix("0X") else word
-  address = digits.parse_digits(16) else fail Problem.bad_address
-  if address >= image_size { fail Problem.outside_image }
+  word = line.cut_in(address_end).0
+  address = parse_hex(word) else fail Problem.bad_address
+  rest = line[word.size..].trim()
+  given = rest.strip_prefix("->")
+  if given is none and line.get(word.size) == '-' { fail Problem.bad_address }
+  if address >= image.size() { fail Problem.outside_image }
 
-  bytes = (rest else []).trim()
+  words = given else return :function(Entry { address, name: parse_name(rest) })
+  if decode(image.word(address))?.opcode is not some(:jump_register | :call_register) {
+    fail Problem.not_indirect
+  }
+
+  :targets(words.words().map(range => parse_range(address, range)))
+}
+
+inline fn parse_hex(word: [u8]) -> Int? {
+  (word.strip_prefix("0x") else word.strip_prefix("0X") else word).parse_digits(16)
+}
+
+fn parse_range(at: Address, word: [u8]) -> TargetRange {
+  (start, end) = word.cut('-')
+  (first, last) = (parse_target(start), parse_target(end else start))
+  if first > last { fail Problem.backward_range }
+  TargetRange { at, first, last }
+}
+
+fn parse_target(word: [u8]) -> Address {
+  number = parse_hex(word) else fail Problem.bad_target
+  Address.of(number) else fail Problem.bad_target
+}
+
+inline fn parse_name(bytes: [u8]) -> Str {
   plain = bytes.span(printable)
-  if plain.size == bytes.size { return Entry { address, name: plain.as_str() } }
+  if plain.size == bytes.size { return plain.as_str() }
 
   name = bytes.utf8() else fail Problem.bad_name
   if name.char_list().any(char => char.is_unsafe_to_print()) { fail Problem.bad_name }
-  Entry { address, name }
+  name
 }
 
 // Puts the entries in order of address and then name, with no repeats. Nothing after this can tell
@@ -93,29 +127,29 @@ pub proof fn order_is_forgotten(first: List<Entry>, second: List<Entry>) {
 }
 
 // Reordering a list's lines only reorders its entries.
-pub proof fn line_order_only_reorders(first: [u8], second: [u8], image_size: Int) {
+pub proof fn line_order_only_reorders(first: [u8], second: [u8], image: Image) {
   require is_permutation(lines_of(first), lines_of(second))
 
-  claim if parse(first, image_size) returns one and parse(second, image_size) returns other {
-    is_permutation(one, other)
+  claim if parse(first, image) returns one and parse(second, image) returns other {
+    is_permutation(one.entries, other.entries)
   }
 
-  reordered_lines(lines_of(first), lines_of(second), image_size)
+  reordered_lines(lines_of(first), lines_of(second), image)
 }
 
-proof fn reordered_lines(first: [[u8]], second: [[u8]], image_size: Int) {
+proof fn reordered_lines(first: [[u8]], second: [[u8]], image: Image) {
   require is_permutation(first, second)
 
-  claim is_permutation(entries_in(first, image_size), entries_in(second, image_size))
+  claim is_permutation(entries_in(first, image), entries_in(second, image))
 
   prove every entry: Entry {
-    entries_in(first, image_size).count_of(entry) == entries_in(second, image_size).count_of(entry)
+    entries_in(first, image).count_of(entry) == entries_in(second, image).count_of(entry)
   } by {
-    entries_are_counted(first, image_size, entry)
+    entries_are_counted(first, image, entry)
   }
 }
 
-proof fn entries_are_counted(lines: [[u8]], image_size: Int, entry: Entry) {
-  claim entries_in(lines, image_size).count_of(entry)
-    == lines.count(line => entry_on(line, image_size) == entry)
+proof fn entries_are_counted(lines: [[u8]], image: Image, entry: Entry) {
+  claim entries_in(lines, image).count_of(entry)
+    == lines.count(line => entry_on(line, image) == entry)
 }

@@ -4,7 +4,7 @@ import io
 import parallel
 import system
 import ./flow { FlowMap }
-import ./function_list { Entry }
+import ./function_list { Listing }
 import ./printing { print_report }
 import ./processor
 import ./returning { find_returning }
@@ -40,13 +40,13 @@ fn run(options: Options) -> u8 {
 
   image = processor.read_image(bytes)
   listed = io.reader_or_stdin(options.functions.path()).read_all()
-  var entries = List<Entry>()
+  var listing = Listing {}
   (_, returning) = parallel.both_complete(
-    () => entries = function_list.parse(listed, image.size()),
+    () => listing = function_list.parse(listed, image),
     () => find_returning(image),
   )
 
-  _ = print_report(FlowMap { image, returning }, entries) catch e {
+  _ = print_report(FlowMap { image, returning }, take listing.entries) catch e {
     return complain(3, "the output is incomplete: {e}")
   }
 

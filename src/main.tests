@@ -62,7 +62,10 @@ test "every piece is printed once and in order, whether or not the last round is
   count = each(1, 2) * pieces_per_round * 256 + each(-1, 0, 1)
   source = List.filled_by(count, number => "f{number}: halt\n").join("")
   firmware = assemble(source)
-  expected = plain.report(firmware.words, function_list.parse(firmware.function_list, count))
+  expected = plain.report(
+    firmware.words,
+    function_list.parse(firmware.function_list, firmware.image()).entries,
+  )
   with_firmware(source, () => {
     expect run_command("rom list") == CommandResult { stdout: expected }
   })

@@ -90,7 +90,7 @@ test "a result names the call after which it's used" {
 
 test "the report is the same however the functions are listed" (seed: u64) {
   firmware = assemble(random_routines(seed, each(Style.all)).join(""))
-  entries = function_list.parse(firmware.function_list + "0 alias\n0", firmware.words.size)
+  entries = function_list.parse(firmware.function_list + "0 alias\n0", firmware.image()).entries
   var shuffled = entries + entries[..1], rng = random.new(seed)
   rng.shuffle(edit shuffled)
   expect report_text(firmware.image(), shuffled) == report_text(firmware.image(), entries)

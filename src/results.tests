@@ -5,7 +5,7 @@ import ./whole { find_signatures, list_of }
 // The results of the routine at address 0.
 fn returns(source: Str) -> Text {
   firmware = assemble(source)
-  entries = function_list.parse(firmware.function_list, firmware.words.size)
+  entries = function_list.parse(firmware.function_list, firmware.image()).entries
   found = find_signatures(firmware.image(), entries.map(entry => entry.address))[0]
   list_of(found.results()).map(place => place.name()).join(" ")
 }

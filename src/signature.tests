@@ -17,7 +17,7 @@ type Program { source: Text, image: List<u32>, signatures: List<Signature> }
 
 fn analyzed(source: Str) -> Program {
   firmware = assemble(source)
-  entries = function_list.parse(firmware.function_list, firmware.words.size)
+  entries = function_list.parse(firmware.function_list, firmware.image()).entries
   signatures = find_signatures(firmware.image(), entries.map(entry => entry.address))
   Program { source, image: firmware.words, signatures }
 }

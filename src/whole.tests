@@ -19,7 +19,10 @@ pub fn report_text(image: Image, entries: [Entry]) -> Text {
 
 pub fn report_of(source: Str) -> Text {
   firmware = assemble(source)
-  report_text(firmware.image(), function_list.parse(firmware.function_list, firmware.words.size))
+  report_text(
+    firmware.image(),
+    function_list.parse(firmware.function_list, firmware.image()).entries,
+  )
 }
 
 pub fn find_signatures(image: Image, listed: [Address]) -> List<Signature> {
