@@ -2,6 +2,7 @@
 //
 // Statements are separated by new lines or semicolons, and # starts a comment. `name:` is a label,
 // which goes in the list of functions unless it starts with a period. `word 0x12` is a raw word.
+// `jr r0 -> a .b 0x12` puts those targets in the list too.
 import /src/processor { Format, Image, Opcode, address_text, read_image, register_name }
 
 pub data Assembled { words: List<u32>, function_list: Text }
@@ -29,7 +30,11 @@ pub fn assemble(source: Str) -> Assembled {
 
   var words = List<u32>()
   for at, text in statements {
-    words.push(encode(text, at, labels) else fail BadStatement { text })
+    (instruction, targets) = text.cut_text("->")
+    words.push(encode(instruction, at, labels) else fail BadStatement { text })
+    if targets is some(names) {
+      function_list.add(line_of_targets(at, names, labels) else fail BadStatement { text })
+    }
   }
 
   Assembled { words, function_list }
@@ -45,6 +50,15 @@ fn bytes_of(words: [u32]) -> List<u8> {
   var bytes = List<u8>()
   for word in words { bytes.put_le32(word) }
   bytes
+}
+
+fn line_of_targets(at: Int, names: Str, labels: Map<Text, Int>) -> Text? {
+  var line = "{address_text(at)} ->"
+  for name in names.words() {
+    line.add(" {address_text(try processor.Address.of(try target(name, labels)))}")
+  }
+
+  line + "\n"
 }
 
 fn encode(statement: Str, at: Int, labels: Map<Text, Int>) -> u32? {

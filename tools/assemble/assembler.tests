@@ -18,3 +18,10 @@ test "a mistake is refused" {
 test "a branch to the lowest number there is gets refused" {
   expect assemble("bne r0, r1, -9223372036854775808") fails BadStatement { .. }
 }
+
+test "targets go in the list, and not in the image" {
+  assembled = assemble("f: callr r1 -> f .out 0x99; .out: ret")
+  expect assembled.words == assemble("callr r1; ret").words
+  expect assembled.function_list == "0x00000 f\n0x00000 -> 0x00000 0x00001 0x00099\n"
+  expect assemble("jr r1 -> nowhere") fails BadStatement { .. }
+}
