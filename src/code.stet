@@ -77,7 +77,8 @@ pub const no_block = u32.max_value()
 // two successors, and then `no_block`.
 pub data Block { first: u32, end: u32, successors: [u32; 2] }
 
-// The blocks are in order of address, followed by one for each tail call.
+// The blocks are in order of address, followed by one for each tail call. An instruction with
+// several targets becomes a chain of blocks, each of which goes to one of them or on to the next.
 pub data Code { ops: [Op], blocks: [Block], entry_block: Int }
 
 // It only looks at the first few operations, since equal hashes are checked anyway.

@@ -3,20 +3,23 @@
 import random
 import /tools/assemble/assembler { assemble, image_of }
 import /tools/generate/firmware { varied_routines, web_of_calls }
-import ./function_list { BadLine, Entry }
+import ./function_list { BadLine, Entry, Listing }
 import ./plain/function_list as plain_list
 import ./plain/report as plain
 import ./processor { Opcode, decode }
 import ./random_programs { Style, busy_callers, padding, random_routines, random_word }
+import ./targets { TargetRange }
 import ./whole { report_of, report_text }
 
-pub fn compare(image: [u32], entries: [Entry]) {
-  expect report_text(image_of(image), entries) == plain.report(image, entries)
+pub fn compare(image: [u32], entries: [Entry], ranges: [TargetRange] = []) {
+  listing = Listing { entries, ranges }
+  expect report_text(image_of(image), listing) == plain.report(image, listing)
 }
 
 pub fn compare_source(source: Str) {
   assembled = assemble(source)
-  compare(assembled.words, function_list.parse(assembled.function_list, assembled.image()).entries)
+  listing = function_list.parse(assembled.function_list, assembled.image())
+  compare(assembled.words, listing.entries, listing.ranges)
 }
 
 const example_source: [u8] = embed "../example/scanner.asm"

@@ -2,6 +2,7 @@
 import parallel
 import ./address_set { AddressSet }
 import ./processor { Address, Image, Instruction, Opcode, address_after, decode }
+import ./targets { TargetRange, Targets, any_address, each_address }
 
 // The words that one core takes at a time.
 pub const stretch_words = 1 << 15
@@ -14,13 +15,14 @@ pub type Flow =
   | branches(taken: Address, next: Address)
   | calls(target: Address, next: Address)
   | jumps_to_unknown
+  | jumps_among(targets: [TargetRange])  // two or more
 
-pub inline fn flow_at(image: Image, at: Address) -> Flow {
+pub inline fn flow_at(image: Image, targets: Targets, at: Address) -> Flow {
   instruction = decode(image.word(at)) else return :stops
-  flow_of(instruction, at)
+  flow_of(instruction, targets, at)
 }
 
-pub inline fn flow_of(instruction: Instruction, at: Address) -> Flow {
+pub inline fn flow_of(instruction: Instruction, targets: Targets, at: Address) -> Flow {
   next = address_after(at)
   taken = address_after(at, instruction.n)
   match instruction.opcode {
@@ -28,10 +30,18 @@ pub inline fn flow_of(instruction: Instruction, at: Address) -> Flow {
     :ret => :returns
     :jump => :goes(instruction.address)
     :call => :calls(instruction.address, next)
-    :jump_register => :jumps_to_unknown
+    :jump_register => flow_of_jump(targets.of(at))
     :if_equal if instruction.a == instruction.b => :goes(taken)
     :if_equal | :if_not_equal | :if_less if instruction.a != instruction.b => :branches(taken, next)
     else => :goes(next)
+  }
+}
+
+fn flow_of_jump(targets: [TargetRange]) -> Flow {
+  match targets {
+    [] => :jumps_to_unknown
+    [only] if only.first == only.last => :goes(only.first)
+    else => :jumps_among(targets)
   }
 }
 
@@ -55,8 +65,10 @@ fn find_forbidden_bits() -> [u32; 256] {
   bits
 }
 
-// An image, and what `find_returning` gives for it.
-pub data FlowMap { image: Image, returning: AddressSet }
+// An image, the targets that were given, and what `find_returning` makes of them.
+pub data FlowMap { image: Image, targets: Targets, returning: AddressSet }
+
+pub inline fn FlowMap.flow(self, at: Address) -> Flow { flow_at(@image, @targets, at) }
 
 pub inline fn can_return(image: Image, returning: AddressSet, from: Address) -> Bool {
   from >= image.size() or returning.has(from)
@@ -69,6 +81,7 @@ pub inline fn Flow.leads_to_return(self, can_return: fn(Address) -> Bool) -> Boo
     :goes(to) => can_return(to)
     :branches(taken, next) => can_return(next) or can_return(taken)
     :calls(target, next) => can_return(next) and can_return(target)
+    :jumps_among(targets) => any_address(targets, can_return)
   }
 }
 
@@ -80,13 +93,14 @@ pub inline fn Flow.each_target(self, visit: fn(Address)) {
       visit(first)
       visit(second)
     }
+    :jumps_among(targets) => each_address(targets, visit)
   }
 }
 
 // Where control goes from `at`, without going into a call. What follows a call that never returns
 // is often data, so that's left out.
 pub inline fn FlowMap.local_flow(self, at: Address) -> Flow {
-  flow = flow_at(@image, at)
+  flow = @flow(at)
   :calls(target, next) = flow else return flow
   if can_return(@image, @returning, target) { :goes(next) } else { :stops }
 }
@@ -105,7 +119,7 @@ pub fn FlowMap.routine_starts(self, listed: [Address]) -> AddressSet {
       seen.add(at)
       if not is_straight(@image.word(at)) {
         @local_flow(at).each_target(next => pending.push(next))
-        if flow_at(@image, at) is :calls(target, _) and target < size {
+        if @flow(at) is :calls(target, _) and target < size {
           starts.add(target)
           pending.push(target)
         }

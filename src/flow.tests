@@ -3,13 +3,14 @@ import /tools/assemble/assembler { assemble, image_of }
 import ./plain/flow as plain
 import ./random_programs { random_word }
 import ./returning { find_returning }
+import ./targets { no_targets }
 import ./whole { flows_of }
 
 fn starts_from_zero(source: Str) -> List<u32> {
   flows_of(assemble(source).image()).routine_starts([0]).list()
 }
 
-fn returns_from_zero(source: Str) -> Bool { find_returning(assemble(source).image()).has(0) }
+fn returns_from_zero(source: Str) -> Bool { flows_of(assemble(source).image()).returning.has(0) }
 
 test "a routine that's called is found, even if it isn't listed" {
   expect starts_from_zero("call a; ret; a: beq r0, r1, .skip; call b; .skip: ret; b: ret")
@@ -41,7 +42,9 @@ test "unknown code is taken to return, and an invalid word isn't" {
 test "a word is straight only if it's an instruction that goes on to the next" (word: u32) {
   opcode = each(Opcode.all)
   for candidate in [word, (u32(opcode.code) << 24) | (word & opcode.format.operand_bits)] {
-    if is_straight(candidate) { expect flow_at(image_of([candidate]), 0) == :goes(1) }
+    if is_straight(candidate) {
+      expect flow_at(image_of([candidate]), no_targets, 0) == :goes(1)
+    }
   }
 }
 
@@ -51,8 +54,12 @@ test "the routines are the same however the image is divided among cores" (seed:
   words = List.filled_by(size, _ => random_word(edit rng, size))
   image = image_of(words)
   (map, expected) = (
-    FlowMap { returning: find_returning(image, stretch: 64 * rng.between(1, 2)), image },
-    plain.FlowMap(words),
+    FlowMap {
+      returning: find_returning(image, no_targets, stretch: 64 * rng.between(1, 2)),
+      image,
+      targets: no_targets,
+    },
+    plain.FlowMap(words, []),
   )
   for at in 0..size {
     expect map.routine_starts([at]).list() == expected.routine_starts([at]).map(start => u32(start))

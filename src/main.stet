@@ -8,11 +8,13 @@ import ./function_list { Listing }
 import ./printing { print_report }
 import ./processor
 import ./returning { find_returning }
+import ./targets { Targets, no_targets }
 
 // Works out what each routine in a Platen firmware image takes, returns, preserves and destroys.
 data Options {
-  image: cli.File,            // a dump of the ROM
-  functions: cli.FileOrDash,  // an address in hex on each line, and perhaps a name
+  image: cli.File,  // a dump of the ROM
+  // an address in hex on each line, and perhaps a name, or -> and targets
+  functions: cli.FileOrDash,
 }
 
 Options is cli.Cli { image as "IMAGE", functions as "FUNCTIONS" }
@@ -41,12 +43,16 @@ fn run(options: Options) -> u8 {
   image = processor.read_image(bytes)
   listed = io.reader_or_stdin(options.functions.path()).read_all()
   var listing = Listing {}
-  (_, returning) = parallel.both_complete(
+
+  // Most lists give no targets, so that's assumed while this one is parsed.
+  (_, guessed) = parallel.both_complete(
     () => listing = function_list.parse(listed, image),
-    () => find_returning(image),
+    () => find_returning(image, no_targets),
   )
 
-  _ = print_report(FlowMap { image, returning }, take listing.entries) catch e {
+  targets = Targets(listing.ranges, image.size())
+  returning = if targets == no_targets { guessed } else { find_returning(image, targets) }
+  _ = print_report(FlowMap { image, targets, returning }, take listing.entries) catch e {
     return complain(3, "the output is incomplete: {e}")
   }
 

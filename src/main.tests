@@ -62,10 +62,8 @@ test "every piece is printed once and in order, whether or not the last round is
   count = each(1, 2) * pieces_per_round * 256 + each(-1, 0, 1)
   source = List.filled_by(count, number => "f{number}: halt\n").join("")
   firmware = assemble(source)
-  expected = plain.report(
-    firmware.words,
-    function_list.parse(firmware.function_list, firmware.image()).entries,
-  )
+  expected =
+    plain.report(firmware.words, function_list.parse(firmware.function_list, firmware.image()))
   with_firmware(source, () => {
     expect run_command("rom list") == CommandResult { stdout: expected }
   })

@@ -1,5 +1,6 @@
 import random
 import /tools/assemble/assembler { assemble, image_of }
+import ./function_list { Listing }
 import ./processor { address_text }
 import ./random_programs { Style, random_routines, random_word, routines_with_checks }
 import ./whole { report_of, report_text }
@@ -93,7 +94,8 @@ test "the report is the same however the functions are listed" (seed: u64) {
   entries = function_list.parse(firmware.function_list + "0 alias\n0", firmware.image()).entries
   var shuffled = entries + entries[..1], rng = random.new(seed)
   rng.shuffle(edit shuffled)
-  expect report_text(firmware.image(), shuffled) == report_text(firmware.image(), entries)
+  expect report_text(firmware.image(), Listing { entries: shuffled })
+    == report_text(firmware.image(), Listing { entries })
 }
 
 // The first lines of the signatures, without their addresses.
@@ -115,7 +117,7 @@ test "every listed address in an image of nonsense gets a signature" (seed: u64)
   size = rng.between(1, 80)
   image = List.filled_by(size, _ => random_word(edit rng, size))
   entries = List.filled_by(1 + size / 8, _ => Entry { address: rng.below(size), name: "f" })
-  text = report_text(image_of(image), entries)
+  text = report_text(image_of(image), Listing { entries })
   for entry in entries { expect text.contains("{address_text(entry.address)} f(") }
 }
 

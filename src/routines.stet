@@ -6,6 +6,7 @@ import ./code { Block, Code, Kind, Op, Position, no_block, position_of }
 import ./flow { FlowMap, can_return, is_straight }
 import ./memo
 import ./processor { Address, Image, Instruction, Register, address_after, decode, sp }
+import ./targets { TargetRange, address_count, each_address }
 
 // The routines that one core takes at a time.
 pub const batch_size = 512
@@ -138,6 +139,11 @@ spec fn Part.has_bodies_before(self, op: Int, block: Int) -> Bool {
 // A way out of a routine, into another one or out of the image. It's a tail call.
 type Departure { from: Address, to: Address }
 
+// A block's key puts it in order. The blocks that choose among an instruction's targets share one,
+// so that they lie, and are walked, just where branches to direct jumps or calls would.
+inline fn leader_key(leader: Address) -> u32 { u32(2 * leader) }
+inline fn choice_key(at: Address) -> u32 { u32(2 * at + 1) }
+
 type Translator {
   image: read Image,
   flows: read FlowMap,
@@ -149,7 +155,7 @@ type Translator {
   entry: Address = 0,
   seen: AddressSet,
   is_leader: AddressSet,
-  leaders: List<u32> = [],  // where its blocks start
+  keys: List<u32> = [],  // of its blocks, apart from those for tail calls
   pending: List<u32> = [],
   departures: List<Departure> = [],
   first_op: Int = 0,
@@ -176,7 +182,7 @@ simd fn Translator.translate(edit self, batch: Int, entries: [u32]) {
       op_end: u32(@part.batch.ops.size),
       first_block: u32(first_block),
       block_end: u32(@part.batch.blocks.size),
-      entry_block: @block_at(entry, guess: 0),
+      entry_block: @block_with(leader_key(entry), guess: 0),
     })
   }
 }
@@ -208,9 +214,9 @@ inline fn Translator.add_body(edit self, body: Body) {
 }
 
 // Marks the routine's instructions as seen. A block starts wherever paths meet, and on each side of
-// a branch.
+// a branch or a choice of targets.
 inline fn Translator.find_leaders(edit self) {
-  @leaders.clear()
+  @keys.clear()
   @reach(@entry, starts_block: true)
   while @pending.pop() is some(first) {
     var at: Address = first
@@ -225,11 +231,15 @@ inline fn Translator.find_leaders(edit self) {
         @reach(taken, starts_block: true)
         @reach(next, starts_block: true)
       }
+      :jumps_among(targets) => each_address(targets, to => {
+        @keys.push(choice_key(at))
+        @reach(to, starts_block: true)
+      })
       else => {}
     }
   }
 
-  @leaders.sort()
+  @keys.sort()
 }
 
 inline fn Translator.is_fresh(self, at: Int) -> Bool {
@@ -246,7 +256,7 @@ inline fn Translator.reach(edit self, to: Address, starts_block: Bool) {
 
   if (starts_block or not is_new) and not @is_leader.has(to) {
     @is_leader.add(to)
-    @leaders.push(u32(to))
+    @keys.push(leader_key(to))
   }
 }
 
@@ -255,18 +265,25 @@ inline fn Translator.is_inside(self, to: Address) -> Bool {
   to < @image.size() and (to == @entry or not @starts.set.has(to))
 }
 
-inline fn Translator.block_at(self, leader: Address, guess: Int) -> u32 {
-  if @leaders.get(guess) == u32(leader) { return u32(guess) }
-  u32(@leaders.partition_point(other => other < leader))
+inline fn Translator.address_of(self, block: Int) -> Address { @keys[block] / 2 }
+
+inline fn Translator.block_with(self, key: u32, guess: Int) -> u32 {
+  if @keys.get(guess) == key { return u32(guess) }
+  u32(@keys.partition_point(other => other < key))
 }
 
 // Adds the routine's blocks, and clears its marks.
 inline fn Translator.add_blocks(edit self) {
   @departures.clear()
-  for number in 0..@leaders.size {
-    first = @begin_block()
-    successors = @add_block_ops(number)
-    @end_block(first, successors)
+  for number in 0..@keys.size {
+    at = @address_of(number)
+    if @keys[number] == leader_key(at) {
+      first = @begin_block()
+      successors = @add_block_ops(number, at)
+      @end_block(first, successors)
+    } else if @keys.get(number - 1) != choice_key(at) {
+      @add_choice(number, at)
+    }
   }
 
   for index in 0..@departures.size {
@@ -277,7 +294,28 @@ inline fn Translator.add_blocks(edit self) {
     @end_block(first, [no_block, no_block])
   }
 
-  for index in 0..@leaders.size { @is_leader.remove(@leaders[index]) }
+  for index in 0..@keys.size { @is_leader.remove(@address_of(index)) }
+}
+
+// Adds all the blocks that choose among an instruction's targets, from block `first` on.
+fn Translator.add_choice(edit self, first: Int, at: Address) {
+  @add_jumps(first, at, @flows.targets.of(at))
+}
+
+// Each target has an empty block, which goes to it or else to the next target's.
+fn Translator.add_jumps(edit self, first: Int, at: Address, targets: [TargetRange]) {
+  end = first + address_count(targets)
+  var block = first
+  each_address(targets, to => {
+    taken = @successor(block, at, to)
+    block += 1
+    @add_fork(taken, if block < end { u32(block) } else { no_block })
+  })
+}
+
+fn Translator.add_fork(edit self, one: u32, other: u32) {
+  first = @begin_block()
+  @end_block(first, [one, other])
 }
 
 inline fn Translator.begin_block(edit self) -> u32 {
@@ -290,8 +328,8 @@ inline fn Translator.end_block(edit self, first: u32, successors: [u32; 2]) {
 }
 
 // Returns the block's successors.
-inline fn Translator.add_block_ops(edit self, block: Int) -> [u32; 2] {
-  var at: Address = @leaders[block]
+inline fn Translator.add_block_ops(edit self, block: Int, leader: Address) -> [u32; 2] {
+  var at = leader
   loop {
     @seen.remove(at)
     word = @image.word(at)
@@ -306,6 +344,7 @@ inline fn Translator.add_block_ops(edit self, block: Int) -> [u32; 2] {
       match @flows.local_flow(at) {
         :goes(target) => to = target
         :branches(taken, next) => return [@successor(block, at, taken), @successor(block, at, next)]
+        :jumps_among(_) => return [@block_with(choice_key(at), guess: block + 1), no_block]
         else => return [no_block, no_block]
       }
     }
@@ -316,9 +355,9 @@ inline fn Translator.add_block_ops(edit self, block: Int) -> [u32; 2] {
 }
 
 inline fn Translator.successor(edit self, block: Int, from: Address, to: Address) -> u32 {
-  if @is_inside(to) { return @block_at(to, guess: block + 1) }
+  if @is_inside(to) { return @block_with(leader_key(to), guess: block + 1) }
   @departures.push(Departure { from, to })
-  u32(@leaders.size + @departures.size - 1)
+  u32(@keys.size + @departures.size - 1)
 }
 
 inline fn Translator.add(edit self, at: Address, op: Op) {
@@ -369,6 +408,7 @@ inline fn Translator.add_instruction(edit self, at: Address, instruction: Instru
     :call => return @add_call(at, address)
     :call_register | :jump_register => {
       @add(at, use(a, a))
+      if opcode == :jump_register and not @flows.targets.of(at).is_empty() { return }
       Op { kind: if opcode == :call_register { :call_unknown } else { :jump_to_unknown } }
     }
   }

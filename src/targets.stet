@@ -35,6 +35,8 @@ fn merged(sorted: [TargetRange]) -> List<TargetRange> {
   ranges
 }
 
+pub const no_targets = Targets { ranges: [] }
+
 // It's empty if the instruction has no targets.
 pub fn Targets.of(self, at: Address) -> [TargetRange] {
   later = @ranges[@ranges.partition_point(range => range.at < at)..]
@@ -45,4 +47,18 @@ pub inline fn each_address(ranges: [TargetRange], visit: fn(Address)) {
   for range in ranges {
     for address in range.first..=range.last { visit(address) }
   }
+}
+
+pub inline fn any_address(ranges: [TargetRange], test: fn(Address) -> Bool) -> Bool {
+  for range in ranges {
+    for address in range.first..=range.last {
+      if test(address) { return true }
+    }
+  }
+
+  false
+}
+
+pub fn address_count(ranges: [TargetRange]) -> Int {
+  ranges.sum(range => range.last - range.first + 1)
 }

@@ -1,4 +1,6 @@
 import random
+import ./comparison { compare_source }
+import ./whole { report_of, report_with_list }
 
 test "each target comes once and in order, and one stands for all outside the image" (seed: u64) {
   var rng = random.new(seed)
@@ -17,4 +19,34 @@ test "each target comes once and in order, and one stands for all outside the im
     each_address(targets.of(at), address => found.push(address))
     expect found == expected.keys().sorted()
   }
+}
+
+// The plain version has to agree about the whole report.
+fn first_signature(source: Str) -> Text {
+  compare_source(source)
+  report_of(source).cut_text("\n0x").0
+}
+
+test "a target of a jr is more of the same routine, even if it's that routine's entry" {
+  text = first_signature("f: jr r0 -> f .a .b; .a: out r1, 1; ret; .b: li r2, 0; ret")
+  expect text.starts_with("0x00000 f(r0, r1)\n") and not text.contains("warning")
+  expect text.contains("destroys   r2            set at 0x00003\n  exits      at 0x00002 0x00004, ")
+}
+
+test "a jr is among the exits, once, only if a tail call returns" {
+  others = ".own: ret; a: ret; b: ret; stop: halt"
+  expect first_signature("f: jr r0 -> a b stop; {others}").contains("exits      at 0x00000, ")
+  expect first_signature("f: jr r0 -> .own stop; {others}").contains("exits      at 0x00001, ")
+  expect first_signature("f: jr r0 -> stop {each("", "f")}; {others}").contains("exits      never")
+}
+
+test "what follows a call isn't code if the callee's jr can't lead to a return" {
+  expect first_signature("f: call g; out r1, 1; ret; g: jr r0 -> g .stop; .stop: halt")
+    .starts_with("0x00000 f(r0)\n")
+}
+
+test "a jr's target outside the image is unknown code, and the others still count" {
+  text = first_signature("f: jr r0 -> .own 0x999 0xfffff; .own: out r1, 1; ret")
+  expect text.starts_with("0x00000 f(r0, r1)\n") and not text.contains("preserves")
+  expect text.contains("at 0x00000 0x00002, ") and text.contains("0x00000 calls unknown code")
 }

@@ -1,6 +1,7 @@
 // Finds where control can go from each word of an image, and where its routines start.
 import graph { Graph }
 import /src/processor { Address, Instruction, address_after, decode }
+import /src/targets { TargetRange }
 
 // A target may be outside the image, where the code is unknown.
 pub type Flow =
@@ -10,12 +11,27 @@ pub type Flow =
   | branches(taken: Address, next: Address)
   | calls(target: Address, next: Address)
   | jumps_to_unknown
+  | jumps_among(List<Address>)
 
 pub type FlowMap { flows: List<Flow>, returning: List<Bool> }
 
-pub fn FlowMap.new(image: [u32]) -> FlowMap {
+pub fn FlowMap.new(image: [u32], ranges: [TargetRange]) -> FlowMap {
+  var targets = Map<Int, List<Address>>()
+  for range in ranges {
+    edit known = targets.get_or_insert(range.at, [])
+    for to in range.first..=range.last { known.push(to) }
+    known.sort()
+    known.dedup()
+  }
+
   flows = List.filled_by(image.size, at => {
-    if decode(image[at]) is some(instruction) { flow_of(instruction, at) } else { Flow.stops }
+    instruction = decode(image[at]) else return Flow.stops
+    given = targets.get(at) else return flow_of(instruction, at)
+    if instruction.opcode == :jump_register {
+      Flow.jumps_among(given)
+    } else {
+      flow_of(instruction, at)
+    }
   })
 
   FlowMap { returning: find_returning(flows), flows }
@@ -59,6 +75,7 @@ fn Flow.leads_to_return(self, returning: [Bool]) -> Bool {
     :goes(to) => can_return(returning, to)
     :branches(taken, next) => can_return(returning, taken) or can_return(returning, next)
     :calls(target, next) => can_return(returning, target) and can_return(returning, next)
+    :jumps_among(targets) => targets.any(to => can_return(returning, to))
   }
 }
 
@@ -74,12 +91,22 @@ fn Flow.each_target(self, visit: fn(Address)) {
       visit(first)
       visit(second)
     }
+    :jumps_among(targets) => for to in targets { visit(to) }
   }
 }
 
 pub fn FlowMap.returns_from(self, at: Address) -> Bool { can_return(@returning, at) }
 
-pub fn FlowMap.is_branch(self, at: Address) -> Bool { @flows[at] is :branches(_, _) }
+// Those that were given for the instruction, in order.
+pub fn FlowMap.targets_of(self, at: Address) -> [Address] {
+  if @flows[at] is :jumps_among(targets) { targets } else { [] }
+}
+
+pub fn FlowMap.is_choice(self, at: Address) -> Bool { @targets_of(at).size > 1 }
+
+pub fn FlowMap.is_branch(self, at: Address) -> Bool {
+  @flows[at] is :branches(_, _) or @is_choice(at)
+}
 
 // Visits the addresses that can run after the one at `at`, without going into a call. What follows
 // a call that never returns is often data, so that's left out.

@@ -1,13 +1,11 @@
 // This folder has the program as it was before it was tuned. It's the plain version that tests
 // compare the fast one with, so it shares only the decoder and some types with it.
 import ./arguments { Reason }
-import /src/function_list { Entry }
+import /src/function_list { Entry, Listing }
 import ./places { Place, named_slots }
 import /src/processor { address_text }
 import ./signature { Exit, Fate, Signature, StackChange, find_signatures }
 import ./trace { Gap }
-
-pub fn report(image: [u32], entries: [Entry]) -> Text { report_in_order(image, in_order(entries)) }
 
 fn in_order(entries: [Entry]) -> List<Entry> {
   var sorted = entries.sorted()
@@ -15,9 +13,10 @@ fn in_order(entries: [Entry]) -> List<Entry> {
   sorted
 }
 
-fn report_in_order(image: [u32], entries: [Entry]) -> Text {
+pub fn report(image: [u32], listing: Listing) -> Text {
+  entries = in_order(listing.entries)
   var text = "", next = 0
-  for found in find_signatures(image, entries.map(entry => entry.address)) {
+  for found in find_signatures(image, entries.map(entry => entry.address), listing.ranges) {
     first = next
     while next < entries.size and entries[next].address == found.address { next += 1 }
     if not text.is_empty() { text.push('\n') }

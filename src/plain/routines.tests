@@ -2,6 +2,7 @@
 import graph { Graph }
 import ./flow { FlowMap }
 import /src/processor { Address, Instruction, Register, decode, sp }
+import /src/targets { TargetRange }
 
 // A routine's position among all of them, which are in order of address.
 pub type RoutineId = u32
@@ -39,8 +40,8 @@ pub fn Routine.steps_of(self, block: Int) -> [Step] {
 }
 
 // Returns the listed routines and all that they call.
-pub fn find_routines(image: [u32], listed: [Address]) -> List<Routine> {
-  flows = FlowMap(image)
+pub fn find_routines(image: [u32], listed: [Address], ranges: [TargetRange]) -> List<Routine> {
+  flows = FlowMap(image, ranges)
   starts = flows.routine_starts(listed)
   var routine_at = List<RoutineId?>.filled(image.size, none)
   for id, start in starts { routine_at[start] = u32(id) }
@@ -67,22 +68,37 @@ type Mark = unseen | seen | starts_block
 // A way out of a routine, into another one or out of the image. It's a tail call.
 type Departure { from: Address, to: Address }
 
+// Where a block starts. Stage 0 is the instruction itself, and stage 1 chooses among its targets.
+type Leader { at: Address, stage: Int = 0 }
+
+Leader is Ordered
+
 fn Code.routine(self, start: Address, edit marks: [Mark]) -> Routine {
   addresses = @mark_body(start, edit marks)
-  leaders = addresses.filter(at => marks[at] == :starts_block)
+  var leaders = List<Leader>()
+  for at in addresses {
+    if marks[at] == :starts_block { leaders.push(Leader { at }) }
+    if @flows.is_choice(at) { leaders.push(Leader { at, stage: 1 }) }
+  }
+
   var steps = List<Step>(), blocks = List<Block>(), departures = List<Departure>()
   var successors = Graph.new()
   for leader in leaders {
     first = u32(steps.size)
-    var next: Address? = leader
+    var next: Address? = leader.at
     while next.take() is some(at) {
-      @add_steps(at, edit steps)
+      if leader.stage == 0 { @add_steps(at, edit steps) }
+      if leader.stage == 0 and @flows.is_choice(at) {
+        successors.add(block_at(leaders, Leader { at, stage: 1 }))
+        break
+      }
+
       @flows.each_successor(at, to => {
         if not @is_inside(to, start) {
           successors.add(leaders.size + departures.size)
           departures.push(Departure { from: at, to })
         } else if marks[to] == :starts_block {
-          successors.add(leaders.partition_point(other => other < to))
+          successors.add(block_at(leaders, Leader { at: to }))
         } else {
           next = to
         }
@@ -105,8 +121,12 @@ fn Code.routine(self, start: Address, edit marks: [Mark]) -> Routine {
   }
 
   for at in addresses { marks[at] = :unseen }
-  entry_block = leaders.partition_point(leader => leader < start)
+  entry_block = block_at(leaders, Leader { at: start })
   Routine { address: start, steps, blocks, entry_block, successors }
+}
+
+fn block_at(leaders: [Leader], leader: Leader) -> Int {
+  leaders.partition_point(other => other < leader)
 }
 
 // Marks the routine's instructions, and returns their addresses in order. A block starts wherever
@@ -141,13 +161,16 @@ fn Code.call_of(self, target: Address) -> Action {
 
 fn Code.add_steps(self, at: Address, edit steps: List<Step>) {
   if decode(@image[at]) is some(instruction) {
-    @each_action(instruction, action => steps.push(Step { at: u32(at), action }))
+    @each_action(instruction, @flows.targets_of(at), action => steps.push(Step {
+      at: u32(at),
+      action,
+    }))
   } else {
     steps.push(Step { at: u32(at), action: :invalid })
   }
 }
 
-fn Code.each_action(self, instruction: Instruction, add: fn(Action)) {
+fn Code.each_action(self, instruction: Instruction, targets: [Address], add: fn(Action)) {
   Instruction { opcode, a, b, c, n, address } = instruction
   match opcode {
     :halt | :jump => {}
@@ -187,7 +210,7 @@ fn Code.each_action(self, instruction: Instruction, add: fn(Action)) {
     }
     :jump_register => {
       add(:use(a))
-      add(:jump_to_unknown)
+      if targets.is_empty() { add(:jump_to_unknown) }
     }
   }
 }

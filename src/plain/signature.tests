@@ -6,6 +6,7 @@ import /src/processor { Address, sp }
 import ./results { Demand }
 import ./routines { call_graph, find_routines }
 import ./state { State }
+import /src/targets { TargetRange }
 import ./trace { Gap, Trace }
 import ./value { Value }
 
@@ -42,8 +43,8 @@ pub data Signature {
 }
 
 // Returns the signatures of the listed routines and all that they call, in order of address.
-pub fn find_signatures(image: [u32], listed: [Address]) -> List<Signature> {
-  found = find_routines(image, listed)
+pub fn find_signatures(image: [u32], listed: [Address], ranges: [TargetRange]) -> List<Signature> {
+  found = find_routines(image, listed, ranges)
   calls = call_graph(found)
   settled = effects.settle(found, calls)
   needs = arguments.settle(found, settled.traces, calls)
