@@ -15,7 +15,10 @@ pub type Flow =
   | branches(taken: Address, next: Address)
   | calls(target: Address, next: Address)
   | jumps_to_unknown
-  | jumps_among(targets: [TargetRange])  // two or more
+
+  // These have two targets or more.
+  | jumps_among(targets: [TargetRange])
+  | calls_among(targets: [TargetRange], next: Address)
 
 pub inline fn flow_at(image: Image, targets: Targets, at: Address) -> Flow {
   instruction = decode(image.word(at)) else return :stops
@@ -31,6 +34,7 @@ pub inline fn flow_of(instruction: Instruction, targets: Targets, at: Address) -
     :jump => :goes(instruction.address)
     :call => :calls(instruction.address, next)
     :jump_register => flow_of_jump(targets.of(at))
+    :call_register => flow_of_call(targets.of(at), next)
     :if_equal if instruction.a == instruction.b => :goes(taken)
     :if_equal | :if_not_equal | :if_less if instruction.a != instruction.b => :branches(taken, next)
     else => :goes(next)
@@ -42,6 +46,14 @@ fn flow_of_jump(targets: [TargetRange]) -> Flow {
     [] => :jumps_to_unknown
     [only] if only.first == only.last => :goes(only.first)
     else => :jumps_among(targets)
+  }
+}
+
+fn flow_of_call(targets: [TargetRange], next: Address) -> Flow {
+  match targets {
+    [] => :goes(next)
+    [only] if only.first == only.last => :calls(only.first, next)
+    else => :calls_among(targets, next)
   }
 }
 
@@ -57,7 +69,7 @@ const forbidden_bits: [u32; 256] = find_forbidden_bits()
 fn find_forbidden_bits() -> [u32; 256] {
   var bits = [u32.max_value(); 256]
   for opcode in Opcode.all {
-    if opcode is :halt | :ret | :jump | :call | :jump_register { continue }
+    if opcode is :halt | :ret | :jump | :call | :jump_register | :call_register { continue }
     if opcode.format == :a_b_distance { continue }
     bits[opcode.code] = 0xff_ffff & ~opcode.format.operand_bits
   }
@@ -82,6 +94,7 @@ pub inline fn Flow.leads_to_return(self, can_return: fn(Address) -> Bool) -> Boo
     :branches(taken, next) => can_return(next) or can_return(taken)
     :calls(target, next) => can_return(next) and can_return(target)
     :jumps_among(targets) => any_address(targets, can_return)
+    :calls_among(targets, next) => can_return(next) and any_address(targets, can_return)
   }
 }
 
@@ -94,15 +107,32 @@ pub inline fn Flow.each_target(self, visit: fn(Address)) {
       visit(second)
     }
     :jumps_among(targets) => each_address(targets, visit)
+    :calls_among(targets, next) => {
+      each_address(targets, visit)
+      visit(next)
+    }
   }
 }
 
-// Where control goes from `at`, without going into a call. What follows a call that never returns
+inline fn Flow.each_callee(self, visit: fn(Address)) {
+  match self {
+    :calls(target, _) => visit(target)
+    :calls_among(targets, _) => each_address(targets, visit)
+    else => {}
+  }
+}
+
+pub inline fn FlowMap.returns_from(self, at: Address) -> Bool { can_return(@image, @returning, at) }
+
+// Where control goes, without going into a call. What follows a call that never returns
 // is often data, so that's left out.
-pub inline fn FlowMap.local_flow(self, at: Address) -> Flow {
-  flow = @flow(at)
-  :calls(target, next) = flow else return flow
-  if can_return(@image, @returning, target) { :goes(next) } else { :stops }
+pub inline fn FlowMap.local_flow(self, flow: Flow) -> Flow {
+  match flow {
+    :calls(target, next) if @returns_from(target) => :goes(next)
+    :calls_among(targets, next) if any_address(targets, to => @returns_from(to)) => :goes(next)
+    :calls(_, _) | :calls_among(_, _) => :stops
+    else => flow
+  }
 }
 
 // Returns the listed addresses, and all others in the image that they lead to a call of.
@@ -110,7 +140,7 @@ pub fn FlowMap.routine_starts(self, listed: [Address]) -> AddressSet {
   size = @image.size()
   var starts = AddressSet(size)
   for at in listed { starts.add(at) }
-  if not has_call_outside(@image, starts) { return starts }
+  if not has_call_outside(@image, starts) and not @has_given_call_outside(starts) { return starts }
 
   var pending = copy listed, seen = AddressSet(size)
   while pending.pop() is some(first) {
@@ -118,11 +148,12 @@ pub fn FlowMap.routine_starts(self, listed: [Address]) -> AddressSet {
     while at < size and not seen.has(at) {
       seen.add(at)
       if not is_straight(@image.word(at)) {
-        @local_flow(at).each_target(next => pending.push(next))
-        if @flow(at) is :calls(target, _) and target < size {
-          starts.add(target)
+        flow = @flow(at)
+        @local_flow(flow).each_target(next => pending.push(next))
+        flow.each_callee(target => {
+          if target < size { starts.add(target) }
           pending.push(target)
-        }
+        })
 
         break
       }
@@ -132,6 +163,14 @@ pub fn FlowMap.routine_starts(self, listed: [Address]) -> AddressSet {
   }
 
   starts
+}
+
+// Whether any `callr` has a target in the image that isn't among `starts`.
+fn FlowMap.has_given_call_outside(self, starts: AddressSet) -> Bool {
+  @targets.ranges.any(range => {
+    decode(@image.word(range.at))?.opcode == :call_register
+      and any_address([range], to => to < @image.size() and not starts.has(to))
+  })
 }
 
 // Whether any word at all is a call into the image, of an address that isn't among `starts`.

@@ -3,10 +3,10 @@ import graph { Graph }
 import parallel
 import ./address_set { AddressSet, Numbering }
 import ./code { Block, Code, Kind, Op, Position, no_block, position_of }
-import ./flow { FlowMap, can_return, is_straight }
+import ./flow { FlowMap, is_straight }
 import ./memo
 import ./processor { Address, Image, Instruction, Register, address_after, decode, sp }
-import ./targets { TargetRange, address_count, each_address }
+import ./targets { TargetRange, address_count, any_address, each_address }
 
 // The routines that one core takes at a time.
 pub const batch_size = 512
@@ -225,8 +225,10 @@ inline fn Translator.find_leaders(edit self) {
       @seen.add(at)
     }
 
-    match @flows.local_flow(at) {
-      :goes(to) => @reach(to, starts_block: false)
+    flow = @flows.flow(at)
+    if flow is :calls_among(targets, _) { @keys.grow_by(call_block_count(targets), choice_key(at)) }
+    match @flows.local_flow(flow) {
+      :goes(to) => @reach(to, starts_block: flow is :calls_among(_, _))
       :branches(taken, next) => {
         @reach(taken, starts_block: true)
         @reach(next, starts_block: true)
@@ -290,7 +292,7 @@ inline fn Translator.add_blocks(edit self) {
     Departure { from, to } = copy @departures[index]
     first = @begin_block()
     @add_call(from, to)
-    if can_return(@image, @flows.returning, to) { @add(from, Op { kind: :leave }) }
+    if @flows.returns_from(to) { @add(from, Op { kind: :leave }) }
     @end_block(first, [no_block, no_block])
   }
 
@@ -299,7 +301,11 @@ inline fn Translator.add_blocks(edit self) {
 
 // Adds all the blocks that choose among an instruction's targets, from block `first` on.
 fn Translator.add_choice(edit self, first: Int, at: Address) {
-  @add_jumps(first, at, @flows.targets.of(at))
+  match @flows.flow(at) {
+    :jumps_among(targets) => @add_jumps(first, at, targets)
+    :calls_among(targets, next) => @add_calls(first, at, targets, next)
+    else => panic("only an instruction with several targets has such blocks")
+  }
 }
 
 // Each target has an empty block, which goes to it or else to the next target's.
@@ -311,6 +317,51 @@ fn Translator.add_jumps(edit self, first: Int, at: Address, targets: [TargetRang
     block += 1
     @add_fork(taken, if block < end { u32(block) } else { no_block })
   })
+}
+
+fn call_block_count(targets: [TargetRange]) -> Int { 2 * address_count(targets) + 1 }
+
+// Each target has such an empty block, and then one that calls it. The calls meet in a last block.
+fn Translator.add_calls(edit self, first: Int, at: Address, targets: [TargetRange], next: Address) {
+  last = first + call_block_count(targets) - 1
+  var block = first
+  each_address(targets, to => {
+    block += 2
+    @add_fork(u32(block - 1), if block < last { u32(block) } else { no_block })
+    call = @begin_block()
+    @add_call(at, to)
+    @end_block(call, [if @flows.returns_from(to) { u32(last) } else { no_block }, no_block])
+  })
+
+  meeting = @begin_block()
+  if not any_address(targets, to => @flows.returns_from(to)) {
+    return @end_block(meeting, [no_block, no_block])
+  }
+
+  // If sp becomes unknown here, that's put down to the next instruction, even if it's only a jump.
+  if not @is_dead_end(next) {
+    @part.batch.ops.push(Op.numbered(:locate, position_of(next, @entry)))
+  }
+
+  @end_block(meeting, [@successor(last, at, next), no_block])
+}
+
+// Whether all that's left for the routine to do is to halt, or to jump forever.
+fn Translator.is_dead_end(self, from: Address) -> Bool {
+  var at = from, passed = Set<Int>()
+  while @is_inside(at) and decode(@image.word(at)) is some(instruction) and is_idle(instruction) {
+    :goes(to) = @flows.flow(at) else return true
+    if not passed.add(at) { return true }
+    at = to
+  }
+
+  false
+}
+
+// Whether the instruction becomes no operation at all.
+fn is_idle(instruction: Instruction) -> Bool {
+  instruction.opcode is :halt | :jump
+    or (instruction.opcode.format == :a_b_distance and instruction.a == instruction.b)
 }
 
 fn Translator.add_fork(edit self, one: u32, other: u32) {
@@ -341,10 +392,14 @@ inline fn Translator.add_block_ops(edit self, block: Int, leader: Address) -> [u
 
     var to = address_after(at)
     if not is_straight(word) {
-      match @flows.local_flow(at) {
+      flow = @flows.flow(at)
+      if flow is :jumps_among(_) | :calls_among(_, _) {
+        return [@block_with(choice_key(at), guess: block + 1), no_block]
+      }
+
+      match @flows.local_flow(flow) {
         :goes(target) => to = target
         :branches(taken, next) => return [@successor(block, at, taken), @successor(block, at, next)]
-        :jumps_among(_) => return [@block_with(choice_key(at), guess: block + 1), no_block]
         else => return [no_block, no_block]
       }
     }
@@ -408,7 +463,8 @@ inline fn Translator.add_instruction(edit self, at: Address, instruction: Instru
     :call => return @add_call(at, address)
     :call_register | :jump_register => {
       @add(at, use(a, a))
-      if opcode == :jump_register and not @flows.targets.of(at).is_empty() { return }
+      if @flows.flow(at) is :calls(only, _) { return @add_call(at, only) }
+      if not @flows.targets.of(at).is_empty() { return }
       Op { kind: if opcode == :call_register { :call_unknown } else { :jump_to_unknown } }
     }
   }

@@ -50,3 +50,33 @@ test "a jr's target outside the image is unknown code, and the others still coun
   expect text.starts_with("0x00000 f(r0, r1)\n") and not text.contains("preserves")
   expect text.contains("at 0x00000 0x00002, ") and text.contains("0x00000 calls unknown code")
 }
+
+test "a callr takes what any target takes, and keeps what all the returning ones keep" {
+  text = first_signature("""
+    f: callr r0 -> .a .b .stop; ret
+    .a: out r1, 1; li r4, 0; ret; .b: li r5, 0; ret; .stop: out r2, 1; li r6, 0; halt
+    """)
+  expect text.starts_with("0x00000 f(r0, r1, r2)\n") and text.contains("preserves  r0-r3 r6-r14 ")
+}
+
+test "each target of a callr is a routine, but only if the callr is reached" {
+  text = report_of("f: callr r0 -> .a .b; callr r0 -> .c; .a: halt; .b: li r0, 0; .c: halt")
+  expect text.lines().filter(line => line.starts_with("0x"))
+    == ["0x00000 f(r0)", "0x00002 sub_00002()", "0x00003 sub_00003()"]
+}
+
+const uneven_targets = "keeps: ret; pops: addi sp, sp, 1; ret"
+
+test "targets that leave sp differently make it unknown at the next instruction, whatever that is" {
+  next = each("ret", "jmp .out; .out: ret", "bne r1, r1, f; ret", "jmp f", "jmp keeps", "g: ret")
+  expect first_signature("f: callr r0 -> keeps pops; {next}; {uneven_targets}")
+    .contains("may take more: 0x00001 is where sp becomes unknown\n")
+}
+
+test "that costs no argument if the routine then only halts or spins, as with direct calls" {
+  next = each("halt", ".spin: jmp .spin", "jmp .stop; .stop: halt")
+  text = first_signature(
+    "f: mov r5, r3; blt r0, r1, .out; callr r0 -> keeps pops; {next}; .out: ret; {uneven_targets}"
+  )
+  expect text.starts_with("0x00000 f(r0, r1, r3)\n") and not text.contains("warning")
+}

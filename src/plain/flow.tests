@@ -12,6 +12,7 @@ pub type Flow =
   | calls(target: Address, next: Address)
   | jumps_to_unknown
   | jumps_among(List<Address>)
+  | calls_among(List<Address>, next: Address)
 
 pub type FlowMap { flows: List<Flow>, returning: List<Bool> }
 
@@ -30,7 +31,7 @@ pub fn FlowMap.new(image: [u32], ranges: [TargetRange]) -> FlowMap {
     if instruction.opcode == :jump_register {
       Flow.jumps_among(given)
     } else {
-      flow_of(instruction, at)
+      Flow.calls_among(given, address_after(at))
     }
   })
 
@@ -76,6 +77,8 @@ fn Flow.leads_to_return(self, returning: [Bool]) -> Bool {
     :branches(taken, next) => can_return(returning, taken) or can_return(returning, next)
     :calls(target, next) => can_return(returning, target) and can_return(returning, next)
     :jumps_among(targets) => targets.any(to => can_return(returning, to))
+    :calls_among(targets, next) =>
+      targets.any(to => Flow.calls(to, next).leads_to_return(returning))
   }
 }
 
@@ -92,6 +95,7 @@ fn Flow.each_target(self, visit: fn(Address)) {
       visit(second)
     }
     :jumps_among(targets) => for to in targets { visit(to) }
+    :calls_among(targets, next) => for to in targets + [next] { visit(to) }
   }
 }
 
@@ -99,7 +103,15 @@ pub fn FlowMap.returns_from(self, at: Address) -> Bool { can_return(@returning, 
 
 // Those that were given for the instruction, in order.
 pub fn FlowMap.targets_of(self, at: Address) -> [Address] {
-  if @flows[at] is :jumps_among(targets) { targets } else { [] }
+  if @flows[at] is :jumps_among(targets) | :calls_among(targets, _) { targets } else { [] }
+}
+
+pub fn FlowMap.callees_of(self, at: Address) -> List<Address> {
+  match @flows[at] {
+    :calls(target, _) => [target]
+    :calls_among(targets, _) => targets
+    else => []
+  }
 }
 
 pub fn FlowMap.is_choice(self, at: Address) -> Bool { @targets_of(at).size > 1 }
@@ -111,8 +123,8 @@ pub fn FlowMap.is_branch(self, at: Address) -> Bool {
 // Visits the addresses that can run after the one at `at`, without going into a call. What follows
 // a call that never returns is often data, so that's left out.
 pub fn FlowMap.each_successor(self, at: Address, visit: fn(Address)) {
-  if @flows[at] is :calls(target, next) {
-    if can_return(@returning, target) { visit(next) }
+  if @flows[at] is :calls(_, next) | :calls_among(_, next) {
+    if @callees_of(at).any(target => can_return(@returning, target)) { visit(next) }
   } else {
     @flows[at].each_target(visit)
   }
@@ -125,7 +137,7 @@ pub fn FlowMap.routine_starts(self, listed: [Address]) -> List<Address> {
     if at >= @flows.size or is_seen[at] { continue }
     is_seen[at] = true
     @each_successor(at, next => pending.push(next))
-    if @flows[at] is :calls(target, _) and target < @flows.size {
+    for target in @callees_of(at).filter(to => to < @flows.size) {
       starts.push(target)
       pending.push(target)
     }

@@ -99,6 +99,7 @@ fn Search.step_back(edit self, id: Int, index: Int, edit live: PlaceSet) {
     }
     :call(callee) => @call_back(callee, step.at, top, edit live)
     :call_unknown | :invalid => {}
+    :meet => return
     :leave | :jump_to_unknown => live.add_all(@demands[id].places)
   }
 

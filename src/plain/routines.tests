@@ -1,7 +1,7 @@
 // Splits an image into routines, and each routine into blocks of simple actions.
 import graph { Graph }
 import ./flow { FlowMap }
-import /src/processor { Address, Instruction, Register, decode, sp }
+import /src/processor { Address, Instruction, Register, address_after, decode, sp }
 import /src/targets { TargetRange }
 
 // A routine's position among all of them, which are in order of address.
@@ -20,6 +20,7 @@ pub type Action =
   | jump_to_unknown
   | leave
   | invalid
+  | meet  // The calls of one instruction have returned.
 
 // `at` is the address of the instruction that the action came from.
 pub data Step { at: u32, action: Action }
@@ -69,6 +70,7 @@ type Mark = unseen | seen | starts_block
 type Departure { from: Address, to: Address }
 
 // Where a block starts. Stage 0 is the instruction itself, and stage 1 chooses among its targets.
+// If they're called, each then has a stage, and they meet in the last.
 type Leader { at: Address, stage: Int = 0 }
 
 Leader is Ordered
@@ -79,6 +81,10 @@ fn Code.routine(self, start: Address, edit marks: [Mark]) -> Routine {
   for at in addresses {
     if marks[at] == :starts_block { leaders.push(Leader { at }) }
     if @flows.is_choice(at) { leaders.push(Leader { at, stage: 1 }) }
+    calls = @flows.callees_of(at).size
+    if calls > 1 {
+      for stage in 2..=calls + 2 { leaders.push(Leader { at, stage }) }
+    }
   }
 
   var steps = List<Step>(), blocks = List<Block>(), departures = List<Departure>()
@@ -86,6 +92,18 @@ fn Code.routine(self, start: Address, edit marks: [Mark]) -> Routine {
   for leader in leaders {
     first = u32(steps.size)
     var next: Address? = leader.at
+    callees = @flows.callees_of(leader.at)
+    if leader.stage == 1 and not callees.is_empty() {
+      for index in 0..callees.size { successors.add(blocks.size + 1 + index) }
+      next = none
+    } else if callees.get(leader.stage - 2) is some(callee) {
+      steps.push(Step { at: u32(leader.at), action: @call_of(callee) })
+      successors.add(block_at(leaders, Leader { ..leader, stage: callees.size + 2 }))
+      next = none
+    } else if leader.stage > 1 and @has_action_from(address_after(leader.at), start) {
+      steps.push(Step { at: u32(address_after(leader.at)), action: :meet })
+    }
+
     while next.take() is some(at) {
       if leader.stage == 0 { @add_steps(at, edit steps) }
       if leader.stage == 0 and @flows.is_choice(at) {
@@ -123,6 +141,18 @@ fn Code.routine(self, start: Address, edit marks: [Mark]) -> Routine {
   for at in addresses { marks[at] = :unseen }
   entry_block = block_at(leaders, Leader { at: start })
   Routine { address: start, steps, blocks, entry_block, successors }
+}
+
+fn Code.has_action_from(self, from: Address, start: Address) -> Bool {
+  var seen = List<Address>(), next: Address? = from, steps = List<Step>()
+  while steps.is_empty() and next.take() is some(at) and not seen.has(at) {
+    if not @is_inside(at, start) { return true }
+    seen.push(at)
+    @add_steps(at, edit steps)
+    @flows.each_successor(at, to => next = to)
+  }
+
+  not steps.is_empty()
 }
 
 fn block_at(leaders: [Leader], leader: Leader) -> Int {
@@ -206,7 +236,8 @@ fn Code.each_action(self, instruction: Instruction, targets: [Address], add: fn(
     :call => add(@call_of(address))
     :call_register => {
       add(:use(a))
-      add(:call_unknown)
+      if targets.is_empty() { add(:call_unknown) }
+      if targets is [only] { add(@call_of(only)) }
     }
     :jump_register => {
       add(:use(a))

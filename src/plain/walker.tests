@@ -85,6 +85,7 @@ fn Walker.run_block(edit self, routine: Routine, block: Int, effects: [Effect]) 
         @leave()
       }
       :invalid => @trace.first_invalid = @trace.first_invalid else @at
+      :meet => {}
     }
 
     @follow_lost_pointers(step.action, before, effects)
