@@ -101,6 +101,11 @@ inline fn add_signature(edit out: List<u8>, found: Signature, entries: [Entry]) 
   if entries.is_empty() {
     out.extend("  note       it's called, but isn't in the list\n")
   }
+
+  if found.lowest_given is some(at) {
+    add_cited(edit out, "  note       rests on the targets given for", at)
+    out.push('\n')
+  }
 }
 
 inline fn add_heading(edit out: List<u8>, found: Signature, entries: [Entry]) {

@@ -20,10 +20,16 @@ pub type Routines {
   pub readonly addresses: List<u32>,
   // has an edge for each call, in the order of their numbers
   pub readonly calls: Graph = Graph.new(),
-  pub readonly body_numbers: List<u32> = [],  // by id
+  pub readonly body_numbers: List<u32> = [],    // by id
+  pub readonly indirects: List<Indirect> = [],  // in order of address, and then of routine
   bodies: List<Body> = [],
   batches: List<Batch> = [],
 }
+
+// A jump or a call through a register, and a routine that reaches it.
+pub data Indirect { at: Address, id: Int, has_targets: Bool }
+
+Indirect is Ordered
 
 // Where a routine's code is kept.
 type Body {
@@ -101,12 +107,23 @@ pub fn find_routines(take flows: FlowMap, listed: [Address]) -> Routines {
   routines.body_numbers.reserve_exact(routines.addresses.size)
   routines.bodies.reserve_exact(parts.sum(part => part.bodies.size))
   for part in take parts { routines.append(part, edit common) }
+  routines.indirects.sort()
   routines
+}
+
+// By id: the lowest instruction with targets that each routine reaches, itself or through its
+// calls.
+pub fn Routines.lowest_given(self) -> List<u32?> {
+  given = @indirects.filter(indirect => indirect.has_targets)
+  if given.is_empty() { return List.filled(@addresses.size, none) }
+  @calls.first_goal(given.map(indirect => indirect.id))
+    .map(goal => goal.map(index => u32(given[index].at)))
 }
 
 // `common` has the number of each common body so far, by its hash, so that batches can share those.
 fn Routines.append(edit self, take part: Part, edit common: Map<u32, u32>) {
   @calls.append(part.calls)
+  @indirects.extend(part.indirects)
   @batches.push(take part.batch)
   numbers = part.bodies.map(body => @number_body(body, edit common))
   for index in part.body_indexes { @body_numbers.push(numbers[index]) }
@@ -130,6 +147,7 @@ type Part {
   bodies: List<Body> = [],
   body_indexes: List<u16> = [],
   calls: Graph = Graph.new(),
+  indirects: List<Indirect> = [],
 }
 
 spec fn Part.has_bodies_before(self, op: Int, block: Int) -> Bool {
@@ -462,9 +480,11 @@ inline fn Translator.add_instruction(edit self, at: Address, instruction: Instru
     :if_equal | :if_not_equal | :if_less => if a == b { return } else { Op.of(:compare, a, a, b) }
     :call => return @add_call(at, address)
     :call_register | :jump_register => {
+      has_targets = not @flows.targets.of(at).is_empty()
+      @part.indirects.push(Indirect { at, id: @starts.number_of(@entry), has_targets })
       @add(at, use(a, a))
       if @flows.flow(at) is :calls(only, _) { return @add_call(at, only) }
-      if not @flows.targets.of(at).is_empty() { return }
+      if has_targets { return }
       Op { kind: if opcode == :call_register { :call_unknown } else { :jump_to_unknown } }
     }
   }

@@ -40,6 +40,7 @@ pub data Signature {
 
   gaps: List<(Gap, u32)> = [],
   first_invalid: u32? = none,
+  lowest_given: u32? = none,  // of the instructions with targets that it rests on
 }
 
 pub fn Signature.new() -> Signature { Signature {} }
@@ -49,6 +50,7 @@ pub type Analysis {
   addresses: List<u32>,
   calls: Graph,
   has_caller: List<Bool>,
+  lowest_given: List<u32?>,
   summaries: Summaries,
   arguments: Arguments,
   uses: Journal<Use>,
@@ -60,6 +62,7 @@ pub fn Analysis.new(take flows: FlowMap, listed: [Address]) -> Analysis {
   schedule = Schedule(found.calls)
   callers = Callers(schedule)
   summaries = summarize(found, effects.settle(found, schedule, callers))
+  lowest_given = found.lowest_given()
   (addresses, calls) = found.into_addresses_and_calls()
   (needed, (callers_first, has_caller)) = parallel.both_complete(
     () => arguments.settle(schedule, callers, summaries),
@@ -71,7 +74,16 @@ pub fn Analysis.new(take flows: FlowMap, listed: [Address]) -> Analysis {
     () => results.settle(calls, callers_first, addresses, needed, summaries, counts_doubts: false),
   )
 
-  Analysis { addresses, calls, has_caller, summaries, arguments: needed, uses, certain_uses }
+  Analysis {
+    addresses,
+    calls,
+    has_caller,
+    lowest_given,
+    summaries,
+    arguments: needed,
+    uses,
+    certain_uses,
+  }
 }
 
 // Marks each routine that some other one calls.
@@ -136,6 +148,7 @@ pub simd fn Analysis.describe(self, id: Int, edit found: Signature) {
   (own, entry, needed) = (@summaries.of(id), @addresses[id], @arguments.needs.get(id).mask)
   found.clear()
   (found.address, found.exit, found.has_caller) = (entry, own.exit, @has_caller[id])
+  found.lowest_given = @lowest_given[id]
   @uses.each(id, use => found.uses.add(use.places, use.at))
   @certain_uses.each(id, use => found.certain_uses = found.certain_uses.union(use.places))
   @arguments.passings.each(id, passing => {

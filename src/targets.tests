@@ -80,3 +80,209 @@ test "that costs no argument if the routine then only halts or spins, as with di
   )
   expect text.starts_with("0x00000 f(r0, r1, r3)\n") and not text.contains("warning")
 }
+
+test "the note cites the lowest instruction with targets, through calls, tail calls and cycles" {
+  source = """
+    unused: jr r0 -> leaf
+    a: blt r0, r1, leaf; callr r0 -> b; ret
+    b: callr r0 -> leaf; jmp a
+    c: call b; ret
+    leaf: ret
+    cut_short: call stop; call a
+    stop: halt
+    """
+  compare_source(source)
+  cited = report_of(source)
+    .split_text("\n0x")
+    .map(text => "{text.cut_text("rests on the targets given for ").1 else ""}")
+  expect cited == ["0x00000\n", "0x00002\n", "0x00002\n", "0x00002\n", "", "", ""]
+}
+
+test "targets for an instruction that no routine reaches change nothing" {
+  source = "li r0, 0; ret; {each("jr", "callr")} r0; ret"
+  expect report_with_list(source, "0\n2 -> 0-fffff") == report_with_list(source, "0")
+}
+
+test "a whole report: a callr of two modes, of which one isn't listed" {
+  source = """
+    li r1, 1; li r2, 2; in r5, 0; call 6; out r3, 1; halt
+    push r4; callr r5; pop r4; ret
+    addi r3, r1, 1; li r4, 0; ret
+    add r3, r1, r2; li r6, 0; ret
+    """
+  expect report_with_list(source, "0 main\n6 run\na gray\n7 -> d 0xa  # the two modes\n") == """
+    0x00000 main()
+      exits      never
+      note       rests on the targets given for 0x00007
+
+    0x00006 run(r1, r2, r5) -> r3
+      takes      r1            passed to 0x0000a at 0x00007
+      takes      r2            passed to 0x0000d at 0x00007
+      takes      r5            used at 0x00007
+      returns    r3            set at 0x00007, used after the call at 0x00003
+      preserves  r0-r2 r5 r7-r14  unchanged at every exit
+      preserves  r4            saved at 0x00006, restored at 0x00008
+      destroys   r6            set at 0x00007
+      exits      at 0x00009, with sp unchanged
+      note       rests on the targets given for 0x00007
+
+    0x0000a gray(r1) -> r3
+      takes      r1            used at 0x0000a
+      returns    r3            set at 0x0000a, used after the call at 0x00007
+      preserves  r0-r2 r5-r14  unchanged at every exit
+      destroys   r4            set at 0x0000b
+      exits      at 0x0000c, with sp unchanged
+
+    0x0000d sub_0000d(r1, r2) -> r3
+      takes      r1 r2         used at 0x0000d
+      returns    r3            set at 0x0000d, used after the call at 0x00007
+      preserves  r0-r2 r4 r5 r7-r14  unchanged at every exit
+      destroys   r6            set at 0x0000e
+      exits      at 0x0000f, with sp unchanged
+      note       it's called, but isn't in the list
+
+    """
+}
+
+test "a whole report: a jump table, given in two lines that overlap" {
+  source = """
+    push r4; li r4, 4; add r4, r4, r0; jr r4
+    jmp 7; jmp 9; jmp 11; out r1, 1; jmp 11; ld r2, [sp+1]; out r2, 2; pop r4; ret
+    """
+  expect report_with_list(source, "3 -> 5-6\n0 command\n3 -> 4-5\n") == """
+    0x00000 command(r0, r1, [sp+0])
+      takes      r0            used at 0x00002
+      takes      r1            used at 0x00007
+      takes      [sp+0]        used at 0x0000a
+      preserves  r0 r1 r3 r5-r14 [sp+0]  unchanged at every exit
+      preserves  r4            saved at 0x00000, restored at 0x0000b
+      destroys   r2            set at 0x00009
+      exits      at 0x0000c, with sp unchanged
+      note       no caller was found, so what it destroys may be a result
+      note       rests on the targets given for 0x00003
+
+    """
+}
+
+test "a whole report: a jr that makes tail calls" {
+  source = """
+    in r0, 0; in r1, 1; in r3, 1; call 6; out r2, 1; halt
+    jr r0
+    addi r2, r1, 1; ret
+    in r4, 0; callr r4; ret
+    add r2, r1, r3; ret
+    """
+  expect report_with_list(source, "0 main\n6 pick\n7 lamp\n9 motor\nc step\na -> c\n6 -> 7 9\n")
+    == """
+      0x00000 main()
+        exits      never
+        note       rests on the targets given for 0x00006
+
+      0x00006 pick(r0, r1, r3) -> r2
+        takes      r0            used at 0x00006
+        takes      r1            passed to 0x00007 at 0x00006
+        takes      r3            passed to 0x00009 at 0x00006
+        returns    r2            set at 0x00006, used after the call at 0x00003
+        preserves  r0 r1 r3 r5-r14  unchanged at every exit
+        destroys   r4            set at 0x00006
+        exits      at 0x00006, with sp unchanged
+        note       rests on the targets given for 0x00006
+
+      0x00007 lamp(r1) -> r2
+        takes      r1            used at 0x00007
+        returns    r2            set at 0x00007, used after the call at 0x00006
+        preserves  r0 r1 r3-r14  unchanged at every exit
+        exits      at 0x00008, with sp unchanged
+
+      0x00009 motor(r1, r3) -> r2
+        takes      r1 r3         passed to 0x0000c at 0x0000a
+        returns    r2            set at 0x0000a, used after the call at 0x00006
+        preserves  r0 r1 r3 r5-r14  unchanged at every exit
+        destroys   r4            set at 0x00009
+        exits      at 0x0000b, with sp unchanged
+        note       rests on the targets given for 0x0000a
+
+      0x0000c step(r1, r3) -> r2
+        takes      r1 r3         used at 0x0000c
+        returns    r2            set at 0x0000c, used after the call at 0x0000a
+        preserves  r0 r1 r3-r14  unchanged at every exit
+        exits      at 0x0000d, with sp unchanged
+
+      """
+}
+
+test "a whole report: targets that never return" {
+  source = "callr r0; ret; callr r0; out r7, 1; ret; ret; li r4, 0; out r1, 1; halt"
+  expect report_with_list(source, "0 check\n2 fail\n5 ok\n6 stop\n0 -> 5 6\n2 -> 6\n") == """
+    0x00000 check(r0, r1)
+      takes      r0            used at 0x00000
+      takes      r1            passed to 0x00006 at 0x00000
+      preserves  r0-r14        unchanged at every exit
+      exits      at 0x00001, with sp unchanged
+      note       rests on the targets given for 0x00000
+
+    0x00002 fail(r0, r1)
+      takes      r0            used at 0x00002
+      takes      r1            passed to 0x00006 at 0x00002
+      exits      never
+      note       rests on the targets given for 0x00002
+
+    0x00005 ok()
+      preserves  r0-r14        unchanged at every exit
+      exits      at 0x00005, with sp unchanged
+
+    0x00006 stop(r1)
+      takes      r1            used at 0x00007
+      exits      never
+
+    """
+}
+
+test "a whole report: targets that leave sp differently" {
+  source = "li r2, 0; push r2; callr r0; ret; ret; pop r1; li r1, 0; ret"
+  expect report_with_list(source, "0 uneven\n4 keeps\n5 pops\n2 -> 4 5\n") == """
+    0x00000 uneven(r0)
+      takes      r0            used at 0x00002
+      preserves  r0 r3-r14     unchanged at every exit
+      destroys   r1            set at 0x00002
+      destroys   r2            set at 0x00000
+      exits      at 0x00003, with sp unknown
+      warning    may overwrite its caller's stack
+      warning    may take more: 0x00003 is where sp becomes unknown
+      note       no caller was found, so what it destroys may be a result
+      note       rests on the targets given for 0x00002
+
+    0x00004 keeps()
+      preserves  r0-r14        unchanged at every exit
+      exits      at 0x00004, with sp unchanged
+
+    0x00005 pops()
+      preserves  r0 r2-r14     unchanged at every exit
+      destroys   r1            set at 0x00006
+      exits      at 0x00007, with sp 1 word higher
+
+    """
+}
+
+test "a whole report: a target outside the image" {
+  source = "callr r0; ret; out r1, 1; li r2, 0; ret"
+  expect report_with_list(source, "0 hook\n2 lamp\n0 -> 2 8000\n") == """
+    0x00000 hook(r0, r1)
+      takes      r0            used at 0x00000
+      takes      r1            passed to 0x00002 at 0x00000
+      unsure     r0 r1 r3-r14  kept, unless 0x00000 overwrites it
+      destroys   r2            set at 0x00000
+      exits      at 0x00001, with sp probably unchanged
+      warning    may overwrite its caller's stack
+      warning    may take more: 0x00000 calls unknown code
+      note       no caller was found, so what it destroys may be a result
+      note       rests on the targets given for 0x00000
+
+    0x00002 lamp(r1)
+      takes      r1            used at 0x00002
+      preserves  r0 r1 r3-r14  unchanged at every exit
+      destroys   r2            set at 0x00003
+      exits      at 0x00004, with sp unchanged
+
+    """
+}

@@ -65,6 +65,10 @@ fn add_signature(edit text: Text, found: Signature, entries: [Entry]) {
   if entries.is_empty() {
     add_line(edit text, "note", "it's called, but isn't in the list")
   }
+
+  if found.lowest_given is some(at) {
+    add_line(edit text, "note", "rests on the targets given for {address_text(at)}")
+  }
 }
 
 fn add_exit(edit text: Text, exit: Exit) {

@@ -33,7 +33,8 @@ pub data Routine {
   steps: List<Step>,
   blocks: List<Block>,
   entry_block: Int,
-  successors: Graph,  // of each block
+  successors: Graph,     // of each block
+  given: List<Address>,  // its instructions that have targets
 }
 
 pub fn Routine.steps_of(self, block: Int) -> [Step] {
@@ -140,7 +141,8 @@ fn Code.routine(self, start: Address, edit marks: [Mark]) -> Routine {
 
   for at in addresses { marks[at] = :unseen }
   entry_block = block_at(leaders, Leader { at: start })
-  Routine { address: start, steps, blocks, entry_block, successors }
+  given = addresses.filter(at => not @flows.targets_of(at).is_empty())
+  Routine { address: start, steps, blocks, entry_block, successors, given }
 }
 
 fn Code.has_action_from(self, from: Address, start: Address) -> Bool {

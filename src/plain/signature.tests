@@ -40,6 +40,7 @@ pub data Signature {
   exit: Exit?,  // none if it never returns
   gaps: List<(Gap, u32)>,
   first_invalid: u32?,
+  lowest_given: Address?,
 }
 
 // Returns the signatures of the listed routines and all that they call, in order of address.
@@ -51,6 +52,12 @@ pub fn find_signatures(image: [u32], listed: [Address], ranges: [TargetRange]) -
   demands = results.settle(found, settled, needs, calls, counts_doubts: true)
   certain_demands = results.settle(found, settled, needs, calls, counts_doubts: false)
   callers = calls.reversed()
+  var given = List.filled(found.size, List<Address>())
+  for id, routine in found {
+    if routine.given.is_empty() { continue }
+    for caller in callers.reachable([id]) { given[caller].extend(routine.given) }
+  }
+
   List.filled_by(found.size, id => {
     trace = settled.traces[id]
     taken = arguments_of(needs[id], trace, certain_demands[id])
@@ -73,6 +80,7 @@ pub fn find_signatures(image: [u32], listed: [Address], ranges: [TargetRange]) -
       },
       gaps: trace.gaps,
       first_invalid: trace.first_invalid,
+      lowest_given: given[id].min(),
     }
   })
 }
