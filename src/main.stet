@@ -1,4 +1,4 @@
-// signatures IMAGE FUNCTIONS
+// signatures [--unresolved] IMAGE FUNCTIONS
 import cli
 import io
 import parallel
@@ -9,12 +9,13 @@ import ./printing { print_report }
 import ./processor
 import ./returning { find_returning }
 import ./targets { Targets, no_targets }
+import ./unresolved { unresolved_lines }
 
 // Works out what each routine in a Platen firmware image takes, returns, preserves and destroys.
 data Options {
-  image: cli.File,  // a dump of the ROM
-  // an address in hex on each line, and perhaps a name, or -> and targets
-  functions: cli.FileOrDash,
+  image: cli.File,            // a dump of the ROM
+  functions: cli.FileOrDash,  // an address in hex on each line, and perhaps a name or -> targets
+  unresolved: Bool,           // list the jumps and calls through registers that have no targets
 }
 
 Options is cli.Cli { image as "IMAGE", functions as "FUNCTIONS" }
@@ -52,7 +53,14 @@ fn run(options: Options) -> u8 {
 
   targets = Targets(listing.ranges, image.size())
   returning = if targets == no_targets { guessed } else { find_returning(image, targets) }
-  _ = print_report(FlowMap { image, targets, returning }, take listing.entries) catch e {
+  flows = FlowMap { image, targets, returning }
+  {
+    if options.unresolved {
+      io.with_stdout(add => add(unresolved_lines(flows, listing.entries)))
+    } else {
+      _ = print_report(flows, take listing.entries)
+    }
+  } catch e {
     return complain(3, "the output is incomplete: {e}")
   }
 

@@ -68,3 +68,48 @@ test "every piece is printed once and in order, whether or not the last round is
     expect run_command("rom list") == CommandResult { stdout: expected }
   })
 }
+
+test "targets are followed, even where they show that a routine doesn't return" with scenarios {
+  with_firmware("f: callr r0 -> stop; call .data; stop: halt; .data: ret", () => {
+    expect run_command("rom list").stdout.lines().filter(line => line.starts_with("0x"))
+      == ["0x00000 f(r0)", "0x00002 stop()"]
+  })
+}
+
+test "a bad line of targets exits with 1, and prints nothing else" with scenarios {
+  command = each("rom -", "--unresolved rom -")
+  with_firmware("push r4; callr r5; pop r4; ret; ret", () => {
+    expect run_command(command, input: "0 run\n4 gray\n\n0 -> 4\n") == refusal(
+      1,
+      "line 4 of the function list: only a jr or a callr can have targets, and the address holds neither",
+    )
+  })
+}
+
+test "--unresolved lists what's reached and has no targets, even by way of targets" with scenarios {
+  with_firmware("jr r0; callr r5; callr r6; ret; call 7; ret; callr r7; jr r3", () => {
+    list = "0 command\n0 -> 1 4\n0x00001 ->  # callr r5 in command\n"
+    expect run_command("--unresolved rom -", input: list) == CommandResult {
+      stdout: """
+        0x00001 ->  # callr r5 in command
+        0x00002 ->  # callr r6 in command
+        0x00007 ->  # jr r3 in sub_00007
+
+        """,
+    }
+  })
+}
+
+test "it names the lowest routine that has the code, as its heading does" with scenarios {
+  with_firmware("jr sp; jmp 0; jmp 0", () => {
+    expect run_command("--unresolved rom -", input: "2 a\n1 z\n1\n1 y")
+      == CommandResult { stdout: "0x00000 ->  # jr sp in y / z\n" }
+  })
+}
+
+test "it prints nothing if nothing is left" with scenarios {
+  with_firmware("f: jr r0 -> 0x999; callr r0", () => {
+    expect run_command("--unresolved rom list") == CommandResult {}
+    expect run_command("--unresolved rom -", input: "") == CommandResult {}
+  })
+}

@@ -108,15 +108,20 @@ inline fn add_signature(edit out: List<u8>, found: Signature, entries: [Entry]) 
   }
 }
 
-inline fn add_heading(edit out: List<u8>, found: Signature, entries: [Entry]) {
-  out.push(' ')
+// `entries` are those for the routine's address.
+pub inline fn add_name(edit out: List<u8>, address: u32, entries: [Entry]) {
   start = out.size
   for entry in entries {
     if out.size > start { out.extend(" / ") }  // An empty name can only be the first.
     out.extend(entry.name)
   }
 
-  if out.size == start { out.extend("sub_{found.address.hex(5)}") }
+  if out.size == start { out.extend("sub_{address.hex(5)}") }
+}
+
+inline fn add_heading(edit out: List<u8>, found: Signature, entries: [Entry]) {
+  out.push(' ')
+  add_name(edit out, found.address, entries)
   out.push('(')
   add_list(edit out, found.arguments.places)
   out.push(')')
