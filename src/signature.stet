@@ -1,13 +1,13 @@
 // Puts together what's been found about each routine.
 import graph { Graph }
 import parallel
-import ./arguments { Arguments }
+import ./arguments { Arguments, Passing }
 import ./code { address_at }
 import ./effects
 import ./fate { Exit, Fate }
 import ./flow { FlowMap }
 import ./journal { Journal }
-import ./places { Mask, Places, has_bit }
+import ./places { Mask, Places, each_bit, has_bit }
 import ./processor { Address }
 import ./results { Use }
 import ./routines { find_routines }
@@ -15,6 +15,7 @@ import ./rows { Rows }
 import ./schedule { Callers, Ranking, Schedule }
 import ./state { State }
 import ./summary { Note, Summaries, preserves_only_originals, summarize }
+import ./targets { Targets }
 import ./trace { Gap }
 
 // Why a place is an argument, or may be one. `at` is the address of an instruction.
@@ -50,6 +51,7 @@ pub type Analysis {
   addresses: List<u32>,
   calls: Graph,
   has_caller: List<Bool>,
+  targets: Targets,
   lowest_given: List<u32?>,
   summaries: Summaries,
   arguments: Arguments,
@@ -58,6 +60,7 @@ pub type Analysis {
 }
 
 pub fn Analysis.new(take flows: FlowMap, listed: [Address]) -> Analysis {
+  targets = copy flows.targets
   found = find_routines(flows, listed)
   schedule = Schedule(found.calls)
   callers = Callers(schedule)
@@ -78,6 +81,7 @@ pub fn Analysis.new(take flows: FlowMap, listed: [Address]) -> Analysis {
     addresses,
     calls,
     has_caller,
+    targets,
     lowest_given,
     summaries,
     arguments: needed,
@@ -152,10 +156,10 @@ pub simd fn Analysis.describe(self, id: Int, edit found: Signature) {
   @uses.each(id, use => found.uses.add(use.places, use.at))
   @certain_uses.each(id, use => found.certain_uses = found.certain_uses.union(use.places))
   @arguments.passings.each(id, passing => {
-    callee = @addresses[@calls.successors(id)[passing.call]]
-    found.arguments.add(
-      Places { mask: passing.places & needed },
-      :passed(address_at(passing.at, entry), callee),
+    @cite(
+      id,
+      passing,
+      (mask, reason) => found.arguments.add(Places { mask: mask & needed }, reason),
     )
   })
 
@@ -198,6 +202,35 @@ pub simd fn Analysis.describe(self, id: Int, edit found: Signature) {
   found.fates.sort()
 }
 
+// Visits the places with the reasons to give for them. Where several of an instruction's targets
+// take a place, the lowest is named, though another may have been found first.
+inline fn Analysis.cite(self, id: Int, passing: Passing, visit: fn(Mask, Reason)) {
+  (at, callees) = (address_at(passing.at, @addresses[id]), @calls.successors(id))
+  if @lowest_given[id] is none or @targets.of(at).is_empty() {
+    return visit(passing.places, :passed(at, @addresses[callees[passing.call]]))
+  }
+
+  each_bit(passing.places, bit => {
+    place = u64(1) << bit
+    call = @first_call_to_take(id, Passing { ..passing, places: place })
+    visit(place, :passed(at, @addresses[callees[call]]))
+  })
+}
+
+// An instruction's calls are numbered in order of their targets.
+fn Analysis.first_call_to_take(self, id: Int, passing: Passing) -> u32 {
+  var call = passing.call
+  for handoff in @summaries.handoffs_of(id) {
+    if handoff.at != passing.at or handoff.is_by_address { continue }
+    needs = @arguments.needs.get(@calls.successors(id)[handoff.call]).mask
+    if handoff.sources & passing.places != 0 and (needs >> Int(handoff.input)) & 1 != 0 {
+      call = min(call, handoff.call)
+    }
+  }
+
+  call
+}
+
 // Adds the saves that a callee may read.
 inline fn Analysis.add_doubtful_handoffs(self, id: Int, edit found: Signature) {
   saves = @arguments.doubtful.get(id).mask & @summaries.of(id).restored
@@ -210,7 +243,11 @@ inline fn Analysis.add_doubtful_handoffs(self, id: Int, edit found: Signature) {
     if handoff.is_by_address {
       found.add_doubt(handoff.sources & saves, :reachable(at))
     } else if found.gaps.is_empty() and @arguments.doubtful.get(callee).mask & input != 0 {
-      found.add_doubt(handoff.sources & saves, :passed(at, @addresses[callee]))
+      new = handoff.sources
+        & saves
+        & ~(found.arguments.places.mask | found.undecided_arguments.places.mask)
+      passing = Passing { places: new, at: handoff.at, call: handoff.call }
+      @cite(id, passing, (mask, reason) => found.add_doubt(mask & saves, reason))
     }
   }
 }

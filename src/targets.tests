@@ -286,3 +286,37 @@ test "a whole report: a target outside the image" {
 
     """
 }
+
+// `low` is in a cycle with `f`, so `high` is found to take r1 first.
+test "the lowest target that takes a place is named, though that's found last" {
+  text = first_signature("""
+    f: {each("jr", "callr")} r0 -> idle low high; ret
+    idle: ret
+    low: li r0, 0; call f; ret
+    high: out r1, 1; ret
+    """)
+  expect text.contains("takes      r1            passed to 0x00003 at 0x00000\n")
+}
+
+test "so is one that's only handed the place the second time round a loop" {
+  text = first_signature("""
+    f: callr r0 -> low high; mov r2, r1; jmp f
+    low: out r2, 1; ret
+    high: out r1, 1; ret
+    """)
+  expect text.contains("takes      r1 r2         passed to 0x00003 at 0x00000\n")
+}
+
+test "so is the lowest that may take a save" {
+  text = first_signature("""
+    f: push r4; li r5, 0; .top: callr r1 -> low high; mov r5, r4; blt r1, r2, .top; pop r4; ret
+    low: mov r6, r5; push r6; out sp, 1; ld r0, [r2+0]; pop r6; ret
+    high: mov r6, r4; push r6; out sp, 1; ld r0, [r2+0]; pop r6; ret
+    """)
+  expect text.contains("may take   r4            passed to 0x00007 at 0x00002\n")
+}
+
+test "a routine that the callr falls into isn't one of its targets" {
+  expect first_signature("f: callr r0 -> a b; next: out r1, 1; ret; a: ret; b: out r1, 1; ret")
+    .contains("takes      r1            passed to 0x00004 at 0x00000\n")
+}

@@ -111,7 +111,7 @@ pub fn undecided_arguments(
   }
 
   var doubts = List<(Mask, Reason)>()
-  for Handoff { at, callee, input, sources, is_by_address } in trace.handoffs {
+  for Handoff { at, callee, input, sources, is_by_address, .. } in trace.handoffs {
     if all_needs[callee].places() & input == 0 { continue }
     if is_by_address {
       doubts.push((sources & trace.effect.restored, :reachable(at)))
@@ -184,4 +184,28 @@ pub fn arguments_of(needs: Needs, trace: Trace, demand: Demand) -> List<(Place, 
   })
 
   arguments
+}
+
+// Where several of an instruction's targets take a place, "passed to" names the lowest, whose step
+// comes first.
+pub fn naming_lowest_targets(
+  reasons: [(Place, Reason)],
+  id: Int,
+  routines: [Routine],
+  trace: Trace,
+  needs: [Needs],
+) -> List<(Place, Reason)> {
+  reasons.map(((place, reason)) => {
+    :passed(at, _) = reason else return (place, reason)
+    if not routines[id].given.has(at) { return (place, reason) }
+    takers = trace.handoffs.filter(handoff => {
+      handoff.at == at
+        and not handoff.is_by_address
+        and handoff.sources & place.bit() != 0
+        and needs[handoff.callee].places() & handoff.input != 0
+    })
+
+    lowest = takers.min_by(handoff => handoff.step) else panic("some callee takes it")
+    (place, Reason.passed(at, routines[lowest.callee].address))
+  })
 }

@@ -1,5 +1,5 @@
 // Puts together what's been found about each routine.
-import ./arguments { Needs, Reason, arguments_of }
+import ./arguments { Needs, Reason, arguments_of, naming_lowest_targets }
 import ./effects
 import ./places { Mask, Place, each_place, register_bits, slot_bits }
 import /src/processor { Address, sp }
@@ -61,18 +61,19 @@ pub fn find_signatures(image: [u32], listed: [Address], ranges: [TargetRange]) -
   List.filled_by(found.size, id => {
     trace = settled.traces[id]
     taken = arguments_of(needs[id], trace, certain_demands[id])
+    undecided = arguments.undecided_arguments(
+      needs[id],
+      needs,
+      found,
+      trace,
+      demands[id],
+      taken.map(((place, _)) => place),
+    )
     Signature {
       address: found[id].address,
       has_caller: callers.successors(id).any(caller => caller != id),
-      arguments: taken,
-      undecided_arguments: arguments.undecided_arguments(
-        needs[id],
-        needs,
-        found,
-        trace,
-        demands[id],
-        taken.map(((place, _)) => place),
-      ),
+      arguments: naming_lowest_targets(taken, id, found, trace, needs),
+      undecided_arguments: naming_lowest_targets(undecided, id, found, trace, needs),
       exit: if trace.effect.exit is some(state) {
         exit_of(state, trace, needs[id], demands[id])
       } else {

@@ -99,6 +99,7 @@ pub type Gap =
 // holds the address of a word that does, and the callee may load through a pointer.
 pub data Handoff {
   at: u32,
+  step: Int,
   callee: RoutineId,
   input: Mask,
   sources: Mask,

@@ -368,7 +368,14 @@ fn Walker.call(edit self, id: RoutineId, callee: Effect) -> Bool {
     value = @read(input.in_caller(top) else return)
     if callee.leaked & input.bit() != 0 { @leak(value) }
     @trace.effect.compared |= value.sources()
-    handoff = Handoff { at: @at, callee: id, input: input.bit(), sources: value.sources() }
+    handoff = Handoff {
+      at: @at,
+      step: @step,
+      callee: id,
+      input: input.bit(),
+      sources: value.sources(),
+    }
+
     if handoff.sources != 0 { @trace.handoffs.push(handoff) }
     if callee.has_loaded and value.stack_offset() is some(offset) {
       sources = @state.get(:slot(offset)).sources()
