@@ -7,7 +7,9 @@ import ./function_list { BadLine, Entry, Listing }
 import ./plain/function_list as plain_list
 import ./plain/report as plain
 import ./processor { Opcode, decode }
-import ./random_programs { Style, busy_callers, padding, random_routines, random_word }
+import ./random_programs {
+  Style, busy_callers, padding, random_routines, random_targets, random_word, routines_with_targets,
+}
 import ./targets { TargetRange }
 import ./whole { report_of, report_text }
 
@@ -46,6 +48,19 @@ test "nonsense" (seed: u64) {
   size = rng.between(1, 120)
   image = List.filled_by(size, _ => random_word(edit rng, size))
   compare(image, List.filled_by(1 + size / 8, _ => Entry { address: rng.below(size), name: "f" }))
+}
+
+test "random programs with targets" (seed: u64) {
+  compare_source(routines_with_targets(seed, each(Style.all)))
+}
+
+test "nonsense with targets" (seed: u64) {
+  var rng = random.new(seed)
+  size = rng.between(1, 120)
+  common = assemble("jr r1; callr r2; ret").words
+  image = List.filled_by(size, _ => common.get(rng.below(16)) else random_word(edit rng, size))
+  entries = List.filled_by(1 + size / 8, _ => Entry { address: rng.below(size), name: "f" })
+  compare(image, entries, random_targets(edit rng, image))
 }
 
 test "firmware with a few words damaged, and some routines unlisted" (seed: u64) {

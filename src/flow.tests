@@ -1,9 +1,9 @@
 import random
 import /tools/assemble/assembler { assemble, image_of }
 import ./plain/flow as plain
-import ./random_programs { random_word }
+import ./random_programs { random_targets, random_word }
 import ./returning { find_returning }
-import ./targets { no_targets }
+import ./targets { Targets, no_targets }
 import ./whole { flows_of }
 
 fn starts_from_zero(source: Str) -> List<u32> {
@@ -64,4 +64,15 @@ test "the routines are the same however the image is divided among cores" (seed:
   for at in 0..size {
     expect map.routine_starts([at]).list() == expected.routine_starts([at]).map(start => u32(start))
   }
+}
+
+test "with targets, the same addresses return as in the plain version" (seed: u64) {
+  var rng = random.new(seed)
+  size = rng.between(1, 200)
+  words = List.filled_by(size, _ => random_word(edit rng, size))
+  ranges = random_targets(edit rng, words)
+  returning =
+    find_returning(image_of(words), Targets(ranges, size), stretch: 64 * rng.between(1, 2))
+  expected = plain.FlowMap(words, ranges)
+  for at in 0..size { expect returning.has(at) == expected.returns_from(at) }
 }

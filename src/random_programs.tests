@@ -1,6 +1,7 @@
 // Writes random programs that are dense in saves, calls and branches.
 import random
-import ./processor { Opcode }
+import ./processor { Opcode, decode }
+import ./targets { TargetRange }
 
 pub type Style =
   // Routines may be recursive and have buffers. r8 and r9 are only ever saved and restored.
@@ -408,4 +409,46 @@ pub fn routines_with_jumps(seed: u64, pops: [Int], copies: Int) -> Text {
   }
 
   source + "stop: halt"
+}
+
+// Random routines, in which many calls, jumps and branches go through r6 and have targets. A
+// disciplined program stays so.
+pub fn routines_with_targets(seed: u64, style: Style) -> Text {
+  var rng = random.new(~seed), source = ""
+  routines = random_routines(seed, style)
+  for number, part in routines.join("").split(';').list() {
+    var others = ""
+    for _ in 0..rng.below(3) {
+      others.add(if rng.below(12) == 0 { " 0x9999" } else { " f{rng.below(routines.size)}" })
+    }
+
+    elsewhere = if style == :disciplined { "" } else { others }
+    indirect: Text = match part.words().list() {
+      ["call" | "callr", to] if not to.starts_with("f") => "callr r6 ->{others}"
+      ["jmp" | "jr", to] if not to.starts_with("f") => "jr r6 ->{others}"
+      _ if rng.below(3) == 0 => part
+      ["call", to] => "callr r6 -> {to}{others}"
+      ["jmp", to] => "jr r6 -> {to}{others}"
+      ["blt", _, _, to] => "jr r6 -> {to} .on{number}{elsewhere}; .on{number}:"
+      else => part
+    }
+
+    source.add("{indirect};")
+  }
+
+  source
+}
+
+// Gives most of the jumps and calls through registers some targets, which may be anywhere.
+pub fn random_targets(edit rng: random.Rng, image: [u32]) -> List<TargetRange> {
+  var ranges = List<TargetRange>()
+  for at, word in image {
+    if decode(word)?.opcode is not some(:jump_register | :call_register) { continue }
+    for _ in 0..rng.below(4) {
+      first = rng.below(image.size + 2)
+      ranges.push(TargetRange { at, first, last: first + rng.below(2) * rng.below(5) })
+    }
+  }
+
+  ranges
 }

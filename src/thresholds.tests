@@ -98,6 +98,19 @@ test "a cycle through a routine's last call, which may share a bit" {
   compare_source(each(f + g, g + f) + "leaf: ret")
 }
 
+test "about as many targets as fit in a key, have a bit each or get whole frames" {
+  (opcode, count) = (each("jr", "callr"), each(6, 7, 32, 33, 510, 512, 1024))
+  names = List.filled_by(count, number => "t{number}")
+  var source = ""
+  for number in 0..if count < 100 { 9 } else { 1 } {
+    source.add("f{number}: blt r0, r1, .out{number}; {opcode} r0 -> {names.join(" ")}\n")
+    source.add(".out{number}: ret\n")
+  }
+
+  for name in names[..count - 1] { source.add("{name}: li r2, 0; ret\n") }
+  compare_source(source + "{names[count - 1]}: call f0; mov r4, r5; out r6, 1; ret")
+}
+
 test "an unlisted routine that's only called from the edge of a core's stretch" {
   at = stretch_words + each(-1, 0)
   image = List.filled(at, u32(0)) + assemble("call {at + 2}; ret; li r4, 0; ret").words
