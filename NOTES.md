@@ -58,6 +58,8 @@ Where I give targets, what these say of the firmware holds only if my targets ar
   they leave sp differently, it becomes unknown at the next instruction.
 - A target of a `jr` is more of the same routine, or else a tail call. The `jr` is among the exits,
   once, only if such a call returns.
+- Targets are tried from the lowest up, and rule 7 is about direct jumps or calls in that order. In a
+  cycle of calls that loses sp, direct ones can give other answers in another order.
 - Supporting addresses cite the `jr` or `callr` itself. Where several of its targets take a place,
   "passed to" names the lowest.
 - A routine that reaches an instruction with targets, itself or through any chain of calls or tail

@@ -1,7 +1,8 @@
-// Runs a routine as PROCESSOR.md says, sharing no code with the analysis. Branches are taken at
-// random, since a signature speaks of every path.
+// Runs a routine as PROCESSOR.md says, sharing no code with the analysis. Branches and targets are
+// taken at random, since a signature speaks of every path.
 import random
 import ./places { Place }
+import ./targets { TargetRange }
 
 // Where the run started, and where the pointers that it's given point.
 const first_sp: u32 = 0x4000_0000
@@ -19,6 +20,7 @@ type Call { number: Int, start: Int, return_to: Int?, entry_sp: u32 }
 
 pub type Run {
   rng: random.Rng,
+  ranges: List<TargetRange>,
   registers: List<Word>,
   memory: Map<u32, Word>,
   writers: Map<u32, Int> = Map(),  // the call that last stored to each word through sp
@@ -45,9 +47,11 @@ pub fn run(
   start: Int,
   seed: u64,
   has_interrupts: Bool = true,
+  ranges: [TargetRange] = [],
 ) -> Run {
   var machine = Run {
     rng: random.new(seed),
+    ranges,
     registers: List.filled_by(15, number => first_word(:register(u8(number))))
       + [Word { value: first_sp }],
     memory: Map.of_pairs(
@@ -132,12 +136,19 @@ fn Run.execute(edit self, word: u32, at: Int) -> Int? {
     }
     0x50 => return Int(word & 0xf_ffff)
     0x51 => return @enter(Int(word & 0xf_ffff), at + 1)
-    0x52 => return Int(@use(a).value & 0xf_ffff)
-    0x53 => return @enter(Int(@use(a).value & 0xf_ffff), at + 1)
+    0x52 => return @destination(a, at)
+    0x53 => return @enter(@destination(a, at), at + 1)
     else => return none
   }
 
   at + 1
+}
+
+fn Run.destination(edit self, register: Int, at: Int) -> Int {
+  held = Int(@use(register).value & 0xf_ffff)
+  given = @ranges.filter(other => other.at == at)
+  range = @rng.choice(given) else return held
+  @rng.between(range.first, range.last)
 }
 
 table unused_bits(opcode: u32) -> u32 {

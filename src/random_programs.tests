@@ -411,8 +411,8 @@ pub fn routines_with_jumps(seed: u64, pops: [Int], copies: Int) -> Text {
   source + "stop: halt"
 }
 
-// Random routines, in which many calls, jumps and branches go through r6 and have targets. A
-// disciplined program stays so.
+// Random routines, in which many calls, jumps and branches go through r6 and have targets.
+// In a disciplined program, what was a branch stays in its routine.
 pub fn routines_with_targets(seed: u64, style: Style) -> Text {
   var rng = random.new(~seed), source = ""
   routines = random_routines(seed, style)

@@ -2,24 +2,30 @@ import random
 import /tools/assemble/assembler { assemble }
 import ./comparison { compare_source }
 import ./emulator
-import ./function_list
+import ./function_list { Listing }
 import ./places { Place }
 import ./model { Model }
 import ./processor { Opcode }
 import ./random_programs {
   Style, random_routines, random_word, routines_near_edges, routines_that_go_below_sp,
   routines_that_pass_a_save, routines_that_put_a_save_away, routines_that_share_a_save,
-  routines_with_a_list, routines_with_jumps, routines_with_small_frames,
+  routines_with_a_list, routines_with_jumps, routines_with_small_frames, routines_with_targets,
 }
+import ./targets { TargetRange }
 import ./whole { find_signatures, list_of }
 
-type Program { source: Text, image: List<u32>, signatures: List<Signature> }
+type Program {
+  source: Text,
+  image: List<u32>,
+  ranges: List<TargetRange>,
+  signatures: List<Signature>,
+}
 
 fn analyzed(source: Str) -> Program {
   firmware = assemble(source)
-  entries = function_list.parse(firmware.function_list, firmware.image()).entries
-  signatures = find_signatures(firmware.image(), entries.map(entry => entry.address))
-  Program { source, image: firmware.words, signatures }
+  Listing { entries, ranges } = function_list.parse(firmware.function_list, firmware.image())
+  signatures = find_signatures(firmware.image(), entries.map(entry => entry.address), ranges)
+  Program { source, image: firmware.words, ranges, signatures }
 }
 
 fn random_program(seed: u64, style: Style) -> Program {
@@ -52,7 +58,14 @@ fn Program.expect_no_faults(self) {
   starts = @signatures.map(found => Int(found.address))
   for found in @signatures {
     for run_seed in u64(0)..16 {
-      run = emulator.run(@image, starts, found.address, run_seed, has_interrupts: run_seed < 8)
+      run = emulator.run(
+        @image,
+        starts,
+        found.address,
+        run_seed,
+        has_interrupts: run_seed < 8,
+        ranges: @ranges,
+      )
       fault = found.fault_in(run)
       expect fault.map(text => "{text} at {found.address} in {@source}") == none
     }
@@ -61,6 +74,10 @@ fn Program.expect_no_faults(self) {
 
 test "no run loses a preserved value, or uses one that isn't an argument" (seed: u64) {
   random_program(seed, each(Style.all)).expect_no_faults()
+}
+
+test "nor does one that goes through any of the given targets" (seed: u64) {
+  analyzed(routines_with_targets(seed, each(Style.all))).expect_no_faults()
 }
 
 test "nor does one with slots on both sides of each edge" (seed: u64) {

@@ -1,6 +1,10 @@
 import random
+import /tools/assemble/assembler { assemble }
 import ./comparison { compare_source }
-import ./whole { report_of, report_with_list }
+import ./function_list { Listing }
+import ./random_programs { Style, routines_with_targets }
+import ./unresolved { unresolved_lines }
+import ./whole { find_signatures, flows_of, list_of, report_of, report_with_list }
 
 test "each target comes once and in order, and one stands for all outside the image" (seed: u64) {
   var rng = random.new(seed)
@@ -319,4 +323,107 @@ test "so is the lowest that may take a save" {
 test "a routine that the callr falls into isn't one of its targets" {
   expect first_signature("f: callr r0 -> a b; next: out r1, 1; ret; a: ret; b: out r1, 1; ret")
     .contains("takes      r1            passed to 0x00004 at 0x00000\n")
+}
+
+// Replaces each instruction that has targets by a use of r6, and branches to direct jumps or calls.
+// They go from the lowest target up, since even direct calls can give other answers in another
+// order, if they're in a cycle that loses sp.
+fn made_direct(source: Str) -> Text {
+  list = assemble(source).function_list
+  var direct = "", lines = list.lines().filter(line => line.contains("->")).reversed()
+  for number, part in source.split(';').list() {
+    (instruction, given) = part.cut_text("->")
+    line = if given is none { "" } else { lines.pop() else panic("each arrow has a line") }
+    addresses = (line.cut('>').1 else "").words().list()
+    if addresses.is_empty() {
+      direct.add("{part};")
+      continue
+    }
+
+    labels = (given else "").words().list()
+    var targets = List.filled_by(labels.size, index => (addresses[index], labels[index])).sorted()
+    targets.dedup_by(((address, _)) => address)
+    names = targets.map(((_, label)) => label)
+    direct.add("out r6, 1;")
+    for index, name in names {
+      other = ".other{number}_{index}"
+      if index + 1 < names.size { direct.add("blt r6, sp, {other};") }
+      direct.add(
+        if instruction.contains("jr") { "jmp {name}" } else { "call {name}; jmp .met{number}" }
+      )
+      direct.add("; {other}:;")
+    }
+
+    direct.add(".met{number}: bne r6, r6, .met{number};")
+  }
+
+  direct
+}
+
+// What the signatures say of each place and of sp, without their addresses.
+fn findings(source: Str) -> List<Text> {
+  firmware = assemble(source)
+  Listing { entries, ranges } = function_list.parse(firmware.function_list, firmware.image())
+  var lines = List<Text>()
+  for id, found in find_signatures(firmware.image(), entries.map(entry => entry.address), ranges) {
+    for place in list_of(found.arguments.places) { lines.push("{id} takes {place.name()}") }
+    for place in list_of(found.results()) { lines.push("{id} returns {place.name()}") }
+    for row in found.fates.list.filter(other => other.evidence.is_preserved()) {
+      for place in list_of(row.places) { lines.push("{id} preserves {place.name()}") }
+    }
+
+    if found.exit is some(exit) { lines.push("{id} moves sp {exit.stack_change}") }
+  }
+
+  lines.sorted()
+}
+
+test "targets give what a choice among direct jumps or calls does" (seed: u64) {
+  source = routines_with_targets(seed, each(Style.all))
+  expect findings(source) == findings(made_direct(source))
+}
+
+// The report, and what --unresolved prints.
+fn outputs(source: Str, list: Str) -> (Text, Text) {
+  image = assemble(source).image()
+  Listing { entries, ranges } = function_list.parse(list, image)
+  (report_with_list(source, list), unresolved_lines(flows_of(image, ranges), entries).utf8_lossy())
+}
+
+test "no output depends on how lines and targets are ordered, split or repeated" (seed: u64) {
+  source = routines_with_targets(seed, each(Style.all))
+  list = assemble(source).function_list
+  var rng = random.new(seed), lines = List<Text>()
+  for line in list.lines() {
+    (at, some(given)) = line.cut_text("->") else {
+      lines.push(line)
+      continue
+    }
+
+    var words = given.words().list()
+    rng.shuffle(edit words)
+    split = rng.between(0, words.size)
+    lines.push("{at} -> {words[..split].join(" ")}")
+    lines.push("{at} -> {words[rng.between(0, split)..].join(" ")}")
+  }
+
+  rng.shuffle(edit lines)
+  expect outputs(source, lines.join("\n")) == outputs(source, list)
+}
+
+test "the unresolved lines have each instruction that's warned of, and can be appended" (
+  seed: u64,
+) {
+  source = routines_with_targets(seed, each(Style.all)).replace(" 0x9999", "") + "halt"
+  var rng = random.new(seed), list = ""
+  for line in assemble(source).function_list.lines() {
+    if rng.below(4) > 0 { list.add("{line}\n") }
+  }
+
+  (report, left) = outputs(source, list)
+  expect outputs(source, list + left) == (report, left)
+  expect left.lines().is_sorted() and left.is_empty() != report.contains("unknown code")
+  for line in report.lines().filter(other => other.ends_with("unknown code")) {
+    expect left.contains("{line.words().list()[4]} ->  # ")
+  }
 }
