@@ -28,6 +28,21 @@ fn varied_routines_that_reach_their_returns() -> Text {
   source
 }
 
+// A thousand of the web's routines make their first call through r4, to any of eight routines.
+fn web_with_targets() -> Text {
+  var source = ""
+  for index, line in web_of_calls(1, routine_count, true).lines() {
+    if index % 160 == 2 {
+      others = List.filled_by(7, number => "f{(index * 37 + number) % routine_count}")
+      source.add("callr r4 -> {others.join(" ")}{line.trim_prefix("call")}\n")
+    } else {
+      source.add("{line}\n")
+    }
+  }
+
+  source
+}
+
 fn check(name: Str, source: Str, count: Int, lines: [Str]) {
   assembled = assemble(source)
   io.save("rom", assembled.image_bytes())
@@ -57,6 +72,7 @@ fn main() {
 
   check("a chain of calls", web_of_calls(1, routine_count, false), routine_count, web)
   check("a web of calls", web_of_calls(1, routine_count, true), routine_count, web)
+  check("a web with targets", web_with_targets(), routine_count, web)
   check("varied routines", varied_routines(1, 23_000), 23_000, ["  exits      at "])
   check("avoidable jumps", varied_routines_that_reach_their_returns(), 0, ["sp unknown"])
   check("one long routine", one_long_routine(), 1, ["f(r0, r1, r2, r3, r6)\n", "preserves  r4  "])

@@ -25,6 +25,16 @@ head -c 4194304 /dev/zero > rom
 expect_exit 0 "$PROGRAM" rom list
 expect_text out '0xfffff last'
 
+# A jr or a callr, whose top bytes are R and S, may go anywhere in the ROM. None of that returns.
+printf '0 first\n0 -> 0-fffff\n' > everywhere
+for opcode in R S; do
+  { printf '\0\0\0%s' "$opcode"; head -c 4194300 /dev/zero; } > rom
+  expect_exit 0 "$PROGRAM" rom everywhere
+  expect_text out '0x00000 first(r0)'
+  expect_text out 'rests on the targets given for 0x00000'
+done
+expect_text out '0xfffff sub_fffff()'
+
 head -c 4194308 /dev/zero > rom
 expect_exit 1 "$PROGRAM" rom list
 expect_text err "larger than the processor's ROM"
