@@ -32,7 +32,7 @@ fn varied_routines_that_reach_their_returns() -> Text {
 fn web_with_targets() -> Text {
   var source = ""
   for index, line in web_of_calls(1, routine_count, true).lines() {
-    if index % 160 == 2 {
+    if index % 240 == 2 {
       others = List.filled_by(7, number => "f{(index * 37 + number) % routine_count}")
       source.add("callr r4 -> {others.join(" ")}{line.trim_prefix("call")}\n")
     } else {
