@@ -28,10 +28,12 @@ const printable = ascii_set_where(byte => byte is ' '..='~')
 pub fn parse(text: [u8], image: Image) -> Listing {
   // What a line gives doesn't depend on the lines around it.
   claim if succeeds { result.entries == entries_in(lines_of(text), image) }
+  claim if succeeds { result.ranges == ranges_in(lines_of(text), image) }
 
   var entries = List<Entry>(), ranges = List<TargetRange>(), number = 0
   for line in without_mark(text).split('\n') {
     invariant entries + entries_in(_rest.remaining(), image) == entries_in(lines_of(text), image)
+    invariant ranges + ranges_in(_rest.remaining(), image) == ranges_in(lines_of(text), image)
 
     number += 1
     if line.trim().has('\r') { fail BadLine { number, problem: :bare_return } }
@@ -61,10 +63,21 @@ fn entry_on(line: [u8], image: Image) -> Entry? {
   if parsed is :function(entry) { entry } else { none }
 }
 
+fn ranges_on(line: [u8], image: Image) -> List<TargetRange> {
+  content = content_of(line)
+  if content.is_empty() { return [] }
+  parsed = parse_line(content, image) catch _ { return [] }
+  if parsed is :targets(ranges) { ranges } else { [] }
+}
+
 spec fn lines_of(text: [u8]) -> [[u8]] { without_mark(text).parts('\n') }
 
 spec fn entries_in(lines: [[u8]], image: Image) -> [Entry] {
   lines.filter_map(line => entry_on(line, image))
+}
+
+spec fn ranges_in(lines: [[u8]], image: Image) -> [TargetRange] {
+  lines.flat_map(line => ranges_on(line, image))
 }
 
 fn parse_line(line: [u8], image: Image) -> Line {
@@ -126,15 +139,16 @@ pub proof fn order_is_forgotten(first: List<Entry>, second: List<Entry>) {
   claim identical(in_order(first), in_order(second))
 }
 
-// Reordering a list's lines only reorders its entries.
+// Reordering a list's lines only reorders its entries and its ranges of targets.
 pub proof fn line_order_only_reorders(first: [u8], second: [u8], image: Image) {
   require is_permutation(lines_of(first), lines_of(second))
 
   claim if parse(first, image) returns one and parse(second, image) returns other {
-    is_permutation(one.entries, other.entries)
+    is_permutation(one.entries, other.entries) and is_permutation(one.ranges, other.ranges)
   }
 
   reordered_lines(lines_of(first), lines_of(second), image)
+  reordered_ranges(lines_of(first), lines_of(second), image)
 }
 
 proof fn reordered_lines(first: [[u8]], second: [[u8]], image: Image) {
@@ -152,4 +166,22 @@ proof fn reordered_lines(first: [[u8]], second: [[u8]], image: Image) {
 proof fn entries_are_counted(lines: [[u8]], image: Image, entry: Entry) {
   claim entries_in(lines, image).count_of(entry)
     == lines.count(line => entry_on(line, image) == entry)
+}
+
+proof fn reordered_ranges(first: [[u8]], second: [[u8]], image: Image) {
+  require is_permutation(first, second)
+
+  claim is_permutation(ranges_in(first, image), ranges_in(second, image))
+
+  prove every range: TargetRange {
+    ranges_in(first, image).count_of(range) == ranges_in(second, image).count_of(range)
+  } by {
+    ranges_are_counted(first, image, range)
+    ranges_are_counted(second, image, range)
+  }
+}
+
+proof fn ranges_are_counted(lines: [[u8]], image: Image, range: TargetRange) {
+  claim ranges_in(lines, image).count_of(range)
+    == lines.sum(line => ranges_on(line, image).count_of(range))
 }

@@ -12,20 +12,51 @@ pub type Targets { pub readonly ranges: List<TargetRange> }
 
 // All that's outside the image is unknown code, so the first address there stands for the rest.
 pub fn Targets.new(given: [TargetRange], image_size: Size) -> Targets {
-  var ranges = given.map(range => TargetRange {
-    at: range.at,
-    first: min(range.first, image_size),
-    last: min(range.last, image_size),
-  })
+  // No target is lost, and none is made up or put down to another instruction.
+  claim every at: Address {
+    every to: Address {
+      if to < image_size { gives(result.ranges, at, to) == gives(given, at, to) }
+    }
+  }
 
-  ranges.sort()
-  Targets { ranges: merged(ranges) }
+  claim every range in given {
+    range.last < image_size or gives(result.ranges, range.at, image_size)
+  }
+
+  Targets { ranges: merged(given.sorted().map(range => range.cut_off_at(image_size))) }
+}
+
+fn TargetRange.cut_off_at(self, end: Size) -> TargetRange {
+  TargetRange { at: @at, first: min(@first, end), last: min(@last, end) }
+}
+
+// Every order of the ranges gives the same targets, so nothing after this can depend on it.
+pub proof fn order_is_forgotten(first: [TargetRange], second: [TargetRange], image_size: Size) {
+  require is_permutation(first, second)
+
+  claim identical(Targets(first, image_size), Targets(second, image_size))
+
+  prove identical(first.sorted(), second.sorted())
+}
+
+pub spec fn gives(ranges: [TargetRange], at: Int, to: Int) -> Bool {
+  any range in ranges { range.at == at and range.first <= to <= range.last }
 }
 
 fn merged(sorted: [TargetRange]) -> List<TargetRange> {
+  claim every at: Int {
+    every to: Int { gives(result, at, to) == gives(sorted, at, to) }
+  }
+
   var ranges = List<TargetRange>()
-  for range in sorted {
-    if ranges.last() is some(latest) and latest.at == range.at and range.first <= latest.last {
+  for index, range in sorted {
+    invariant every at: Int {
+      every to: Int { gives(ranges, at, to) == gives(sorted[..index], at, to) }
+    }
+
+    if ranges.last() is some(latest)
+        and latest.at == range.at
+        and latest.first <= range.first <= latest.last {
       ranges[ranges.size - 1] = TargetRange { ..latest, last: max(latest.last, range.last) }
     } else {
       ranges.push(range)

@@ -27,3 +27,14 @@ fn lines_in_order(flows: FlowMap, entries: [Entry]) -> List<u8> {
 
   out
 }
+
+pub proof fn listing_order_is_ignored(flows: FlowMap, first: List<Entry>, second: List<Entry>) {
+  require is_permutation(first, second)
+
+  claim if unresolved_lines(flows, first) returns one
+      and unresolved_lines(flows, second) returns other {
+    one == other
+  }
+
+  function_list.order_is_forgotten(first, second)
+}
