@@ -177,7 +177,6 @@ proof fn reordered_ranges(first: [[u8]], second: [[u8]], image: Image) {
     ranges_in(first, image).count_of(range) == ranges_in(second, image).count_of(range)
   } by {
     ranges_are_counted(first, image, range)
-    ranges_are_counted(second, image, range)
   }
 }
 

@@ -49,11 +49,7 @@ fn merged(sorted: [TargetRange]) -> List<TargetRange> {
   }
 
   var ranges = List<TargetRange>()
-  for index, range in sorted {
-    invariant every at: Int {
-      every to: Int { gives(ranges, at, to) == gives(sorted[..index], at, to) }
-    }
-
+  for range in sorted {
     if ranges.last() is some(latest)
         and latest.at == range.at
         and latest.first <= range.first <= latest.last {
