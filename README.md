@@ -36,7 +36,7 @@ Here is one of the signatures for [example/scanner.asm](example/scanner.asm):
 | unsure | It would be preserved, but a pointer into the frame or unknown code could overwrite it |
 | destroys | It may be changed, and no caller uses it |
 | exits | Where the routine returns, and how far it has moved sp |
-| warning | Something couldn't be followed, such as a call through a register or a word below sp |
+| warning | Something couldn't be followed, such as a `callr` with no targets or a word below sp |
 
 Slots are counted in words from where sp pointed on entry, so `[sp+0]` is the last word that the
 caller pushed, and `[sp-1]` is one that the routine pushes. [NOTES.md](NOTES.md) has the finer rules.
@@ -46,9 +46,31 @@ To try firmware of your own, assemble it into an image and a list:
     stet build tools/assemble/main.stet -o tmp/assemble
     tmp/assemble example/scanner.asm tmp/mine.rom tmp/mine.txt
 
+## Giving targets
+A `jr` or `callr` goes to unknown code, unless you say where it goes. A line of the list with `->`
+after its address gives that instruction's targets, in hex, and lists no function:
+
+    1a -> 40 0x48 50-53   # a range includes both ends
+
+Lines for one address add up. A line is refused if its address doesn't hold a `jr` or `callr`, a
+target isn't hex or is above fffff, or a range runs backward. In the assembler, `jr r0 -> a .b` writes
+such a line.
+
+The instruction then uses its register, and acts as a direct jump or call to any one of its targets.
+**The rules on this page hold only if your targets are complete.** So each routine that reaches such
+an instruction, itself or through its calls, ends by citing the lowest:
+
+      note       rests on the targets given for 0x0001a
+
+With `--unresolved`, the program prints no signatures, but a line for each `jr` or `callr` that's
+reached and has no targets. Append those to your list, and fill them in:
+
+    0x0001a ->  # callr r5 in scan_page
+
 ## Limits
 If a routine needs a value from you, its signature lists it or warns you, except in these cases.
 
+- **A target that you leave out** isn't followed. The note is the only sign that there may be one.
 - **A save that's read through a pointer** gets a "may take" line only if its word's exact address is
   passed in a place that a callee takes, and that callee may load through a pointer. A frame pointer
   that no callee takes causes no line, and the saves above the word that's passed get none.
@@ -80,6 +102,9 @@ effects settle, so that order is fixed. Other cores walk routines ahead of their
 used only if what it was made from still holds (src/guesses.stet). The later passes read a short
 summary of each routine (src/summary.stet), and the report is written a piece at a time.
 
+An instruction with targets is translated into blocks that choose among direct jumps or calls, so the
+passes know nothing of targets.
+
 ## Speed
 tools/generate makes two kinds of image that nearly fill the ROM:
 
@@ -93,15 +118,28 @@ tools/generate makes two kinds of image that nearly fill the ROM:
 
 The web's routines are alike. If each uses registers at random, it takes about 1 s and 260 MB.
 
+A target costs about what a direct jump or call does. A thousand lines of up to three neighboring
+targets add 5 to 20% to the varied image's time. With up to twelve that are drawn from the whole ROM,
+they add 15 to 70% to either image's, since more has to settle. A `callr` with every address as a
+target takes about 1 s and 1.2 GB.
+
 Code that several routines jump into is studied once for each, and a routine costs its length times
 the stack words that it writes. So a contrived image, such as one routine with 100,000 pushes and
-branches, can take more time or memory than you have.
+branches or with millions of targets, can take more time or memory than you have.
 
 ## What's proved
 **The order of the list doesn't matter.** Reordering its lines only reorders its entries, and every
 order of the entries gives the same text, byte for byte. The writes that main makes add up to that
 text, with each piece once and in order. This covers runs that finish. Reading the files, passing the
 parsed list on, and that no write is left out of that sum are only tested.
+
+Likewise, reordering the lines only reorders the ranges of targets, every order of those gives the
+same table of targets, and every order of the entries gives the same `--unresolved` lines. That
+reordering the targets within a line only reorders its ranges is only tested.
+
+**Adding up the ranges loses no target.** For each instruction, the table has just the addresses in
+the image that its ranges do, and has one outside if they do. Reading a line's ranges, looking them up
+in the table and following them are only tested.
 
 **A register that's only saved and restored isn't an argument.** Only these parts of that are proved.
 - No move, push, pop, or load or store at a known stack address counts as a use of the value that it
@@ -132,9 +170,10 @@ link at a time, for registers and stack slots alike, in terms of src/rules.stet 
   effects are. A guess is used only if each call that it reached is marked as having the effect that
   it was given.
 - Only tested: that the rules are true of the processor, and that these links add up to a fact about
-  whole runs. So are turning instructions into operations and blocks, which stack addresses get out
-  as pointers, where a jump through a register leaves sp, code that reaches past the 46 named slots,
-  finding a routine's own body and summary by its number, and putting a signature's lines into words.
+  whole runs. So are turning instructions and their targets into operations and blocks, which stack
+  addresses get out as pointers, where a `jr` with no targets leaves sp, code that reaches past the 46
+  named slots, finding a routine's own body and summary by its number, and putting a signature's lines
+  into words.
 
 Claims that only rule things out would also hold of a program that found no arguments and preserved
 nothing. That it does find them, or else warns, is only tested.
@@ -157,6 +196,10 @@ short. It's proved that passing this check means that.
   only in programs that save nothing, and in those that pass a save's address to a callee.
 - In random programs, and in examples with deep frames or an unknown sp, registers that are only saved
   and restored are never arguments, even if helpers do the saving.
+- In random programs with targets, the emulator takes any of them. Arguments, results, preserved
+  places and sp agree with those of the same program with direct jumps and calls, from the lowest
+  target up. Shuffling, splitting or repeating the lines of targets changes no output, and nor does
+  appending the `--unresolved` lines.
 - A check for stack overflow acts as any other comparison does. In random cycles of routines that jump
   through registers, sp stays known.
 - Arguments, results and preserved places agree with a plain version that follows every path, on
