@@ -120,7 +120,7 @@ The web's routines are alike. If each uses registers at random, it takes about 1
 
 A target costs about what a direct jump or call does. A thousand lines of up to three neighboring
 targets add 5 to 20% to the varied image's time. With up to twelve that are drawn from the whole ROM,
-they add 15 to 70% to either image's, since more has to settle. A `callr` with every address as a
+they add 10 to 80% to either image's, since more has to settle. A `callr` with every address as a
 target takes about 1 s and 1.2 GB.
 
 Code that several routines jump into is studied once for each, and a routine costs its length times
