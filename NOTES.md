@@ -1,12 +1,11 @@
 # Notes
 
 ## Open questions
-- **Should "passed to" name a target that only copies the place?** Here it doesn't, as it doesn't for
-  a direct call. If the lowest target takes r1 only by leaving it in r2, and a higher one uses it, the
-  higher one is named.
-- **Should there be a warning if a `callr`'s targets leave sp differently, and nothing follows but a
-  `halt` or an endless loop of jumps?** Here there's none. Direct calls get none, and a warning can
-  change a routine's arguments, which would break rule 7.
+- **Should a `jr` or `callr` be followed if it can also be reached without its `li`?** Here it isn't,
+  though the ticket makes no exception. On the other path the register may hold any address, so
+  following the constant would break rules 2 and 4, with no note. It stays unknown code in every
+  routine that has it, even if the register would be the same, as in a loop that goes back to the
+  `callr`. `--unresolved` lists it, and a line of targets settles it.
 
 ## Rules that must always hold
 Where I give targets, what these say of the firmware holds only if my targets are complete.
@@ -24,6 +23,7 @@ Where I give targets, what these say of the firmware holds only if my targets ar
    doesn't hold a `jr` or `callr`.
 7. An instruction with targets gives the same arguments, results and preserved places as using its
    register and then choosing among direct jumps or calls to them.
+8. A signature has a "rests on" note only if it reaches targets that I gave.
 
 ## Other rules
 - Signatures are printed in order of address. An address that's listed twice gets one, with all its
@@ -49,21 +49,28 @@ Where I give targets, what these say of the firmware holds only if my targets ar
 - Jumping or falling into another routine's first instruction is a tail call.
 - What follows a call that never returns isn't read as code. A routine that never returns has no
   lines for what it preserves or destroys.
+- A `jr` or `callr` that I give no targets has one if it comes just after an `li` of its register. That's
+  the constant, wrapped as a code address, unless it's outside the image. The rules for targets apply
+  to it, but it earns no note. In a full ROM, the word before address 0 is fffff.
+- It has no such target if it's listed as a function, or if a jump, a branch, a call or a target leads
+  straight to it from code that's reached. Code at a loaded constant counts as reached once its `li`
+  is, followed or not. A `jr` whose constant is its own address is just an endless loop.
 - Unknown code is a `jr` or `callr` without targets, or any address outside the image. Nothing is
   called preserved on a path through it, in that routine or any caller.
 - A `jr` without targets is guessed to leave sp where the routine's other exits do, and the signature
   says "probably". If none can be reached, or they disagree, sp is guessed to be as on entry. That's
   also the guess in a cycle of calls where no other exit can be reached until it's made.
 - Each target of a `callr` that's reached is a routine. If none returns, what follows isn't code. If
-  they leave sp differently, it becomes unknown at the next instruction.
+  they leave sp differently, it becomes unknown at the next instruction. There's no warning of that
+  where only a `halt` or endless jumps follow.
 - A target of a `jr` is more of the same routine, or else a tail call. The `jr` is among the exits,
   once, only if such a call returns.
 - Targets are tried from the lowest up, and rule 7 is about direct jumps or calls in that order. In a
   cycle of calls that loses sp, direct ones can give other answers in another order.
 - Supporting addresses cite the `jr` or `callr` itself. Where several of its targets take a place,
-  "passed to" names the lowest.
-- A routine that reaches an instruction with targets, itself or through any chain of calls or tail
-  calls, ends with a note that cites the lowest such instruction. Being a target earns no note.
+  "passed to" names the lowest. It doesn't name a target that only copies the place.
+- A routine that reaches an instruction whose targets I gave, itself or through any chain of calls or
+  tail calls, ends with a note that cites the lowest such instruction. Being a target earns no note.
 - `--unresolved` prints a line for each `jr` or `callr` that's reached and has no targets, in order of
   address. It names the lowest routine that has the instruction, as that routine's heading does.
 - `xor` or `sub` of a register with itself doesn't read it, and `or` or `and` is a move. Any other
@@ -98,4 +105,6 @@ Where I give targets, what these say of the firmware holds only if my targets ar
   entry's sp are followed, as that's what fits in a mask, and reaching further gives a warning.
 - A slot that isn't shown is left alone, unless it's popped, sp is unknown or a warning says that the
   caller's stack may be overwritten.
+- An image with no `li` just before a `jr` or `callr` pays no noticeable time for following them. A
+  full ROM with a thousand such pairs takes about as long as with direct calls.
 - A contrived image may be slow.
