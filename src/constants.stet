@@ -1,5 +1,8 @@
 // Finds the jumps and calls through a register that was just loaded with a constant.
+import ./address_set { AddressSet }
+import ./flow { FlowMap, is_straight }
 import ./processor { Address, Image, Opcode, address_after, decode, rom_words }
+import ./returning { find_returning }
 import ./targets { TargetRange }
 
 // Where the instruction at `at` goes if the one before it has just run, and that's in the image.
@@ -28,4 +31,47 @@ pub fn find_loaded(image: Image) -> List<TargetRange> {
   }
 
   found
+}
+
+// A path that goes around an `li` may have any address in the register, so such an instruction
+// loses its target. It's then taken to return, which may bring more code into reach.
+pub fn drop_bypassed(edit flows: FlowMap, listed: [Address]) {
+  while not flows.targets.loaded.is_empty() {
+    bypassed = find_bypassed(flows, listed)
+    kept = flows.targets.loaded.filter(range => not bypassed.has(range.at))
+    if kept.size == flows.targets.loaded.size { return }
+    flows.targets = flows.targets.with_loaded(kept)
+    earlier = replace(edit flows.returning, find_returning(flows.image, flows.targets))
+    if flows.returning == earlier { return }
+  }
+}
+
+// Marks each instruction with a loaded target, and no given ones, that some path from `listed`
+// comes to from anywhere but its `li`.
+fn find_bypassed(flows: FlowMap, listed: [Address]) -> AddressSet {
+  (image, size) = (flows.image, flows.image.size())
+  var pending = copy listed, seen = AddressSet(size), bypassed = AddressSet(size)
+  while pending.pop() is some(first) {
+    var at = first
+    while at < size and not seen.has(at) and is_straight(image.word(at)) {
+      seen.add(at)
+      at = address_after(at)
+    }
+
+    if at >= size or seen.has(at) { continue }
+    if loaded_target(image, at) is some(to) and not flows.targets.are_given_for(at) {
+      // It isn't marked as seen, since where it goes depends on the way in.
+      is_call = decode(image.word(at))?.opcode == :call_register
+      if at == first { bypassed.add(at) } else if is_call or to != at { pending.push(to) }
+
+      if is_call and (at == first or flows.returns_from(to)) { pending.push(address_after(at)) }
+    } else {
+      seen.add(at)
+      flow = flows.flow(at)
+      flows.local_flow(flow).each_target(next => pending.push(next))
+      flow.each_callee(target => pending.push(target))
+    }
+  }
+
+  bypassed
 }

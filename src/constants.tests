@@ -1,4 +1,6 @@
 import /tools/assemble/assembler { assemble, image_of }
+import ./comparison { compare_source }
+import ./whole { report_of }
 
 fn pairs_in(words: [u32]) -> List<(Int, Int)> {
   find_loaded(image_of(words)).map(range => (range.at, range.first))
@@ -34,4 +36,98 @@ test "in a full ROM, negative constants wrap around, and so does the word before
   image = start + List.filled(rom_words - 6, u32(0)) + assemble("li r1, 32767").words
   expect pairs_in(image) == [(0, 0x7fff), (2, 0xf_ffff), (4, 0xf_8000)]
   expect pairs_in(image[..rom_words - 1]) == [(4, 0xf_8000)]
+}
+
+// The plain version has to agree about the whole report.
+fn first_signature(source: Str) -> Text {
+  compare_source(source)
+  report_of(source).cut_text("\n0x").0
+}
+
+test "the constant is followed, with no warning and no note" {
+  text = first_signature("f: li r5, 3; {each("jr", "callr")} r5; ret; g: out r1, 1; ret")
+  expect text.starts_with("0x00000 f(r1)\n") and text.contains("preserves  r0-r4 r6-r14 ")
+  expect not text.contains("warning") and not text.contains("rests on")
+}
+
+test "given targets alone count, even if the constant isn't among them" {
+  text = first_signature("f: li r5, 3; callr r5 -> h; ret; g: out r1, 1; ret; h: out r2, 1; ret")
+  expect text.starts_with("0x00000 f(r2)\n") and text.ends_with("given for 0x00001\n")
+}
+
+// `f` loads the address of `.clean`, but the other way in has that of `.dirty`.
+fn with_way_in(opcode: Str, way_in: Str) -> Text {
+  """
+    f: li r5, 3; .use: {opcode} r5; ret
+    .clean: ret
+    .dirty: out r1, 1; li r4, 0; ret
+    {way_in}
+    """
+}
+
+test "an instruction that can be reached without its li stays unknown" {
+  way_in = each(
+    "g: li r5, 4; jmp .use",
+    "g: li r5, 4; blt r0, r2, .use; ret",
+    "g: li r5, 4; call .use; ret",
+    "g: li r5, 4; jr r6 -> .use",
+    "g: li r5, 4; callr r6 -> .clean .use; ret",
+    "g: li r5, 4; li r6, 1; jr r6",
+    "g: li r6, 9; jr r6; li r5, 4; jmp .use",
+  )
+  (opcode, verb) = each(("jr", "jumps to"), ("callr", "calls"))
+  source = with_way_in(opcode, way_in)
+  text = first_signature(source)
+  expect text.contains("may take more") and not text.contains("preserves")
+  expect report_of(source).contains("0x00001 {verb} unknown code")
+}
+
+test "so does one that's listed, or that its own target goes back to" {
+  source = each(
+    "f: li r5, 3; g: callr r5; ret; ret",
+    "f: li r5, 2; .use: jr r5; in r5, 0; blt r0, r1, .use; ret",
+    "f: li r5, 1; callr r5; ret",
+  )
+  expect not first_signature(source).contains("preserves")
+  expect report_of(source).contains("unknown code")
+}
+
+test "a way in doesn't count if nothing reaches it" {
+  way_in = each(
+    "jmp .use",
+    "jr r6 -> .use",
+    "li r6, 1; jr r6",
+    "g: li r6, 10; callr r6; jmp .use; halt",
+    "g: jmp .late; li r6, 10; .late: jr r6; jmp .use",
+    "g: li r6, 1; jr r6 -> .clean",
+  )
+  text = first_signature(with_way_in(each("jr", "callr"), way_in))
+  expect text.contains("preserves  r0-r4 r6-r14 ") and not text.contains("warning")
+}
+
+test "it counts once it's after a call that may return, since that call's own li is bypassed" {
+  text = first_signature(
+    with_way_in(
+      "callr",
+      """
+        g: call .check; jmp .use
+        .check: blt r0, r1, .late; li r6, 13; .late: callr r6; ret; halt
+        """,
+    )
+  )
+  expect text.contains("0x00001 calls unknown code")
+}
+
+test "a jr to its own address is an endless loop" {
+  expect first_signature("f: li r5, 1; jr r5") == "0x00000 f()\n  exits      never\n"
+}
+
+// `g` is in a cycle with `f`, so `next` is found to take r1 first.
+test "the constant is named before a routine that the callr falls into, as a given target is" {
+  text = first_signature("""
+    f: li r5, 4; callr r5
+    next: out r1, 1; ret
+    g: blt r0, r2, .out; call f; .out: ret
+    """)
+  expect text.contains("takes      r0-r2         passed to 0x00004 at 0x00001\n")
 }

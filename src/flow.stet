@@ -77,7 +77,7 @@ fn find_forbidden_bits() -> [u32; 256] {
   bits
 }
 
-// An image, the targets that were given, and what `find_returning` makes of them.
+// An image, its instructions' targets, and what `find_returning` makes of them.
 pub data FlowMap { image: Image, targets: Targets, returning: AddressSet }
 
 pub inline fn FlowMap.flow(self, at: Address) -> Flow { flow_at(@image, @targets, at) }
@@ -114,7 +114,7 @@ pub inline fn Flow.each_target(self, visit: fn(Address)) {
   }
 }
 
-inline fn Flow.each_callee(self, visit: fn(Address)) {
+pub inline fn Flow.each_callee(self, visit: fn(Address)) {
   match self {
     :calls(target, _) => visit(target)
     :calls_among(targets, _) => each_address(targets, visit)
@@ -140,7 +140,7 @@ pub fn FlowMap.routine_starts(self, listed: [Address]) -> AddressSet {
   size = @image.size()
   var starts = AddressSet(size)
   for at in listed { starts.add(at) }
-  if not has_call_outside(@image, starts) and not @has_given_call_outside(starts) { return starts }
+  if not has_call_outside(@image, starts) and not @has_callr_outside(starts) { return starts }
 
   var pending = copy listed, seen = AddressSet(size)
   while pending.pop() is some(first) {
@@ -166,8 +166,8 @@ pub fn FlowMap.routine_starts(self, listed: [Address]) -> AddressSet {
 }
 
 // Whether any `callr` has a target in the image that isn't among `starts`.
-fn FlowMap.has_given_call_outside(self, starts: AddressSet) -> Bool {
-  @targets.ranges.any(range => {
+fn FlowMap.has_callr_outside(self, starts: AddressSet) -> Bool {
+  (@targets.ranges + @targets.loaded).any(range => {
     decode(@image.word(range.at))?.opcode == :call_register
       and any_address([range], to => to < @image.size() and not starts.has(to))
   })

@@ -3,6 +3,7 @@ import cli
 import io
 import parallel
 import system
+import ./constants { find_loaded }
 import ./flow { FlowMap }
 import ./function_list { Listing }
 import ./printing { print_report }
@@ -43,16 +44,19 @@ fn run(options: Options) -> u8 {
 
   image = processor.read_image(bytes)
   listed = io.reader_or_stdin(options.functions.path()).read_all()
-  var listing = Listing {}
+  var listing = Listing {}, assumed = no_targets
 
   // Most lists give no targets, so that's assumed while this one is parsed.
   (_, guessed) = parallel.both_complete(
     () => listing = function_list.parse(listed, image),
-    () => find_returning(image, no_targets),
+    () => {
+      assumed = no_targets.with_loaded(find_loaded(image))
+      find_returning(image, assumed)
+    },
   )
 
-  targets = Targets(listing.ranges, image.size())
-  returning = if targets == no_targets { guessed } else { find_returning(image, targets) }
+  targets = Targets(listing.ranges, image.size()).with_loaded(assumed.loaded)
+  returning = if targets == assumed { guessed } else { find_returning(image, targets) }
   flows = FlowMap { image, targets, returning }
   {
     if options.unresolved {

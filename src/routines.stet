@@ -3,9 +3,10 @@ import graph { Graph }
 import parallel
 import ./address_set { AddressSet, Numbering }
 import ./code { Block, Code, Kind, Op, Position, no_block, position_of }
+import ./constants { drop_bypassed }
 import ./flow { FlowMap, is_straight }
 import ./memo
-import ./processor { Address, Image, Instruction, Register, address_after, decode, sp }
+import ./processor { Address, Image, Instruction, Register, address_after, decode, rom_words, sp }
 import ./targets { TargetRange, address_count, any_address, each_address }
 
 // The routines that one core takes at a time.
@@ -27,7 +28,7 @@ pub type Routines {
 }
 
 // A jump or a call through a register, and a routine that reaches it.
-pub data Indirect { at: Address, id: Int, has_targets: Bool }
+pub data Indirect { at: Address, id: Int, has_targets: Bool, is_given: Bool }
 
 Indirect is Ordered
 
@@ -87,6 +88,7 @@ inline fn Batch.code(self, body: Body) -> Code {
 
 // Returns the listed routines and all that they call. The image isn't needed afterward.
 pub fn find_routines(take flows: FlowMap, listed: [Address]) -> Routines {
+  drop_bypassed(edit flows, listed)
   image = flows.image
   starts = Numbering(flows.routine_starts(listed))
   addresses = starts.set.list()
@@ -111,10 +113,20 @@ pub fn find_routines(take flows: FlowMap, listed: [Address]) -> Routines {
   routines
 }
 
-// By id: the lowest instruction with targets that each routine reaches, itself or through its
+// The instructions that are reached and have targets, whether given or loaded.
+pub fn Routines.with_targets(self) -> AddressSet {
+  var found = AddressSet(rom_words)
+  for indirect in @indirects {
+    if indirect.has_targets { found.add(indirect.at) }
+  }
+
+  found
+}
+
+// By id: the lowest instruction with given targets that each routine reaches, itself or through its
 // calls.
 pub fn Routines.lowest_given(self) -> List<u32?> {
-  given = @indirects.filter(indirect => indirect.has_targets)
+  given = @indirects.filter(indirect => indirect.is_given)
   if given.is_empty() { return List.filled(@addresses.size, none) }
   @calls.first_goal(given.map(indirect => indirect.id))
     .map(goal => goal.map(index => u32(given[index].at)))
@@ -481,7 +493,8 @@ inline fn Translator.add_instruction(edit self, at: Address, instruction: Instru
     :call => return @add_call(at, address)
     :call_register | :jump_register => {
       has_targets = not @flows.targets.of(at).is_empty()
-      @part.indirects.push(Indirect { at, id: @starts.number_of(@entry), has_targets })
+      is_given = @flows.targets.are_given_for(at)
+      @part.indirects.push(Indirect { at, id: @starts.number_of(@entry), has_targets, is_given })
       @add(at, use(a, a))
       if @flows.flow(at) is :calls(only, _) { return @add_call(at, only) }
       if has_targets { return }

@@ -1,6 +1,7 @@
 // Puts together what's been found about each routine.
 import graph { Graph }
 import parallel
+import ./address_set { AddressSet }
 import ./arguments { Arguments, Passing }
 import ./code { address_at }
 import ./effects
@@ -15,7 +16,6 @@ import ./rows { Rows }
 import ./schedule { Callers, Ranking, Schedule }
 import ./state { State }
 import ./summary { Note, Summaries, preserves_only_originals, summarize }
-import ./targets { Targets }
 import ./trace { Gap }
 
 // Why a place is an argument, or may be one. `at` is the address of an instruction.
@@ -41,7 +41,7 @@ pub data Signature {
 
   gaps: List<(Gap, u32)> = [],
   first_invalid: u32? = none,
-  lowest_given: u32? = none,  // of the instructions with targets that it rests on
+  lowest_given: u32? = none,  // of the instructions with given targets that it rests on
 }
 
 pub fn Signature.new() -> Signature { Signature {} }
@@ -51,7 +51,7 @@ pub type Analysis {
   addresses: List<u32>,
   calls: Graph,
   has_caller: List<Bool>,
-  targets: Targets,
+  with_targets: AddressSet,
   lowest_given: List<u32?>,
   summaries: Summaries,
   arguments: Arguments,
@@ -60,12 +60,11 @@ pub type Analysis {
 }
 
 pub fn Analysis.new(take flows: FlowMap, listed: [Address]) -> Analysis {
-  targets = copy flows.targets
   found = find_routines(flows, listed)
   schedule = Schedule(found.calls)
   callers = Callers(schedule)
   summaries = summarize(found, effects.settle(found, schedule, callers))
-  lowest_given = found.lowest_given()
+  (with_targets, lowest_given) = (found.with_targets(), found.lowest_given())
   (addresses, calls) = found.into_addresses_and_calls()
   (needed, (callers_first, has_caller)) = parallel.both_complete(
     () => arguments.settle(schedule, callers, summaries),
@@ -81,7 +80,7 @@ pub fn Analysis.new(take flows: FlowMap, listed: [Address]) -> Analysis {
     addresses,
     calls,
     has_caller,
-    targets,
+    with_targets,
     lowest_given,
     summaries,
     arguments: needed,
@@ -206,7 +205,7 @@ pub simd fn Analysis.describe(self, id: Int, edit found: Signature) {
 // take a place, the lowest is named, though another may have been found first.
 inline fn Analysis.cite(self, id: Int, passing: Passing, visit: fn(Mask, Reason)) {
   (at, callees) = (address_at(passing.at, @addresses[id]), @calls.successors(id))
-  if @lowest_given[id] is none or @targets.of(at).is_empty() {
+  if not @with_targets.has(at) {
     return visit(passing.places, :passed(at, @addresses[callees[passing.call]]))
   }
 

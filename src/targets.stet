@@ -1,4 +1,4 @@
-// Where the user says that jumps and calls through registers go.
+// Where jumps and calls through registers go, as the user says or as a loaded constant does.
 import ./processor { Address }
 
 // The instruction at `at` may go to any address from `first` to `last`.
@@ -8,7 +8,10 @@ TargetRange is Ordered
 
 // The ranges are in order, and none overlap. They aren't spelled out, since one short line can give
 // a million targets.
-pub type Targets { pub readonly ranges: List<TargetRange> }
+pub type Targets {
+  pub readonly ranges: List<TargetRange>,       // those that were given
+  pub readonly loaded: List<TargetRange> = [],  // these count only where none were given
+}
 
 // All that's outside the image is unknown code, so the first address there stands for the rest.
 pub fn Targets.new(given: [TargetRange], image_size: Size) -> Targets {
@@ -64,9 +67,21 @@ fn merged(sorted: [TargetRange]) -> List<TargetRange> {
 
 pub const no_targets = Targets { ranges: [] }
 
+// `loaded` is in order of address.
+pub fn Targets.with_loaded(take self, take loaded: List<TargetRange>) -> Targets {
+  Targets { ranges: take @ranges, loaded }
+}
+
 // It's empty if the instruction has no targets.
 pub fn Targets.of(self, at: Address) -> [TargetRange] {
-  later = @ranges[@ranges.partition_point(range => range.at < at)..]
+  given = ranges_at(@ranges, at)
+  if given.is_empty() { ranges_at(@loaded, at) } else { given }
+}
+
+pub fn Targets.are_given_for(self, at: Address) -> Bool { not ranges_at(@ranges, at).is_empty() }
+
+fn ranges_at(ranges: [TargetRange], at: Address) -> [TargetRange] {
+  later = ranges[ranges.partition_point(range => range.at < at)..]
   later[..later.partition_point(range => range.at == at)]
 }
 

@@ -1,5 +1,6 @@
 // Gives tests all of a report, or all of its signatures, at once.
 import /tools/assemble/assembler { assemble }
+import ./constants { find_loaded }
 import ./flow { FlowMap }
 import ./function_list { Listing }
 import ./places { Place, Places, each_place, register_bits }
@@ -10,7 +11,7 @@ import ./signature { Analysis, Signature }
 import ./targets { TargetRange, Targets }
 
 pub fn flows_of(image: Image, ranges: [TargetRange] = []) -> FlowMap {
-  targets = Targets(ranges, image.size())
+  targets = Targets(ranges, image.size()).with_loaded(find_loaded(image))
   FlowMap { returning: find_returning(image, targets), image, targets }
 }
 

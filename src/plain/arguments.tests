@@ -197,7 +197,7 @@ pub fn naming_lowest_targets(
 ) -> List<(Place, Reason)> {
   reasons.map(((place, reason)) => {
     :passed(at, _) = reason else return (place, reason)
-    if not routines[id].given.has(at) { return (place, reason) }
+    if not routines[id].with_targets.has(at) { return (place, reason) }
     takers = trace.handoffs.filter(handoff => {
       handoff.at == at
         and not handoff.is_by_address

@@ -1,6 +1,6 @@
 // Finds where control can go from each word of an image, and where its routines start.
 import graph { Graph }
-import /src/processor { Address, Instruction, address_after, decode }
+import /src/processor { Address, Instruction, address_after, decode, rom_words }
 import /src/targets { TargetRange }
 
 // A target may be outside the image, where the code is unknown.
@@ -15,6 +15,59 @@ pub type Flow =
   | calls_among(List<Address>, next: Address)
 
 pub type FlowMap { flows: List<Flow>, returning: List<Bool> }
+
+// Adds to the given targets each constant that's loaded on the only way in to its instruction.
+pub fn with_constants(image: [u32], listed: [Address], given: [TargetRange]) -> List<TargetRange> {
+  var constants = Map<Int, Address>()
+  for at, word in image {
+    next = address_after(at)
+    if word >> 24 != 0x11 or next >= image.size { continue }
+    (load, jump) = (decode(word) else continue, decode(image[next]) else continue)
+    to = if load.n < 0 { rom_words + Int(load.n) } else { Int(load.n) }
+    if jump.opcode is :jump_register | :call_register
+        and jump.a == load.a
+        and to < image.size
+        and not given.any(range => range.at == next) {
+      constants[next] = to
+    }
+  }
+
+  var followed = constants.map((at, to) => TargetRange { at, first: to, last: to })
+  while not followed.is_empty() {
+    arrivals = FlowMap(image, given + followed).arrivals(image, listed, constants)
+    kept = followed.filter(range => not arrivals.has((range.at, false)))
+    if kept == followed { break }
+    followed = kept
+  }
+
+  given + followed
+}
+
+// Each address that's reached, with whether its register is then known to hold its constant.
+fn FlowMap.arrivals(
+  self,
+  image: [u32],
+  listed: [Address],
+  constants: Map<Int, Address>,
+) -> Set<(Int, Bool)> {
+  var seen = Set<(Int, Bool)>(), pending = listed.map(at => (at, false))
+  while pending.pop() is some((at, is_loaded)) {
+    if at >= image.size or not seen.add((at, is_loaded)) { continue }
+    constant = constants.get(at) else {
+      @each_successor(at, to => pending.push((to, image[at] >> 24 == 0x11 and constants.has(to))))
+      for callee in @callees_of(at) { pending.push((callee, false)) }
+      continue
+    }
+
+    is_call = image[at] >> 24 == 0x53
+    if is_loaded { pending.push((constant, constant == at and not is_call)) }
+    if is_call and (not is_loaded or @returns_from(constant)) {
+      pending.push((address_after(at), false))
+    }
+  }
+
+  seen
+}
 
 pub fn FlowMap.new(image: [u32], ranges: [TargetRange]) -> FlowMap {
   var targets = Map<Int, List<Address>>()
@@ -101,7 +154,7 @@ fn Flow.each_target(self, visit: fn(Address)) {
 
 pub fn FlowMap.returns_from(self, at: Address) -> Bool { can_return(@returning, at) }
 
-// Those that were given for the instruction, in order.
+// Those that were given or loaded for the instruction, in order.
 pub fn FlowMap.targets_of(self, at: Address) -> [Address] {
   if @flows[at] is :jumps_among(targets) | :calls_among(targets, _) { targets } else { [] }
 }

@@ -1,6 +1,6 @@
 // Splits an image into routines, and each routine into blocks of simple actions.
 import graph { Graph }
-import ./flow { FlowMap }
+import ./flow { FlowMap, with_constants }
 import /src/processor { Address, Instruction, Register, address_after, decode, sp }
 import /src/targets { TargetRange }
 
@@ -33,8 +33,8 @@ pub data Routine {
   steps: List<Step>,
   blocks: List<Block>,
   entry_block: Int,
-  successors: Graph,     // of each block
-  given: List<Address>,  // its instructions that have targets
+  successors: Graph,            // of each block
+  with_targets: List<Address>,  // its instructions that have them
 }
 
 pub fn Routine.steps_of(self, block: Int) -> [Step] {
@@ -43,7 +43,7 @@ pub fn Routine.steps_of(self, block: Int) -> [Step] {
 
 // Returns the listed routines and all that they call.
 pub fn find_routines(image: [u32], listed: [Address], ranges: [TargetRange]) -> List<Routine> {
-  flows = FlowMap(image, ranges)
+  flows = FlowMap(image, with_constants(image, listed, ranges))
   starts = flows.routine_starts(listed)
   var routine_at = List<RoutineId?>.filled(image.size, none)
   for id, start in starts { routine_at[start] = u32(id) }
@@ -141,8 +141,8 @@ fn Code.routine(self, start: Address, edit marks: [Mark]) -> Routine {
 
   for at in addresses { marks[at] = :unseen }
   entry_block = block_at(leaders, Leader { at: start })
-  given = addresses.filter(at => not @flows.targets_of(at).is_empty())
-  Routine { address: start, steps, blocks, entry_block, successors, given }
+  with_targets = addresses.filter(at => not @flows.targets_of(at).is_empty())
+  Routine { address: start, steps, blocks, entry_block, successors, with_targets }
 }
 
 fn Code.has_action_from(self, from: Address, start: Address) -> Bool {

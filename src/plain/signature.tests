@@ -54,8 +54,9 @@ pub fn find_signatures(image: [u32], listed: [Address], ranges: [TargetRange]) -
   callers = calls.reversed()
   var given = List.filled(found.size, List<Address>())
   for id, routine in found {
-    if routine.given.is_empty() { continue }
-    for caller in callers.reachable([id]) { given[caller].extend(routine.given) }
+    own = routine.with_targets.filter(at => ranges.any(range => range.at == at))
+    if own.is_empty() { continue }
+    for caller in callers.reachable([id]) { given[caller].extend(own) }
   }
 
   List.filled_by(found.size, id => {
