@@ -1,6 +1,7 @@
 // Finds the jumps and calls through a register that was just loaded with a constant.
+import parallel
 import ./address_set { AddressSet }
-import ./flow { FlowMap, is_straight }
+import ./flow { FlowMap, is_straight, stretch_words }
 import ./processor { Address, Image, Opcode, address_after, decode, rom_words }
 import ./returning { find_returning }
 import ./targets { TargetRange }
@@ -36,7 +37,7 @@ pub fn find_loaded(image: Image) -> List<TargetRange> {
 // A path that goes around an `li` may have any address in the register, so such an instruction
 // loses its target. It's then taken to return, which may bring more code into reach.
 pub fn drop_bypassed(edit flows: FlowMap, listed: [Address]) {
-  while not flows.targets.loaded.is_empty() {
+  while may_bypass(flows, listed) {
     bypassed = find_bypassed(flows, listed)
     kept = flows.targets.loaded.filter(range => not bypassed.has(range.at))
     if kept.size == flows.targets.loaded.size { return }
@@ -44,6 +45,28 @@ pub fn drop_bypassed(edit flows: FlowMap, listed: [Address]) {
     earlier = replace(edit flows.returning, find_returning(flows.image, flows.targets))
     if flows.returning == earlier { return }
   }
+}
+
+// Whether an instruction with a loaded target is listed, or any word at all jumps or calls to one.
+// That's rare, and is much quicker to rule out than to find what's reached.
+fn may_bypass(flows: FlowMap, listed: [Address]) -> Bool {
+  if flows.targets.loaded.is_empty() { return false }
+  var loaded = AddressSet(rom_words)
+  for range in flows.targets.loaded { loaded.add(range.at) }
+  if listed.any(at => loaded.has(at)) { return true }
+
+  size = flows.image.size()
+  parallel
+    .filled_by(size.ceil_div(stretch_words), stretch => {
+      var is_found = false
+      for at in stretch * stretch_words..min((stretch + 1) * stretch_words, size) {
+        if is_straight(flows.image.word(at)) { continue }
+        flows.flow(at).each_target(to => is_found |= loaded.has(to))
+      }
+
+      is_found
+    })
+    .has(true)
 }
 
 // Marks each instruction with a loaded target, and no given ones, that some path from `listed`

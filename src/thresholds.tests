@@ -117,6 +117,13 @@ test "an unlisted routine that's only called from the edge of a core's stretch" 
   compare(image, [Entry { address: at, name: "f" }])
 }
 
+test "an li that's only bypassed from the edge of a core's stretch" {
+  at = stretch_words + each(-1, 0)
+  start = assemble("li r5, 2; callr r5; ret").words
+  image = start + List.filled(at - 3, u32(0)) + assemble("jmp 1").words
+  compare(image, [Entry { address: 0, name: "f" }, Entry { address: at, name: "g" }])
+}
+
 test "code that runs off the end of the ROM, or of an image that's one word shorter" {
   set_time_limit(120s)
   is_full = each(true, false)
