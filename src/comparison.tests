@@ -8,7 +8,8 @@ import ./plain/function_list as plain_list
 import ./plain/report as plain
 import ./processor { Opcode, decode }
 import ./random_programs {
-  Style, busy_callers, padding, random_routines, random_targets, random_word, routines_with_targets,
+  Style, busy_callers, nonsense_with_constants, padding, routines_with_constants, random_routines,
+  random_targets, random_word, routines_with_targets,
 }
 import ./targets { TargetRange }
 import ./whole { report_of, report_text }
@@ -61,6 +62,19 @@ test "nonsense with targets" (seed: u64) {
   image = List.filled_by(size, _ => common.get(rng.below(16)) else random_word(edit rng, size))
   entries = List.filled_by(1 + size / 8, _ => Entry { address: rng.below(size), name: "f" })
   compare(image, entries, random_targets(edit rng, image))
+}
+
+test "random programs with loaded constants" (seed: u64) {
+  compare_source(routines_with_constants(seed, each(Style.all)))
+}
+
+test "nonsense with loaded constants, and a few targets" (seed: u64) {
+  var rng = random.new(seed)
+  for _ in 0..8 {
+    image = nonsense_with_constants(edit rng)
+    entries = List.filled_by(3, _ => Entry { address: rng.below(image.size), name: "f" })
+    compare(image, entries, random_targets(edit rng, image).filter(_ => rng.below(8) == 0))
+  }
 }
 
 test "firmware with a few words damaged, and some routines unlisted" (seed: u64) {

@@ -1,5 +1,6 @@
 import /tools/assemble/assembler { assemble, image_of }
 import ./comparison { compare_source }
+import ./random_programs { Style, routines_with_constants }
 import ./whole { report_of }
 
 fn pairs_in(words: [u32]) -> List<(Int, Int)> {
@@ -130,4 +131,12 @@ test "the constant is named before a routine that the callr falls into, as a giv
     g: blt r0, r2, .out; call f; .out: ret
     """)
   expect text.contains("takes      r0-r2         passed to 0x00004 at 0x00001\n")
+}
+
+// A wild program may jump to any address, and so go around an `li` that was meant to be followed.
+test "a constant gives just the report that a line of targets does, less the notes" (seed: u64) {
+  style = each(Style.disciplined, Style.sloppy)
+  given = report_of(routines_with_constants(seed, style, are_given: true))
+  expect report_of(routines_with_constants(seed, style)).lines()
+    == given.lines().filter(line => not line.contains("rests on"))
 }

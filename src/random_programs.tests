@@ -1,5 +1,6 @@
 // Writes random programs that are dense in saves, calls and branches.
 import random
+import /tools/assemble/assembler { assemble }
 import ./processor { Opcode, decode }
 import ./targets { TargetRange }
 
@@ -124,7 +125,10 @@ fn Writer.wild_instruction(edit self) -> Text {
     9 | 10 | 11 => "st {a}, [{b}+{small}];"
     12 => "ld {a}, [{b}+{small}];"
     13 => "{["ld", "st"][@rng.below(2)]} {a}, [sp+{44 + small + @rng.below(4)}];"
-    14 => "li r7, {target}; {["callr", "jr"][@rng.below(2)]} r7;"
+    14 => {
+      between = if small < 0 { "" } else { "mov r7, r7;" }  // This makes it unknown code.
+      "li r7, {target}; {between} {["callr", "jr"][@rng.below(2)]} r7;"
+    }
     else => "{["call", "jmp"][@rng.below(2)]} {target};"
   }
 }
@@ -451,4 +455,44 @@ pub fn random_targets(edit rng: random.Rng, image: [u32]) -> List<TargetRange> {
   }
 
   ranges
+}
+
+// Random routines, in which most calls and jumps go through r6, just after it's loaded. Some can
+// also be reached with another routine's address there. If `are_given`, the rest have lines of
+// targets.
+pub fn routines_with_constants(seed: u64, style: Style, are_given: Bool = false) -> Text {
+  var rng = random.new(~seed), source = ""
+  routines = random_routines(seed, style)
+  for number, part in routines.join("").split(';').list() {
+    [("call" | "jmp"), to] = part.words().list() else {
+      source.add("{part};")
+      continue
+    }
+
+    indirect = if part.contains("call") { "callr r6" } else { "jr r6" }
+    (other, late) = ("f{rng.below(routines.size)}", ".late{number}")
+    source.add(match rng.below(8) {
+      0 => "{part};"
+      1 => "li r6, {other}; blt r0, r1, {late}; li r6, {to}; {late}: {indirect};"
+      else => "li r6, {to}; {indirect} {if are_given { "-> {to}" } else { "" }};"
+    })
+  }
+
+  source
+}
+
+// Nonsense in which many jumps and calls go to loaded constants, and much else leads to them.
+pub fn nonsense_with_constants(edit rng: random.Rng) -> List<u32> {
+  size = rng.between(2, 60)
+  var image = List<u32>()
+  while image.size < size {
+    (to, opcode) = (rng.between(-1, size), ["jr", "callr", "callr"][rng.below(3)])
+    image.extend(match rng.below(8) {
+      0 | 1 => assemble("li r1, {to}; {opcode} r1").words
+      2 => assemble("ret").words
+      else => [random_word(edit rng, size)]
+    })
+  }
+
+  image
 }

@@ -7,9 +7,10 @@ import ./places { Place }
 import ./model { Model }
 import ./processor { Opcode }
 import ./random_programs {
-  Style, random_routines, random_word, routines_near_edges, routines_that_go_below_sp,
-  routines_that_pass_a_save, routines_that_put_a_save_away, routines_that_share_a_save,
-  routines_with_a_list, routines_with_jumps, routines_with_small_frames, routines_with_targets,
+  Style, nonsense_with_constants, routines_with_constants, random_routines, random_word,
+  routines_near_edges, routines_that_go_below_sp, routines_that_pass_a_save,
+  routines_that_put_a_save_away, routines_that_share_a_save, routines_with_a_list,
+  routines_with_jumps, routines_with_small_frames, routines_with_targets,
 }
 import ./targets { TargetRange }
 import ./whole { find_signatures, list_of }
@@ -78,6 +79,20 @@ test "no run loses a preserved value, or uses one that isn't an argument" (seed:
 
 test "nor does one that goes through any of the given targets" (seed: u64) {
   analyzed(routines_with_targets(seed, each(Style.all))).expect_no_faults()
+}
+
+// The emulator knows nothing of constants, and goes wherever the register says.
+test "nor does one that loads its targets, whether or not it goes around an li" (seed: u64) {
+  analyzed(routines_with_constants(seed, each(Style.all))).expect_no_faults()
+}
+
+test "nor does one of nonsense that loads its targets" (seed: u64) {
+  var rng = random.new(seed), source = "f:"
+  for at, word in nonsense_with_constants(edit rng) {
+    source.add("word {word}; {if rng.below(10) == 0 { "f{at}:" } else { "" }}")
+  }
+
+  analyzed(source + "ret").expect_no_faults()
 }
 
 test "nor does one with slots on both sides of each edge" (seed: u64) {

@@ -2,7 +2,7 @@ import random
 import /tools/assemble/assembler { assemble }
 import ./comparison { compare_source }
 import ./function_list { Listing }
-import ./random_programs { Style, routines_with_targets }
+import ./random_programs { Style, routines_with_constants, routines_with_targets }
 import ./unresolved { unresolved_lines }
 import ./whole { find_signatures, flows_of, list_of, report_of, report_with_list }
 
@@ -391,7 +391,8 @@ fn outputs(source: Str, list: Str) -> (Text, Text) {
 }
 
 test "no output depends on how lines and targets are ordered, split or repeated" (seed: u64) {
-  source = routines_with_targets(seed, each(Style.all))
+  style = each(Style.all)
+  source = each(routines_with_targets(seed, style), routines_with_constants(seed, style))
   list = assemble(source).function_list
   var rng = random.new(seed), lines = List<Text>()
   for line in list.lines() {
@@ -414,7 +415,10 @@ test "no output depends on how lines and targets are ordered, split or repeated"
 test "the unresolved lines have each instruction that's warned of, and can be appended" (
   seed: u64,
 ) {
-  source = routines_with_targets(seed, each(Style.all)).replace(" 0x9999", "") + "halt"
+  source = each(
+    routines_with_targets(seed, each(Style.all)).replace(" 0x9999", ""),
+    routines_with_constants(seed, each(Style.disciplined, Style.sloppy)),
+  ) + "halt"
   var rng = random.new(seed), list = ""
   for line in assemble(source).function_list.lines() {
     if rng.below(4) > 0 { list.add("{line}\n") }

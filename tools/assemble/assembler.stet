@@ -2,7 +2,7 @@
 //
 // Statements are separated by new lines or semicolons, and # starts a comment. `name:` is a label,
 // which goes in the list of functions unless it starts with a period. `word 0x12` is a raw word.
-// `jr r0 -> a .b 0x12` puts those targets in the list too.
+// `jr r0 -> a .b 0x12` puts those targets in the list too. `li r0, a` loads a label's address.
 import /src/processor { Format, Image, Opcode, address_text, read_image, register_name }
 
 pub data Assembled { words: List<u32>, function_list: Text }
@@ -78,7 +78,7 @@ fn encode_operands(format: Format, operands: [Str], at: Int, labels: Map<Text, I
     (:a, [a]) => try register(a) << 20
     (:a_b, [a, b]) => pair(a, b)
     (:a_b_c, [a, b, c]) => (try pair(a, b)) | (try register(c))
-    (:a_n, [a, n]) => (try register(a) << 20) | (try constant(try number(n)))
+    (:a_n, [a, n]) => (try register(a) << 20) | (try constant(try target(n, labels)))
     (:a_b_n, [a, b, n]) => (try pair(a, b)) | (try constant(try number(n)))
     (:a_b_distance, [a, b, to]) =>
       (try pair(a, b)) | (try constant(try (try target(to, labels)).checked_sub(at + 1)))

@@ -25,3 +25,7 @@ test "targets go in the list, and not in the image" {
   expect assembled.function_list == "0x00000 f\n0x00000 -> 0x00000 0x00001 0x00099\n"
   expect assemble("jr r1 -> nowhere") fails BadStatement { .. }
 }
+
+test "li can load a label's address" {
+  expect assemble("li r1, .out; jr r1; .out: ret").words == assemble("li r1, 2; jr r1; ret").words
+}
