@@ -1,7 +1,7 @@
 import /tools/assemble/assembler { assemble, image_of }
 import ./comparison { compare_source }
 import ./random_programs { Style, routines_with_constants }
-import ./whole { report_of }
+import ./whole { report_of, report_with_list }
 
 fn pairs_in(words: [u32]) -> List<(Int, Int)> {
   find_loaded(image_of(words)).map(range => (range.at, range.first))
@@ -139,4 +139,111 @@ test "a constant gives just the report that a line of targets does, less the not
   given = report_of(routines_with_constants(seed, style, are_given: true))
   expect report_of(routines_with_constants(seed, style)).lines()
     == given.lines().filter(line => not line.contains("rests on"))
+}
+
+test "a whole report: a call by way of a constant" {
+  source = """
+    li r1, 1; call 4; out r3, 1; halt; push r4; li r5, 9
+    callr r5; pop r4; ret; addi r3, r1, 1; li r4, 0; ret
+    """
+  expect report_with_list(source, "0 main\n4 run\n9 gray\n") == """
+    0x00000 main()
+      exits      never
+
+    0x00004 run(r1) -> r3
+      takes      r1            passed to 0x00009 at 0x00006
+      returns    r3            set at 0x00006, used after the call at 0x00001
+      preserves  r0-r2 r6-r14  unchanged at every exit
+      preserves  r4            saved at 0x00004, restored at 0x00007
+      destroys   r5            set at 0x00005
+      exits      at 0x00008, with sp unchanged
+
+    0x00009 gray(r1) -> r3
+      takes      r1            used at 0x00009
+      returns    r3            set at 0x00009, used after the call at 0x00006
+      preserves  r0-r2 r5-r14  unchanged at every exit
+      destroys   r4            set at 0x0000a
+      exits      at 0x0000b, with sp unchanged
+
+    """
+}
+
+test "a whole report: a jump within the routine, and a line with no targets" {
+  source = "push r4; li r4, 4; jr r4; out r7, 1; out r1, 1; pop r4; ret"
+  expect report_with_list(source, "0 feed\n0x00002 ->  # jr r4 in feed\n") == """
+    0x00000 feed(r1)
+      takes      r1            used at 0x00004
+      preserves  r0-r3 r5-r14  unchanged at every exit
+      preserves  r4            saved at 0x00000, restored at 0x00005
+      exits      at 0x00006, with sp unchanged
+
+    """
+}
+
+test "a whole report: a tail call, and a call of an unlisted routine that never returns" {
+  source = "li r6, 2; jr r6; out r2, 1; ret; li r0, 8; callr r0; out r7, 1; ret; out r1, 1; halt"
+  expect report_with_list(source, "0 wrap\n2 lamp\n4 fail\n") == """
+    0x00000 wrap(r2)
+      takes      r2            passed to 0x00002 at 0x00001
+      preserves  r0-r5 r7-r14  unchanged at every exit
+      destroys   r6            set at 0x00000
+      exits      at 0x00001, with sp unchanged
+      note       no caller was found, so what it destroys may be a result
+
+    0x00002 lamp(r2)
+      takes      r2            used at 0x00002
+      preserves  r0-r14        unchanged at every exit
+      exits      at 0x00003, with sp unchanged
+
+    0x00004 fail(r1)
+      takes      r1            passed to 0x00008 at 0x00005
+      exits      never
+
+    0x00008 sub_00008(r1)
+      takes      r1            used at 0x00008
+      exits      never
+      note       it's called, but isn't in the list
+
+    """
+}
+
+test "a whole report: the note comes of given targets that are reached by way of a constant" {
+  source = "li r5, 3; callr r5; ret; li r6, 6; callr r6; ret; out r1, 1; ret; out r2, 1; ret"
+  expect report_with_list(source, "0 top\n3 hook\n8 patch\n4 -> 8\n") == """
+    0x00000 top(r2)
+      takes      r2            passed to 0x00003 at 0x00001
+      preserves  r0-r4 r7-r14  unchanged at every exit
+      destroys   r5            set at 0x00000
+      destroys   r6            set at 0x00001
+      exits      at 0x00002, with sp unchanged
+      note       no caller was found, so what it destroys may be a result
+      note       rests on the targets given for 0x00004
+
+    0x00003 hook(r2)
+      takes      r2            passed to 0x00008 at 0x00004
+      preserves  r0-r5 r7-r14  unchanged at every exit
+      destroys   r6            set at 0x00003
+      exits      at 0x00005, with sp unchanged
+      note       rests on the targets given for 0x00004
+
+    0x00008 patch(r2)
+      takes      r2            used at 0x00008
+      preserves  r0-r14        unchanged at every exit
+      exits      at 0x00009, with sp unchanged
+
+    """
+}
+
+test "a whole report: a constant outside the image" {
+  source = "li r5, 3; callr r5; ret"
+  expect report_with_list(source, "0 far\n") == """
+    0x00000 far()
+      unsure     r0-r4 r6-r14  kept, unless 0x00001 overwrites it
+      destroys   r5            set at 0x00000
+      exits      at 0x00002, with sp probably unchanged
+      warning    may overwrite its caller's stack
+      warning    may take more: 0x00001 calls unknown code
+      note       no caller was found, so what it destroys may be a result
+
+    """
 }

@@ -76,6 +76,14 @@ test "targets are followed, even where they show that a routine doesn't return" 
   })
 }
 
+test "so is a loaded constant, whether or not the list has targets" with scenarios {
+  with_firmware("li r0, 3; callr r0; call 4; halt; jr r1", () => {
+    report = run_command("rom -", input: each("0 f", "0 f\n4 -> 0")).stdout
+    expect report.lines().filter(line => line.starts_with("0x"))
+      == ["0x00000 f()", "0x00003 sub_00003()"]
+  })
+}
+
 test "a bad line of targets exits with 1, and prints nothing else" with scenarios {
   command = each("rom -", "--unresolved rom -")
   with_firmware("push r4; callr r5; pop r4; ret; ret", () => {
@@ -111,5 +119,34 @@ test "it prints nothing if nothing is left" with scenarios {
   with_firmware("f: jr r0 -> 0x999; callr r0", () => {
     expect run_command("--unresolved rom list") == CommandResult {}
     expect run_command("--unresolved rom -", input: "") == CommandResult {}
+  })
+}
+
+test "it leaves out a constant that's followed, and has what's reached through it" with scenarios {
+  source = """
+    li r5, 12; callr r5; li r5, 12; callr r6; li r5, 12; out r1, 1; callr r5
+    lui r5, 0; callr r5; li r5, 28672; callr r5; ret; jr r3
+    """
+  with_firmware(source, () => {
+    expect run_command("--unresolved rom -", input: "0 main\n") == CommandResult {
+      stdout: """
+        0x00003 ->  # callr r6 in main
+        0x00006 ->  # callr r5 in main
+        0x00008 ->  # callr r5 in main
+        0x0000a ->  # callr r5 in main
+        0x0000c ->  # jr r3 in sub_0000c
+
+        """,
+    }
+  })
+}
+
+test "it lists an instruction that can be reached without its li, until that has targets"
+    with scenarios {
+  with_firmware("blt r0, r1, .late; li r5, 4; .late: callr r5; ret; jr r6", () => {
+    expect run_command("--unresolved rom -", input: "0 f")
+      == CommandResult { stdout: "0x00002 ->  # callr r5 in f\n" }
+    expect run_command("--unresolved rom -", input: "0 f\n2 -> 4")
+      == CommandResult { stdout: "0x00004 ->  # jr r6 in sub_00004\n" }
   })
 }
