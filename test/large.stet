@@ -43,6 +43,21 @@ fn web_with_targets() -> Text {
   source
 }
 
+// A thousand of the web's routines make their first call through r4, which they've just loaded.
+fn web_with_constants() -> Text {
+  var source = ""
+  for index, line in web_of_calls(1, routine_count, true).lines() {
+    if index % 240 == 2 {
+      later_calls = line.cut(';').1 else panic("the line has three calls")
+      source.add("li r4, f{index / 100}; .loaded{index}: callr r4;{later_calls}\n")
+    } else {
+      source.add("{line}\n")
+    }
+  }
+
+  source
+}
+
 fn check(name: Str, source: Str, count: Int, lines: [Str]) {
   assembled = assemble(source)
   io.save("rom", assembled.image_bytes())
@@ -73,6 +88,8 @@ fn main() {
   check("a chain of calls", web_of_calls(1, routine_count, false), routine_count, web)
   check("a web of calls", web_of_calls(1, routine_count, true), routine_count, web)
   check("a web with targets", web_with_targets(), routine_count, web)
+  check("a web with constants", web_with_constants(), routine_count, web)
+  check("a way in that isn't reached", web_with_constants() + "jmp .loaded2", routine_count, web)
   check("varied routines", varied_routines(1, 23_000), 23_000, ["  exits      at "])
   check("avoidable jumps", varied_routines_that_reach_their_returns(), 0, ["sp unknown"])
   check("one long routine", one_long_routine(), 1, ["f(r0, r1, r2, r3, r6)\n", "preserves  r4  "])
