@@ -4,10 +4,12 @@ import ./address_set { AddressSet }
 import ./flow { FlowMap, is_straight, stretch_words }
 import ./processor { Address, Image, Opcode, address_after, decode, rom_words }
 import ./returning { find_returning }
-import ./targets { TargetRange }
+import ./targets { TargetRange, gives }
 
 // Where the instruction at `at` goes if the one before it has just run, and that's in the image.
 pub inline fn loaded_target(image: Image, at: Address) -> Address? {
+  claim every to: Address { (result == to) == is_pair(image, at, to) }
+
   word = image.word(at)
   if u8(word >> 24) != Opcode.jump_register.code and u8(word >> 24) != Opcode.call_register.code {
     return none
@@ -24,10 +26,36 @@ pub inline fn loaded_target(image: Image, at: Address) -> Address? {
   }
 }
 
+// This goes by the bits in PROCESSOR.md, and not by the decoder.
+spec fn is_pair(image: Image, at: Int, to: Int) -> Bool {
+  before = if at == 0 { 0xf_ffff } else { at - 1 }
+  if not (0 <= at < image.size() and before < image.size() and 0 <= to < image.size()) {
+    return false
+  }
+
+  (load, jump) = (image.word(before), image.word(at))
+  n = Int(load & 0xffff)
+  (load >> 24 == 0x11 and load & 0x0f_0000 == 0)
+    and ((jump >> 24 == 0x52 or jump >> 24 == 0x53) and jump & 0x0f_ffff == 0)
+    and (load >> 20) & 15 == (jump >> 20) & 15
+    and to == if n < 0x8000 { n } else { n + 0xf_0000 }
+}
+
 // In order of address, whether or not they're reached.
 pub fn find_loaded(image: Image) -> List<TargetRange> {
+  // Every pair is found, with its constant, and nothing else is.
+  claim every at: Address {
+    every to: Address { gives(result, at, to) == is_pair(image, at, to) }
+  }
+
   var found = List<TargetRange>()
   for at in 0..image.size() {
+    invariant every earlier: Address {
+      every to: Address {
+        gives(found, earlier, to) == (earlier < at and is_pair(image, earlier, to))
+      }
+    }
+
     if loaded_target(image, at) is some(to) { found.push(TargetRange { at, first: to, last: to }) }
   }
 
@@ -37,6 +65,10 @@ pub fn find_loaded(image: Image) -> List<TargetRange> {
 // A path that goes around an `li` may have any address in the register, so such an instruction
 // loses its target. It's then taken to return, which may bring more code into reach.
 pub fn drop_bypassed(edit flows: FlowMap, listed: [Address]) {
+  // It adds no target, and leaves the given ones alone.
+  claim flows.targets.ranges == (old flows).targets.ranges
+  claim every range in flows.targets.loaded { (old flows).targets.loaded.has(range) }
+
   while may_bypass(flows, listed) {
     bypassed = find_bypassed(flows, listed)
     kept = flows.targets.loaded.filter(range => not bypassed.has(range.at))
