@@ -46,15 +46,31 @@ To try firmware of your own, assemble it into an image and a list:
     stet build tools/assemble/main.stet -o tmp/assemble
     tmp/assemble example/scanner.asm tmp/mine.rom tmp/mine.txt
 
+## What's followed without your help
+Direct jumps, branches and calls are followed. So is a `jr` or `callr` just after an `li` of its
+register:
+
+    li r5, 0x40
+    callr r5
+
+The constant is its one target, as if you'd given it, but it earns no "rests on" note. A negative one
+wraps around, so -1 is fffff. The instruction stays unknown code in these cases:
+
+- The address is made in any other way, such as by `lui` or arithmetic, or another instruction comes
+  between the two.
+- The constant is outside the image.
+- **It can also be reached without the `li`,** since the register may then hold anything. That's so if
+  you list it as a function, or if code that's reached jumps or branches to it or calls it.
+
 ## Giving targets
-A `jr` or `callr` goes to unknown code, unless you say where it goes. A line of the list with `->`
-after its address gives that instruction's targets, in hex, and lists no function:
+Any other `jr` or `callr` goes to unknown code, unless you say where it goes. A line of the list with
+`->` after its address gives that instruction's targets, in hex, and lists no function:
 
     1a -> 40 0x48 50-53   # a range includes both ends
 
 Lines for one address add up. A line is refused if its address doesn't hold a `jr` or `callr`, a
 target isn't hex or is above fffff, or a range runs backward. In the assembler, `jr r0 -> a .b` writes
-such a line.
+such a line. Your targets alone count, even if a constant that was just loaded isn't among them.
 
 The instruction then uses its register, and acts as a direct jump or call to any one of its targets.
 **The rules on this page hold only if your targets are complete.** So each routine that reaches such
@@ -63,7 +79,7 @@ an instruction, itself or through its calls, ends by citing the lowest:
       note       rests on the targets given for 0x0001a
 
 With `--unresolved`, the program prints no signatures, but a line for each `jr` or `callr` that's
-reached and has no targets. Append those to your list, and fill them in:
+reached and has no targets, given or loaded. Append those to your list, and fill them in:
 
     0x0001a ->  # callr r5 in scan_page
 
@@ -103,7 +119,8 @@ used only if what it was made from still holds (src/guesses.stet). The later pas
 summary of each routine (src/summary.stet), and the report is written a piece at a time.
 
 An instruction with targets is translated into blocks that choose among direct jumps or calls, so the
-passes know nothing of targets.
+passes know nothing of targets. src/constants.stet finds the targets that are loaded, and drops those
+whose `li` some path goes around.
 
 ## Speed
 tools/generate makes two kinds of image that nearly fill the ROM:
@@ -123,9 +140,14 @@ targets add 5 to 20% to the varied image's time. With up to twelve that are draw
 they add 10 to 80% to either image's, since more has to settle. A `callr` with every address as a
 target takes about 1 s and 1.2 GB.
 
+Looking for loaded constants takes about 1 ms. A thousand of them add 1 to 3% to the time with direct
+calls, or 6 to 13% if some word jumps past one's `li`.
+
 Code that several routines jump into is studied once for each, and a routine costs its length times
 the stack words that it writes. So a contrived image, such as one routine with 100,000 pushes and
-branches or with millions of targets, can take more time or memory than you have.
+branches or with millions of targets, can take more time or memory than you have. So can one in which
+each `li` that's bypassed hides the next, behind a call that seemed not to return. A thousand of those
+take 7 s.
 
 ## What's proved
 **The order of the list doesn't matter.** Reordering its lines only reorders its entries, and every
@@ -140,6 +162,11 @@ reordering the targets within a line only reorders its ranges is only tested.
 **Adding up the ranges loses no target.** For each instruction, the table has just the addresses in
 the image that its ranges do, and has one outside if they do. Reading a line's ranges, looking them up
 in the table and following them are only tested.
+
+**Every `li` just before a `jr` or `callr` of its register is found,** with its wrapped constant, if
+that's in the image, and nothing else is taken for such a pair. Dropping those that can be reached
+without the `li` adds no target, and leaves yours alone. Which ones are dropped, following the rest,
+that your targets come first and which signatures get the "rests on" note are only tested.
 
 **A register that's only saved and restored isn't an argument.** Only these parts of that are proved.
 - No move, push, pop, or load or store at a known stack address counts as a use of the value that it
@@ -200,6 +227,9 @@ short. It's proved that passing this check means that.
   places and sp agree with those of the same program with direct jumps and calls, from the lowest
   target up. Shuffling, splitting or repeating the lines of targets changes no output, and nor does
   appending the `--unresolved` lines.
+- In random programs that load their targets, and sometimes go around an `li`, the emulator goes
+  wherever the register says. A constant that's followed gives the same report as a line of targets,
+  less the notes.
 - A check for stack overflow acts as any other comparison does. In random cycles of routines that jump
   through registers, sp stays known.
 - Arguments, results and preserved places agree with a plain version that follows every path, on
