@@ -69,7 +69,8 @@ pub fn drop_bypassed(edit flows: FlowMap, listed: [Address]) {
   claim flows.targets.ranges == (old flows).targets.ranges
   claim every range in flows.targets.loaded { (old flows).targets.loaded.has(range) }
 
-  while may_bypass(flows, listed) {
+  if not may_bypass(flows, listed) { return }
+  loop {
     bypassed = find_bypassed(flows, listed)
     kept = flows.targets.loaded.filter(range => not bypassed.has(range.at))
     if kept.size == flows.targets.loaded.size { return }

@@ -119,6 +119,17 @@ test "it counts once it's after a call that may return, since that call's own li
   expect text.contains("0x00001 calls unknown code")
 }
 
+test "so does the constant of an li that's found late, though its own jr is bypassed by then" {
+  source = with_way_in(
+    "callr",
+    """
+      g: call .check; li r6, .use; h: jr r6
+      .check: blt r0, r1, .late; li r6, .stop; .late: callr r6; ret; .stop: halt
+      """,
+  )
+  expect first_signature(source).contains("0x00001 calls unknown code")
+}
+
 test "a jr to its own address is an endless loop" {
   expect first_signature("f: li r5, 1; jr r5") == "0x00000 f()\n  exits      never\n"
 }
