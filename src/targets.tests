@@ -69,6 +69,11 @@ test "each target of a callr is a routine, but only if the callr is reached" {
     == ["0x00000 f(r0)", "0x00002 sub_00002()", "0x00003 sub_00003()"]
 }
 
+test "a call that follows a callr isn't code if none of the targets returns" {
+  expect first_signature("f: callr r0 -> a b; call .data; .data: ret; a: halt; b: halt")
+    .contains("exits      never")
+}
+
 const uneven_targets = "keeps: ret; pops: addi sp, sp, 1; ret"
 
 test "targets that leave sp differently make it unknown at the next instruction, whatever that is" {

@@ -101,7 +101,9 @@ fn Code.routine(self, start: Address, edit marks: [Mark]) -> Routine {
       steps.push(Step { at: u32(leader.at), action: @call_of(callee) })
       successors.add(block_at(leaders, Leader { ..leader, stage: callees.size + 2 }))
       next = none
-    } else if leader.stage > 1 and @has_action_from(address_after(leader.at), start) {
+    } else if leader.stage > 1
+        and callees.any(callee => @flows.returns_from(callee))
+        and @has_action_from(address_after(leader.at), start) {
       steps.push(Step { at: u32(address_after(leader.at)), action: :meet })
     }
 
