@@ -55,6 +55,15 @@ test "a jr's target outside the image is unknown code, and the others still coun
   expect text.contains("at 0x00000 0x00002, ") and text.contains("0x00000 calls unknown code")
 }
 
+// If each had a block of its own, the blocks would be walked in another order.
+test "several targets outside the image count as one, even for the supporting addresses" {
+  compare_source("""
+    f: beq r0, r2, .late; jmp .far; .late: lui sp, 0; call g; halt
+    .far: callr r1 -> 0x997 0x998 0x999; jr r2
+    g: jr r0
+    """)
+}
+
 test "a callr takes what any target takes, and keeps what all the returning ones keep" {
   text = first_signature("""
     f: callr r0 -> .a .b .stop; ret

@@ -73,7 +73,9 @@ pub fn FlowMap.new(image: [u32], ranges: [TargetRange]) -> FlowMap {
   var targets = Map<Int, List<Address>>()
   for range in ranges {
     edit known = targets.get_or_insert(range.at, [])
-    for to in range.first..=range.last { known.push(to) }
+
+    // All that's outside the image is the same unknown code.
+    for to in range.first..=range.last { known.push(min(to, image.size)) }
     known.sort()
     known.dedup()
   }
