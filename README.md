@@ -150,14 +150,11 @@ each `li` that's bypassed hides the next, behind a call that seemed not to retur
 take 7 s.
 
 ## What's proved
-**The order of the list doesn't matter.** Reordering its lines only reorders its entries, and every
-order of the entries gives the same text, byte for byte. The writes that main makes add up to that
-text, with each piece once and in order. This covers runs that finish. Reading the files, passing the
-parsed list on, and that no write is left out of that sum are only tested.
-
-Likewise, reordering the lines only reorders the ranges of targets, every order of those gives the
-same table of targets, and every order of the entries gives the same `--unresolved` lines. That
-reordering the targets within a line only reorders its ranges is only tested.
+**The order of the list doesn't matter.** If two lists have the same lines, and both are accepted, they
+give the same functions and the same table of targets. Every order of the functions gives the same
+report, byte for byte, and the same `--unresolved` lines. The report's pieces are written once each,
+and in order. This covers runs that finish. Reading the files, what each line means, the order of the
+targets within a line, passing the parsed list on, and that nothing else is written are only tested.
 
 **Adding up the ranges loses no target.** For each instruction, the table has just the addresses in
 the image that its ranges do, and has one outside if they do. Reading a line's ranges, looking them up
@@ -168,52 +165,52 @@ that's in the image, and nothing else is taken for such a pair. Dropping those t
 without the `li` adds no target, and leaves yours alone. Which ones are dropped, following the rest,
 that your targets come first and which signatures get the "rests on" note are only tested.
 
-**A register that's only saved and restored isn't an argument.** Only these parts of that are proved.
-- No move, push, pop, or load or store at a known stack address counts as a use of the value that it
-  copies, unless that goes into sp. Nor, while sp is unknown, does a store through sp or a computed
-  address, nor ever one through a register that's marked as a mislaid frame pointer. A move, load or
-  pop that gives a register its own value back is always noted as a restore.
-- A place that's restored, and that the routine doesn't use, is an argument only if a caller certainly
-  uses a copy of it, or the pass over arguments finds that it's needed. A step of that pass finds so
-  only if the value itself, and not its address, is passed in a place that a callee certainly needs.
-- Such a place is one that the routine "may take" only if a caller may use a copy of it, or that pass
-  marks it as doubtful.
-- Only tested: restores that a callee makes for its caller, saves that are never seen to be restored,
-  which frame pointers are marked, what each call is handed, which of a callee's needs are certain or
-  doubtful, which copies callers use and how certainly, and how that pass starts and is read out.
-
-**A place is called preserved only if every returning path gives back its value.** This is proved a
-link at a time, for registers and stack slots alike, in terms of src/rules.stet and src/paths.stet.
-- Each operation leaves in each place just what the rules say, perhaps with a doubt added. What's
-  below sp is unknown, as is every slot while sp is, or once a store could have hit it.
-- A call allows for all that its callee's effect says, though it mostly reads only an outline. An
-  outline is never out of date, and growth is hidden only if callers would be given the same.
-- Where paths meet, nothing is forgotten and no change is hidden, in whole frames and parked ones. A
-  walk doesn't stop until each block that's reached has been followed from its final entry, to its
-  successors or to a return that the routine's exit allows for.
-- A signature calls a place preserved only if that exit has its own value there, with no doubt, and
-  only that finding has the label "preserves".
-- Routines share a body only if all its code is the same, and a summary only if their body and the
-  effects are. A guess is used only if each call that it reached is marked as having the effect that
-  it was given.
-- Only tested: that the rules are true of the processor, and that these links add up to a fact about
-  whole runs. So are turning instructions and their targets into operations and blocks, which stack
-  addresses get out as pointers, where a `jr` with no targets leaves sp, code that reaches past the 46
-  named slots, finding a routine's own body and summary by its number, and putting a signature's lines
-  into words.
-
-Claims that only rule things out would also hold of a program that found no arguments and preserved
-nothing. That it does find them, or else warns, is only tested.
-
 **Smaller things.** No two places share a bit of a mask. A worklist isn't finished while anything in
 its group is due. Decoding never panics, and an image is accepted exactly if it's whole words that
 fit in the ROM.
 
+## What's proved in part
+Neither of the next two rules is proved from end to end. The steps that are listed are proved, against
+a model of the processor in src/rules.stet and src/paths.stet.
+
+**A register that's only saved and restored isn't an argument.**
+- A move, push or pop doesn't use the value that it copies, unless that goes into sp. Nor does a load
+  or a store at a known stack address, or a store through what may be a frame pointer after sp is lost.
+- A move, load or pop that gives a register its own value back always counts as a restore.
+- A restored place that the routine doesn't use is an argument only if a caller certainly uses a copy
+  of it, or if the value itself, and not its address, is passed to a callee that certainly needs it.
+- It gets a "may take" line only if a caller may use a copy, or the pass over arguments is in doubt.
+- Only tested: saves and restores that a helper makes, saves that are never seen to be restored, which
+  registers may be frame pointers, what each call is handed, which needs and uses are certain, and how
+  the pass over arguments starts and is read out.
+
+**A place is called preserved only if every returning path gives back its value.** This goes for
+registers and stack slots alike. The model assumes that pointers keep their distance, as Limits says.
+**If a store through a pointer strays further and hits a save, that's still called preserved.**
+- Each instruction leaves in each place just what the model says, perhaps with a doubt added. A slot
+  is unknown if it's below sp, while sp is unknown, or once a store could have hit it.
+- A call allows for all that its callee was found to leave behind.
+- Where paths meet, nothing that either did is forgotten. A routine is followed until every path in it
+  has been taken into account.
+- A place is labeled "preserves" only if it's found to have its own value at every exit, with no doubt.
+- Routines share work only if they have the same code and effects. Work that's done ahead of its turn
+  is used only if each callee that it reached is marked as having the effect that was assumed.
+- Only tested: which stack addresses get out as pointers, where a `jr` with no targets leaves sp, and
+  code that reaches more than 46 words into its caller's stack.
+
+For both rules, it's only tested that the model is true of the processor, and that the steps add up to
+a fact about whole runs. So are finding a routine's code and which calls never return, translating it
+for the model, looking up each routine's own findings, and putting them into words.
+
+Both rules would also hold of a program that found no arguments and preserved nothing. **Nothing proves
+that an argument or a result is found,** or that you're warned if one may be missing.
+[REVIEWS.md](REVIEWS.md) has cases where they're missed, and one where a save is called an argument.
+
 ## What's checked on every run
-That the effects have settled isn't proved. Instead, each routine is walked once more with the final
-effects, unless an alike one just was, and the program panics if that finds anything that its callers
-weren't told. So a slip in the order of the walks, the memo or the guesses can't leave an effect
-short. It's proved that passing this check means that.
+It isn't proved that the first pass goes on until each routine's effect, which is what it leaves in each
+place, is complete. Instead, each routine is followed once more at the end, unless an alike one just was,
+and the program panics if that finds anything new. It's proved that if a routine passes this check, the
+effect that its callers are given has all that was found.
 
 ## What's only tested
 - An emulator runs random programs, with recursion, pointers and damaged stacks, as well as nonsense
