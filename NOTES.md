@@ -1,11 +1,7 @@
 # Notes
 
 ## Open questions
-- **Should a `jr` or `callr` be followed if it can also be reached without its `li`?** Here it isn't,
-  though the ticket makes no exception. On the other path the register may hold any address, so
-  following the constant would break rules 2 and 4, with no note. It stays unknown code in every
-  routine that has it, even if the register would be the same, as in a loop that goes back to the
-  `callr`. `--unresolved` lists it, and a line of targets settles it.
+None.
 
 ## Rules that must always hold
 Where I give targets, what these say of the firmware holds only if my targets are complete.
@@ -17,7 +13,8 @@ Where I give targets, what these say of the firmware holds only if my targets ar
 4. If a routine needs a value from me, its signature lists it or warns me, within the limits that
    README.md gives.
 5. A changed value is called a result exactly when some caller goes on to use it, in code that can
-   be followed. A read that may happen, such as one through a pointer, counts as a use.
+   be followed, within the limits that README.md gives. A read that may happen, such as one through a
+   pointer, counts as a use.
 6. A damaged image still gets a signature for every function that I listed. But a dump that ends
    inside a word, or before a listed address, is refused. So is a line of targets whose address
    doesn't hold a `jr` or `callr`.
@@ -52,9 +49,10 @@ Where I give targets, what these say of the firmware holds only if my targets ar
 - A `jr` or `callr` that I give no targets has one if it comes just after an `li` of its register. That's
   the constant, wrapped as a code address, unless it's outside the image. The rules for targets apply
   to it, but it earns no note. In a full ROM, the word before address 0 is fffff.
-- It has no such target if it's listed as a function, or if a jump, a branch, a call or a target leads
-  straight to it from code that's reached. Code at a loaded constant counts as reached once its `li`
-  is, followed or not. A `jr` whose constant is its own address is just an endless loop.
+- A `jr` or `callr` that can also be reached without its `li` stays unknown, in every routine that has
+  it, even in a loop. That's so if it's listed as a function, or if a jump, a branch, a call or a target
+  leads straight to it from code that's reached. Code at a loaded constant counts as reached once its
+  `li` is, followed or not. A `jr` whose constant is its own address is just an endless loop.
 - Unknown code is a `jr` or `callr` without targets, or any address outside the image. Nothing is
   called preserved on a path through it, in that routine or any caller.
 - A `jr` without targets is guessed to leave sp where the routine's other exits do, and the signature
