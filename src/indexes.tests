@@ -1,3 +1,5 @@
+import random
+import ./comparison { compare_source }
 import ./whole { report_of }
 
 test "a list of arguments that's indexed from a frame pointer is found, with what's pushed for it" {
@@ -79,4 +81,62 @@ test "an offset that stays in the frame is that of a local array" {
       note       no caller was found, so what it destroys may be a result
 
     """
+}
+
+// `g` has `depth` words of its own, and reaches the stack at its sp + early + an index + late.
+fn indexing(seed: u64, depth: Int, early: Int, late: Int) -> Text {
+  var rng = random.new(seed)
+  adding = ["add r0, r7, r1", "add r0, r1, r7", "sub r0, r7, r1"][rng.below(3)]
+  (between, base) = [
+    ("", "r0"),
+    ("li r1, 0; out r3, 1", "r0"),
+    ("ld r3, [r6+9]; st r3, [r6+9]", "r0"),
+    ("push r3; pop r3", "r0"),
+    (".again:", "r0"),
+    ("listed:", "r0"),
+    ("{["mov r3, r0", "addi r3, r0, 0", "or r3, r0, r0"][rng.below(3)]}; li r0, 0", "r3"),
+  ][rng.below(7)]
+  access = ["ld r2, [{base}+{late}]; out r2, 1", "st r2, [{base}+{late}]"][rng.below(2)]
+  after = if between == ".again:" { "li r0, 0; blt r2, r6, .again" } else { "" }
+  """
+    top: push r5; call get; call f; pop r5; ret
+    get: in r8, 1; in r9, 1; ret
+    f: push r4; push r8; push r9; call g; addi sp, sp, 2; pop r4; ret
+    g: addi sp, sp, {-depth}; addi r7, sp, {early}; {adding}; {between}; {access}; {after}
+    addi sp, sp, {depth}; ret
+    """
+}
+
+test "an offset that comes after the index counts as if it came first, in the caller's stack" (
+  seed: u64,
+) {
+  var rng = random.new(~seed)
+  for _ in 0..10 {
+    depth = [0, 1, 3, 60][rng.below(4)]
+    early = [0, depth, depth + 4][rng.below(3)]
+    start = [-3, -1, 0, 1, 2, 3, 45, 46][rng.below(8)]
+    late = depth + start - early
+    source = indexing(seed, depth, early, late)
+    expect report_of(source)
+      == report_of(indexing(seed, depth, if start >= 0 { early + late } else { early }, 0))
+    compare_source(source)
+  }
+}
+
+fn heading_with(reading: Str) -> Text {
+  source = "f: addi r0, sp, 1; add r0, r0, r1; {reading}; li r0, 0; ret; .g: ret"
+  compare_source(source)
+  report_of(source).lines()[0].trim_prefix("0x00000 ")
+}
+
+test "the highest offset counts, and any other use of the sum counts as an offset of 0" {
+  expect heading_with("ld r2, [r0-1]") == "f(r1, [sp+0])"
+  expect heading_with("ld r2, [r0+1]; ld r2, [r0-1]") == "f(r1, [sp+0], [sp+1], [sp+2])"
+  other = each("out r0, 1", "st r0, [r1+0]", "add r2, r1, r0", "addi r2, r0, 1", "call .g")
+  expect heading_with("ld r2, [r0-1]; {other}") == "f(r1, [sp+0], [sp+1])"
+}
+
+test "an offset doesn't count once the sum has been overwritten" {
+  overwriting = each("li r0, 64", "ld r0, [r0+0]", "mov r0, r1", "in r0, 1", "xor r0, r0, r0")
+  expect heading_with("{overwriting}; ld r2, [r0+5]") == "f(r1, [sp+0], [sp+1])"
 }
