@@ -89,6 +89,10 @@ Where I give targets, what these say of the firmware holds only if my targets ar
 - A pointer that may read the caller's stack makes arguments of the slots up to where it starts, and
   gives a "may take more" warning for the rest. That warning isn't one of the exceptions above. A
   caller that pushes those words lists them all, and has no warning.
+- If an index is added to a known stack address or subtracted from it, a load's or a store's offset
+  from the sum counts toward where the pointer begins, provided that's then in the caller's stack. Of
+  several offsets the highest counts. Any other use of the sum counts as an offset of 0, and so does
+  still being in a register at a branch, a jump or a call.
 - Any use of a stack address that can't be followed is taken to make a pointer. A branch that compares
   one makes none, even in a callee that it's passed to. But if that callee loads through any pointer,
   as to fetch its limit, a save at that address still gets its "may take" line.

@@ -95,6 +95,10 @@ If a routine needs a value from you, its signature lists it or warns you, except
   doesn't point at stack words that it or its callees reach through sp. One that's made from sp stays
   in its maker's frame, or in the caller's where it began. So if a wrapper of printf pushes one word
   for a callee that reads on past it, the words that the wrapper's caller pushed are missed.
+- **An offset that comes after an index** counts toward where a pointer begins, so
+  `add r0, sp, r1; ld r0, [r0+1]` is seen to read the caller's stack from a frame of one word. But it
+  counts only if no branch, jump, call or change to the sum comes between the two instructions, and the
+  sum stays in registers. Otherwise such stack arguments are missed, and a store there isn't seen.
 - **A word that falls below sp is forgotten.** A load or a store at a known address there gets a
   warning. There's none if sp first comes back down over the word, or if only a callee's pointer
   reaches it. An interrupt could break such code.

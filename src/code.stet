@@ -28,6 +28,7 @@ pub type Kind =
   | move          // a = b
   | add_constant  // a = b + n
 
+  | index  // uses b, in a sum that a load or a store goes on to add n to
   | push
   | pop         // never into sp
   | load        // a = [b+n]

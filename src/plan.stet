@@ -235,6 +235,7 @@ inline fn Planner.add_op(edit self, op: Op, index: Int, trace: Trace, callees: C
       @use(op.b())
       @use(op.c())
     }
+    :index => @use(op.b())
     :move => @copy_bit(op.a(), op.b())
     :add_constant | :move_stack => {
       @set(op.a())

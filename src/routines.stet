@@ -5,6 +5,7 @@ import ./address_set { AddressSet, Numbering }
 import ./code { Block, Code, Kind, Op, Position, no_block, position_of }
 import ./constants { drop_bypassed }
 import ./flow { FlowMap, is_straight }
+import ./indexes { offset_after_index }
 import ./memo
 import ./processor { Address, Image, Instruction, Register, address_after, decode, rom_words, sp }
 import ./targets { TargetRange, address_count, any_address, each_address }
@@ -478,7 +479,11 @@ inline fn Translator.add_instruction(edit self, at: Address, instruction: Instru
         @add(at, use(b, c))
         setting(sp)
       } else {
-        Op.of(:compute, a, b, c)
+        offset = if opcode is :add | :subtract { offset_after_index(@image, at, a) } else { 0 }
+        if offset == 0 { return @add(at, Op.of(:compute, a, b, c)) }
+        @add(at, Op.of(:index, b, b, offset))
+        @add(at, if opcode == :add { Op.of(:index, c, c, offset) } else { use(c, c) })
+        setting(a)
       }
 
     :load => Op.of(:load, a, b, n)

@@ -79,7 +79,7 @@ pub spec fn used_by<traced>(frame: Frame<traced>, op: Op) -> Mask {
   (a, b, top) = (registers[op.a()], registers[op.b()], registers[sp])
   match op.kind {
     :use | :compare | :compute => b.sources() | registers[op.c()].sources()
-    :add_constant | :move_stack => b.sources()
+    :add_constant | :index | :move_stack => b.sources()
     :push | :pop => top.sources()
     :load => b.sources() | if op.a() == sp { loaded(frame, b, op.n).sources() } else { 0 }
     :store => {

@@ -364,6 +364,11 @@ simd fn Walker.run_rare_op(edit self, op: Op) {
       if traced == 1 { @trace.used.add(sources, @at) }
       @effect.inputs |= sources
     }
+    :index => if @frame.state.registers[op.b()].offset_plus(op.n) is some(start) and start >= 0 {
+      @frame.state.expose(start)
+    } else {
+      @use(op.b())
+    }
     :set => @write_register(op.a(), computed)
     :move | :add_constant => @add_constant(op.a(), op.b(), op.n)
     :set_stack => @write_stack(computed)

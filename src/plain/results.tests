@@ -79,7 +79,7 @@ fn Search.step_back(edit self, id: Int, index: Int, edit live: PlaceSet) {
   top = trace.sites[index].top.map(offset => Int(offset))
   slot = trace.sites[index].slot.map(offset => Int(offset))
   match step.action {
-    :use(register) | :compare(register) => live.add(:register(register))
+    :use(register) | :compare(register) | :index(register, _) => live.add(:register(register))
     :set(register) => live.remove(:register(register))
     :add_constant(to, from, amount) => if overwrite(edit live, to) or amount != 0 {
       live.add(:register(from))

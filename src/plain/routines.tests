@@ -11,6 +11,7 @@ pub type RoutineId = u32
 pub type Action =
   | use(Register)
   | compare(Register)
+  | index(Register, offset: Int)  // a use, in a sum that a load or a store adds the offset to
   | set(Register)
   | add_constant(to: Register, from: Register, amount: i16)
   | load(to: Register, base: Register, offset: i16)
@@ -195,17 +196,50 @@ fn Code.call_of(self, target: Address) -> Action {
 
 fn Code.add_steps(self, at: Address, edit steps: List<Step>) {
   if decode(@image[at]) is some(instruction) {
-    @each_action(instruction, @flows.targets_of(at), action => steps.push(Step {
-      at: u32(at),
-      action,
-    }))
+    @each_action(instruction, at, action => steps.push(Step { at: u32(at), action }))
   } else {
     steps.push(Step { at: u32(at), action: :invalid })
   }
 }
 
-fn Code.each_action(self, instruction: Instruction, targets: [Address], add: fn(Action)) {
+// The offsets that are added to the sum that's made at an address, with 0 for any other use.
+fn Code.offsets_of_sum(self, made_at: Address, register: Register) -> List<Int> {
+  var holders = Set.of([register]), offsets = List<Int>(), at = address_after(made_at)
+  while holders.size > 0 {
+    if at >= @image.size or at == made_at { return offsets + [0] }
+    Instruction { opcode, a, b, c, n, .. } = decode(@image[at]) else break
+    is_held = holders.has(b)
+    var is_used = false, is_copied = false
+    match opcode {
+      :ret | :halt => break
+      :if_equal | :if_not_equal | :if_less | :jump | :call | :jump_register | :call_register =>
+        return offsets + [0]
+      :load | :store => if is_held { offsets.push(Int(n)) }
+      :move => is_copied = is_held
+      :add_constant => if n == 0 { is_copied = is_held } else { is_used = is_held }
+      :bit_and | :bit_or if b == c => is_copied = is_held
+      :subtract | :bit_xor if b == c => {}
+      else => is_used = opcode.format == :a_b_c and (is_held or holders.has(c))
+    }
+
+    if opcode is :store | :push | :output {
+      is_used = holders.has(a)
+    } else if is_copied and a != sp {
+      holders.add(a)
+    } else {
+      holders.swap_remove(a)
+    }
+
+    if is_used or (is_copied and a == sp) { offsets.push(0) }
+    at = address_after(at)
+  }
+
+  offsets
+}
+
+fn Code.each_action(self, instruction: Instruction, at: Address, add: fn(Action)) {
   Instruction { opcode, a, b, c, n, address } = instruction
+  targets = @flows.targets_of(at)
   match opcode {
     :halt | :jump => {}
     :ret => add(:leave)
@@ -217,6 +251,12 @@ fn Code.each_action(self, instruction: Instruction, targets: [Address], add: fn(
     // These idioms clear or copy a register, and don't use its value.
     :subtract | :bit_xor if b == c => add(:set(a))
     :bit_and | :bit_or if b == c => add(:add_constant(a, b, 0))
+    :add | :subtract if a != sp => {
+      offset = @offsets_of_sum(at, a).max() else 0
+      add(:index(b, offset))
+      add(if opcode == :add { :index(c, offset) } else { :use(c) })
+      add(:set(a))
+    }
     :add | :subtract | :multiply | :bit_and | :bit_or | :bit_xor | :shift_left | :shift_right => {
       add(:use(b))
       add(:use(c))

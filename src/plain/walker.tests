@@ -70,6 +70,7 @@ fn Walker.run_block(edit self, routine: Routine, block: Int, effects: [Effect]) 
     match step.action {
       :use(register) => @use(register)
       :compare(register) => @compare(register)
+      :index(register, offset) => @index(register, offset)
       :set(register) => @write(:register(register), computed)
       :add_constant(to, from, amount) => @add_constant(to, from, amount)
       :load(to, base, offset) => @load(to, base, offset)
@@ -161,6 +162,12 @@ fn Walker.use(edit self, register: Register) {
   value = @state.registers[register]
   @trace.used.add(value.sources(), @at)
   @leak(value)
+}
+
+// The offset counts toward where the pointer begins, if that's then in the caller's stack.
+fn Walker.index(edit self, register: Register, offset: Int) {
+  start = @state.registers[register].plus(offset)?.stack_offset() else -1
+  if start >= 0 { @state.expose(start) } else { @use(register) }
 }
 
 // No pointer comes of this, even if it's a stack address.
