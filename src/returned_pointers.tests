@@ -1,5 +1,8 @@
 // Pointers that a helper hands back, to words that it leaves pushed.
-import ./whole { report_of }
+import random
+import /tools/assemble/assembler { assemble }
+import ./comparison { compare_source }
+import ./whole { find_signatures, report_of }
 
 test "a store through one may overwrite a save, though it was made from a word that's popped" {
   source = """
@@ -51,4 +54,53 @@ test "a load through one may read an argument" {
       exits      at 0x0000b, with sp 1 word lower
 
     """
+}
+
+// `g` leaves r4 and r5 pushed, and a pointer to one of them in r0. It makes that in any way, from
+// any depth. Returns the source of `g` and its helpers, and the register that's pointed at.
+fn handing_back(edit rng: random.Rng) -> (Text, u8) {
+  (depth, word) = ([0, 1, 2, 30, 60][rng.below(5)], rng.below(2))
+  making = [
+    "li r1, {depth + word}; add r0, sp, r1",
+    "mov r0, sp; li r1, {depth + word}; call advance",
+    "mov r0, sp; blt r2, r3, .made; addi r0, sp, {depth + word}; .made:",
+    "push sp; pop r0; li r1, {depth + word + 1}; add r0, r0, r1",
+  ][rng.below(4)]
+  way = ["", "call h; ret; h:", "jmp h; h:", "call h; push r0; li r0, 0; pop r0; ret; h:"]
+  source = """
+    g: {way[rng.below(4)]} push r4; push r5; addi sp, sp, {-depth}; {making}
+    addi sp, sp, {depth}; ret
+    advance: add r0, r0, r1; ret
+    """
+  (source, u8(5 - word))
+}
+
+test "however the pointer is made, what's stored through it is lost, and what's loaded is taken" (
+  seed: u64,
+) {
+  var rng = random.new(seed)
+  (helpers, register) = handing_back(edit rng)
+  storing = "f: call g; st r6, [r0+0]; pop r5; pop r4; ret; {helpers}"
+  for row in find_signatures(assemble(storing).image(), [0])[0].fates.list {
+    expect not (row.places.has(:register(register)) and row.evidence.is_preserved())
+  }
+
+  loading = "f: call g; ld r0, [r0+0]; out r0, 1; addi sp, sp, 2; ret; {helpers}"
+  expect find_signatures(assemble(loading).image(), [0])[0].arguments.places
+    .has(:register(register))
+  compare_source(storing)
+  compare_source(loading)
+}
+
+test "the helper's own use of its buffer leaves its caller's words alone" {
+  expect report_of("""
+    f: push r5; push r6; call g; pop r4; addi sp, sp, 1; pop r5; ret
+    g: push r4; addi sp, sp, -1; add r0, sp, r1; st r0, [r0+0]; ld r0, [r0+0]; addi sp, sp, 1; ret
+    """)
+    .starts_with("""
+      0x00000 f(r1)
+        takes      r1            passed to 0x00007 at 0x00002
+        preserves  r1-r3 r6-r14  unchanged at every exit
+        preserves  r5            saved at 0x00000, restored at 0x00005
+      """)
 }
