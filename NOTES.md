@@ -43,6 +43,8 @@ Where I give targets, what these say of the firmware holds only if my targets ar
 - A pointer that's made from sp is assumed to stay in its maker's frame, or in the caller's where it
   began. So if a routine pushes one word for a callee that reads on past it, as a wrapper of printf
   may, its own caller's words are missed.
+- If a callee makes a pointer into its frame and leaves words pushed, its caller is taken to have that
+  pointer from then on, even if the word where it began has been popped.
 - Jumping or falling into another routine's first instruction is a tail call.
 - What follows a call that never returns isn't read as code. A routine that never returns has no
   lines for what it preserves or destroys.

@@ -151,7 +151,7 @@ pub data Outline {
   has_stored: Bool = false,
   has_slots: Bool = false,  // Some of the caller's slots are written, or words are left pushed.
   top: i32 = 0,
-  exposed: i32 = not_exposed,  // if that may be in the caller's frame
+  exposed: i32 = not_exposed,  // if a pointer may reach words that the caller has afterward
 
   // These are sets of registers.
   kept: u16 = 0,  // may hold their own values
@@ -174,7 +174,7 @@ pub spec fn Outline.describes(self, effect: Effect) -> Bool {
       or (@has_stored == exit.has_stored
         and @has_slots == (effect.written_slots != 0 or exit.slots.size > 0)
         and @top == (exit.top() else 0)
-        and @exposed == (if exit.exposed >= min(0, @top) { exit.exposed } else { not_exposed })
+        and @exposed == (if exit.exposed >= 0 or @top < 0 { exit.exposed } else { not_exposed })
         and every number in 0..16 { @describes_register(number, exit.registers[number]) }))
 }
 
@@ -208,7 +208,7 @@ pub inline fn Effect.outline(self) -> Outline {
     has_stored: exit.has_stored,
     has_slots: @written_slots != 0 or not exit.slots.is_empty(),
     top,
-    exposed: if exit.exposed >= min(0, top) { exit.exposed } else { not_exposed },
+    exposed: if exit.exposed >= 0 or top < 0 { exit.exposed } else { not_exposed },
     kept: registers_where(exit, (origins, bit) => origins & bit != 0),
     computed: registers_where(exit, (origins, _) => origins & computed_bit != 0),
     doubtful: registers_where(exit, (origins, _) => origins & doubt_bit != 0),
@@ -229,6 +229,12 @@ pub inline fn Outline.changed(self) -> Mask { @altered() | (u64(@doubtful) & reg
 
 pub inline fn Outline.doubt_for(self, register: Register) -> Value {
   Value(((u64(@doubtful) >> Int(register)) & 1) << 63)
+}
+
+// Whether its pointers all began at words that it has popped. They may still reach those that it
+// leaves pushed, but nothing that its caller had before the call.
+pub inline fn Outline.exposes_only_pushed(self) -> Bool {
+  @exposed != not_exposed and @exposed < min(0, @top)
 }
 
 // Whether a caller may need more of the effect than this.

@@ -5,7 +5,7 @@ import ./effect { Effect }
 import ./frame { Frame }
 import ./places { Mask, Place, has_bit }
 import ./processor { Register, sp }
-import ./state { State, listed, whole_stack }
+import ./state { State, listed, not_exposed, whole_stack }
 import ./value { Value, computed, computed_bit }
 
 // What's known of value + amount. Only a stack address survives arithmetic.
@@ -171,9 +171,17 @@ pub spec fn follows_call<traced>(
       allows_for_call(after.value_at(offset), :slot(offset), before, exit)
     })
     and after.state.exposed >= exposed_by_call(before, exit)
+    and (not hands_back_pointer(exit) or after.state.exposed >= min(after.state.top() else 0, 0))
     and (not exit.has_stored or every offset: i32 {
-      not after.state.is_exposed(offset) or after.value_at(offset).is_unknown()
+      // A pointer that's handed back reaches the caller's own words only after the callee's stores.
+      at_stores = if hands_back_pointer(exit) { before.state } else { after.state }
+      not at_stores.is_exposed(offset) or after.value_at(offset).is_unknown()
     })
+}
+
+// Whether a callee leaves words pushed, and may leave a pointer to them that began further down.
+spec fn hands_back_pointer(exit: State) -> Bool {
+  exit.top() is some(top) and top < 0 and not_exposed < exit.exposed < top
 }
 
 // A pointer that may reach a callee's caller's slots is exposed in the caller too.

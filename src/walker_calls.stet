@@ -15,7 +15,7 @@ inline fn Walker.call(edit self, number: u32, callees: CalleeEffects) -> Bool {
   if traced == 1 and outline.is_partial { @add_gap(:partial_callee) }
   addresses = find_addresses(@frame.state.registers)
   @pass_inputs(number, outline, addresses)
-  @inherit_exposure(outline.exposed)
+  if not outline.exposes_only_pushed() { @inherit_exposure(outline.exposed) }
   if outline.has_loaded { @load_through_pointer(@exposure_to_loads(outline)) }
   if not outline.returns { return false }
 
@@ -31,6 +31,7 @@ inline fn Walker.call(edit self, number: u32, callees: CalleeEffects) -> Bool {
   spec taken = @frame
   if traced == 1 { @frame.lost.registers = lost }
   if outline.has_stored { @store_through_pointer() }
+  if outline.exposes_only_pushed() { @frame.state.expose(@frame.state.top() else whole_stack) }
   @check_stack()
   prove @frame.only_adds_doubt_to(taken)
   true

@@ -409,6 +409,12 @@ fn Walker.call(edit self, id: RoutineId, callee: Effect) -> Bool {
   if exit.has_stored { @store_through_pointer() }
   @take_outputs(exit, callee)
   if exit.has_stored { @store_through_pointer() }
+
+  // A pointer into the callee's frame may reach the words that it has left pushed.
+  if exit.exposed is not none and (exit.top() else 0) < 0 and @state.top() is some(now) {
+    @state.expose(now)
+  }
+
   true
 }
 
