@@ -1,3 +1,5 @@
+import random
+import ./comparison { compare_source }
 import ./whole { report_of }
 
 test "a value that's spilled, reloaded and then passed in a record is an argument" {
@@ -74,4 +76,84 @@ test "so is one that's then left in another register" {
     .starts_with(
       "0x00000 f(r1)\n  takes      r1            copied to r0, which is set at 0x00004\n"
     )
+}
+
+// Each gives r1 back. `f` has a word to spare at sp, and r12 is free.
+const spills: List<Text> = [
+  "push r1; li r1, 1; pop r1",
+  "push r1; li r1, 1; pop r12; mov r1, r12",
+  "mov r12, r1; li r1, 1; mov r1, r12",
+  "st r1, [sp+0]; li r1, 1; ld r1, [sp+0]",
+  "addi sp, sp, -60; push r1; li r1, 1; pop r1; addi sp, sp, 60",
+  "push r1; push r1; li r1, 1; pop r1; pop r1",
+  "blt r5, r6, .kept; push r1; li r1, 1; pop r1; .kept:",
+  "push r1; .count: in r1, 1; blt r1, r6, .count; pop r1",
+  "push r1; mov r0, sp; call send; li r1, 1; pop r1",
+  "call save; li r1, 1; call restore",
+  "call borrow",
+]
+
+// What `f` may go on to do with r1. The last few only save it again.
+const sequels: List<Text> = [
+  "push r1; li r1, 7; push r1; mov r0, sp; call send; addi sp, sp, 2",
+  "push r1; mov r0, sp; call send; addi sp, sp, 1",
+  "push r1; li r1, 7; push r1; call printf; addi sp, sp, 2",
+  "blt r5, r6, .sent; push r1; call printf; addi sp, sp, 1; .sent:",
+  "blt r5, r6, .sent; push r1; call printf; halt; .sent:",
+  "mov r2, r1; push r2; li r2, 0; call printf; addi sp, sp, 1",
+  "call push_and_print; addi sp, sp, 1",
+  "mov r2, r1",
+  "mov r2, r1; li r1, 0",
+  "blt r5, r6, .left; mov r2, r1; .left:",
+  "st r1, [sp+1]",
+  "call hand_over",
+  "push r1; mov r0, sp; call send; li r1, 0; pop r1",
+  "push r1; push r1; mov r0, sp; call send; addi sp, sp, 1; pop r1",
+  "mov r2, r1; blt r5, r6, .same; li r1, 0; mov r1, r2; .same:",
+  "push r1; blt r5, r6, .fine; call printf; halt; .fine: pop r1",
+  "call push_and_print; li r1, 0; pop r1",
+]
+
+// The headings of `f`, of its callers and of the routine that makes r1.
+fn headings(caller: Str, body: Str) -> List<Text> {
+  source = """
+    main: call get; push r5; call top; halt
+    get: in r1, 1; ret
+    top: {caller}; ret
+    f: addi sp, sp, -1; out r5, 1; out r6, 1; {body}; addi sp, sp, 1; ret
+    printf: mov r0, sp
+    send: ld r3, [r0+1]; out r3, 1; ret
+    push_and_print: push r1; jmp printf
+    hand_over: mov r2, r1; ret
+    save: push r1; ret
+    restore: pop r1; ret
+    borrow: mov r12, r1; li r1, 1; mov r1, r12; ret
+    """
+  compare_source(source)
+  report_of(source)
+    .lines()
+    .filter(line => line.starts_with("0x"))[..4]
+    .map(line => "{line.cut(' ').1 else line}")
+}
+
+const callers: List<Text> = [
+  "call f",
+  "push r1; call f; pop r1",
+  "call f; li r2, 0",
+  "call f; push r2; li r2, 0; call printf; addi sp, sp, 1",
+]
+
+test "a spill and reload that's over before the value is passed on changes no heading" (seed: u64) {
+  var rng = random.new(seed)
+  for _ in 0..4 {
+    (spill, sequel) = (spills[rng.below(spills.size)], sequels[rng.below(sequels.size)])
+    (opening, closing) = [("", ""), (".again:", "blt r5, r6, .again")][rng.below(2)]
+    caller = callers[rng.below(callers.size)]
+    spilled = headings(caller, "{opening} {spill}; {sequel}; {closing}")
+    var expected = headings(caller, "{opening} {sequel}; {closing}")
+
+    // A pointer may read this spill itself, which is enough to make a result.
+    if spill.contains("send") { expected[1] = "get() -> r1" }
+    expect spilled == expected
+  }
 }
