@@ -77,10 +77,13 @@ Where I give targets, what these say of the firmware holds only if my targets ar
   arithmetic uses its operands even if nothing uses its answer, and is never taken to undo itself,
   except on stack addresses.
 - A result that's set on only some paths doesn't make its register an argument. Its line says so.
-- A value that's left in another place is an argument even if no caller uses the copy, unless the
-  routine also restores it or has a "may take more" warning.
-- A value on the stack that a pointer may read is an argument, with the same two exceptions.
-  If it's left pushed, a caller that restores it doesn't take it either. Nor does it if the value is
+- A save lasts from the copy that's made of a place until that comes back to it, on any path. Each copy
+  that's made meanwhile is put down to the save, and a copy that's made at any other time isn't.
+- A value that's left in another place is an argument even if no caller uses the copy, unless that's
+  put down to a save, or the routine restores the value afterward on every path, or has a "may take
+  more" warning.
+- A value on the stack that a pointer may read is an argument, unless that copy is put down to a save
+  or the routine has a "may take more" warning. If it's left pushed, a caller that restores it doesn't take it either. Nor does it if the value is
   left in its slot or another register, but it then gets a "may take" line, unless there's a "may take
   more" warning.
 - A restored value gets a "may take" line, citing the call, if its word's exact address is passed in a

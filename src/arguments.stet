@@ -92,7 +92,8 @@ spec fn Search.has_only_passed(
   every bit in 0..64 {
     if has_bit(new, bit) and has_bit(summaries.of(id).walked.restored, bit) {
       any handoff in summaries.handoffs_of(id) {
-        has_bit(handoff.sources, bit) and @certainly_needs(schedule.callees_of(rank), handoff)
+        has_bit(handoff.sources, bit)
+          and (handoff.is_passed_on or @certainly_needs(schedule.callees_of(rank), handoff))
       }
     }
   }
@@ -107,7 +108,7 @@ spec fn Search.certainly_needs(self, callees: [u32], handoff: Handoff) -> Bool {
 // Returns whether the routine's needs grew.
 inline fn Search.visit(edit self, rank: Int, schedule: Schedule, summaries: Summaries) -> Bool {
   // A place that's saved and restored comes to be needed only by being passed to a callee, in a
-  // place that the callee certainly needs.
+  // place that the callee certainly needs, or as a copy that isn't a save.
   claim @has_only_passed(old self, rank, schedule, summaries)
 
   id = schedule.ranking.order[rank]
@@ -134,7 +135,8 @@ inline fn Search.visit(edit self, rank: Int, schedule: Schedule, summaries: Summ
     if (not is_needed) | handoff.is_by_address | (handoff.sources & ~certain == 0) { continue }
 
     is_certain = @table.get(callee, certainly_needed).mask & input != 0
-    places = if is_certain { handoff.sources } else { handoff.sources & own.not_saves }
+    is_real = is_certain or handoff.is_passed_on
+    places = if is_real { handoff.sources } else { handoff.sources & own.not_saves }
     if places & ~needs != 0 {
       @passings.add(rank, Passing { places: places & ~needs, at: handoff.at, call: handoff.call })
     }

@@ -157,3 +157,27 @@ test "a spill and reload that's over before the value is passed on changes no he
     expect spilled == expected
   }
 }
+
+test "a save that comes later doesn't hide what a pointer has read" {
+  reading = "push r1; mov r0, sp; call send; addi sp, sp, 1"
+  expect headings("call f", "{reading}; {each(spills)}")[3] == "f(r1, r5, r6)"
+}
+
+test "a register that's saved any number of times, one after another, is never an argument" {
+  expect headings(each(callers[..3]), "{each(spills)}; {each(spills).replace(".", ".next_")}")[2..]
+    == ["top(r5, r6)", "f(r5, r6)"]
+}
+
+test "nor is one that's copied to another place, and then saved and restored on every path" {
+  spill = each(spills)
+  is_restored = not spill.contains(".kept") and spill != "call borrow"  // by `f`, on every path
+  taken = if is_restored { "r5, r6" } else { "r1, r5, r6" }
+  expect headings("call f", "mov r2, r1; {spill}")[2..] == ["top({taken})", "f({taken})"]
+}
+
+test "a copy that's left after a spill is followed up through any number of callers" {
+  source = List.filled_by(600, n => "f{n}: call f{n + 1}; ret\n").join("")
+    + "f600: push r1; li r1, 1; pop r1; mov r0, r1; ret"
+  compare_source(source)
+  expect report_of(source).count("(r1)\n") == 601
+}

@@ -10,9 +10,10 @@ import ./plan { Planner, Step }
 import ./processor { sp }
 import ./routines { Routines, batch_size }
 import ./rows { Rows }
+import ./saves { LeftByCalls, PassedOn, find_passed_on }
 import ./state { State }
 import ./effect { CalleeEffects, Effect }
-import ./trace { Gap, Handoff, Trace }
+import ./trace { Clues, Gap, Handoff, Trace }
 import ./value { Value }
 import ./walker { Walker }
 
@@ -23,6 +24,9 @@ pub type Note =
 
   // These may be left in another place, which is given by its position among Places.
   | copied(places: Mask, to: u8, at: Position)
+
+  // So may these, which are restored too, by a copy that isn't a save.
+  | left(places: Mask, to: u8, at: Position)
 
   // These may be either saves or arguments, and a load may read them.
   | undecided(places: Mask, at: Position)
@@ -68,6 +72,7 @@ pub type Summary {
   // The places that some returning path leaves with their own values.
   pub readonly kept: Mask,
 
+  has_left_notes: Bool,
   pub readonly exit: Exit?,  // none if it never returns
   notes: Span,
   handoffs: Span,
@@ -80,15 +85,16 @@ pub type Summary {
   claim @not_saves & @walked.restored == 0
   claim (@certain | @possible) & @walked.only_saved() == 0
 
-pub spec data Walked { used: Mask, restored: Mask, exit: State }
+pub spec data Walked { used: Mask, restored: Mask, passed_on: Mask, exit: State }
 
-// The places whose values are put back, and that the routine itself never uses.
-pub spec fn Walked.only_saved(self) -> Mask { @restored & ~@used }
+// The places whose values are put back, and that the routine itself neither uses nor passes on.
+pub spec fn Walked.only_saved(self) -> Mask { @restored & ~@used & ~@passed_on }
 
 pub spec fn Note.is_true_to(self, walked: Walked) -> Bool {
   match self {
     :used(places, _) | :reachable(places, _) | :undecided(places, _) | :stored_blindly(places, _) =>
       places & walked.only_saved() == 0
+    :left(places, _, _) => places & walked.only_saved() == 0
     :fate(places, fate) => not fate.is_preserved() or walked.exit.has_originals(places)
     else => true
   }
@@ -98,13 +104,18 @@ spec fn are_true_to(notes: [Note], first: Int, end: Int, walked: Walked) -> Bool
   0 <= first and end <= notes.size and every index in first..end { notes[index].is_true_to(walked) }
 }
 
-spec fn walked(effect: Effect, trace: Trace) -> Walked {
-  Walked { used: trace.used.places, restored: effect.restored, exit: effect.exit }
+spec fn walked(effect: Effect, trace: Trace, passed: PassedOn) -> Walked {
+  Walked {
+    used: trace.used.places,
+    restored: effect.restored,
+    passed_on: passed.read.places | passed.left,
+    exit: effect.exit,
+  }
 }
 
 // It's for a batch of routines, which may share summaries.
 type Batch {
-  indexes: List<u16> = [],  // of each routine's summary
+  indexes: List<u32> = [],  // of each routine's summary
   summaries: List<Summary> = [],
   notes: List<Note> = [],
   handoffs: List<Handoff> = [],
@@ -163,15 +174,62 @@ pub fn summarize(routines: Routines, effects: Effects) -> Summaries {
     take writer.batch
   })
 
-  Summaries { batches }
+  var summaries = Summaries { batches }
+  summaries.follow_left_copies(routines, effects)
+  summaries
+}
+
+// At first, any copy that a callee leaves of what it restores is taken to be left over from the
+// save. Where one turns out not to be, the callers are summarized again.
+fn Summaries.follow_left_copies(edit self, routines: Routines, effects: Effects) {
+  var grown = List<Int>()
+  for id in 0..routines.addresses.size {
+    if @of(id).has_left_notes { grown.push(id) }
+  }
+
+  if grown.is_empty() { return }
+
+  callers = routines.calls.reversed()
+  var writer = Writer {}
+  while not grown.is_empty() {
+    var due = Set<u32>()
+    for id in replace(edit grown, []) { due.extend(callers.successors(id)) }
+    for id in due {
+      writer.left_by_calls.clear()
+      for call, callee in routines.calls.successors(id) {
+        for (to, places) in @left_by(callee) { writer.left_by_calls[(u32(call), to)] = places }
+      }
+
+      before = @left_by(id)
+      writer.redo(edit @batches[id / batch_size], routines, id, effects)
+      if @left_by(id) != before { grown.push(id) }
+    }
+  }
+}
+
+fn Summaries.left_by(self, id: Int) -> List<(Int, Mask)> {
+  @notes_of(id).filter_map(note => {
+    if note is :left(places, to, _) { (Int(to), places) } else { none }
+  })
+}
+
+fn Writer.redo(edit self, edit batch: Batch, routines: Routines, id: Int, effects: Effects) {
+  swap(edit @batch, edit batch)
+  swap(edit @planner.steps, edit @batch.steps)
+  @summarize(routines, id, effects)
+  @batch.indexes[id % batch_size] = u32(@batch.summaries.size - 1)
+  swap(edit @planner.steps, edit @batch.steps)
+  swap(edit @batch, edit batch)
 }
 
 type Writer {
   batch: Batch = Batch {},
   walker: Walker<1> = Walker(),
   planner: Planner = Planner(),
-  memo: Memo<u16> = Memo(64),
+  memo: Memo<u32> = Memo(64),
   callees: CalleeEffects = CalleeEffects(),
+  left_by_calls: LeftByCalls = Map(),
+  passed: PassedOn = PassedOn {},
   fates: Rows<Fate> = Rows(),
   spare: Effect = Effect(),
   sources: ProofOnly<List<Source>> = proof_only([]),  // of each summary
@@ -221,7 +279,7 @@ simd fn Writer.add_routine(edit self, routines: Routines, id: Int, effects: Effe
 
   callees = routines.calls.successors(id)
   (body, own) = (routines.body_of(id), effects.number_of(id))
-  var index = u16(@batch.summaries.size)
+  var index = u32(@batch.summaries.size)
   if routines.is_common(body) {
     key = Key.of(body, own, callees.size, call => effects.number_of(callees[call]))
     index = @memo.get(key) else index
@@ -240,7 +298,7 @@ inline fn Writer.summarize(edit self, routines: Routines, id: Int, effects: Effe
     and @batch.indexes == old @batch.indexes
 
   claim @batch.summaries.last() is some(summary)
-    and summary.walked == walked(@walker.effect, @walker.trace)
+    and summary.walked == walked(@walker.effect, @walker.trace, @passed)
   claim @walker.has_settled(
     routines.code(id),
     routines.calls.successors(id).map(callee => effects.of(callee)),
@@ -262,9 +320,12 @@ inline fn Writer.summarize(edit self, routines: Routines, id: Int, effects: Effe
     @planner.add_plan(routine, @walker.trace, effects.table.all[own], @callees)
   }
 
+  unsettled = restored_but_seen(@walker.effect, @walker.trace)
+  @passed = find_passed_on(routine, @walker.trace, @callees, unsettled, @left_by_calls)
   @batch.add_summary(
     @walker.effect,
     @walker.trace,
+    @passed,
     span(first_step, @planner.steps.size),
     edit @fates,
   )
@@ -297,17 +358,28 @@ inline fn Writer.walk_and_check(
   if @spare.join(@walker.effect) { panic("effects were left before they had settled") }
 }
 
+// The places that would be arguments, or might be, if they weren't restored.
+inline fn restored_but_seen(effect: Effect, trace: Trace) -> Mask {
+  if effect.is_partial { return 0 }
+
+  var seen = trace.reachable.places
+  for handoff in trace.handoffs { seen |= handoff.sources }
+  each_left(effect, (_, values) => seen |= values)
+  seen & effect.restored & ~trace.used.places
+}
+
 inline fn span(first: Int, end: Int) -> Span { Span { first: u32(first), end: u32(end) } }
 
 inline fn Batch.add_summary(
   edit self,
   effect: Effect,
   trace: Trace,
+  passed: PassedOn,
   steps: Span,
   edit fates: Rows<Fate>,
 ) {
   claim @summaries.size == (old @summaries).size + 1 and @indexes == old @indexes
-  claim @summaries.last() is some(summary) and summary.walked == walked(effect, trace)
+  claim @summaries.last() is some(summary) and summary.walked == walked(effect, trace, passed)
 
   (first_note, first_handoff) = (@notes.size, @handoffs.size)
 
@@ -317,32 +389,41 @@ inline fn Batch.add_summary(
   // A pointer may read these registers from the stack only on paths that never return. Nothing is
   // restored on those, so a save looks like any other store.
   undecided = trace.reachable.places & register_bits & ~trace.exit_reachable
-  reachable = trace.reachable.places & not_saves & ~undecided
-  add_reads(edit @notes, effect, trace, reachable, undecided & not_saves)
+  passed_undecided = passed.read.places & register_bits & ~passed.read_by_exit
+  reachable =
+    (trace.reachable.places & not_saves & ~undecided) | (passed.read.places & ~passed_undecided)
+  add_uses(edit @notes, effect, trace, passed)
+  add_reads(edit @notes, trace.reachable, not_saves, undecided)
+  add_reads(edit @notes, passed.read, passed.read.places, passed_undecided)
+  add_blind_stores(edit @notes, effect, trace, passed)
 
   // A register isn't stored without a purpose, so one that isn't a save is certainly an argument.
   // But it may be a caller's save if it's left in some other place.
-  (pushed, put_away) = left_elsewhere(effect)
+  (pushed, put_away) = left_elsewhere(effect, passed)
   not_callers_saves = register_bits & ~(pushed | put_away)
   certain = trace.used.places | (reachable & not_callers_saves)
   var handed_off: Mask = 0
-  for handoff in trace.handoffs {
+  for index, handoff in trace.handoffs {
     if handoff.sources & ~certain != 0 { @handoffs.push(handoff) }
+    if passed.handed.get(index) is some(sources) and sources & ~certain != 0 {
+      @handoffs.push(Handoff { ..handoff, is_passed_on: true, sources })
+    }
+
     handed_off |= handoff.sources & ~certain
   }
 
   var shown = register_bits | trace.copied.places, kept: Mask = 0, exit: Exit? = none
   if effect.returns {
     for slot in effect.exit.slots { shown |= Place.slot(slot.offset).bit() }
-    kept = add_all_copies(edit @notes, effect, trace)
-    add_fates(edit @notes, effect, trace, shown | effect.inputs, edit fates)
+    kept = add_all_copies(edit @notes, effect, trace, passed)
+    add_fates(edit @notes, effect, trace, passed, shown | effect.inputs, edit fates)
     exit = Exit {
       stack_change: StackChange.of(effect.exit.registers[sp]),
       may_overwrite_caller: effect.exit.doubts_caller,
     }
   }
 
-  add_positions(edit @notes, effect, trace)
+  add_positions(edit @notes, effect, trace, passed)
   @summaries.push(Summary {
     certain,
     possible: reachable & ~not_callers_saves,
@@ -354,88 +435,123 @@ inline fn Batch.add_summary(
     not_saves,
     shown,
     kept,
+    has_left_notes: passed.left != 0,
     exit,
     notes: span(first_note, @notes.size),
     handoffs: span(first_handoff, @handoffs.size),
     steps,
-    walked: proof_only(walked(effect, trace)),
+    walked: proof_only(walked(effect, trace, passed)),
   })
 }
 
-// The registers whose values may be in the words that a routine leaves pushed, and any others whose
-// values it may leave in another place.
-inline fn left_elsewhere(effect: Effect) -> (Mask, Mask) {
-  if not effect.returns { return (0, 0) }
+// Visits the places that a routine may change, with the others whose values it may leave there.
+inline fn each_left(effect: Effect, visit: fn(Place, Mask)) {
+  if not effect.returns { return }
 
-  var pushed: Mask = 0, others: Mask = 0
   for number in 0..sp {
-    others |= effect.exit.registers[number].sources() & ~(u64(1) << number)
+    visit(:register(u8(number)), effect.exit.registers[number].sources() & ~(u64(1) << number))
   }
 
   for slot in effect.exit.slots {
-    if slot.offset < 0 { pushed |= slot.value.sources() } else { others |= slot.value.sources() }
+    visit(:slot(slot.offset), slot.value.sources() & ~Place.slot(slot.offset).bit())
   }
+}
+
+// The registers whose values may be in the words that a routine leaves pushed, and any others whose
+// values it may leave in another place. What's left over from a save doesn't count.
+inline fn left_elsewhere(effect: Effect, passed: PassedOn) -> (Mask, Mask) {
+  var pushed: Mask = 0, others: Mask = 0
+  each_left(effect, (place, values) => {
+    real = if values & effect.restored == 0 {
+      values
+    } else {
+      values & (~effect.restored | passed.at_exit.get(place))
+    }
+
+    if place is :slot(offset) and offset < 0 { pushed |= real } else { others |= real }
+  })
 
   (pushed & register_bits, others & register_bits & ~pushed)
 }
 
 // Whether the notes are those from `before`, and then some that are true to the walk.
-spec fn has_added(notes: [Note], before: [Note], effect: Effect, trace: Trace) -> Bool {
-  before.is_prefix_of(notes) and are_true_to(notes, before.size, notes.size, walked(effect, trace))
+spec fn has_added(notes: [Note], before: [Note], walked: Walked) -> Bool {
+  before.is_prefix_of(notes) and are_true_to(notes, before.size, notes.size, walked)
 }
 
-inline fn add_reads(
-  edit notes: List<Note>,
-  effect: Effect,
-  trace: Trace,
-  reachable: Mask,
-  undecided: Mask,
-) {
-  proved require (reachable | undecided) & effect.restored == 0
-  claim has_added(notes, old notes, effect, trace)
+inline fn add_uses(edit notes: List<Note>, effect: Effect, trace: Trace, passed: PassedOn) {
+  claim has_added(notes, old notes, walked(effect, trace, passed))
 
   for (places, at) in trace.used.firsts {
-    invariant has_added(notes, old notes, effect, trace)
+    invariant has_added(notes, old notes, walked(effect, trace, passed))
 
     notes.push(:used(places, at))
   }
+}
 
-  for (places, at) in trace.reachable.firsts {
-    invariant has_added(notes, old notes, effect, trace)
-
-    if places & reachable != 0 { notes.push(:reachable(places & reachable, at)) }
-    if places & undecided != 0 { notes.push(:undecided(places & undecided, at)) }
+// Adds the reads of those places that are `among` these.
+inline fn add_reads(edit notes: List<Note>, reads: Clues, among: Mask, undecided: Mask) {
+  claim every walked: Walked {
+    among & walked.only_saved() != 0 or has_added(notes, old notes, walked)
   }
 
+  for (all, at) in reads.firsts {
+    invariant every walked: Walked {
+      among & walked.only_saved() != 0 or has_added(notes, old notes, walked)
+    }
+
+    places = all & among
+    if places & ~undecided != 0 { notes.push(:reachable(places & ~undecided, at)) }
+    if places & undecided != 0 { notes.push(:undecided(places & undecided, at)) }
+  }
+}
+
+inline fn add_blind_stores(edit notes: List<Note>, effect: Effect, trace: Trace, passed: PassedOn) {
+  claim has_added(notes, old notes, walked(effect, trace, passed))
+
   for (places, at) in trace.stored_blindly.firsts {
-    invariant has_added(notes, old notes, effect, trace)
+    invariant has_added(notes, old notes, walked(effect, trace, passed))
 
     notes.push(:stored_blindly(places & ~effect.restored, at))
   }
 }
 
 // Returns the places that may be left with their own values.
-inline fn add_all_copies(edit notes: List<Note>, effect: Effect, trace: Trace) -> Mask {
-  claim has_added(notes, old notes, effect, trace)
+inline fn add_all_copies(
+  edit notes: List<Note>,
+  effect: Effect,
+  trace: Trace,
+  passed: PassedOn,
+) -> Mask {
+  claim has_added(notes, old notes, walked(effect, trace, passed))
 
   var kept: Mask = 0
   for number in 0..sp {
-    value = effect.exit.registers[number]
-    kept |= add_copies(edit notes, :register(u8(number)), value, trace.exit_set_at[number])
+    (value, set_at) = (effect.exit.registers[number], trace.exit_set_at[number])
+    kept |= add_copies(edit notes, :register(u8(number)), value, set_at, passed)
   }
 
   for slot in effect.exit.slots {
-    kept |= add_copies(edit notes, :slot(slot.offset), slot.value, slot.set_at)
+    kept |= add_copies(edit notes, :slot(slot.offset), slot.value, slot.set_at, passed)
   }
 
   kept
 }
 
 // Notes any other places whose values may be left in this one. Returns its bit if its own may be.
-inline fn add_copies(edit notes: List<Note>, place: Place, value: Value, set_at: Position) -> Mask {
+inline fn add_copies(
+  edit notes: List<Note>,
+  place: Place,
+  value: Value,
+  set_at: Position,
+  passed: PassedOn,
+) -> Mask {
   others = value.sources() & ~place.bit()
   if others != 0 {
-    notes.push(:copied(others, u8(Places.of(place).first_position()), set_at))
+    to = u8(Places.of(place).first_position())
+    notes.push(:copied(others, to, set_at))
+    real = others & passed.left & passed.at_exit.get(place)
+    if real != 0 { notes.push(:left(real, to, set_at)) }
   }
 
   value.sources() & place.bit()
@@ -447,10 +563,11 @@ inline fn add_fates(
   edit notes: List<Note>,
   effect: Effect,
   trace: Trace,
+  passed: PassedOn,
   places: Mask,
   edit fates: Rows<Fate>,
 ) {
-  claim has_added(notes, old notes, effect, trace)
+  claim has_added(notes, old notes, walked(effect, trace, passed))
 
   fates.clear()
   exit = effect.exit
@@ -484,8 +601,8 @@ pub spec fn preserves_only_originals(fates: Rows<Fate>, exit: State) -> Bool {
   }
 }
 
-inline fn add_positions(edit notes: List<Note>, effect: Effect, trace: Trace) {
-  claim has_added(notes, old notes, effect, trace)
+inline fn add_positions(edit notes: List<Note>, effect: Effect, trace: Trace, passed: PassedOn) {
+  claim has_added(notes, old notes, walked(effect, trace, passed))
 
   for at in trace.returns { notes.push(:exit(at)) }
   for (gap, at) in trace.gaps { notes.push(:gap(gap, at)) }

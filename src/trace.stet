@@ -39,8 +39,22 @@ pub type Gap =
   | stray_pointer  // a load that could read any caller's stack, however far up
 
 // At the call with this number, the callee's place whose bit is `input` holds a copy of any of
-// these of the caller's. If `is_by_address`, it holds the address of a word that does.
-pub data Handoff { at: Position, call: u32, input: u8, is_by_address: Bool, sources: Mask }
+// these of the caller's. If `is_by_address`, it holds the address of a word that does. If
+// `is_passed_on`, the caller restores them, but this copy is known not to be a save.
+pub data Handoff {
+  at: Position,
+  call: u32,
+  input: u8,
+  is_by_address: Bool,
+  is_passed_on: Bool = false,
+  sources: Mask,
+}
+
+// An operation, or the routine that it calls, copies what may be any of these values.
+pub data Move { op: u32, to: Place, from: Place, sources: Mask }
+
+// An operation may read these values from the stack, through a pointer that began at `exposed`.
+pub data PointerRead { op: u32, exposed: i32, sources: Mask }
 
 // How things were the last time that an operation was followed.
 pub data Site {
@@ -63,6 +77,8 @@ pub data Trace {
   restored: Clues = Clues(),
   doubted: Clues = Clues(),
   handoffs: List<Handoff> = [],
+  moves: List<Move> = [],
+  pointer_reads: List<PointerRead> = [],
 
   // Both are by operation.
   sites: List<Site> = [],
@@ -91,6 +107,8 @@ pub inline fn Trace.reset(edit self, op_count: Int) {
   @restored.clear()
   @doubted.clear()
   @handoffs.clear()
+  @moves.clear()
+  @pointer_reads.clear()
   @sites.clear()
   @sites.grow_by(op_count, Site {})
   if @far_reads.size > 0 { @far_reads = Map() }

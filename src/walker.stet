@@ -23,7 +23,7 @@ import ./rules {
 }
 import ./schedule { call_bit }
 import ./state { Exposure, Slot, State, listed, never_set, not_exposed, whole_stack }
-import ./trace { Gap, Handoff, Trace }
+import ./trace { Gap, Handoff, Move, PointerRead, Trace }
 import ./value { Value, computed, computed_bit, doubt_bit, stack_address }
 import ./worklist { Worklist }
 
@@ -333,6 +333,7 @@ inline fn Walker.try_plain_op(edit self, op: Op) -> Bool {
   if traced == 1 {
     @trace.used.add(used, @at)
     @trace.copied.add(b & rule.copies_b & Place.register(op.b()).bit(), @at)
+    @note_move(b & rule.copies_b, :register(op.b()), :register(op.a()))
     if @frame.lost.registers != 0 {
       @frame.lost.put(op.a(), op.kind is not :set | :compute and @frame.lost.has(op.b()))
     }
@@ -415,6 +416,12 @@ inline fn Walker.read_to_copy(edit self, place: Place) -> Value {
   value = @read(place)
   if traced == 1 { @trace.copied.add(value.sources() & place.bit(), @at) }
   value
+}
+
+inline fn Walker.note_move(edit self, sources: Mask, from: Place, to: Place) {
+  if traced == 1 and sources != 0 {
+    @trace.moves.push(Move { op: u32(@op_index), to, from, sources })
+  }
 }
 
 // A value with these sources is being copied to the place.

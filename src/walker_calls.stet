@@ -383,7 +383,10 @@ inline fn Walker.read_source(
   if source == place { return @read(own) }
 
   value = @read_to_copy(own)
-  if place.in_caller(top) is some(target) { @note_restore(value.sources(), target) }
+  if place.in_caller(top) is some(target) {
+    @note_restore(value.sources(), target)
+    @note_move(value.sources(), own, target)
+  }
 
   // A copy that's left over from the callee's own save is no more than that here.
   if restored_by_callee & source.bit() != 0 { @effect.restored |= value.sources() & own.bit() }

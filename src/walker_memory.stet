@@ -87,6 +87,7 @@ inline fn Walker.load(edit self, to: Register, base: Register, offset: i16) {
     is_from_stack = true
     value = @inherit_doubt(@read_to_copy(:slot(slot)), @frame.state.registers[base])
     @note_restore(value.sources(), :register(to))
+    @note_move(value.sources(), :slot(slot), :register(to))
 
     // The word may have survived, and any routine may have left a stack address in it.
     if @frame.is_below_sp(slot) { @frame.state.expose(whole_stack) }
@@ -164,6 +165,7 @@ inline fn Walker.store(edit self, from: Register, base: Register, offset: i16) {
   }
 
   value = @read_to_copy(:register(from))
+  @note_move(value.sources(), :register(from), :slot(slot))
   if traced == 1 { @frame.lost.is_on_stack |= @frame.lost.has(from) }
   top = @frame.state.registers[sp]
   if base == sp
@@ -274,6 +276,7 @@ simd fn Walker.load_from_exposed_stack(edit self, exposed: Exposure) {
 
   @frame.reachable |= reachable
   @trace.reachable.add(reachable, @at)
+  @trace.pointer_reads.push(PointerRead { op: u32(@op_index), exposed, sources: reachable })
 }
 
 inline fn Walker.store_through_pointer(edit self) {

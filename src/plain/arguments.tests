@@ -4,7 +4,8 @@ import ./places { Mask, Place, each_place, register_bits, slot_bits }
 import /src/processor { Address }
 import ./results { Demand }
 import ./routines { Routine }
-import ./trace { Handoff, Trace }
+import ./saves { PassedOn }
+import ./trace { Clues, Handoff, Trace }
 import ./worklist { Worklist }
 
 // Why a place is an argument, or may be one. `at` is the address of an instruction.
@@ -38,9 +39,14 @@ pub fn Needs.inputs(self, counts_doubts: Bool) -> Mask {
   if counts_doubts { @places() | @doubtful } else { @certain }
 }
 
-pub fn settle(routines: [Routine], traces: [Trace], calls: Graph) -> List<Needs> {
+pub fn settle(
+  routines: [Routine],
+  traces: [Trace],
+  passed: [PassedOn],
+  calls: Graph,
+) -> List<Needs> {
   callers = calls.reversed()
-  var needs = traces.map(trace => own_needs(trace))
+  var needs = List.filled_by(traces.size, id => own_needs(traces[id], passed[id]))
   var work = Worklist.leaves_first(calls)
   while work.next() is some(id) {
     before = copy needs[id]
@@ -58,7 +64,8 @@ pub fn settle(routines: [Routine], traces: [Trace], calls: Graph) -> List<Needs>
       if needs[handoff.callee].certain & handoff.input != 0 {
         needs[id].add_certain(handoff.sources, reason)
       } else if needs[handoff.callee].possible & handoff.input != 0 {
-        needs[id].add_possible(handoff.sources & not_saves(traces[id]), traces[id], reason)
+        real = not_saves(traces[id]) | (passed[id].handed.get((handoff.step, handoff.input)) else 0)
+        needs[id].add_possible(handoff.sources & real, traces[id], passed[id], reason)
       }
     }
 
@@ -70,20 +77,30 @@ pub fn settle(routines: [Routine], traces: [Trace], calls: Graph) -> List<Needs>
   needs
 }
 
-fn own_needs(trace: Trace) -> Needs {
+fn own_needs(trace: Trace, passed: PassedOn) -> Needs {
   var needs = Needs { doubtful: trace.stored_by_lost_pointer }
   for (places, at) in trace.used.firsts { needs.add_certain(places, :used(at)) }
-  for (places, at) in trace.reachable.firsts {
-    needs.add_possible(places & not_saves(trace) & ~undecided(trace), trace, :reachable(at))
+  for (places, at) in real_reads(trace, passed).firsts {
+    needs.add_possible(places & ~undecided(trace, passed), trace, passed, :reachable(at))
   }
 
   needs
 }
 
+// Where a pointer may read copies that can't be saves.
+fn real_reads(trace: Trace, passed: PassedOn) -> Clues {
+  var found = Clues()
+  for (step, at, places) in trace.reads {
+    found.add(places & (not_saves(trace) | (passed.read_by_step.get(step) else 0)), at)
+  }
+
+  found
+}
+
 // The registers that a pointer may read from the stack only on paths that never return. Nothing is
 // restored on those, so a save looks like any other store.
-fn undecided(trace: Trace) -> Mask {
-  trace.reachable.places & register_bits & ~(trace.effect.exit?.reachable else 0)
+fn undecided(trace: Trace, passed: PassedOn) -> Mask {
+  register_bits & ~((trace.effect.exit?.reachable else 0) & not_saves(trace)) & ~passed.read_by_exit
 }
 
 // The places that may be either saves or arguments. `taken` has those that are arguments.
@@ -92,13 +109,14 @@ pub fn undecided_arguments(
   all_needs: [Needs],
   routines: [Routine],
   trace: Trace,
+  passed: PassedOn,
   demand: Demand,
   taken: [Place],
 ) -> List<(Place, Reason)> {
   var found = List<(Place, Reason)>()
-  for (places, at) in trace.reachable.firsts {
+  for (places, at) in real_reads(trace, passed).firsts {
     each_place(
-      places & undecided(trace) & not_saves(trace) & ~needs.places(),
+      places & undecided(trace, passed) & ~needs.places(),
       place => found.push((place, :reachable(at))),
     )
   }
@@ -148,13 +166,14 @@ fn Needs.add_certain(edit self, places: Mask, reason: Reason) {
 }
 
 // A register isn't stored without a purpose, so one that isn't a save is certainly an argument.
-fn Needs.add_possible(edit self, places: Mask, trace: Trace, reason: Reason) {
+fn Needs.add_possible(edit self, places: Mask, trace: Trace, passed: PassedOn, reason: Reason) {
   if places & ~@places() != 0 { @reasons.push((places & ~@places(), reason)) }
   var pushed: Mask = 0, left: Mask = 0
   if trace.effect.exit is some(exit) {
     exit.each_written((place, value) => {
-      left |= value.sources() & ~place.bit()
-      if place is :slot(offset) and offset < 0 { pushed |= value.sources() }
+      real = value.sources() & (not_saves(trace) | (passed.at_exit.get(place) else 0))
+      left |= real & ~place.bit()
+      if place is :slot(offset) and offset < 0 { pushed |= real }
     })
   }
 
@@ -166,12 +185,20 @@ fn Needs.add_possible(edit self, places: Mask, trace: Trace, reason: Reason) {
 
 // Returns all of a routine's arguments in order: what it needs, and what it leaves in some other
 // place. A copy that may be left over from a save counts only if a caller certainly uses it.
-pub fn arguments_of(needs: Needs, trace: Trace, demand: Demand) -> List<(Place, Reason)> {
+pub fn arguments_of(
+  needs: Needs,
+  trace: Trace,
+  passed: PassedOn,
+  demand: Demand,
+) -> List<(Place, Reason)> {
   var all = copy needs
   if trace.effect.exit is some(exit) {
     exit.each_written((place, value) => {
       var sources = value.sources() & ~place.bit()
-      if demand.call_that_uses(place) is none { sources &= not_saves(trace) }
+      if demand.call_that_uses(place) is none {
+        sources &= not_saves(trace) | passed.left_in(place)
+      }
+
       all.add_certain(sources, :copied(place, value.set_at))
     })
   }

@@ -5,6 +5,7 @@ import ./places { Mask, Place, each_place, register_bits, slot_bits }
 import /src/processor { Address, sp }
 import ./results { Demand }
 import ./routines { call_graph, find_routines }
+import ./saves
 import ./state { State }
 import /src/targets { TargetRange }
 import ./trace { Gap, Trace }
@@ -48,7 +49,8 @@ pub fn find_signatures(image: [u32], listed: [Address], ranges: [TargetRange]) -
   found = find_routines(image, listed, ranges)
   calls = call_graph(found)
   settled = effects.settle(found, calls)
-  needs = arguments.settle(found, settled.traces, calls)
+  passed = saves.settle(found, settled, calls)
+  needs = arguments.settle(found, settled.traces, passed, calls)
   demands = results.settle(found, settled, needs, calls, counts_doubts: true)
   certain_demands = results.settle(found, settled, needs, calls, counts_doubts: false)
   callers = calls.reversed()
@@ -61,12 +63,13 @@ pub fn find_signatures(image: [u32], listed: [Address], ranges: [TargetRange]) -
 
   List.filled_by(found.size, id => {
     trace = settled.traces[id]
-    taken = arguments_of(needs[id], trace, certain_demands[id])
+    taken = arguments_of(needs[id], trace, passed[id], certain_demands[id])
     undecided = arguments.undecided_arguments(
       needs[id],
       needs,
       found,
       trace,
+      passed[id],
       demands[id],
       taken.map(((place, _)) => place),
     )

@@ -106,6 +106,15 @@ pub data Handoff {
   is_by_address: Bool = false,
 }
 
+// A copy of any of these values. If a callee makes it, that's given with its own names for the
+// places.
+pub data Move {
+  to: Place,
+  from: Place,
+  sources: Mask,
+  by_callee: (RoutineId, Place, Place)? = none,
+}
+
 // Where sp points before a step, and the slot that a load or a store reaches, if they're known.
 pub data Site { top: i32? = none, slot: i32? = none, may_be_save: Bool = false }
 
@@ -124,6 +133,10 @@ pub data Trace {
 
   // By step: the slots that it may read through a pointer.
   pointer_reads: Map<Int, PlaceSet> = Map(),
+  exposures: Map<Int, Int> = Map(),    // and where that pointer began
+  reads: List<(Int, u32, Mask)> = [],  // in order, each with its step and its address
+
+  moves: Map<Int, List<Move>> = Map(),  // by step
 
   // The first address for each kind of gap.
   gaps: List<(Gap, u32)> = [],

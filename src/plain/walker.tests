@@ -3,7 +3,7 @@ import ./places { Mask, Place, PlaceSet, each_place, named_slots, register_bits,
 import /src/processor { Register, sp }
 import ./routines { Action, Routine, RoutineId }
 import ./state { State, entry_state, whole_stack }
-import ./trace { Effect, Handoff, Site, Trace }
+import ./trace { Effect, Handoff, Move, Site, Trace }
 import ./value { Value, computed, computed_bit, doubt_bit }
 import ./worklist { Worklist }
 
@@ -205,9 +205,14 @@ fn Walker.write(edit self, place: Place, value: Value) {
 }
 
 // Writes a value that came from some other place.
-fn Walker.write_copy(edit self, place: Place, value: Value) {
+fn Walker.write_copy(edit self, place: Place, from: Place, value: Value) {
+  @note_move(Move { to: place, from, sources: value.sources() })
   @note_restore(place, value)
   @write(place, value)
+}
+
+fn Walker.note_move(edit self, move: Move) {
+  @trace.moves.get_or_insert(@step, []).push_unique(move)
 }
 
 fn Walker.note_restore(edit self, place: Place, value: Value) {
@@ -227,7 +232,7 @@ fn Walker.add_constant(edit self, to: Register, from: Register, amount: Int) {
   if @state.registers[from].plus(amount) is some(address) {
     @write(:register(to), address)
   } else if amount == 0 and to != sp {
-    @write_copy(:register(to), @read_to_copy(:register(from)))
+    @write_copy(:register(to), :register(from), @read_to_copy(:register(from)))
   } else {
     @use(from)
     @write(:register(to), computed)
@@ -255,7 +260,7 @@ fn Walker.load(edit self, to: Register, base: Register, offset: Int) {
   }
 
   value = @inherit_doubt(@read_to_copy(:slot(slot)), @state.registers[base])
-  @write_copy(:register(to), value)
+  @write_copy(:register(to), :slot(slot), value)
 
   // A value that becomes sp is used, and the stack is then unknown.
   if to == sp and value.stack_offset() is none {
@@ -287,7 +292,7 @@ fn Walker.store(edit self, from: Register, base: Register, offset: Int) {
 
   if @state.top() is some(top) and slot < top { @trace.add_gap(:below_sp, @at) }
   if slot >= named_slots { @trace.add_gap(:far_slot, @at) }
-  @write_copy(:slot(slot), @read_to_copy(:register(from)))
+  @write_copy(:slot(slot), :register(from), @read_to_copy(:register(from)))
   if @state.registers[base].is_doubtful() { @store_anywhere() }
 }
 
@@ -322,6 +327,8 @@ fn Walker.load_from_stack(edit self, exposed: Int) {
   @state.reachable |= reachable
   @trace.reachable.add(reachable, @at)
   @trace.pointer_reads[@step] = slots
+  @trace.exposures[@step] = exposed
+  @trace.reads.push((@step, @at, reachable))
 }
 
 fn Walker.store_through_pointer(edit self) {
@@ -407,7 +414,7 @@ fn Walker.call(edit self, id: RoutineId, callee: Effect) -> Bool {
 
   // The callee's stores may come before it reads a slot, or after it writes one.
   if exit.has_stored { @store_through_pointer() }
-  @take_outputs(exit, callee)
+  @take_outputs(id, exit, callee)
   if exit.has_stored { @store_through_pointer() }
 
   // A pointer into the callee's frame may reach the words that it has left pushed.
@@ -427,19 +434,19 @@ fn Walker.inherit_exposure(edit self, exit: State, top: Int) {
   }
 }
 
-fn Walker.take_outputs(edit self, exit: State, callee: Effect) {
+fn Walker.take_outputs(edit self, id: RoutineId, exit: State, callee: Effect) {
   top = @state.top()
 
   // They're all worked out before any is written, since the callee may swap two places.
   var outputs = List<(Place, Value)>()
   each_place(callee.changed, place => {
-    outputs.push((place, @output(place, exit.get(place), callee.restored)))
+    outputs.push((place, @output(id, place, exit.get(place), callee.restored)))
   })
 
   for slot in exit.slots {
     place = Place.slot(slot.offset)
     if place.in_caller(top) is some(own) {
-      outputs.push((own, @output(place, slot.value, callee.restored)))
+      outputs.push((own, @output(id, place, slot.value, callee.restored)))
     }
   }
 
@@ -447,12 +454,18 @@ fn Walker.take_outputs(edit self, exit: State, callee: Effect) {
     @trace.effect.written_slots |= (slot.in_caller(top) else return).bit()
   })
 
-  @write(:register(sp), @output(:register(sp), exit.registers[sp], 0))
+  @write(:register(sp), @output(id, :register(sp), exit.registers[sp], 0))
   for (place, value) in outputs { @write(place, value) }
 }
 
 // Translates what a callee leaves in one of its places into the caller's terms.
-fn Walker.output(edit self, place: Place, left: Value, restored_by_callee: Mask) -> Value {
+fn Walker.output(
+  edit self,
+  id: RoutineId,
+  place: Place,
+  left: Value,
+  restored_by_callee: Mask,
+) -> Value {
   if left.stack_offset() is some(offset) {
     address = @state.registers[sp].plus(offset) else {
       @use(sp)
@@ -469,7 +482,15 @@ fn Walker.output(edit self, place: Place, left: Value, restored_by_callee: Mask)
     if source.in_caller(top) is some(own) {
       value = if source == place { @read(own) } else { @read_to_copy(own) }
       if source != place {
-        if place.in_caller(top) is some(target) { @note_restore(target, value) }
+        if place.in_caller(top) is some(to) {
+          @note_restore(to, value)
+          @note_move(Move {
+            to,
+            from: own,
+            sources: value.sources(),
+            by_callee: (id, source, place),
+          })
+        }
 
         // A copy that's left over from the callee's own save is no more than that here.
         if restored_by_callee & source.bit() != 0 {
