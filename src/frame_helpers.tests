@@ -1,0 +1,69 @@
+import ./whole { report_of }
+
+test "a register that listed code restores through the frame pointer isn't an argument" {
+  expect report_of("""
+    f: push r11; mov r11, sp; push r4; li r4, 0; out r4, 1
+    done: ld r4, [r11-1]; addi sp, sp, 1; pop r11; ret
+    """)
+    .starts_with("""
+      0x00000 f()
+        preserves  r0-r3 r5-r10 r12-r14  unchanged at every exit
+        preserves  r4            saved at 0x00002, restored at 0x00005
+        preserves  r11           saved at 0x00000, restored at 0x00007
+        exits      at 0x00004, with sp unchanged
+
+      0x00005 done(r11, [sp+1])
+      """)
+}
+
+test "nor is one that a helper saves through it" {
+  expect report_of("""
+    f: addi sp, sp, -1; mov r11, sp; call save; li r4, 0; out r4, 1; pop r4; ret
+    save: st r4, [r11+0]; ret
+    """)
+    .starts_with("""
+      0x00000 f()
+        preserves  r0-r3 r5-r10 r12-r14  unchanged at every exit
+        preserves  r4            saved at 0x00007, restored at 0x00005
+      """)
+}
+
+test "a value that a helper stores or loads for real use is" {
+  source = """
+    stores: li r1, 0; push r1; mov r7, sp; call put; pop r1; out r1, 1; ret
+    put: st r4, [r7+0]; ret
+    loads: push r4; mov r7, sp; li r4, 0; call fetch; pop r1; li r1, 0; ret
+    fetch: ld r2, [r7+0]; out r2, 1; ret
+    """
+  expect report_of(source) == """
+    0x00000 stores(r4)
+      takes      r4            passed to 0x00007 at 0x00003
+      preserves  r0 r2-r6 r8-r14  unchanged at every exit
+      destroys   r1            set at 0x00004
+      destroys   r7            set at 0x00002
+      exits      at 0x00006, with sp unchanged
+      note       no caller was found, so what it destroys may be a result
+
+    0x00007 put(r4, r7)
+      takes      r4 r7         used at 0x00007
+      preserves  r0-r14        unchanged at every exit
+      exits      at 0x00008, with sp unchanged
+
+    0x00009 loads(r4)
+      takes      r4            on the stack, where a pointer may read it at 0x0000c
+      preserves  r0 r3 r5 r6 r8-r14  unchanged at every exit
+      destroys   r1            set at 0x0000e
+      destroys   r2            set at 0x0000c
+      destroys   r4            set at 0x0000b
+      destroys   r7            set at 0x0000a
+      exits      at 0x0000f, with sp unchanged
+      note       no caller was found, so what it destroys may be a result
+
+    0x00010 fetch(r7)
+      takes      r7            used at 0x00010
+      preserves  r0 r1 r3-r14  unchanged at every exit
+      destroys   r2            set at 0x00010
+      exits      at 0x00012, with sp unchanged
+
+    """
+}
