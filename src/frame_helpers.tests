@@ -1,4 +1,11 @@
-import ./whole { report_of }
+import random
+import /tools/assemble/assembler { assemble }
+import ./comparison { compare_source }
+import ./function_list
+import ./places { Place, Places }
+import ./random_programs { routines_with_frame_helpers }
+import ./signature { Signature }
+import ./whole { find_signatures, report_of }
 
 test "a register that listed code restores through the frame pointer isn't an argument" {
   expect report_of("""
@@ -66,4 +73,37 @@ test "a value that a helper stores or loads for real use is" {
       exits      at 0x00012, with sp unchanged
 
     """
+}
+
+fn signatures_of(source: Str) -> List<Signature> {
+  compare_source(source)
+  firmware = assemble(source)
+  entries = function_list.parse(firmware.function_list, firmware.image()).entries
+  find_signatures(firmware.image(), entries.map(entry => entry.address))
+}
+
+fn is_preserved(found: Signature, place: Place) -> Bool {
+  found.fates.list.any(row => row.places.has(place) and row.evidence.is_preserved())
+}
+
+test "a register that's only saved and restored isn't an argument, whoever does either, and how" (
+  seed: u64,
+) {
+  var rng = random.new(seed)
+  [top, saver, ..] = signatures_of(routines_with_frame_helpers(edit rng)) else panic("two or more")
+  for place in [Place.register(4), Place.register(11)] {
+    expect not top.arguments.places.has(place) and not saver.arguments.places.has(place)
+  }
+
+  expect top.undecided_arguments.places == Places {}
+  expect is_preserved(saver, :register(4))
+    or saver.undecided_arguments.places.has(:register(4))
+    or not saver.gaps.is_empty()
+}
+
+test "it is one if the value is also used, whoever does that" (seed: u64) {
+  var rng = random.new(seed)
+  use = each("out r4, 1", "call send", "li r0, 64; st r4, [r0+0]", "call send_saved")
+  [top, saver, ..] = signatures_of(routines_with_frame_helpers(edit rng, use)) else panic("two")
+  expect top.arguments.places.has(:register(4)) and saver.arguments.places.has(:register(4))
 }
