@@ -36,6 +36,7 @@ pub type Kind =
   | move_stack  // sp = b + n
   | set_stack
   | call  // Its number is its place among the routine's calls.
+  | spliced_call  // The same, but it does nothing, since a copy of the callee's code does it all.
   | call_unknown
   | jump_to_unknown
   | leave
@@ -75,7 +76,8 @@ pub inline fn Op.number(self) -> u32 { (u32(@registers) << 16) | u32(u16.wrap(@n
 pub const no_block = u32.max_value()
 
 // A range of the routine's operations, which begins with a `locate` unless it's empty. It has up to
-// two successors, and then `no_block`.
+// two successors, and then `no_block`. One with a `spliced_call` leads nowhere, but has in second
+// place the block where its callee's results go.
 pub data Block { first: u32, end: u32, successors: [u32; 2] }
 
 // The blocks are in order of address, followed by one for each tail call. An instruction with

@@ -218,7 +218,7 @@ inline fn Planner.find_predecessors(edit self, blocks: [Block]) {
   @next_edge.grow_to(2 * blocks.size, no_edge)
   for number, block in blocks {
     for side, next in block.successors {
-      if next == no_block { break }
+      if next == no_block { continue }
       @next_edge[2 * number + side] = replace(edit @first_edge[next], u32(2 * number + side))
     }
   }
@@ -244,6 +244,11 @@ inline fn Planner.add_op(edit self, op: Op, index: Int, trace: Trace, callees: C
     :load | :pop => @load(op.a(), op.b(), site.slot)
     :store | :push => @store(op.a(), op.b(), site)
     :call => @call(op.number(), site.at, site.top, callees)
+    :spliced_call => {
+      // The callee is told what's used of its results, but its inputs are for its copy to ask for.
+      @call(op.number(), site.at, site.top, callees)
+      @add(:no_return)
+    }
     :leave | :jump_to_unknown => {
       @add(:leave)
       @floor = no_floor

@@ -75,7 +75,8 @@ pub fn Saves.new(routine: Code, trace: Trace, callees: CalleeEffects, values: Ma
     callees,
     edges: Graph.of(routine.blocks, (edit edges, block) => {
       for next in block.successors {
-        if next != no_block { edges.add(next) }
+        if next == no_block { break }
+        edges.add(next)
       }
     }),
     values,
