@@ -6,7 +6,8 @@ None.
 ## Rules that must always hold
 Where I give targets, what these say of the firmware holds only if my targets are complete.
 
-1. A register that is only saved and restored is never in a heading's arguments.
+1. A register that is only saved and restored is never in a heading's arguments, whichever routine
+   does the saving or restoring.
 2. A register is called preserved only if every returning path, through every target, gives back its
    original value, whether or not an interrupt comes.
 3. No output depends on the order of the list's lines or targets.
@@ -33,6 +34,12 @@ Where I give targets, what these say of the firmware holds only if my targets ar
 - A line with `->` and no targets changes no answer, but its address is still checked.
 - A save is a copy to another register, or to the stack through sp or a frame pointer. A register
   that's parked in a global variable is used, since other code can read the variable.
+- If a helper saves or restores a register through a pointer to its caller's frame, and nothing uses
+  the value, the caller is studied with that helper's code as its own, and may cite addresses in it.
+  The register gets a "may take" line unless it's then preserved. The helper's own signature still
+  takes the pointer and any register that it stores, since by itself it can't know where that points.
+- Where sp is unknown, a helper's store through a register that was made from sp counts as such a save
+  if the routine or its helpers load the register anywhere.
 - If a caller really reads the copy that a save left behind, the register is an argument, and the
   copy is a result. If the caller only stores the copy as it might a save, or where a pointer may read
   it, the copy is still a result, but the register gets a "may take" line. That line is left out if

@@ -35,7 +35,7 @@ pub type Kind =
   | store       // [b+n] = a
   | move_stack  // sp = b + n
   | set_stack
-  | call  // Its number is its place among the routine's calls.
+  | call          // Its number is its place among the routine's calls.
   | spliced_call  // The same, but it does nothing, since a copy of the callee's code does it all.
   | call_unknown
   | jump_to_unknown

@@ -3,7 +3,7 @@ import parallel
 import ./lanes
 import ./places { Mask, has_bit, place_bits, register_bits, sp_bit }
 import ./processor { Register, sp }
-import ./state { State, not_exposed, whole_stack }
+import ./state { State, entry_registers, not_exposed, whole_stack }
 import ./value { Value, computed_bit, doubt_bit }
 
 pub type Effect {
@@ -88,6 +88,15 @@ pub inline fn Effect.copy_from(edit self, other: Effect) {
   (@has_loaded, @is_partial, @returns) = (other.has_loaded, other.is_partial, other.returns)
   (@mislaid, @exposed_to_loads) = (other.mislaid, other.exposed_to_loads)
   @exit.copy_from(other.exit)
+}
+
+// The effect of a routine that's like this one, but gives these registers back.
+pub fn Effect.keeping(take self, registers: Mask) -> Effect {
+  for number in 0..sp {
+    if (registers >> number) & 1 != 0 { @exit.registers[number] = entry_registers[number] }
+  }
+
+  self
 }
 
 // Returns whether the effect grew.

@@ -5,6 +5,7 @@ import ./function_list
 import ./places { Place, Places }
 import ./random_programs { routines_with_frame_helpers }
 import ./signature { Signature }
+import ./splicing { max_nested_calls }
 import ./whole { find_signatures, report_of }
 
 test "a register that listed code restores through the frame pointer isn't an argument" {
@@ -101,9 +102,100 @@ test "a register that's only saved and restored isn't an argument, whoever does 
     or not saver.gaps.is_empty()
 }
 
-test "it is one if the value is also used, whoever does that" (seed: u64) {
+test "it is one, or there's a warning, if the value is also used" (seed: u64) {
   var rng = random.new(seed)
   use = each("out r4, 1", "call send", "li r0, 64; st r4, [r0+0]", "call send_saved")
   [top, saver, ..] = signatures_of(routines_with_frame_helpers(edit rng, use)) else panic("two")
-  expect top.arguments.places.has(:register(4)) and saver.arguments.places.has(:register(4))
+  for found in [top, saver] {
+    expect found.arguments.places.has(:register(4)) or not found.gaps.is_empty()
+  }
+}
+
+// The lines of the first signature that name r4 by itself.
+fn said_of_r4(source: Str) -> List<Text> {
+  compare_source(source)
+  report_of(source)
+    .cut_text("\n\n").0
+    .lines()
+    .filter(line => line.contains("r4)") or line.contains("r4,") or line.contains(" r4  "))
+    .map(line => line.words().list().join(" "))
+}
+
+const saving = "addi sp, sp, -1; mov r11, sp; call save"
+const helpers = "save: st r4, [r11+0]; ret; restore: ld r4, [r11+0]; ret"
+
+test "it gets a may take line if it can't be shown to be preserved" {
+  expect said_of_r4("f: {saving}; add r0, sp, r1; st r1, [r0+0]; pop r4; ret; {helpers}") == [
+    "may take r4 stored, perhaps on the stack, at 0x00007",
+    "unsure r4 kept, unless 0x00004 overwrites it",
+  ]
+  expect said_of_r4("f: push r4; mov r11, sp; callr r0; call restore; pop r0; ret; {helpers}")
+    .has("may take r4 on the stack, where a pointer may read it at 0x00008")
+}
+
+test "so it does if the frame pointer is made while sp is unknown" {
+  aligned = "f: mov r13, sp; and sp, sp, r0; {saving}; li r4, 0"
+  expect said_of_r4("{aligned}; {each("pop r4", "call restore")}; mov sp, r13; ret; {helpers}")[0]
+    == "may take r4 stored, perhaps on the stack, at 0x00009"
+  expect said_of_r4("{aligned}; mov sp, r13; ret; {helpers}")[0] == "0x00000 f(r0, r4)"
+}
+
+test "so it does if its word's address is passed to a callee that may read it" {
+  expect said_of_r4("""
+    f: {saving}; mov r0, sp; call print; pop r4; ret; {helpers}
+    print: add r0, r0, r2; ld r1, [r0+0]; out r1, 1; ret
+    """)[0]
+    == "may take r4 on the stack, where a pointer may read it at 0x00004"
+}
+
+test "a store for real use isn't excused by a save of the same register, whoever makes that" {
+  (opening, closing) = each(("", ""), ("push r4", "pop r4"))
+  printing = "mov r0, sp; call print; addi sp, sp, 1"
+  expect said_of_r4("""
+    f: {opening}; {saving}; {printing}; {closing}; ret; {helpers}
+    print: push r11; mov r11, sp; push r4; add r0, r0, r1; ld r4, [r0+0]; out r4, 1
+    ld r4, [r11-1]; addi sp, sp, 1; pop r11; ret
+    """)[0]
+    == "0x00000 f(r1, r4)"
+}
+
+test "a load into the same register is for real use if the helper passes the value on" {
+  expect said_of_r4("""
+    f: push r4; mov r0, sp; call show; addi sp, sp, 1; ret
+    show: ld r4, [r0+0]; call send; ret
+    send: out r4, 1; ret
+    """)[..2]
+    == ["0x00000 f(r4)", "takes r4 on the stack, where a pointer may read it at 0x00002"]
+}
+
+test "callers see the register kept, and a helper still returns what its caller uses" {
+  source = """
+    top: mov r4, r1; call f; out r4, 1; out r2, 1; halt
+    f: {saving}; li r4, 0; call finish; addi sp, sp, 1; ret; {helpers}
+    finish: ld r4, [r11+0]; in r2, 1; in r3, 1; ret
+    """
+  compare_source(source)
+  expect report_of(source).lines().filter(line => line.starts_with("0x")) == [
+    "0x00000 top(r1)",
+    "0x00005 f() -> r2",
+    "0x0000c save(r4, r11)",
+    "0x0000e restore(r11)",
+    "0x00010 finish(r11) -> r2, r4",
+  ]
+}
+
+test "helpers are followed as deep as the limit on nested calls, and no deeper" {
+  depth = max_nested_calls + each(0, 1)
+  chain = List.filled_by(depth, n => "g{n}: jmp g{n + 1};").join("")
+  source =
+    "f: {saving.replace("save", "g0")}; li r4, 0; pop r4; ret; {chain} g{depth}: {helpers[6..]}"
+  expect said_of_r4(source).has("0x00000 f(r4)") == (depth > max_nested_calls)
+}
+
+test "an ending that sets sp from the frame pointer is followed too" {
+  expect said_of_r4("""
+    f: push r11; mov r11, sp; push r4; li r4, 0
+    done: ld r4, [r11-1]; mov sp, r11; pop r11; ret
+    """)
+    == ["preserves r4 saved at 0x00002, restored at 0x00004"]
 }

@@ -51,6 +51,41 @@ pub fn Routines.into_addresses_and_calls(take self) -> (List<u32>, Graph) {
   (take @addresses, take @calls)
 }
 
+// Gives some routines other code. `callees` has the target of each of its calls.
+pub fn Routines.replace_code(
+  edit self,
+  ids: [Int],
+  code: fn(Int) -> Code,
+  callees: fn(Int) -> [u32],
+) {
+  var batch = Batch {}, indexes = Map<Int, Int>()
+  for index, id in ids {
+    (first_op, first_block, new) = (u32(batch.ops.size), u32(batch.blocks.size), code(index))
+    batch.ops.extend(new.ops)
+    batch.blocks.extend(new.blocks)
+    (@body_numbers[id], indexes[id]) = (u32(@bodies.size), index)
+    @bodies.push(Body {
+      batch: u16(@batches.size),
+      first_op,
+      op_end: u32(batch.ops.size),
+      first_block,
+      block_end: u32(batch.blocks.size),
+      entry_block: u32(new.entry_block),
+    })
+  }
+
+  @batches.push(batch)
+  @calls = Graph.filled_by(@addresses.size, (edit edges, id) => {
+    for callee in if indexes.get(id) is some(index) {
+      callees(index)
+    } else {
+      @calls.successors(id)
+    } {
+      edges.add(callee)
+    }
+  })
+}
+
 pub inline fn Routines.body_of(self, id: Int) -> u32 { @body_numbers[id] }
 
 // Whether it's worth remembering the walks of this body. If so, a memo's key has room for its

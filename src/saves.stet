@@ -66,6 +66,9 @@ pub type Saves {
 
   // By operation: the values whose saves last up to it or beyond it.
   saving: List<Mask>,
+
+  // By operation: those that it copies on their way to being restored.
+  pub readonly carried: List<Mask>,
 }
 
 pub fn Saves.new(routine: Code, trace: Trace, callees: CalleeEffects, values: Mask) -> Saves {
@@ -82,6 +85,7 @@ pub fn Saves.new(routine: Code, trace: Trace, callees: CalleeEffects, values: Ma
     values,
     moves: trace.moves.filter(move => move.sources & values != 0).sorted_by(move => move.op),
     saving: List.filled(routine.ops.size, u64(0)),
+    carried: List.filled(routine.ops.size, u64(0)),
   }
 
   saves.go_back_from_restores()
@@ -153,12 +157,14 @@ fn Saves.go_back_from_restores(edit self) {
     number = count - 1 - from_end
     var awaited = copy awaited_after[number]
     for index in reverse @routine.blocks[number].first..@routine.blocks[number].end {
-      moves = @moves_by(index)
+      moves = copy @moves_by(index)
       if moves.is_empty() and awaited.masks.is_empty() { continue }
 
       var earlier = Holders {}
       for Move { to, from, sources, .. } in moves {
-        earlier.add(from, sources & @values & (awaited.get(to) | to.bit()) & ~from.bit())
+        carried = sources & @values & (awaited.get(to) | to.bit())
+        @carried[index] |= carried
+        earlier.add(from, carried & ~from.bit())
       }
 
       @saving[index] |= awaited.among(_ => true) | earlier.among(_ => true)

@@ -7,11 +7,12 @@ import ./code { address_at }
 import ./effects
 import ./fate { Exit, Fate }
 import ./flow { FlowMap }
+import ./frame_helpers { Findings, Helped, HelperSave, find_worked_on }
 import ./journal { Journal }
 import ./places { Mask, Places, each_bit, has_bit }
 import ./processor { Address }
 import ./results { Use }
-import ./routines { find_routines }
+import ./routines { Routines, find_routines }
 import ./rows { Rows }
 import ./schedule { Callers, Ranking, Schedule }
 import ./state { State }
@@ -57,20 +58,57 @@ pub type Analysis {
   arguments: Arguments,
   uses: Journal<Use>,
   certain_uses: Journal<Use>,
+  helper_saves: Map<Int, List<HelperSave>>,  // by id
+}
+
+// What's settled before results are.
+type Needs {
+  summaries: Summaries,
+  arguments: Arguments,
+  callers_first: Ranking,
+  has_caller: List<Bool>,
+  helped: List<Helped>,
+}
+
+fn settle_needs(found: Routines, looks_for_helpers: Bool) -> Needs {
+  schedule = Schedule(found.calls)
+  callers = Callers(schedule)
+  settled = effects.settle(found, schedule, callers)
+  summaries = summarize(found, settled)
+  (needed, (worked_on, (callers_first, has_caller))) = parallel.both_complete(
+    () => arguments.settle(schedule, callers, summaries),
+    () => parallel.both_complete(
+      () => if looks_for_helpers { find_worked_on(schedule, callers, summaries) } else { [] },
+      () => (Ranking.callers_first(found.calls), find_called(found.calls)),
+    ),
+  )
+
+  helped = Findings {
+    routines: found,
+    effects: settled,
+    summaries,
+    arguments: needed,
+    worked_on,
+  }.find_helped()
+
+  Needs { summaries, arguments: needed, callers_first, has_caller, helped }
 }
 
 pub fn Analysis.new(take flows: FlowMap, listed: [Address]) -> Analysis {
-  found = find_routines(flows, listed)
-  schedule = Schedule(found.calls)
-  callers = Callers(schedule)
-  summaries = summarize(found, effects.settle(found, schedule, callers))
+  var found = find_routines(flows, listed), needs = settle_needs(found, looks_for_helpers: true)
+  helped = replace(edit needs.helped, [])
+  if not helped.is_empty() {
+    found.replace_code(
+      helped.map(one => one.id),
+      index => helped[index].spliced.code(),
+      index => helped[index].spliced.callees,
+    )
+    needs = settle_needs(found, looks_for_helpers: false)
+  }
+
+  Needs { summaries, arguments: needed, callers_first, has_caller, .. } = take needs
   (with_targets, lowest_given) = (found.with_targets(), found.lowest_given())
   (addresses, calls) = found.into_addresses_and_calls()
-  (needed, (callers_first, has_caller)) = parallel.both_complete(
-    () => arguments.settle(schedule, callers, summaries),
-    () => (Ranking.callers_first(calls), find_called(calls)),
-  )
-
   (uses, certain_uses) = parallel.both_complete(
     () => results.settle(calls, callers_first, addresses, needed, summaries, counts_doubts: true),
     () => results.settle(calls, callers_first, addresses, needed, summaries, counts_doubts: false),
@@ -86,6 +124,7 @@ pub fn Analysis.new(take flows: FlowMap, listed: [Address]) -> Analysis {
     arguments: needed,
     uses,
     certain_uses,
+    helper_saves: Map.of(helped, one => (one.id, one.saves)),
   }
 }
 
@@ -198,6 +237,7 @@ pub simd fn Analysis.describe(self, id: Int, edit found: Signature) {
     @add_doubtful_copies(id, edit found)
   }
 
+  if not @helper_saves.is_empty() { @add_unproved_saves(id, edit found) }
   found.arguments.sort()
   found.undecided_arguments.sort()
   found.fates.sort()
@@ -259,6 +299,22 @@ inline fn Analysis.add_doubtful_copies(self, id: Int, edit found: Signature) {
     :copied(sources, to, at) = note else continue
     if found.uses.places.intersection(Places.at_position(to)).is_empty() { continue }
     found.add_doubt(sources, :copied(to, address_at(at, found.address)))
+  }
+}
+
+// Adds the registers that helpers seem to save or restore, but that aren't shown to be preserved.
+fn Analysis.add_unproved_saves(self, id: Int, edit found: Signature) {
+  saves = @helper_saves.get(id) else return
+  var preserved: Mask = 0
+  for row in found.fates.list {
+    if row.evidence.is_preserved() { preserved |= row.places.mask }
+  }
+
+  for HelperSave { at, is_store, registers } in saves {
+    found.add_doubt(
+      registers & ~preserved,
+      if is_store { :stored_blindly(at) } else { :reachable(at) },
+    )
   }
 }
 

@@ -72,6 +72,10 @@ pub type Summary {
   // The places that some returning path leaves with their own values.
   pub readonly kept: Mask,
 
+  // These are as in its trace.
+  pub readonly worked_on: Mask,
+  pub readonly shares_frame: Bool,
+
   has_left_notes: Bool,
   pub readonly exit: Exit?,  // none if it never returns
   notes: Span,
@@ -130,6 +134,10 @@ pub type Summaries { batches: List<Batch> }
 pub inline fn Summaries.of(self, id: Int) -> read Summary {
   batch = @batches[id / batch_size]
   batch.summaries[batch.indexes[id % batch_size]]
+}
+
+pub fn Summaries.any_shares_frame(self) -> Bool {
+  @batches.any(batch => batch.summaries.any(summary => summary.shares_frame))
 }
 
 pub inline fn Summaries.prefetch(self, id: Int) {
@@ -404,7 +412,7 @@ inline fn Batch.add_summary(
   certain = trace.used.places | (reachable & not_callers_saves)
   var handed_off: Mask = 0
   for index, handoff in trace.handoffs {
-    if handoff.sources & ~certain != 0 { @handoffs.push(handoff) }
+    if handoff.sources & ~trace.worked_on != 0 { @handoffs.push(handoff) }
     if passed.handed.get(index) is some(sources) and sources & ~certain != 0 {
       @handoffs.push(Handoff { ..handoff, is_passed_on: true, sources })
     }
@@ -435,6 +443,8 @@ inline fn Batch.add_summary(
     not_saves,
     shown,
     kept,
+    worked_on: trace.worked_on,
+    shares_frame: not trace.shared_frames.is_empty(),
     has_left_notes: passed.left != 0,
     exit,
     notes: span(first_note, @notes.size),

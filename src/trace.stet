@@ -50,6 +50,15 @@ pub data Handoff {
   sources: Mask,
 }
 
+// Whether the values themselves are in one of these places of the callee's.
+pub inline fn Handoff.is_taken_from(self, inputs: Mask) -> Bool {
+  not @is_by_address and (inputs >> Int(@input)) & 1 != 0
+}
+
+// At the call with this number, these places of the callee's may point to the stack. sp's bit says
+// that the callee makes such a pointer for itself, which may reach the caller's words.
+pub data SharedFrame { call: u32, pointers: Mask }
+
 // An operation, or the routine that it calls, copies what may be any of these values.
 pub data Move { op: u32, to: Place, from: Place, sources: Mask }
 
@@ -63,6 +72,8 @@ pub data Site {
   slot: i32? = none,          // what a load or a store reached
   may_be_save: Bool = false,  // for a store that reached no known slot
 
+  stored_blindly: u16 = 0,  // the registers whose values such a store may save, while sp is unknown
+
   // The Frame's cells that it may read through a pointer, and whether it may read other slots so.
   cells_read: u32 = 0,
   has_far_reads: Bool = false,
@@ -70,6 +81,7 @@ pub data Site {
 
 pub data Trace {
   used: Clues = Clues(),
+  worked_on: Mask = 0,              // used, and not just stored through a pointer
   reachable: Clues = Clues(),       // on the stack, where a load through a pointer may read it
   stored_blindly: Clues = Clues(),  // through what may be a frame pointer, while sp is unknown
   stored_by_lost_pointer: Mask = 0,
@@ -79,6 +91,9 @@ pub data Trace {
   handoffs: List<Handoff> = [],
   moves: List<Move> = [],
   pointer_reads: List<PointerRead> = [],
+
+  shared_frames: List<SharedFrame> = [],
+  made_from_sp: Mask = 0,  // registers, by a move or by adding a constant
 
   // Both are by operation.
   sites: List<Site> = [],
@@ -109,6 +124,8 @@ pub inline fn Trace.reset(edit self, op_count: Int) {
   @handoffs.clear()
   @moves.clear()
   @pointer_reads.clear()
+  @shared_frames.clear()
+  (@worked_on, @made_from_sp) = (0, 0)
   @sites.clear()
   @sites.grow_by(op_count, Site {})
   if @far_reads.size > 0 { @far_reads = Map() }

@@ -23,7 +23,7 @@ import ./rules {
 }
 import ./schedule { call_bit }
 import ./state { Exposure, Slot, State, listed, never_set, not_exposed, whole_stack }
-import ./trace { Gap, Handoff, Move, PointerRead, Trace }
+import ./trace { Gap, Handoff, Move, PointerRead, SharedFrame, Trace }
 import ./value { Value, computed, computed_bit, doubt_bit, stack_address }
 import ./worklist { Worklist }
 
@@ -331,7 +331,9 @@ inline fn Walker.try_plain_op(edit self, op: Op) -> Bool {
   value = Value((b & rule.keeps_b) | rule.adds)
   @frame.state.registers[op.a()] = value
   if traced == 1 {
-    @trace.used.add(used, @at)
+    @note_use(used)
+    is_from_sp = op.b() == sp and op.kind is :move | :add_constant
+    @trace.made_from_sp |= u64(is_from_sp) << Int(op.a())
     @trace.copied.add(b & rule.copies_b & Place.register(op.b()).bit(), @at)
     @note_move(b & rule.copies_b, :register(op.b()), :register(op.a()))
     if @frame.lost.registers != 0 {
@@ -362,7 +364,7 @@ simd fn Walker.run_rare_op(edit self, op: Op) {
     }
     :compare => {
       sources = @frame.state.registers[op.b()].sources() | @frame.state.registers[op.c()].sources()
-      if traced == 1 { @trace.used.add(sources, @at) }
+      @note_use(sources)
       @effect.inputs |= sources
     }
     :index => if @frame.state.registers[op.b()].offset_plus(op.n) is some(start) and start >= 0 {
@@ -389,8 +391,14 @@ inline fn Walker.add_gap(edit self, gap: Gap) {
 
 inline fn Walker.use(edit self, register: Register) {
   value = @frame.state.registers[register]
-  if traced == 1 { @trace.used.add(value.sources(), @at) }
+  @note_use(value.sources())
   @leak(value)
+}
+
+inline fn Walker.note_use(edit self, sources: Mask) {
+  if traced == 0 { return }
+  @trace.used.add(sources, @at)
+  @trace.worked_on |= sources
 }
 
 // The value goes where it can't be followed.

@@ -14,6 +14,7 @@ inline fn Walker.call(edit self, number: u32, callees: CalleeEffects) -> Bool {
   @effect.is_partial |= outline.is_partial
   if traced == 1 and outline.is_partial { @add_gap(:partial_callee) }
   addresses = find_addresses(@frame.state.registers)
+  if traced == 1 { @note_shared_frame(number, outline) }
   @pass_inputs(number, outline, addresses)
   if not outline.exposes_only_pushed() { @inherit_exposure(outline.exposed) }
   if outline.has_loaded { @load_through_pointer(@exposure_to_loads(outline)) }
@@ -35,6 +36,25 @@ inline fn Walker.call(edit self, number: u32, callees: CalleeEffects) -> Bool {
   @check_stack()
   prove @frame.only_adds_doubt_to(taken)
   true
+}
+
+// Notes the pointers to the frame that a callee may have, besides the addresses that it's passed.
+inline fn Walker.note_shared_frame(edit self, call: u32, callee: Outline) {
+  top = @frame.state.top()
+  var pointers = if top is none { @trace.made_from_sp & callee.inputs } else { 0 }
+
+  // One that begins past the named slots can only be to a frame that's deeper than those.
+  is_near = callee.exposed < whole_stack or (top else 0) < -named_slots
+  if callee.exposed_to_loads >= 0 or (callee.exposed != not_exposed and is_near) {
+    pointers |= sp_bit
+  }
+
+  @share_frame(call, pointers)
+}
+
+inline fn Walker.share_frame(edit self, call: u32, pointers: Mask) {
+  if traced == 0 or pointers == 0 { return }
+  @trace.shared_frames.push(SharedFrame { call, pointers })
 }
 
 // The registers that a callee may leave with a lost frame pointer, whether or not it loses that
@@ -135,8 +155,8 @@ inline fn Walker.pass_inputs(edit self, call: u32, callee: Outline, addresses: M
     @effect.inputs |= lanes.sources(@frame.state.registers, singly)
     singly &= addresses
   } else {
-    // What's already used here is an argument whatever the callee does with it.
-    unused = (place_bits & ~@trace.used.places) | sp_bit
+    // What's already worked on here is an argument whatever the callee does with it.
+    unused = (place_bits & ~@trace.worked_on) | sp_bit
     singly &= lanes.find(@frame.state.registers, (origins, _) => origins & unused != 0)
   }
 
@@ -158,7 +178,8 @@ inline fn Walker.pass_input(edit self, call: u32, callee: Outline, input: Int, v
     @effect.inputs |= sources
   }
 
-  if traced == 1 and sources & ~@trace.used.places != 0 {
+  @share_frame(call, u64(value.is_address()) << input)
+  if traced == 1 and sources & ~@trace.worked_on != 0 {
     @trace.handoffs.push(Handoff {
       at: @at,
       call,

@@ -155,7 +155,7 @@ inline fn Walker.store(edit self, from: Register, base: Register, offset: i16) {
     // A store through an unknown sp or frame pointer may well be a save, so it isn't a use.
     may_be_save = @frame.may_point_to_stack(base)
     if traced == 1 { @trace.sites[@op_index].may_be_save = may_be_save }
-    if may_be_save { @store_blindly(from, base) } else { @use(from) }
+    if may_be_save { @store_blindly(from, base) } else { @store_outside(from) }
     @store_through_pointer()
     prove @frame.only_adds_doubt_to(old @frame)
     spec registers = old @frame.state.registers
@@ -187,6 +187,13 @@ inline fn Walker.store(edit self, from: Register, base: Register, offset: i16) {
   prove @has_noted(old self, 0, 0)
 }
 
+// This is a use, unless a caller turns out to have pointed the base at its own frame.
+inline fn Walker.store_outside(edit self, from: Register) {
+  value = @frame.state.registers[from]
+  if traced == 1 { @trace.used.add(value.sources(), @at) }
+  @leak(value)
+}
+
 // The value goes to a stack word that can't be followed or, unless the base is sp, anywhere else.
 inline fn Walker.store_blindly(edit self, from: Register, base: Register) {
   value = @frame.state.registers[from]
@@ -203,7 +210,10 @@ inline fn Walker.store_blindly(edit self, from: Register, base: Register) {
   }
 
   @effect.mislaid |= u16(value.sources() & register_bits)
-  if traced == 1 and base != sp { @trace.stored_blindly.add(value.sources(), @at) }
+  if traced == 1 and base != sp {
+    @trace.stored_blindly.add(value.sources(), @at)
+    @trace.sites[@op_index].stored_blindly |= u16(value.sources() & register_bits)
+  }
 }
 
 simd fn Walker.store_anyhow(edit self, value: Value, slot: i32, base: Register) {

@@ -98,6 +98,10 @@ fn Search.step_back(edit self, id: Int, index: Int, edit live: PlaceSet) {
       live.add(:register(base))
     }
     :call(callee) => @call_back(callee, step.at, top, edit live)
+    :spliced_call(callee) => {
+      @call_back(callee, step.at, top, edit live)
+      live = PlaceSet()
+    }
     :call_unknown | :invalid => {}
     :meet => return
     :leave | :jump_to_unknown => live.add_all(@demands[id].places)

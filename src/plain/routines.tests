@@ -17,6 +17,7 @@ pub type Action =
   | load(to: Register, base: Register, offset: i16)
   | store(from: Register, base: Register, offset: i16)
   | call(RoutineId)
+  | spliced_call(RoutineId)  // The path ends, since a copy of the callee's steps does its work.
   | call_unknown
   | jump_to_unknown
   | leave
@@ -58,7 +59,7 @@ pub fn find_routines(image: [u32], listed: [Address], ranges: [TargetRange]) -> 
 pub fn call_graph(routines: [Routine]) -> Graph {
   Graph.of(routines, (edit edges, routine) => {
     for step in routine.steps {
-      if step.action is :call(callee) { edges.add(callee) }
+      if step.action is :call(callee) | :spliced_call(callee) { edges.add(callee) }
     }
   })
 }

@@ -22,6 +22,7 @@ fn Walk.overwrites(self, step: Int, place: Place) -> Bool {
       if theirs is :slot(offset) and exit.slots.all(slot => slot.offset != offset) { return false }
       exit.get(theirs).sources() & theirs.bit() == 0
     }
+    :spliced_call(_) => true
     else => false
   }
 }
@@ -159,6 +160,7 @@ fn Walk.step_on(
 
       if @effects[callee].exit is none { return Copies {} }
     }
+    :spliced_call(_) => return Copies {}
     :leave => {
       for place in after.places { found.at_exit.get_or_insert(place, 0) |= home.bit() }
       if after.is_read { found.read_by_exit |= home.bit() }

@@ -1,11 +1,13 @@
 // Puts together what's been found about each routine.
+import graph { Graph }
 import ./arguments { Needs, Reason, arguments_of, naming_lowest_targets }
-import ./effects
+import ./effects { Settled }
+import ./frame_helpers { reason_for, with_helpers }
 import ./places { Mask, Place, each_place, register_bits, slot_bits }
 import /src/processor { Address, sp }
 import ./results { Demand }
-import ./routines { call_graph, find_routines }
-import ./saves
+import ./routines { Routine, call_graph, find_routines }
+import ./saves { PassedOn }
 import ./state { State }
 import /src/targets { TargetRange }
 import ./trace { Gap, Trace }
@@ -44,13 +46,28 @@ pub data Signature {
   lowest_given: Address?,
 }
 
+type Findings { calls: Graph, settled: Settled, passed: List<PassedOn>, needs: List<Needs> }
+
+fn find_needs(routines: [Routine]) -> Findings {
+  calls = call_graph(routines)
+  settled = effects.settle(routines, calls)
+  passed = saves.settle(routines, settled, calls)
+  Findings {
+    needs: arguments.settle(routines, settled.traces, passed, calls),
+    calls,
+    settled,
+    passed,
+  }
+}
+
 // Returns the signatures of the listed routines and all that they call, in order of address.
 pub fn find_signatures(image: [u32], listed: [Address], ranges: [TargetRange]) -> List<Signature> {
-  found = find_routines(image, listed, ranges)
-  calls = call_graph(found)
-  settled = effects.settle(found, calls)
-  passed = saves.settle(found, settled, calls)
-  needs = arguments.settle(found, settled.traces, passed, calls)
+  unspliced = find_routines(image, listed, ranges)
+  var findings = find_needs(unspliced)
+  helped = with_helpers(unspliced, findings.settled, findings.needs)
+  found = helped.map(one => one.0)
+  if helped.any(one => not one.1.is_empty()) { findings = find_needs(found) }
+  Findings { calls, settled, passed, needs } = findings
   demands = results.settle(found, settled, needs, calls, counts_doubts: true)
   certain_demands = results.settle(found, settled, needs, calls, counts_doubts: false)
   callers = calls.reversed()
@@ -64,7 +81,7 @@ pub fn find_signatures(image: [u32], listed: [Address], ranges: [TargetRange]) -
   List.filled_by(found.size, id => {
     trace = settled.traces[id]
     taken = arguments_of(needs[id], trace, passed[id], certain_demands[id])
-    undecided = arguments.undecided_arguments(
+    var undecided = arguments.undecided_arguments(
       needs[id],
       needs,
       found,
@@ -73,16 +90,24 @@ pub fn find_signatures(image: [u32], listed: [Address], ranges: [TargetRange]) -
       demands[id],
       taken.map(((place, _)) => place),
     )
+    exit = trace.effect.exit.map(state => exit_of(state, trace, needs[id], demands[id]))
+    for save in helped[id].1 {
+      each_place(save.2, place => {
+        is_preserved = exit is some(known)
+          and known.fates.any(((other, fate)) => other == place and fate.is_preserved())
+        if not is_preserved and (taken + undecided).all(((other, _)) => other != place) {
+          undecided.push((place, reason_for(save)))
+        }
+      })
+    }
+
+    undecided.sort_by(((place, _)) => place.bit())
     Signature {
       address: found[id].address,
       has_caller: callers.successors(id).any(caller => caller != id),
       arguments: naming_lowest_targets(taken, id, found, trace, needs),
       undecided_arguments: naming_lowest_targets(undecided, id, found, trace, needs),
-      exit: if trace.effect.exit is some(state) {
-        exit_of(state, trace, needs[id], demands[id])
-      } else {
-        none
-      },
+      exit,
       gaps: trace.gaps,
       first_invalid: trace.first_invalid,
       lowest_given: given[id].min(),

@@ -116,11 +116,23 @@ pub data Move {
 }
 
 // Where sp points before a step, and the slot that a load or a store reaches, if they're known.
-pub data Site { top: i32? = none, slot: i32? = none, may_be_save: Bool = false }
+pub data Site {
+  top: i32? = none,
+  slot: i32? = none,
+  may_be_save: Bool = false,
+  stored_blindly: Mask = 0,
+}
 
 pub data Trace {
   effect: Effect = Effect {},
   used: Clues = Clues(),
+  worked_on: Mask = 0,  // used, and not just stored through a pointer
+  made_from_sp: Mask = 0,
+
+  // Callees, with their places that may point to the stack, or with sp's bit if they reach it
+  // anyway.
+  shared_frames: List<(RoutineId, Mask)> = [],
+
   reachable: Clues = Clues(),       // on the stack, where a load through a pointer may read it
   stored_blindly: Clues = Clues(),  // through what may be a frame pointer, while sp is unknown
   stored_by_lost_pointer: Mask = 0,

@@ -1,5 +1,5 @@
 // Follows the values in one routine along all its paths, given the effects of those that it calls.
-import ./places { Mask, Place, PlaceSet, each_place, named_slots, register_bits, slot_bits }
+import ./places { Mask, Place, PlaceSet, each_place, named_slots, register_bits, slot_bits, sp_bit }
 import /src/processor { Register, sp }
 import ./routines { Action, Routine, RoutineId }
 import ./state { State, entry_state, whole_stack }
@@ -76,6 +76,7 @@ fn Walker.run_block(edit self, routine: Routine, block: Int, effects: [Effect]) 
       :load(to, base, offset) => @load(to, base, offset)
       :store(from, base, offset) => @store(from, base, offset)
       :call(callee) => if not @call(callee, effects[callee]) { return false }
+      :spliced_call(_) => return false
       :call_unknown => {
         @trace.add_gap(:unknown_call, @at)
         @run_unknown_code()
@@ -161,6 +162,7 @@ fn Walker.check_stack(edit self) {
 fn Walker.use(edit self, register: Register) {
   value = @state.registers[register]
   @trace.used.add(value.sources(), @at)
+  @trace.worked_on |= value.sources()
   @leak(value)
 }
 
@@ -174,6 +176,7 @@ fn Walker.index(edit self, register: Register, offset: Int) {
 fn Walker.compare(edit self, register: Register) {
   sources = @state.registers[register].sources()
   @trace.used.add(sources, @at)
+  @trace.worked_on |= sources
   @trace.effect.compared |= sources
 }
 
@@ -229,6 +232,10 @@ fn Walker.inherit_doubt(edit self, value: Value, cause: Value) -> Value {
 fn Walker.add_constant(edit self, to: Register, from: Register, amount: Int) {
   if to == from and amount == 0 { return }
 
+  if from == sp and to != sp and @state.top() is none {
+    @trace.made_from_sp |= Place.register(to).bit()
+  }
+
   if @state.registers[from].plus(amount) is some(address) {
     @write(:register(to), address)
   } else if amount == 0 and to != sp {
@@ -276,10 +283,13 @@ fn Walker.store(edit self, from: Register, base: Register, offset: Int) {
     stored = @state.registers[from]
     @trace.sites[@step].may_be_save = may_be_save(@state, base)
     if not may_be_save(@state, base) {
-      @use(from)
+      @trace.used.add(stored.sources(), @at)
     } else if @state.top() is none {
       @trace.effect.mislaid |= stored.sources() & register_bits
-      if base != sp { @trace.stored_blindly.add(stored.sources(), @at) }
+      if base != sp {
+        @trace.stored_blindly.add(stored.sources(), @at)
+        @trace.sites[@step].stored_blindly |= stored.sources()
+      }
     } else {
       @trace.stored_by_lost_pointer |= stored.sources()
     }
@@ -382,6 +392,11 @@ fn Walker.call(edit self, id: RoutineId, callee: Effect) -> Bool {
     value = @read(input.in_caller(top) else return)
     if callee.leaked & input.bit() != 0 { @leak(value) }
     @trace.effect.compared |= value.sources()
+    if value.stack_offset() is not none
+        or (top is none and @trace.made_from_sp & input.bit() != 0) {
+      @trace.shared_frames.push((id, input.bit()))
+    }
+
     handoff = Handoff {
       at: @at,
       step: @step,
@@ -397,6 +412,12 @@ fn Walker.call(edit self, id: RoutineId, callee: Effect) -> Bool {
       @trace.handoffs.push(Handoff { ..handoff, sources, is_by_address: true })
     }
   })
+
+  reaches_in = callee.exit is some(exit)
+    and exit.exposed is some(exposed)
+    and (exposed < whole_stack or (top else 0) < -named_slots)
+    and (exposed >= 0 or (exit.top() else 0) < 0)
+  if reaches_in or callee.exposed_to_loads >= 0 { @trace.shared_frames.push((id, sp_bit)) }
 
   if callee.exit is some(exit) and top is some(offset) { @inherit_exposure(exit, offset) }
   if callee.exposed_to_loads >= 0 and top is some(offset) {
