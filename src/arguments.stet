@@ -92,17 +92,16 @@ spec fn Search.has_only_passed(
   every bit in 0..64 {
     if has_bit(new, bit) and has_bit(summaries.of(id).walked.restored, bit) {
       any handoff in summaries.handoffs_of(id) {
-        has_bit(handoff.sources, bit)
-          and (handoff.is_passed_on or @certainly_needs(schedule.callees_of(rank), handoff))
+        has_bit(handoff.sources, bit) and @makes_argument(schedule.callees_of(rank), handoff)
       }
     }
   }
 }
 
-spec fn Search.certainly_needs(self, callees: [u32], handoff: Handoff) -> Bool {
+spec fn Search.makes_argument(self, callees: [u32], handoff: Handoff) -> Bool {
   not handoff.is_by_address
     and callees.get(handoff.call) is some(callee)
-    and has_bit(@table.at(callee, certainly_needed).mask, handoff.input)
+    and (handoff.is_passed_on or has_bit(@table.at(callee, certainly_needed).mask, handoff.input))
 }
 
 // Returns whether the routine's needs grew.
@@ -137,6 +136,7 @@ inline fn Search.visit(edit self, rank: Int, schedule: Schedule, summaries: Summ
     is_certain = @table.get(callee, certainly_needed).mask & input != 0
     is_real = is_certain or handoff.is_passed_on
     places = if is_real { handoff.sources } else { handoff.sources & own.not_saves }
+    prove is_real == @makes_argument(callees, handoff)
     if places & ~needs != 0 {
       @passings.add(rank, Passing { places: places & ~needs, at: handoff.at, call: handoff.call })
     }

@@ -162,6 +162,19 @@ spec fn Analysis.excuses(self, id: Int, places: Mask, uses: Places) -> Bool {
   }
 }
 
+spec fn Analysis.excuses_doubts(self, id: Int, places: Mask, uses: Places) -> Bool {
+  unexplained = places & @summaries.of(id).walked.only_saved() & ~@arguments.doubtful.at(id, 0).mask
+  every bit in 0..64 {
+    if has_bit(unexplained, bit) {
+      has_used_copy(@summaries.notes_of(id), uses, bit) or @is_saved_by_helper(id, bit)
+    }
+  }
+}
+
+spec fn Analysis.is_saved_by_helper(self, id: Int, bit: Int) -> Bool {
+  @helper_saves.get(id) is some(saves) and any save in saves { has_bit(save.registers, bit) }
+}
+
 spec fn has_used_copy(notes: [Note], uses: Places, bit: Int) -> Bool {
   any note in notes {
     note is :copied(sources, to, _)
@@ -177,14 +190,10 @@ pub simd fn Analysis.describe(self, id: Int, edit found: Signature) {
 
   // A place that's saved and restored, and that the routine doesn't use, isn't an argument unless a
   // callee needs it, or a caller certainly uses a copy of it. It's one that the routine "may take"
-  // only if a caller may use a copy, or the pass over arguments finds that a callee may need it.
+  // only if a caller may use a copy, the pass over arguments finds that a callee may need it, or a
+  // helper saves it.
   claim @excuses(id, found.arguments.places.mask, found.certain_uses)
-  claim every bit in 0..64 {
-    if has_bit(found.undecided_arguments.places.mask & @summaries.of(id).walked.only_saved(), bit) {
-      has_used_copy(@summaries.notes_of(id), found.uses.places, bit)
-        or has_bit(@arguments.doubtful.at(id, 0).mask, bit)
-    }
-  }
+  claim @excuses_doubts(id, found.undecided_arguments.places.mask, found.uses.places)
 
   @summaries.prefetch_notes(min(id + 1, @addresses.size - 1))
   (own, entry, needed) = (@summaries.of(id), @addresses[id], @arguments.needs.get(id).mask)
@@ -202,6 +211,8 @@ pub simd fn Analysis.describe(self, id: Int, edit found: Signature) {
   })
 
   for note in @summaries.notes_of(id) {
+    invariant found.undecided_arguments.places.mask & own.walked.only_saved() == 0
+
     match note {
       :used(mask, at) => found.arguments.add(Places { mask }, :used(address_at(at, entry)))
       :reachable(mask, at) =>
@@ -233,11 +244,19 @@ pub simd fn Analysis.describe(self, id: Int, edit found: Signature) {
   }
 
   @add_doubtful_handoffs(id, edit found)
+  prove found.undecided_arguments.places.mask
+      & own.walked.only_saved()
+      & ~@arguments.doubtful.at(id, 0).mask
+    == 0
   if found.gaps.is_empty() and found.certain_uses != found.uses.places {
     @add_doubtful_copies(id, edit found)
   }
 
-  if not @helper_saves.is_empty() { @add_unproved_saves(id, edit found) }
+  prove @excuses_doubts(id, found.undecided_arguments.places.mask, found.uses.places)
+  if not @helper_saves.is_empty() {
+    @add_unproved_saves(id, found.fates, found.arguments.places, edit found.undecided_arguments)
+  }
+
   found.arguments.sort()
   found.undecided_arguments.sort()
   found.fates.sort()
@@ -278,6 +297,11 @@ inline fn Analysis.add_doubtful_handoffs(self, id: Int, edit found: Signature) {
   if saves == 0 { return }
 
   for handoff in @summaries.handoffs_of(id) {
+    invariant found.undecided_arguments.places.mask
+        & ~(old found).undecided_arguments.places.mask
+        & ~saves
+      == 0
+
     (callee, at) = (@calls.successors(id)[handoff.call], address_at(handoff.at, found.address))
     input = u64(1) << Int(handoff.input)
     if @arguments.needs.get(callee).mask & input == 0 { continue }
@@ -296,6 +320,13 @@ inline fn Analysis.add_doubtful_handoffs(self, id: Int, edit found: Signature) {
 // Adds the places that are arguments only if a caller really reads a copy, as one may.
 inline fn Analysis.add_doubtful_copies(self, id: Int, edit found: Signature) {
   for note in @summaries.notes_of(id) {
+    invariant found.uses == (old found).uses and every bit in 0..64 {
+      if has_bit(found.undecided_arguments.places.mask, bit) {
+        has_bit((old found).undecided_arguments.places.mask, bit)
+          or has_used_copy(@summaries.notes_of(id), found.uses.places, bit)
+      }
+    }
+
     :copied(sources, to, at) = note else continue
     if found.uses.places.intersection(Places.at_position(to)).is_empty() { continue }
     found.add_doubt(sources, :copied(to, address_at(at, found.address)))
@@ -303,18 +334,28 @@ inline fn Analysis.add_doubtful_copies(self, id: Int, edit found: Signature) {
 }
 
 // Adds the registers that helpers seem to save or restore, but that aren't shown to be preserved.
-fn Analysis.add_unproved_saves(self, id: Int, edit found: Signature) {
+fn Analysis.add_unproved_saves(
+  self,
+  id: Int,
+  fates: Rows<Fate>,
+  taken: Places,
+  edit undecided: Rows<Reason>,
+) {
+  claim every bit in 0..64 {
+    if has_bit(undecided.places.mask, bit) {
+      has_bit((old undecided).places.mask, bit) or @is_saved_by_helper(id, bit)
+    }
+  }
+
   saves = @helper_saves.get(id) else return
-  var preserved: Mask = 0
-  for row in found.fates.list {
-    if row.evidence.is_preserved() { preserved |= row.places.mask }
+  var settled = taken.mask
+  for row in fates.list {
+    if row.evidence.is_preserved() { settled |= row.places.mask }
   }
 
   for HelperSave { at, is_store, registers } in saves {
-    found.add_doubt(
-      registers & ~preserved,
-      if is_store { :stored_blindly(at) } else { :reachable(at) },
-    )
+    reason: Reason = if is_store { :stored_blindly(at) } else { :reachable(at) }
+    undecided.add(Places { mask: registers & ~settled }, reason)
   }
 }
 

@@ -403,7 +403,7 @@ inline fn Batch.add_summary(
   add_uses(edit @notes, effect, trace, passed)
   add_reads(edit @notes, trace.reachable, not_saves, undecided)
   add_reads(edit @notes, passed.read, passed.read.places, passed_undecided)
-  add_blind_stores(edit @notes, effect, trace, passed)
+  prove has_added(@notes, old @notes, walked(effect, trace, passed))
 
   // A register isn't stored without a purpose, so one that isn't a save is certainly an argument.
   // But it may be a caller's save if it's left in some other place.
@@ -497,6 +497,12 @@ inline fn add_uses(edit notes: List<Note>, effect: Effect, trace: Trace, passed:
 
     notes.push(:used(places, at))
   }
+
+  for (places, at) in trace.stored_blindly.firsts {
+    invariant has_added(notes, old notes, walked(effect, trace, passed))
+
+    notes.push(:stored_blindly(places & ~effect.restored, at))
+  }
 }
 
 // Adds the reads of those places that are `among` these.
@@ -516,16 +522,6 @@ inline fn add_reads(edit notes: List<Note>, reads: Clues, among: Mask, undecided
   }
 }
 
-inline fn add_blind_stores(edit notes: List<Note>, effect: Effect, trace: Trace, passed: PassedOn) {
-  claim has_added(notes, old notes, walked(effect, trace, passed))
-
-  for (places, at) in trace.stored_blindly.firsts {
-    invariant has_added(notes, old notes, walked(effect, trace, passed))
-
-    notes.push(:stored_blindly(places & ~effect.restored, at))
-  }
-}
-
 // Returns the places that may be left with their own values.
 inline fn add_all_copies(
   edit notes: List<Note>,
@@ -537,11 +533,15 @@ inline fn add_all_copies(
 
   var kept: Mask = 0
   for number in 0..sp {
+    invariant has_added(notes, old notes, walked(effect, trace, passed))
+
     (value, set_at) = (effect.exit.registers[number], trace.exit_set_at[number])
     kept |= add_copies(edit notes, :register(u8(number)), value, set_at, passed)
   }
 
   for slot in effect.exit.slots {
+    invariant has_added(notes, old notes, walked(effect, trace, passed))
+
     kept |= add_copies(edit notes, :slot(slot.offset), slot.value, slot.set_at, passed)
   }
 
@@ -556,6 +556,10 @@ inline fn add_copies(
   set_at: Position,
   passed: PassedOn,
 ) -> Mask {
+  claim every walked: Walked {
+    passed.left & walked.only_saved() != 0 or has_added(notes, old notes, walked)
+  }
+
   others = value.sources() & ~place.bit()
   if others != 0 {
     to = u8(Places.of(place).first_position())
