@@ -9,7 +9,7 @@ import ./plain/report as plain
 import ./processor { Opcode, decode }
 import ./random_programs {
   Style, busy_callers, nonsense_with_constants, padding, routines_with_constants, random_routines,
-  random_targets, random_word, routines_with_targets,
+  random_targets, random_word, routines_that_share_frames, routines_with_targets,
 }
 import ./targets { TargetRange }
 import ./whole { report_of, report_text }
@@ -31,6 +31,11 @@ test "the example" { compare_source(example_source.utf8_lossy()) }
 
 test "random programs" (seed: u64) {
   compare_source(random_routines(seed, each(Style.all)).join(""))
+}
+
+test "random programs that share their frames" (seed: u64) {
+  var rng = random.new(seed)
+  for _ in 0..8 { compare_source(routines_that_share_frames(edit rng)) }
 }
 
 test "registers that a routine may take are in order, though they're found out of order" {

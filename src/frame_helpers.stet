@@ -62,19 +62,26 @@ fn Findings.perhaps_saved(self, id: Int) -> Mask {
   @effects.table.outlines[@effects.number_of(id)].leaked & register_bits & ~@worked_on[id]
 }
 
-// Those of them that are arguments, or that it isn't seen to restore before it returns.
+// Those of them that are arguments, or that seem destroyed though a callee may restore them.
 fn Findings.suspects(self, id: Int) -> Mask {
-  unrestored = if @may_show_restores(id) { ~@summaries.of(id).restored } else { 0 }
-  @perhaps_saved(id) & (@arguments.needs.get(id).mask | unrestored)
+  (saved, needed) = (@perhaps_saved(id), @arguments.needs.get(id).mask)
+  unrestored = saved & ~needed & ~@summaries.of(id).restored
+  (saved & needed) | if unrestored == 0 { 0 } else { unrestored & @loaded_by_callees(id) }
 }
 
-// None can be seen once sp is lost, but a callee that sets sp from a register may not really lose
-// it.
-fn Findings.may_show_restores(self, id: Int) -> Bool {
-  exit = @summaries.of(id).exit else return false
-  exit.stack_change != :unknown or @routines.calls.successors(id).any(callee => {
-    @routines.code(callee).ops.any(op => op.kind == :move_stack and op.b() != sp)
-  })
+// The registers that a routine's callees load through pointers, if it returns with sp known. A
+// callee that sets sp from a register may pop any of them.
+fn Findings.loaded_by_callees(self, id: Int) -> Mask {
+  exit = @summaries.of(id).exit else return 0
+  var loaded: Mask = 0
+  for callee in @routines.calls.successors(id) {
+    for op in @routines.code(callee).ops {
+      if op.kind == :move_stack and op.b() != sp { return register_bits }
+      if op.kind == :load and op.b() != sp { loaded |= u64(1) << Int(op.a()) }
+    }
+  }
+
+  if exit.stack_change == :unknown { 0 } else { loaded }
 }
 
 // They're in order of id.
@@ -101,11 +108,20 @@ type Trial {
 
 fn Trial.try_routine(edit self, id: Int) -> Helped? {
   var helpers = Set<u32>(), spliced = @walk(id, helpers)
-  while @add_helpers(spliced, edit helpers) { spliced = @walk(id, helpers) }
-  if helpers.size == 0 { return none }
+  if not @add_helpers(spliced, edit helpers) { return none }
+  spliced = @walk(id, helpers)
+
+  // Many routines have suspects that aren't arguments, so for those it's not worth going further
+  // unless their own callees show something.
+  suspects = @findings.suspects(id)
+  has_argument = suspects & @findings.arguments.needs.get(id).mask != 0
+  if not has_argument and @find_saves(id, spliced).0.is_empty() { return none }
+  while not spliced.is_full() and @add_helpers(spliced, edit helpers) {
+    spliced = @walk(id, helpers)
+  }
 
   (saves, unused) = @find_saves(id, spliced)
-  if saves.all(save => save.registers & @findings.suspects(id) == 0) { return none }
+  if saves.all(save => save.registers & suspects == 0) { return none }
 
   // Any helper that makes no difference goes back to being called.
   for helper in helpers.keys().sorted() {

@@ -558,3 +558,42 @@ const restoring_ways: List<Text> = [
   "done: ld r4, [r11-1]; USE",
   "blt r5, r6, done; out r5, 1; done: call restore; USE",
 ]
+
+// Routines that copy a few registers around, through sp and through each other's frame pointers.
+pub fn routines_that_share_frames(edit rng: random.Rng) -> Text {
+  var source = "", count = rng.between(2, 5)
+  for routine in 0..count {
+    frame = rng.below(3)
+    source.add("f{routine}: addi sp, sp, {-frame};")
+    if rng.below(routine + 1) == 0 { source.add("mov r11, sp;") }
+    for step in 0..rng.between(1, 7) {
+      (a, b, slot, label) =
+        ("r{rng.below(3)}", "r{rng.below(3)}", rng.below(2), ".l{routine}_{step}")
+      callee = if rng.below(8) == 0 { rng.below(count) } else { rng.between(routine + 1, count) }
+      statement = match rng.below(16) {
+        0 | 1 | 2 => "st {a}, [r11+{slot}]"
+        3 | 4 | 5 => "ld {a}, [r11+{slot}]"
+        6 => "{["ld", "st"][rng.below(2)]} {a}, [sp+{slot}]"
+        7 => "mov {a}, {b}"
+        8 => "{["li", "li", "out"][rng.below(3)]} {a}, 1"
+        9 => "push {a}; {["", "li {a}, 1", "call f{callee}"][rng.below(3)]}; pop {a}"
+        10 => "push {a}; call f{callee}; addi sp, sp, 1"
+        11 => "add r5, {["sp", "r11"][rng.below(2)]}, r6; ld r5, [r5+{slot}]"
+        12 if rng.below(4) == 0 =>
+          ["callr r6", "and sp, sp, r6", "mov sp, r11", "halt"][rng.below(4)]
+        13 if rng.below(2) == 0 => "callr r6 -> f{callee} f{count}"
+        else => "call f{callee}"
+      }
+
+      source.add(match rng.below(8) {
+        0 => "blt r6, r7, {label}; {statement}; {label}:;"
+        1 => "{label}: {statement}; blt r6, r7, {label};"
+        else => "{statement};"
+      })
+    }
+
+    source.add("addi sp, sp, {frame}; {if rng.below(5) > 0 { "ret" } else { "" }}\n")
+  }
+
+  source + "f{count}: ret"
+}

@@ -129,6 +129,11 @@ fn Saves.moves_by(self, op: Int) -> [Move] {
   ]
 }
 
+fn Saves.never_returns(self, index: Int) -> Bool {
+  op = @routine.ops[index]
+  op.kind == :call and not @callees.outlines[op.number()].returns
+}
+
 // Whether nothing that's in the place before an operation is there after it.
 fn Saves.overwrites(self, index: Int, place: Place) -> Bool {
   (op, site) = (@routine.ops[index], @trace.sites[index])
@@ -137,7 +142,6 @@ fn Saves.overwrites(self, index: Int, place: Place) -> Bool {
     :store | :push => site.slot is some(offset) and place == :slot(offset)
     :call => {
       callee = @callees.outlines[op.number()]
-      if not callee.returns { return true }
       :slot(offset) = place else return place.bit() & u64(callee.kept) == 0
       top = site.top else return true
       callee.has_slots and @callees.details[op.number()].exit.slots.any(slot => {
@@ -158,6 +162,7 @@ fn Saves.go_back_from_restores(edit self) {
     var awaited = copy awaited_after[number]
     for index in reverse @routine.blocks[number].first..@routine.blocks[number].end {
       moves = copy @moves_by(index)
+      if @never_returns(index) { awaited = Holders {} }
       if moves.is_empty() and awaited.masks.is_empty() { continue }
 
       var earlier = Holders {}
@@ -237,7 +242,7 @@ fn Saves.follow_real_copies(self, left_by_calls: LeftByCalls) -> PassedOn {
         found.left |= copies.holders.among(_ => true) & (copies.unrestored | copies.read)
       }
 
-      if op.kind == :call and not @callees.outlines[op.number()].returns { copies = Copies {} }
+      if @never_returns(index) { copies = Copies {} }
       copies.holders.masks.retain((place, _) => not @overwrites(index, place))
       copies.holders.add_all(later)
       copies.unrestored |= made

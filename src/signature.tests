@@ -9,9 +9,9 @@ import ./processor { Opcode }
 import ./random_programs {
   Style, nonsense_with_constants, routines_with_constants, random_routines, random_word,
   routines_near_edges, routines_that_go_below_sp, routines_that_pass_a_save,
-  routines_that_put_a_save_away, routines_that_share_a_save, routines_with_a_list,
-  routines_with_frame_helpers, routines_with_jumps, routines_with_small_frames,
-  routines_with_targets,
+  routines_that_put_a_save_away, routines_that_share_a_save, routines_that_share_frames,
+  routines_with_a_list, routines_with_frame_helpers, routines_with_jumps,
+  routines_with_small_frames, routines_with_targets,
 }
 import ./targets { TargetRange }
 import ./whole { find_signatures, list_of }
@@ -109,6 +109,11 @@ test "nor does one that keeps values and pointers below sp" (seed: u64) {
 test "nor does one whose helpers reach into its frame" (seed: u64) {
   var rng = random.new(seed)
   analyzed(routines_with_frame_helpers(edit rng, each("", "out r4, 1"))).expect_no_faults()
+}
+
+test "nor does one of routines that share their frames at random" (seed: u64) {
+  var rng = random.new(seed)
+  analyzed(routines_that_share_frames(edit rng)).expect_no_faults()
 }
 
 test "nor does one of nonsense" (seed: u64) {

@@ -181,3 +181,12 @@ test "a copy that's left after a spill is followed up through any number of call
   compare_source(source)
   expect report_of(source).count("(r1)\n") == 601
 }
+
+test "a save doesn't last through a target that never returns" {
+  compare_source("""
+    f: mov r11, sp; ld r2, [sp+1]; addi r5, sp, 1; add r5, r5, r6; callr r6 -> die live
+    st r2, [sp+1]; ret
+    die: ld r0, [r5+0]; halt
+    live: ret
+    """)
+}

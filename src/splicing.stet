@@ -14,6 +14,7 @@ pub type Spliced {
   ops: List<Op> = [],
   blocks: List<Block> = [],
   entry_block: u32 = 0,
+  nested_calls: Int = 0,
   pub readonly callees: List<u32> = [],      // by call, including the calls that are replaced
   pub readonly origins: List<Origin?> = [],  // by operation
 }
@@ -21,6 +22,8 @@ pub type Spliced {
 pub fn Spliced.code(self) -> Code {
   Code { ops: @ops, blocks: @blocks, entry_block: @entry_block }
 }
+
+pub fn Spliced.is_full(self) -> Bool { @nested_calls == max_nested_calls }
 
 // Code that jumps to an unknown address has no return at which its caller could go on.
 pub fn can_splice(helper: Code) -> Bool { helper.ops.all(op => op.kind != :jump_to_unknown) }
@@ -36,7 +39,6 @@ type Splicer {
   routines: read Routines,
   helpers: read Set<u32>,
   open: List<u32>,  // the routine, and then the helpers that are being copied
-  nested_calls: Int = 0,
   made: Spliced = Spliced {},
 }
 
@@ -86,13 +88,11 @@ fn Splicer.add_call(edit self, callee: u32, position: u32) {
   number = u32(@made.callees.size)
   @made.callees.push(callee)
   is_nested = @open.size > 1
-  if not @helpers.has(callee)
-      or @open.has(callee)
-      or (is_nested and @nested_calls == max_nested_calls) {
+  if not @helpers.has(callee) or @open.has(callee) or (is_nested and @made.is_full()) {
     return @add(Op.numbered(:call, number))
   }
 
-  @nested_calls += Int(is_nested)
+  @made.nested_calls += Int(is_nested)
   @add(Op { kind: :nothing })
   before = @end_block()
   @add(Op.numbered(:locate, position))

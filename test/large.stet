@@ -58,6 +58,36 @@ fn web_with_constants() -> Text {
   source
 }
 
+// Every routine has helpers save r4 and restore both that and its frame pointer. It spills r1
+// before it passes it in a record, and calls its neighbors in between.
+fn routines_with_frame_helpers(count: Int) -> Text {
+  var source = ""
+  for i in 0..count {
+    source.add("f{i}: push r11; mov r11, sp; addi sp, sp, -1; call save; in r4, 1\n")
+    source.add("push r1; in r1, 1; blt r1, r4, .sent{i}; call f{max(i - 1, 0)}\n")
+    source.add("in r1, 1; call f{min(i + 1, count - 1)}; .sent{i}: pop r1\n")
+    source.add("push r1; li r1, 7; push r1; call printf; addi sp, sp, 2; jmp leave\n")
+  }
+
+  source + """
+    save: st r4, [r11-1]; ret
+    leave: ld r4, [r11-1]; ld r11, [r11+0]; addi sp, sp, 2; ret
+    printf: in r0, 1; add r0, sp, r0; ld r0, [r0+1]; out r0, 1; ret
+    """
+}
+
+// Only the last routine of the chain spills r1, and then it leaves a copy in r0.
+fn chain_that_leaves_a_copy(count: Int) -> Text {
+  List.filled_by(count - 1, i => "f{i}: call f{i + 1}; ret\n").join("")
+    + "f{count - 1}: push r1; li r1, 1; pop r1; mov r0, r1; ret"
+}
+
+// One routine that spills r1 over and over, in a loop, before it leaves a copy in r0.
+fn one_routine_of_spills() -> Text {
+  spills = List.filled_by(250_000, i => "blt r2, r3, .l{i}; push r1; li r1, 1; pop r1; .l{i}:\n")
+  "f: {spills.join("")} blt r2, r3, .out; jmp f; .out: mov r0, r1; ret"
+}
+
 fn check(name: Str, source: Str, count: Int, lines: [Str]) {
   assembled = assemble(source)
   io.save("rom", assembled.image_bytes())
@@ -92,5 +122,9 @@ fn main() {
   check("a way in that isn't reached", web_with_constants() + "jmp .loaded2", routine_count, web)
   check("varied routines", varied_routines(1, 23_000), 23_000, ["  exits      at "])
   check("avoidable jumps", varied_routines_that_reach_their_returns(), 0, ["sp unknown"])
+  helped = ["(r1)\n", "preserves  r4            saved at", "preserves  r11           saved at"]
+  check("frame helpers", routines_with_frame_helpers(55_000), 55_000, helped)
+  check("a copy that's left", chain_that_leaves_a_copy(500_000), 500_000, ["(r1)\n"])
+  check("one routine of spills", one_routine_of_spills(), 1, ["f(r1, r2, r3)\n"])
   check("one long routine", one_long_routine(), 1, ["f(r0, r1, r2, r3, r6)\n", "preserves  r4  "])
 }

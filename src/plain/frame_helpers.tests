@@ -29,15 +29,19 @@ pub fn with_helpers(
     List.filled_by(routines.size, id => settled.effects[id].leaked & register_bits & ~worked_on[id])
   suspects = List.filled_by(routines.size, id => {
     effect = settled.traces[id].effect
-    has_callee_that_sets_sp = routines[id].steps.any(step => {
-      step.action is :call(callee) and routines[callee].steps.any(theirs => {
-        theirs.action is :add_constant(to, from, _) and to == sp and from != sp
-      })
-    })
+    var loaded: Mask = 0
+    for step in routines[id].steps {
+      (:call(callee), some(exit)) = (step.action, effect.exit) else continue
+      for theirs in routines[callee].steps {
+        loaded |= match theirs.action {
+          :add_constant(to, from, _) if to == sp and from != sp => register_bits
+          :load(to, base, _) if base != sp and exit.top() is not none => Place.register(to).bit()
+          else => 0
+        }
+      }
+    }
 
-    shows_restores =
-      effect.exit is some(exit) and (exit.top() is not none or has_callee_that_sets_sp)
-    perhaps_saved[id] & (needs[id].places() | if shows_restores { ~effect.restored } else { 0 })
+    perhaps_saved[id] & (needs[id].places() | (loaded & ~effect.restored))
   })
 
   var assumed = copy settled
@@ -49,7 +53,7 @@ pub fn with_helpers(
     }
   }
 
-  search = Search { routines, settled: assumed, worked_on, perhaps_saved, suspects }
+  search = Search { routines, settled: assumed, worked_on, perhaps_saved, suspects, needs }
   List.filled_by(routines.size, id => search.try_routine(id) else (copy routines[id], []))
 }
 
@@ -80,6 +84,7 @@ type Search {
   worked_on: [Mask],
   perhaps_saved: [Mask],
   suspects: [Mask],
+  needs: [Needs],
 }
 
 fn Search.try_routine(self, id: Int) -> (Routine, List<HelperSave>)? {
@@ -87,13 +92,19 @@ fn Search.try_routine(self, id: Int) -> (Routine, List<HelperSave>)? {
 
   var helpers = Set<RoutineId>(), count = -1
   while replace(edit count, helpers.size) != helpers.size {
-    trace = walk(@spliced(id, helpers).routine(), @settled.effects)
+    spliced = @spliced(id, helpers)
+    if spliced.nested_calls == 64 { break }
+    trace = walk(spliced.routine(), @settled.effects)
     for (callee, pointers) in trace.shared_frames {
       if pointers & (@worked_on[callee] | sp_bit) != 0
           and @routines[callee].steps.all(step => step.action != :jump_to_unknown) {
         helpers.add(callee)
       }
     }
+
+    is_worth_more =
+      @suspects[id] & @needs[id].places() != 0 or not @find_saves(id, helpers).0.is_empty()
+    if count == 0 and not is_worth_more { return none }
   }
 
   (saves, unused) = @find_saves(id, helpers)

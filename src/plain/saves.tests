@@ -40,6 +40,10 @@ pub fn Walk.awaited(self, home: Place) -> List<(Set<Place>, Set<Place>)> {
       var places = Set<Place>()
       for next in @routine.successors.successors(number) { places.add_all(on_entry[next]) }
       for step in reverse block.first..block.end {
+        if @routine.steps[step].action is :call(callee) and @effects[callee].exit is none {
+          places = Set()
+        }
+
         after = copy places
         places.retain(place => not @overwrites(step, place))
         for move in @trace.moves.get(step) else [] {
