@@ -1,7 +1,9 @@
 # Notes
 
 ## Open questions
-None.
+- **Should a helper's own heading leave out a register that it only saves through its caller's frame
+  pointer?** Here it's listed, as in `save(r4, r11)`, and rule 1 is taken to be about the routine whose
+  frame it is. By itself the helper is the same code as the ticket's `put(r4, r7)`, which has to keep r4.
 
 ## Rules that must always hold
 Where I give targets, what these say of the firmware holds only if my targets are complete.
@@ -90,9 +92,9 @@ Where I give targets, what these say of the firmware holds only if my targets ar
   put down to a save, or the routine restores the value afterward on every path, or has a "may take
   more" warning.
 - A value on the stack that a pointer may read is an argument, unless that copy is put down to a save
-  or the routine has a "may take more" warning. If it's left pushed, a caller that restores it doesn't take it either. Nor does it if the value is
-  left in its slot or another register, but it then gets a "may take" line, unless there's a "may take
-  more" warning.
+  or the routine has a "may take more" warning. If it's left pushed, a caller that restores it doesn't
+  take it either. Nor does it if the value is left in its slot or another register, but it then gets a
+  "may take" line, unless there's a "may take more" warning.
 - A restored value gets a "may take" line, citing the call, if its word's exact address is passed in a
   place that the callee takes, and the callee may load through a pointer. It isn't enough that the
   callee only copies that place. If it's a helper that passes the address, the line is left out where

@@ -30,7 +30,7 @@ Here is one of the signatures for [example/scanner.asm](example/scanner.asm):
 | Line | Meaning |
 |-|-|
 | takes | The value on entry is used, passed to a routine that uses it, or left in another place |
-| may take | It could be a save or an argument, as when its word's address is passed to a callee, or it's stored while sp is unknown |
+| may take | It could be a save or an argument, as when its word's address is passed to a callee, it's stored while sp is unknown, or a helper seems to save it but it isn't shown to be preserved |
 | returns | It may be changed, and some caller uses it afterward |
 | preserves | Every returning path gives back its original value |
 | unsure | It would be preserved, but a pointer into the frame or unknown code could overwrite it |
@@ -60,7 +60,8 @@ wraps around, so -1 is fffff. The instruction stays unknown code in these cases:
   between the two.
 - The constant is outside the image.
 - **It can also be reached without the `li`,** since the register may then hold anything. That's so if
-  you list it as a function, or if code that's reached jumps or branches to it or calls it.
+  you list it as a function, or if code that's reached jumps or branches to it or calls it, even in a
+  loop.
 
 ## Giving targets
 Any other `jr` or `callr` goes to unknown code, unless you say where it goes. A line of the list with
@@ -84,17 +85,24 @@ reached and has no targets, given or loaded. Append those to your list, and fill
     0x0001a ->  # callr r5 in scan_page
 
 ## Limits
-If a routine needs a value from you, its signature lists it or warns you, except in these cases.
+If a routine needs a value from you, its signature lists it or warns you, and a changed value is called
+a result exactly when some caller uses it. Both hold only within these limits.
 
+### A value that's needed may be missed
 - **A target that you leave out** isn't followed. The note is the only sign that there may be one.
 - **A save that's read through a pointer** gets a "may take" line only if its word's exact address is
   passed in a place that a callee takes, and that callee may load through a pointer. A frame pointer
-  that no callee takes causes no line, and the saves above the word that's passed get none.
+  that no callee takes causes no line, and the saves above the word that's passed get none. A value
+  that's pushed as an argument and popped into the same register counts as a save. So does any copy
+  that's made between a save and its restore.
+- **A copy that's left in another place** makes no argument if the register is saved and restored
+  afterward, unless some caller in the image uses the copy.
 - **A callee's "may take" line** isn't repeated in its callers, so read the callees' signatures too.
 - **Pointers are assumed to keep their distance.** One that a routine is given, or loads from memory,
   doesn't point at stack words that it or its callees reach through sp. One that's made from sp stays
   in its maker's frame, or in the caller's where it began. So if a wrapper of printf pushes one word
-  for a callee that reads on past it, the words that the wrapper's caller pushed are missed.
+  for a callee that reads on past it, the words that the wrapper's caller pushed are missed. So are
+  stack arguments that only a callee reads, through the routine's frame pointer.
 - **An offset that comes after an index** counts toward where a pointer begins, so
   `add r0, sp, r1; ld r0, [r0+1]` is seen to read the caller's stack from a frame of one word. But it
   counts only if no branch, jump, call or change to the sum comes between the two instructions, and the
@@ -102,6 +110,36 @@ If a routine needs a value from you, its signature lists it or warns you, except
 - **A word that falls below sp is forgotten.** A load or a store at a known address there gets a
   warning. There's none if sp first comes back down over the word, or if only a callee's pointer
   reaches it. An interrupt could break such code.
+
+### "Preserves" may be wrong
+- **A store through a pointer that doesn't keep its distance** isn't seen, and there's no warning. If a
+  callee indexes from its own frame up to its caller's save, that register is still called preserved.
+
+### A result may be called destroyed
+- **If it's only read through a pointer,** from the stack of a routine that never returns or that has
+  a "may take more" warning, as after unknown code. The same goes for the saves above that get no line.
+- **If it's on the stack, and its caller has set or aligned sp,** as a reset routine would.
+- **If no caller uses it in code that's followed.** A note says so where no caller was found, but
+  routines that only call each other get no such note.
+
+### An argument may be listed that isn't needed
+- **A frame pointer can make up a stack argument.** If a callee saves it, and then loads through a
+  pointer of its own, the word that the frame pointer points at seems to be read.
+- **A helper that saves through its caller's frame pointer** takes that register in its own signature.
+  Its caller doesn't, so long as the helper reaches the word at a fixed offset from an address that it's
+  passed or makes from sp. That's followed through 64 calls by helpers in all, but not through recursion
+  or a helper with a `jr` that has no targets.
+
+### Other things that can mislead
+- **A supporting address may be on the wrong path.** "Saved at" and "kept, unless" cite the first such
+  instruction that's found, even if only a `halt` follows it. "Set at" may cite a call that only puts
+  the register in doubt, though it was set before that.
+- **A `jr` or `callr` in a loop stays unknown code** if the loop goes back to it and not to its `li`.
+- **Appending `--unresolved` lines to a list that has no last newline** joins the first to a name. That's
+  accepted, and the targets that you fill in there aren't followed.
+- **The assembler takes a number in a branch for an address,** and not for the count that PROCESSOR.md
+  describes. Use labels.
+- **Some shapes of call graph take quadratic time,** as Speed says.
 
 ## How it works
 For each register and slot, a 64-bit mask says which entry values it may be a copy of. Paths meet by
@@ -122,6 +160,11 @@ effects settle, so that order is fixed. Other cores walk routines ahead of their
 used only if what it was made from still holds (src/guesses.stet). The later passes read a short
 summary of each routine (src/summary.stet), and the report is written a piece at a time.
 
+Two things get a closer look, in the few routines that call for it. If a routine restores a place and
+copies it more than once, src/saves.stet tells the saves from the copies that are passed on. If it
+shares its frame with helpers, src/frame_helpers.stet tries it with their code spliced into its own. If
+that shows a save, the routine keeps that code and the first two passes run again.
+
 An instruction with targets is translated into blocks that choose among direct jumps or calls, so the
 passes know nothing of targets. src/constants.stet finds the targets that are loaded, and drops those
 whose `li` some path goes around.
@@ -134,8 +177,8 @@ tools/generate makes two kinds of image that nearly fill the ROM:
 
 | Kind | Routines | Time on 4 cores | Memory |
 |-|-|-|-|
-| varied | 23,000, each with its own convention | 0.16 s | 55 MB |
-| web | 80,000 short ones that all call each other | 0.12 s | 30 MB |
+| varied | 23,000, each with its own convention | 0.17 s | 55 MB |
+| web | 80,000 short ones that all call each other | 0.13 s | 32 MB |
 
 The web's routines are alike. If each uses registers at random, it takes about 1 s and 260 MB.
 
@@ -147,11 +190,18 @@ target takes about 1 s and 1.2 GB.
 Looking for loaded constants takes about 1 ms. A thousand of them add 1 to 3% to the time with direct
 calls, or 6 to 13% if some word jumps past one's `li`.
 
+If any helper saves through its caller's frame pointer, the time about doubles. A full ROM in which
+every routine has such helpers takes about 0.7 s and 170 MB.
+
 Code that several routines jump into is studied once for each, and a routine costs its length times
 the stack words that it writes. So a contrived image, such as one routine with 100,000 pushes and
 branches or with millions of targets, can take more time or memory than you have. So can one in which
 each `li` that's bypassed hides the next, behind a call that seemed not to return. A thousand of those
 take 7 s.
+
+Two shapes cost the square of the routines. If 8,000 of them jump back to a main loop that calls them
+all, that takes 6 s and 2.5 GB, unless you list the loop as a function. And a chain of 23,000 calls
+within one cycle, as through a handler that restarts the firmware, can take 9 s.
 
 ## What's proved
 **The order of the list doesn't matter.** If two lists have the same lines, and both are accepted, they
@@ -182,11 +232,13 @@ a model of the processor in src/rules.stet and src/paths.stet.
   or a store at a known stack address, or a store through what may be a frame pointer after sp is lost.
 - A move, load or pop that gives a register its own value back always counts as a restore.
 - A restored place that the routine doesn't use is an argument only if a caller certainly uses a copy
-  of it, or if the value itself, and not its address, is passed to a callee that certainly needs it.
-- It gets a "may take" line only if a caller may use a copy, or the pass over arguments is in doubt.
-- Only tested: saves and restores that a helper makes, saves that are never seen to be restored, which
-  registers may be frame pointers, what each call is handed, which needs and uses are certain, and how
-  the pass over arguments starts and is read out.
+  of it, if the value itself, and not its address, is passed to a callee that certainly needs it, or if
+  a copy of it was found not to be a save.
+- Unless such a copy was found, it gets a "may take" line only if a caller may use a copy, the pass over
+  arguments is in doubt, or a helper was found to save it.
+- Only tested: which copies aren't saves, saves and restores that a helper makes, saves that are never
+  seen to be restored, which registers may be frame pointers, what each call is handed, which needs and
+  uses are certain, and how the pass over arguments starts and is read out.
 
 **A place is called preserved only if every returning path gives back its value.** This goes for
 registers and stack slots alike. The model assumes that pointers keep their distance, as Limits says.
@@ -199,16 +251,16 @@ registers and stack slots alike. The model assumes that pointers keep their dist
 - A place is labeled "preserves" only if it's found to have its own value at every exit, with no doubt.
 - Routines share work only if they have the same code and effects. Work that's done ahead of its turn
   is used only if each callee that it reached is marked as having the effect that was assumed.
-- Only tested: which stack addresses get out as pointers, where a `jr` with no targets leaves sp, and
-  code that reaches more than 46 words into its caller's stack.
+- Only tested: which stack addresses get out as pointers and where those begin, where a `jr` with no
+  targets leaves sp, and code that reaches more than 46 words into its caller's stack.
 
 For both rules, it's only tested that the model is true of the processor, and that the steps add up to
 a fact about whole runs. So are finding a routine's code and which calls never return, translating it
-for the model, looking up each routine's own findings, and putting them into words.
+for the model, splicing helpers into it, looking up each routine's own findings, and
+putting them into words.
 
 Both rules would also hold of a program that found no arguments and preserved nothing. **Nothing proves
 that an argument or a result is found,** or that you're warned if one may be missing.
-[REVIEWS.md](REVIEWS.md) has cases where they're missed, and one where a save is called an argument.
 
 ## What's checked on every run
 It isn't proved that the first pass goes on until each routine's effect, which is what it leaves in each
@@ -223,7 +275,10 @@ effect that its callers are given has all that was found.
   every instruction, and in the others it survives. What a pointer reads from the stack is checked
   only in programs that save nothing, and in those that pass a save's address to a callee.
 - In random programs, and in examples with deep frames or an unknown sp, registers that are only saved
-  and restored are never arguments, even if helpers do the saving.
+  and restored are never arguments, even if helpers do the saving or the restoring, through sp or a
+  pointer to the frame. If the value is also used, it's an argument or there's a warning.
+- A spill and reload before a value is passed on changes no heading. An offset gives the same report
+  before an index as after it. A pointer that a helper hands back reaches the words that it left pushed.
 - In random programs with targets, the emulator takes any of them. Arguments, results, preserved
   places and sp agree with those of the same program with direct jumps and calls, from the lowest
   target up. Shuffling, splitting or repeating the lines of targets changes no output, and nor does

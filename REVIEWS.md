@@ -1,4 +1,6 @@
 # Reviews
+Bugs 1, 2, 4, 5 and 8 have since been mended, and so has the gap about stack arguments that are indexed
+from a frame pointer. README.md gives the rest as limits.
 
 ## 2027-01-08, of 6de7b50
 I read the code, and tried these without finding a fault:
