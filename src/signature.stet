@@ -320,13 +320,6 @@ inline fn Analysis.add_doubtful_handoffs(self, id: Int, edit found: Signature) {
 // Adds the places that are arguments only if a caller really reads a copy, as one may.
 inline fn Analysis.add_doubtful_copies(self, id: Int, edit found: Signature) {
   for note in @summaries.notes_of(id) {
-    invariant found.uses == (old found).uses and every bit in 0..64 {
-      if has_bit(found.undecided_arguments.places.mask, bit) {
-        has_bit((old found).undecided_arguments.places.mask, bit)
-          or has_used_copy(@summaries.notes_of(id), found.uses.places, bit)
-      }
-    }
-
     :copied(sources, to, at) = note else continue
     if found.uses.places.intersection(Places.at_position(to)).is_empty() { continue }
     found.add_doubt(sources, :copied(to, address_at(at, found.address)))

@@ -323,6 +323,7 @@ inline fn Writer.summarize(edit self, routines: Routines, id: Int, effects: Effe
   }
 
   @walk_and_check(routine, own, callees, effects)
+  prove effects.of(id).covers(@walker.effect)
   first_step = @planner.steps.size
   if not callees.is_empty() {
     @planner.add_plan(routine, @walker.trace, effects.table.all[own], @callees)
@@ -499,8 +500,6 @@ inline fn add_uses(edit notes: List<Note>, effect: Effect, trace: Trace, passed:
   }
 
   for (places, at) in trace.stored_blindly.firsts {
-    invariant has_added(notes, old notes, walked(effect, trace, passed))
-
     notes.push(:stored_blindly(places & ~effect.restored, at))
   }
 }

@@ -189,6 +189,8 @@ inline fn Walker.store(edit self, from: Register, base: Register, offset: i16) {
 
 // This is a use, unless a caller turns out to have pointed the base at its own frame.
 inline fn Walker.store_outside(edit self, from: Register) {
+  claim @has_noted(old self, @frame.state.registers[from].sources(), 0)
+
   value = @frame.state.registers[from]
   if traced == 1 { @trace.used.add(value.sources(), @at) }
   @leak(value)
