@@ -276,7 +276,8 @@ effect that its callers are given has all that was found.
   only in programs that save nothing, and in those that pass a save's address to a callee.
 - In random programs, and in examples with deep frames or an unknown sp, registers that are only saved
   and restored are never arguments, even if helpers do the saving or the restoring, through sp or a
-  pointer to the frame. If the value is also used, it's an argument or there's a warning.
+  pointer to the frame. If the value is also used, it's an argument or there's a warning, within
+  the limits above.
 - A spill and reload before a value is passed on changes no heading. An offset gives the same report
   before an index as after it. A pointer that a helper hands back reaches the words that it left pushed.
 - In random programs with targets, the emulator takes any of them. Arguments, results, preserved

@@ -87,6 +87,11 @@ fn is_preserved(found: Signature, place: Place) -> Bool {
   found.fates.list.any(row => row.places.has(place) and row.evidence.is_preserved())
 }
 
+// Whether `f` both saves r4 and restores it by itself.
+fn has_no_helper(source: Str) -> Bool {
+  source.lines()[1].contains("st r4") and source.lines()[2].starts_with("ld r4")
+}
+
 test "a register that's only saved and restored isn't an argument, whoever does either, and how" (
   seed: u64,
 ) {
@@ -100,9 +105,8 @@ test "a register that's only saved and restored isn't an argument, whoever does 
   expect top.undecided_arguments.places == Places {}
 
   // A save that `f` makes and restores by itself may just be "unsure".
-  has_no_helper = source.lines()[1].contains("st r4") and source.lines()[2].starts_with("ld r4")
   expect is_preserved(saver, :register(4))
-    or has_no_helper
+    or has_no_helper(source)
     or saver.undecided_arguments.places.has(:register(4))
     or not saver.gaps.is_empty()
 }
@@ -110,9 +114,13 @@ test "a register that's only saved and restored isn't an argument, whoever does 
 test "it is one, or there's a warning, if the value is also used" (seed: u64) {
   var rng = random.new(seed)
   use = each("out r4, 1", "call send", "li r0, 64; st r4, [r0+0]", "call send_saved")
-  [top, saver, ..] = signatures_of(routines_with_frame_helpers(edit rng, use)) else panic("two")
+  source = routines_with_frame_helpers(edit rng, use)
+  [top, saver, ..] = signatures_of(source) else panic("two or more")
+
+  // README.md gives it as a limit that a routine's own save may be read through a pointer unseen.
+  is_beyond_limits = has_no_helper(source) and use == "call send_saved"
   for found in [top, saver] {
-    expect found.arguments.places.has(:register(4)) or not found.gaps.is_empty()
+    expect found.arguments.places.has(:register(4)) or not found.gaps.is_empty() or is_beyond_limits
   }
 }
 
