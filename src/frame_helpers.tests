@@ -36,6 +36,52 @@ test "nor is one that a helper saves through it" {
       """)
 }
 
+test "a helper's own heading lists the register that it saves in its caller's frame" {
+  source = """
+    f: li r0, 0; push r0; mov r7, sp; call save; li r4, 0; out r4, 1; pop r4; ret
+    save: st r4, [r7+0]; ret
+    """
+  expect report_of(source) == """
+    0x00000 f()
+      preserves  r1-r3 r5 r6 r8-r14  unchanged at every exit
+      preserves  r4            saved at 0x00008, restored at 0x00006
+      destroys   r0            set at 0x00000
+      destroys   r7            set at 0x00002
+      exits      at 0x00007, with sp unchanged
+      note       no caller was found, so what it destroys may be a result
+
+    0x00008 save(r4, r7)
+      takes      r4 r7         used at 0x00008
+      preserves  r0-r14        unchanged at every exit
+      exits      at 0x00009, with sp unchanged
+
+    """
+}
+
+test "a routine may take a register if a pointer could overwrite a helper's save of it" {
+  source = """
+    f: li r0, 0; push r0; mov r7, sp; call save; add r0, sp, r1; st r1, [r0+0]; pop r4; ret
+    save: st r4, [r7+0]; ret
+    """
+  expect report_of(source) == """
+    0x00000 f(r1)
+      takes      r1            used at 0x00004
+      may take   r4            stored, perhaps on the stack, at 0x00008
+      preserves  r1-r3 r5 r6 r8-r14  unchanged at every exit
+      unsure     r4            kept, unless 0x00005 overwrites it
+      destroys   r0            set at 0x00004
+      destroys   r7            set at 0x00002
+      exits      at 0x00007, with sp unchanged
+      note       no caller was found, so what it destroys may be a result
+
+    0x00008 save(r4, r7)
+      takes      r4 r7         used at 0x00008
+      preserves  r0-r14        unchanged at every exit
+      exits      at 0x00009, with sp unchanged
+
+    """
+}
+
 test "a value that a helper stores or loads for real use is" {
   source = """
     stores: li r1, 0; push r1; mov r7, sp; call put; pop r1; out r1, 1; ret

@@ -39,6 +39,18 @@ test "bad input exits with 1, and a missing file with 2" with scenarios {
   })
 }
 
+test "a dump that ends inside a word, or before a listed address, is refused" with scenarios {
+  with_firmware("f: ret", () => {
+    write_file("odd", assemble("ret").image_bytes() + [0])
+    expect run_command("odd list")
+      == refusal(1, "the image doesn't hold a whole number of 4-byte words")
+    expect run_command("rom -", input: "0 f\n1 past\n") == refusal(
+      1,
+      "line 2 of the function list: the address is outside the image (addresses count words, not bytes)",
+    )
+  })
+}
+
 const example_source: [u8] = embed "../example/scanner.asm"
 const example_image: [u8] = embed "../example/scanner.rom"
 const example_list: [u8] = embed "../example/scanner.txt"

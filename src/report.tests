@@ -3,7 +3,7 @@ import /tools/assemble/assembler { assemble, image_of }
 import ./function_list { Listing }
 import ./processor { address_text }
 import ./random_programs { Style, random_routines, random_word, routines_with_checks }
-import ./whole { report_of, report_text }
+import ./whole { report_of, report_text, report_with_list }
 
 test "a signature gives the addresses that support it" {
   expect report_of("f: push r4; li r4, 1; li r2, 1; st r2, [sp+2]; pop r4; addi sp, sp, 1; ret")
@@ -27,6 +27,19 @@ test "an unlisted routine is named by its address, and a listed one by all its n
     0x00001 sub_00001()
       exits      never
       warning    0x00001 isn't an instruction
+      note       it's called, but isn't in the list
+
+    """
+}
+
+test "a name that's listed twice for one address is printed once" {
+  expect report_with_list("call 2; ret; word 0", "0 start\n0x0 reset\n0 start\n") == """
+    0x00000 reset / start()
+      exits      never
+
+    0x00002 sub_00002()
+      exits      never
+      warning    0x00002 isn't an instruction
       note       it's called, but isn't in the list
 
     """
@@ -89,6 +102,27 @@ test "a result names the call after which it's used" {
     """)
 }
 
+test "results in a register and on the stack each get a line" {
+  source = """
+    main: li r1, 0; push r1; call get; pop r3; out r3, 1; out r1, 1; halt
+    get: in r0, 1; st r0, [sp+0]; beq r0, r2, .out; li r1, 1; .out: ret
+    """
+  expect report_of(source) == """
+    0x00000 main(r2)
+      takes      r2            passed to 0x00007 at 0x00002
+      exits      never
+
+    0x00007 get(r2) -> r1, [sp+0]
+      takes      r2            used at 0x00009
+      returns    r1            set at 0x0000a on some paths, used after the call at 0x00002
+      returns    [sp+0]        set at 0x00008, used after the call at 0x00002
+      preserves  r2-r14        unchanged at every exit
+      destroys   r0            set at 0x00007
+      exits      at 0x0000b, with sp unchanged
+
+    """
+}
+
 test "the report is the same however the functions are listed" (seed: u64) {
   firmware = assemble(random_routines(seed, each(Style.all)).join(""))
   entries = function_list.parse(firmware.function_list + "0 alias\n0", firmware.image()).entries
@@ -125,6 +159,29 @@ test "sp is given up on when each level of calls doubles how far it moves" {
   levels = List.filled_by(40, level => "f{level}: call f{level + 1}; call f{level + 1}; ret\n")
   text = report_of(levels.join("") + "f40: {each("addi sp, sp, 32767", "push r0")}; ret")
   expect text.cut_text("\n\n").0.contains("with sp unknown")
+}
+
+test "[sp+45] is the last slot that's named as an argument" {
+  source = """
+    near: ld r0, [sp+45]; out r0, 1; ret
+    far: ld r0, [sp+46]; out r0, 1; ret
+    """
+  expect report_of(source) == """
+    0x00000 near([sp+45])
+      takes      [sp+45]       used at 0x00001
+      preserves  r1-r14 [sp+45]  unchanged at every exit
+      destroys   r0            set at 0x00000
+      exits      at 0x00002, with sp unchanged
+      note       no caller was found, so what it destroys may be a result
+
+    0x00003 far()
+      preserves  r1-r14        unchanged at every exit
+      destroys   r0            set at 0x00003
+      exits      at 0x00005, with sp unchanged
+      warning    may take more: 0x00003 reaches past the 46 stack words that are followed between routines
+      note       no caller was found, so what it destroys may be a result
+
+    """
 }
 
 test "a stack argument that's too far up to be named gets a warning, in the callers too" {

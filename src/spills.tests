@@ -71,11 +71,17 @@ test "so is one that's then pushed for a printf" {
     """
 }
 
-test "so is one that's then left in another register" {
-  expect report_of("f: push r1; li r1, 1; out r1, 2; pop r1; mov r0, r1; li r1, 0; ret")
-    .starts_with(
-      "0x00000 f(r1)\n  takes      r1            copied to r0, which is set at 0x00004\n"
-    )
+test "a value that's spilled, reloaded and then left in another register is an argument" {
+  expect report_of("f: push r1; li r1, 1; out r1, 2; pop r1; mov r0, r1; li r1, 0; ret") == """
+    0x00000 f(r1)
+      takes      r1            copied to r0, which is set at 0x00004
+      preserves  r2-r14        unchanged at every exit
+      destroys   r0            set at 0x00004
+      destroys   r1            set at 0x00005
+      exits      at 0x00006, with sp unchanged
+      note       no caller was found, so what it destroys may be a result
+
+    """
 }
 
 // Each gives r1 back. `f` has a word to spare at sp, and r12 is free.
