@@ -1,7 +1,8 @@
 // Tells a restored place's saves from the copies of it that are passed on.
 //
 // A save lasts from the copy that's made of a place until that comes back to it. Any copy that's
-// made meanwhile is put down to the save, and any other is a real one.
+// made meanwhile is put down to the save, and any other is a real one. Any copy may be "left" at an
+// exit, but only a real one is "passed on".
 import graph { Graph }
 import ./code { Code, no_block }
 import ./effect { CalleeEffects }
@@ -47,13 +48,13 @@ pub data PassedOn {
   read: Clues = Clues(),   // on the stack, where a load through a pointer may read them
   read_by_exit: Mask = 0,  // the same, on paths that return
   at_exit: Holders = Holders {},
-  left: Mask = 0,           // those at the exit that can't be the first of two saves
-  handed: List<Mask> = [],  // by handoff, or else empty
+  certain_at_exit: Mask = 0,  // those at the exit that can't be the first of two saves
+  handed: List<Mask> = [],    // by handoff, or else empty
 }
 
 // The real copies that callees leave of what they restore, by the call's number and the position
 // among Places of the callee's place that has them.
-pub type LeftByCalls = Map<(u32, Int), Mask>
+pub type PassedByCallees = Map<(u32, Int), Mask>
 
 // The routine's latest walk, and its moves of the values that are of interest.
 pub type Saves {
@@ -98,16 +99,17 @@ pub fn find_passed_on(
   trace: Trace,
   callees: CalleeEffects,
   restored: Mask,
-  left_by_calls: LeftByCalls,
+  passed_by_callees: PassedByCallees,
 ) -> PassedOn {
-  values = restored & if left_by_calls.is_empty() { with_other_copies(trace) } else { restored }
+  values = restored & if passed_by_callees.is_empty() { with_other_copies(trace) } else { restored }
   if values == 0 { return PassedOn {} }
   saves = Saves(routine, trace, callees, values)
-  if values & slot_bits == 0 and saves.moves.all(move => saves.made_by(move, left_by_calls) == 0) {
+  if values & slot_bits == 0
+      and saves.moves.all(move => saves.made_by(move, passed_by_callees) == 0) {
     return PassedOn {}
   }
 
-  saves.follow_real_copies(left_by_calls)
+  saves.follow_real_copies(passed_by_callees)
 }
 
 // Leaves out each register that only one operation copies, since that has to be its save.
@@ -194,7 +196,7 @@ fn Copies.join(edit self, other: Copies) -> Bool {
   @holders.add_all(other.holders) or has_grown
 }
 
-fn Saves.follow_real_copies(self, left_by_calls: LeftByCalls) -> PassedOn {
+fn Saves.follow_real_copies(self, passed_by_callees: PassedByCallees) -> PassedOn {
   var found = PassedOn { handed: List.filled(@trace.handoffs.size, u64(0)) }
   var read_by_op = List.filled(@routine.ops.size, u64(0)), exposures = Map<Int, i32>()
   for read in @trace.pointer_reads { exposures[Int(read.op)] = read.exposed }
@@ -222,7 +224,7 @@ fn Saves.follow_real_copies(self, left_by_calls: LeftByCalls) -> PassedOn {
 
       var later = Holders {}, made: Mask = 0
       for move in @moves_by(index) {
-        new = @made_by(move, left_by_calls)
+        new = @made_by(move, passed_by_callees)
         later.add(move.to, new | (move.sources & copies.holders.get(move.from)))
         made |= new
         copies.unrestored &= ~(move.sources & move.to.bit())
@@ -239,7 +241,7 @@ fn Saves.follow_real_copies(self, left_by_calls: LeftByCalls) -> PassedOn {
       } else if op.kind == :leave {
         found.at_exit.add_all(copies.holders)
         found.read_by_exit |= copies.read
-        found.left |= copies.holders.among(_ => true) & (copies.unrestored | copies.read)
+        found.certain_at_exit |= copies.holders.among(_ => true) & (copies.unrestored | copies.read)
       }
 
       if @never_returns(index) { copies = Copies {} }
@@ -259,17 +261,17 @@ fn Saves.follow_real_copies(self, left_by_calls: LeftByCalls) -> PassedOn {
 }
 
 // The value that a move takes from its own place, if that makes a real copy.
-fn Saves.made_by(self, move: Move, left_by_calls: LeftByCalls) -> Mask {
+fn Saves.made_by(self, move: Move, passed_by_callees: PassedByCallees) -> Mask {
   value = move.sources & move.from.bit() & @values & ~@saving[move.op]
-  if value == 0 or @is_leftover(move, left_by_calls) { 0 } else { value }
+  if value == 0 or @is_leftover(move, passed_by_callees) { 0 } else { value }
 }
 
 // Whether it's a copy that a callee's own save leaves behind.
-fn Saves.is_leftover(self, move: Move, left_by_calls: LeftByCalls) -> Bool {
+fn Saves.is_leftover(self, move: Move, passed_by_callees: PassedByCallees) -> Bool {
   op = @routine.ops[move.op]
   if op.kind != :call { return false }
   top = @trace.sites[move.op].top.map(offset => -Int(offset))
   (some(from), some(to)) = (move.from.in_caller(top), move.to.in_caller(top)) else return true
-  real = left_by_calls.get((op.number(), Places.of(to).first_position())) else 0
+  real = passed_by_callees.get((op.number(), Places.of(to).first_position())) else 0
   @callees.details[op.number()].restored & ~real & from.bit() != 0
 }

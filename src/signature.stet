@@ -225,7 +225,7 @@ pub simd fn Analysis.describe(self, id: Int, edit found: Signature) {
         Places { mask: mask & ~needed },
         :stored_blindly(address_at(at, entry)),
       )
-      :left(mask, to, at) =>
+      :passed_on(mask, to, at) =>
         found.arguments.add(Places { mask }, :copied(to, address_at(at, entry)))
       :copied(sources, to, at) => {
         // A copy that may be left over from a save counts only if a caller certainly uses it.

@@ -10,7 +10,7 @@ import ./plan { Planner, Step }
 import ./processor { sp }
 import ./routines { Routines, batch_size }
 import ./rows { Rows }
-import ./saves { LeftByCalls, PassedOn, find_passed_on }
+import ./saves { PassedByCallees, PassedOn, find_passed_on }
 import ./state { State }
 import ./effect { CalleeEffects, Effect }
 import ./trace { Clues, Gap, Handoff, Trace }
@@ -25,8 +25,8 @@ pub type Note =
   // These may be left in another place, which is given by its position among Places.
   | copied(places: Mask, to: u8, at: Position)
 
-  // So may these, which are restored too, by a copy that isn't a save.
-  | left(places: Mask, to: u8, at: Position)
+  // So may these, which are restored too, by a copy that's certainly not a save.
+  | passed_on(places: Mask, to: u8, at: Position)
 
   // These may be either saves or arguments, and a load may read them.
   | undecided(places: Mask, at: Position)
@@ -76,7 +76,7 @@ pub type Summary {
   pub readonly worked_on: Mask,
   pub readonly shares_frame: Bool,
 
-  has_left_notes: Bool,
+  passes_on_at_exit: Bool,
   pub readonly exit: Exit?,  // none if it never returns
   notes: Span,
   handoffs: Span,
@@ -98,7 +98,7 @@ pub spec fn Note.is_true_to(self, walked: Walked) -> Bool {
   match self {
     :used(places, _) | :reachable(places, _) | :undecided(places, _) | :stored_blindly(places, _) =>
       places & walked.only_saved() == 0
-    :left(places, _, _) => places & walked.only_saved() == 0
+    :passed_on(places, _, _) => places & walked.only_saved() == 0
     :fate(places, fate) => not fate.is_preserved() or walked.exit.has_originals(places)
     else => true
   }
@@ -112,7 +112,7 @@ spec fn walked(effect: Effect, trace: Trace, passed: PassedOn) -> Walked {
   Walked {
     used: trace.used.places,
     restored: effect.restored,
-    passed_on: passed.read.places | passed.left,
+    passed_on: passed.read.places | passed.certain_at_exit,
     exit: effect.exit,
   }
 }
@@ -183,16 +183,16 @@ pub fn summarize(routines: Routines, effects: Effects) -> Summaries {
   })
 
   var summaries = Summaries { batches }
-  summaries.follow_left_copies(routines, effects)
+  summaries.follow_passed_on(routines, effects)
   summaries
 }
 
 // At first, any copy that a callee leaves of what it restores is taken to be left over from the
 // save. Where one turns out not to be, the callers are summarized again.
-fn Summaries.follow_left_copies(edit self, routines: Routines, effects: Effects) {
+fn Summaries.follow_passed_on(edit self, routines: Routines, effects: Effects) {
   var grown = List<Int>()
   for id in 0..routines.addresses.size {
-    if @of(id).has_left_notes { grown.push(id) }
+    if @of(id).passes_on_at_exit { grown.push(id) }
   }
 
   if grown.is_empty() { return }
@@ -203,21 +203,23 @@ fn Summaries.follow_left_copies(edit self, routines: Routines, effects: Effects)
     var due = Set<u32>()
     for id in replace(edit grown, []) { due.extend(callers.successors(id)) }
     for id in due {
-      writer.left_by_calls.clear()
+      writer.passed_by_callees.clear()
       for call, callee in routines.calls.successors(id) {
-        for (to, places) in @left_by(callee) { writer.left_by_calls[(u32(call), to)] = places }
+        for (to, places) in @passed_on_by(callee) {
+          writer.passed_by_callees[(u32(call), to)] = places
+        }
       }
 
-      before = @left_by(id)
+      before = @passed_on_by(id)
       writer.redo(edit @batches[id / batch_size], routines, id, effects)
-      if @left_by(id) != before { grown.push(id) }
+      if @passed_on_by(id) != before { grown.push(id) }
     }
   }
 }
 
-fn Summaries.left_by(self, id: Int) -> List<(Int, Mask)> {
+fn Summaries.passed_on_by(self, id: Int) -> List<(Int, Mask)> {
   @notes_of(id).filter_map(note => {
-    if note is :left(places, to, _) { (Int(to), places) } else { none }
+    if note is :passed_on(places, to, _) { (Int(to), places) } else { none }
   })
 }
 
@@ -236,7 +238,7 @@ type Writer {
   planner: Planner = Planner(),
   memo: Memo<u32> = Memo(64),
   callees: CalleeEffects = CalleeEffects(),
-  left_by_calls: LeftByCalls = Map(),
+  passed_by_callees: PassedByCallees = Map(),
   passed: PassedOn = PassedOn {},
   fates: Rows<Fate> = Rows(),
   spare: Effect = Effect(),
@@ -330,7 +332,7 @@ inline fn Writer.summarize(edit self, routines: Routines, id: Int, effects: Effe
   }
 
   unsettled = restored_but_seen(@walker.effect, @walker.trace)
-  @passed = find_passed_on(routine, @walker.trace, @callees, unsettled, @left_by_calls)
+  @passed = find_passed_on(routine, @walker.trace, @callees, unsettled, @passed_by_callees)
   @batch.add_summary(
     @walker.effect,
     @walker.trace,
@@ -446,7 +448,7 @@ inline fn Batch.add_summary(
     kept,
     worked_on: trace.worked_on,
     shares_frame: not trace.shared_frames.is_empty(),
-    has_left_notes: passed.left != 0,
+    passes_on_at_exit: passed.certain_at_exit != 0,
     exit,
     notes: span(first_note, @notes.size),
     handoffs: span(first_handoff, @handoffs.size),
@@ -556,15 +558,15 @@ inline fn add_copies(
   passed: PassedOn,
 ) -> Mask {
   claim every walked: Walked {
-    passed.left & walked.only_saved() != 0 or has_added(notes, old notes, walked)
+    passed.certain_at_exit & walked.only_saved() != 0 or has_added(notes, old notes, walked)
   }
 
   others = value.sources() & ~place.bit()
   if others != 0 {
     to = u8(Places.of(place).first_position())
     notes.push(:copied(others, to, set_at))
-    real = others & passed.left & passed.at_exit.get(place)
-    if real != 0 { notes.push(:left(real, to, set_at)) }
+    real = others & passed.certain_at_exit & passed.at_exit.get(place)
+    if real != 0 { notes.push(:passed_on(real, to, set_at)) }
   }
 
   value.sources() & place.bit()
