@@ -77,6 +77,14 @@ pub inline fn Place.in_caller(self, top: Int?) -> Place? {
   }
 }
 
+// The other way around: what the callee calls one of its caller's places.
+pub inline fn Place.in_callee(self, top: Int?) -> Place? {
+  match self {
+    :register(_) => self
+    :slot(offset) => :slot(offset - (try top))
+  }
+}
+
 pub fn Place.name(self) -> Text {
   match self {
     :register(number) => register_name(number)

@@ -109,7 +109,7 @@ pub fn find_passed_on(
     return PassedOn {}
   }
 
-  saves.follow_real_copies(passed_by_callees)
+  Follower(saves, passed_by_callees).follow_real_copies()
 }
 
 // Leaves out each register that only one operation copies, since that has to be its save.
@@ -186,79 +186,8 @@ fn Saves.go_back_from_restores(edit self) {
   }
 }
 
-// The real copies at one point, and the values that have been read, or copied since any restore.
-type Copies { holders: Holders = Holders {}, read: Mask = 0, unrestored: Mask = 0 }
-
-fn Copies.join(edit self, other: Copies) -> Bool {
-  has_grown = (other.read & ~@read) | (other.unrestored & ~@unrestored) != 0
-  @read |= other.read
-  @unrestored |= other.unrestored
-  @holders.add_all(other.holders) or has_grown
-}
-
-fn Saves.follow_real_copies(self, passed_by_callees: PassedByCallees) -> PassedOn {
-  var found = PassedOn { handed: List.filled(@trace.handoffs.size, u64(0)) }
-  var read_by_op = List.filled(@routine.ops.size, u64(0)), exposures = Map<Int, i32>()
-  for read in @trace.pointer_reads { exposures[Int(read.op)] = read.exposed }
-  handoffs =
-    List.filled_by(@trace.handoffs.size, at => at).group_by(index => @trace.handoffs[index].call)
-
-  var entries = List.filled(@routine.blocks.size, Copies {}), due = Worklist<1>()
-  due.reset_to_all(entries.size)
-  while due.next() is some(number) {
-    var copies = copy entries[number]
-    for index in @routine.blocks[number].first..@routine.blocks[number].end {
-      (op, top) = (@routine.ops[index], @trace.sites[index].top)
-      copies.holders.drop_below(top)
-
-      // A slot needs no copy to be passed on.
-      slots = @values & slot_bits & ~@saving[index]
-      if exposures.get(index) is some(exposed) {
-        read_by_op[index] |= copies.holders.among(place => {
-          place is :slot(offset) and (offset < 0 or exposed >= 0)
-        })
-
-        if 0 <= exposed < whole_stack { read_by_op[index] |= slots & ((2 << (16 + exposed)) - 1) }
-        copies.read |= read_by_op[index]
-      }
-
-      var later = Holders {}, made: Mask = 0
-      for move in @moves_by(index) {
-        new = @made_by(move, passed_by_callees)
-        later.add(move.to, new | (move.sources & copies.holders.get(move.from)))
-        made |= new
-        copies.unrestored &= ~(move.sources & move.to.bit())
-      }
-
-      if op.kind == :call and handoffs.get(op.number()) is some(indexes) {
-        for at in indexes {
-          handoff = @trace.handoffs[at]
-          place =
-            Place.at_bit(handoff.input).in_caller(top.map(offset => Int(offset))) else continue
-          real = copies.holders.get(place) | (place.bit() & (made | slots))
-          if not handoff.is_by_address { found.handed[at] |= handoff.sources & real }
-        }
-      } else if op.kind == :leave {
-        found.at_exit.add_all(copies.holders)
-        found.read_by_exit |= copies.read
-        found.certain_at_exit |= copies.holders.among(_ => true) & (copies.unrestored | copies.read)
-      }
-
-      if @never_returns(index) { copies = Copies {} }
-      copies.holders.masks.retain((place, _) => not @overwrites(index, place))
-      copies.holders.add_all(later)
-      copies.unrestored |= made
-    }
-
-    for next in @edges.successors(number) { due.add_if(entries[next].join(copies), next) }
-  }
-
-  for read in @trace.pointer_reads {
-    found.read.add(read.sources & read_by_op[read.op], @trace.sites[read.op].at)
-  }
-
-  found
-}
+// The slots that aren't being saved at an operation. Such a slot needs no copy to be passed on.
+fn Saves.unsaved_slots(self, index: Int) -> Mask { @values & slot_bits & ~@saving[index] }
 
 // The value that a move takes from its own place, if that makes a real copy.
 fn Saves.made_by(self, move: Move, passed_by_callees: PassedByCallees) -> Mask {
@@ -270,8 +199,124 @@ fn Saves.made_by(self, move: Move, passed_by_callees: PassedByCallees) -> Mask {
 fn Saves.is_leftover(self, move: Move, passed_by_callees: PassedByCallees) -> Bool {
   op = @routine.ops[move.op]
   if op.kind != :call { return false }
-  top = @trace.sites[move.op].top.map(offset => -Int(offset))
-  (some(from), some(to)) = (move.from.in_caller(top), move.to.in_caller(top)) else return true
+  top = @trace.sites[move.op].top.map(offset => Int(offset))
+  (some(from), some(to)) = (move.from.in_callee(top), move.to.in_callee(top)) else return true
   real = passed_by_callees.get((op.number(), Places.of(to).first_position())) else 0
   @callees.details[op.number()].restored & ~real & from.bit() != 0
+}
+
+// The real copies at one point, and the values that have been read, or copied since any restore.
+type Copies { holders: Holders = Holders {}, read: Mask = 0, unrestored: Mask = 0 }
+
+fn Copies.join(edit self, other: Copies) -> Bool {
+  has_grown = (other.read & ~@read) | (other.unrestored & ~@unrestored) != 0
+  @read |= other.read
+  @unrestored |= other.unrestored
+  @holders.add_all(other.holders) or has_grown
+}
+
+// Goes forward through a routine, to find what becomes of its real copies.
+type Follower {
+  saves: read Saves,
+  passed_by_callees: read PassedByCallees,
+  exposures: Map<Int, i32>,       // by operation: where a pointer that it loads through began
+  handoffs: Map<u32, List<Int>>,  // their indexes in the trace, by call
+  read_by_op: List<Mask>,         // the values whose real copies each may read through a pointer
+  found: PassedOn,
+}
+
+fn Follower.new(saves: Saves, passed_by_callees: PassedByCallees) -> Follower {
+  trace = saves.trace
+  var exposures = Map<Int, i32>()
+  for read in trace.pointer_reads { exposures[Int(read.op)] = read.exposed }
+  indexes = List.filled_by(trace.handoffs.size, index => index)
+  Follower {
+    saves,
+    passed_by_callees,
+    exposures,
+    handoffs: indexes.group_by(index => trace.handoffs[index].call),
+    read_by_op: List.filled(saves.routine.ops.size, u64(0)),
+    found: PassedOn { handed: List.filled(trace.handoffs.size, u64(0)) },
+  }
+}
+
+fn Follower.follow_real_copies(take self) -> PassedOn {
+  saves = @saves
+  (blocks, trace) = (saves.routine.blocks, saves.trace)
+  var entries = List.filled(blocks.size, Copies {}), due = Worklist<1>()
+  due.reset_to_all(entries.size)
+  while due.next() is some(number) {
+    var copies = copy entries[number]
+    for index in blocks[number].first..blocks[number].end { @follow_op(index, edit copies) }
+    for next in saves.edges.successors(number) { due.add_if(entries[next].join(copies), next) }
+  }
+
+  for read in trace.pointer_reads {
+    @found.read.add(read.sources & @read_by_op[read.op], trace.sites[read.op].at)
+  }
+
+  take @found
+}
+
+inline fn Follower.follow_op(edit self, index: Int, edit copies: Copies) {
+  saves = @saves
+  copies.holders.drop_below(saves.trace.sites[index].top)
+  @follow_read(index, edit copies)
+
+  // A call is handed what was there before it, so its own copies are only put in place afterward.
+  (later, made) = @follow_moves(index, edit copies)
+  match saves.routine.ops[index].kind {
+    :call => @note_call(index, copies, made)
+    :leave => @note_exit(copies)
+    else => {}
+  }
+
+  if saves.never_returns(index) { copies = Copies {} }
+  copies.holders.masks.retain((place, _) => not saves.overwrites(index, place))
+  copies.holders.add_all(later)
+  copies.unrestored |= made
+}
+
+inline fn Follower.follow_read(edit self, index: Int, edit copies: Copies) {
+  exposed = @exposures.get(index) else return
+  edit values = @read_by_op[index]
+  values |= copies.holders.among(place => place is :slot(offset) and (offset < 0 or exposed >= 0))
+  if 0 <= exposed < whole_stack {
+    up_to_pointer: Mask = (2 << (16 + exposed)) - 1
+    values |= @saves.unsaved_slots(index) & up_to_pointer
+  }
+
+  copies.read |= values
+}
+
+// Returns where an operation puts real copies, and the values that it makes new ones of.
+inline fn Follower.follow_moves(self, index: Int, edit copies: Copies) -> (Holders, Mask) {
+  var later = Holders {}, made: Mask = 0
+  for move in @saves.moves_by(index) {
+    new = @saves.made_by(move, @passed_by_callees)
+    later.add(move.to, new | (move.sources & copies.holders.get(move.from)))
+    made |= new
+    copies.unrestored &= ~(move.sources & move.to.bit())
+  }
+
+  (later, made)
+}
+
+// `made` has the values that the callee itself makes real copies of.
+fn Follower.note_call(edit self, index: Int, copies: Copies, made: Mask) {
+  saves = @saves
+  indexes = @handoffs.get(saves.routine.ops[index].number()) else return
+  top = saves.trace.sites[index].top.map(offset => Int(offset))
+  for at in indexes {
+    handoff = saves.trace.handoffs[at]
+    place = Place.at_bit(handoff.input).in_caller(top) else continue
+    real = copies.holders.get(place) | (place.bit() & (made | saves.unsaved_slots(index)))
+    if not handoff.is_by_address { @found.handed[at] |= handoff.sources & real }
+  }
+}
+
+fn Follower.note_exit(edit self, copies: Copies) {
+  @found.at_exit.add_all(copies.holders)
+  @found.read_by_exit |= copies.read
+  @found.certain_at_exit |= copies.holders.among(_ => true) & (copies.unrestored | copies.read)
 }
