@@ -6,7 +6,7 @@
 import graph { Graph }
 import ./code { Code, no_block }
 import ./effect { CalleeEffects }
-import ./places { Mask, Place, Places, named_slots, slot_bits }
+import ./places { Mask, Place, Places, register_bits, slot_bits }
 import ./state { whole_stack }
 import ./trace { Clues, Move, Trace }
 import ./worklist { Worklist }
@@ -43,10 +43,19 @@ fn Holders.drop_below(edit self, top: i32?) {
   @masks.retain((place, _) => place is not :slot(offset) or offset >= lowest)
 }
 
+// The values that a load through a pointer may read from the stack, and those of them that it may
+// read on paths that return.
+pub data StackReads { clues: Clues = Clues(), by_exit: Mask = 0 }
+
+// The registers that are read only on paths that never return. Nothing is restored on those, so a
+// save looks like any other store.
+pub inline fn StackReads.undecided(self) -> Mask { @clues.places & register_bits & ~@by_exit }
+
+pub inline fn StackReads.taken(self) -> Mask { @clues.places & ~@undecided() }
+
 // What becomes of the real copies. The masks are of the places that they were made from.
 pub data PassedOn {
-  read: Clues = Clues(),   // on the stack, where a load through a pointer may read them
-  read_by_exit: Mask = 0,  // the same, on paths that return
+  read: StackReads = StackReads {},
   at_exit: Holders = Holders {},
   certain_at_exit: Mask = 0,  // those at the exit that can't be the first of two saves
   handed: List<Mask> = [],    // by handoff, or else empty
@@ -252,7 +261,7 @@ fn Follower.follow_real_copies(take self) -> PassedOn {
   }
 
   for read in trace.pointer_reads {
-    @found.read.add(read.sources & @read_by_op[read.op], trace.sites[read.op].at)
+    @found.read.clues.add(read.sources & @read_by_op[read.op], trace.sites[read.op].at)
   }
 
   take @found
@@ -317,6 +326,6 @@ fn Follower.note_call(edit self, index: Int, copies: Copies, made: Mask) {
 
 fn Follower.note_exit(edit self, copies: Copies) {
   @found.at_exit.add_all(copies.holders)
-  @found.read_by_exit |= copies.read
+  @found.read.by_exit |= copies.read
   @found.certain_at_exit |= copies.holders.among(_ => true) & (copies.unrestored | copies.read)
 }

@@ -10,7 +10,7 @@ import ./plan { Planner, Step }
 import ./processor { sp }
 import ./routines { Routines, batch_size }
 import ./rows { Rows }
-import ./saves { PassedByCallees, PassedOn, find_passed_on }
+import ./saves { PassedByCallees, PassedOn, StackReads, find_passed_on }
 import ./state { State }
 import ./effect { CalleeEffects, Effect }
 import ./trace { Clues, Gap, Handoff, Trace }
@@ -94,6 +94,11 @@ pub spec data Walked { used: Mask, restored: Mask, passed_on: Mask, exit: State 
 // The places whose values are put back, and that the routine itself neither uses nor passes on.
 pub spec fn Walked.only_saved(self) -> Mask { @restored & ~@used & ~@passed_on }
 
+// Whether it has what this walk found, whatever was then found to be passed on.
+spec fn Walked.is_of(self, effect: Effect, trace: Trace) -> Bool {
+  @used == trace.used.places and @restored == effect.restored and @exit == effect.exit
+}
+
 pub spec fn Note.is_true_to(self, walked: Walked) -> Bool {
   match self {
     :used(places, _) | :reachable(places, _) | :undecided(places, _) | :stored_blindly(places, _) =>
@@ -112,7 +117,7 @@ spec fn walked(effect: Effect, trace: Trace, passed: PassedOn) -> Walked {
   Walked {
     used: trace.used.places,
     restored: effect.restored,
-    passed_on: passed.read.places | passed.certain_at_exit,
+    passed_on: passed.read.clues.places | passed.certain_at_exit,
     exit: effect.exit,
   }
 }
@@ -394,18 +399,10 @@ inline fn Batch.add_summary(
 
   (first_note, first_handoff) = (@notes.size, @handoffs.size)
 
-  // If a routine wasn't fully followed, any copy may be a save.
-  not_saves = if effect.is_partial { 0 } else { ~effect.restored }
-
-  // A pointer may read these registers from the stack only on paths that never return. Nothing is
-  // restored on those, so a save looks like any other store.
-  undecided = trace.reachable.places & register_bits & ~trace.exit_reachable
-  passed_undecided = passed.read.places & register_bits & ~passed.read_by_exit
-  reachable =
-    (trace.reachable.places & not_saves & ~undecided) | (passed.read.places & ~passed_undecided)
-  add_uses(edit @notes, effect, trace, passed)
-  add_reads(edit @notes, trace.reachable, not_saves, undecided)
-  add_reads(edit @notes, passed.read, passed.read.places, passed_undecided)
+  reads = reads_besides_saves(effect, trace, passed)
+  reachable = reads.taken()
+  add_uses(edit @notes, effect, trace)
+  add_reads(edit @notes, reads)
   prove has_added(@notes, old @notes, walked(effect, trace, passed))
 
   // A register isn't stored without a purpose, so one that isn't a save is certainly an argument.
@@ -427,14 +424,14 @@ inline fn Batch.add_summary(
   if effect.returns {
     for slot in effect.exit.slots { shown |= Place.slot(slot.offset).bit() }
     kept = add_all_copies(edit @notes, effect, trace, passed)
-    add_fates(edit @notes, effect, trace, passed, shown | effect.inputs, edit fates)
+    add_fates(edit @notes, effect, trace, shown | effect.inputs, edit fates)
     exit = Exit {
       stack_change: StackChange.of(effect.exit.registers[sp]),
       may_overwrite_caller: effect.exit.doubts_caller,
     }
   }
 
-  add_positions(edit @notes, effect, trace, passed)
+  add_positions(edit @notes, trace)
   @summaries.push(Summary {
     certain,
     possible: reachable & ~not_callers_saves,
@@ -443,7 +440,7 @@ inline fn Batch.add_summary(
     put_away,
     handed_off,
     restored: effect.restored,
-    not_saves,
+    not_saves: never_saved(effect),
     shown,
     kept,
     worked_on: trace.worked_on,
@@ -455,6 +452,20 @@ inline fn Batch.add_summary(
     steps,
     walked: proof_only(walked(effect, trace, passed)),
   })
+}
+
+// The places whose copies can't be saves. If a routine wasn't fully followed, any copy may be one.
+inline fn never_saved(effect: Effect) -> Mask {
+  if effect.is_partial { 0 } else { ~effect.restored }
+}
+
+inline fn reads_besides_saves(effect: Effect, trace: Trace, passed: PassedOn) -> StackReads {
+  claim result.clues.places & effect.restored & ~passed.read.clues.places == 0
+
+  var reads = copy passed.read
+  for (places, at) in trace.reachable.firsts { reads.clues.add(places & never_saved(effect), at) }
+  reads.by_exit |= trace.exit_reachable & never_saved(effect)
+  reads
 }
 
 // Visits the places that a routine may change, with the others whose values it may leave there.
@@ -492,11 +503,15 @@ spec fn has_added(notes: [Note], before: [Note], walked: Walked) -> Bool {
   before.is_prefix_of(notes) and are_true_to(notes, before.size, notes.size, walked)
 }
 
-inline fn add_uses(edit notes: List<Note>, effect: Effect, trace: Trace, passed: PassedOn) {
-  claim has_added(notes, old notes, walked(effect, trace, passed))
+inline fn add_uses(edit notes: List<Note>, effect: Effect, trace: Trace) {
+  claim every walked: Walked {
+    if walked.is_of(effect, trace) { has_added(notes, old notes, walked) }
+  }
 
   for (places, at) in trace.used.firsts {
-    invariant has_added(notes, old notes, walked(effect, trace, passed))
+    invariant every walked: Walked {
+      if walked.is_of(effect, trace) { has_added(notes, old notes, walked) }
+    }
 
     notes.push(:used(places, at))
   }
@@ -506,18 +521,17 @@ inline fn add_uses(edit notes: List<Note>, effect: Effect, trace: Trace, passed:
   }
 }
 
-// Adds the reads of those places that are `among` these.
-inline fn add_reads(edit notes: List<Note>, reads: Clues, among: Mask, undecided: Mask) {
+inline fn add_reads(edit notes: List<Note>, reads: StackReads) {
   claim every walked: Walked {
-    among & walked.only_saved() != 0 or has_added(notes, old notes, walked)
+    reads.clues.places & walked.only_saved() != 0 or has_added(notes, old notes, walked)
   }
 
-  for (all, at) in reads.firsts {
+  undecided = reads.undecided()
+  for (places, at) in reads.clues.firsts {
     invariant every walked: Walked {
-      among & walked.only_saved() != 0 or has_added(notes, old notes, walked)
+      reads.clues.places & walked.only_saved() != 0 or has_added(notes, old notes, walked)
     }
 
-    places = all & among
     if places & ~undecided != 0 { notes.push(:reachable(places & ~undecided, at)) }
     if places & undecided != 0 { notes.push(:undecided(places & undecided, at)) }
   }
@@ -578,11 +592,12 @@ inline fn add_fates(
   edit notes: List<Note>,
   effect: Effect,
   trace: Trace,
-  passed: PassedOn,
   places: Mask,
   edit fates: Rows<Fate>,
 ) {
-  claim has_added(notes, old notes, walked(effect, trace, passed))
+  claim every walked: Walked {
+    if walked.is_of(effect, trace) { has_added(notes, old notes, walked) }
+  }
 
   fates.clear()
   exit = effect.exit
@@ -616,8 +631,8 @@ pub spec fn preserves_only_originals(fates: Rows<Fate>, exit: State) -> Bool {
   }
 }
 
-inline fn add_positions(edit notes: List<Note>, effect: Effect, trace: Trace, passed: PassedOn) {
-  claim has_added(notes, old notes, walked(effect, trace, passed))
+inline fn add_positions(edit notes: List<Note>, trace: Trace) {
+  claim every walked: Walked { has_added(notes, old notes, walked) }
 
   for at in trace.returns { notes.push(:exit(at)) }
   for (gap, at) in trace.gaps { notes.push(:gap(gap, at)) }
