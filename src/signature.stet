@@ -9,6 +9,7 @@ import ./fate { Exit, Fate }
 import ./flow { FlowMap }
 import ./frame_helpers { Findings, Helped, HelperSave, find_worked_on }
 import ./journal { Journal }
+import ./notes { Note, preserves_only_originals }
 import ./places { Mask, Places, each_bit, has_bit }
 import ./processor { Address }
 import ./results { Use }
@@ -16,7 +17,7 @@ import ./routines { Routines, find_routines }
 import ./rows { Rows }
 import ./schedule { Callers, Ranking, Schedule }
 import ./state { State }
-import ./summary { Note, Summaries, preserves_only_originals, summarize }
+import ./summary { Summaries, summarize }
 import ./trace { Gap }
 
 // Why a place is an argument, or may be one. `at` is the address of an instruction.

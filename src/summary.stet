@@ -1,48 +1,23 @@
 // Walks each routine once more, with the final effects, and keeps what the later passes and the
 // report need of its trace.
 import parallel
-import ./code { Code, Position }
+import ./code { Code }
+import ./effect { CalleeEffects, Effect }
 import ./effects { Effects }
-import ./fate { Exit, Fate, StackChange, fate_of }
+import ./fate { Exit, Fate, StackChange }
 import ./memo { Key, Memo }
-import ./places { Mask, Place, Places, bits_of, place_bits, register_bits }
+import ./notes { Note, Walked, add_notes, are_true_to, walked }
+import ./places { Mask, Place, register_bits }
 import ./plan { Planner, Step }
 import ./processor { sp }
 import ./routines { Routines, batch_size }
 import ./rows { Rows }
 import ./saves { PassedByCallees, PassedOn, StackReads, find_passed_on }
-import ./state { State }
-import ./effect { CalleeEffects, Effect }
-import ./trace { Clues, Gap, Handoff, Trace }
-import ./value { Value }
+import ./trace { Handoff, Trace }
 import ./walker { Walker }
 
-// Something that a signature may say. Those about arguments are in order of precedence.
-pub type Note =
-  | used(places: Mask, at: Position)
-  | reachable(places: Mask, at: Position)
-
-  // These may be left in another place, which is given by its position among Places.
-  | copied(places: Mask, to: u8, at: Position)
-
-  // So may these, which are restored too, by a copy that's certainly not a save.
-  | passed_on(places: Mask, to: u8, at: Position)
-
-  // These may be either saves or arguments, and a load may read them.
-  | undecided(places: Mask, at: Position)
-
-  // So may these, since they're stored while sp is unknown.
-  | stored_blindly(places: Mask, at: Position)
-
-  // What's changed is put down as destroyed, until a caller is found to use it.
-  | fate(places: Mask, fate: Fate)
-  | pushed(offset: i8, set_at: Position)
-  | exit(at: Position)
-  | gap(gap: Gap, at: Position)
-  | invalid(at: Position)
-
 // A range of one of a batch's lists.
-type Span { first: u32, end: u32 }
+type Span { first: u32 = 0, end: u32 = 0 }
 
 pub type Summary {
   // What it needs by itself. `possible` has what only a pointer may read, and may be a caller's
@@ -59,7 +34,7 @@ pub type Summary {
   // The registers whose values it leaves in another register or a caller's slot, and not pushed.
   pub readonly put_away: Mask,
 
-  // The places that it passes on and may not need by itself.
+  // The places that it hands to callees and may not need by itself.
   pub readonly handed_off: Mask,
 
   // The places whose values are put back on some path, and those whose copies can't be saves.
@@ -78,9 +53,9 @@ pub type Summary {
 
   passes_on_at_exit: Bool,
   pub readonly exit: Exit?,  // none if it never returns
-  notes: Span,
-  handoffs: Span,
-  steps: Span,
+  notes: Span = Span {},
+  handoffs: Span = Span {},
+  steps: Span = Span {},
 
   // What the routine's last walk found, which the rest is proved to be true to.
   pub readonly walked: ProofOnly<Walked>,
@@ -88,39 +63,6 @@ pub type Summary {
   // A place that's restored needs more than a copy to be an argument.
   claim @not_saves & @walked.restored == 0
   claim (@certain | @possible) & @walked.only_saved() == 0
-
-pub spec data Walked { used: Mask, restored: Mask, passed_on: Mask, exit: State }
-
-// The places whose values are put back, and that the routine itself neither uses nor passes on.
-pub spec fn Walked.only_saved(self) -> Mask { @restored & ~@used & ~@passed_on }
-
-// Whether it has what this walk found, whatever was then found to be passed on.
-spec fn Walked.is_of(self, effect: Effect, trace: Trace) -> Bool {
-  @used == trace.used.places and @restored == effect.restored and @exit == effect.exit
-}
-
-pub spec fn Note.is_true_to(self, walked: Walked) -> Bool {
-  match self {
-    :used(places, _) | :reachable(places, _) | :undecided(places, _) | :stored_blindly(places, _) =>
-      places & walked.only_saved() == 0
-    :passed_on(places, _, _) => places & walked.only_saved() == 0
-    :fate(places, fate) => not fate.is_preserved() or walked.exit.has_originals(places)
-    else => true
-  }
-}
-
-spec fn are_true_to(notes: [Note], first: Int, end: Int, walked: Walked) -> Bool {
-  0 <= first and end <= notes.size and every index in first..end { notes[index].is_true_to(walked) }
-}
-
-spec fn walked(effect: Effect, trace: Trace, passed: PassedOn) -> Walked {
-  Walked {
-    used: trace.used.places,
-    restored: effect.restored,
-    passed_on: passed.read.clues.places | passed.certain_at_exit,
-    exit: effect.exit,
-  }
-}
 
 // It's for a batch of routines, which may share summaries.
 type Batch {
@@ -397,61 +339,89 @@ inline fn Batch.add_summary(
   claim @summaries.size == (old @summaries).size + 1 and @indexes == old @indexes
   claim @summaries.last() is some(summary) and summary.walked == walked(effect, trace, passed)
 
-  (first_note, first_handoff) = (@notes.size, @handoffs.size)
-
   reads = reads_besides_saves(effect, trace, passed)
-  reachable = reads.taken()
-  add_uses(edit @notes, effect, trace)
-  add_reads(edit @notes, reads)
-  prove has_added(@notes, old @notes, walked(effect, trace, passed))
+  summary = summary_without_lists(effect, trace, passed, reads.taken())
+  (first_note, first_handoff) = (@notes.size, @handoffs.size)
+  add_notes(edit @notes, effect, trace, passed, reads, summary.shown, edit fates)
+  add_handoffs(edit @handoffs, trace, passed, summary.certain)
+  @summaries.push(Summary {
+    ..summary,
+    notes: span(first_note, @notes.size),
+    handoffs: span(first_handoff, @handoffs.size),
+    steps,
+  })
+}
+
+// `reachable` has the places that are needed because a pointer may read them.
+inline fn summary_without_lists(
+  effect: Effect,
+  trace: Trace,
+  passed: PassedOn,
+  reachable: Mask,
+) -> Summary {
+  proved require reachable & effect.restored & ~passed.read.clues.places == 0
+  claim result.walked == walked(effect, trace, passed)
 
   // A register isn't stored without a purpose, so one that isn't a save is certainly an argument.
   // But it may be a caller's save if it's left in some other place.
   (pushed, put_away) = left_elsewhere(effect, passed)
   not_callers_saves = register_bits & ~(pushed | put_away)
   certain = trace.used.places | (reachable & not_callers_saves)
-  var handed_off: Mask = 0
-  for index, handoff in trace.handoffs {
-    if handoff.sources & ~trace.worked_on != 0 { @handoffs.push(handoff) }
-    if passed.handed.get(index) is some(sources) and sources & ~certain != 0 {
-      @handoffs.push(Handoff { ..handoff, is_passed_on: true, sources })
-    }
-
-    handed_off |= handoff.sources & ~certain
-  }
-
-  var shown = register_bits | trace.copied.places, kept: Mask = 0, exit: Exit? = none
-  if effect.returns {
-    for slot in effect.exit.slots { shown |= Place.slot(slot.offset).bit() }
-    kept = add_all_copies(edit @notes, effect, trace, passed)
-    add_fates(edit @notes, effect, trace, shown | effect.inputs, edit fates)
-    exit = Exit {
-      stack_change: StackChange.of(effect.exit.registers[sp]),
-      may_overwrite_caller: effect.exit.doubts_caller,
-    }
-  }
-
-  add_positions(edit @notes, trace)
-  @summaries.push(Summary {
+  Summary {
     certain,
     possible: reachable & ~not_callers_saves,
     doubtful: trace.stored_by_lost_pointer | (reachable & put_away),
     not_callers_saves,
     put_away,
-    handed_off,
+    handed_off: handed_off(trace) & ~certain,
     restored: effect.restored,
     not_saves: never_saved(effect),
-    shown,
-    kept,
+    shown: register_bits | trace.copied.places | slots_at_exit(effect),
+    kept: left_in_place(effect),
     worked_on: trace.worked_on,
     shares_frame: not trace.shared_frames.is_empty(),
     passes_on_at_exit: passed.certain_at_exit != 0,
-    exit,
-    notes: span(first_note, @notes.size),
-    handoffs: span(first_handoff, @handoffs.size),
-    steps,
+    exit: exit_of(effect),
     walked: proof_only(walked(effect, trace, passed)),
-  })
+  }
+}
+
+// Keeps the handoffs that can still tell the later passes something.
+inline fn add_handoffs(
+  edit handoffs: List<Handoff>,
+  trace: Trace,
+  passed: PassedOn,
+  certain: Mask,
+) {
+  for index, handoff in trace.handoffs {
+    if handoff.sources & ~trace.worked_on != 0 { handoffs.push(handoff) }
+    if passed.handed.get(index) is some(sources) and sources & ~certain != 0 {
+      handoffs.push(Handoff { ..handoff, is_passed_on: true, sources })
+    }
+  }
+}
+
+inline fn handed_off(trace: Trace) -> Mask {
+  var places: Mask = 0
+  for handoff in trace.handoffs { places |= handoff.sources }
+  places
+}
+
+inline fn exit_of(effect: Effect) -> Exit? {
+  if not effect.returns { return none }
+
+  Exit {
+    stack_change: StackChange.of(effect.exit.registers[sp]),
+    may_overwrite_caller: effect.exit.doubts_caller,
+  }
+}
+
+inline fn slots_at_exit(effect: Effect) -> Mask {
+  if not effect.returns { return 0 }
+
+  var slots: Mask = 0
+  for slot in effect.exit.slots { slots |= Place.slot(slot.offset).bit() }
+  slots
 }
 
 // The places whose copies can't be saves. If a routine wasn't fully followed, any copy may be one.
@@ -466,6 +436,19 @@ inline fn reads_besides_saves(effect: Effect, trace: Trace, passed: PassedOn) ->
   for (places, at) in trace.reachable.firsts { reads.clues.add(places & never_saved(effect), at) }
   reads.by_exit |= trace.exit_reachable & never_saved(effect)
   reads
+}
+
+// The places that may be left with their own values.
+inline fn left_in_place(effect: Effect) -> Mask {
+  if not effect.returns { return 0 }
+
+  var kept: Mask = 0
+  for number in 0..sp {
+    kept |= effect.exit.registers[number].sources() & (u64(1) << number)
+  }
+
+  for slot in effect.exit.slots { kept |= slot.value.sources() & Place.slot(slot.offset).bit() }
+  kept
 }
 
 // Visits the places that a routine may change, with the others whose values it may leave there.
@@ -496,145 +479,4 @@ inline fn left_elsewhere(effect: Effect, passed: PassedOn) -> (Mask, Mask) {
   })
 
   (pushed & register_bits, others & register_bits & ~pushed)
-}
-
-// Whether the notes are those from `before`, and then some that are true to the walk.
-spec fn has_added(notes: [Note], before: [Note], walked: Walked) -> Bool {
-  before.is_prefix_of(notes) and are_true_to(notes, before.size, notes.size, walked)
-}
-
-inline fn add_uses(edit notes: List<Note>, effect: Effect, trace: Trace) {
-  claim every walked: Walked {
-    if walked.is_of(effect, trace) { has_added(notes, old notes, walked) }
-  }
-
-  for (places, at) in trace.used.firsts {
-    invariant every walked: Walked {
-      if walked.is_of(effect, trace) { has_added(notes, old notes, walked) }
-    }
-
-    notes.push(:used(places, at))
-  }
-
-  for (places, at) in trace.stored_blindly.firsts {
-    notes.push(:stored_blindly(places & ~effect.restored, at))
-  }
-}
-
-inline fn add_reads(edit notes: List<Note>, reads: StackReads) {
-  claim every walked: Walked {
-    reads.clues.places & walked.only_saved() != 0 or has_added(notes, old notes, walked)
-  }
-
-  undecided = reads.undecided()
-  for (places, at) in reads.clues.firsts {
-    invariant every walked: Walked {
-      reads.clues.places & walked.only_saved() != 0 or has_added(notes, old notes, walked)
-    }
-
-    if places & ~undecided != 0 { notes.push(:reachable(places & ~undecided, at)) }
-    if places & undecided != 0 { notes.push(:undecided(places & undecided, at)) }
-  }
-}
-
-// Returns the places that may be left with their own values.
-inline fn add_all_copies(
-  edit notes: List<Note>,
-  effect: Effect,
-  trace: Trace,
-  passed: PassedOn,
-) -> Mask {
-  claim has_added(notes, old notes, walked(effect, trace, passed))
-
-  var kept: Mask = 0
-  for number in 0..sp {
-    invariant has_added(notes, old notes, walked(effect, trace, passed))
-
-    (value, set_at) = (effect.exit.registers[number], trace.exit_set_at[number])
-    kept |= add_copies(edit notes, :register(u8(number)), value, set_at, passed)
-  }
-
-  for slot in effect.exit.slots {
-    invariant has_added(notes, old notes, walked(effect, trace, passed))
-
-    kept |= add_copies(edit notes, :slot(slot.offset), slot.value, slot.set_at, passed)
-  }
-
-  kept
-}
-
-// Notes any other places whose values may be left in this one. Returns its bit if its own may be.
-inline fn add_copies(
-  edit notes: List<Note>,
-  place: Place,
-  value: Value,
-  set_at: Position,
-  passed: PassedOn,
-) -> Mask {
-  claim every walked: Walked {
-    passed.certain_at_exit & walked.only_saved() != 0 or has_added(notes, old notes, walked)
-  }
-
-  others = value.sources() & ~place.bit()
-  if others != 0 {
-    to = u8(Places.of(place).first_position())
-    notes.push(:copied(others, to, set_at))
-    real = others & passed.certain_at_exit & passed.at_exit.get(place)
-    if real != 0 { notes.push(:passed_on(real, to, set_at)) }
-  }
-
-  value.sources() & place.bit()
-}
-
-// Adds the fates of the registers, of the words that are left pushed, and of those of the caller's
-// slots among `places` that aren't popped.
-inline fn add_fates(
-  edit notes: List<Note>,
-  effect: Effect,
-  trace: Trace,
-  places: Mask,
-  edit fates: Rows<Fate>,
-) {
-  claim every walked: Walked {
-    if walked.is_of(effect, trace) { has_added(notes, old notes, walked) }
-  }
-
-  fates.clear()
-  exit = effect.exit
-  top = exit.top()
-  for bit in bits_of(places & place_bits) {
-    invariant preserves_only_originals(fates, exit)
-
-    place = Place.at_bit(bit)
-    if place is :slot(offset) and (top is not some(lowest) or offset < lowest) { continue }
-    set_at = match place {
-      :register(number) => trace.exit_set_at[number]
-      :slot(offset) => exit.slot(offset).set_at
-    }
-
-    fate = fate_of(place, exit.get(place), set_at, trace)
-    prove not fate.is_preserved() or exit.has_originals(place.bit())
-    fates.add(Places { mask: place.bit() }, fate)
-  }
-
-  for row in fates.list { notes.push(:fate(row.places.mask, row.evidence)) }
-  for slot in exit.slots {
-    if slot.offset < 0 and top is not none { notes.push(:pushed(i8(slot.offset), slot.set_at)) }
-  }
-}
-
-// Whether each place that's called preserved holds its own value at the exit.
-pub spec fn preserves_only_originals(fates: Rows<Fate>, exit: State) -> Bool {
-  every row in fates.list {
-    not row.evidence.is_preserved()
-      or (row.places.pushed == 0 and exit.has_originals(row.places.mask))
-  }
-}
-
-inline fn add_positions(edit notes: List<Note>, trace: Trace) {
-  claim every walked: Walked { has_added(notes, old notes, walked) }
-
-  for at in trace.returns { notes.push(:exit(at)) }
-  for (gap, at) in trace.gaps { notes.push(:gap(gap, at)) }
-  if trace.first_invalid is some(at) { notes.push(:invalid(at)) }
 }
