@@ -54,7 +54,7 @@ const no_edge = u32.max_value()
 // Writes plans, one after another. It's told of each block's instructions from the last to the
 // first.
 pub type Planner {
-  pub steps: List<Step> = [],
+  steps: List<Step> = [],  // the list that `add_plan` is adding to
   pending: Transfer = Transfer {},
   perhaps_used: u64 = 0,  // by the same instructions
 
@@ -187,11 +187,14 @@ inline fn Planner.note_top(edit self, top: i32?) {
 // `own` is the routine's effect.
 pub simd fn Planner.add_plan(
   edit self,
+  edit steps: List<Step>,
   routine: Code,
   trace: Trace,
   own: Effect,
   callees: CalleeEffects,
 ) {
+  // The planner holds the list until the plan is done, so that each method needn't be passed it.
+  swap(edit @steps, edit steps)
   count = routine.blocks.size
   @steps.push(:blocks(u32(count)))
   @has_far_stack = trace.has_far_stack or own.exit.slots.any(slot => slot.offset < lowest_near)
@@ -210,6 +213,8 @@ pub simd fn Planner.add_plan(
       @add(:flow(u32(count - 1 - earlier), edge == no_edge))
     }
   }
+
+  swap(edit @steps, edit steps)
 }
 
 inline fn Planner.find_predecessors(edit self, blocks: [Block]) {

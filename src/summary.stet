@@ -125,7 +125,6 @@ pub fn summarize(routines: Routines, effects: Effects) -> Summaries {
       writer.add_routine(routines, id, effects)
     }
 
-    writer.batch.steps = take writer.planner.steps
     take writer.batch
   })
 
@@ -145,20 +144,20 @@ fn Summaries.follow_passed_on(edit self, routines: Routines, effects: Effects) {
   if grown.is_empty() { return }
 
   callers = routines.calls.reversed()
-  var writer = Writer {}
+  var summarizer = Summarizer {}
   while not grown.is_empty() {
     var due = Set<u32>()
     for id in replace(edit grown, []) { due.extend(callers.successors(id)) }
     for id in due {
-      writer.passed_by_callees.clear()
+      summarizer.passed_by_callees.clear()
       for call, callee in routines.calls.successors(id) {
         for (to, places) in @passed_on_by(callee) {
-          writer.passed_by_callees[(u32(call), to)] = places
+          summarizer.passed_by_callees[(u32(call), to)] = places
         }
       }
 
       before = @passed_on_by(id)
-      writer.redo(edit @batches[id / batch_size], routines, id, effects)
+      summarizer.redo(edit @batches[id / batch_size], routines, id, effects)
       if @passed_on_by(id) != before { grown.push(id) }
     }
   }
@@ -170,25 +169,11 @@ fn Summaries.passed_on_by(self, id: Int) -> List<(Int, Mask)> {
   })
 }
 
-fn Writer.redo(edit self, edit batch: Batch, routines: Routines, id: Int, effects: Effects) {
-  swap(edit @batch, edit batch)
-  swap(edit @planner.steps, edit @batch.steps)
-  @summarize(routines, id, effects)
-  @batch.indexes[id % batch_size] = u32(@batch.summaries.size - 1)
-  swap(edit @planner.steps, edit @batch.steps)
-  swap(edit @batch, edit batch)
-}
-
+// Fills a batch, in which alike routines share a summary.
 type Writer {
   batch: Batch = Batch {},
-  walker: Walker<1> = Walker(),
-  planner: Planner = Planner(),
+  summarizer: Summarizer = Summarizer {},
   memo: Memo<u32> = Memo(64),
-  callees: CalleeEffects = CalleeEffects(),
-  passed_by_callees: PassedByCallees = Map(),
-  passed: PassedOn = PassedOn {},
-  fates: Rows<Fate> = Rows(),
-  spare: Effect = Effect(),
   sources: ProofOnly<List<Source>> = proof_only([]),  // of each summary
 }
 
@@ -246,15 +231,38 @@ simd fn Writer.add_routine(edit self, routines: Routines, id: Int, effects: Effe
   @batch.indexes.push(index)
   if index < @batch.summaries.size { return }
 
-  @summarize(routines, id, effects)
+  @summarizer.summarize(edit @batch, routines, id, effects)
   @sources = proof_only(@sources + [source_of(routines, id, effects)])
 }
 
-inline fn Writer.summarize(edit self, routines: Routines, id: Int, effects: Effects) {
-  claim @batch.summaries.size == (old @batch.summaries).size + 1
-    and @batch.indexes == old @batch.indexes
+// One is used for many routines, so that its lists are too.
+type Summarizer {
+  walker: Walker<1> = Walker(),
+  planner: Planner = Planner(),
+  callees: CalleeEffects = CalleeEffects(),
+  passed_by_callees: PassedByCallees = Map(),
+  passed: PassedOn = PassedOn {},
+  fates: Rows<Fate> = Rows(),
+  spare: Effect = Effect(),
+}
 
-  claim @batch.summaries.last() is some(summary)
+// Gives a routine a new summary. Its old one stays in the batch, since others may share it.
+fn Summarizer.redo(edit self, edit batch: Batch, routines: Routines, id: Int, effects: Effects) {
+  @summarize(edit batch, routines, id, effects)
+  batch.indexes[id % batch_size] = u32(batch.summaries.size - 1)
+}
+
+inline fn Summarizer.summarize(
+  edit self,
+  edit batch: Batch,
+  routines: Routines,
+  id: Int,
+  effects: Effects,
+) {
+  claim batch.summaries.size == (old batch.summaries).size + 1
+    and batch.indexes == old batch.indexes
+
+  claim batch.summaries.last() is some(summary)
     and summary.walked == walked(@walker.effect, @walker.trace, @passed)
   claim @walker.has_settled(
     routines.code(id),
@@ -273,18 +281,18 @@ inline fn Writer.summarize(edit self, routines: Routines, id: Int, effects: Effe
 
   @walk_and_check(routine, own, callees, effects)
   prove effects.of(id).covers(@walker.effect)
-  first_step = @planner.steps.size
+  first_step = batch.steps.size
   if not callees.is_empty() {
-    @planner.add_plan(routine, @walker.trace, effects.table.all[own], @callees)
+    @planner.add_plan(edit batch.steps, routine, @walker.trace, effects.table.all[own], @callees)
   }
 
   unsettled = restored_but_seen(@walker.effect, @walker.trace)
   @passed = find_passed_on(routine, @walker.trace, @callees, unsettled, @passed_by_callees)
-  @batch.add_summary(
+  batch.add_summary(
     @walker.effect,
     @walker.trace,
     @passed,
-    span(first_step, @planner.steps.size),
+    span(first_step, batch.steps.size),
     edit @fates,
   )
 }
@@ -292,7 +300,7 @@ inline fn Writer.summarize(edit self, routines: Routines, id: Int, effects: Effe
 // Settling takes many shortcuts, and none has to be trusted. If one left an effect short of what
 // its routine does, the program stops here, before anything is called preserved on the strength of
 // it.
-inline fn Writer.walk_and_check(
+inline fn Summarizer.walk_and_check(
   edit self,
   routine: Code,
   own: u32,
