@@ -18,8 +18,8 @@ pub data Arguments {
   needs: PlacesTable<1>,
   certain_needs: PlacesTable<1>,  // those that can't be a caller's saves
 
-  // The places that it may need, though they look like saves. That's enough to make a result.
-  doubtful: PlacesTable<1>,
+  // The places that it may take, though they look like saves. That's enough to make a result.
+  may_take: PlacesTable<1>,
   passings: Journal<Passing>,
 }
 
@@ -32,7 +32,7 @@ pub simd fn settle(schedule: Schedule, callers: Callers, summaries: Summaries) -
 
   for id, rank in ranking.rank {
     own = summaries.of(id)
-    search.set(rank, own.certain | own.possible, own.certain, own.doubtful)
+    search.set(rank, own.certain | own.possible, own.certain, own.may_take)
   }
 
   var lookahead = Lookahead()
@@ -45,9 +45,9 @@ pub simd fn settle(schedule: Schedule, callers: Callers, summaries: Summaries) -
 
   search.passings.renumber(ranking.rank)
   Arguments {
-    needs: search.table.gathered(ranking.rank, needed),
-    certain_needs: search.table.gathered(ranking.rank, certainly_needed),
-    doubtful: search.table.gathered(ranking.rank, perhaps_needed),
+    needs: search.table.gathered(ranking.rank, needs_column),
+    certain_needs: search.table.gathered(ranking.rank, certain_column),
+    may_take: search.table.gathered(ranking.rank, may_take_column),
     passings: take search.passings,
   }
 }
@@ -57,14 +57,14 @@ type Search { table: PlacesTable<3>, passings: Journal<Passing> }
 
 // The table's columns. A value that only a pointer may read is needed, but isn't certain if it's in
 // a slot or is left in another place, as it may then be a caller's save, and not an argument.
-const needed = 0
-const certainly_needed = 1
-const perhaps_needed = 2
+const needs_column = 0
+const certain_column = 1
+const may_take_column = 2
 
-inline fn Search.set(edit self, rank: Int, needs: Mask, certain: Mask, doubtful: Mask) {
-  @table.set(rank, needed, Places { mask: needs })
-  @table.set(rank, certainly_needed, Places { mask: certain })
-  @table.set(rank, perhaps_needed, Places { mask: doubtful })
+inline fn Search.set(edit self, rank: Int, needs: Mask, certain: Mask, may_take: Mask) {
+  @table.set(rank, needs_column, Places { mask: needs })
+  @table.set(rank, certain_column, Places { mask: certain })
+  @table.set(rank, may_take_column, Places { mask: may_take })
 }
 
 inline fn Search.prefetch(self, ranks: [u32], schedule: Schedule, summaries: Summaries) {
@@ -88,7 +88,7 @@ spec fn Search.has_only_passed(
   summaries: Summaries,
 ) -> Bool {
   id = schedule.ranking.order.get(rank) else return true
-  new = @table.at(rank, needed).mask & ~before.table.at(rank, needed).mask
+  new = @table.at(rank, needs_column).mask & ~before.table.at(rank, needs_column).mask
   every bit in 0..64 {
     if has_bit(new, bit) and has_bit(summaries.of(id).walked.restored, bit) {
       any handoff in summaries.handoffs_of(id) {
@@ -101,7 +101,7 @@ spec fn Search.has_only_passed(
 spec fn Search.makes_argument(self, callees: [u32], handoff: Handoff) -> Bool {
   not handoff.is_by_address
     and callees.get(handoff.call) is some(callee)
-    and (handoff.is_passed_on or has_bit(@table.at(callee, certainly_needed).mask, handoff.input))
+    and (handoff.is_passed_on or has_bit(@table.at(callee, certain_column).mask, handoff.input))
 }
 
 // Returns whether the routine's needs grew.
@@ -113,27 +113,30 @@ inline fn Search.visit(edit self, rank: Int, schedule: Schedule, summaries: Summ
   id = schedule.ranking.order[rank]
   own = summaries.of(id)
   before = (
-    @table.get(rank, needed).mask,
-    @table.get(rank, certainly_needed).mask,
-    @table.get(rank, perhaps_needed).mask,
+    @table.get(rank, needs_column).mask,
+    @table.get(rank, certain_column).mask,
+    @table.get(rank, may_take_column).mask,
   )
-  var needs = before.0, certain = before.1, doubtful = before.2
+  var needs = before.0, certain = before.1, may_take = before.2
   if own.handed_off & ~certain == 0 { return false }
 
   callees = schedule.callees_of(rank)
   for handoff in summaries.handoffs_of(id) {
-    invariant needs == @table.at(rank, needed).mask
-      and certain == @table.at(rank, certainly_needed).mask
+    invariant needs == @table.at(rank, needs_column).mask
+      and certain == @table.at(rank, certain_column).mask
     invariant @has_only_passed(old self, rank, schedule, summaries)
 
     callee = callees[handoff.call]
     input = u64(1) << Int(handoff.input)
-    is_needed = @table.get(callee, needed).mask & input != 0
-    is_doubtful = @table.get(callee, perhaps_needed).mask & input != 0
-    if (if handoff.is_by_address { is_needed } else { is_doubtful }) { doubtful |= handoff.sources }
+    is_needed = @table.get(callee, needs_column).mask & input != 0
+    may_be_taken = @table.get(callee, may_take_column).mask & input != 0
+    if (if handoff.is_by_address { is_needed } else { may_be_taken }) {
+      may_take |= handoff.sources
+    }
+
     if (not is_needed) | handoff.is_by_address | (handoff.sources & ~certain == 0) { continue }
 
-    is_certain = @table.get(callee, certainly_needed).mask & input != 0
+    is_certain = @table.get(callee, certain_column).mask & input != 0
     is_real = is_certain or handoff.is_passed_on
     places = if is_real { handoff.sources } else { handoff.sources & own.not_saves }
     prove is_real == @makes_argument(callees, handoff)
@@ -143,10 +146,10 @@ inline fn Search.visit(edit self, rank: Int, schedule: Schedule, summaries: Summ
 
     needs |= places
     certain |= if is_certain { places } else { places & own.not_callers_saves }
-    doubtful |= places & own.put_away
-    @set(rank, needs, certain, doubtful)
+    may_take |= places & own.put_away
+    @set(rank, needs, certain, may_take)
   }
 
-  @set(rank, needs, certain, doubtful & ~certain)
-  (needs, certain, doubtful & ~certain) != before
+  @set(rank, needs, certain, may_take & ~certain)
+  (needs, certain, may_take & ~certain) != before
 }

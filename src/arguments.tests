@@ -228,10 +228,7 @@ fn r4_after_copy(meanwhile: Str, reading: Str) -> Str {
   entries = function_list.parse(firmware.function_list, firmware.image()).entries
   found = find_signatures(firmware.image(), entries.map(entry => entry.address))[0]
   expect found.results().has(:register(6))
-  match (
-    found.arguments.places.has(:register(4)),
-    found.undecided_arguments.places.has(:register(4)),
-  ) {
+  match (found.arguments.places.has(:register(4)), found.may_take.places.has(:register(4))) {
     (true, true) => "both"
     (true, false) => "takes"
     (false, true) => "may take"

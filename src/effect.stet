@@ -165,8 +165,8 @@ pub data Outline {
   // These are sets of registers.
   kept: u16 = 0,  // may hold their own values
   computed: u16 = 0,
-  doubtful: u16 = 0,
-  moved: u16 = 0,  // may hold another place's value, or are stack addresses, and aren't sp
+  doubtful: u16 = 0,  // may be overwritten unseen, which makes a kept one "unsure"
+  moved: u16 = 0,     // may hold another place's value, or are stack addresses, and aren't sp
 }
 
 // Whether each field says what its comment does of the effect.

@@ -148,12 +148,12 @@ test "a register that's only saved and restored isn't an argument, whoever does 
     expect not top.arguments.places.has(place) and not saver.arguments.places.has(place)
   }
 
-  expect top.undecided_arguments.places == Places {}
+  expect top.may_take.places == Places {}
 
   // A save that `f` makes and restores by itself may just be "unsure".
   expect is_preserved(saver, :register(4))
     or has_no_helper(source)
-    or saver.undecided_arguments.places.has(:register(4))
+    or saver.may_take.places.has(:register(4))
     or not saver.gaps.is_empty()
 }
 

@@ -21,11 +21,9 @@ pub type Note =
   // So may these, which are restored too, by a copy that's certainly not a save.
   | passed_on(places: Mask, to: u8, at: Position)
 
-  // These may be either saves or arguments, and a load may read them.
-  | undecided(places: Mask, at: Position)
-
-  // So may these, since they're stored while sp is unknown.
-  | stored_blindly(places: Mask, at: Position)
+  // These may be either saves or arguments. They're stored while sp is unknown if `is_store`, and
+  // otherwise a load may read them.
+  | may_take(places: Mask, is_store: Bool, at: Position)
 
   // What's changed is put down as destroyed, until a caller is found to use it.
   | fate(places: Mask, fate: Fate)
@@ -46,7 +44,7 @@ spec fn Walked.is_of(self, effect: Effect, trace: Trace) -> Bool {
 
 pub spec fn Note.is_true_to(self, walked: Walked) -> Bool {
   match self {
-    :used(places, _) | :reachable(places, _) | :undecided(places, _) | :stored_blindly(places, _) =>
+    :used(places, _) | :reachable(places, _) | :may_take(places, _, _) =>
       places & walked.only_saved() == 0
     :passed_on(places, _, _) => places & walked.only_saved() == 0
     :fate(places, fate) => not fate.is_preserved() or walked.exit.has_originals(places)
@@ -111,7 +109,7 @@ inline fn add_uses(edit notes: List<Note>, effect: Effect, trace: Trace) {
   }
 
   for (places, at) in trace.stored_blindly.firsts {
-    notes.push(:stored_blindly(places & ~effect.restored, at))
+    notes.push(:may_take(places & ~effect.restored, is_store: true, at))
   }
 }
 
@@ -120,14 +118,16 @@ inline fn add_reads(edit notes: List<Note>, reads: StackReads) {
     reads.clues.places & walked.only_saved() != 0 or has_added(notes, old notes, walked)
   }
 
-  undecided = reads.undecided()
+  may_take = reads.may_take()
   for (places, at) in reads.clues.firsts {
     invariant every walked: Walked {
       reads.clues.places & walked.only_saved() != 0 or has_added(notes, old notes, walked)
     }
 
-    if places & ~undecided != 0 { notes.push(:reachable(places & ~undecided, at)) }
-    if places & undecided != 0 { notes.push(:undecided(places & undecided, at)) }
+    if places & ~may_take != 0 { notes.push(:reachable(places & ~may_take, at)) }
+    if places & may_take != 0 {
+      notes.push(:may_take(places & may_take, is_store: false, at))
+    }
   }
 }
 

@@ -70,7 +70,7 @@ inline fn add_signature(edit out: List<u8>, found: Signature, entries: [Entry]) 
     add_reason(edit out, row.evidence)
   }
 
-  for row in found.undecided_arguments.list {
+  for row in found.may_take.list {
     out.extend("  may take   ")
     add_column(edit out, row.places)
     add_reason(edit out, row.evidence)

@@ -17,28 +17,28 @@ import ./worklist { Lookahead, Worklist }
 pub data Use { places: Places, at: u32 }
 
 // `ranking` has callers first, and all else is by id. A read through a pointer, and a store that
-// may be a save, are uses only if `counts_doubts`.
+// may be a save, are uses only if `counts_uncertain`.
 pub simd fn settle(
   calls: Graph,
   ranking: Ranking,
   addresses: [u32],
   arguments: Arguments,
   summaries: Summaries,
-  counts_doubts: Bool,
+  counts_uncertain: Bool,
 ) -> Journal<Use> {
   count = addresses.size
   var search = Search {
     calls,
     ranking,
     summaries,
-    counts_doubts,
+    counts_uncertain,
     table: PlacesTable(count),
     uses: Journal(count),
   }
 
   for id in 0..count {
-    inputs = if counts_doubts {
-      arguments.needs.get(id).union(arguments.doubtful.get(id))
+    inputs = if counts_uncertain {
+      arguments.needs.get(id).union(arguments.may_take.get(id))
     } else {
       arguments.certain_needs.get(id)
     }
@@ -63,7 +63,7 @@ type Search {
   calls: read Graph,
   ranking: read Ranking,
   summaries: read Summaries,
-  counts_doubts: Bool,
+  counts_uncertain: Bool,
   table: PlacesTable<2>,
   uses: Journal<Use>,
 
@@ -111,7 +111,7 @@ inline fn Search.visit(edit self, id: Int, steps: [Step], callees: [u32], edit w
       next += 1
       match steps[next - 1] {
         :transfer(transfer) => @live.mask = transfer.apply(@live.mask)
-        :perhaps_use(places) => if @counts_doubts { @live.mask |= places }
+        :perhaps_use(places) => if @counts_uncertain { @live.mask |= places }
         :call(call) => @call_back(call, callees[call.index], edit work)
         :register_output(register, sources) => @outputs.sources |= if (@live.mask >> Int(register))
               & 1
@@ -137,7 +137,7 @@ inline fn Search.visit(edit self, id: Int, steps: [Step], callees: [u32], edit w
         :store_far(from, offset) => if @live.remove_slot(offset) {
           @live.mask |= u64(1) << Int(from)
         }
-        :read_far(offset) => if @counts_doubts { @live.add_slot(offset) }
+        :read_far(offset) => if @counts_uncertain { @live.add_slot(offset) }
         :drop_below(top) => @live.remove_slots_below(top)
         :blocks(_) => panic("a block ends before the next plan")
       }

@@ -49,9 +49,9 @@ pub data StackReads { clues: Clues = Clues(), by_exit: Mask = 0 }
 
 // The registers that are read only on paths that never return. Nothing is restored on those, so a
 // save looks like any other store.
-pub inline fn StackReads.undecided(self) -> Mask { @clues.places & register_bits & ~@by_exit }
+pub inline fn StackReads.may_take(self) -> Mask { @clues.places & register_bits & ~@by_exit }
 
-pub inline fn StackReads.taken(self) -> Mask { @clues.places & ~@undecided() }
+pub inline fn StackReads.taken(self) -> Mask { @clues.places & ~@may_take() }
 
 // What becomes of the real copies. The masks are of the places that they were made from.
 pub data PassedOn {

@@ -28,13 +28,18 @@ pub type Reason =
   | stored_blindly(at: u32)
   | copied(to: u8, at: u32)  // `to` is a position among Places.
 
+// The reason to give for a load or a store that may be part of a save.
+inline fn reason_for_access(at: u32, is_store: Bool) -> Reason {
+  if is_store { :stored_blindly(at) } else { :reachable(at) }
+}
+
 pub data Signature {
   address: u32 = 0,
   has_caller: Bool = false,  // other than itself
   arguments: Rows<Reason> = Rows(),
-  undecided_arguments: Rows<Reason> = Rows(),
+  may_take: Rows<Reason> = Rows(),
   uses: Rows<u32> = Rows(),          // the places that callers use, with a call after which they do
-  certain_uses: Places = Places {},  // those of them that are used beyond doubt
+  certain_uses: Places = Places {},  // those of them that are certainly used
   exit: Exit? = none,                // none if it never returns
   exit_addresses: List<u32> = [],
 
@@ -111,8 +116,22 @@ pub fn Analysis.new(take flows: FlowMap, listed: [Address]) -> Analysis {
   (with_targets, lowest_given) = (found.with_targets(), found.lowest_given())
   (addresses, calls) = found.into_addresses_and_calls()
   (uses, certain_uses) = parallel.both_complete(
-    () => results.settle(calls, callers_first, addresses, needed, summaries, counts_doubts: true),
-    () => results.settle(calls, callers_first, addresses, needed, summaries, counts_doubts: false),
+    () => results.settle(
+      calls,
+      callers_first,
+      addresses,
+      needed,
+      summaries,
+      counts_uncertain: true,
+    ),
+    () => results.settle(
+      calls,
+      callers_first,
+      addresses,
+      needed,
+      summaries,
+      counts_uncertain: false,
+    ),
   )
 
   Analysis {
@@ -163,8 +182,8 @@ spec fn Analysis.excuses(self, id: Int, places: Mask, uses: Places) -> Bool {
   }
 }
 
-spec fn Analysis.excuses_doubts(self, id: Int, places: Mask, uses: Places) -> Bool {
-  unexplained = places & @summaries.of(id).walked.only_saved() & ~@arguments.doubtful.at(id, 0).mask
+spec fn Analysis.excuses_may_take(self, id: Int, places: Mask, uses: Places) -> Bool {
+  unexplained = places & @summaries.of(id).walked.only_saved() & ~@arguments.may_take.at(id, 0).mask
   every bit in 0..64 {
     if has_bit(unexplained, bit) {
       has_used_copy(@summaries.notes_of(id), uses, bit) or @is_saved_by_helper(id, bit)
@@ -194,7 +213,7 @@ pub simd fn Analysis.describe(self, id: Int, edit found: Signature) {
   // only if a caller may use a copy, the pass over arguments finds that a callee may need it, or a
   // helper saves it.
   claim @excuses(id, found.arguments.places.mask, found.certain_uses)
-  claim @excuses_doubts(id, found.undecided_arguments.places.mask, found.uses.places)
+  claim @excuses_may_take(id, found.may_take.places.mask, found.uses.places)
 
   @summaries.prefetch_notes(min(id + 1, @addresses.size - 1))
   (own, entry, needed) = (@summaries.of(id), @addresses[id], @arguments.needs.get(id).mask)
@@ -212,19 +231,15 @@ pub simd fn Analysis.describe(self, id: Int, edit found: Signature) {
   })
 
   for note in @summaries.notes_of(id) {
-    invariant found.undecided_arguments.places.mask & own.walked.only_saved() == 0
+    invariant found.may_take.places.mask & own.walked.only_saved() == 0
 
     match note {
       :used(mask, at) => found.arguments.add(Places { mask }, :used(address_at(at, entry)))
       :reachable(mask, at) =>
         found.arguments.add(Places { mask }, :reachable(address_at(at, entry)))
-      :undecided(mask, at) => found.undecided_arguments.add(
+      :may_take(mask, is_store, at) => found.may_take.add(
         Places { mask: mask & ~needed },
-        :reachable(address_at(at, entry)),
-      )
-      :stored_blindly(mask, at) => found.undecided_arguments.add(
-        Places { mask: mask & ~needed },
-        :stored_blindly(address_at(at, entry)),
+        reason_for_access(address_at(at, entry), is_store),
       )
       :passed_on(mask, to, at) =>
         found.arguments.add(Places { mask }, :copied(to, address_at(at, entry)))
@@ -244,22 +259,20 @@ pub simd fn Analysis.describe(self, id: Int, edit found: Signature) {
     }
   }
 
-  @add_doubtful_handoffs(id, edit found)
-  prove found.undecided_arguments.places.mask
-      & own.walked.only_saved()
-      & ~@arguments.doubtful.at(id, 0).mask
+  @add_may_take_for_callees(id, edit found)
+  prove found.may_take.places.mask & own.walked.only_saved() & ~@arguments.may_take.at(id, 0).mask
     == 0
   if found.gaps.is_empty() and found.certain_uses != found.uses.places {
-    @add_doubtful_copies(id, edit found)
+    @add_may_take_for_callers(id, edit found)
   }
 
-  prove @excuses_doubts(id, found.undecided_arguments.places.mask, found.uses.places)
+  prove @excuses_may_take(id, found.may_take.places.mask, found.uses.places)
   if not @helper_saves.is_empty() {
-    @add_unproved_saves(id, found.fates, found.arguments.places, edit found.undecided_arguments)
+    @add_may_take_for_helpers(id, found.fates, found.arguments.places, edit found.may_take)
   }
 
   found.arguments.sort()
-  found.undecided_arguments.sort()
+  found.may_take.sort()
   found.fates.sort()
 }
 
@@ -293,51 +306,46 @@ fn Analysis.first_call_to_take(self, id: Int, passing: Passing) -> u32 {
 }
 
 // Adds the saves that a callee may read.
-inline fn Analysis.add_doubtful_handoffs(self, id: Int, edit found: Signature) {
-  saves = @arguments.doubtful.get(id).mask & @summaries.of(id).restored
+inline fn Analysis.add_may_take_for_callees(self, id: Int, edit found: Signature) {
+  saves = @arguments.may_take.get(id).mask & @summaries.of(id).restored
   if saves == 0 { return }
 
   for handoff in @summaries.handoffs_of(id) {
-    invariant found.undecided_arguments.places.mask
-        & ~(old found).undecided_arguments.places.mask
-        & ~saves
-      == 0
+    invariant found.may_take.places.mask & ~(old found).may_take.places.mask & ~saves == 0
 
     (callee, at) = (@calls.successors(id)[handoff.call], address_at(handoff.at, found.address))
     input = u64(1) << Int(handoff.input)
     if @arguments.needs.get(callee).mask & input == 0 { continue }
     if handoff.is_by_address {
-      found.add_doubt(handoff.sources & saves, :reachable(at))
-    } else if found.gaps.is_empty() and @arguments.doubtful.get(callee).mask & input != 0 {
-      new = handoff.sources
-        & saves
-        & ~(found.arguments.places.mask | found.undecided_arguments.places.mask)
+      found.add_may_take(handoff.sources & saves, :reachable(at))
+    } else if found.gaps.is_empty() and @arguments.may_take.get(callee).mask & input != 0 {
+      new = handoff.sources & saves & ~(found.arguments.places.mask | found.may_take.places.mask)
       passing = Passing { places: new, at: handoff.at, call: handoff.call }
-      @cite(id, passing, (mask, reason) => found.add_doubt(mask & saves, reason))
+      @cite(id, passing, (mask, reason) => found.add_may_take(mask & saves, reason))
     }
   }
 }
 
 // Adds the places that are arguments only if a caller really reads a copy, as one may.
-inline fn Analysis.add_doubtful_copies(self, id: Int, edit found: Signature) {
+inline fn Analysis.add_may_take_for_callers(self, id: Int, edit found: Signature) {
   for note in @summaries.notes_of(id) {
     :copied(sources, to, at) = note else continue
     if found.uses.places.intersection(Places.at_position(to)).is_empty() { continue }
-    found.add_doubt(sources, :copied(to, address_at(at, found.address)))
+    found.add_may_take(sources, :copied(to, address_at(at, found.address)))
   }
 }
 
 // Adds the registers that helpers seem to save or restore, but that aren't shown to be preserved.
-fn Analysis.add_unproved_saves(
+fn Analysis.add_may_take_for_helpers(
   self,
   id: Int,
   fates: Rows<Fate>,
   taken: Places,
-  edit undecided: Rows<Reason>,
+  edit may_take: Rows<Reason>,
 ) {
   claim every bit in 0..64 {
-    if has_bit(undecided.places.mask, bit) {
-      has_bit((old undecided).places.mask, bit) or @is_saved_by_helper(id, bit)
+    if has_bit(may_take.places.mask, bit) {
+      has_bit((old may_take).places.mask, bit) or @is_saved_by_helper(id, bit)
     }
   }
 
@@ -348,18 +356,17 @@ fn Analysis.add_unproved_saves(
   }
 
   for HelperSave { at, is_store, registers } in saves {
-    reason: Reason = if is_store { :stored_blindly(at) } else { :reachable(at) }
-    undecided.add(Places { mask: registers & ~settled }, reason)
+    may_take.add(Places { mask: registers & ~settled }, reason_for_access(at, is_store))
   }
 }
 
-inline fn Signature.add_doubt(edit self, places: Mask, reason: Reason) {
-  @undecided_arguments.add(Places { mask: places }.without(@arguments.places), reason)
+inline fn Signature.add_may_take(edit self, places: Mask, reason: Reason) {
+  @may_take.add(Places { mask: places }.without(@arguments.places), reason)
 }
 
 inline fn Signature.clear(edit self) {
   @arguments.clear()
-  @undecided_arguments.clear()
+  @may_take.clear()
   @uses.clear()
   @certain_uses = Places {}
   @exit_addresses.clear()

@@ -156,7 +156,7 @@ test "what a pointer reads from a list of arguments is listed, or else there's a
       for place in emulator.run(program.image, starts, found.address, run_seed).read_by_pointer {
         // The routine that pushes the list knows all that's in it, so a warning won't do there.
         is_warned = place is :slot(_) and not found.gaps.is_empty()
-        expect found.takes(place) or found.undecided_arguments.places.has(place) or is_warned
+        expect found.takes(place) or found.may_take.places.has(place) or is_warned
       }
     }
   }
@@ -173,7 +173,7 @@ test "a save that a callee reads by its address is one that the routine may take
   for run_seed in u64(0)..8 {
     for place in emulator.run(program.image, starts, 0, run_seed).read_by_pointer {
       expect place == :register(register)
-      expect show.undecided_arguments.places.has(place) or not show.gaps.is_empty()
+      expect show.may_take.places.has(place) or not show.gaps.is_empty()
       expect get.results().has(place)
     }
   }
@@ -197,13 +197,12 @@ test "nor is one whose saving and restoring are left to helpers" (seed: u64) {
   var rng = random.new(seed)
   program = analyzed(routines_that_share_a_save(edit rng))
   (top, saver) = (program.signatures[0], program.signatures[1])
-  expect not top.takes(:register(4)) and top.undecided_arguments.places.is_empty()
+  expect not top.takes(:register(4)) and top.may_take.places.is_empty()
   expect not saver.takes(:register(4))
 
   // Only this helper passes the address of the save.
   is_passed = program.source.contains("call push_and_pass")
-  expect saver.undecided_arguments.places
-    == if is_passed { Places.of(:register(4)) } else { Places {} }
+  expect saver.may_take.places == if is_passed { Places.of(:register(4)) } else { Places {} }
 }
 
 test "nor is one that helpers put away where a pointer may read it, unless it's never restored" (
@@ -214,7 +213,7 @@ test "nor is one that helpers put away where a pointer may read it, unless it's 
   program = analyzed(routines_that_put_a_save_away(edit rng, is_restored))
   (top, saver, r4) = (program.signatures[0], program.signatures[1], Place.register(4))
   expect top.takes(r4) != is_restored and saver.takes(r4) != is_restored
-  expect saver.undecided_arguments.places.has(r4) == (is_restored and saver.gaps.is_empty())
+  expect saver.may_take.places.has(r4) == (is_restored and saver.gaps.is_empty())
   compare_source(program.source)
 }
 

@@ -26,7 +26,7 @@ pub type Summary {
   pub readonly possible: Mask,
 
   // What it may need by itself, though it looks like a save.
-  pub readonly doubtful: Mask,
+  pub readonly may_take: Mask,
 
   // The places whose values, if a pointer may read them, can't be on the stack as a caller's saves.
   pub readonly not_callers_saves: Mask,
@@ -378,7 +378,7 @@ inline fn summary_without_lists(
   Summary {
     certain,
     possible: reachable & ~not_callers_saves,
-    doubtful: trace.stored_by_lost_pointer | (reachable & put_away),
+    may_take: trace.stored_by_lost_pointer | (reachable & put_away),
     not_callers_saves,
     put_away,
     handed_off: handed_off(trace) & ~certain,

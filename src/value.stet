@@ -6,6 +6,7 @@ import ./processor
 pub const computed_bit: Mask = 1 << 62
 
 // Something that can't be followed may have changed the word, such as a store through a pointer.
+// That's all that "doubt" means in the code. A signature calls a kept value that has one "unsure".
 pub const doubt_bit: Mask = 1 << 63
 
 // A stack address that's further than this from the entry is no longer followed. Calls can double

@@ -27,7 +27,7 @@ pub type Needs {
 
   // What a callee may read by its address, what's stored through a lost frame pointer, and the
   // possible registers that aren't left pushed.
-  doubtful: Mask = 0,
+  may_take: Mask = 0,
 
   reasons: List<(Mask, Reason)> = [],
 }
@@ -35,8 +35,8 @@ pub type Needs {
 pub fn Needs.places(self) -> Mask { @certain | @possible }
 
 // The places in which a caller's value counts as used.
-pub fn Needs.inputs(self, counts_doubts: Bool) -> Mask {
-  if counts_doubts { @places() | @doubtful } else { @certain }
+pub fn Needs.inputs(self, counts_uncertain: Bool) -> Mask {
+  if counts_uncertain { @places() | @may_take } else { @certain }
 }
 
 pub fn settle(
@@ -54,10 +54,10 @@ pub fn settle(
       theirs = if handoff.is_by_address {
         needs[handoff.callee].places()
       } else {
-        needs[handoff.callee].doubtful
+        needs[handoff.callee].may_take
       }
 
-      if theirs & handoff.input != 0 { needs[id].doubtful |= handoff.sources }
+      if theirs & handoff.input != 0 { needs[id].may_take |= handoff.sources }
       if handoff.is_by_address { continue }
 
       reason = Reason.passed(handoff.at, routines[handoff.callee].address)
@@ -78,10 +78,10 @@ pub fn settle(
 }
 
 fn own_needs(trace: Trace, passed: PassedOn) -> Needs {
-  var needs = Needs { doubtful: trace.stored_by_lost_pointer }
+  var needs = Needs { may_take: trace.stored_by_lost_pointer }
   for (places, at) in trace.used.firsts { needs.add_certain(places, :used(at)) }
   for (places, at) in real_reads(trace, passed).firsts {
-    needs.add_possible(places & ~undecided(trace, passed), trace, passed, :reachable(at))
+    needs.add_possible(places & ~may_take_by_reads(trace, passed), trace, passed, :reachable(at))
   }
 
   needs
@@ -99,12 +99,12 @@ fn real_reads(trace: Trace, passed: PassedOn) -> Clues {
 
 // The registers that a pointer may read from the stack only on paths that never return. Nothing is
 // restored on those, so a save looks like any other store.
-fn undecided(trace: Trace, passed: PassedOn) -> Mask {
+fn may_take_by_reads(trace: Trace, passed: PassedOn) -> Mask {
   register_bits & ~((trace.effect.exit?.reachable else 0) & not_saves(trace)) & ~passed.read_by_exit
 }
 
 // The places that may be either saves or arguments. `taken` has those that are arguments.
-pub fn undecided_arguments(
+pub fn may_take_lines(
   needs: Needs,
   all_needs: [Needs],
   routines: [Routine],
@@ -116,7 +116,7 @@ pub fn undecided_arguments(
   var found = List<(Place, Reason)>()
   for (places, at) in real_reads(trace, passed).firsts {
     each_place(
-      places & undecided(trace, passed) & ~needs.places(),
+      places & may_take_by_reads(trace, passed) & ~needs.places(),
       place => found.push((place, :reachable(at))),
     )
   }
@@ -133,7 +133,7 @@ pub fn undecided_arguments(
     if all_needs[callee].places() & input == 0 { continue }
     if is_by_address {
       doubts.push((sources & trace.effect.restored, :reachable(at)))
-    } else if all_needs[callee].doubtful & input != 0 and trace.gaps.is_empty() {
+    } else if all_needs[callee].may_take & input != 0 and trace.gaps.is_empty() {
       doubts.push((sources, :passed(at, routines[callee].address)))
     }
   }
@@ -178,7 +178,7 @@ fn Needs.add_possible(edit self, places: Mask, trace: Trace, passed: PassedOn, r
   }
 
   for_caller = slot_bits | left
-  @doubtful |= places & register_bits & left & ~pushed
+  @may_take |= places & register_bits & left & ~pushed
   @certain |= places & ~for_caller
   @possible |= places & for_caller
 }

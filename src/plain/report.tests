@@ -38,7 +38,7 @@ fn add_signature(edit text: Text, found: Signature, entries: [Entry]) {
     add_row(edit text, "takes", rows.map(((place, _)) => place), reason_text(reason))
   }
 
-  for reason, rows in found.undecided_arguments.group_by(((_, reason)) => reason) {
+  for reason, rows in found.may_take.group_by(((_, reason)) => reason) {
     add_row(edit text, "may take", rows.map(((place, _)) => place), reason_text(reason))
   }
 

@@ -21,19 +21,19 @@ pub fn Demand.call_that_uses(self, place: Place) -> u32? {
   @calls.first_where(((used, _)) => used == place)?.1
 }
 
-// Unless it `counts_doubts`, what's only read through a pointer, or perhaps saved, isn't used.
+// Unless it `counts_uncertain`, what's only read through a pointer, or perhaps saved, isn't used.
 pub fn settle(
   routines: [Routine],
   settled: Settled,
   needs: [Needs],
   calls: Graph,
-  counts_doubts: Bool,
+  counts_uncertain: Bool,
 ) -> List<Demand> {
   var search = Search {
     routines,
     settled,
     needs,
-    counts_doubts,
+    counts_uncertain,
     demands: List.filled(routines.size, Demand {}),
     work: Worklist.leaves_first(calls.reversed()),
   }
@@ -49,7 +49,7 @@ type Search {
   routines: [Routine],
   settled: read Settled,
   needs: [Needs],
-  counts_doubts: Bool,
+  counts_uncertain: Bool,
   demands: List<Demand>,
   work: Worklist,
 }
@@ -91,7 +91,7 @@ fn Search.step_back(edit self, id: Int, index: Int, edit live: PlaceSet) {
     :store(from, base, _) => {
       is_used = match slot {
         some(offset) => live.remove(:slot(offset))
-        none => @counts_doubts or not trace.sites[index].may_be_save
+        none => @counts_uncertain or not trace.sites[index].may_be_save
       }
 
       if is_used { live.add(:register(from)) }
@@ -107,7 +107,7 @@ fn Search.step_back(edit self, id: Int, index: Int, edit live: PlaceSet) {
     :leave | :jump_to_unknown => live.add_all(@demands[id].places)
   }
 
-  if @counts_doubts and trace.pointer_reads.get(index) is some(places) { live.add_all(places) }
+  if @counts_uncertain and trace.pointer_reads.get(index) is some(places) { live.add_all(places) }
   if top is some(offset) { live.remove_slots_below(offset) }
 }
 
@@ -118,7 +118,7 @@ fn overwrite(edit live: PlaceSet, register: Register) -> Bool {
 
 fn Search.call_back(edit self, callee: RoutineId, at: u32, top: Int?, edit live: PlaceSet) {
   effect = @settled.effects[callee]
-  var inputs = @needs[callee].inputs(@counts_doubts)
+  var inputs = @needs[callee].inputs(@counts_uncertain)
   if effect.exit is some(exit) {
     if @demands[callee].add_uses(live, effect, exit, at, top) { @work.add(callee) }
     exit.each_written((output, value) => {

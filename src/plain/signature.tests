@@ -39,7 +39,7 @@ pub data Signature {
   address: Address,
   has_caller: Bool,  // other than itself
   arguments: List<(Place, Reason)>,
-  undecided_arguments: List<(Place, Reason)>,
+  may_take: List<(Place, Reason)>,
   exit: Exit?,  // none if it never returns
   gaps: List<(Gap, u32)>,
   first_invalid: u32?,
@@ -68,8 +68,8 @@ pub fn find_signatures(image: [u32], listed: [Address], ranges: [TargetRange]) -
   found = helped.map(one => one.0)
   if helped.any(one => not one.1.is_empty()) { findings = find_needs(found) }
   Findings { calls, settled, passed, needs } = findings
-  demands = results.settle(found, settled, needs, calls, counts_doubts: true)
-  certain_demands = results.settle(found, settled, needs, calls, counts_doubts: false)
+  demands = results.settle(found, settled, needs, calls, counts_uncertain: true)
+  certain_demands = results.settle(found, settled, needs, calls, counts_uncertain: false)
   callers = calls.reversed()
   var given = List.filled(found.size, List<Address>())
   for id, routine in found {
@@ -81,7 +81,7 @@ pub fn find_signatures(image: [u32], listed: [Address], ranges: [TargetRange]) -
   List.filled_by(found.size, id => {
     trace = settled.traces[id]
     taken = arguments_of(needs[id], trace, passed[id], certain_demands[id])
-    var undecided = arguments.undecided_arguments(
+    var may_take = arguments.may_take_lines(
       needs[id],
       needs,
       found,
@@ -95,18 +95,18 @@ pub fn find_signatures(image: [u32], listed: [Address], ranges: [TargetRange]) -
       each_place(save.2, place => {
         is_preserved = exit is some(known)
           and known.fates.any(((other, fate)) => other == place and fate.is_preserved())
-        if not is_preserved and (taken + undecided).all(((other, _)) => other != place) {
-          undecided.push((place, reason_for(save)))
+        if not is_preserved and (taken + may_take).all(((other, _)) => other != place) {
+          may_take.push((place, reason_for(save)))
         }
       })
     }
 
-    undecided.sort_by(((place, _)) => place.bit())
+    may_take.sort_by(((place, _)) => place.bit())
     Signature {
       address: found[id].address,
       has_caller: callers.successors(id).any(caller => caller != id),
       arguments: naming_lowest_targets(taken, id, found, trace, needs),
-      undecided_arguments: naming_lowest_targets(undecided, id, found, trace, needs),
+      may_take: naming_lowest_targets(may_take, id, found, trace, needs),
       exit,
       gaps: trace.gaps,
       first_invalid: trace.first_invalid,
