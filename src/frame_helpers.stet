@@ -32,8 +32,6 @@ pub data Helped { id: Int, spliced: Spliced, saves: List<HelperSave> }
 // one through a pointer doesn't count, and nor does having it where a pointer may read it.
 pub fn find_worked_on(schedule: Schedule, callers: Callers, summaries: Summaries) -> List<Mask> {
   order = schedule.ranking.order
-  if not summaries.any_shares_frame() { return [] }
-
   var by_rank = order.map(id => summaries.of(id).worked_on)
   schedule.ranking.settle((rank, edit work) => {
     before = by_rank[rank]
@@ -54,7 +52,7 @@ pub data Findings {
   effects: read Effects,
   summaries: read Summaries,
   arguments: read Arguments,
-  worked_on: [Mask],  // empty if no routine shares its frame
+  worked_on: [Mask],
 }
 
 // The registers that a routine only stores, or has where a pointer may read them.
@@ -87,7 +85,7 @@ fn Findings.loaded_by_callees(self, id: Int) -> Mask {
 // They're in order of id.
 pub fn Findings.find_helped(self) -> List<Helped> {
   var ids = List<Int>()
-  for id in 0..@worked_on.size {
+  for id in 0..@routines.addresses.size {
     if @summaries.of(id).shares_frame and @suspects(id) != 0 { ids.push(id) }
   }
 

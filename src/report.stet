@@ -1,9 +1,10 @@
 // Turns an image and its list of functions into the text that's printed, a piece at a time.
+import ./analysis { Analysis }
 import ./fate { Exit, Fate, StackChange }
 import ./flow { FlowMap }
 import ./function_list { Entry }
 import ./places { Places, named_slots }
-import ./signature { Analysis, Reason, Signature }
+import ./signature { Reason, Signature, describe }
 import ./trace { Gap }
 import ./writing { add_address, add_column, add_list }
 
@@ -47,9 +48,9 @@ pub simd fn Report.add_piece(self, piece: Int, edit out: List<u8>) {
   end_id = min(first_id + signatures_per_piece, @analysis.routine_count())
   @analysis.prefetch(first_id, end_id)
   var found = Signature()
-  var next = @entries.partition_point(entry => entry.address < @analysis.address_of(first_id))
+  var next = @entries.partition_point(entry => entry.address < @analysis.addresses[first_id])
   for id in first_id..end_id {
-    @analysis.describe(id, edit found)
+    describe(@analysis, id, edit found)
     if @entries.get(next + 8) is some(later) { later.name.bytes.prefetch(0) }
     first = next
     while next < @entries.size and @entries[next].address == found.address { next += 1 }

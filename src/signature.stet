@@ -1,23 +1,13 @@
-// Puts together what's been found about each routine.
-import graph { Graph }
-import parallel
-import ./address_set { AddressSet }
-import ./arguments { Arguments, Passing }
+// Builds one routine's signature from what the passes have settled.
+import ./analysis { Analysis }
+import ./arguments { Passing }
 import ./code { address_at }
-import ./effects
 import ./fate { Exit, Fate }
-import ./flow { FlowMap }
-import ./frame_helpers { Findings, Helped, HelperSave, find_worked_on }
-import ./journal { Journal }
+import ./frame_helpers { HelperSave }
 import ./notes { Note, preserves_only_originals }
 import ./places { Mask, Places, each_bit, has_bit }
-import ./processor { Address }
-import ./results { Use }
-import ./routines { Routines, find_routines }
 import ./rows { Rows }
-import ./schedule { Callers, Ranking, Schedule }
 import ./state { State }
-import ./summary { Summaries, summarize }
 import ./trace { Gap }
 
 // Why a place is an argument, or may be one. `at` is the address of an instruction.
@@ -53,146 +43,32 @@ pub data Signature {
 
 pub fn Signature.new() -> Signature { Signature {} }
 
-// What's been settled about the listed routines and all that they call, in order of address.
-pub type Analysis {
-  addresses: List<u32>,
-  calls: Graph,
-  has_caller: List<Bool>,
-  with_targets: AddressSet,
-  lowest_given: List<u32?>,
-  summaries: Summaries,
-  arguments: Arguments,
-  uses: Journal<Use>,
-  certain_uses: Journal<Use>,
-  helper_saves: Map<Int, List<HelperSave>>,  // by id
-}
-
-// What's settled before results are.
-type Needs {
-  summaries: Summaries,
-  arguments: Arguments,
-  callers_first: Ranking,
-  has_caller: List<Bool>,
-  helped: List<Helped>,
-}
-
-fn settle_needs(found: Routines, looks_for_helpers: Bool) -> Needs {
-  schedule = Schedule(found.calls)
-  callers = Callers(schedule)
-  settled = effects.settle(found, schedule, callers)
-  summaries = summarize(found, settled)
-  (needed, (worked_on, (callers_first, has_caller))) = parallel.both_complete(
-    () => arguments.settle(schedule, callers, summaries),
-    () => parallel.both_complete(
-      () => if looks_for_helpers { find_worked_on(schedule, callers, summaries) } else { [] },
-      () => (Ranking.callers_first(found.calls), find_called(found.calls)),
-    ),
-  )
-
-  helped = Findings {
-    routines: found,
-    effects: settled,
-    summaries,
-    arguments: needed,
-    worked_on,
-  }.find_helped()
-
-  Needs { summaries, arguments: needed, callers_first, has_caller, helped }
-}
-
-pub fn Analysis.new(take flows: FlowMap, listed: [Address]) -> Analysis {
-  var found = find_routines(flows, listed), needs = settle_needs(found, looks_for_helpers: true)
-  helped = replace(edit needs.helped, [])
-  if not helped.is_empty() {
-    found.replace_code(
-      helped.map(one => one.id),
-      index => helped[index].spliced.code(),
-      index => helped[index].spliced.callees,
-    )
-    needs = settle_needs(found, looks_for_helpers: false)
-  }
-
-  Needs { summaries, arguments: needed, callers_first, has_caller, .. } = take needs
-  (with_targets, lowest_given) = (found.with_targets(), found.lowest_given())
-  (addresses, calls) = found.into_addresses_and_calls()
-  (uses, certain_uses) = parallel.both_complete(
-    () => results.settle(
-      calls,
-      callers_first,
-      addresses,
-      needed,
-      summaries,
-      counts_uncertain: true,
-    ),
-    () => results.settle(
-      calls,
-      callers_first,
-      addresses,
-      needed,
-      summaries,
-      counts_uncertain: false,
-    ),
-  )
-
-  Analysis {
-    addresses,
-    calls,
-    has_caller,
-    with_targets,
-    lowest_given,
-    summaries,
-    arguments: needed,
-    uses,
-    certain_uses,
-    helper_saves: Map.of(helped, one => (one.id, one.saves)),
-  }
-}
-
-// Marks each routine that some other one calls.
-fn find_called(calls: Graph) -> List<Bool> {
-  var is_called = List.filled(calls.node_count, false)
-  for caller in 0..calls.node_count {
-    for callee in calls.successors(caller) { is_called[callee] |= callee != caller }
-  }
-
-  is_called
-}
-
-// Brings what `describe` will need for these routines into the cache.
-pub fn Analysis.prefetch(self, first: Int, end: Int) {
-  @arguments.passings.prefetch(first, end)
-  @uses.prefetch(first, end)
-  @certain_uses.prefetch(first, end)
-  for callee in @calls.targets[@calls.first_edge(first)..@calls.first_edge(end)] {
-    @addresses.prefetch(callee)
-  }
-}
-
-pub fn Analysis.routine_count(self) -> Int { @addresses.size }
-
-pub fn Analysis.address_of(self, id: Int) -> Address { @addresses[id] }
-
 // Whether each of these places is more than saved and restored.
-spec fn Analysis.excuses(self, id: Int, places: Mask, uses: Places) -> Bool {
-  only_saved = @summaries.of(id).walked.only_saved() & ~@arguments.needs.get(id).mask
+spec fn excuses(analysis: Analysis, id: Int, places: Mask, uses: Places) -> Bool {
+  only_saved =
+    analysis.summaries.of(id).walked.only_saved() & ~analysis.arguments.needs.get(id).mask
   every bit in 0..64 {
     if has_bit(places, bit) and has_bit(only_saved, bit) {
-      has_used_copy(@summaries.notes_of(id), uses, bit)
+      has_used_copy(analysis.summaries.notes_of(id), uses, bit)
     }
   }
 }
 
-spec fn Analysis.excuses_may_take(self, id: Int, places: Mask, uses: Places) -> Bool {
-  unexplained = places & @summaries.of(id).walked.only_saved() & ~@arguments.may_take.at(id, 0).mask
+spec fn excuses_may_take(analysis: Analysis, id: Int, places: Mask, uses: Places) -> Bool {
+  unexplained = places
+    & analysis.summaries.of(id).walked.only_saved()
+    & ~analysis.arguments.may_take.at(id, 0).mask
   every bit in 0..64 {
     if has_bit(unexplained, bit) {
-      has_used_copy(@summaries.notes_of(id), uses, bit) or @is_saved_by_helper(id, bit)
+      has_used_copy(analysis.summaries.notes_of(id), uses, bit)
+        or is_saved_by_helper(analysis, id, bit)
     }
   }
 }
 
-spec fn Analysis.is_saved_by_helper(self, id: Int, bit: Int) -> Bool {
-  @helper_saves.get(id) is some(saves) and any save in saves { has_bit(save.registers, bit) }
+spec fn is_saved_by_helper(analysis: Analysis, id: Int, bit: Int) -> Bool {
+  analysis.helper_saves.get(id) is some(saves)
+    and any save in saves { has_bit(save.registers, bit) }
 }
 
 spec fn has_used_copy(notes: [Note], uses: Places, bit: Int) -> Bool {
@@ -204,33 +80,35 @@ spec fn has_used_copy(notes: [Note], uses: Places, bit: Int) -> Bool {
 }
 
 // Replaces all that's in `found`, whose lists are used again.
-pub simd fn Analysis.describe(self, id: Int, edit found: Signature) {
+pub simd fn describe(analysis: Analysis, id: Int, edit found: Signature) {
   // A place is called preserved only if the walk's exit has its own value there, with no doubt.
-  claim preserves_only_originals(found.fates, @summaries.of(id).walked.exit)
+  claim preserves_only_originals(found.fates, analysis.summaries.of(id).walked.exit)
 
   // A place that's saved and restored, and that the routine doesn't use, isn't an argument unless a
   // callee needs it, or a caller certainly uses a copy of it. It's one that the routine "may take"
   // only if a caller may use a copy, the pass over arguments finds that a callee may need it, or a
   // helper saves it.
-  claim @excuses(id, found.arguments.places.mask, found.certain_uses)
-  claim @excuses_may_take(id, found.may_take.places.mask, found.uses.places)
+  claim excuses(analysis, id, found.arguments.places.mask, found.certain_uses)
+  claim excuses_may_take(analysis, id, found.may_take.places.mask, found.uses.places)
 
-  @summaries.prefetch_notes(min(id + 1, @addresses.size - 1))
-  (own, entry, needed) = (@summaries.of(id), @addresses[id], @arguments.needs.get(id).mask)
+  analysis.summaries.prefetch_notes(min(id + 1, analysis.addresses.size - 1))
+  (own, entry, needed) =
+    (analysis.summaries.of(id), analysis.addresses[id], analysis.arguments.needs.get(id).mask)
   found.clear()
-  (found.address, found.exit, found.has_caller) = (entry, own.exit, @has_caller[id])
-  found.lowest_given = @lowest_given[id]
-  @uses.each(id, use => found.uses.add(use.places, use.at))
-  @certain_uses.each(id, use => found.certain_uses = found.certain_uses.union(use.places))
-  @arguments.passings.each(id, passing => {
-    @cite(
+  (found.address, found.exit, found.has_caller) = (entry, own.exit, analysis.has_caller[id])
+  found.lowest_given = analysis.lowest_given[id]
+  analysis.uses.each(id, use => found.uses.add(use.places, use.at))
+  analysis.certain_uses.each(id, use => found.certain_uses = found.certain_uses.union(use.places))
+  analysis.arguments.passings.each(id, passing => {
+    cite(
+      analysis,
       id,
       passing,
       (mask, reason) => found.arguments.add(Places { mask: mask & needed }, reason),
     )
   })
 
-  for note in @summaries.notes_of(id) {
+  for note in analysis.summaries.notes_of(id) {
     invariant found.may_take.places.mask & own.walked.only_saved() == 0
 
     match note {
@@ -259,16 +137,18 @@ pub simd fn Analysis.describe(self, id: Int, edit found: Signature) {
     }
   }
 
-  @add_may_take_for_callees(id, edit found)
-  prove found.may_take.places.mask & own.walked.only_saved() & ~@arguments.may_take.at(id, 0).mask
+  add_may_take_for_callees(analysis, id, edit found)
+  prove found.may_take.places.mask
+      & own.walked.only_saved()
+      & ~analysis.arguments.may_take.at(id, 0).mask
     == 0
   if found.gaps.is_empty() and found.certain_uses != found.uses.places {
-    @add_may_take_for_callers(id, edit found)
+    add_may_take_for_callers(analysis, id, edit found)
   }
 
-  prove @excuses_may_take(id, found.may_take.places.mask, found.uses.places)
-  if not @helper_saves.is_empty() {
-    @add_may_take_for_helpers(id, found.fates, found.arguments.places, edit found.may_take)
+  prove excuses_may_take(analysis, id, found.may_take.places.mask, found.uses.places)
+  if not analysis.helper_saves.is_empty() {
+    add_may_take_for_helpers(analysis, id, found.fates, found.arguments.places, edit found.may_take)
   }
 
   found.arguments.sort()
@@ -278,25 +158,25 @@ pub simd fn Analysis.describe(self, id: Int, edit found: Signature) {
 
 // Visits the places with the reasons to give for them. Where several of an instruction's targets
 // take a place, the lowest is named, though another may have been found first.
-inline fn Analysis.cite(self, id: Int, passing: Passing, visit: fn(Mask, Reason)) {
-  (at, callees) = (address_at(passing.at, @addresses[id]), @calls.successors(id))
-  if not @with_targets.has(at) {
-    return visit(passing.places, :passed(at, @addresses[callees[passing.call]]))
+inline fn cite(analysis: Analysis, id: Int, passing: Passing, visit: fn(Mask, Reason)) {
+  (at, callees) = (address_at(passing.at, analysis.addresses[id]), analysis.calls.successors(id))
+  if not analysis.with_targets.has(at) {
+    return visit(passing.places, :passed(at, analysis.addresses[callees[passing.call]]))
   }
 
   each_bit(passing.places, bit => {
     place = u64(1) << bit
-    call = @first_call_to_take(id, Passing { ..passing, places: place })
-    visit(place, :passed(at, @addresses[callees[call]]))
+    call = first_call_to_take(analysis, id, Passing { ..passing, places: place })
+    visit(place, :passed(at, analysis.addresses[callees[call]]))
   })
 }
 
 // An instruction's calls are numbered in order of their targets.
-fn Analysis.first_call_to_take(self, id: Int, passing: Passing) -> u32 {
+fn first_call_to_take(analysis: Analysis, id: Int, passing: Passing) -> u32 {
   var call = passing.call
-  for handoff in @summaries.handoffs_of(id) {
+  for handoff in analysis.summaries.handoffs_of(id) {
     if handoff.at != passing.at or handoff.is_by_address { continue }
-    needs = @arguments.needs.get(@calls.successors(id)[handoff.call]).mask
+    needs = analysis.arguments.needs.get(analysis.calls.successors(id)[handoff.call]).mask
     if handoff.sources & passing.places != 0 and (needs >> Int(handoff.input)) & 1 != 0 {
       call = min(call, handoff.call)
     }
@@ -306,29 +186,30 @@ fn Analysis.first_call_to_take(self, id: Int, passing: Passing) -> u32 {
 }
 
 // Adds the saves that a callee may read.
-inline fn Analysis.add_may_take_for_callees(self, id: Int, edit found: Signature) {
-  saves = @arguments.may_take.get(id).mask & @summaries.of(id).restored
+inline fn add_may_take_for_callees(analysis: Analysis, id: Int, edit found: Signature) {
+  saves = analysis.arguments.may_take.get(id).mask & analysis.summaries.of(id).restored
   if saves == 0 { return }
 
-  for handoff in @summaries.handoffs_of(id) {
+  for handoff in analysis.summaries.handoffs_of(id) {
     invariant found.may_take.places.mask & ~(old found).may_take.places.mask & ~saves == 0
 
-    (callee, at) = (@calls.successors(id)[handoff.call], address_at(handoff.at, found.address))
+    (callee, at) =
+      (analysis.calls.successors(id)[handoff.call], address_at(handoff.at, found.address))
     input = u64(1) << Int(handoff.input)
-    if @arguments.needs.get(callee).mask & input == 0 { continue }
+    if analysis.arguments.needs.get(callee).mask & input == 0 { continue }
     if handoff.is_by_address {
       found.add_may_take(handoff.sources & saves, :reachable(at))
-    } else if found.gaps.is_empty() and @arguments.may_take.get(callee).mask & input != 0 {
+    } else if found.gaps.is_empty() and analysis.arguments.may_take.get(callee).mask & input != 0 {
       new = handoff.sources & saves & ~(found.arguments.places.mask | found.may_take.places.mask)
       passing = Passing { places: new, at: handoff.at, call: handoff.call }
-      @cite(id, passing, (mask, reason) => found.add_may_take(mask & saves, reason))
+      cite(analysis, id, passing, (mask, reason) => found.add_may_take(mask & saves, reason))
     }
   }
 }
 
 // Adds the places that are arguments only if a caller really reads a copy, as one may.
-inline fn Analysis.add_may_take_for_callers(self, id: Int, edit found: Signature) {
-  for note in @summaries.notes_of(id) {
+inline fn add_may_take_for_callers(analysis: Analysis, id: Int, edit found: Signature) {
+  for note in analysis.summaries.notes_of(id) {
     :copied(sources, to, at) = note else continue
     if found.uses.places.intersection(Places.at_position(to)).is_empty() { continue }
     found.add_may_take(sources, :copied(to, address_at(at, found.address)))
@@ -336,8 +217,8 @@ inline fn Analysis.add_may_take_for_callers(self, id: Int, edit found: Signature
 }
 
 // Adds the registers that helpers seem to save or restore, but that aren't shown to be preserved.
-fn Analysis.add_may_take_for_helpers(
-  self,
+fn add_may_take_for_helpers(
+  analysis: Analysis,
   id: Int,
   fates: Rows<Fate>,
   taken: Places,
@@ -345,11 +226,11 @@ fn Analysis.add_may_take_for_helpers(
 ) {
   claim every bit in 0..64 {
     if has_bit(may_take.places.mask, bit) {
-      has_bit((old may_take).places.mask, bit) or @is_saved_by_helper(id, bit)
+      has_bit((old may_take).places.mask, bit) or is_saved_by_helper(analysis, id, bit)
     }
   }
 
-  saves = @helper_saves.get(id) else return
+  saves = analysis.helper_saves.get(id) else return
   var settled = taken.mask
   for row in fates.list {
     if row.evidence.is_preserved() { settled |= row.places.mask }

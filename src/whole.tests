@@ -1,5 +1,6 @@
 // Gives tests all of a report, or all of its signatures, at once.
 import /tools/assemble/assembler { assemble }
+import ./analysis { Analysis }
 import ./constants { find_loaded }
 import ./flow { FlowMap }
 import ./function_list { Listing }
@@ -7,7 +8,7 @@ import ./places { Place, Places, each_place, register_bits }
 import ./processor { Address, Image }
 import ./report { Report }
 import ./returning { find_returning }
-import ./signature { Analysis, Signature }
+import ./signature { Signature, describe }
 import ./targets { TargetRange, Targets }
 
 pub fn flows_of(image: Image, ranges: [TargetRange] = []) -> FlowMap {
@@ -40,7 +41,7 @@ pub fn find_signatures(
   analysis = Analysis(flows_of(image, ranges), listed)
   List.filled_by(analysis.routine_count(), id => {
     var found = Signature()
-    analysis.describe(id, edit found)
+    describe(analysis, id, edit found)
     found
   })
 }
