@@ -127,16 +127,15 @@ inline fn Search.visit(edit self, rank: Int, schedule: Schedule, summaries: Summ
     invariant @has_only_passed(old self, rank, schedule, summaries)
 
     callee = callees[handoff.call]
-    input = u64(1) << Int(handoff.input)
-    is_needed = @table.get(callee, needs_column).mask & input != 0
-    may_be_taken = @table.get(callee, may_take_column).mask & input != 0
+    is_needed = handoff.is_among(@table.get(callee, needs_column).mask)
+    may_be_taken = handoff.is_among(@table.get(callee, may_take_column).mask)
     if (if handoff.is_by_address { is_needed } else { may_be_taken }) {
       may_take |= handoff.sources
     }
 
     if (not is_needed) | handoff.is_by_address | (handoff.sources & ~certain == 0) { continue }
 
-    is_certain = @table.get(callee, certain_column).mask & input != 0
+    is_certain = handoff.is_among(@table.get(callee, certain_column).mask)
     is_real = is_certain or handoff.is_passed_on
     places = if is_real { handoff.sources } else { handoff.sources & own.not_saves }
     prove is_real == @makes_argument(callees, handoff)

@@ -66,6 +66,16 @@ spec fn excuses_may_take(analysis: Analysis, id: Int, places: Mask, uses: Places
   }
 }
 
+spec fn excuses_new_may_take(
+  analysis: Analysis,
+  id: Int,
+  before: Signature,
+  after: Signature,
+) -> Bool {
+  new = after.may_take.places.mask & ~before.may_take.places.mask
+  excuses_may_take(analysis, id, new, after.uses.places)
+}
+
 spec fn is_saved_by_helper(analysis: Analysis, id: Int, bit: Int) -> Bool {
   analysis.helper_saves.get(id) is some(saves)
     and any save in saves { has_bit(save.registers, bit) }
@@ -109,16 +119,11 @@ pub simd fn describe(analysis: Analysis, id: Int, edit found: Signature) {
   })
 
   for note in analysis.summaries.notes_of(id) {
-    invariant found.may_take.places.mask & own.walked.only_saved() == 0
-
     match note {
       :used(mask, at) => found.arguments.add(Places { mask }, :used(address_at(at, entry)))
       :reachable(mask, at) =>
         found.arguments.add(Places { mask }, :reachable(address_at(at, entry)))
-      :may_take(mask, is_store, at) => found.may_take.add(
-        Places { mask: mask & ~needed },
-        reason_for_access(address_at(at, entry), is_store),
-      )
+      :may_take(_, _, _) => {}
       :passed_on(mask, to, at) =>
         found.arguments.add(Places { mask }, :copied(to, address_at(at, entry)))
       :copied(sources, to, at) => {
@@ -137,19 +142,12 @@ pub simd fn describe(analysis: Analysis, id: Int, edit found: Signature) {
     }
   }
 
+  // Some of these depend on the arguments, the fates and the warnings, so they come last. A place
+  // keeps the first reason that it's given.
+  add_may_take_for_itself(analysis, id, edit found)
   add_may_take_for_callees(analysis, id, edit found)
-  prove found.may_take.places.mask
-      & own.walked.only_saved()
-      & ~analysis.arguments.may_take.at(id, 0).mask
-    == 0
-  if found.gaps.is_empty() and found.certain_uses != found.uses.places {
-    add_may_take_for_callers(analysis, id, edit found)
-  }
-
-  prove excuses_may_take(analysis, id, found.may_take.places.mask, found.uses.places)
-  if not analysis.helper_saves.is_empty() {
-    add_may_take_for_helpers(analysis, id, found.fates, found.arguments.places, edit found.may_take)
-  }
+  add_may_take_for_callers(analysis, id, edit found)
+  add_may_take_for_helpers(analysis, id, edit found)
 
   found.arguments.sort()
   found.may_take.sort()
@@ -175,9 +173,9 @@ inline fn cite(analysis: Analysis, id: Int, passing: Passing, visit: fn(Mask, Re
 fn first_call_to_take(analysis: Analysis, id: Int, passing: Passing) -> u32 {
   var call = passing.call
   for handoff in analysis.summaries.handoffs_of(id) {
-    if handoff.at != passing.at or handoff.is_by_address { continue }
+    if handoff.at != passing.at { continue }
     needs = analysis.arguments.needs.get(analysis.calls.successors(id)[handoff.call]).mask
-    if handoff.sources & passing.places != 0 and (needs >> Int(handoff.input)) & 1 != 0 {
+    if handoff.sources & passing.places != 0 and handoff.is_taken_from(needs) {
       call = min(call, handoff.call)
     }
   }
@@ -185,21 +183,36 @@ fn first_call_to_take(analysis: Analysis, id: Int, passing: Passing) -> u32 {
   call
 }
 
+// Adds what the routine stores where it can't be told from a save.
+inline fn add_may_take_for_itself(analysis: Analysis, id: Int, edit found: Signature) {
+  claim excuses_new_may_take(analysis, id, old found, found)
+
+  if not analysis.summaries.of(id).has_may_take_notes { return }
+
+  needed = analysis.arguments.needs.get(id).mask
+  for note in analysis.summaries.notes_of(id) {
+    :may_take(places, is_store, at) = note else continue
+    reason = reason_for_access(address_at(at, found.address), is_store)
+    found.may_take.add(Places { mask: places & ~needed }, reason)
+  }
+}
+
 // Adds the saves that a callee may read.
 inline fn add_may_take_for_callees(analysis: Analysis, id: Int, edit found: Signature) {
-  saves = analysis.arguments.may_take.get(id).mask & analysis.summaries.of(id).restored
+  claim excuses_new_may_take(analysis, id, old found, found)
+
+  (needs, may_take) = (analysis.arguments.needs, analysis.arguments.may_take)
+  saves = may_take.get(id).mask & analysis.summaries.of(id).restored
   if saves == 0 { return }
 
   for handoff in analysis.summaries.handoffs_of(id) {
     invariant found.may_take.places.mask & ~(old found).may_take.places.mask & ~saves == 0
 
-    (callee, at) =
-      (analysis.calls.successors(id)[handoff.call], address_at(handoff.at, found.address))
-    input = u64(1) << Int(handoff.input)
-    if analysis.arguments.needs.get(callee).mask & input == 0 { continue }
+    callee = analysis.calls.successors(id)[handoff.call]
+    if not handoff.is_among(needs.get(callee).mask) { continue }
     if handoff.is_by_address {
-      found.add_may_take(handoff.sources & saves, :reachable(at))
-    } else if found.gaps.is_empty() and analysis.arguments.may_take.get(callee).mask & input != 0 {
+      found.add_may_take(handoff.sources & saves, :reachable(address_at(handoff.at, found.address)))
+    } else if found.gaps.is_empty() and handoff.is_among(may_take.get(callee).mask) {
       new = handoff.sources & saves & ~(found.arguments.places.mask | found.may_take.places.mask)
       passing = Passing { places: new, at: handoff.at, call: handoff.call }
       cite(analysis, id, passing, (mask, reason) => found.add_may_take(mask & saves, reason))
@@ -209,6 +222,10 @@ inline fn add_may_take_for_callees(analysis: Analysis, id: Int, edit found: Sign
 
 // Adds the places that are arguments only if a caller really reads a copy, as one may.
 inline fn add_may_take_for_callers(analysis: Analysis, id: Int, edit found: Signature) {
+  claim excuses_new_may_take(analysis, id, old found, found)
+
+  if not found.gaps.is_empty() or found.certain_uses == found.uses.places { return }
+
   for note in analysis.summaries.notes_of(id) {
     :copied(sources, to, at) = note else continue
     if found.uses.places.intersection(Places.at_position(to)).is_empty() { continue }
@@ -217,27 +234,19 @@ inline fn add_may_take_for_callers(analysis: Analysis, id: Int, edit found: Sign
 }
 
 // Adds the registers that helpers seem to save or restore, but that aren't shown to be preserved.
-fn add_may_take_for_helpers(
-  analysis: Analysis,
-  id: Int,
-  fates: Rows<Fate>,
-  taken: Places,
-  edit may_take: Rows<Reason>,
-) {
-  claim every bit in 0..64 {
-    if has_bit(may_take.places.mask, bit) {
-      has_bit((old may_take).places.mask, bit) or is_saved_by_helper(analysis, id, bit)
-    }
-  }
+inline fn add_may_take_for_helpers(analysis: Analysis, id: Int, edit found: Signature) {
+  claim excuses_new_may_take(analysis, id, old found, found)
+
+  if analysis.helper_saves.is_empty() { return }  // Most images have none, and this needs no hash.
 
   saves = analysis.helper_saves.get(id) else return
-  var settled = taken.mask
-  for row in fates.list {
-    if row.evidence.is_preserved() { settled |= row.places.mask }
+  var preserved: Mask = 0
+  for row in found.fates.list {
+    if row.evidence.is_preserved() { preserved |= row.places.mask }
   }
 
   for HelperSave { at, is_store, registers } in saves {
-    may_take.add(Places { mask: registers & ~settled }, reason_for_access(at, is_store))
+    found.add_may_take(registers & ~preserved, reason_for_access(at, is_store))
   }
 }
 

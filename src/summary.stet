@@ -52,6 +52,7 @@ pub type Summary {
   pub readonly shares_frame: Bool,
 
   passes_on_at_exit: Bool,
+  pub readonly has_may_take_notes: Bool = false,
   pub readonly exit: Exit?,  // none if it never returns
   notes: Span = Span {},
   handoffs: Span = Span {},
@@ -354,6 +355,7 @@ inline fn Batch.add_summary(
   add_handoffs(edit @handoffs, trace, passed, summary.certain)
   @summaries.push(Summary {
     ..summary,
+    has_may_take_notes: @notes[first_note..].any(note => note is :may_take(_, _, _)),
     notes: span(first_note, @notes.size),
     handoffs: span(first_handoff, @handoffs.size),
     steps,

@@ -50,9 +50,12 @@ pub data Handoff {
   sources: Mask,
 }
 
+// Whether it's to one of these places of the callee's, by value or by address.
+pub inline fn Handoff.is_among(self, inputs: Mask) -> Bool { inputs & (u64(1) << Int(@input)) != 0 }
+
 // Whether the values themselves are in one of these places of the callee's.
 pub inline fn Handoff.is_taken_from(self, inputs: Mask) -> Bool {
-  not @is_by_address and (inputs >> Int(@input)) & 1 != 0
+  not @is_by_address and @is_among(inputs)
 }
 
 // At the call with this number, these places of the callee's may point to the stack. sp's bit says
