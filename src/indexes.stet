@@ -1,5 +1,6 @@
 // Finds the offsets that loads and stores add to a sum, which may be a stack address and an index.
 import ./flow { is_straight }
+import ./idioms { is_clear, is_copy }
 import ./processor { Address, Image, Instruction, Register, address_after, decode, rom_words, sp }
 
 // The highest offset that's added to what the instruction at `from` puts in `sum`, up to the next
@@ -15,11 +16,14 @@ pub inline fn offset_after_index(image: Image, from: Address, sum: Register) -> 
     if not is_straight(word) { break }
 
     Instruction { opcode, a, b, n, .. } = instruction
-    is_copy = is_move(instruction) and holders & bit(b) != 0
+    copies_sum = is_copy(instruction) and a != sp and holders & bit(b) != 0
     if opcode is :load | :store and holders & bit(b) != 0 { highest = max(n, highest else n) }
-    if not is_copy and holders & operands_of(instruction) != 0 { highest = max(0, highest else 0) }
+    if not copies_sum and holders & operands_of(instruction) != 0 {
+      highest = max(0, highest else 0)
+    }
+
     if opcode is not :store | :push | :output {
-      holders = if is_copy { holders | bit(a) } else { holders & ~bit(a) }
+      holders = if copies_sum { holders | bit(a) } else { holders & ~bit(a) }
     }
   }
 
@@ -28,22 +32,13 @@ pub inline fn offset_after_index(image: Image, from: Address, sum: Register) -> 
 
 inline fn bit(register: Register) -> u16 { u16(1) << Int(register) }
 
-inline fn is_move(instruction: Instruction) -> Bool {
-  instruction.a != sp and match instruction.opcode {
-    :move => true
-    :add_constant => instruction.n == 0
-    :bit_and | :bit_or => instruction.b == instruction.c
-    else => false
-  }
-}
-
 // The registers that a straight instruction reads, other than as a base.
 inline fn operands_of(instruction: Instruction) -> u16 {
   Instruction { opcode, a, b, c, .. } = instruction
   match opcode {
     :store | :push | :output => bit(a)
     :move | :add_constant => bit(b)
-    :subtract | :bit_xor if b == c => 0
+    _ if is_clear(instruction) => 0
     else => if opcode.format == :a_b_c { bit(b) | bit(c) } else { 0 }
   }
 }

@@ -5,6 +5,7 @@ import ./address_set { AddressSet, Numbering }
 import ./code { Block, Code, Kind, Op, Position, no_block, position_of }
 import ./constants { drop_bypassed }
 import ./flow { FlowMap, is_straight }
+import ./idioms { is_clear, is_copy, is_idle }
 import ./indexes { offset_after_index }
 import ./memo
 import ./processor { Address, Image, Instruction, Register, address_after, decode, rom_words, sp }
@@ -424,12 +425,6 @@ fn Translator.is_dead_end(self, from: Address) -> Bool {
   false
 }
 
-// Whether the instruction becomes no operation at all.
-fn is_idle(instruction: Instruction) -> Bool {
-  instruction.opcode is :halt | :jump
-    or (instruction.opcode.format == :a_b_distance and instruction.a == instruction.b)
-}
-
 fn Translator.add_fork(edit self, one: u32, other: u32) {
   first = @begin_block()
   @end_block(first, [one, other])
@@ -498,19 +493,16 @@ inline fn Translator.add_call(edit self, at: Address, target: Address) {
 inline fn Translator.add_instruction(edit self, at: Address, instruction: Instruction) {
   Instruction { opcode, a, b, c, n, address } = instruction
   op = match opcode {
-    :halt | :jump => return
+    _ if is_idle(instruction) => return
+    _ if is_copy(instruction) => addition(a, b, 0)
+    _ if is_clear(instruction) => setting(a)
+    :halt | :jump | :move => panic("these are always idle or copies")
     :ret => Op { kind: :leave }
-    :move => addition(a, b, 0)
     :add_constant => addition(a, b, n)
     :load_constant | :load_upper | :input => setting(a)
     :output => use(a, a)
-    :add | :subtract | :multiply | :bit_and | :bit_or | :bit_xor | :shift_left | :shift_right =>
-      // These idioms clear or copy a register, and don't use its value.
-      if b == c and opcode is :subtract | :bit_xor {
-        setting(a)
-      } else if b == c and opcode is :bit_and | :bit_or {
-        addition(a, b, 0)
-      } else if a == sp {
+    :add | :subtract | :multiply | :bit_and | :bit_or | :bit_xor | :shift_left
+      | :shift_right => if a == sp {
         @add(at, use(b, c))
         setting(sp)
       } else {
@@ -529,7 +521,7 @@ inline fn Translator.add_instruction(edit self, at: Address, instruction: Instru
       @add(at, Op.of(:load, sp, sp))
       addition(sp, sp, 1)
     }
-    :if_equal | :if_not_equal | :if_less => if a == b { return } else { Op.of(:compare, a, a, b) }
+    :if_equal | :if_not_equal | :if_less => Op.of(:compare, a, a, b)
     :call => return @add_call(at, address)
     :call_register | :jump_register => {
       has_targets = not @flows.targets.of(at).is_empty()
