@@ -126,7 +126,7 @@ test "more routines than fit in one batch" {
   compare_source(web_of_calls(1, 530, true))
 }
 
-test "enough routines for full rounds of guesses, some with more calls than there are bits for" {
+test "enough routines for full rounds of forecasts, some with more calls than there are bits for" {
   set_time_limit(120s)
   compare_source(busy_callers(1, 3000, 30, 70))
 }

@@ -1,7 +1,7 @@
 // Settles the effects of all the routines, which may call each other in cycles.
 import ./code { Code }
 import ./effect { CalleeEffects, Effect, EffectTable }
-import ./guesses { Guesses, Pace }
+import ./forecasts { Forecasts, Pace }
 import ./memo { Key, Memo }
 import ./routines { Routines }
 import ./schedule { Callers, Schedule }
@@ -30,7 +30,7 @@ pub fn settle(
   var settler = Settler {
     shared: Map.of_pairs([(Effect(), progress.first_shared)]),
     memo: Memo(min(count - progress.first_shared, 2048)),
-    guesses: Guesses(count, pace),
+    forecasts: Forecasts(count, pace),
     progress,
   }
 
@@ -92,7 +92,7 @@ type Settler {
   progress: Progress,
   shared: Map<Effect, u32>,  // the numbers of the shared effects
   memo: Memo<Outcome>,
-  guesses: Guesses,
+  forecasts: Forecasts,
   walker: Walker<0> = Walker(),
   callees: CalleeEffects = CalleeEffects(),
 
@@ -137,7 +137,7 @@ fn Settler.release(edit self, edit work: Worklist<2>) {
 
 // Returns whether the latest walk, which was of this routine, is put aside.
 inline fn Settler.try_to_wait(edit self, rank: Int) -> Bool {
-  if not @walker.has_guessed_early(@progress.code_of(rank)) or @released.has(u32(rank)) {
+  if not @walker.has_guessed_sp_early(@progress.code_of(rank)) or @released.has(u32(rank)) {
     return false
   }
 
@@ -147,13 +147,13 @@ inline fn Settler.try_to_wait(edit self, rank: Int) -> Bool {
 
 // Both kinds of visit return whether the routine's effect grew in a way that its callers may see.
 inline fn Settler.visit_own(edit self, rank: Int, work: Worklist<2>) -> Bool {
-  @guesses.advance(rank, work, @progress)
+  @forecasts.advance(rank, work, @progress)
   number = @progress.numbers[rank]
-  if @guesses.confirmed(rank, @progress.callees_of(rank)) is some(guess) {
-    @progress.calls_reached[rank] = guess.calls_reached
-    @progress.table.set(number, @guesses.table_for(rank), guess.grown else return false)
-    @guesses.note_growth(rank, is_as_guessed: true)
-    return guess.is_visible
+  if @forecasts.confirmed(rank, @progress.callees_of(rank)) is some(forecast) {
+    @progress.calls_reached[rank] = forecast.calls_reached
+    @progress.table.set(number, @forecasts.table_for(rank), forecast.grown else return false)
+    @forecasts.note_growth(rank, is_as_forecast: true)
+    return forecast.is_visible
   }
 
   @progress.prefetch(rank, rank)
@@ -164,7 +164,7 @@ inline fn Settler.visit_own(edit self, rank: Int, work: Worklist<2>) -> Bool {
 
   growth = @progress.table.join(number, @walker.effect)
   if growth != :no_growth {
-    @guesses.note_growth(rank, @guesses.foresaw(rank, @progress.table.all[number]))
+    @forecasts.note_growth(rank, @forecasts.foresaw(rank, @progress.table.all[number]))
   }
 
   growth == :visible
@@ -186,7 +186,7 @@ inline fn Settler.visit_shared(edit self, rank: Int) -> Bool {
   )
   outcome = @memo.get(key) else @work_out(rank, key)
   (@progress.numbers[rank], @progress.calls_reached[rank]) = (outcome.number, outcome.calls_reached)
-  if outcome.number != before { @guesses.note_growth(rank, is_as_guessed: false) }
+  if outcome.number != before { @forecasts.note_growth(rank, is_as_forecast: false) }
   outcome.number != before
 }
 
@@ -201,7 +201,7 @@ simd fn Settler.work_out(edit self, rank: Int, key: Key) -> Outcome {
   // the routine has been released.
   outcome = Outcome { number, calls_reached: @walker.calls_reached }
   if @progress.callees_of(rank).all(callee => @progress.is_shared(callee))
-      and not @walker.has_guessed_early(@progress.code_of(rank)) {
+      and not @walker.has_guessed_sp_early(@progress.code_of(rank)) {
     @memo.put(key, outcome)
   }
 

@@ -98,9 +98,7 @@ fn effects_at(routines: Routines, pace: Pace) -> List<Effect> {
   List.filled_by(routines.addresses.size, id => settled.table.all[settled.number_of(id)])
 }
 
-test "the effects are the same whether or not walks are guessed at ahead of their turn" (
-  seed: u64,
-) {
+test "the effects are the same whether or not walks are forecast ahead of their turn" (seed: u64) {
   var rng = random.new(seed)
   var image =
     copy assemble(varied_routines(seed, 30) + web_of_calls(seed, 9, true).replace("f", "w")).words
@@ -114,32 +112,32 @@ test "the effects are the same whether or not walks are guessed at ahead of thei
   expect effects_at(routines, short_rounds) == effects_at(routines, Pace { fewest: 1_000_000 })
 }
 
-fn expect_guesses_change_nothing(source: Str, pace: Pace) {
+fn expect_forecasts_change_nothing(source: Str, pace: Pace) {
   firmware = assemble(source)
   entries = function_list.parse(firmware.function_list, firmware.image()).entries
   routines = find_routines(flows_of(firmware.image()), entries.map(entry => entry.address))
   expect effects_at(routines, pace) == effects_at(routines, Pace { fewest: 1_000_000 })
 }
 
-test "guesses change nothing in routines that make about as many calls as there are bits for" (
+test "forecasts change nothing in routines that make about as many calls as there are bits for" (
   seed: u64,
 ) {
   (fewest, most) = each((31, 32), (33, 33), (34, 70))
-  expect_guesses_change_nothing(busy_callers(seed, 90, fewest, most), Pace { most: 8, fewest: 1 })
+  expect_forecasts_change_nothing(busy_callers(seed, 90, fewest, most), Pace { most: 8, fewest: 1 })
 }
 
-test "guesses change nothing where jumps through registers wait for other exits" (seed: u64) {
+test "forecasts change nothing where jumps through registers wait for other exits" (seed: u64) {
   var rng = random.new(seed)
   source = routines_with_jumps(seed, List.filled_by(30, _ => rng.below(3)), 1)
-  expect_guesses_change_nothing(source, Pace { most: rng.between(1, 6), fewest: 1 })
+  expect_forecasts_change_nothing(source, Pace { most: rng.between(1, 6), fewest: 1 })
 }
 
 // Calls 0 and 32 have the same bit. In `f`, the first is of a routine in its own stretch, and the
-// last is of one in an earlier stretch, whose guessed effect it can't have been given.
-test "a guess isn't trusted about one call on the strength of another with the same bit" {
+// last is of one in an earlier stretch, whose forecast effect it can't have been given.
+test "a forecast isn't trusted about one call on the strength of another with the same bit" {
   between = "call late;".repeat(each(30, 31, 32, 63))
   fillers = List.filled_by(each(0..4), n => "filler{n}: addi r0, r0, {n + 1}; ret;").join("")
-  expect_guesses_change_nothing(
+  expect_forecasts_change_nothing(
     """
       first: halt; early: li r4, 0; ret; {fillers} late: li r5, 0; ret
       f: call late; blt r0, r1, .skip; {between} call early; .skip: ret
@@ -148,9 +146,9 @@ test "a guess isn't trusted about one call on the strength of another with the s
   )
 }
 
-test "guesses change nothing where a routine has too many blocks to be guessed at" {
+test "forecasts change nothing where a routine has too many blocks to be forecast" {
   blocks = padding("pad", each(997..=1001))
-  expect_guesses_change_nothing(
+  expect_forecasts_change_nothing(
     "a: li r1, 0; ret; b: {blocks} call a; ret; c: call b; ret; d: li r2, 0; call c; ret",
     Pace { most: each(1, 4), fewest: 1 },
   )

@@ -47,7 +47,7 @@ fn run(options: Options) -> u8 {
   var listing = Listing {}, assumed = no_targets
 
   // Most lists give no targets, so that's assumed while this one is parsed.
-  (_, guessed) = parallel.both_complete(
+  (_, assumed_returning) = parallel.both_complete(
     () => listing = function_list.parse(listed, image),
     () => {
       assumed = no_targets.with_loaded(find_loaded(image))
@@ -56,7 +56,7 @@ fn run(options: Options) -> u8 {
   )
 
   targets = Targets(listing.ranges, image.size()).with_loaded(assumed.loaded)
-  returning = if targets == assumed { guessed } else { find_returning(image, targets) }
+  returning = if targets == assumed { assumed_returning } else { find_returning(image, targets) }
   flows = FlowMap { image, targets, returning }
   {
     if options.unresolved {

@@ -249,7 +249,7 @@ simd fn Translator.translate(edit self, batch: Int, entries: [u32]) {
       op_end: u32(@part.batch.ops.size),
       first_block: u32(first_block),
       block_end: u32(@part.batch.blocks.size),
-      entry_block: @block_with(leader_key(entry), guess: 0),
+      entry_block: @block_with(leader_key(entry), hint: 0),
     })
   }
 }
@@ -336,8 +336,8 @@ inline fn Translator.is_inside(self, to: Address) -> Bool {
 
 inline fn Translator.address_of(self, block: Int) -> Address { @keys[block] / 2 }
 
-inline fn Translator.block_with(self, key: u32, guess: Int) -> u32 {
-  if @keys.get(guess) == key { return u32(guess) }
+inline fn Translator.block_with(self, key: u32, hint: Int) -> u32 {
+  if @keys.get(hint) == key { return u32(hint) }
   u32(@keys.partition_point(other => other < key))
 }
 
@@ -455,7 +455,7 @@ inline fn Translator.add_block_ops(edit self, block: Int, leader: Address) -> [u
     if not is_straight(word) {
       flow = @flows.flow(at)
       if flow is :jumps_among(_) | :calls_among(_, _) {
-        return [@block_with(choice_key(at), guess: block + 1), no_block]
+        return [@block_with(choice_key(at), hint: block + 1), no_block]
       }
 
       match @flows.local_flow(flow) {
@@ -471,7 +471,7 @@ inline fn Translator.add_block_ops(edit self, block: Int, leader: Address) -> [u
 }
 
 inline fn Translator.successor(edit self, block: Int, from: Address, to: Address) -> u32 {
-  if @is_inside(to) { return @block_with(leader_key(to), guess: block + 1) }
+  if @is_inside(to) { return @block_with(leader_key(to), hint: block + 1) }
   @departures.push(Departure { from, to })
   u32(@keys.size + @departures.size - 1)
 }

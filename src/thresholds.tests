@@ -1,6 +1,6 @@
 // The tuned code changes how it works at certain sizes, which small random programs seldom reach.
 // These tests go to both sides of each, and compare whole reports with the plain version's. The
-// limits on blocks are in entries.tests, and those on guesses in effects.tests.
+// limits on blocks are in entries.tests, and those on forecasts in effects.tests.
 import random
 import /tools/assemble/assembler { assemble }
 import ./comparison { compare, compare_source }

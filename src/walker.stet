@@ -79,7 +79,7 @@ pub inline fn Walker.walk(edit self, routine: Code, callees: CalleeEffects) {
 
 // Whether the latest walk, which was of this routine, had to guess about a jump before it could
 // reach any of the other exits.
-pub inline fn Walker.has_guessed_early(self, routine: Code) -> Bool {
+pub inline fn Walker.has_guessed_sp_early(self, routine: Code) -> Bool {
   @has_jumped and @sp_at_other_exits is none and routine.ops.any(op => op.kind == :leave)
 }
 
