@@ -19,7 +19,8 @@ pub inline fn address_at(position: Position, entry: u32) -> u32 {
 // What an operation does with values, in terms of its fields a, b, c and n. Each is one position
 // after the one before it, unless a `locate` comes between them.
 pub type Kind =
-  // These work on registers alone, and don't change sp.
+  // These are plain: they work on registers alone, and don't change sp. They have to come first,
+  // and end with `add_constant`, since `is_plain` and the walker's `plain_rules` go by position.
   | nothing
   | use           // uses b and c. a is b.
   | compare       // the same, but all that comes of it is a branch
@@ -42,6 +43,13 @@ pub type Kind =
   | leave
   | invalid
   | locate  // Its number is the next operation's position.
+
+// It takes just one comparison, as the walker asks it of every operation.
+pub inline fn Kind.is_plain(self) -> Bool {
+  claim result == (self is :nothing | :use | :compare | :set | :compute | :move | :add_constant)
+
+  Int(self) <= Int(Kind.add_constant)
+}
 
 pub data Op { kind: Kind, registers: u8 = 0, n: i16 = 0 }
   where is_well_formed(kind, registers >> 4, registers & 15, n)

@@ -84,7 +84,7 @@ fn Forecasts.start_round(edit self, rank: Int, work: Worklist<2>, progress: Prog
   while @changed.pop() is some(earlier) { @changes[earlier] = :unchanged }
 
   // A later group's turn is far off, unless this group is being swept for the first time.
-  limit = if rank >= @unvisited { @changes.size } else { work.group_end() }
+  limit = if rank >= @unvisited { @changes.size } else { work.end }
   (@first, @end) = (rank, rank + 1)
   var due_count = 0
   for edit forecaster in @forecasters {
@@ -118,7 +118,7 @@ fn Forecaster.reset(edit self, first: Int, end: Int) {
 }
 
 simd fn Forecaster.sweep(edit self, work: Worklist<2>, progress: Progress) {
-  end = @first + @due.group_end()
+  end = @first + @due.end
   @forecasts.grow_by(end - @first, none)
   @grown_count = 0
   var from = @first

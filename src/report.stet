@@ -4,6 +4,7 @@ import ./fate { Exit, Fate, StackChange }
 import ./flow { FlowMap }
 import ./function_list { Entry }
 import ./places { Places, named_slots }
+import ./processor { address_text }
 import ./signature { Reason, Signature, describe }
 import ./trace { Gap }
 import ./writing { add_address, add_column, add_list }
@@ -56,8 +57,12 @@ pub simd fn Report.add_piece(self, piece: Int, edit out: List<u8>) {
     while next < @entries.size and @entries[next].address == found.address { next += 1 }
 
     // A blank line comes before each signature but the first.
-    add_address(edit out, found.address, before: '\n')
-    if id == 0 { _ = out.remove(out.size - 8) }
+    if id == 0 {
+      out.extend(address_text(found.address))
+    } else {
+      add_address(edit out, found.address, before: '\n')
+    }
+
     add_signature(edit out, found, @entries[first..next])
   }
 }

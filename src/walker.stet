@@ -242,7 +242,7 @@ inline fn Walker.run_op(edit self, op: Op, callees: CalleeEffects) -> Bool {
   // A save or a restore isn't counted as a use, and no restore is missed.
   claim @has_noted(old self, used_by(old @frame, op), restored_by(old @frame, op))
 
-  if Int(op.kind) <= Int(Kind.add_constant) and @try_plain_op(op) { return true }
+  if op.kind.is_plain() and @try_plain_op(op) { return true }
   match op.kind {
     :push => @push(op)
     :pop => @pop(op)
@@ -299,6 +299,7 @@ table rule_of(kind: Kind) -> Rule {
   else          => Rule { keeps_b: all_lanes }
 }
 
+// By a kind's position. The plain kinds come first, so the first few rules have all of theirs.
 const plain_rules: [Rule; 8] = first_rules()
 
 fn first_rules() -> [Rule; 8] {
@@ -310,7 +311,7 @@ fn first_rules() -> [Rule; 8] {
 // Follows an operation on registers, with no branch on its kind, which a processor couldn't
 // predict. Returns false, and does nothing, if it reads a stack address.
 inline fn Walker.try_plain_op(edit self, op: Op) -> Bool {
-  proved require @frame.is_sound() and Int(op.kind) <= Int(Kind.add_constant)
+  proved require @frame.is_sound() and op.kind.is_plain()
   claim if result {
     @has_followed(op, old self)
   } else {

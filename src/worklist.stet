@@ -46,7 +46,6 @@ pub inline fn Worklist.enter_group(edit self, first: Int, end: Int) {
   (@first, @end, @cursor) = (first, end, first)
 }
 
-pub inline fn Worklist.group_end(self) -> Int { @end }
 pub inline fn Worklist.group_size(self) -> Int { @end - @first }
 
 // The position mustn't be in a group that has been finished.
