@@ -164,7 +164,8 @@ inline fn add_copies(
   if others != 0 {
     to = u8(Places.of(place).first_position())
     notes.push(:copied(others, to, set_at))
-    real = others & passed.certain_at_exit & passed.at_exit.get(place)
+    real = others & passed.at_exit.get(place) & passed.certain_at_exit
+    prove every saved: Mask { passed.certain_at_exit & saved != 0 or real & saved == 0 }
     if real != 0 { notes.push(:passed_on(real, to, set_at)) }
   }
 }
