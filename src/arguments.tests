@@ -1,11 +1,9 @@
-import /tools/assemble/assembler { assemble }
-import ./comparison { compare_source }
-import ./function_list
-import ./whole { find_signatures, list_of }
+import ./comparison { checked_signatures, compare_source }
+import ./whole { list_of, signatures_of }
 
 // The arguments of the routine at address 0.
 fn takes(source: Str) -> Text {
-  found = find_signatures(assemble(source).image(), [0])[0]
+  found = signatures_of(source, listed: [0])[0]
   list_of(found.arguments.places).map(place => place.name()).join(" ")
 }
 
@@ -207,7 +205,7 @@ test "arguments pass around a cycle of calls" {
 test "a saved register is an argument if a caller uses a copy of it" {
   callee = "f: push r4; mov r0, r4; li r4, 1; pop r4; ret; "
   for (caller, count) in [("call f; out r0, 1; halt", 1), ("call f; out r4, 1; halt", 0)] {
-    found = find_signatures(assemble(callee + caller).image(), [5])[0]
+    found = signatures_of(callee + caller, listed: [5])[0]
     expect list_of(found.arguments.places).size == count
   }
 }
@@ -223,10 +221,7 @@ fn r4_after_copy(meanwhile: Str, reading: Str) -> Str {
     send: out r6, 1; ret
     mislay: mov r13, sp; and sp, sp, r0; push r14; pop r14; mov sp, r13; ret
     """
-  compare_source(source)
-  firmware = assemble(source)
-  entries = function_list.parse(firmware.function_list, firmware.image()).entries
-  found = find_signatures(firmware.image(), entries.map(entry => entry.address))[0]
+  found = checked_signatures(source)[0]
   expect found.results().has(:register(6))
   match (found.arguments.places.has(:register(4)), found.may_take.places.has(:register(4))) {
     (true, true) => "both"

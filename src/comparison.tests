@@ -11,8 +11,9 @@ import ./random_programs {
   Style, busy_callers, nonsense_with_constants, padding, routines_with_constants, random_routines,
   random_targets, random_word, routines_that_share_frames, routines_with_targets,
 }
+import ./signature { Signature }
 import ./targets { TargetRange }
-import ./whole { report_of, report_text }
+import ./whole { report_of, report_text, signatures_of }
 
 pub fn compare(image: [u32], entries: [Entry], ranges: [TargetRange] = []) {
   listing = Listing { entries, ranges }
@@ -24,6 +25,19 @@ pub fn compare_source(source: Str) {
   listing = function_list.parse(assembled.function_list, assembled.image())
   compare(assembled.words, listing.entries, listing.ranges)
 }
+
+// These three also check that the plain version agrees about the whole report.
+pub fn checked_report(source: Str) -> Text {
+  compare_source(source)
+  report_of(source)
+}
+
+pub fn checked_signatures(source: Str) -> List<Signature> {
+  compare_source(source)
+  signatures_of(source)
+}
+
+pub fn first_signature(source: Str) -> Text { checked_report(source).cut_text("\n0x").0 }
 
 const example_source: [u8] = embed "../example/scanner.asm"
 

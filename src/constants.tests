@@ -1,5 +1,5 @@
 import /tools/assemble/assembler { assemble, image_of }
-import ./comparison { compare_source }
+import ./comparison { first_signature }
 import ./random_programs { Style, routines_with_constants }
 import ./whole { report_of, report_with_list }
 
@@ -37,12 +37,6 @@ test "in a full ROM, negative constants wrap around, and so does the word before
   image = start + List.filled(rom_words - 6, u32(0)) + assemble("li r1, 32767").words
   expect pairs_in(image) == [(0, 0x7fff), (2, 0xf_ffff), (4, 0xf_8000)]
   expect pairs_in(image[..rom_words - 1]) == [(4, 0xf_8000)]
-}
-
-// The plain version has to agree about the whole report.
-fn first_signature(source: Str) -> Text {
-  compare_source(source)
-  report_of(source).cut_text("\n0x").0
 }
 
 test "the constant is followed, with no warning and no note" {

@@ -2,18 +2,15 @@ import random
 import /tools/assemble/assembler { assemble, image_of }
 import /tools/generate/firmware { varied_routines, web_of_calls }
 import ./effect { Effect }
-import ./function_list
 import ./places { Place }
 import ./random_programs { busy_callers, padding, random_word, routines_with_jumps }
 import ./routines { find_routines }
 import ./state { State }
-import ./whole { flows_of }
+import ./whole { effects_of, flows_of, routines_of }
 
 // The effect of the routine at address 0.
 fn effect_of(source: Str) -> Effect {
-  routines = find_routines(flows_of(assemble(source).image()), [0])
-  order = Schedule(routines.calls)
-  settled = settle(routines, order, Callers(order))
+  settled = effects_of(routines_of(source, listed: [0]))
   settled.table.all[settled.number_of(0)]
 }
 
@@ -93,8 +90,7 @@ test "recursion that moves further along the stack at each level still settles" 
 }
 
 fn effects_at(routines: Routines, pace: Pace) -> List<Effect> {
-  order = Schedule(routines.calls)
-  settled = settle(routines, order, Callers(order), pace)
+  settled = effects_of(routines, pace)
   List.filled_by(routines.addresses.size, id => settled.table.all[settled.number_of(id)])
 }
 
@@ -113,9 +109,7 @@ test "the effects are the same whether or not walks are forecast ahead of their 
 }
 
 fn expect_forecasts_change_nothing(source: Str, pace: Pace) {
-  firmware = assemble(source)
-  entries = function_list.parse(firmware.function_list, firmware.image()).entries
-  routines = find_routines(flows_of(firmware.image()), entries.map(entry => entry.address))
+  routines = routines_of(source)
   expect effects_at(routines, pace) == effects_at(routines, Pace { fewest: 1_000_000 })
 }
 

@@ -1,12 +1,10 @@
 import random
-import /tools/assemble/assembler { assemble }
-import ./comparison { compare_source }
-import ./function_list
+import ./comparison { checked_report, checked_signatures, first_signature }
 import ./places { Place, Places }
 import ./random_programs { routines_with_frame_helpers }
 import ./signature { Signature }
 import ./splicing { max_nested_calls }
-import ./whole { find_signatures, report_of }
+import ./whole { headings_in, report_of }
 
 test "a register that listed code restores through the frame pointer isn't an argument" {
   expect report_of("""
@@ -122,13 +120,6 @@ test "a value that a helper stores or loads for real use is" {
     """
 }
 
-fn signatures_of(source: Str) -> List<Signature> {
-  compare_source(source)
-  firmware = assemble(source)
-  entries = function_list.parse(firmware.function_list, firmware.image()).entries
-  find_signatures(firmware.image(), entries.map(entry => entry.address))
-}
-
 fn is_preserved(found: Signature, place: Place) -> Bool {
   found.fates.list.any(row => row.places.has(place) and row.evidence.is_preserved())
 }
@@ -143,7 +134,7 @@ test "a register that's only saved and restored isn't an argument, whoever does 
 ) {
   var rng = random.new(seed)
   source = routines_with_frame_helpers(edit rng)
-  [top, saver, ..] = signatures_of(source) else panic("two or more")
+  [top, saver, ..] = checked_signatures(source) else panic("two or more")
   for place in [Place.register(4), Place.register(11)] {
     expect not top.arguments.places.has(place) and not saver.arguments.places.has(place)
   }
@@ -161,7 +152,7 @@ test "it is one, or there's a warning, if the value is also used" (seed: u64) {
   var rng = random.new(seed)
   use = each("out r4, 1", "call send", "li r0, 64; st r4, [r0+0]", "call send_saved")
   source = routines_with_frame_helpers(edit rng, use)
-  [top, saver, ..] = signatures_of(source) else panic("two or more")
+  [top, saver, ..] = checked_signatures(source) else panic("two or more")
 
   // README.md gives it as a limit that a routine's own save may be read through a pointer unseen.
   is_beyond_limits = has_no_helper(source) and use == "call send_saved"
@@ -172,9 +163,7 @@ test "it is one, or there's a warning, if the value is also used" (seed: u64) {
 
 // The lines of the first signature that name r4 by itself.
 fn said_of_r4(source: Str) -> List<Text> {
-  compare_source(source)
-  report_of(source)
-    .cut_text("\n\n").0
+  first_signature(source)
     .lines()
     .filter(line => line.contains("r4)") or line.contains("r4,") or line.contains(" r4  "))
     .map(line => line.words().list().join(" "))
@@ -233,8 +222,7 @@ test "callers see the register kept, and a helper still returns what its caller 
     f: {saving}; li r4, 0; call finish; addi sp, sp, 1; ret; {helpers}
     finish: ld r4, [r11+0]; in r2, 1; in r3, 1; ret
     """
-  compare_source(source)
-  expect report_of(source).lines().filter(line => line.starts_with("0x")) == [
+  expect headings_in(checked_report(source)) == [
     "0x00000 top(r1)",
     "0x00005 f() -> r2",
     "0x0000c save(r4, r11)",

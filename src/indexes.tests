@@ -1,6 +1,6 @@
 import random
-import ./comparison { compare_source }
-import ./whole { report_of }
+import ./comparison { checked_report, compare_source }
+import ./whole { bare_headings_in, report_of }
 
 test "a list of arguments that's indexed from a frame pointer is found, with what's pushed for it" {
   source = """
@@ -125,8 +125,7 @@ test "an offset that comes after the index counts as if it came first, in the ca
 
 fn heading_with(reading: Str) -> Text {
   source = "f: addi r0, sp, 1; add r0, r0, r1; {reading}; li r0, 0; ret; .g: ret"
-  compare_source(source)
-  report_of(source).lines()[0].trim_prefix("0x00000 ")
+  bare_headings_in(checked_report(source))[0]
 }
 
 test "the highest offset counts, and any other use of the sum counts as an offset of 0" {

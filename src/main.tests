@@ -3,6 +3,7 @@ import server/scenarios { CommandResult, read_file_bytes, run_command, write_fil
 import /tools/assemble/assembler { assemble }
 import ./plain/report as plain
 import ./printing { pieces_per_round }
+import ./whole { headings_in }
 
 fn with_firmware(source: Str, scene: fn()) {
   firmware = assemble(source)
@@ -58,7 +59,7 @@ const example_list: [u8] = embed "../example/scanner.txt"
 test "the example is what its source assembles to, and has these signatures" with scenarios {
   with_firmware(example_source.utf8_lossy(), () => {
     expect read_file_bytes("rom") == example_image and read_file_bytes("list") == example_list
-    expect run_command("rom list").stdout.lines().filter(line => line.starts_with("0x")) == [
+    expect headings_in(run_command("rom list").stdout) == [
       "0x00000 reset()",
       "0x00006 scan_page(r7, [sp+0]) -> r1",
       "0x00016 read_line(r7) -> r2, r7",
@@ -83,16 +84,14 @@ test "every piece is printed once and in order, whether or not the last round is
 
 test "targets are followed, even where they show that a routine doesn't return" with scenarios {
   with_firmware("f: callr r0 -> stop; call .data; stop: halt; .data: ret", () => {
-    expect run_command("rom list").stdout.lines().filter(line => line.starts_with("0x"))
-      == ["0x00000 f(r0)", "0x00002 stop()"]
+    expect headings_in(run_command("rom list").stdout) == ["0x00000 f(r0)", "0x00002 stop()"]
   })
 }
 
 test "so is a loaded constant, whether or not the list has targets" with scenarios {
   with_firmware("li r0, 3; callr r0; call 4; halt; jr r1", () => {
     report = run_command("rom -", input: each("0 f", "0 f\n4 -> 0")).stdout
-    expect report.lines().filter(line => line.starts_with("0x"))
-      == ["0x00000 f()", "0x00003 sub_00003()"]
+    expect headings_in(report) == ["0x00000 f()", "0x00003 sub_00003()"]
   })
 }
 

@@ -3,7 +3,7 @@ import /tools/assemble/assembler { assemble, image_of }
 import ./function_list { Listing }
 import ./processor { address_text }
 import ./random_programs { Style, random_routines, random_word, routines_with_checks }
-import ./whole { report_of, report_text, report_with_list }
+import ./whole { bare_headings_in, report_of, report_text, report_with_list }
 
 test "a signature gives the addresses that support it" {
   expect report_of("f: push r4; li r4, 1; li r2, 1; st r2, [sp+2]; pop r4; addi sp, sp, 1; ret")
@@ -132,10 +132,8 @@ test "the report is the same however the functions are listed" (seed: u64) {
     == report_text(firmware.image(), Listing { entries })
 }
 
-// The first lines of the signatures, without their addresses.
-fn headings(routines: [Text]) -> List<Text> {
-  text = report_of(routines.join(""))
-  text.lines().filter(line => line.starts_with("0x")).map(line => "{line[8..]}").sorted()
+fn sorted_headings(routines: [Text]) -> List<Text> {
+  bare_headings_in(report_of(routines.join(""))).sorted()
 }
 
 // The layout decides the order in which a cycle of calls is settled.
@@ -143,7 +141,7 @@ test "arguments and results are the same wherever the routines lie in the image"
   routines = random_routines(seed, :disciplined)
   var shuffled = copy routines, rng = random.new(seed)
   rng.shuffle(edit shuffled)
-  expect headings(shuffled) == headings(routines)
+  expect sorted_headings(shuffled) == sorted_headings(routines)
 }
 
 test "every listed address in an image of nonsense gets a signature" (seed: u64) {

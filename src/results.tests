@@ -1,13 +1,8 @@
-import /tools/assemble/assembler { assemble }
-import ./function_list
-import ./whole { find_signatures, list_of }
+import ./whole { list_of, signatures_of }
 
 // The results of the routine at address 0.
 fn returns(source: Str) -> Text {
-  firmware = assemble(source)
-  entries = function_list.parse(firmware.function_list, firmware.image()).entries
-  found = find_signatures(firmware.image(), entries.map(entry => entry.address))[0]
-  list_of(found.results()).map(place => place.name()).join(" ")
+  list_of(signatures_of(source)[0].results()).map(place => place.name()).join(" ")
 }
 
 const sets_three = "f: li r0, 0; li r1, 1; li r2, 2; ret; "

@@ -1,8 +1,7 @@
 // Pointers that a helper hands back, to words that it leaves pushed.
 import random
-import /tools/assemble/assembler { assemble }
 import ./comparison { compare_source }
-import ./whole { find_signatures, report_of }
+import ./whole { report_of, signatures_of }
 
 test "a store through one may overwrite a save, though it was made from a word that's popped" {
   source = """
@@ -81,13 +80,12 @@ test "however the pointer is made, what's stored through it is lost, and what's 
   var rng = random.new(seed)
   (helpers, register) = handing_back(edit rng)
   storing = "f: call g; st r6, [r0+0]; pop r5; pop r4; ret; {helpers}"
-  for row in find_signatures(assemble(storing).image(), [0])[0].fates.list {
+  for row in signatures_of(storing, listed: [0])[0].fates.list {
     expect not (row.places.has(:register(register)) and row.evidence.is_preserved())
   }
 
   loading = "f: call g; ld r0, [r0+0]; out r0, 1; addi sp, sp, 2; ret; {helpers}"
-  expect find_signatures(assemble(loading).image(), [0])[0].arguments.places
-    .has(:register(register))
+  expect signatures_of(loading, listed: [0])[0].arguments.places.has(:register(register))
   compare_source(storing)
   compare_source(loading)
 }

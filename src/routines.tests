@@ -1,10 +1,5 @@
-import /tools/assemble/assembler { assemble }
 import ./code { entry_position }
-import ./whole { flows_of }
-
-fn routines_of(source: Str, listed: [Address] = [0]) -> Routines {
-  find_routines(flows_of(assemble(source).image()), listed)
-}
+import ./whole { routines_of }
 
 fn Routines.ops_of(self, id: Int, block: Int) -> List<Op> {
   found = @code(id)
@@ -18,7 +13,8 @@ fn successors_of(found: Code) -> List<List<u32>> {
 const leave = Op { kind: :leave }
 
 test "blocks start where paths split and meet" {
-  routines = routines_of("li r0, 1; .top: beq r0, r1, .out; in r1, 0; jmp .top; .out: ret")
+  routines =
+    routines_of("li r0, 1; .top: beq r0, r1, .out; in r1, 0; jmp .top; .out: ret", listed: [0])
   expect successors_of(routines.code(0)) == [[1], [3, 2], [1], []]
   expect routines.ops_of(0, 1) == [Op.of(:compare, 0, 0, 1)]
   expect routines.code(0).ops[routines.code(0).blocks[3].first..]
@@ -47,7 +43,8 @@ test "two routines can share an ending" {
 }
 
 test "clearing or copying a register doesn't use it" {
-  routines = routines_of("xor r0, r1, r1; sub r2, r2, r2; or r3, r4, r4; bne r5, r5, 0; word 0")
+  routines =
+    routines_of("xor r0, r1, r1; sub r2, r2, r2; or r3, r4, r4; bne r5, r5, 0; word 0", listed: [0])
   expect routines.ops_of(0, 0)
     == [Op.of(:set, 0, 0), Op.of(:set, 2, 2), Op.of(:move, 3, 4), Op { kind: :invalid }]
 }

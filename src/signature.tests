@@ -2,7 +2,6 @@ import random
 import /tools/assemble/assembler { assemble }
 import ./comparison { compare_source }
 import ./emulator
-import ./function_list { Listing }
 import ./places { Place }
 import ./model { Model }
 import ./processor { Opcode }
@@ -14,7 +13,7 @@ import ./random_programs {
   routines_with_small_frames, routines_with_targets,
 }
 import ./targets { TargetRange }
-import ./whole { find_signatures, list_of }
+import ./whole { list_of, signatures_of, targets_of }
 
 type Program {
   source: Text,
@@ -25,9 +24,12 @@ type Program {
 
 fn analyzed(source: Str) -> Program {
   firmware = assemble(source)
-  Listing { entries, ranges } = function_list.parse(firmware.function_list, firmware.image())
-  signatures = find_signatures(firmware.image(), entries.map(entry => entry.address), ranges)
-  Program { source, image: firmware.words, ranges, signatures }
+  Program {
+    source,
+    image: firmware.words,
+    ranges: targets_of(firmware),
+    signatures: signatures_of(source),
+  }
 }
 
 fn random_program(seed: u64, style: Style) -> Program {

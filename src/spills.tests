@@ -1,6 +1,6 @@
 import random
-import ./comparison { compare_source }
-import ./whole { report_of }
+import ./comparison { checked_report, compare_source }
+import ./whole { bare_headings_in, report_of }
 
 test "a value that's spilled, reloaded and then passed in a record is an argument" {
   source = """
@@ -135,11 +135,7 @@ fn headings(caller: Str, body: Str) -> List<Text> {
     restore: pop r1; ret
     borrow: mov r12, r1; li r1, 1; mov r1, r12; ret
     """
-  compare_source(source)
-  report_of(source)
-    .lines()
-    .filter(line => line.starts_with("0x"))[..4]
-    .map(line => "{line.cut(' ').1 else line}")
+  bare_headings_in(checked_report(source))[..4]
 }
 
 const callers: List<Text> = [
@@ -184,8 +180,7 @@ test "nor is one that's copied to another place, and then saved and restored on 
 test "a copy that's left after a spill is followed up through any number of callers" {
   source = List.filled_by(600, n => "f{n}: call f{n + 1}; ret\n").join("")
     + "f600: push r1; li r1, 1; pop r1; mov r0, r1; ret"
-  compare_source(source)
-  expect report_of(source).count("(r1)\n") == 601
+  expect checked_report(source).count("(r1)\n") == 601
 }
 
 test "a save doesn't last through a target that never returns" {

@@ -1,16 +1,11 @@
-import /tools/assemble/assembler { assemble }
 import ./effect { CalleeEffects, Effect }
-import ./effects
-import ./routines { find_routines }
-import ./schedule { Callers, Schedule }
 import ./walker { Walker }
-import ./whole { flows_of }
+import ./whole { effects_of, routines_of }
 
 // The routine at address 0 with all the others spliced in, and its effect then.
 fn spliced_effect(source: Str) -> (Spliced, Effect) {
-  routines = find_routines(flows_of(assemble(source).image()), [0])
-  order = Schedule(routines.calls)
-  settled = effects.settle(routines, order, Callers(order))
+  routines = routines_of(source, listed: [0])
+  settled = effects_of(routines)
   spliced = splice(routines, 0, Set.of(List.filled_by(routines.addresses.size, id => u32(id))))
   var callees = CalleeEffects(), walker = Walker<0>()
   for callee in spliced.callees { callees.add(settled.table, settled.number_of(callee)) }

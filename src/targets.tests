@@ -1,10 +1,10 @@
 import random
 import /tools/assemble/assembler { assemble }
-import ./comparison { compare_source }
+import ./comparison { checked_report, compare_source, first_signature }
 import ./function_list { Listing }
 import ./random_programs { Style, routines_with_constants, routines_with_targets }
 import ./unresolved { unresolved_lines }
-import ./whole { find_signatures, flows_of, list_of, report_of, report_with_list }
+import ./whole { flows_of, headings_in, list_of, report_of, report_with_list, signatures_of }
 
 test "each target comes once and in order, and one stands for all outside the image" (seed: u64) {
   var rng = random.new(seed)
@@ -23,12 +23,6 @@ test "each target comes once and in order, and one stands for all outside the im
     each_address(targets.of(at), address => found.push(address))
     expect found == expected.keys().sorted()
   }
-}
-
-// The plain version has to agree about the whole report.
-fn first_signature(source: Str) -> Text {
-  compare_source(source)
-  report_of(source).cut_text("\n0x").0
 }
 
 test "a target of a jr is more of the same routine, even if it's that routine's entry" {
@@ -74,8 +68,7 @@ test "a callr takes what any target takes, and keeps what all the returning ones
 
 test "each target of a callr is a routine, but only if the callr is reached" {
   text = report_of("f: callr r0 -> .a .b; callr r0 -> .c; .a: halt; .b: li r0, 0; .c: halt")
-  expect text.lines().filter(line => line.starts_with("0x"))
-    == ["0x00000 f(r0)", "0x00002 sub_00002()", "0x00003 sub_00003()"]
+  expect headings_in(text) == ["0x00000 f(r0)", "0x00002 sub_00002()", "0x00003 sub_00003()"]
 }
 
 test "a call that follows a callr isn't code if none of the targets returns" {
@@ -109,8 +102,7 @@ test "the note cites the lowest instruction with targets, through calls, tail ca
     cut_short: call stop; call a
     stop: halt
     """
-  compare_source(source)
-  cited = report_of(source)
+  cited = checked_report(source)
     .split_text("\n0x")
     .map(text => "{text.cut_text("rests on the targets given for ").1 else ""}")
   expect cited == ["0x00000\n", "0x00002\n", "0x00002\n", "0x00002\n", "", "", ""]
@@ -376,10 +368,8 @@ fn made_direct(source: Str) -> Text {
 
 // What the signatures say of each place and of sp, without their addresses.
 fn findings(source: Str) -> List<Text> {
-  firmware = assemble(source)
-  Listing { entries, ranges } = function_list.parse(firmware.function_list, firmware.image())
   var lines = List<Text>()
-  for id, found in find_signatures(firmware.image(), entries.map(entry => entry.address), ranges) {
+  for id, found in signatures_of(source) {
     for place in list_of(found.arguments.places) { lines.push("{id} takes {place.name()}") }
     for place in list_of(found.results()) { lines.push("{id} returns {place.name()}") }
     for row in found.fates.list.filter(other => other.evidence.is_preserved()) {
