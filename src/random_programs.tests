@@ -219,34 +219,6 @@ fn routine_near_edges(edit rng: random.Rng, routine: Int, exits: [Int]) -> Text 
   source + "addi sp, sp, {exits[routine] - top}; ret\n"
 }
 
-// `caller` pushes r8 to r12, and perhaps by way of `wrapper`, `taker` reads some of those words
-// through a pointer that starts at one of them. Nothing is saved.
-pub fn routines_with_a_list(edit rng: random.Rng) -> Text {
-  (outer, inner) = ([0, 0, 3][rng.below(3)], [0, 2, 30][rng.below(3)])
-  wrapper = if outer == 0 and rng.below(2) == 0 {
-    "jmp taker"
-  } else {
-    "addi sp, sp, {-outer}; call taker; addi sp, sp, {outer}; ret"
-  }
-
-  is_wrapped = outer > 0 or rng.below(2) == 0
-  (first, wanted) = (rng.below(3), rng.below(5))
-  reading = [
-    "call show",
-    "add r0, r0, r6; ld r1, [r0+{wanted - first}]; out r1, 1",
-    ".next: ld r1, [r0+0]; out r1, 1; addi r0, r0, 1; blt r1, r7, .next",
-  ][rng.below(3)]
-  (before, after) = [("", ""), ("", "halt"), ("blt r5, r7, .out", "halt")][rng.below(3)]
-  """
-    caller: push r8; push r9; push r10; push r11; push r12; li r6, 0
-    call {if is_wrapped { "wrapper" } else { "taker" }}; addi sp, sp, 5; ret
-    wrapper: {wrapper}
-    taker: addi sp, sp, {-inner}; {before}; addi r0, sp, {outer + inner + first}; {reading}; {after}
-    .out: addi sp, sp, {inner}; ret
-    show: ld r1, [r0+{wanted - first}]; out r1, 1; ret
-    """
-}
-
 // `f` saves r4 and restores it, and `top` calls `f`. The saving and the restoring may each be done
 // by helpers, and any of them may do other work while r4 is on the stack.
 pub fn routines_that_share_a_save(edit rng: random.Rng) -> Text {
@@ -313,50 +285,6 @@ pub fn routines_with_checks(seed: u64, subject: Str) -> Text {
     pass_on: jmp check
     check: ld r0, [r3+0]; blt r0, r1, .fits; halt; .fits: ret
     """
-}
-
-// A value or a pointer is left in the word below sp, and is then fetched and used. The pointer may
-// be to the save of `f` or of `top`.
-pub fn routines_that_go_below_sp(edit rng: random.Rng) -> Text {
-  (kept, reach) = (["r3", "r0"][rng.below(2)], rng.below(2))
-  leaving = ["st {kept}, [sp-1]", "push {kept}; pop r1", "call leave"][rng.below(3)]
-  fetching = ["ld r1, [sp-1]", "call fetch"][rng.below(2)]
-  using = if kept == "r3" { "out r1, 1" } else { "st r2, [r1+{2 + reach}]" }
-  """
-    top: push r5; call f; pop r5; ret
-    f: push r4; call g; pop r4; ret
-    g: addi sp, sp, -2; mov r0, sp; {leaving}; li r0, 0; {fetching}; {using}; addi sp, sp, 2; ret
-    leave: push {kept}; pop r1; ret
-    fetch: ld r1, [sp-1]; ret
-    """
-}
-
-// `show` pushes r8 to r10, has a callee read one of them by its address, and restores them all.
-// Before that, `main` gets all three from `get`. Returns the source, and the register that's read.
-pub fn routines_that_pass_a_save(edit rng: random.Rng) -> (Text, u8) {
-  (word, depth) = (rng.below(3), [0, 2, 30][rng.below(3)])
-  passing = [
-    "addi r0, sp, {depth + word}; call print",
-    "addi r1, sp, {depth + word}; call pass_on",
-    "addi r0, sp, {depth + word}; push r0; call print_pushed; addi sp, sp, 1",
-    "call point; call print",
-    "call point_and_print",
-  ][rng.below(5)]
-  (before, after) = [("", ""), ("blt r5, r6, .on", "halt"), ("st r5, [sp-1]", "")][rng.below(3)]
-  source = """
-    show: push r10; push r9; push r8; addi sp, sp, {-depth}; {before}; {passing}; {after}
-    .on: addi sp, sp, {depth}; pop r8; pop r9; pop r10; ret
-    get: in r8, 1; in r9, 1; in r10, 1; ret
-    main: call get; call {["show", "wrapper", "saving_wrapper"][rng.below(3)]}; halt
-    wrapper: jmp show
-    saving_wrapper: push r9; call show; pop r9; ret
-    point: addi r0, sp, {depth + word}; ret
-    point_and_print: addi r0, sp, {depth + word}; jmp print
-    pass_on: mov r0, r1; jmp print
-    print_pushed: ld r0, [sp+0]
-    print: ld r2, [r0+0]; out r2, 1; ret
-    """
-  (source, u8(8 + word))
 }
 
 // Helpers put r4 away for `f`, in its slot or in r6, while a pointer may read it from the stack.

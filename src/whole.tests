@@ -4,6 +4,7 @@ import /tools/assemble/assembler { Assembled, assemble }
 import ./analysis { Analysis }
 import ./constants { find_loaded }
 import ./effects { Effects }
+import ./fate { Fate }
 import ./flow { FlowMap }
 import ./forecasts { Pace }
 import ./function_list { Listing }
@@ -85,4 +86,8 @@ pub fn list_of(set: Places) -> List<Place> {
   each_place(set.mask & register_bits, place => all.push(place))
   set.each_slot(offset => all.push(:slot(offset)))
   all
+}
+
+pub fn fates_of(found: Signature) -> List<(Place, Fate)> {
+  found.fates.list.flat_map(row => list_of(row.places).map(place => (place, row.evidence)))
 }
