@@ -1,5 +1,6 @@
-// A plain version of the analysis. It has no masks or summaries, and follows one value at a time
-// along every path, going into each call. So it can't handle recursion, or pointers to the stack.
+// The path model, which checks the method that the program and src/plain have in common. It has no
+// masks or summaries, and follows one value at a time along every path, going into each call. So it
+// can't handle recursion, or pointers to the stack.
 import ./places { Place }
 
 pub type Model { image: List<u32>, starts: List<Int> }

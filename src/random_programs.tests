@@ -1,4 +1,5 @@
-// Writes random programs that are dense in saves, calls and branches.
+// Writes random programs that are dense in saves, calls and branches. A template that serves one
+// test is kept beside that test.
 import random
 import /tools/assemble/assembler { assemble }
 import ./processor { Opcode, decode }
@@ -219,25 +220,9 @@ fn routine_near_edges(edit rng: random.Rng, routine: Int, exits: [Int]) -> Text 
   source + "addi sp, sp, {exits[routine] - top}; ret\n"
 }
 
-// `f` saves r4 and restores it, and `top` calls `f`. The saving and the restoring may each be done
-// by helpers, and any of them may do other work while r4 is on the stack.
-pub fn routines_that_share_a_save(edit rng: random.Rng) -> Text {
-  work = List.filled_by(4, _ => other_work[rng.below(other_work.size)])
-  saving = ["push r4", "call save", "call enter", "call push_and_pass"][rng.below(4)]
-  restoring = ["pop r4; ret", "call restore; ret", "jmp restore"][rng.below(3)]
-  """
-    top: call f; ret
-    f: {saving}; li r4, 1; {work[0]}; {restoring}
-    enter: call save; {work[1]}; ret
-    save: push r4; {work[2]}; ret
-    push_and_pass: push r4; jmp show_top
-    restore: {work[3]}; pop r4; ret
-    show_top: mov r0, sp
-    show: ld r0, [r0+0]; out r0, 1; ret
-    """
-}
+// None of it moves sp, or names r4 or its slot. It may call `show` and `show_top`.
+pub fn random_work(edit rng: random.Rng) -> Text { other_work[rng.below(other_work.size)] }
 
-// None of it moves sp, or names r4 or its slot.
 const other_work: List<Text> = [
   "",
   "in r0, 1; ld r0, [r0+0]",
@@ -246,68 +231,6 @@ const other_work: List<Text> = [
   "in r0, 1; push r0; call show_top; addi sp, sp, 1",
   "in r0, 1; push r0; mov r0, sp; li r1, 0; add r0, r0, r1; st r0, [r0+0]; addi sp, sp, 1",
 ]
-
-// Each routine calls the next, and may have a frame pointer. Their frames are a few words at most.
-pub fn routines_with_small_frames(edit rng: random.Rng) -> Text {
-  var source = ""
-  for routine in 0..4 {
-    (opening, closing) = [
-      ("", ""),
-      ("push r14", "pop r14"),
-      ("push r14; mov r14, sp", "mov sp, r14; pop r14"),
-    ][rng.below(3)]
-    work = List.filled_by(2, _ => other_work[rng.below(other_work.size)])
-    source.add("f{routine}: {opening}; {work[0]}; call f{routine + 1}; {work[1]}; {closing}; ret\n")
-  }
-
-  source + "f4: ret; show_top: mov r0, sp; show: ld r0, [r0+0]; out r0, 1; ret"
-}
-
-// Each routine calls the next, and somewhere compares `subject` with a limit, itself or by way of
-// helpers. r7 holds a number at that point.
-pub fn routines_with_checks(seed: u64, subject: Str) -> Text {
-  var rng = random.new(seed), source = ""
-  for routine in 0..3 {
-    branch = ["beq", "bne", "blt"][rng.below(3)]
-    check = [
-      "{branch} r0, {subject}, .ok{routine}; halt; .ok{routine}:",
-      "{branch} {subject}, r0, .ok{routine}; halt; .ok{routine}:",
-      "mov r1, {subject}; {branch} r0, r1, .ok{routine}; halt; .ok{routine}: li r1, 0",
-      "mov r1, {subject}; call {["check", "pass_on"][rng.below(2)]}; li r1, 0",
-    ][rng.below(4)]
-    var steps: List<Text> = ["push r4", "ld r4, [r2+0]", "call f{routine + 1}", "st r4, [r2+1]"]
-    steps.insert(rng.below(4), "li r7, 0; {check}")
-    source.add("f{routine}: {steps.join("; ")}; pop r4; ret\n")
-  }
-
-  source + """
-    f3: ret
-    pass_on: jmp check
-    check: ld r0, [r3+0]; blt r0, r1, .fits; halt; .fits: ret
-    """
-}
-
-// Helpers put r4 away for `f`, in its slot or in r6, while a pointer may read it from the stack.
-// `f` restores it if `is_restored`.
-pub fn routines_that_put_a_save_away(edit rng: random.Rng, is_restored: Bool) -> Text {
-  reading = ["out sp, 1; ld r0, [r2+0]", "mov r0, sp; call show", "call show_top"][rng.below(3)]
-  (saving, restoring) = [
-    ("st r4, [sp+0]; {reading}", "ld r4, [sp+0]"),
-    ("push r4; {reading}; pop r0; st r0, [sp+0]; li r0, 0", "ld r4, [sp+0]"),
-    ("call push_it; pop r0; st r0, [sp+0]; li r0, 0", "ld r4, [sp+0]"),
-    ("mov r6, r4; push r6; {reading}; pop r6", "mov r4, r6"),
-  ][rng.below(4)]
-  """
-    top: call f; ret
-    f: addi sp, sp, -1; call {["save", "enter"][rng.below(2)]}; li r4, 1
-    {if is_restored { restoring } else { "" }}; li r6, 0; addi sp, sp, 1; ret
-    enter: jmp save
-    save: {saving}; ret
-    push_it: push r4; {reading}; ret
-    show_top: mov r0, sp
-    show: ld r0, [r0+0]; out r0, 1; ret
-    """
-}
 
 // Each routine moves sp by its number in `pops`, and most may jump through a register first. They
 // call each other in cycles, but only calls of later ones can't be skipped. One that doesn't move
@@ -432,7 +355,7 @@ pub fn routines_with_frame_helpers(edit rng: random.Rng, use: Str = "") -> Text 
   depth = [1, 2, 30, 100][rng.below(4)]
   (saving, restoring) = (saving_ways[rng.below(saving_ways.size)], rng.below(restoring_ways.size))
   work = [
-    other_work[rng.below(other_work.size)],
+    random_work(edit rng),
     "blt r5, r6, .base; call f; .base:",
     "blt r5, r6, .kept; call save_again; .kept:",
   ][rng.below(3)]

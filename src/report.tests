@@ -2,7 +2,7 @@ import random
 import /tools/assemble/assembler { assemble, image_of }
 import ./function_list { Listing }
 import ./processor { address_text }
-import ./random_programs { Style, random_routines, random_word, routines_with_checks }
+import ./random_programs { Style, random_routines, random_word }
 import ./whole { bare_headings_in, report_of, report_text, report_with_list }
 
 test "a signature gives the addresses that support it" {
@@ -219,6 +219,30 @@ test "a check for stack overflow makes no pointer" {
         exits      at 0x00006, with sp unchanged
 
       """
+}
+
+// Each routine calls the next, and somewhere compares `subject` with a limit, itself or by way of
+// helpers. r7 holds a number at that point.
+fn routines_with_checks(seed: u64, subject: Str) -> Text {
+  var rng = random.new(seed), source = ""
+  for routine in 0..3 {
+    branch = ["beq", "bne", "blt"][rng.below(3)]
+    check = [
+      "{branch} r0, {subject}, .ok{routine}; halt; .ok{routine}:",
+      "{branch} {subject}, r0, .ok{routine}; halt; .ok{routine}:",
+      "mov r1, {subject}; {branch} r0, r1, .ok{routine}; halt; .ok{routine}: li r1, 0",
+      "mov r1, {subject}; call {["check", "pass_on"][rng.below(2)]}; li r1, 0",
+    ][rng.below(4)]
+    var steps: List<Text> = ["push r4", "ld r4, [r2+0]", "call f{routine + 1}", "st r4, [r2+1]"]
+    steps.insert(rng.below(4), "li r7, 0; {check}")
+    source.add("f{routine}: {steps.join("; ")}; pop r4; ret\n")
+  }
+
+  source + """
+    f3: ret
+    pass_on: jmp check
+    check: ld r0, [r3+0]; blt r0, r1, .fits; halt; .fits: ret
+    """
 }
 
 test "comparing a stack address changes no more than comparing a number does" (seed: u64) {

@@ -1,12 +1,7 @@
 import random
-import /tools/assemble/assembler { assemble }
 import ./comparison { checked_signatures }
-import ./model { Model }
 import ./places { Place }
-import ./random_programs {
-  random_routines, routines_that_put_a_save_away, routines_that_share_a_save, routines_with_jumps,
-  routines_with_small_frames,
-}
+import ./random_programs { random_routines, random_work, routines_with_jumps }
 import ./whole { fates_of, signatures_of }
 
 test "registers that are only saved and restored are never arguments" (seed: u64) {
@@ -18,6 +13,24 @@ test "registers that are only saved and restored are never arguments" (seed: u64
         .any(((place, fate)) => place == saved and (fate.is_preserved() or fate is :unsure(_)))
     }
   }
+}
+
+// `f` saves r4 and restores it, and `top` calls `f`. The saving and the restoring may each be done
+// by helpers, and any of them may do other work while r4 is on the stack.
+fn routines_that_share_a_save(edit rng: random.Rng) -> Text {
+  work = List.filled_by(4, _ => random_work(edit rng))
+  saving = ["push r4", "call save", "call enter", "call push_and_pass"][rng.below(4)]
+  restoring = ["pop r4; ret", "call restore; ret", "jmp restore"][rng.below(3)]
+  """
+    top: call f; ret
+    f: {saving}; li r4, 1; {work[0]}; {restoring}
+    enter: call save; {work[1]}; ret
+    save: push r4; {work[2]}; ret
+    push_and_pass: push r4; jmp show_top
+    restore: {work[3]}; pop r4; ret
+    show_top: mov r0, sp
+    show: ld r0, [r0+0]; out r0, 1; ret
+    """
 }
 
 test "nor is one whose saving and restoring are left to helpers" (seed: u64) {
@@ -33,6 +46,28 @@ test "nor is one whose saving and restoring are left to helpers" (seed: u64) {
   expect saver.may_take.places == if is_passed { Places.of(:register(4)) } else { Places {} }
 }
 
+// Helpers put r4 away for `f`, in its slot or in r6, while a pointer may read it from the stack.
+// `f` restores it if `is_restored`.
+fn routines_that_put_a_save_away(edit rng: random.Rng, is_restored: Bool) -> Text {
+  reading = ["out sp, 1; ld r0, [r2+0]", "mov r0, sp; call show", "call show_top"][rng.below(3)]
+  (saving, restoring) = [
+    ("st r4, [sp+0]; {reading}", "ld r4, [sp+0]"),
+    ("push r4; {reading}; pop r0; st r0, [sp+0]; li r0, 0", "ld r4, [sp+0]"),
+    ("call push_it; pop r0; st r0, [sp+0]; li r0, 0", "ld r4, [sp+0]"),
+    ("mov r6, r4; push r6; {reading}; pop r6", "mov r4, r6"),
+  ][rng.below(4)]
+  """
+    top: call f; ret
+    f: addi sp, sp, -1; call {["save", "enter"][rng.below(2)]}; li r4, 1
+    {if is_restored { restoring } else { "" }}; li r6, 0; addi sp, sp, 1; ret
+    enter: jmp save
+    save: {saving}; ret
+    push_it: push r4; {reading}; ret
+    show_top: mov r0, sp
+    show: ld r0, [r0+0]; out r0, 1; ret
+    """
+}
+
 test "nor is one that helpers put away where a pointer may read it, unless it's never restored" (
   seed: u64,
 ) {
@@ -43,6 +78,22 @@ test "nor is one that helpers put away where a pointer may read it, unless it's 
   expect top.arguments.places.has(r4) != is_restored
     and saver.arguments.places.has(r4) != is_restored
   expect saver.may_take.places.has(r4) == (is_restored and saver.gaps.is_empty())
+}
+
+// Each routine calls the next, and may have a frame pointer. Their frames are a few words at most.
+fn routines_with_small_frames(edit rng: random.Rng) -> Text {
+  var source = ""
+  for routine in 0..4 {
+    (opening, closing) = [
+      ("", ""),
+      ("push r14", "pop r14"),
+      ("push r14; mov r14, sp", "mov sp, r14; pop r14"),
+    ][rng.below(3)]
+    work = List.filled_by(2, _ => random_work(edit rng))
+    source.add("f{routine}: {opening}; {work[0]}; call f{routine + 1}; {work[1]}; {closing}; ret\n")
+  }
+
+  source + "f4: ret; show_top: mov r0, sp; show: ld r0, [r0+0]; out r0, 1; ret"
 }
 
 test "no warning blames far slots, a lost sp or unknown code in a program that has none" (
@@ -67,60 +118,5 @@ test "no jump through a register loses sp, whatever the order in which exits are
     pop = i32(pops[id % pops.size])
     change = signatures[id].exit?.stack_change
     expect change == :exactly(pop) or change == :probably(pop)
-  }
-}
-
-// All that the sloppy programs change, and more.
-const sloppy_places: List<Place> = [
-  :register(0),
-  :register(1),
-  :register(2),
-  :register(3),
-  :register(5),
-  :register(6),
-  :slot(-1),
-  :slot(0),
-  :slot(1),
-  :slot(2),
-  :slot(3),
-]
-
-test "the signatures agree with a plain version that follows every path" (seed: u64) {
-  source = random_routines(seed, :sloppy).join("")
-  signatures = signatures_of(source)
-  plain = Model(assemble(source).words, signatures.map(found => Int(found.address)))
-  used_after = plain.used_after_return(sloppy_places)
-
-  // What's loaded from below sp may be a pointer, with which a routine may read any result.
-  has_stray_reads =
-    signatures.any(found => plain.follow(found.address, :register(0)).loads_below_sp)
-  for found in signatures {
-    exit = found.exit else panic("a sloppy routine always returns")
-    paths = plain.follow(found.address, :register(0))
-    (top, is_warned) = (paths.sp_changes.keys()[0], paths.loads_below_sp or paths.stores_below_sp)
-    expect exit.stack_change == :exactly(i32(top)) and found.gaps.is_empty() != is_warned
-
-    for place in sloppy_places {
-      findings = plain.follow(found.address, place)
-      is_pushed = place == :slot(-1)
-      fate = fates_of(found).first_where(((other, _)) => other == place)?.1 else Fate.untouched
-      if place is not :slot(offset) or offset >= top {
-        is_changed = is_pushed or findings.is_lost
-        expect (fate.is_preserved() or (paths.loads_below_sp and fate is :unsure(_)))
-          == not is_changed
-        is_result = is_changed and used_after.has((found.address, place))
-        if is_result or not has_stray_reads { expect (fate is :returned(_, _, _)) == is_result }
-      }
-
-      if is_pushed { continue }
-      copies = findings.left_in.keys().filter(other => other != place)
-      if findings.is_used or copies.any(other => used_after.has((found.address, other))) {
-        expect found.arguments.places.has(place)
-      } else if copies.is_empty() {
-        expect not found.arguments.places.has(place)
-      } else if not findings.is_restored and not is_warned {
-        expect found.arguments.places.has(place)
-      }
-    }
   }
 }

@@ -1,5 +1,6 @@
-// This folder has the program as it was before it was tuned. It's the plain version that tests
-// compare the fast one with, so it shares only the decoder and some types with it.
+// This folder is the plain version: a slow, simple program with every rule of the real one, which
+// has to print the same report. When a rule changes, change both. It's there to check the real one,
+// so it shares only the decoder and some types with it.
 import ./arguments { Reason }
 import /src/function_list { Entry, Listing }
 import ./places { Place, named_slots }
