@@ -6,8 +6,7 @@ import ./emulator
 import ./processor { Opcode }
 import ./random_programs {
   Style, nonsense_with_constants, random_routines, random_word, routines_near_edges,
-  routines_that_share_frames, routines_with_constants, routines_with_frame_helpers,
-  routines_with_targets,
+  routines_that_share_frames, routines_with_constants, routines_with_targets,
 }
 import ./signature { Signature }
 import ./targets { TargetRange }
@@ -103,11 +102,6 @@ fn routines_that_go_below_sp(edit rng: random.Rng) -> Text {
 test "no run that keeps values and pointers below sp contradicts a signature" (seed: u64) {
   var rng = random.new(seed)
   expect_no_faults(routines_that_go_below_sp(edit rng))
-}
-
-test "no run in which helpers reach into a frame contradicts a signature" (seed: u64) {
-  var rng = random.new(seed)
-  expect_no_faults(routines_with_frame_helpers(edit rng, each("", "out r4, 1")))
 }
 
 test "no run of routines that share their frames at random contradicts a signature" (seed: u64) {

@@ -1,7 +1,8 @@
 import random
 import ./comparison { checked_report, checked_signatures, first_signature }
+import ./emulation { expect_no_faults }
 import ./places { Place, Places }
-import ./random_programs { routines_with_frame_helpers }
+import ./random_programs { random_work }
 import ./signature { Signature }
 import ./splicing { max_nested_calls }
 import ./whole { headings_in, report_of }
@@ -124,16 +125,81 @@ fn is_preserved(found: Signature, place: Place) -> Bool {
   found.fates.list.any(row => row.places.has(place) and row.evidence.is_preserved())
 }
 
-// Whether `f` both saves r4 and restores it by itself.
-fn has_no_helper(source: Str) -> Bool {
-  source.lines()[1].contains("st r4") and source.lines()[2].starts_with("ld r4")
+// `has_helper` is false if `f` both saves r4 and restores it by itself.
+type Drawn { source: Text, has_helper: Bool }
+
+// `top` calls `f`, which saves r4 and r11 and restores them. Helpers may do any of that, through
+// a pointer to its frame. `use` comes just after r4 is restored, and may name `send` and
+// `send_saved`, which both send its value.
+fn routines_with_frame_helpers(edit rng: random.Rng, use: Str = "") -> Drawn {
+  depth = [1, 2, 30, 100][rng.below(4)]
+  save = saving_ways[rng.below(saving_ways.size)]
+  restore = restoring_ways[rng.below(restoring_ways.size)]
+  work = [
+    random_work(edit rng),
+    "blt r5, r6, .base; call f; .base:",
+    "blt r5, r6, .kept; call save_again; .kept:",
+  ][rng.below(3)]
+  (before, after) = if rng.below(2) == 0 { (work, "") } else { ("", work) }
+  leaving = [
+    "addi sp, sp, {depth}; pop r11; ret",
+    "call unlink; addi sp, sp, {depth + 1}; ret",
+    "jmp leave",
+  ][rng.below(3)]
+  source = """
+    top: call f; ret
+    f: push r11; mov r11, sp; addi sp, sp, {-depth}; {save}; {before}; li r4, 1; {after}
+    {restore.replace("USE", use)}; {leaving}
+    leave: ld r11, [r11+0]; addi sp, sp, {depth + 1}; ret
+    unlink: ld r11, [r11+0]; ret
+    enter: call save; ret
+    save: st r4, [r11-1]; ret
+    save_at: st r4, [r0+0]; ret
+    save_at_pushed: ld r0, [sp+0]; jmp save_at
+    save_from_sp: addi r0, sp, {depth - 1}; jmp save_at
+    save_copy: push r7; mov r7, r4; addi r0, r11, -1; st r7, [r0+0]; pop r7; ret
+    save_again: push r4; li r4, 2; pop r4; ret
+    restore: ld r4, [r11-1]; ret
+    restore_at: ld r4, [r0+0]; ret
+    restore_from_sp: addi r0, sp, {depth - 1}; call restore_at; ret
+    fetch: ld r0, [r11-1]; ret
+    send_saved: ld r0, [r11-1]; out r0, 1; ret
+    send: out r4, 1; ret
+    show_top: mov r0, sp
+    show: ld r0, [r0+0]; out r0, 1; ret
+    """
+  Drawn { source, has_helper: save != own_save or restore != own_restore }
 }
+
+const own_save = "st r4, [r11-1]"
+const own_restore = "ld r4, [r11-1]; USE"
+
+const saving_ways: List<Text> = [
+  own_save,
+  "call save",
+  "call enter",
+  "call save_copy",
+  "call save_from_sp",
+  "addi r0, r11, -1; call save_at",
+  "addi r0, r11, -1; push r0; call save_at_pushed; addi sp, sp, 1",
+  "li r0, save; callr r0",
+]
+
+const restoring_ways: List<Text> = [
+  own_restore,
+  "call restore; USE",
+  "call restore_from_sp; USE",
+  "addi r0, r11, -1; call restore_at; USE",
+  "call fetch; mov r4, r0; USE",
+  "done: ld r4, [r11-1]; USE",
+  "blt r5, r6, done; out r5, 1; done: call restore; USE",
+]
 
 test "a register that's only saved and restored isn't an argument, whoever does either, and how" (
   seed: u64,
 ) {
   var rng = random.new(seed)
-  source = routines_with_frame_helpers(edit rng)
+  Drawn { source, has_helper } = routines_with_frame_helpers(edit rng)
   [top, saver, ..] = checked_signatures(source) else panic("two or more")
   for place in [Place.register(4), Place.register(11)] {
     expect not top.arguments.places.has(place) and not saver.arguments.places.has(place)
@@ -143,7 +209,7 @@ test "a register that's only saved and restored isn't an argument, whoever does 
 
   // A save that `f` makes and restores by itself may just be "unsure".
   expect is_preserved(saver, :register(4))
-    or has_no_helper(source)
+    or not has_helper
     or saver.may_take.places.has(:register(4))
     or not saver.gaps.is_empty()
 }
@@ -151,14 +217,19 @@ test "a register that's only saved and restored isn't an argument, whoever does 
 test "it is one, or there's a warning, if the value is also used" (seed: u64) {
   var rng = random.new(seed)
   use = each("out r4, 1", "call send", "li r0, 64; st r4, [r0+0]", "call send_saved")
-  source = routines_with_frame_helpers(edit rng, use)
+  Drawn { source, has_helper } = routines_with_frame_helpers(edit rng, use)
   [top, saver, ..] = checked_signatures(source) else panic("two or more")
 
   // README.md gives it as a limit that a routine's own save may be read through a pointer unseen.
-  is_beyond_limits = has_no_helper(source) and use == "call send_saved"
+  is_beyond_limits = not has_helper and use == "call send_saved"
   for found in [top, saver] {
     expect found.arguments.places.has(:register(4)) or not found.gaps.is_empty() or is_beyond_limits
   }
+}
+
+test "no run in which helpers reach into a frame contradicts a signature" (seed: u64) {
+  var rng = random.new(seed)
+  expect_no_faults(routines_with_frame_helpers(edit rng, each("", "out r4, 1")).source)
 }
 
 // The lines of the first signature that name r4 by itself.

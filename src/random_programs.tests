@@ -348,68 +348,6 @@ pub fn nonsense_with_constants(edit rng: random.Rng) -> List<u32> {
   image
 }
 
-// `top` calls `f`, which saves r4 and r11 and restores them. Helpers may do any of that, through
-// a pointer to its frame. `use` comes just after r4 is restored, and may name `send` and
-// `send_saved`, which both send its value.
-pub fn routines_with_frame_helpers(edit rng: random.Rng, use: Str = "") -> Text {
-  depth = [1, 2, 30, 100][rng.below(4)]
-  (saving, restoring) = (saving_ways[rng.below(saving_ways.size)], rng.below(restoring_ways.size))
-  work = [
-    random_work(edit rng),
-    "blt r5, r6, .base; call f; .base:",
-    "blt r5, r6, .kept; call save_again; .kept:",
-  ][rng.below(3)]
-  (before, after) = if rng.below(2) == 0 { (work, "") } else { ("", work) }
-  leaving = [
-    "addi sp, sp, {depth}; pop r11; ret",
-    "call unlink; addi sp, sp, {depth + 1}; ret",
-    "jmp leave",
-  ][rng.below(3)]
-  """
-    top: call f; ret
-    f: push r11; mov r11, sp; addi sp, sp, {-depth}; {saving}; {before}; li r4, 1; {after}
-    {restoring_ways[restoring].replace("USE", use)}; {leaving}
-    leave: ld r11, [r11+0]; addi sp, sp, {depth + 1}; ret
-    unlink: ld r11, [r11+0]; ret
-    enter: call save; ret
-    save: st r4, [r11-1]; ret
-    save_at: st r4, [r0+0]; ret
-    save_at_pushed: ld r0, [sp+0]; jmp save_at
-    save_from_sp: addi r0, sp, {depth - 1}; jmp save_at
-    save_copy: push r7; mov r7, r4; addi r0, r11, -1; st r7, [r0+0]; pop r7; ret
-    save_again: push r4; li r4, 2; pop r4; ret
-    restore: ld r4, [r11-1]; ret
-    restore_at: ld r4, [r0+0]; ret
-    restore_from_sp: addi r0, sp, {depth - 1}; call restore_at; ret
-    fetch: ld r0, [r11-1]; ret
-    send_saved: ld r0, [r11-1]; out r0, 1; ret
-    send: out r4, 1; ret
-    show_top: mov r0, sp
-    show: ld r0, [r0+0]; out r0, 1; ret
-    """
-}
-
-const saving_ways: List<Text> = [
-  "st r4, [r11-1]",
-  "call save",
-  "call enter",
-  "call save_copy",
-  "call save_from_sp",
-  "addi r0, r11, -1; call save_at",
-  "addi r0, r11, -1; push r0; call save_at_pushed; addi sp, sp, 1",
-  "li r0, save; callr r0",
-]
-
-const restoring_ways: List<Text> = [
-  "ld r4, [r11-1]; USE",
-  "call restore; USE",
-  "call restore_from_sp; USE",
-  "addi r0, r11, -1; call restore_at; USE",
-  "call fetch; mov r4, r0; USE",
-  "done: ld r4, [r11-1]; USE",
-  "blt r5, r6, done; out r5, 1; done: call restore; USE",
-]
-
 // Routines that copy a few registers around, through sp and through each other's frame pointers.
 pub fn routines_that_share_frames(edit rng: random.Rng) -> Text {
   var source = "", count = rng.between(2, 5)
