@@ -81,7 +81,7 @@ test "a save through a frame pointer isn't an argument, even once sp is unknown"
     == ""
 }
 
-test "nor is any other save, however sp comes to be unknown" {
+test "a save isn't an argument, however sp comes to be unknown" {
   losing = each(
     "",
     "and sp, sp, r0",
@@ -107,7 +107,7 @@ test "nor is any other save, however sp comes to be unknown" {
   expect takes(each("", "call f; ret; f:") + routine) == ""
 }
 
-test "nor is a save through a frame pointer that a callee pushed while its sp was unknown" {
+test "a save isn't an argument if a callee pushed its frame pointer while sp was unknown" {
   expect takes("""
     f: mov r14, sp; addi sp, sp, -1; call g; st r4, [r14-1]; pop r4; ret
     g: mov r13, sp; and sp, sp, r0; push r14; pop r14; mov sp, r13; ret
@@ -139,7 +139,7 @@ fn after_mislaying(storing: Str) -> Text {
     """
 }
 
-test "nor is one through any frame pointer that's mislaid, wherever that goes next" {
+test "a save through a mislaid frame pointer isn't an argument, wherever that goes next" {
   saving = each(
     "st r4, [r14-1]",
     "addi r7, r14, -1; st r4, [r7+0]",
@@ -231,7 +231,7 @@ fn r4_after_copy(meanwhile: Str, reading: Str) -> Str {
   }
 }
 
-const doubtful_reads: List<Text> = [
+const uncertain_reads: List<Text> = [
   "and sp, sp, r0; push r6",
   "and sp, sp, r0; mov r14, sp; st r6, [r14+0]",
   "mov r14, sp; call mislay; st r6, [r14+0]",
@@ -242,17 +242,17 @@ const doubtful_reads: List<Text> = [
   "push r6; callr r0",
 ]
 
-test "no doubt about a caller's read of a save's copy puts the register in the heading" {
-  reading = each(doubtful_reads)
+test "a register stays out of the heading if a caller only may read its save's copy" {
+  reading = each(uncertain_reads)
   expect r4_after_copy("", reading) == "may take"
 }
 
-test "there's no line for that if a warning says that the routine may take more" {
+test "a save's copy that a caller may read gets no line beside a may take more warning" {
   warned = each("st r0, [sp-1]", "out sp, 1; ld r0, [r2+0]")
-  expect r4_after_copy(warned, each(doubtful_reads)) == "nothing"
+  expect r4_after_copy(warned, each(uncertain_reads)) == "nothing"
 }
 
-test "a real read of the copy does put it there, whatever doubts there are too" {
+test "a real read of a save's copy makes an argument, whatever else may read it" {
   reading = each("out r6, 1", "call send", "li r0, 64; st r6, [r0+0]", "push r6; pop r7; out r7, 1")
-  expect r4_after_copy("", "{reading}; {each(doubtful_reads)}") == "takes"
+  expect r4_after_copy("", "{reading}; {each(uncertain_reads)}") == "takes"
 }

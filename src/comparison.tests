@@ -41,13 +41,13 @@ pub fn first_signature(source: Str) -> Text { checked_report(source).cut_text("\
 
 const example_source: [u8] = embed "../example/scanner.asm"
 
-test "the example" { compare_source(example_source.utf8_lossy()) }
+test "the plain version agrees on the example" { compare_source(example_source.utf8_lossy()) }
 
-test "random programs" (seed: u64) {
+test "the plain version agrees on random programs" (seed: u64) {
   compare_source(random_routines(seed, each(Style.all)).join(""))
 }
 
-test "random programs that share their frames" (seed: u64) {
+test "the plain version agrees on random programs that share their frames" (seed: u64) {
   var rng = random.new(seed)
   for _ in 0..8 { compare_source(routines_that_share_frames(edit rng)) }
 }
@@ -63,18 +63,18 @@ test "registers that a routine may take are in order, though they're found out o
   expect lines.map(line => "{line[13..18].trim()}") == ["r0", "r1", "r0 r1"]
 }
 
-test "nonsense" (seed: u64) {
+test "the plain version agrees on nonsense" (seed: u64) {
   var rng = random.new(seed)
   size = rng.between(1, 120)
   image = List.filled_by(size, _ => random_word(edit rng, size))
   compare(image, List.filled_by(1 + size / 8, _ => Entry { address: rng.below(size), name: "f" }))
 }
 
-test "random programs with targets" (seed: u64) {
+test "the plain version agrees on random programs with targets" (seed: u64) {
   compare_source(routines_with_targets(seed, each(Style.all)))
 }
 
-test "nonsense with targets" (seed: u64) {
+test "the plain version agrees on nonsense with targets" (seed: u64) {
   var rng = random.new(seed)
   size = rng.between(1, 120)
   common = assemble("jr r1; callr r2; ret").words
@@ -83,11 +83,11 @@ test "nonsense with targets" (seed: u64) {
   compare(image, entries, random_targets(edit rng, image))
 }
 
-test "random programs with loaded constants" (seed: u64) {
+test "the plain version agrees on random programs with loaded constants" (seed: u64) {
   compare_source(routines_with_constants(seed, each(Style.all)))
 }
 
-test "nonsense with loaded constants, and a few targets" (seed: u64) {
+test "the plain version agrees on nonsense with loaded constants, and a few targets" (seed: u64) {
   var rng = random.new(seed)
   for _ in 0..8 {
     image = nonsense_with_constants(edit rng)
@@ -96,7 +96,9 @@ test "nonsense with loaded constants, and a few targets" (seed: u64) {
   }
 }
 
-test "firmware with a few words damaged, and some routines unlisted" (seed: u64) {
+test "the plain version agrees on firmware with a few words damaged, and some routines unlisted" (
+  seed: u64,
+) {
   var rng = random.new(seed)
   count = rng.between(1, 60)
   assembled = assemble(
@@ -116,7 +118,7 @@ test "firmware with a few words damaged, and some routines unlisted" (seed: u64)
   compare(image, entries.filter(_ => rng.below(10) > 0))
 }
 
-test "many copies of a few routines, which call each other at random" (seed: u64) {
+test "the plain version agrees on many copies of a few routines that call each other" (seed: u64) {
   var rng = random.new(seed), image = List<u32>(), entries = List<Entry>()
   originals =
     List.filled_by(3, _ => List.filled_by(rng.between(1, 8), _ => random_word(edit rng, 8)))
@@ -135,24 +137,24 @@ test "many copies of a few routines, which call each other at random" (seed: u64
   compare(image, entries)
 }
 
-test "more routines than fit in one batch" {
+test "the plain version agrees on more routines than fit in one batch" {
   set_time_limit(120s)
   compare_source(web_of_calls(1, 530, true))
 }
 
-test "enough routines for full rounds of forecasts, some with more calls than there are bits for" {
+test "the plain version agrees on full rounds of forecasts, even with more calls than bits" {
   set_time_limit(120s)
   compare_source(busy_callers(1, 3000, 30, 70))
 }
 
-test "routines with more blocks than get whole frames" (seed: u64) {
+test "the plain version agrees on routines with more blocks than get whole frames" (seed: u64) {
   set_time_limit(120s)
   var rng = random.new(seed)
   blocks = padding("pad", rng.between(1010, 1024))
   compare_source(random_routines(seed, :wild).join("").replace("f0:;", "f0:; {blocks}"))
 }
 
-test "lists of functions, good and bad" (seed: u64) {
+test "the plain version agrees on lists of functions, good and bad" (seed: u64) {
   pieces: List<Text> = [
     "\n1",
     "\r\n0x2",
@@ -176,7 +178,7 @@ test "lists of functions, good and bad" (seed: u64) {
   compare_list(text)
 }
 
-test "lines of targets, good and bad" (seed: u64) {
+test "the plain version agrees on lines of targets, good and bad" (seed: u64) {
   var rng = random.new(seed)
   starts: List<Text> = ["0", "1", "2", "3", "20", "1 ", "0x2\t", "2 a"]
   pieces: List<Text> = [" 5", " 0Xa", "\t1f", " ", "-", "-7", "-0xfffff", "0", "g", ">", "#"]

@@ -13,7 +13,7 @@ test "an li just before a jr or a callr of its register gives the target" {
   expect pairs_in(assemble(source).words) == [(1, 3), (3, 0)]
 }
 
-test "no other way of making the address does, nor a constant outside the image" {
+test "an address gives no target if it's outside the image, or isn't from an li just before" {
   making = each(
     "li r4, 0",
     "lui r5, 0",
@@ -28,7 +28,7 @@ test "no other way of making the address does, nor a constant outside the image"
   expect pairs_in(assemble("{making}; {each("jr", "callr")} r5; ret").words).is_empty()
 }
 
-test "nor does an li before a word that only has the opcode of a jr or a callr" {
+test "an li gives no target to a word that only has the opcode of a jr or a callr" {
   expect pairs_in(assemble("li r5, 0; word {each("0x52500001", "0x53510000")}").words).is_empty()
 }
 
@@ -39,7 +39,7 @@ test "in a full ROM, negative constants wrap around, and so does the word before
   expect pairs_in(image[..rom_words - 1]) == [(4, 0xf_8000)]
 }
 
-test "the constant is followed, with no warning and no note" {
+test "a loaded constant is followed, with no warning and no note" {
   text = first_signature("f: li r5, 3; {each("jr", "callr")} r5; ret; g: out r1, 1; ret")
   expect text.starts_with("0x00000 f(r1)\n") and text.contains("preserves  r0-r4 r6-r14 ")
   expect not text.contains("warning") and not text.contains("rests on")
@@ -77,7 +77,7 @@ test "an instruction that can be reached without its li stays unknown" {
   expect report_of(source).contains("0x00001 {verb} unknown code")
 }
 
-test "so does one that's listed, or that its own target goes back to" {
+test "a jr or a callr stays unknown if it's listed, or its own target goes back to it" {
   source = each(
     "f: li r5, 3; g: callr r5; ret; ret",
     "f: li r5, 2; .use: jr r5; in r5, 0; blt r0, r1, .use; ret",
@@ -87,7 +87,7 @@ test "so does one that's listed, or that its own target goes back to" {
   expect report_of(source).contains("unknown code")
 }
 
-test "a way in doesn't count if nothing reaches it" {
+test "a way around an li doesn't count if nothing reaches it" {
   way_in = each(
     "jmp .use",
     "jr r6 -> .use",
@@ -100,7 +100,7 @@ test "a way in doesn't count if nothing reaches it" {
   expect text.contains("preserves  r0-r4 r6-r14 ") and not text.contains("warning")
 }
 
-test "it counts once it's after a call that may return, since that call's own li is bypassed" {
+test "a way around an li counts after a call that may return since its own li is bypassed" {
   text = first_signature(
     with_way_in(
       "callr",
@@ -113,7 +113,7 @@ test "it counts once it's after a call that may return, since that call's own li
   expect text.contains("0x00001 calls unknown code")
 }
 
-test "so does the constant of an li that's found late, though its own jr is bypassed by then" {
+test "a constant that's found late is a way around an li, though its own jr is bypassed" {
   source = with_way_in(
     "callr",
     """
@@ -129,7 +129,7 @@ test "a jr to its own address is an endless loop" {
 }
 
 // `g` is in a cycle with `f`, so `next` is found to take r1 first.
-test "the constant is named before a routine that the callr falls into, as a given target is" {
+test "a constant is named before a routine that its callr falls into, as a given target is" {
   text = first_signature("""
     f: li r5, 4; callr r5
     next: out r1, 1; ret

@@ -25,7 +25,7 @@ test "a value is followed from slot to slot around a loop, whether or not its bl
   expect text.contains("  destroys   r4  ") and text.contains("  preserves  r5            saved at")
 }
 
-test "random programs whose routines are all long enough to park blocks" (seed: u64) {
+test "the plain version agrees on random programs that are long enough to park blocks" (seed: u64) {
   set_time_limit(120s)
   routines = random_routines(seed, Style.all[Int(seed % 3)])
   var source = ""

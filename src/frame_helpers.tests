@@ -23,7 +23,7 @@ test "a register that listed code restores through the frame pointer isn't an ar
       """)
 }
 
-test "nor is one that a helper saves through it" {
+test "a register that a helper saves through the frame pointer isn't an argument" {
   expect report_of("""
     f: addi sp, sp, -1; mov r11, sp; call save; li r4, 0; out r4, 1; pop r4; ret
     save: st r4, [r11+0]; ret
@@ -81,7 +81,7 @@ test "a routine may take a register if a pointer could overwrite a helper's save
     """
 }
 
-test "a value that a helper stores or loads for real use is" {
+test "a value that a helper stores or loads for real use is an argument" {
   source = """
     stores: li r1, 0; push r1; mov r7, sp; call put; pop r1; out r1, 1; ret
     put: st r4, [r7+0]; ret
@@ -214,7 +214,9 @@ test "a register that's only saved and restored isn't an argument, whoever does 
     or not saver.gaps.is_empty()
 }
 
-test "it is one, or there's a warning, if the value is also used" (seed: u64) {
+test "a value that helpers may save is an argument if it's also used, or there's a warning" (
+  seed: u64,
+) {
   var rng = random.new(seed)
   use = each("out r4, 1", "call send", "li r0, 64; st r4, [r0+0]", "call send_saved")
   Drawn { source, has_helper } = routines_with_frame_helpers(edit rng, use)
@@ -243,7 +245,7 @@ fn said_of_r4(source: Str) -> List<Text> {
 const saving = "addi sp, sp, -1; mov r11, sp; call save"
 const helpers = "save: st r4, [r11+0]; ret; restore: ld r4, [r11+0]; ret"
 
-test "it gets a may take line if it can't be shown to be preserved" {
+test "a helper's save gets a may take line if it can't be shown to be preserved" {
   expect said_of_r4("f: {saving}; add r0, sp, r1; st r1, [r0+0]; pop r4; ret; {helpers}") == [
     "may take r4 stored, perhaps on the stack, at 0x00007",
     "unsure r4 kept, unless 0x00004 overwrites it",
@@ -252,14 +254,14 @@ test "it gets a may take line if it can't be shown to be preserved" {
     .has("may take r4 on the stack, where a pointer may read it at 0x00008")
 }
 
-test "so it does if the frame pointer is made while sp is unknown" {
+test "a helper's save gets a may take line if the frame pointer is made while sp is unknown" {
   aligned = "f: mov r13, sp; and sp, sp, r0; {saving}; li r4, 0"
   expect said_of_r4("{aligned}; {each("pop r4", "call restore")}; mov sp, r13; ret; {helpers}")[0]
     == "may take r4 stored, perhaps on the stack, at 0x00009"
   expect said_of_r4("{aligned}; mov sp, r13; ret; {helpers}")[0] == "0x00000 f(r0, r4)"
 }
 
-test "so it does if its word's address is passed to a callee that may read it" {
+test "a helper's save gets a may take line if its address goes to a callee that may read it" {
   expect said_of_r4("""
     f: {saving}; mov r0, sp; call print; pop r4; ret; {helpers}
     print: add r0, r0, r2; ld r1, [r0+0]; out r1, 1; ret

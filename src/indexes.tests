@@ -41,7 +41,7 @@ test "a list of arguments that's indexed from a frame pointer is found, with wha
     """
 }
 
-test "a store that's indexed so may overwrite a caller's save" {
+test "a store that's indexed from a frame pointer may overwrite a caller's save" {
   source = """
     run: push r4; call poke; pop r4; ret
     poke: push r7; mov r7, sp; add r0, r7, r1; st r2, [r0+1]; pop r7; ret

@@ -88,7 +88,7 @@ test "targets are followed, even where they show that a routine doesn't return" 
   })
 }
 
-test "so is a loaded constant, whether or not the list has targets" with scenarios {
+test "a loaded constant is followed, whether or not the list has targets" with scenarios {
   with_firmware("li r0, 3; callr r0; call 4; halt; jr r1", () => {
     report = run_command("rom -", input: each("0 f", "0 f\n4 -> 0")).stdout
     expect headings_in(report) == ["0x00000 f()", "0x00003 sub_00003()"]
@@ -119,21 +119,22 @@ test "--unresolved lists what's reached and has no targets, even by way of targe
   })
 }
 
-test "it names the lowest routine that has the code, as its heading does" with scenarios {
+test "--unresolved names the lowest routine that has the code, as its heading does" with scenarios {
   with_firmware("jr sp; jmp 0; jmp 0", () => {
     expect run_command("--unresolved rom -", input: "2 a\n1 z\n1\n1 y")
       == CommandResult { stdout: "0x00000 ->  # jr sp in y / z\n" }
   })
 }
 
-test "it prints nothing if nothing is left" with scenarios {
+test "--unresolved prints nothing if nothing is left" with scenarios {
   with_firmware("f: jr r0 -> 0x999; callr r0", () => {
     expect run_command("--unresolved rom list") == CommandResult {}
     expect run_command("--unresolved rom -", input: "") == CommandResult {}
   })
 }
 
-test "it leaves out a constant that's followed, and has what's reached through it" with scenarios {
+test "--unresolved leaves out a constant that's followed, and has what's reached through it"
+    with scenarios {
   source = """
     li r5, 12; callr r5; li r5, 12; callr r6; li r5, 12; out r1, 1; callr r5
     lui r5, 0; callr r5; li r5, 28672; callr r5; ret; jr r3
@@ -152,7 +153,7 @@ test "it leaves out a constant that's followed, and has what's reached through i
   })
 }
 
-test "it lists an instruction that can be reached without its li, until that has targets"
+test "--unresolved lists what can be reached without its li, until that has targets"
     with scenarios {
   with_firmware("blt r0, r1, .late; li r5, 4; .late: callr r5; ret; jr r6", () => {
     expect run_command("--unresolved rom -", input: "0 f")

@@ -81,7 +81,7 @@ test "a routine that never returns says which stores can't be told from saves" {
       """)
 }
 
-test "so does one whose sp is unknown, unless the pointer is one that it was given" {
+test "a routine whose sp is unknown may take what it stores, unless it was given the pointer" {
   expect report_of("f: sub sp, sp, r0; addi r1, sp, 1; st r4, [r1+0]; st r5, [r2+0]; halt")
     .starts_with("""
       0x00000 f(r0, r2, r5)
@@ -282,7 +282,7 @@ test "a load or a store below sp gets a warning, in the callers too" {
     """
 }
 
-test "a save is only one that a routine may take, if it's in doubt whether a caller reads its copy" {
+test "a routine only may take a save, if it isn't certain that a caller reads its copy" {
   expect report_of(
     "f: mov r6, r4; li r4, 0; mov r4, r6; ret; g: call f; and sp, sp, r0; push r6; halt"
   )
@@ -327,7 +327,7 @@ test "a routine may take a value that it restores, if it passes the address of i
       """
 }
 
-test "the address may be passed on the stack" {
+test "a routine may take a save whose address it passes on the stack" {
   expect report_of("""
     show: push r1; mov r0, sp; push r0; call print; pop r0; pop r1; ret
     print: ld r0, [sp+0]; ld r2, [r0+0]; out r2, 1; ret
@@ -339,7 +339,7 @@ test "the address may be passed on the stack" {
       """)
 }
 
-test "there's no such line unless it's that word's address, and a callee that loads takes it" {
+test "a save gets no may take line unless a callee that loads takes that very word's address" {
   source = each(
     "f: push r7; mov r7, sp; call g; pop r7; ret; g: push r7; mov r7, sp; ld r2, [r0+0]; out r2, 1; pop r7; ret",
     "f: push r7; mov r7, sp; call g; pop r7; ret; g: push r7; out sp, 1; ld r2, [r0+0]; pop r7; ret",
@@ -384,7 +384,7 @@ test "a jump through a register is guessed to leave sp where the other exits do"
       """
 }
 
-test "if they settle nothing, it's guessed to leave sp as it was on entry" {
+test "a jr is guessed to leave sp as it was on entry, if the other exits settle nothing" {
   (others, movement) = each(
     ("halt", "probably unchanged"),
     ("pop r3; jr r2", "probably unchanged"),

@@ -3,7 +3,7 @@ import random
 import ./comparison { compare_source }
 import ./whole { report_of, signatures_of }
 
-test "a store through one may overwrite a save, though it was made from a word that's popped" {
+test "a returned pointer may overwrite a save, though it was made from a word that's popped" {
   source = """
     f: call g; li r1, 9; st r1, [r0+0]; pop r4; ret
     g: push r4; push r5; li r1, 1; add r0, sp, r1; pop r5; ret
@@ -29,7 +29,7 @@ test "a store through one may overwrite a save, though it was made from a word t
     """
 }
 
-test "a load through one may read an argument" {
+test "a load through a returned pointer may read an argument" {
   source = """
     f: call g; ld r1, [r0+0]; out r1, 1; pop r1; li r1, 0; ret
     g: push r4; push r5; li r1, 1; add r0, sp, r1; pop r5; ret
@@ -74,9 +74,7 @@ fn handing_back(edit rng: random.Rng) -> (Text, u8) {
   (source, u8(5 - word))
 }
 
-test "however the pointer is made, what's stored through it is lost, and what's loaded is taken" (
-  seed: u64,
-) {
+test "however a returned pointer is made, a store loses its word and a load takes it" (seed: u64) {
   var rng = random.new(seed)
   (helpers, register) = handing_back(edit rng)
   storing = "f: call g; st r6, [r0+0]; pop r5; pop r4; ret; {helpers}"
@@ -90,7 +88,7 @@ test "however the pointer is made, what's stored through it is lost, and what's 
   compare_source(loading)
 }
 
-test "the helper's own use of its buffer leaves its caller's words alone" {
+test "a helper's own use of its buffer leaves its caller's words alone" {
   expect report_of("""
     f: push r5; push r6; call g; pop r4; addi sp, sp, 1; pop r5; ret
     g: push r4; addi sp, sp, -1; add r0, sp, r1; st r0, [r0+0]; ld r0, [r0+0]; addi sp, sp, 1; ret

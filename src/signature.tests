@@ -33,7 +33,7 @@ fn routines_that_share_a_save(edit rng: random.Rng) -> Text {
     """
 }
 
-test "nor is one whose saving and restoring are left to helpers" (seed: u64) {
+test "a register isn't an argument if its saving and restoring are left to helpers" (seed: u64) {
   var rng = random.new(seed)
   source = routines_that_share_a_save(edit rng)
   signatures = signatures_of(source)
@@ -68,7 +68,7 @@ fn routines_that_put_a_save_away(edit rng: random.Rng, is_restored: Bool) -> Tex
     """
 }
 
-test "nor is one that helpers put away where a pointer may read it, unless it's never restored" (
+test "what helpers put away where a pointer may read it is an argument unless it's restored" (
   seed: u64,
 ) {
   var rng = random.new(seed)

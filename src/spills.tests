@@ -37,7 +37,7 @@ test "a value that's spilled, reloaded and then passed in a record is an argumen
     """
 }
 
-test "so is one that's then pushed for a printf" {
+test "a value that's spilled, reloaded and then pushed for a printf is an argument" {
   source = """
     log: push r1; li r1, 1; out r1, 2; pop r1
     push r1; li r1, 7; push r1; call printf; pop r2; pop r2; li r2, 0; ret
@@ -170,7 +170,7 @@ test "a register that's saved any number of times, one after another, is never a
     == ["top(r5, r6)", "f(r5, r6)"]
 }
 
-test "nor is one that's copied to another place, and then saved and restored on every path" {
+test "a register isn't an argument if it's copied, and then saved and restored on every path" {
   spill = each(spills)
   is_restored = not spill.contains(".kept") and spill != "call borrow"  // by `f`, on every path
   taken = if is_restored { "r5, r6" } else { "r1, r5, r6" }

@@ -84,7 +84,7 @@ test "targets that leave sp differently make it unknown at the next instruction,
     .contains("may take more: 0x00001 is where sp becomes unknown\n")
 }
 
-test "that costs no argument if the routine then only halts or spins, as with direct calls" {
+test "targets that leave sp differently cost no argument if only a halt or a spin follows" {
   next = each("halt", ".spin: jmp .spin", "jmp .stop; .stop: halt")
   text = first_signature(
     "f: mov r5, r3; blt r0, r1, .out; callr r0 -> keeps pops; {next}; .out: ret; {uneven_targets}"
@@ -308,7 +308,7 @@ test "the lowest target that takes a place is named, though that's found last" {
   expect text.contains("takes      r1            passed to 0x00003 at 0x00000\n")
 }
 
-test "so is one that's only handed the place the second time round a loop" {
+test "the lowest target is named, though it's only handed a place on a loop's second pass" {
   text = first_signature("""
     f: callr r0 -> low high; mov r2, r1; jmp f
     low: out r2, 1; ret
@@ -317,7 +317,7 @@ test "so is one that's only handed the place the second time round a loop" {
   expect text.contains("takes      r1 r2         passed to 0x00003 at 0x00000\n")
 }
 
-test "so is the lowest that may take a save" {
+test "the lowest target that may take a save is named" {
   text = first_signature("""
     f: push r4; li r5, 0; .top: callr r1 -> low high; mov r5, r4; blt r1, r2, .top; pop r4; ret
     low: mov r6, r5; push r6; out sp, 1; ld r0, [r2+0]; pop r6; ret

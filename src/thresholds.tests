@@ -1,4 +1,4 @@
-// The tuned code changes how it works at certain sizes, which small random programs seldom reach.
+// The program changes how it works at certain sizes, which small random programs seldom reach.
 // These tests go to both sides of each, and compare whole reports with the plain version's. The
 // limits on blocks are in entries.tests, and those on forecasts in effects.tests.
 import random
@@ -10,12 +10,12 @@ import ./processor { rom_words }
 import ./random_programs { routines_near_edges, slot_edges }
 import ./whole { report_of }
 
-test "slots on both sides of each edge" (seed: u64) {
+test "the plain version agrees on slots on both sides of each edge" (seed: u64) {
   var rng = random.new(seed)
   for _ in 0..8 { compare_source(routines_near_edges(edit rng)) }
 }
 
-test "a save, an argument and a result in each slot near an edge" {
+test "the plain version agrees on a save, an argument and a result in each slot near an edge" {
   slot = each(slot_edges) + each(-2..=1)
   top = each(-50, -25, -24, 0)
   compare_source("""
@@ -28,7 +28,7 @@ test "a save, an argument and a result in each slot near an edge" {
     """)
 }
 
-test "a pointer near the last named slot, on a callee's path that never returns" {
+test "the plain version agrees on a pointer near the last named slot, in a callee that halts" {
   (top, start) = (each(-2, 0, 1, 2), each(0, 1, 44, 45, 46))
   compare_source("""
     f: addi sp, sp, {top}; st r4, [sp+{start + 1}]; call check; ret
@@ -45,7 +45,7 @@ test "a result is lost below sp, in a slot that only callees touch" {
     """)
 }
 
-test "sp as far from the entry as is followed, and one word further" {
+test "the plain version agrees on sp as far from the entry as is followed, and one word further" {
   (step, extra) = each((16384, 0), (16384, 1), (-16384, 0), (-16384, -1))
   levels = List.filled_by(14, level => "f{level}: call f{level + 1}; call f{level + 1}; ret\n")
   source = """
@@ -57,7 +57,7 @@ test "sp as far from the entry as is followed, and one word further" {
 }
 
 // Each copy's last call is of one of two leaves, so only the last number of a memo's key differs.
-test "alike routines, with about as many copies as are common and calls as fit in a key" {
+test "the plain version agrees on alike routines, near the limits on copies and on calls" {
   (copies, calls) = (each(7, 8, 9), each(1, 5, 6, 7))
   var source = ""
   for number in 0..copies {
@@ -69,7 +69,7 @@ test "alike routines, with about as many copies as are common and calls as fit i
   compare_source(source)
 }
 
-test "routines that differ only after the operations that are hashed, in one batch or in two" {
+test "the plain version agrees on routines with equal hashes, in one batch or in two" {
   start = "out r0, 1;".repeat(each(13, 14, 15, 16))
   first_unlike = each(8, 512)
   var source = ""
@@ -80,7 +80,7 @@ test "routines that differ only after the operations that are hashed, in one bat
   compare_source(source)
 }
 
-test "about as many routines as fill a piece of the report, or a batch" {
+test "the plain version agrees on about as many routines as fill a piece or a batch" {
   count = each(256, 512) + each(-1, 0, 1)
   var source = "f0: ret\n"
   for number in 1..count {
@@ -91,14 +91,14 @@ test "about as many routines as fill a piece of the report, or a batch" {
 }
 
 // Only the last call is in the cycle, and it has the bit of an earlier one once there are 33.
-test "a cycle through a routine's last call, which may share a bit" {
+test "the plain version agrees on a cycle through a call that may share a bit" {
   calls = "call leaf;".repeat(each(0, 30, 31, 32, 33, 64))
   f = "f: blt r0, r1, .out; {calls} call g; .out: ret\n"
   g = "g: call f; mov r4, r5; out r6, 1; ret\n"
   compare_source(each(f + g, g + f) + "leaf: ret")
 }
 
-test "about as many targets as fit in a key, have a bit each or get whole frames" {
+test "the plain version agrees near each limit on targets: a key, a bit each or whole frames" {
   (opcode, count) = (each("jr", "callr"), each(6, 7, 32, 33, 510, 512, 1024))
   names = List.filled_by(count, number => "t{number}")
   var source = ""
@@ -111,20 +111,20 @@ test "about as many targets as fit in a key, have a bit each or get whole frames
   compare_source(source + "{names[count - 1]}: call f0; mov r4, r5; out r6, 1; ret")
 }
 
-test "an unlisted routine that's only called from the edge of a core's stretch" {
+test "the plain version agrees on a routine that's only called from a stretch's edge" {
   at = stretch_words + each(-1, 0)
   image = List.filled(at, u32(0)) + assemble("call {at + 2}; ret; li r4, 0; ret").words
   compare(image, [Entry { address: at, name: "f" }])
 }
 
-test "an li that's only bypassed from the edge of a core's stretch" {
+test "the plain version agrees on an li that's only bypassed from a stretch's edge" {
   at = stretch_words + each(-1, 0)
   start = assemble("li r5, 2; callr r5; ret").words
   image = start + List.filled(at - 3, u32(0)) + assemble("jmp 1").words
   compare(image, [Entry { address: 0, name: "f" }, Entry { address: at, name: "g" }])
 }
 
-test "code that runs off the end of the ROM, or of an image that's one word shorter" {
+test "the plain version agrees on code that runs off the end of the ROM or the image" {
   set_time_limit(120s)
   is_full = each(true, false)
   var image = List.filled(rom_words - Int(not is_full), u32(0))
@@ -136,7 +136,7 @@ test "code that runs off the end of the ROM, or of an image that's one word shor
   compare(image, [Entry { address: 3, name: "f" }])
 }
 
-test "a routine with more calls, and more words, than fit in an operation's 16 bits" {
+test "the plain version agrees on a routine with more calls and words than fit in 16 bits" {
   set_time_limit(120s)
   compare_source("f: {"call a;".repeat(1 << 16)} call b; out r5, 1; ret; a: ret; b: li r5, 0; ret")
 }

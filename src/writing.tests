@@ -1,7 +1,7 @@
 import ./places { Place }
 import ./processor { Address, address_text }
 
-test "an address is written as the plain version writes it" (address: Address) {
+test "an address is written as address_text gives it" (address: Address) {
   var out = List<u8>()
   add_address(edit out, u32(address))
   expect out.utf8_lossy() == " {address_text(address)}"
