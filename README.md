@@ -1,18 +1,24 @@
 # signatures
 
-Works out which registers and stack slots each routine in a firmware image takes, returns, preserves
-and destroys, by studying it together with its callers. The image is for Platen, an invented
-processor that [PROCESSOR.md](PROCESSOR.md) describes. No calling convention is assumed.
+`signatures` is for anyone who has to call routines in firmware that has no documentation, such as a
+volunteer who keeps discontinued scanners alive. It tells you which registers and stack slots each
+routine takes, returns, preserves and destroys, and cites the addresses that show it. It assumes no
+calling convention, but studies each routine together with its callers. The firmware has to be for
+Platen, an invented processor that [PROCESSOR.md](PROCESSOR.md) describes.
+
+## Running it
+Build the program, and then give it a dump of the ROM and a list of functions:
 
     stet build
     tmp/main example/scanner.rom example/scanner.txt
 
-The second file lists the functions, one to a line: an address in hex, and perhaps a name. Addresses
-count words, `#` starts a comment, and `-` in place of the file reads standard input. The exit code
-is 1 for a bad image or list, 2 for a wrong command line or a file that can't be read, and 3 if the
-output couldn't be written.
+The list has one function to a line, with its address in hex and perhaps a name, as in
+`0x00006 scan_page`. Addresses count words, `#` starts a comment, and `-` in place of the file reads
+standard input. The exit code is 1 for a bad image or list, 2 for a wrong command line or a file that
+can't be read, and 3 if the output couldn't be written.
 
-Here is one of the signatures for [example/scanner.asm](example/scanner.asm):
+That command prints a signature for each of the five routines in
+[example/scanner.asm](example/scanner.asm). This is the second:
 
     0x00006 scan_page(r7, [sp+0]) -> r1
       takes      r7            passed to 0x00016 at 0x0000a
@@ -86,7 +92,8 @@ reached and has no targets, given or loaded. Append those to your list, and fill
 
 ## Limits
 If a routine needs a value from you, its signature lists it or warns you, and a changed value is called
-a result exactly when some caller uses it. Both hold only within these limits.
+a result exactly when some caller uses it. Those promises, and the ones about saved and preserved
+registers, hold only within these limits.
 
 ### A value that's needed may be missed
 - **A target that you leave out** isn't followed. The note is the only sign that there may be one.
@@ -141,34 +148,6 @@ a result exactly when some caller uses it. Both hold only within these limits.
   describes. Use labels.
 - **Some shapes of call graph take quadratic time,** as Speed says.
 
-## How it works
-For each register and slot, a 64-bit mask says which entry values it may be a copy of. Paths meet by
-a bitwise or. Three passes over the call graph each run until nothing changes:
-
-| Pass | Direction | Finds |
-|-|-|-|
-| src/effects.stet, with src/walker.stet | callees first | what each routine leaves in each place |
-| src/arguments.stet | callees first | which entry values are really used, and not just saved |
-| src/results.stet | callers first | which of the values left behind are used |
-
-The last runs twice, side by side. A doubtful read is enough to make a result, but only a certain one
-makes an argument of the register that a save's copy came from.
-
-Before them, src/routines.stet translates each routine into four-byte operations, and routines that
-differ only in their addresses share one copy. The supporting addresses depend on the order in which
-effects settle, so that order is fixed. Other cores walk routines ahead of their turn, and a result is
-used only if what it was made from still holds (src/guesses.stet). The later passes read a short
-summary of each routine (src/summary.stet), and the report is written a piece at a time.
-
-Two things get a closer look, in the few routines that call for it. If a routine restores a place and
-copies it more than once, src/saves.stet tells the saves from the copies that are passed on. If it
-shares its frame with helpers, src/frame_helpers.stet tries it with their code spliced into its own. If
-that shows a save, the routine keeps that code and the first two passes run again.
-
-An instruction with targets is translated into blocks that choose among direct jumps or calls, so the
-passes know nothing of targets. src/constants.stet finds the targets that are loaded, and drops those
-whose `li` some path goes around.
-
 ## Speed
 tools/generate makes two kinds of image that nearly fill the ROM:
 
@@ -203,97 +182,44 @@ Two shapes cost the square of the routines. If 8,000 of them jump back to a main
 all, that takes 6 s and 2.5 GB, unless you list the loop as a function. And a chain of 23,000 calls
 within one cycle, as through a handler that restarts the firmware, can take 9 s.
 
-## What's proved
-**The order of the list doesn't matter.** If two lists have the same lines, and both are accepted, they
-give the same functions and the same table of targets. Every order of the functions gives the same
-report, byte for byte, and the same `--unresolved` lines. The report's pieces are written once each,
-and in order. This covers runs that finish. Reading the files, what each line means, the order of the
-targets within a line, passing the parsed list on, and that nothing else is written are only tested.
+## What's proved, and what's only tested
+The tests run random programs and nonsense on an emulator, and check that no run contradicts a
+signature. They also compare the answers with those of two slower, separate versions of the analysis.
 
-**Adding up the ranges loses no target.** For each instruction, the table has just the addresses in
-the image that its ranges do, and has one outside if they do. Reading a line's ranges, looking them up
-in the table and following them are only tested.
+**The order of the list doesn't matter.** It's proved that two accepted lists with the same lines give
+the same functions and targets. It's also proved that every order of the functions gives the same
+report and `--unresolved` lines, in runs that finish, and that the report is written whole and in order.
+Reading the files and each line, the order of the targets within a line, joining these steps together
+and that nothing else is printed are only tested.
 
-**Every `li` just before a `jr` or `callr` of its register is found,** with its wrapped constant, if
-that's in the image, and nothing else is taken for such a pair. Dropping those that can be reached
-without the `li` adds no target, and leaves yours alone. Which ones are dropped, following the rest,
-that your targets come first and which signatures get the "rests on" note are only tested.
+**A register that's only saved and restored isn't an argument.** This is proved in part. Copying a
+value to a register other than sp, or to a known word of the stack, is proved not to count as using it.
+A restored value that the routine doesn't use is proved to be an argument only if a callee or a caller
+is found to use it, or a copy is found not to be a save. Those findings are only tested. So are saves
+that helpers make, and those that are never seen to be restored.
 
-**Smaller things.** No two places share a bit of a mask. A worklist isn't finished while anything in
-its group is due. Decoding never panics, and an image is accepted exactly if it's whole words that
-fit in the ROM.
+**A register or slot is called preserved only if every returning path gives back its value.** This is
+proved in part. It's proved that every path through a routine is followed, allowing for all that its
+callees were found to do, and that a place is called preserved only if it's found to have its own value
+at every exit. That the findings about callees are complete is checked on every run, and the program
+panics if they aren't. Which stack addresses become pointers, where a `jr` with no targets leaves sp,
+and code that reaches more than 46 words into its caller's stack are only tested. The proof assumes
+that pointers keep their distance, so a save that a stray pointer overwrites is still called preserved.
 
-## What's proved in part
-Neither of the next two rules is proved from end to end. The steps that are listed are proved, against
-a model of the processor in src/rules.stet and src/paths.stet.
+Those two proofs are of separate steps, against a model of the processor. It's only tested that the
+model is right and that the steps add up, from finding a routine's code to printing its signature. Both
+would also hold of a program that found no arguments and preserved nothing.
 
-**A register that's only saved and restored isn't an argument.**
-- A move, push or pop doesn't use the value that it copies, unless that goes into sp. Nor does a load
-  or a store at a known stack address, or a store through what may be a frame pointer after sp is lost.
-- A move, load or pop that gives a register its own value back always counts as a restore.
-- A restored place that the routine doesn't use is an argument only if a caller certainly uses a copy
-  of it, if the value itself, and not its address, is passed to a callee that certainly needs it, or if
-  a copy of it was found not to be a save.
-- Unless such a copy was found, it gets a "may take" line only if a caller may use a copy, the pass over
-  arguments is in doubt, or a helper was found to save it.
-- Only tested: which copies aren't saves, saves and restores that a helper makes, saves that are never
-  seen to be restored, which registers may be frame pointers, what each call is handed, which needs and
-  uses are certain, and how the pass over arguments starts and is read out.
+**Arguments and results are found, or you're warned.** This is only tested, within the limits above,
+and so are the supporting addresses.
 
-**A place is called preserved only if every returning path gives back its value.** This goes for
-registers and stack slots alike. The model assumes that pointers keep their distance, as Limits says.
-**If a store through a pointer strays further and hits a save, that's still called preserved.**
-- Each instruction leaves in each place just what the model says, perhaps with a doubt added. A slot
-  is unknown if it's below sp, while sp is unknown, or once a store could have hit it.
-- A call allows for all that its callee was found to leave behind.
-- Where paths meet, nothing that either did is forgotten. A routine is followed until every path in it
-  has been taken into account.
-- A place is labeled "preserves" only if it's found to have its own value at every exit, with no doubt.
-- Routines share work only if they have the same code and effects. Work that's done ahead of its turn
-  is used only if each callee that it reached is marked as having the effect that was assumed.
-- Only tested: which stack addresses get out as pointers and where those begin, where a `jr` with no
-  targets leaves sp, and code that reaches more than 46 words into its caller's stack.
+**Your targets and loaded constants are followed.** It's proved that adding up your ranges neither
+loses nor adds a target in the image. It's also proved that the loaded constants that are found are
+exactly those in the image whose `li` comes just before a `jr` or `callr` of its register. Reading and
+following targets, which constants are dropped, and the "rests on" notes are only tested.
 
-For both rules, it's only tested that the model is true of the processor, and that the steps add up to
-a fact about whole runs. So are finding a routine's code and which calls never return, translating it
-for the model, splicing helpers into it, looking up each routine's own findings, and
-putting them into words.
+**A damaged image still gets a report.** It's proved that decoding never panics, and that an image is
+accepted exactly if it's whole words that fit in the ROM. The rest is only tested.
 
-Both rules would also hold of a program that found no arguments and preserved nothing. **Nothing proves
-that an argument or a result is found,** or that you're warned if one may be missing.
-
-## What's checked on every run
-It isn't proved that the first pass goes on until each routine's effect, which is what it leaves in each
-place, is complete. Instead, each routine is followed once more at the end, unless an alike one just was,
-and the program panics if that finds anything new. It's proved that if a routine passes this check, the
-effect that its callers are given has all that was found.
-
-## What's only tested
-- An emulator runs random programs, with recursion, pointers and damaged stacks, as well as nonsense
-  and each instruction by itself. No run may lose a value that's called preserved, or use an unlisted
-  one in a routine that has no "may take more" warning. Half the runs overwrite what's below sp after
-  every instruction, and in the others it survives. What a pointer reads from the stack is checked
-  only in programs that save nothing, and in those that pass a save's address to a callee.
-- In random programs, and in examples with deep frames or an unknown sp, registers that are only saved
-  and restored are never arguments, even if helpers do the saving or the restoring, through sp or a
-  pointer to the frame. If the value is also used, it's an argument or there's a warning, within
-  the limits above.
-- A spill and reload before a value is passed on changes no heading. An offset gives the same report
-  before an index as after it. A pointer that a helper hands back reaches the words that it left pushed.
-- In random programs with targets, the emulator takes any of them. Arguments, results, preserved
-  places and sp agree with those of the same program with direct jumps and calls, from the lowest
-  target up. Shuffling, splitting or repeating the lines of targets changes no output, and nor does
-  appending the `--unresolved` lines.
-- In random programs that load their targets, and sometimes go around an `li`, the emulator goes
-  wherever the register says. A constant that's followed gives the same report as a line of targets,
-  less the notes.
-- A check for stack overflow acts as any other comparison does. In random cycles of routines that jump
-  through registers, sp stays known.
-- Arguments, results and preserved places agree with a plain version that follows every path, on
-  programs with no recursion or pointers to the stack, apart from the doubts that come of a word below
-  sp. Only tests show that the passes over arguments and results run until nothing changes.
-- Whole reports agree, byte for byte, with those of the untuned program in src/plain, on random
-  programs, damaged firmware and nonsense, and on both sides of the sizes at which the tuned code
-  changes how it works (src/thresholds.tests). Walking ahead on other cores changes no effect.
-- The supporting addresses are checked by examples. Images of nonsense must get a report, and a script
-  runs images that nearly fill the ROM, on all cores and on one.
+## Changing the program
+Start with [AGENTS.md](AGENTS.md), and then [src/README.md](src/README.md), which says how it works.

@@ -1,4 +1,7 @@
 // Settles which values each routine needs from its caller.
+//
+// The claim here is about one visit. What each call is handed, which needs are certain, and how the
+// pass starts, ends and is read out rely on tests.
 import ./code { Position }
 import ./journal { Journal }
 import ./places { Mask, Places, has_bit }

@@ -1,4 +1,6 @@
-// Runs programs on the emulator, and checks that no run contradicts a signature.
+// Runs programs on the emulator, and checks that no run contradicts a signature. Half the runs
+// overwrite what's below sp after every instruction. What a pointer reads from the stack is checked
+// only in programs that save nothing, and in those that pass a save's address to a callee.
 import random
 import /tools/assemble/assembler { assemble }
 import ./comparison { compare_source }

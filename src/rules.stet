@@ -1,5 +1,8 @@
 // What each operation does to the values in a frame, going by PROCESSOR.md. None of this is built.
 // The walker is proved to follow it, shortcuts and all.
+//
+// The proofs start from a routine's operations. Finding its code and which calls never return,
+// translating it and splicing helpers into it all come before them, so those rely on tests.
 import ./code { Op }
 import ./effect { Effect }
 import ./frame { Frame }
