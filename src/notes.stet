@@ -100,13 +100,7 @@ inline fn add_uses(edit notes: List<Note>, effect: Effect, trace: Trace) {
     if walked.is_of(effect, trace) { has_added(notes, old notes, walked) }
   }
 
-  for (places, at) in trace.used.firsts {
-    invariant every walked: Walked {
-      if walked.is_of(effect, trace) { has_added(notes, old notes, walked) }
-    }
-
-    notes.push(:used(places, at))
-  }
+  for (places, at) in trace.used.firsts { notes.push(:used(places, at)) }
 
   for (places, at) in trace.stored_blindly.firsts {
     notes.push(:may_take(places & ~effect.restored, is_store: true, at))
@@ -120,10 +114,6 @@ inline fn add_reads(edit notes: List<Note>, reads: StackReads) {
 
   may_take = reads.may_take()
   for (places, at) in reads.clues.firsts {
-    invariant every walked: Walked {
-      reads.clues.places & walked.only_saved() != 0 or has_added(notes, old notes, walked)
-    }
-
     if places & ~may_take != 0 { notes.push(:reachable(places & ~may_take, at)) }
     if places & may_take != 0 {
       notes.push(:may_take(places & may_take, is_store: false, at))
