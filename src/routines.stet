@@ -492,17 +492,21 @@ inline fn Translator.add_call(edit self, at: Address, target: Address) {
 
 inline fn Translator.add_instruction(edit self, at: Address, instruction: Instruction) {
   Instruction { opcode, a, b, c, n, address } = instruction
+
+  // Idioms are looked for within the arms, since asking of every instruction first is slower.
   op = match opcode {
-    _ if is_idle(instruction) => return
-    _ if is_copy(instruction) => addition(a, b, 0)
-    _ if is_clear(instruction) => setting(a)
-    :halt | :jump | :move => panic("these are always idle or copies")
     :ret => Op { kind: :leave }
+    :move => addition(a, b, 0)
     :add_constant => addition(a, b, n)
     :load_constant | :load_upper | :input => setting(a)
     :output => use(a, a)
-    :add | :subtract | :multiply | :bit_and | :bit_or | :bit_xor | :shift_left
-      | :shift_right => if a == sp {
+    :add | :subtract | :multiply | :bit_and | :bit_or | :bit_xor | :shift_left | :shift_right =>
+      // Neither idiom uses its operand's value.
+      if is_clear(instruction) {
+        setting(a)
+      } else if is_copy(instruction) {
+        addition(a, b, 0)
+      } else if a == sp {
         @add(at, use(b, c))
         setting(sp)
       } else {
@@ -521,7 +525,10 @@ inline fn Translator.add_instruction(edit self, at: Address, instruction: Instru
       @add(at, Op.of(:load, sp, sp))
       addition(sp, sp, 1)
     }
-    :if_equal | :if_not_equal | :if_less => Op.of(:compare, a, a, b)
+    :halt | :jump | :if_equal | :if_not_equal | :if_less => {
+      if is_idle(instruction) { return }
+      Op.of(:compare, a, a, b)
+    }
     :call => return @add_call(at, address)
     :call_register | :jump_register => {
       has_targets = not @flows.targets.of(at).is_empty()

@@ -234,7 +234,7 @@ type Follower {
   found: PassedOn,
 }
 
-fn Follower.new(saves: Saves, passed_by_callees: PassedByCallees) -> Follower {
+inline fn Follower.new(saves: Saves, passed_by_callees: PassedByCallees) -> Follower {
   trace = saves.trace
   var exposures = Map<Int, i32>()
   for read in trace.pointer_reads { exposures[Int(read.op)] = read.exposed }
@@ -249,7 +249,7 @@ fn Follower.new(saves: Saves, passed_by_callees: PassedByCallees) -> Follower {
   }
 }
 
-fn Follower.follow_real_copies(take self) -> PassedOn {
+inline fn Follower.follow_real_copies(take self) -> PassedOn {
   saves = @saves
   (blocks, trace) = (saves.routine.blocks, saves.trace)
   var entries = List.filled(blocks.size, Copies {}), due = Worklist<1>()
@@ -312,7 +312,7 @@ inline fn Follower.follow_moves(self, index: Int, edit copies: Copies) -> (Holde
 }
 
 // `made` has the values that the callee itself makes real copies of.
-fn Follower.note_call(edit self, index: Int, copies: Copies, made: Mask) {
+inline fn Follower.note_call(edit self, index: Int, copies: Copies, made: Mask) {
   saves = @saves
   indexes = @handoffs.get(saves.routine.ops[index].number()) else return
   top = saves.trace.sites[index].top.map(offset => Int(offset))
@@ -324,7 +324,7 @@ fn Follower.note_call(edit self, index: Int, copies: Copies, made: Mask) {
   }
 }
 
-fn Follower.note_exit(edit self, copies: Copies) {
+inline fn Follower.note_exit(edit self, copies: Copies) {
   @found.at_exit.add_all(copies.holders)
   @found.read.by_exit |= copies.read
   @found.certain_at_exit |= copies.holders.among(_ => true) & (copies.unrestored | copies.read)
